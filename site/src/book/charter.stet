@@ -1,0 +1,97 @@
+// The rules that the assembly has agreed, and the years that each set of them governs.
+import json { Json }
+import time { Date, Month, Year }
+
+// A year has no more Sundays than this, give or take one.
+pub type Quota = Int where 0 <= it <= 52
+pub type Age = Int where 18 <= it <= 120
+pub type Fine = Int where 0 <= it <= 5
+pub type Rest = Int where 0 <= it <= 365
+
+type MonthCount = Int where 0 <= it <= 12
+
+pub data Rules is Json {
+  days_per_year: Quota,
+  // A holder is excused from this birthday on. With none, nobody is excused by their birth date.
+  excused_age: Age?,
+  // The extra days that are owed for missing a workday.
+  fine: Fine,
+  // A household isn't proposed within this many days of another workday of its own.
+  rest_days: Rest,
+}
+
+// The days that fall due on the first of a month. They're spread evenly, starting with January.
+pub fn Rules.days_due_in(self, month: Month) -> Int {
+  claim 0 <= result <= 5
+
+  @days_due_by(month) - @days_due_by(month - 1)
+}
+
+fn Rules.days_due_by(self, months: MonthCount) -> Int { (@days_per_year * months + 11) / 12 }
+
+pub proof fn the_months_add_up_to_the_year(rules: Rules) {
+  claim [1, 2, 3, 4, 5, 6, 7, 8, 9, 10, 11, 12].sum(month => rules.days_due_in(month))
+    == rules.days_per_year
+}
+
+pub data Amendment is Json { rules: Rules, agreed_on: Date }
+
+pub type Charter {
+  pub readonly first_year: Year,
+  pub readonly first_rules: Rules,
+  // Each amendment is kept under the first year that it governs.
+  pub readonly amendments: Map<Year, Amendment>,
+}
+
+pub Charter is Json
+
+pub type CharterRefusal = year_is_over | agreed_in_future
+
+pub fn Charter.new(first_year: Year, first_rules: Rules) -> Charter {
+  Charter { first_year, first_rules, amendments: Map() }
+}
+
+// A year is governed by the latest amendment that has begun by then, or else by the first rules.
+pub fn Charter.rules_for(self, year: Year) -> Rules {
+  claim result == @governing(year)
+
+  for earlier in reverse @first_year..=year {
+    if @amendments.get(earlier) is some(amendment) { return amendment.rules }
+  }
+
+  @first_rules
+}
+
+pub spec fn Charter.governing(self, year: Int) -> Rules {
+  decreases year
+
+  if year < @first_year or year > 9999 { return @first_rules }
+  if @amendments.get(year) is some(amendment) { amendment.rules } else { @governing(year - 1) }
+}
+
+// Adopts new rules from January of `year`, in place of any amendment that was to begin then.
+pub fn Charter.amend(edit self, year: Year, amendment: Amendment, today: Date) {
+  claim succeeds == (year >= max(today.year, @first_year) and amendment.agreed_on <= today)
+  claim if succeeds { @governing(year) == amendment.rules } else { identical(self, old self) }
+  claim @first_year == old @first_year
+  claim every earlier: Year {
+    if earlier < max(year, today.year) { @governing(earlier) == (old self).governing(earlier) }
+  }
+
+  if year < max(today.year, @first_year) { fail CharterRefusal.year_is_over }
+  if amendment.agreed_on > today { fail CharterRefusal.agreed_in_future }
+  @amendments[year] = amendment
+}
+
+// Takes back the amendment that begins in `year`, so that the rules before it carry on.
+pub fn Charter.withdraw(edit self, year: Year, today: Date) {
+  claim succeeds == (year >= today.year)
+  claim if succeeds { not @amendments.has(year) } else { identical(self, old self) }
+  claim @first_year == old @first_year
+  claim every earlier: Year {
+    if earlier < max(year, today.year) { @governing(earlier) == (old self).governing(earlier) }
+  }
+
+  if year < today.year { fail CharterRefusal.year_is_over }
+  @amendments.swap_remove(year)
+}

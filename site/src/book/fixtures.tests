@@ -1,0 +1,9 @@
+// Short ways to write the values that the tests need.
+import time { Date }
+import ./charter { Quota, Rules }
+
+pub fn day(text: Str) -> Date { Date.parse(text) else panic("{text} isn't a date") }
+
+pub fn quota_of(days: Quota) -> Rules {
+  Rules { days_per_year: days, excused_age: 65, fine: 1, rest_days: 14 }
+}
