@@ -1,9 +1,16 @@
 // Short ways to write the values that the tests need.
 import time { Date }
 import ./charter { Quota, Rules }
+import ./household { Details, Period, Reason }
 
 pub fn day(text: Str) -> Date { Date.parse(text) else panic("{text} isn't a date") }
 
 pub fn quota_of(days: Quota) -> Rules {
   Rules { days_per_year: days, excused_age: 65, fine: 1, rest_days: 14 }
+}
+
+pub fn holder(name: Str) -> Details { Details { holder: name, joined: day("2024-01-01") } }
+
+pub fn period(reason: Reason, from: Str, until: Str) -> Period {
+  Period { reason, from: day(from), until: Date.parse(until) }
 }

@@ -1,0 +1,77 @@
+// A household of the register, and the dates on which it owes work or is excused.
+import json { Json }
+import time { Date }
+import ./charter { Rules }
+
+pub type HouseholdId = Int where it >= 1
+
+// The days that a household owed when it entered the book. They're negative if it was ahead.
+pub type Opening = Int where -9999 <= it <= 9999
+
+// Someone who is away can't be called, but goes on owing.
+pub table Reason | is_exemption: Bool {
+  office         | true
+  age            | true
+  illness        | true
+  away           | false
+}
+
+pub Reason is Json
+
+// A period includes both of its dates. With no `until`, it hasn't ended.
+pub data Period is Json { reason: Reason, note: Text = "", from: Date, until: Date? = none }
+  where from <= (until else from)
+
+pub fn Period.covers(self, date: Date) -> Bool { @from <= date <= (@until else date) }
+
+// What the register says of a household. It's a member on the days that it joins and leaves.
+pub data Details is Json {
+  holder: Text,
+  barrio: Text = "",
+  born: Date? = none,
+  joined: Date,
+  left: Date? = none,
+  opening: Opening = 0,
+} where joined <= (left else joined)
+
+pub data Household is Json { details: Details, periods: List<Period> = [] }
+
+pub fn Household.is_member_on(self, date: Date) -> Bool {
+  @details.joined <= date <= (@details.left else date)
+}
+
+// Someone who was born on February 29 has their birthday on March 1 in other years.
+pub fn age_on(born: Date, date: Date) -> Int {
+  years = date.year - born.year
+  if (date.month, date.day) < (born.month, born.day) { years - 1 } else { years }
+}
+
+// Why the household is excused on a date, if it is. `rules` are those of that date's year.
+pub fn Household.exemption_on(self, date: Date, rules: Rules) -> Reason? {
+  claim (result is not none) == is_exempt(self, date, rules)
+  claim result != some(Reason.away)
+
+  if @details.born is some(born) and rules.excused_age is some(age) and age_on(born, date) >= age {
+    return :age
+  }
+
+  @periods.first_where(period => period.reason.is_exemption and period.covers(date))?.reason
+}
+
+pub fn Household.is_away_on(self, date: Date) -> Bool {
+  @periods.any(period => period.reason == :away and period.covers(date))
+}
+
+// What the claims mean by an exemption. It's written apart from the code above, and calls none of
+// it, so that one slip can't change both.
+pub spec fn is_exempt(household: Household, date: Date, rules: Rules) -> Bool {
+  is_old_enough = household.details.born is some(born)
+    and rules.excused_age is some(age)
+    and (born.year + age, born.month, born.day) <= (date.year, date.month, date.day)
+
+  is_old_enough or any period in household.periods {
+    period.reason != :away
+      and not (date < period.from)
+      and not (period.until is some(last) and last < date)
+  }
+}
