@@ -10,6 +10,8 @@ pub type Rest = Int where 0 <= it <= 365
 
 type MonthCount = Int where 0 <= it <= 12
 
+pub const months: List<Month> = [1, 2, 3, 4, 5, 6, 7, 8, 9, 10, 11, 12]
+
 pub data Rules is Json {
   days_per_year: Quota,
   // A holder is excused from this birthday on. With none, nobody is excused by their birth date.
@@ -27,11 +29,10 @@ pub fn Rules.days_due_in(self, month: Month) -> Int {
   @days_due_by(month) - @days_due_by(month - 1)
 }
 
-fn Rules.days_due_by(self, months: MonthCount) -> Int { (@days_per_year * months + 11) / 12 }
+fn Rules.days_due_by(self, count: MonthCount) -> Int { (@days_per_year * count + 11) / 12 }
 
 pub proof fn the_months_add_up_to_the_year(rules: Rules) {
-  claim [1, 2, 3, 4, 5, 6, 7, 8, 9, 10, 11, 12].sum(month => rules.days_due_in(month))
-    == rules.days_per_year
+  claim months.sum(month => rules.days_due_in(month)) == rules.days_per_year
 }
 
 pub data Amendment is Json { rules: Rules, agreed_on: Date }

@@ -1,5 +1,6 @@
 // One faena: its job, who was called to it, and its roll.
 import json { Json }
+import time { Date }
 import ./household { HouseholdId }
 
 pub type Kind = road | ditch | firebreak | other
@@ -43,6 +44,9 @@ pub type Workday {
   }
 
 pub Workday is Json
+
+// The village holds at most one workday on a date, so nobody can be counted at two.
+pub type Workdays = Map<Date, Workday>
 
 pub data AlreadyCounted { household: HouseholdId }
 

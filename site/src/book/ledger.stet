@@ -1,0 +1,189 @@
+// A household's days owed and given. Each figure is the sum of dated entries, so the dates that are
+// read out in a dispute are the very ones that were counted.
+import time { Date, Year }
+import ./charter { Charter, Rules, months }
+import ./household { Household, HouseholdId, Reason, is_exempt }
+import ./reckoning { behind, behind_before, days_due, days_fined, days_given, days_owed }
+import ./workday { Mark, Workdays, Worker }
+
+pub type Event =
+  | due
+  // Days would have fallen due, but for an exemption.
+  | waived(Reason)
+  | worked(Worker)
+  | missed
+  | pardoned
+
+type Days = Int where 0 <= it <= 5
+
+pub data Entry { date: Date, event: Event, owed: Days = 0, given: Days = 0 }
+
+// One household's year, with the days that it was behind when the year began.
+pub data Statement { year: Year, carried: Int, entries: List<Entry> }
+
+pub fn Statement.owed(self) -> Int { @entries.sum(entry => entry.owed) }
+
+pub fn Statement.given(self) -> Int { @entries.sum(entry => entry.given) }
+
+// This is negative for a household that's ahead.
+pub fn Statement.behind(self) -> Int { @carried + @owed() - @given() }
+
+fn month_entry(household: Household, rules: Rules, date: Date) -> Entry? {
+  owed = rules.days_due_in(date.month)
+  if owed == 0 or not household.is_member_on(date) { return none }
+  if household.exemption_on(date, rules) is some(reason) {
+    return Entry { date, event: :waived(reason) }
+  }
+
+  Entry { date, event: :due, owed }
+}
+
+fn roll_entry(
+  id: HouseholdId,
+  household: Household,
+  rules: Rules,
+  date: Date,
+  mark: Mark,
+) -> Entry {
+  if mark.worker(id) is some(worker) { return Entry { date, event: :worked(worker), given: 1 } }
+  is_liable = household.is_member_on(date) and household.exemption_on(date, rules) is none
+  if mark == :missed and is_liable {
+    Entry { date, event: :missed, owed: rules.fine }
+  } else {
+    Entry { date, event: :pardoned }
+  }
+}
+
+fn month_entries(household: Household, rules: Rules, year: Year, through: Date) -> List<Entry> {
+  claim result.sum(entry => entry.owed) == days_due(household, rules, year, through)
+  claim result.sum(entry => entry.given) == 0
+  claim every entry in result { is_fair(entry, household, rules, year, through) }
+
+  var entries = List<Entry>()
+  for month in months {
+    date = Date { year, month, day: 1 }
+    if date <= through and month_entry(household, rules, date) is some(entry) {
+      entries.push(entry)
+    }
+  }
+
+  entries
+}
+
+fn roll_entries(
+  id: HouseholdId,
+  household: Household,
+  rules: Rules,
+  workdays: Workdays,
+  year: Year,
+  through: Date,
+) -> List<Entry> {
+  claim result.sum(entry => entry.owed) == days_fined(id, household, rules, workdays, year, through)
+  claim result.sum(entry => entry.given) == days_given(id, workdays, year, through)
+  claim every entry in result { is_fair(entry, household, rules, year, through) }
+
+  var entries = List<Entry>()
+  for date, workday in workdays {
+    if date.year == year and date <= through and workday.marks.get(id) is some(mark) {
+      entries.push(roll_entry(id, household, rules, date, mark))
+    }
+  }
+
+  entries
+}
+
+// The entries of one year up to and including `through`, in order of date.
+fn year_entries(
+  id: HouseholdId,
+  household: Household,
+  rules: Rules,
+  workdays: Workdays,
+  year: Year,
+  through: Date,
+) -> List<Entry> {
+  claim result.sum(entry => entry.owed) == days_owed(id, household, rules, workdays, year, through)
+  claim result.sum(entry => entry.given) == days_given(id, workdays, year, through)
+  claim every entry in result { is_fair(entry, household, rules, year, through) }
+
+  var entries = month_entries(household, rules, year, through)
+  entries += roll_entries(id, household, rules, workdays, year, through)
+  entries.sort_by(entry => entry.date)
+  entries
+}
+
+// A statement for each year from the book's first to that of `through`.
+pub fn statements(
+  id: HouseholdId,
+  household: Household,
+  charter: Charter,
+  workdays: Workdays,
+  through: Date,
+) -> List<Statement> {
+  claim result.size == max(0, through.year + 1 - charter.first_year)
+  claim every at, statement in result {
+    statement.year == charter.first_year + at
+      and is_right(statement, id, household, charter, workdays, through)
+  }
+
+  var statements = List<Statement>(), carried: Int = household.details.opening
+  for year in charter.first_year..=through.year {
+    invariant statements.size == year - charter.first_year
+    invariant carried == behind_before(id, household, charter, workdays, year, through)
+    invariant every at, done in statements {
+      done.year == charter.first_year + at
+        and is_right(done, id, household, charter, workdays, through)
+    }
+
+    entries = year_entries(id, household, charter.rules_for(year), workdays, year, through)
+    statement = Statement { year, carried, entries }
+    carried = statement.behind()
+    statements.push(statement)
+  }
+
+  statements
+}
+
+// How many days the household is behind at the end of the day `through`.
+pub fn behind_on(
+  id: HouseholdId,
+  household: Household,
+  charter: Charter,
+  workdays: Workdays,
+  through: Date,
+) -> Int {
+  claim result == behind(id, household, charter, workdays, through)
+
+  statements(id, household, charter, workdays, through).last()?.behind()
+    else household.details.opening
+}
+
+pub spec fn is_right(
+  statement: Statement,
+  id: HouseholdId,
+  household: Household,
+  charter: Charter,
+  workdays: Workdays,
+  through: Date,
+) -> Bool {
+  opaque
+
+  (year, rules) = (statement.year, charter.governing(statement.year))
+  statement.carried == behind_before(id, household, charter, workdays, year, through)
+    and statement.entries.sum(entry => entry.owed)
+      == days_owed(id, household, rules, workdays, year, through)
+    and statement.entries.sum(entry => entry.given) == days_given(id, workdays, year, through)
+    and every entry in statement.entries { is_fair(entry, household, rules, year, through) }
+}
+
+// An entry is dated within its statement, and charges nothing on a day of exemption.
+pub spec fn is_fair(
+  entry: Entry,
+  household: Household,
+  rules: Rules,
+  year: Year,
+  through: Date,
+) -> Bool {
+  entry.date.year == year
+    and entry.date <= through
+    and (entry.owed == 0 or not is_exempt(household, entry.date, rules))
+}
