@@ -1,6 +1,7 @@
 // Short ways to write the values that the tests need.
 import time { Date }
-import ./charter { Quota, Rules }
+import ./book { Book }
+import ./charter { Charter, Quota, Rules }
 import ./household { Details, Period, Reason }
 
 pub fn day(text: Str) -> Date { Date.parse(text) else panic("{text} isn't a date") }
@@ -13,4 +14,11 @@ pub fn holder(name: Str) -> Details { Details { holder: name, joined: day("2024-
 
 pub fn period(reason: Reason, from: Str, until: Str) -> Period {
   Period { reason, from: day(from), until: Date.parse(until) }
+}
+
+// A book that began in 2024, whose households have the ids 1, 2, 3 and so on.
+pub fn book_of(rules: Rules, holders: [Details]) -> Book {
+  var book = Book("El Sauz", Charter(2024, rules))
+  for details in holders { _ = book.register(details) }
+  book
 }

@@ -1,0 +1,201 @@
+// The whole book: the assembly's rules, the register of households and every workday. Other files
+// can change it only through these methods, each of which has to keep the claims below.
+import json { Json }
+import time { Date, Year }
+import ./charter { Amendment, Charter }
+import ./household { Details, Household, HouseholdId, Period }
+import ./ledger { Statement }
+import ./names
+import ./reckoning { behind }
+import ./workday { AlreadyCounted, Job, Mark, Workday, Workdays, Worker }
+
+pub type Book {
+  pub village: Text,
+  pub readonly charter: Charter,
+  pub readonly households: Map<HouseholdId, Household>,
+  pub readonly workdays: Workdays,
+  next_id: HouseholdId,
+}
+  claim every id, _ in @households { id < @next_id }
+  // No day's work is lost, by going to a household or a year that the book doesn't have.
+  // allow(slow-guard): this visits each mark once.
+  claim every date, workday in @workdays {
+    date.year >= @charter.first_year and every id, _ in workday.marks { @households.has(id) }
+  }
+  claim every method except [amend, withdraw] { identical(@charter, old @charter) }
+
+pub Book is Json
+
+pub type Refusal =
+  | name_is_blank
+  | name_is_taken
+  | household_has_history
+  | date_is_taken
+  | before_the_book
+  | not_held_yet
+  // Another tab has removed the household or the workday.
+  | gone
+
+pub fn Book.new(village: Str, charter: Charter) -> Book {
+  Book { village, charter, households: Map(), workdays: Map(), next_id: 1 }
+}
+
+pub fn Book.statements(self, id: HouseholdId, through: Date) -> List<Statement> {
+  ledger.statements(id, @households[id], @charter, @workdays, through)
+}
+
+pub fn Book.behind_on(self, id: HouseholdId, date: Date) -> Int {
+  claim result == behind(id, @households[id], @charter, @workdays, date)
+
+  ledger.behind_on(id, @households[id], @charter, @workdays, date)
+}
+
+// The rules
+
+// Whether every household stands just as it did in `before`, on each date of an earlier year.
+spec fn Book.agrees_with(self, before: Book, until: Year) -> Bool {
+  every id, household in before.households {
+    every date: Date {
+      date.year >= until
+        or behind(id, @households[id], @charter, @workdays, date)
+          == behind(id, household, before.charter, before.workdays, date)
+    }
+  }
+}
+
+pub fn Book.amend(edit self, year: Year, amendment: Amendment, today: Date) {
+  claim @agrees_with(old self, max(year, today.year))
+  claim if succeeds { @charter.governing(year) == amendment.rules }
+
+  @charter.amend(year, amendment, today)
+}
+
+pub fn Book.withdraw(edit self, year: Year, today: Date) {
+  claim @agrees_with(old self, max(year, today.year))
+
+  @charter.withdraw(year, today)
+}
+
+// The register
+
+pub fn Book.holder_of(self, id: HouseholdId) -> Text { @households.get(id)?.details.holder else "" }
+
+fn Book.household_named(self, name: Str) -> HouseholdId? {
+  wanted = names.key(name)
+  @households.keys().first_where(id => names.key(@holder_of(id)) == wanted)
+}
+
+pub fn Book.register(edit self, details: Details) -> HouseholdId {
+  claim if succeeds {
+    not (old @households).has(result) and @households.has(result)
+  }
+
+  if details.holder.is_blank() { fail Refusal.name_is_blank }
+  if @household_named(details.holder) is not none { fail Refusal.name_is_taken }
+  id = @next_id
+  @next_id += 1
+  @households[id] = Household { details }
+  id
+}
+
+pub fn Book.revise(edit self, id: HouseholdId, details: Details) {
+  if details.holder.is_blank() { fail Refusal.name_is_blank }
+  if (@household_named(details.holder) else id) != id { fail Refusal.name_is_taken }
+  edit household = @households.get(id) else fail Refusal.gone
+  household.details = details
+}
+
+pub fn Book.has_history(self, id: HouseholdId) -> Bool {
+  @workdays.any((_, workday) => {
+    workday.lists(id) or workday.marks.any((_, mark) => mark == :sent(:holder(id)))
+  })
+}
+
+// This is for a household that was entered by mistake. One that leaves gets a leaving date instead.
+pub fn Book.unregister(edit self, id: HouseholdId) {
+  if @has_history(id) { fail Refusal.household_has_history }
+  @households.swap_remove(id)
+}
+
+// Adds a period, removes one, or puts one in the place of another.
+pub fn Book.replace_period(edit self, id: HouseholdId, before: Period?, after: Period?) {
+  edit household = @households.get(id) else fail Refusal.gone
+  household.periods.retain(period => period != before and period != after)
+  if after is some(period) { household.periods.push(period) }
+  household.periods.sort_by(period => period.from)
+}
+
+// The workdays
+
+pub fn Book.check_date_is_free(self, date: Date) {
+  if date.year < @charter.first_year { fail Refusal.before_the_book }
+  if @workdays.has(date) { fail Refusal.date_is_taken }
+}
+
+pub fn Book.schedule(edit self, date: Date, job: Job, called: [HouseholdId]) {
+  @check_date_is_free(date)
+  if not called.all(id => @households.has(id)) { fail Refusal.gone }
+  @workdays[date] = Workday(job, called)
+}
+
+pub fn Book.reschedule(edit self, from: Date, to: Date, job: Job, today: Date) {
+  var workday = copy (@workdays.get(from) else fail Refusal.gone)
+  if to != from { @check_date_is_free(to) }
+  if to > today and not workday.marks.is_empty() { fail Refusal.not_held_yet }
+  workday.job = job
+  @workdays.swap_remove(from)
+  @workdays[to] = workday
+}
+
+pub fn Book.cancel(edit self, date: Date) { @workdays.swap_remove(date) }
+
+pub fn Book.set_called(edit self, date: Date, id: HouseholdId, is_called: Bool) {
+  if not @households.has(id) { fail Refusal.gone }
+  edit workday = @workdays.get(date) else fail Refusal.gone
+  workday.set_called(id, is_called)
+}
+
+pub fn Book.mark(edit self, date: Date, id: HouseholdId, mark: Mark, today: Date) {
+  claim if succeeds { @workdays[date].marks.get(id) == mark }
+
+  if date > today { fail Refusal.not_held_yet }
+  if not @households.has(id) or not @workdays.has(date) { fail Refusal.gone }
+  if mark.worker(id) is some(worker) and @namesake_at(date, id, worker) is some(household) {
+    fail AlreadyCounted { household }
+  }
+
+  @workdays[date].mark(id, mark)
+}
+
+pub fn Book.unmark(edit self, date: Date, id: HouseholdId) {
+  edit workday = @workdays.get(date) else fail Refusal.gone
+  workday.unmark(id)
+}
+
+// The workers
+
+pub fn Book.name_of(self, worker: Worker) -> Text {
+  match worker {
+    :holder(id) => @holder_of(id)
+    :named(name) => name
+  }
+}
+
+pub fn Book.worker_named(self, name: Str) -> Worker {
+  if @household_named(name) is some(id) { :holder(id) } else { :named(names.tidy(name)) }
+}
+
+// A roll can't tell that "Jose Luna" is "José Luna", or that a substitute has since become a
+// holder. This finds the other household for which someone of the worker's name is counted.
+fn Book.namesake_at(self, date: Date, id: HouseholdId, worker: Worker) -> HouseholdId? {
+  wanted = names.key(@name_of(worker))
+  for other, mark in @workdays[date].marks {
+    if other != id
+        and mark.worker(other) is some(counted)
+        and names.key(@name_of(counted)) == wanted {
+      return other
+    }
+  }
+
+  none
+}

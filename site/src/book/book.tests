@@ -1,0 +1,77 @@
+import ./fixtures { book_of, day, holder, period, quota_of }
+
+const road = Job { kind: :road }
+const sunday = day("2025-03-02")
+const today = day("2025-03-10")
+
+fn village() -> Book {
+  var book = book_of(quota_of(12), [holder("Ana Ruiz"), holder("José Luna"), holder("Eva Paz")])
+  book.schedule(sunday, road, [1])
+  book
+}
+
+test "two households can't have the same name, however it's spelled" {
+  var book = village()
+  expect book.register(holder("jose  LUNA")) fails Refusal.name_is_taken
+  expect book.register(holder(" ")) fails Refusal.name_is_blank
+  expect book.revise(1, holder("Eva Paz")) fails Refusal.name_is_taken
+  book.revise(1, holder("Ana Ruíz"))
+  expect book.holder_of(1) == "Ana Ruíz"
+}
+
+test "a substitute is known by their name, even after they've become a holder" {
+  var book = village()
+  expect book.worker_named("jose luna") == :holder(2)
+  book.mark(sunday, 1, :sent(book.worker_named("Tomás Gil")), today)
+  expect book.mark(sunday, 2, :sent(book.worker_named("tomas gil")), today) fails AlreadyCounted {
+    household: 1,
+  }
+
+  tomas = book.register(holder("Tomás Gil"))
+  expect book.mark(sunday, tomas, :came, today) fails AlreadyCounted { household: 1 }
+}
+
+test "a household can be removed only while no roll names it" {
+  var book = village()
+  book.mark(sunday, 1, :sent(:holder(2)), today)
+  expect book.unregister(1) fails Refusal.household_has_history
+  expect book.unregister(2) fails Refusal.household_has_history
+  book.unregister(3)
+  expect book.register(holder("Eva Paz")) == 4
+}
+
+test "a date has one workday, which is within the book's years" {
+  var book = village()
+  expect book.schedule(sunday, road, []) fails Refusal.date_is_taken
+  expect book.schedule(day("2023-12-31"), road, []) fails Refusal.before_the_book
+  book.schedule(today, road, [])
+  expect book.reschedule(today, sunday, road, today) fails Refusal.date_is_taken
+}
+
+test "work isn't logged ahead of time, and moves with its workday" {
+  var book = village()
+  expect book.mark(sunday, 1, :came, day("2025-03-01")) fails Refusal.not_held_yet
+  book.mark(sunday, 1, :came, sunday)
+  expect book.reschedule(sunday, day("2025-03-11"), road, today) fails Refusal.not_held_yet
+
+  book.reschedule(sunday, today, road, today)
+  expect (book.behind_on(1, sunday), book.behind_on(1, today)) == (15, 14)
+}
+
+test "a period that's entered twice is kept once" {
+  var book = village()
+  (open, ended) = (period(:office, "2024-01-01", ""), period(:office, "2024-01-01", "2024-12-31"))
+  book.replace_period(1, none, open)
+  book.replace_period(1, none, open)
+  book.replace_period(1, open, ended)
+  expect book.households[1].periods == [ended]
+  expect book.behind_on(1, today) == 3
+}
+
+test "a saved book reads back the same" {
+  var book = village()
+  book.mark(sunday, 1, :sent(:named("Beto")), today)
+  book.amend(2026, Amendment { rules: quota_of(6), agreed_on: today }, today)
+  book.replace_period(2, none, period(:away, "2025-01-01", ""))
+  expect json.try_decode<Book>(json.encode(book)) == book
+}
