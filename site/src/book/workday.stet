@@ -58,6 +58,11 @@ pub fn Workday.credits(self, household: HouseholdId) -> Bool {
   @marks.get(household) is some(mark) and mark.is_work()
 }
 
+// Whether the household has worked on this day, or is still expected to.
+pub fn Workday.engages(self, household: HouseholdId) -> Bool {
+  if @marks.get(household) is some(mark) { mark.is_work() } else { @called.has(household) }
+}
+
 pub fn Workday.worker_for(self, household: HouseholdId) -> Worker? {
   (try @marks.get(household)).worker(household)
 }

@@ -1,0 +1,136 @@
+// Whom to call for a job.
+import time { Date }
+import ./book { Book }
+import ./household { HouseholdId, Reason, is_exempt }
+import ./reckoning { behind }
+
+pub type Obstacle = not_a_member | absent(Reason) | resting(Date) | passed_over
+
+pub data Candidate { key id: HouseholdId, behind: Int, last_worked: Date? }
+
+// `reserves` are the other available households, in the order that they'd be called.
+pub data Proposal { crew: List<Candidate>, reserves: List<Candidate> }
+
+// What a crew is wanted for. `passed_over` has those who've told the secretary that they can't
+// come.
+pub data Request { date: Date, size: Size, passed_over: Set<HouseholdId> = Set() }
+
+// Why a household can't be called, or none if it's available.
+pub fn obstacle(book: Book, id: HouseholdId, request: Request) -> Obstacle? {
+  claim (result is none) == is_available(book, id, request)
+
+  (household, date) = (book.households[id], request.date)
+  rules = book.charter.rules_for(date.year)
+  if not household.is_member_on(date) { return :not_a_member }
+  if household.exemption_on(date, rules) is some(reason) { return :absent(reason) }
+  if household.is_away_on(date) { return :absent(:away) }
+
+  for other, workday in book.workdays {
+    if workday.engages(id) and time.days_between(other, date).abs() <= rules.rest_days {
+      return :resting(other)
+    }
+  }
+
+  if request.passed_over.has(id) { :passed_over } else { none }
+}
+
+fn last_worked(book: Book, id: HouseholdId, before: Date) -> Date? {
+  book.workdays
+    .filter_map((date, workday) => {
+      if date < before and workday.credits(id) { some(date) } else { none }
+    })
+    .max()
+}
+
+fn candidates(book: Book, request: Request) -> List<Candidate> {
+  claim is_roster(result, book, request)
+
+  var found = List<Candidate>()
+  for id, _ in book.households {
+    if obstacle(book, id, request) is none {
+      found.push(Candidate {
+        id,
+        behind: book.behind_on(id, request.date),
+        last_worked: last_worked(book, id, request.date),
+      })
+    }
+  }
+
+  found
+}
+
+// A tie goes to whoever has gone longest without working, and then by the order of the register.
+fn Candidate.rank(self) -> (Int, Int, Int) {
+  (-@behind, @last_worked?.day_number() else Int.min_value(), @id)
+}
+
+pub fn propose(book: Book, request: Request) -> Proposal {
+  claim is_roster(result.crew + result.reserves, book, request)
+  claim result.crew.size == min(request.size, result.crew.size + result.reserves.size)
+  claim is_furthest_behind_first(result.crew + result.reserves)
+
+  // Nobody is called while they're excused, or while someone who owes more is left at home.
+  claim every called in result.crew {
+    not is_exempt(
+      book.households[called.id],
+      request.date,
+      book.charter.governing(request.date.year),
+    )
+  }
+
+  claim every id, _ in book.households {
+    if is_available(book, id, request) and not result.crew.any(called => called.id == id) {
+      every called in result.crew {
+        standing(book, called.id, request) >= standing(book, id, request)
+      }
+    }
+  }
+
+  var queue = candidates(book, request)
+  queue.sort_by(candidate => candidate.rank())
+  size = min(request.size, queue.size)
+  Proposal { crew: queue[..size], reserves: queue[size..] }
+}
+
+spec fn standing(book: Book, id: HouseholdId, request: Request) -> Int {
+  behind(id, book.households[id], book.charter, book.workdays, request.date)
+}
+
+spec fn is_available(book: Book, id: HouseholdId, request: Request) -> Bool {
+  (household, date) = (book.households[id], request.date)
+  rules = book.charter.governing(date.year)
+  is_rested = every other, workday in book.workdays {
+    not workday.engages(id) or time.days_between(other, date).abs() > rules.rest_days
+  }
+
+  household.is_member_on(date)
+    and not is_exempt(household, date, rules)
+    and not household.is_away_on(date)
+    and is_rested
+    and not request.passed_over.has(id)
+}
+
+// The list has each available household once, with its true standing, and has no others.
+spec fn is_roster(list: [Candidate], book: Book, request: Request) -> Bool {
+  are_right = every candidate in list {
+    book.households.has(candidate.id)
+      and is_available(book, candidate.id, request)
+      and candidate.behind == standing(book, candidate.id, request)
+  }
+
+  are_all = every id, _ in book.households {
+    not is_available(book, id, request) or any candidate in list { candidate.id == id }
+  }
+
+  are_distinct = every later in 0..list.size {
+    every earlier in 0..later { list[earlier].id != list[later].id }
+  }
+
+  are_right and are_all and are_distinct
+}
+
+spec fn is_furthest_behind_first(list: [Candidate]) -> Bool {
+  every later in 0..list.size {
+    every earlier in 0..later { list[earlier].behind >= list[later].behind }
+  }
+}
