@@ -22,8 +22,7 @@ pub fn obstacle(book: Book, id: HouseholdId, request: Request) -> Obstacle? {
   (household, date) = (book.households[id], request.date)
   rules = book.charter.rules_for(date.year)
   if not household.is_member_on(date) { return :not_a_member }
-  if household.exemption_on(date, rules) is some(reason) { return :absent(reason) }
-  if household.is_away_on(date) { return :absent(:away) }
+  if household.absence_on(date, rules) is some(reason) { return :absent(reason) }
 
   for other, workday in book.workdays {
     if workday.engages(id) and time.days_between(other, date).abs() <= rules.rest_days {

@@ -62,6 +62,12 @@ pub fn Household.is_away_on(self, date: Date) -> Bool {
   @periods.any(period => period.reason == :away and period.covers(date))
 }
 
+// Why the household can't be called on a date, whether it's excused or only away.
+pub fn Household.absence_on(self, date: Date, rules: Rules) -> Reason? {
+  if @exemption_on(date, rules) is some(reason) { return reason }
+  if @is_away_on(date) { :away } else { none }
+}
+
 // What the claims mean by an exemption. It's written apart from the code above, and calls none of
 // it, so that one slip can't change both.
 pub spec fn is_exempt(household: Household, date: Date, rules: Rules) -> Bool {

@@ -1,0 +1,82 @@
+// The village that the page tests use. A test's clock starts on Monday, March 1, 2027.
+//
+//                          2026, 4 days a year          2027, 12 days a year
+//                        carried  owed  given  behind    owed  given  behind
+//   1 Ana                    3      4     1      6         3     1      8
+//   2 Bruno, 65 in June      0      2     1      1         0     0      1
+//   3 Carmen, in office      0      1     1      0         0     1     -1
+//   4 Diego, fined once      0      5     1      4         3     0      7
+//   5 Elena, away           -2      4     0      2         3     0      5
+//   6 Félix, left in May     0      2     1      1
+//   7 Gloria, joined late                                  2     0      2
+import json
+import test_tabs { BrowserTab, css, open_tab }
+import ./book/book { Book }
+import ./book/charter { Amendment, Charter }
+import ./book/fixtures { day, period, quota_of }
+import ./book/household { Details, Period }
+import ./book/workday { Job, Mark }
+import ./desk { Saved }
+
+pub const storage_key = "workday-book"
+
+pub fn book() -> Book {
+  var sauz = Book("El Sauz", Charter(2026, quota_of(4)))
+  agreed_on = day("2026-12-13")
+  sauz.amend(2027, Amendment { rules: quota_of(12), agreed_on }, agreed_on)
+
+  joined = day("2026-01-01")
+  for details in [
+    Details { holder: "Ana Ruiz", barrio: "La Loma", joined, opening: 3 },
+    Details { holder: "Bruno Díaz", born: day("1961-06-15"), joined },
+    Details { holder: "Carmen Paz", joined },
+    Details { holder: "Diego Luna", joined },
+    Details { holder: "Elena Soto", joined, opening: -2 },
+    Details { holder: "Félix Mora", joined, left: day("2026-05-31") },
+    Details { holder: "Gloria Vega", joined: day("2027-01-15") },
+  ] {
+    _ = sauz.register(details)
+  }
+
+  sauz.replace_period(3, none, Period {
+    reason: :office,
+    note: "Tesorera",
+    from: day("2026-04-01"),
+  })
+
+  sauz.replace_period(5, none, period(:away, "2027-01-15", ""))
+
+  hold(edit sauz, "2026-02-08", Job { kind: :road, place: "El Ocotal" }, [
+    (1, :came), (2, :sent(:named("Beto Gil"))), (4, :missed), (6, :came),
+  ])
+  hold(edit sauz, "2026-09-06", Job { kind: :ditch, place: "Los Sabinos" }, [
+    (1, :pardoned), (3, :came), (4, :sent(:holder(5))),
+  ])
+  hold(edit sauz, "2027-01-10", Job { kind: :firebreak, place: "Loma Larga" }, [
+    (1, :came), (3, :came),
+  ])
+  sauz.schedule(day("2027-02-28"), Job { kind: :road, place: "Agua Fría" }, [1, 4])
+  sauz
+}
+
+fn hold(edit sauz: Book, date: Str, job: Job, marks: [(Int, Mark)]) {
+  sauz.schedule(day(date), job, [])
+  for (id, mark) in marks { sauz.mark(day(date), id, mark, day(date)) }
+}
+
+pub fn open_book(kept: Book, address: Str) -> BrowserTab {
+  // A test can write to this area of storage only once the page has been opened.
+  tab = open_tab("/nowhere")
+  tab.store(:unsent, storage_key, json.encode(Saved { book: kept, is_example: false }))
+  tab.visit(address)
+  tab
+}
+
+pub fn open(address: Str) -> BrowserTab { open_book(book(), address) }
+
+// The text of each row of the screen's table, with its cells between bars.
+pub fn rows(tab: BrowserTab) -> List<Text> {
+  tab.texts(css("tbody td:not(:empty)"))
+    .chunks(tab.count(css("thead th")))
+    .map(cells => cells.join(" | "))
+}

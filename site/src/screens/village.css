@@ -1,0 +1,2 @@
+.holder { display: flex; flex-wrap: wrap; align-items: baseline; gap: 0.125rem 0.5rem; }
+.holder-name { font-weight: 600; }

@@ -1,0 +1,123 @@
+// The first screen: how every household stands.
+import fields
+import messages
+import time { Date }
+import extra/data_table
+import ../book/household { Reason }
+import ../book/summary { Line, Summary }
+import ../desk
+import ../layout { Layout }
+import ../parts/standing { ReasonBadge, StandingBar }
+import ../parts/year_picker { YearPicker }
+import ../words
+
+table Say                       | text: Literal? {
+  title                         | `Households`
+  as_of(date: Date)             | `How each household stands on {date, date, long}`
+  workdays_held                 | `Workdays held`
+  days_given                    | `Days given`
+  days_behind                   | `Days still owed`
+  households_behind             | `Households behind`
+  out_of(part: Int, whole: Int) | `{part} of {whole}`
+  household                     | `Household`
+  carried                       | `Carried in`
+  owed                          | `Owed`
+  given                         | `Given`
+  standing                      | `Standing`
+  search                        | `Find a household`
+  no_households                 | `There are no households in this year.`
+}
+
+Say is translated
+
+data Row {
+  id: Int,
+  holder: Text,
+  barrio: Text,
+  absence: Reason?,
+  carried: Int,
+  owed: Int,
+  given: Int,
+  behind: Int,
+}
+
+Row is fields.Fields
+
+pub view Village(edit year: Int? = none) at "/" in Layout {
+  live shown_year = year_picker.known(@year) else max(desk.today.year, desk.book.charter.first_year)
+  live totals = summary.of_year(desk.book, @shown_year, desk.today)
+
+  <title>"{say(:title)} · {desk.book.village}"</title>
+  <header>
+    <hgroup>
+      <h1>{desk.book.village}</h1>
+      <p>{say(:as_of(@totals.through))}</p>
+    </hgroup>
+    <YearPicker year={@shown_year} on.pick={@year = value}/>
+  </header>
+  <Totals totals={@totals}/>
+  <Standings totals={@totals}/>
+}
+
+view Totals(totals: Summary) {
+  <dl class="stats">
+    <div><dt>{say(:workdays_held)}</dt><dd>"{totals.dates_held(desk.book).size}"</dd></div>
+    <div><dt>{say(:days_given)}</dt><dd>"{totals.days_given()}"</dd></div>
+    <div><dt>{say(:days_behind)}</dt><dd>"{totals.days_behind()}"</dd></div>
+    <div>
+      <dt>{say(:households_behind)}</dt>
+      <dd>{say(:out_of(totals.households_behind(), totals.lines.size))}</dd>
+    </div>
+  </dl>
+}
+
+fn row_for(line: Line, through: Date) -> Row {
+  (household, statement) = (desk.book.households[line.id], line.statement)
+  Row {
+    id: line.id,
+    holder: household.details.holder,
+    barrio: household.details.barrio,
+    absence: household.absence_on(through, desk.book.charter.rules_for(through.year)),
+    carried: statement.carried,
+    owed: statement.owed(),
+    given: statement.given(),
+    behind: statement.behind(),
+  }
+}
+
+view Standings(totals: Summary) {
+  live rows = totals.lines.map(line => row_for(line, totals.through))
+  live scale = @rows.map(row => row.behind.abs()).max() else 0
+  live columns = [
+    data_table.column("holder", say(:household), cell_class: "wrap", also_shows: ["barrio"]),
+    data_table.column("carried", say(:carried), width: 130, searchable: false),
+    data_table.column("owed", say(:owed), width: 100, searchable: false),
+    data_table.column("given", say(:given), width: 100, searchable: false),
+    data_table.column("behind", say(:standing), width: 300, searchable: false),
+  ]
+  live table =
+    data_table.table(@rows, row => "{row.id}", @columns, default_sort: "-behind", is_paged: false)
+
+  <div class="stack">
+    <data_table.Search table={@table} label={say(:search)}/>
+    <data_table.Table table={@table} label={say(:title)} empty={say(:no_households)}>
+      view cell(row, field) {
+        match field {
+          "holder" => <Holder row={row}/>
+          "carried" => "{words.short_standing(row.carried)}"
+          "behind" => <StandingBar behind={row.behind} scale={@scale}/>
+          else => "{@table.cell_text(row, field)}"
+        }
+      }
+    </data_table.Table>
+  </div>
+}
+
+view Holder(row: Row) {
+  <span class="holder">
+    <span class="holder-name">{row.holder}</span>
+    " "
+    <small class="muted">"{row.barrio} "</small>
+    if row.absence is some(reason) { <ReasonBadge reason={reason}/> }
+  </span>
+}

@@ -1,0 +1,62 @@
+import test_tabs { css, open_tab, wait }
+import ../el_sauz { rows }
+
+with test_tabs
+
+test "the first visit shows the example village" {
+  tab = open_tab("/")
+  expect tab.texts(css("h1")) == ["San Isidro del Monte"]
+  expect rows(tab).size > 10
+}
+
+test "households are listed furthest behind first, with this year's figures" {
+  tab = el_sauz.open("/")
+  expect tab.is_visible("How each household stands on March 1, 2027")
+  expect tab.texts(css(".stats dd")) == ["1", "2", "23", "5 of 6"]
+  expect rows(tab) == [
+    "Ana Ruiz La Loma | 6 behind | 3 | 1 | 8 days behind",
+    "Diego Luna | 4 behind | 3 | 0 | 7 days behind",
+    "Elena Soto Away | 2 behind | 3 | 0 | 5 days behind",
+    "Gloria Vega | 0 | 2 | 0 | 2 days behind",
+    "Bruno Díaz Excused for age | 1 behind | 0 | 0 | 1 day behind",
+    "Carmen Paz In office | 0 | 0 | 1 | 1 day ahead",
+  ]
+}
+
+test "each bar is as long as its figure, and points the other way for days ahead" {
+  tab = el_sauz.open("/")
+  bars = tab.bounding_boxes(css(".bar"))
+  expect bars.map(bar => (bar.width / bars[5].width).round()) == [8.0, 7.0, 5.0, 2.0, 1.0, 1.0]
+  expect bars[5].x < bars[4].x
+}
+
+test "an earlier year has its own members, under its own rules" {
+  tab = el_sauz.open("/")
+  tab.type("Year", "2026")
+  expect tab.texts(css(".stats dd")) == ["2", "5", "14", "5 of 6"]
+  expect rows(tab) == [
+    "Ana Ruiz La Loma | 3 behind | 4 | 1 | 6 days behind",
+    "Diego Luna | 0 | 5 | 1 | 4 days behind",
+    "Elena Soto | 2 ahead | 4 | 0 | 2 days behind",
+    "Bruno Díaz Excused for age | 0 | 2 | 1 | 1 day behind",
+    "Félix Mora | 0 | 2 | 1 | 1 day behind",
+    "Carmen Paz In office | 0 | 1 | 1 | Up to date",
+  ]
+}
+
+test "a year that the book doesn't have shows the present one" {
+  expect el_sauz.open("/?year=1900").value("Year") == "2027"
+}
+
+test "the search ignores accents" {
+  tab = el_sauz.open("/")
+  tab.type("Find a household", "diaz")
+  wait(1s)
+  expect tab.texts(css(".holder-name")) == ["Bruno Díaz"]
+}
+
+test "a page that's left open follows the date" {
+  tab = el_sauz.open("/")
+  wait(24h)
+  expect tab.is_visible("How each household stands on March 2, 2027")
+}
