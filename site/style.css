@@ -14,7 +14,7 @@
 }
 
 h1 { font-size: clamp(1.75rem, 4vw, 2.5rem); letter-spacing: -0.01em; overflow-wrap: anywhere; }
-h2 { font-size: 1.3rem; }
+h2 { font-family: var(--font-heading); font-size: 1.4rem; }
 
 .brand { font-family: var(--font-heading); font-size: 1.2rem; }
 

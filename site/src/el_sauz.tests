@@ -76,7 +76,7 @@ pub fn open(address: Str) -> BrowserTab { open_book(book(), address) }
 
 // The text of each row of the screen's table, with its cells between bars.
 pub fn rows(tab: BrowserTab) -> List<Text> {
-  tab.texts(css("tbody td:not(:empty)"))
+  tab.texts(css("tbody td:not([colspan])"))
     .chunks(tab.count(css("thead th")))
     .map(cells => cells.join(" | "))
 }

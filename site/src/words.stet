@@ -1,7 +1,7 @@
 // Wording that several screens share.
 import messages
 import ./book/household { Reason }
-import ./book/workday { Job }
+import ./book/workday { Job, Kind }
 
 table Say                 | text: Literal? {
   behind(days: Int)       | `{days, plural, one {# day behind} other {# days behind}}`
@@ -13,6 +13,10 @@ table Say                 | text: Literal? {
   age                     | `Excused for age`
   illness                 | `Excused for illness`
   away                    | `Away`
+  road                    | `Road`
+  ditch                   | `Ditch`
+  firebreak               | `Firebreak`
+  other                   | `Other work`
 }
 
 Say is translated
@@ -39,4 +43,18 @@ pub fn reason(why: Reason) -> Text {
     :illness => say(:illness)
     :away => say(:away)
   }
+}
+
+pub fn kind(work: Kind) -> Text {
+  match work {
+    :road => say(:road)
+    :ditch => say(:ditch)
+    :firebreak => say(:firebreak)
+    :other => say(:other)
+  }
+}
+
+pub fn job(work: Job) -> Text {
+  if work.place.is_empty() { return kind(work.kind) }
+  if work.kind == :other { work.place } else { "{kind(work.kind)}, {work.place}" }
 }

@@ -115,7 +115,7 @@ view Standings(totals: Summary) {
 
 view Holder(row: Row) {
   <span class="holder">
-    <span class="holder-name">{row.holder}</span>
+    <a class="row-link holder-name" href="/households/{row.id}">{row.holder}</a>
     " "
     <small class="muted">"{row.barrio} "</small>
     if row.absence is some(reason) { <ReasonBadge reason={reason}/> }
