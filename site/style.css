@@ -21,6 +21,11 @@ h2 { font-family: var(--font-heading); font-size: 1.4rem; }
 .shell > main { padding-top: 4.5rem; }
 .stats dd { font-family: var(--font-heading); font-size: 2rem; }
 
+.tools { --gap: 0.125rem; flex-wrap: nowrap; }
+
+/* Two fields side by side, for as long as there's room. */
+.pair { display: grid; grid-template-columns: repeat(auto-fit, minmax(min(11rem, 100%), 1fr)); gap: 1rem; align-items: end; }
+
 /* Papel picado hangs under the bar. One cut-paper flag is the mask, and the colors show through. */
 .bunting {
   position: absolute;
@@ -37,6 +42,6 @@ h2 { font-family: var(--font-heading); font-size: 1.4rem; }
 .bunting + * { margin-top: 0; }
 
 @media print {
-  .bunting { display: none; }
+  .bunting, .tools { display: none; }
   .shell > main { padding-top: 0; }
 }

@@ -3,6 +3,7 @@ import json { Json }
 import locale
 import storage
 import time { Date }
+import extra/undo
 import ./book/book { Book }
 import ./book/example
 
@@ -11,10 +12,39 @@ pub data Saved is Json { book: Book? = none, is_example: Bool = true }
 
 pub var today = local_today()
 
-live slot = storage.slot("workday-book", Saved {}, area: :unsent)
+var history = undo.History<Saved>.new(max_steps: 50)
+
+// Undoing past another tab's change would erase it, so such a change ends the history.
+live slot =
+  storage.slot("workday-book", Saved {}, area: :unsent, on.outside_change: @history.clear())
 
 pub live book = @slot.value.book else example.book(@today)
 pub live is_example = @slot.value.is_example
+pub live can_undo = @history.can_undo()
+pub live can_redo = @history.can_redo()
+
+// Makes a change to the newest saved book, and saves it. A change that fails is dropped whole.
+pub fn change<R: Owned, E>(make_change: pure fn(edit Book) -> R fails E) -> R fails E {
+  shown = copy @book
+  (before, outcome) = @slot.change(saved => {
+    var changed = copy saved.book else shown
+    result = make_change(edit changed)
+    (replace(edit saved, Saved { ..saved, book: changed }), result)
+  })
+
+  if before != @slot.value { @history.record(before) }
+  outcome
+}
+
+pub fn undo_change() {
+  var saved = copy @slot.value
+  if @history.undo(edit saved) { @slot.set(saved) }
+}
+
+pub fn redo_change() {
+  var saved = copy @slot.value
+  if @history.redo(edit saved) { @slot.set(saved) }
+}
 
 fn local_today() -> Date { locale.local_date(Clock.now()) else time.date(Clock.now()) }
 
@@ -22,6 +52,10 @@ fn local_today() -> Date { locale.local_date(Clock.now()) else time.date(Clock.n
 task follow_the_date {
   loop {
     await sleep(1m)
-    @today = local_today()
+    date = local_today()
+
+    // Otherwise Undo could take back a rule whose year has just ended.
+    if date.year != @today.year { @history.clear() }
+    @today = date
   }
 }

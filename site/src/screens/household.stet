@@ -1,21 +1,32 @@
 // One household: its years at a glance, and the dates behind each figure.
+import icons { Icon }
 import messages
+import router
 import time { Date }
+import widgets/dialog
+import widgets/toasts
 import ../book/household { Household, HouseholdId, age_on }
 import ../desk
+import ../forms/household_form { HouseholdForm }
 import ../layout { Layout }
 import ../parts/entries { EntryTable }
+import ../parts/missing { Missing }
 import ../parts/standing { ReasonBadge, StandingText }
 import ../parts/year_bands { YearBands }
-import ../parts/missing { Missing }
+import ../refusals
 
-table Say            | text: Literal? {
-  age(years: Int)    | `Aged {years}`
-  joined(date: Date) | `Member from {date, date, long}`
-  left(date: Date)   | `Last day {date, date, long}`
-  years              | `Year by year`
-  no_years           | `This household’s first year hasn’t begun.`
-  dates(year: Text)  | `The dates behind {year}`
+table Say                     | text: Literal? {
+  age(years: Int)             | `Aged {years}`
+  joined(date: Date)          | `Member from {date, date, long}`
+  left(date: Date)            | `Last day {date, date, long}`
+  years                       | `Year by year`
+  no_years                    | `This household’s first year hasn’t begun.`
+  dates(year: Text)           | `The dates behind {year}`
+  edit_details                | `Edit`
+  remove                      | `Remove`
+  remove_question(name: Text) | `Remove {name} from the book?`
+  remove_detail               | `This is for a household that was entered by mistake. If it has left, give it a last day instead.`
+  remove_accept               | `Remove the household`
 }
 
 Say is translated
@@ -43,7 +54,26 @@ fn facts(household: Household) -> Text {
   known.join(" · ")
 }
 
+action remove(id: HouseholdId) {
+  skip if running
+
+  is_sure = await dialog.confirm(
+    say(:remove_question(desk.book.holder_of(id))),
+    detail: say(:remove_detail),
+    accept: say(:remove_accept),
+    is_destructive: true,
+  )
+  if not is_sure { return }
+  desk.change(book => book.unregister(id)) catch refusal {
+    return toasts.show(refusals.explain(refusal), kind: :error)
+  }
+
+  router.replace("/")
+}
+
 view Heading(id: HouseholdId, household: Household) {
+  var is_editing = false
+
   live rules = desk.book.charter.rules_for(desk.today.year)
 
   <header>
@@ -51,9 +81,17 @@ view Heading(id: HouseholdId, household: Household) {
       <h1>{household.details.holder}</h1>
       <p>{facts(household)}</p>
     </hgroup>
+    if not desk.book.has_history(id) {
+      <button class="ghost" on.click={remove(id)}>{say(:remove)}</button>
+    }
+    <button on.click={@is_editing = true}><Icon name={icons.pencil}/>{say(:edit_details)}</button>
   </header>
+  if @is_editing {
+    <HouseholdForm id={id} details={household.details} on.close={@is_editing = false}/>
+  }
   <p class="row today">
     <StandingText behind={desk.book.behind_on(id, desk.today)}/>
+    " "
     if household.is_member_on(desk.today)
         and household.absence_on(desk.today, @rules) is some(reason) {
       <ReasonBadge reason={reason}/>

@@ -1,11 +1,13 @@
 // The first screen: how every household stands.
 import fields
+import icons { Icon }
 import messages
 import time { Date }
 import extra/data_table
-import ../book/household { Reason }
+import ../book/household { Details, Reason }
 import ../book/summary { Line, Summary }
 import ../desk
+import ../forms/household_form { HouseholdForm }
 import ../layout { Layout }
 import ../parts/standing { ReasonBadge, StandingBar }
 import ../parts/year_picker { YearPicker }
@@ -26,6 +28,9 @@ table Say                       | text: Literal? {
   standing                      | `Standing`
   search                        | `Find a household`
   no_households                 | `There are no households in this year.`
+  add                           | `Add a household`
+  others(count: Int)            | `{count} more in the register`
+  others_hint                   | `These households had left before this year, or hadn’t yet joined.`
 }
 
 Say is translated
@@ -44,6 +49,8 @@ data Row {
 Row is fields.Fields
 
 pub view Village(edit year: Int? = none) at "/" in Layout {
+  var is_adding = false
+
   live shown_year = year_picker.known(@year) else max(desk.today.year, desk.book.charter.first_year)
   live totals = summary.of_year(desk.book, @shown_year, desk.today)
 
@@ -54,9 +61,18 @@ pub view Village(edit year: Int? = none) at "/" in Layout {
       <p>{say(:as_of(@totals.through))}</p>
     </hgroup>
     <YearPicker year={@shown_year} on.pick={@year = value}/>
+    <button on.click={@is_adding = true}><Icon name={icons.plus}/>{say(:add)}</button>
   </header>
   <Totals totals={@totals}/>
   <Standings totals={@totals}/>
+  <Unlisted totals={@totals}/>
+  if @is_adding {
+    <HouseholdForm
+      id={none}
+      details={Details { holder: "", joined: desk.today }}
+      on.close={@is_adding = false}
+    />
+  }
 }
 
 view Totals(totals: Summary) {
@@ -120,4 +136,20 @@ view Holder(row: Row) {
     <small class="muted">"{row.barrio} "</small>
     if row.absence is some(reason) { <ReasonBadge reason={reason}/> }
   </span>
+}
+
+view Unlisted(totals: Summary) {
+  live ids = desk.book.households.keys().filter(id => not totals.lines.any(line => line.id == id))
+
+  if not @ids.is_empty() {
+    <details>
+      <summary>{say(:others(@ids.size))}</summary>
+      <p class="muted">{say(:others_hint)}</p>
+      <ul>
+        for id in @ids {
+          <li><a href="/households/{id}">{desk.book.holder_of(id)}</a></li>
+        }
+      </ul>
+    </details>
+  }
 }

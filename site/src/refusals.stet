@@ -1,0 +1,28 @@
+// What the secretary is told when the book refuses a change.
+import messages
+import ./book/book { Refusal }
+import ./desk
+
+table Say                     | text: Literal? {
+  name_is_blank               | `Give the holder’s name.`
+  name_is_taken               | `Another household has that name. Add a second surname or a nickname to tell them apart.`
+  household_has_history       | `This household is on a roll, so it stays in the book. Give it a last day instead.`
+  date_is_taken               | `That date already has a workday.`
+  before_the_book(year: Text) | `The book begins in {year}.`
+  not_held_yet                | `A roll can’t be taken before its day.`
+  gone                        | `That’s no longer in the book.`
+}
+
+Say is translated
+
+pub fn explain(refusal: Refusal) -> Text {
+  match refusal {
+    :name_is_blank => say(:name_is_blank)
+    :name_is_taken => say(:name_is_taken)
+    :household_has_history => say(:household_has_history)
+    :date_is_taken => say(:date_is_taken)
+    :before_the_book => say(:before_the_book("{desk.book.charter.first_year}"))
+    :not_held_yet => say(:not_held_yet)
+    :gone => say(:gone)
+  }
+}
