@@ -6,6 +6,7 @@ import time { Date }
 import extra/undo
 import ./book/book { Book }
 import ./book/example
+import ./book/household { Details, HouseholdId, Period }
 
 // Until something is saved there's no book, and the example village stands in.
 pub data Saved is Json { book: Book? = none, is_example: Bool = true }
@@ -24,7 +25,7 @@ pub live can_undo = @history.can_undo()
 pub live can_redo = @history.can_redo()
 
 // Makes a change to the newest saved book, and saves it. A change that fails is dropped whole.
-pub fn change<R: Owned, E>(make_change: pure fn(edit Book) -> R fails E) -> R fails E {
+fn change<R: Owned, E>(make_change: pure fn(edit Book) -> R fails E) -> R fails E {
   shown = copy @book
   (before, outcome) = @slot.change(saved => {
     var changed = copy saved.book else shown
@@ -58,4 +59,16 @@ task follow_the_date {
     if date.year != @today.year { @history.clear() }
     @today = date
   }
+}
+
+// The changes that the screens can make.
+
+pub fn register(details: Details) { _ = change(book => book.register(details)) }
+
+pub fn revise(id: HouseholdId, details: Details) { change(book => book.revise(id, details)) }
+
+pub fn unregister(id: HouseholdId) { change(book => book.unregister(id)) }
+
+pub fn replace_period(id: HouseholdId, before: Period?, after: Period?) {
+  change(book => book.replace_period(id, before, after))
 }

@@ -1,5 +1,6 @@
 // What the secretary is told when the book refuses a change.
 import messages
+import widgets/toasts
 import ./book/book { Refusal }
 import ./desk
 
@@ -26,3 +27,6 @@ pub fn explain(refusal: Refusal) -> Text {
     :gone => say(:gone)
   }
 }
+
+// This is for a change that has no form in which to show the reason.
+pub fn announce(refusal: Refusal) { toasts.show(explain(refusal), kind: :error) }

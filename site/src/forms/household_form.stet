@@ -100,7 +100,7 @@ fn signed(days: Int, direction: Direction) -> Opening? {
 }
 
 fn save(id: HouseholdId?, details: Details) {
-  if id is some(known) { return desk.change(book => book.revise(known, details)) }
-  _ = desk.change(book => book.register(details))
+  if id is some(known) { return desk.revise(known, details) }
+  desk.register(details)
   toasts.show(say(:added(details.holder)), kind: :success)
 }

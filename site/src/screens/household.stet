@@ -4,13 +4,13 @@ import messages
 import router
 import time { Date }
 import widgets/dialog
-import widgets/toasts
 import ../book/household { Household, HouseholdId, age_on }
 import ../desk
 import ../forms/household_form { HouseholdForm }
 import ../layout { Layout }
 import ../parts/entries { EntryTable }
 import ../parts/missing { Missing }
+import ../parts/periods { Periods }
 import ../parts/standing { ReasonBadge, StandingText }
 import ../parts/year_bands { YearBands }
 import ../refusals
@@ -36,6 +36,7 @@ pub view HouseholdScreen(id: HouseholdId) at "/households/{id}" in Layout {
     <title>{household.details.holder}</title>
     <Heading id={id} household={household}/>
     <Years id={id} household={household}/>
+    <Periods id={id} periods={household.periods}/>
   } else {
     <Missing/>
   }
@@ -64,9 +65,7 @@ action remove(id: HouseholdId) {
     is_destructive: true,
   )
   if not is_sure { return }
-  desk.change(book => book.unregister(id)) catch refusal {
-    return toasts.show(refusals.explain(refusal), kind: :error)
-  }
+  desk.unregister(id) catch refusal { return refusals.announce(refusal) }
 
   router.replace("/")
 }
