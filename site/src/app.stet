@@ -4,6 +4,8 @@ import calls { CallError }
 import ./layout { Layout }
 import ./parts/missing { Missing }
 import ./screens/household
+import ./screens/roll
 import ./screens/village
+import ./screens/workdays
 
 view NotFound(_error: CallError) at else in Layout { <Missing/> }

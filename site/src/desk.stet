@@ -7,6 +7,7 @@ import extra/undo
 import ./book/book { Book }
 import ./book/example
 import ./book/household { Details, HouseholdId, Period }
+import ./book/workday { Job }
 
 // Until something is saved there's no book, and the example village stands in.
 pub data Saved is Json { book: Book? = none, is_example: Bool = true }
@@ -72,3 +73,14 @@ pub fn unregister(id: HouseholdId) { change(book => book.unregister(id)) }
 pub fn replace_period(id: HouseholdId, before: Period?, after: Period?) {
   change(book => book.replace_period(id, before, after))
 }
+
+pub fn schedule(date: Date, job: Job, called: [HouseholdId]) {
+  change(book => book.schedule(date, job, called))
+}
+
+pub fn reschedule(from: Date, to: Date, job: Job) {
+  now = @today
+  change(book => book.reschedule(from, to, job, now))
+}
+
+pub fn cancel(date: Date) { change(book => book.cancel(date)) }

@@ -11,6 +11,7 @@ table Say    | text: Literal? {
   households | `Households`
   undo       | `Undo`
   redo       | `Redo`
+  workdays   | `Workdays`
 }
 
 Say is translated
@@ -24,6 +25,9 @@ pub view Layout(children: view()) {
       <nav>
         <a href="/" aria-current={if @section == "households" { "page" }}>
           <Icon name={icons.house}/>{say(:households)}
+        </a>
+        <a href="/workdays" aria-current={if @section == "workdays" { "page" }}>
+          <Icon name={icons.calendar_check}/>{say(:workdays)}
         </a>
       </nav>
       <Tools/>
