@@ -7,7 +7,7 @@ import extra/undo
 import ./book/book { Book }
 import ./book/example
 import ./book/household { Details, HouseholdId, Period }
-import ./book/workday { Job }
+import ./book/workday { Job, Mark }
 
 // Until something is saved there's no book, and the example village stands in.
 pub data Saved is Json { book: Book? = none, is_example: Bool = true }
@@ -84,3 +84,19 @@ pub fn reschedule(from: Date, to: Date, job: Job) {
 }
 
 pub fn cancel(date: Date) { change(book => book.cancel(date)) }
+
+pub fn set_called(date: Date, id: HouseholdId, is_called: Bool) {
+  change(book => book.set_called(date, id, is_called))
+}
+
+pub fn set_mark(date: Date, id: HouseholdId, mark: Mark) {
+  now = @today
+  change(book => book.mark(date, id, mark, now))
+}
+
+pub fn unmark(date: Date, id: HouseholdId) { change(book => book.unmark(date, id)) }
+
+pub fn mark_rest_as_came(date: Date) {
+  now = @today
+  change(book => book.mark_rest_as_came(date, now))
+}

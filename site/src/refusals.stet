@@ -1,17 +1,21 @@
 // What the secretary is told when the book refuses a change.
 import messages
+import time { Date }
 import widgets/toasts
 import ./book/book { Refusal }
+import ./book/household { HouseholdId }
+import ./book/workday { AlreadyCounted, Mark }
 import ./desk
 
-table Say                     | text: Literal? {
-  name_is_blank               | `Give the holder’s name.`
-  name_is_taken               | `Another household has that name. Add a second surname or a nickname to tell them apart.`
-  household_has_history       | `This household is on a roll, so it stays in the book. Give it a last day instead.`
-  date_is_taken               | `That date already has a workday.`
-  before_the_book(year: Text) | `The book begins in {year}.`
-  not_held_yet                | `A roll can’t be taken before its day.`
-  gone                        | `That’s no longer in the book.`
+table Say                                     | text: Literal? {
+  name_is_blank                               | `Give the holder’s name.`
+  name_is_taken                               | `Another household has that name. Add a second surname or a nickname to tell them apart.`
+  household_has_history                       | `This household is on a roll, so it stays in the book. Give it a last day instead.`
+  date_is_taken                               | `That date already has a workday.`
+  before_the_book(year: Text)                 | `The book begins in {year}.`
+  not_held_yet                                | `A roll can’t be taken before its day.`
+  gone                                        | `That’s no longer in the book.`
+  already_counted(worker: Text, holder: Text) | `{worker} is already counted for {holder} that day. One person’s day goes to one household.`
 }
 
 Say is translated
@@ -30,3 +34,18 @@ pub fn explain(refusal: Refusal) -> Text {
 
 // This is for a change that has no form in which to show the reason.
 pub fn announce(refusal: Refusal) { toasts.show(explain(refusal), kind: :error) }
+
+// Marks a roll, or returns why it couldn't.
+pub fn try_marking(date: Date, id: HouseholdId, mark: Mark) -> Text? {
+  desk.set_mark(date, id, mark) catch failure {
+    return match failure {
+      Refusal(refusal) => explain(refusal)
+      AlreadyCounted(counted) => {
+        worker = mark.worker(id).map(worker => desk.book.name_of(worker)) else ""
+        say(:already_counted(worker, desk.book.holder_of(counted.household)))
+      }
+    }
+  }
+
+  none
+}

@@ -3,8 +3,8 @@
 import json { Json }
 import time { Date, Year }
 import ./charter { Amendment, Charter }
-import ./household { Details, Household, HouseholdId, Period }
-import ./ledger { Statement }
+import ./household { Details, Household, HouseholdId, Period, Reason }
+import ./ledger { Entry, Statement }
 import ./names
 import ./reckoning { behind }
 import ./workday { AlreadyCounted, Job, Mark, Workday, Workdays, Worker }
@@ -50,6 +50,12 @@ pub fn Book.behind_on(self, id: HouseholdId, date: Date) -> Int {
   ledger.behind_on(id, @households[id], @charter, @workdays, date)
 }
 
+// What a household's mark on one roll comes to.
+pub fn Book.entry_on(self, date: Date, id: HouseholdId) -> Entry? {
+  mark = try (try @workdays.get(date)).marks.get(id)
+  ledger.roll_entry(id, @households[id], @charter.rules_for(date.year), date, mark)
+}
+
 // The rules
 
 // Whether every household stands just as it did in `before`, on each date of an earlier year.
@@ -79,6 +85,18 @@ pub fn Book.withdraw(edit self, year: Year, today: Date) {
 // The register
 
 pub fn Book.holder_of(self, id: HouseholdId) -> Text { @households.get(id)?.details.holder else "" }
+
+// The members who are exempt on a date, and why.
+pub fn Book.exempt_on(self, date: Date) -> Map<HouseholdId, Reason> {
+  rules = @charter.rules_for(date.year)
+  Map.of_pairs(@households.filter_map((id, household) => {
+    if household.is_member_on(date) {
+      some((id, try household.exemption_on(date, rules)))
+    } else {
+      none
+    }
+  }))
+}
 
 fn Book.household_named(self, name: Str) -> HouseholdId? {
   wanted = names.key(name)
@@ -167,6 +185,14 @@ pub fn Book.mark(edit self, date: Date, id: HouseholdId, mark: Mark, today: Date
   @workdays[date].mark(id, mark)
 }
 
+// A holder who has stood in for someone else is left unmarked.
+pub fn Book.mark_rest_as_came(edit self, date: Date, today: Date) {
+  awaited = (@workdays.get(date) else fail Refusal.gone).awaited()
+  for id in awaited {
+    @mark(date, id, :came, today) catch AlreadyCounted(_) { continue }
+  }
+}
+
 pub fn Book.unmark(edit self, date: Date, id: HouseholdId) {
   edit workday = @workdays.get(date) else fail Refusal.gone
   workday.unmark(id)
@@ -183,6 +209,18 @@ pub fn Book.name_of(self, worker: Worker) -> Text {
 
 pub fn Book.worker_named(self, name: Str) -> Worker {
   if @household_named(name) is some(id) { :holder(id) } else { :named(names.tidy(name)) }
+}
+
+// The names of the holders, and of everyone who has been a substitute.
+pub fn Book.known_workers(self) -> List<Text> {
+  var known = Set.of(@households.map((_, household) => copy household.details.holder))
+  for _, workday in @workdays {
+    for _, mark in workday.marks {
+      if mark is :sent(:named(name)) { known.add(name) }
+    }
+  }
+
+  known.keys()
 }
 
 // A roll can't tell that "Jose Luna" is "José Luna", or that a substitute has since become a

@@ -38,7 +38,7 @@ fn month_entry(household: Household, rules: Rules, date: Date) -> Entry? {
   Entry { date, event: :due, owed }
 }
 
-fn roll_entry(
+pub fn roll_entry(
   id: HouseholdId,
   household: Household,
   rules: Rules,

@@ -3,13 +3,18 @@ import icons { Icon }
 import locale
 import messages
 import router
+import text_search
 import time { Date }
 import widgets/dialog
+import ../book/household { HouseholdId }
 import ../book/workday { Workday }
 import ../desk
 import ../forms/workday_form { WorkdayForm }
 import ../layout { Layout }
 import ../parts/missing { Missing }
+import ../parts/roll_line { RollLine }
+import ../parts/standing { ReasonBadge }
+import ../refusals
 import ../words
 
 table Say         | text: Literal? {
@@ -18,6 +23,17 @@ table Say         | text: Literal? {
   delete_question | `Delete this workday?`
   delete_detail   | `The days that were given at it, and any fines, go with it.`
   delete_accept   | `Delete the workday`
+  came            | `Came`
+  sent            | `Sent a substitute`
+  missed          | `Missed`
+  pardoned        | `Excused for the day`
+  awaited         | `Still to mark`
+  listed          | `On the roll`
+  everyone        | `Whole village`
+  search          | `Find a household`
+  rest_came       | `The rest came`
+  nobody          | `No household to show.`
+  exempt          | `Exempt on this date`
 }
 
 Say is translated
@@ -26,6 +42,9 @@ pub view RollScreen(date: Date) at "/workdays/{date}" in Layout {
   if desk.book.workdays.get(date) is some(workday) {
     <title>"{words.job(workday.job)} · {locale.date(date)}"</title>
     <Heading date={date} workday={workday}/>
+    if date <= desk.today { <Counts workday={workday}/> }
+    <Roll date={date} workday={workday}/>
+    <Exempt date={date}/>
   } else {
     <Missing/>
   }
@@ -55,5 +74,84 @@ view Heading(date: Date, workday: Workday) {
   </header>
   if @is_editing {
     <WorkdayForm editing={date} job={workday.job} on.close={@is_editing = false}/>
+  }
+}
+
+view Counts(workday: Workday) {
+  marks = workday.marks.values()
+
+  <dl class="stats">
+    <div><dt>{say(:came)}</dt><dd>"{marks.count(mark => mark == :came)}"</dd></div>
+    <div><dt>{say(:sent)}</dt><dd>"{marks.count(mark => mark is :sent(_))}"</dd></div>
+    <div><dt>{say(:missed)}</dt><dd>"{marks.count(mark => mark == :missed)}"</dd></div>
+    <div><dt>{say(:pardoned)}</dt><dd>"{marks.count(mark => mark == :pardoned)}"</dd></div>
+    <div><dt>{say(:awaited)}</dt><dd>"{workday.awaited().size}"</dd></div>
+  </dl>
+}
+
+fn by_name(take ids: List<HouseholdId>) -> List<HouseholdId> {
+  locale.sort_by(edit ids, id => desk.book.holder_of(id))
+  ids
+}
+
+view Roll(date: Date, workday: Workday) {
+  var shows_everyone = workday.called.is_empty()
+  var search = ""
+
+  // A search looks through the whole village, since it's often for someone who came uncalled.
+  live shown = by_name(desk.book.households.filter_map((id, household) => {
+    is_wide = @shows_everyone or not @search.is_blank()
+    is_shown = workday.lists(id) or (is_wide and household.is_member_on(date))
+    if is_shown and text_search.contains(household.details.holder, @search.trim()) {
+      some(id)
+    } else {
+      none
+    }
+  }))
+
+  <div class="stack">
+    <div class="row">
+      <div class="segmented">
+        <button aria-pressed={not @shows_everyone} on.click={@shows_everyone = false}>
+          {say(:listed)}
+        </button>
+        <button aria-pressed={@shows_everyone} on.click={@shows_everyone = true}>
+          {say(:everyone)}
+        </button>
+      </div>
+      <input
+        type="search"
+        aria-label={say(:search)}
+        placeholder={say(:search)}
+        value={edit @search}
+      />
+      if date <= desk.today and not workday.awaited().is_empty() {
+        <button
+          class="end"
+          on.click={desk.mark_rest_as_came(date) catch refusal { refusals.announce(refusal) }}
+        >
+          <Icon name={icons.check_check}/>{say(:rest_came)}
+        </button>
+      }
+    </div>
+    if @shown.is_empty() { <p class="empty">{say(:nobody)}</p> }
+    <ul class="list roll" tabindex="-1">
+      for id in @shown { <RollLine date={date} workday={workday} id={id}/> }
+    </ul>
+  </div>
+}
+
+view Exempt(date: Date) {
+  live exempt = desk.book.exempt_on(date)
+
+  if not @exempt.is_empty() {
+    <section>
+      <h2>{say(:exempt)}</h2>
+      <ul class="exempt">
+        for id in by_name(@exempt.keys()) {
+          <li>"{desk.book.holder_of(id)} "<ReasonBadge reason={@exempt[id]}/></li>
+        }
+      </ul>
+    </section>
   }
 }

@@ -1,0 +1,78 @@
+// Asks who came in a household's place.
+import locale
+import messages
+import text_search
+import time { Date }
+import widgets/combobox
+import ../book/household { HouseholdId }
+import ../book/workday { Mark }
+import ../desk
+import ../refusals
+import ./form_dialog { FormDialog }
+
+table Say             | text: Literal? {
+  title(holder: Text) | `Who came for {holder}?`
+  name                | `Substitute’s name`
+  hint(holder: Text)  | `The day is credited to {holder}, and to no other household.`
+  accept              | `Credit the day`
+  needs_name          | `Give the substitute’s name.`
+}
+
+Say is translated
+
+const max_suggestions = 6
+
+// Offering the names that the book knows keeps one person from being entered under two.
+fn suggestions(id: HouseholdId, typed: Str) -> List<Text> {
+  var found = desk.book.known_workers().filter(name => {
+    name != desk.book.holder_of(id) and text_search.contains(name, typed)
+  })
+
+  locale.sort_by(edit found, name => name)
+  found.truncate(max_suggestions)
+  found
+}
+
+fn substitute_in(date: Date, id: HouseholdId) -> Text {
+  mark = desk.book.workdays.get(date)?.marks.get(id)
+  if mark is some(:sent(worker)) { desk.book.name_of(worker) } else { "" }
+}
+
+pub view SubstituteForm(date: Date, id: HouseholdId, on.close) {
+  var name = substitute_in(date, id)
+  var problem: Text? = none
+
+  fn submit() {
+    if @name.is_blank() {
+      @problem = say(:needs_name)
+      return
+    }
+
+    worker = desk.book.worker_named(@name)
+    mark: Mark = if worker == :holder(id) { :came } else { :sent(worker) }
+    @problem = refusals.try_marking(date, id, mark)
+    if @problem is none { on.close() }
+  }
+
+  holder = desk.book.holder_of(id)
+
+  <FormDialog
+    title={say(:title(holder))}
+    accept={say(:accept)}
+    problem={@problem}
+    on.accept={submit()}
+    on.close={on.close()}
+  >
+    <p class="muted">{say(:hint(holder))}</p>
+    <combobox.Combobox
+      aria-label={say(:name)}
+      placeholder={say(:name)}
+      text={@name}
+      options={suggestions(id, @name)}
+      on.input={@name = value}
+      on.pick={@name = value}
+    >
+      view row(known) { {known} }
+    </combobox.Combobox>
+  </FormDialog>
+}

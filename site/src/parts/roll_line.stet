@@ -1,0 +1,140 @@
+// One household's line on a roll.
+import messages
+import time { Date }
+import widgets/toasts
+import ../book/household { HouseholdId, Reason }
+import ../book/workday { Mark, Workday }
+import ../desk
+import ../forms/substitute_form { SubstituteForm }
+import ../refusals
+import ./standing { ReasonBadge }
+
+table Say                | text: Literal? {
+  called                 | `Called`
+  call(holder: Text)     | `Call {holder}`
+  came                   | `Came`
+  sent                   | `Substitute`
+  missed                 | `Missed`
+  pardoned               | `Excused`
+  sent_whom(name: Text)  | `Sent {name}`
+  stood_in(holder: Text) | `Worked for {holder}`
+  fined(days: Int)       | `{days, plural, one {Fined # day} other {Fined # days}}`
+}
+
+Say is translated
+
+type Choice = came | sent | missed | pardoned
+
+table choice_of(mark: Mark) -> Choice {
+  :came     => :came
+  :sent(_)  => :sent
+  :missed   => :missed
+  :pardoned => :pardoned
+}
+
+fn label(choice: Choice) -> Text {
+  match choice {
+    :came => say(:came)
+    :sent => say(:sent)
+    :missed => say(:missed)
+    :pardoned => say(:pardoned)
+  }
+}
+
+// What's worth saying under the holder's name.
+fn notes(date: Date, workday: Workday, id: HouseholdId) -> List<Text> {
+  var said = List<Text>()
+  if workday.called.has(id) and date <= desk.today { said.push(say(:called)) }
+  if workday.marks.get(id) is some(:sent(worker)) {
+    said.push(say(:sent_whom(desk.book.name_of(worker))))
+  }
+
+  if desk.book.entry_on(date, id) is some(entry) and entry.owed > 0 {
+    said.push(say(:fined(entry.owed)))
+  }
+
+  for other, mark in workday.marks {
+    if mark == :sent(:holder(id)) { said.push(say(:stood_in(desk.book.holder_of(other)))) }
+  }
+
+  said
+}
+
+pub view RollLine(date: Date, workday: Workday, id: HouseholdId) {
+  household = desk.book.households.get(id) else return
+  absence = household.absence_on(date, desk.book.charter.rules_for(date.year))
+
+  <li>
+    <div class="who">
+      <span>
+        <a href="/households/{id}">{household.details.holder}</a>
+        " "
+        if absence is some(reason) { <ReasonBadge reason={reason}/> }
+      </span>
+      <small>{notes(date, workday, id).join(" · ")}</small>
+    </div>
+    if date > desk.today {
+      <CallBox date={date} id={id} is_called={workday.called.has(id)}/>
+    } else {
+      <Choices
+        date={date}
+        id={id}
+        chosen={workday.marks.get(id).map(choice_of)}
+        is_exempt={absence?.is_exemption else false}
+      />
+    }
+  </li>
+}
+
+view CallBox(date: Date, id: HouseholdId, is_called: Bool) {
+  <label>
+    <input
+      type="checkbox"
+      aria-label={say(:call(desk.book.holder_of(id)))}
+      checked={is_called}
+      on.change={desk.set_called(date, id, checked) catch refusal { refusals.announce(refusal) }}
+    />
+    {say(:called)}
+  </label>
+}
+
+view Choices(date: Date, id: HouseholdId, chosen: Choice?, is_exempt: Bool) {
+  var is_asking_who = false
+
+  fn mark_as(mark: Mark) {
+    if refusals.try_marking(date, id, mark) is some(problem) {
+      toasts.show(problem, kind: :error, duration: 8s)
+    }
+  }
+
+  // Pressing the chosen mark again takes it back.
+  fn press(choice: Choice) {
+    if choice == chosen {
+      return desk.unmark(date, id) catch refusal { refusals.announce(refusal) }
+    }
+
+    match choice {
+      :came => mark_as(:came)
+      :sent => @is_asking_who = true
+      :missed => mark_as(:missed)
+      :pardoned => mark_as(:pardoned)
+    }
+  }
+
+  <div class="segmented" role="group" aria-label={desk.book.holder_of(id)}>
+    for choice in Choice.all {
+      <button
+        class="choice-{choice.name}"
+        aria-label="{label(choice)}: {desk.book.holder_of(id)}"
+        aria-pressed={choice == chosen}
+        disabled={is_exempt and choice == :missed and choice != chosen}
+        on.click={press(choice)}
+      >
+        {label(choice)}
+      </button>
+    }
+  </div>
+  if @is_asking_who {
+    <SubstituteForm date={date} id={id} on.close={@is_asking_who = false}/>
+  }
+}
