@@ -12,24 +12,16 @@ table Say    | text: Literal? {
   undo       | `Undo`
   redo       | `Redo`
   workdays   | `Workdays`
+  crew       | `Next crew`
 }
 
 Say is translated
 
 pub view Layout(children: view()) {
-  live section = router.segments().first() else "households"
-
   <div class="shell">
     <header>
       <a class="brand" href="/"><Icon name={icons.shovel}/>{say(:brand)}</a>
-      <nav>
-        <a href="/" aria-current={if @section == "households" { "page" }}>
-          <Icon name={icons.house}/>{say(:households)}
-        </a>
-        <a href="/workdays" aria-current={if @section == "workdays" { "page" }}>
-          <Icon name={icons.calendar_check}/>{say(:workdays)}
-        </a>
-      </nav>
+      <Navigation/>
       <Tools/>
     </header>
     <main class="flow">
@@ -39,6 +31,22 @@ pub view Layout(children: view()) {
     <dialog.ConfirmDialog/>
     <toasts.ToastList/>
   </div>
+}
+
+view Navigation() {
+  fn current(section: Str) -> Text? {
+    if (router.segments().first() else "households") == section { "page" } else { none }
+  }
+
+  <nav>
+    <a href="/" aria-current={current("households")}>
+      <Icon name={icons.house}/>{say(:households)}
+    </a>
+    <a href="/crew" aria-current={current("crew")}><Icon name={icons.megaphone}/>{say(:crew)}</a>
+    <a href="/workdays" aria-current={current("workdays")}>
+      <Icon name={icons.calendar_check}/>{say(:workdays)}
+    </a>
+  </nav>
 }
 
 view Tools() {

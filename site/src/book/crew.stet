@@ -15,6 +15,17 @@ pub data Proposal { crew: List<Candidate>, reserves: List<Candidate> }
 // come.
 pub data Request { date: Date, size: Size, passed_over: Set<HouseholdId> = Set() }
 
+const first_crew_size = 6
+
+// A first guess at the next job: the coming Sunday that's free, and as many as were last called.
+pub fn usual_request(book: Book, today: Date) -> Request {
+  var date = today
+  while date.weekday() != 7 or book.workdays.has(date) { date = date.plus_days(1) else break }
+
+  latest = book.workdays.keys().filter(held => not book.workdays[held].called.is_empty()).max()
+  Request { date, size: latest.map(held => book.workdays[held].called.size) else first_crew_size }
+}
+
 // Why a household can't be called, or none if it's available.
 pub fn obstacle(book: Book, id: HouseholdId, request: Request) -> Obstacle? {
   claim (result is none) == is_available(book, id, request)

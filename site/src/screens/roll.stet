@@ -12,6 +12,7 @@ import ../desk
 import ../forms/workday_form { WorkdayForm }
 import ../layout { Layout }
 import ../parts/missing { Missing }
+import ../parts/notice { Notice }
 import ../parts/roll_line { RollLine }
 import ../parts/standing { ReasonBadge }
 import ../refusals
@@ -43,6 +44,9 @@ pub view RollScreen(date: Date) at "/workdays/{date}" in Layout {
     <title>"{words.job(workday.job)} · {locale.date(date)}"</title>
     <Heading date={date} workday={workday}/>
     if date <= desk.today { <Counts workday={workday}/> }
+    if date >= desk.today and not workday.called.is_empty() {
+      <Notice date={date} workday={workday}/>
+    }
     <Roll date={date} workday={workday}/>
     <Exempt date={date}/>
   } else {

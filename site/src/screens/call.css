@@ -1,0 +1,23 @@
+.plan { display: grid; grid-template-columns: 19rem minmax(0, 1fr); gap: 2rem 3rem; align-items: start; }
+.others { margin-top: 1.5rem; }
+
+.crew { counter-reset: place; }
+
+.crew li::before {
+  counter-increment: place;
+  content: counter(place);
+  display: grid;
+  place-items: center;
+  flex: none;
+  width: 2rem;
+  height: 2rem;
+  border-radius: 50%;
+  background: var(--selected);
+  color: var(--primary-text);
+  font-family: var(--font-heading);
+  font-weight: 700;
+}
+
+@media (width < 52rem) {
+  .plan { grid-template-columns: minmax(0, 1fr); }
+}
