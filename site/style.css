@@ -4,9 +4,12 @@
 
 :root {
   --radius: 8px;
+  --font-size: 15px;
   --font-heading: "Iowan Old Style", "Palatino Linotype", Palatino, Georgia, "Liberation Serif", serif;
 
   --background: light-dark(#fbf7ef, #1b1715);
+  --secondary: light-dark(#f0e8d9, #302925);
+  --accent: light-dark(#e7dcc8, #3b332e);
   --behind: light-dark(#a8400f, #f2a070);
   --ahead: light-dark(#1d6f57, #72cfae);
   --excused: light-dark(#3d479c, #b4bcf7);
@@ -19,6 +22,7 @@ h2 { font-family: var(--font-heading); font-size: 1.4rem; }
 .brand { font-family: var(--font-heading); font-size: 1.2rem; }
 
 .shell > main { padding-top: 4.5rem; }
+.stats { margin-bottom: 1rem; }
 .stats dd { font-family: var(--font-heading); font-size: 2rem; }
 
 .tools { --gap: 0.125rem; flex-wrap: nowrap; }

@@ -58,7 +58,7 @@ fn play_out(today: Date) -> Book {
   sundays = date_in(first_year, 1, 1).through(today).filter(date => date.weekday() == 7)
   dates = sundays.reversed().chunks(2).map(pair => pair[0]).reversed()
   for at, date in dates {
-    size = if date.year < first_year + 2 { 4 } else { 6 }
+    size = if date.year < first_year + 2 { 4 } else { 5 }
     called = crew.propose(book, Request { date, size }).crew.map(candidate => candidate.id)
     book.schedule(date, jobs[at % jobs.size], called)
 
@@ -68,7 +68,7 @@ fn play_out(today: Date) -> Book {
       book.mark(date, id, mark_for(id, seat, rng.below(100)), date)
     }
 
-    if at % 3 == 0 and not called.has(volunteer) { book.mark(date, volunteer, :came, date) }
+    if at % 4 == 0 and not called.has(volunteer) { book.mark(date, volunteer, :came, date) }
   }
 
   book

@@ -1,4 +1,6 @@
-li { flex-wrap: wrap; min-height: 3.75rem; }
+li { flex-wrap: wrap; align-items: center; min-height: 3.75rem; }
+li > label, li > .segmented { flex: none; }
+
 .who { flex: 1 1 14rem; overflow-wrap: anywhere; }
 .who a { color: inherit; font-weight: 600; text-decoration: none; }
 .who a:hover { text-decoration: underline; }

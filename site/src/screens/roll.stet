@@ -32,9 +32,10 @@ table Say         | text: Literal? {
   listed          | `On the roll`
   everyone        | `Whole village`
   search          | `Find a household`
-  rest_came       | `The rest came`
+  rest_came       | `The rest of the crew came`
   nobody          | `No household to show.`
   exempt          | `Exempt on this date`
+  not_yet         | `The roll can be taken from the day itself. Until then, you can change who’s called.`
 }
 
 Say is translated
@@ -43,7 +44,11 @@ pub view RollScreen(date: Date) at "/workdays/{date}" in Layout {
   if desk.book.workdays.get(date) is some(workday) {
     <title>"{words.job(workday.job)} · {locale.date(date)}"</title>
     <Heading date={date} workday={workday}/>
-    if date <= desk.today { <Counts workday={workday}/> }
+    if date <= desk.today {
+      <Counts workday={workday}/>
+    } else {
+      <p class="muted">{say(:not_yet)}</p>
+    }
     if date >= desk.today and not workday.called.is_empty() {
       <Notice date={date} workday={workday}/>
     }

@@ -110,7 +110,7 @@ test "marking the rest as having come leaves other marks, and those who stood in
   tab = el_sauz.open_book(book, "/workdays/2027-02-14")
   send(tab, "Ana Ruiz", "Diego Luna")
   tab.click("Missed: Elena Soto")
-  tab.click("The rest came")
+  tab.click("The rest of the crew came")
   expect counts(tab) == "1 1 1 0 1"
   tab.click("Undo")
   expect counts(tab) == "0 1 1 0 2"
