@@ -2,9 +2,10 @@
 import json { Json }
 import locale
 import storage
-import time { Date }
+import time { Date, Year }
 import extra/undo
 import ./book/book { Book }
+import ./book/charter { Amendment }
 import ./book/example
 import ./book/household { Details, HouseholdId, Period }
 import ./book/workday { Job, Mark }
@@ -99,4 +100,15 @@ pub fn unmark(date: Date, id: HouseholdId) { change(book => book.unmark(date, id
 pub fn mark_rest_as_came(date: Date) {
   now = @today
   change(book => book.mark_rest_as_came(date, now))
+}
+
+// These read the clock, since `today` may be a minute behind it as a year ends.
+pub fn amend(year: Year, amendment: Amendment) {
+  now = local_today()
+  change(book => book.amend(year, amendment, now))
+}
+
+pub fn withdraw(year: Year) {
+  now = local_today()
+  change(book => book.withdraw(year, now))
 }

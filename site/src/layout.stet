@@ -13,6 +13,7 @@ table Say    | text: Literal? {
   redo       | `Redo`
   workdays   | `Workdays`
   crew       | `Next crew`
+  rules      | `Rules`
 }
 
 Say is translated
@@ -46,6 +47,7 @@ view Navigation() {
     <a href="/workdays" aria-current={current("workdays")}>
       <Icon name={icons.calendar_check}/>{say(:workdays)}
     </a>
+    <a href="/rules" aria-current={current("rules")}><Icon name={icons.scale}/>{say(:rules)}</a>
   </nav>
 }
 

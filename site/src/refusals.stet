@@ -3,6 +3,7 @@ import messages
 import time { Date }
 import widgets/toasts
 import ./book/book { Refusal }
+import ./book/charter { CharterRefusal }
 import ./book/household { HouseholdId }
 import ./book/workday { AlreadyCounted, Mark }
 import ./desk
@@ -16,6 +17,8 @@ table Say                                     | text: Literal? {
   not_held_yet                                | `A roll can’t be taken before its day.`
   gone                                        | `That’s no longer in the book.`
   already_counted(worker: Text, holder: Text) | `{worker} is already counted for {holder} that day. One person’s day goes to one household.`
+  year_is_over                                | `That year is over, so its rules are fixed.`
+  agreed_in_future                            | `That assembly hasn’t been held yet.`
 }
 
 Say is translated
@@ -29,6 +32,13 @@ pub fn explain(refusal: Refusal) -> Text {
     :before_the_book => say(:before_the_book("{desk.book.charter.first_year}"))
     :not_held_yet => say(:not_held_yet)
     :gone => say(:gone)
+  }
+}
+
+pub fn explain_charter(refusal: CharterRefusal) -> Text {
+  match refusal {
+    :year_is_over => say(:year_is_over)
+    :agreed_in_future => say(:agreed_in_future)
   }
 }
 

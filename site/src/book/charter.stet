@@ -70,6 +70,20 @@ pub spec fn Charter.governing(self, year: Int) -> Rules {
   if @amendments.get(year) is some(amendment) { amendment.rules } else { @governing(year - 1) }
 }
 
+// A run of years under one set of rules. The first rules have no date, and the latest have no end.
+pub data Era { first_year: Year, last_year: Int?, rules: Rules, agreed_on: Date? }
+
+pub fn Charter.eras(self) -> List<Era> {
+  var starts = @amendments.keys().sorted()
+  if not starts.has(@first_year) { starts.insert(0, @first_year) }
+  List.filled_by(starts.size, at => Era {
+    first_year: starts[at],
+    last_year: starts.get(at + 1).map(next => next - 1),
+    rules: @rules_for(starts[at]),
+    agreed_on: @amendments.get(starts[at])?.agreed_on,
+  })
+}
+
 // Adopts new rules from January of `year`, in place of any amendment that was to begin then.
 pub fn Charter.amend(edit self, year: Year, amendment: Amendment, today: Date) {
   claim succeeds == (year >= max(today.year, @first_year) and amendment.agreed_on <= today)

@@ -1,0 +1,76 @@
+// Records the rules that an assembly has agreed.
+import messages
+import time { Date, Year }
+import ../book/charter { Amendment }
+import ../desk
+import ../refusals
+import ./form_dialog { FormDialog }
+import ./rules_fields { BadDraft, RulesDraft, RulesFields }
+
+table Say               | text: Literal? {
+  title                 | `Record new rules`
+  accept                | `Adopt the rules`
+  agreed_on             | `Agreed in assembly on`
+  from                  | `In force from January of`
+  needs_date            | `Give the date of the assembly.`
+  next_year(year: Text) | `No figure before {year} will change.`
+  this_year(year: Text) | `All of {year} will be worked out again, from January. No earlier year will change.`
+  replaces(year: Text)  | `These take the place of the rules that were agreed for {year}.`
+}
+
+Say is translated
+
+pub view AmendmentForm(on.close) {
+  var year = desk.today.year + 1
+  var agreed_on: Date? = desk.today
+  var draft = RulesDraft.of(desk.book.charter.rules_for(desk.today.year + 1))
+  var problem: Text? = none
+
+  fn submit() {
+    date = @agreed_on else {
+      @problem = say(:needs_date)
+      return
+    }
+
+    rules = @draft.rules() catch bad {
+      @problem = bad.problem
+      return
+    }
+
+    desk.amend(@year, Amendment { rules, agreed_on: date }) catch refusal {
+      @problem = refusals.explain_charter(refusal)
+      return
+    }
+
+    on.close()
+  }
+
+  <FormDialog
+    title={say(:title)}
+    accept={say(:accept)}
+    problem={@problem}
+    on.accept={submit()}
+    on.close={on.close()}
+  >
+    <div class="pair">
+      <label>{say(:agreed_on)} <input type="date" value={edit @agreed_on}/></label>
+      <label>
+        {say(:from)}
+        <select value={edit @year}>
+          for year in desk.today.year..=desk.today.year + 2 {
+            <option value="{year}">"{year}"</option>
+          }
+        </select>
+      </label>
+    </div>
+    <RulesFields draft={edit @draft}/>
+    <p class="muted">
+      if @year == desk.today.year {
+        {say(:this_year("{@year}"))}
+      } else {
+        {say(:next_year("{@year}"))}
+      }
+      if desk.book.charter.amendments.has(@year) { " {say(:replaces("{@year}"))}" }
+    </p>
+  </FormDialog>
+}

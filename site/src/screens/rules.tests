@@ -1,0 +1,65 @@
+import test_tabs { BrowserTab, css }
+import ../el_sauz { rows }
+
+with test_tabs
+
+fn adopt(tab: BrowserTab, year: Str, days: Str, age: Str) {
+  tab.click("Record new rules")
+  tab.type("In force from January of", year)
+  tab.type("Days owed each year", days)
+  tab.type("Excused from the age of", age)
+  tab.click("Adopt the rules")
+}
+
+fn standings(tab: BrowserTab, year: Int) -> List<Text> {
+  tab.visit("/?year={year}")
+  rows(tab)
+}
+
+test "each set of rules is shown with its years" {
+  tab = el_sauz.open("/rules")
+  expect tab.texts(css(".era h2")) == ["From 2027", "2026"]
+  expect tab.texts(css(".era .badge")) == ["In force", "Fixed"]
+  expect tab.texts(css(".era:last-child .terms li")) == [
+    "Each household owes 4 days a year.",
+    "A holder is excused while in office, and from the age of 65.",
+    "Missing a workday adds 1 day.",
+    "A household isn’t proposed within 14 days of another workday of its own.",
+  ]
+  expect tab.texts(css(".era:last-child .is-due dt")) == ["Jan", "Apr", "Jul", "Oct"]
+}
+
+test "new rules for this year change this year, and leave last year as it was" {
+  tab = el_sauz.open("/")
+  last_year = standings(tab, 2026)
+  tab.visit("/rules")
+  adopt(tab, "2027", "24", "")
+  expect tab.texts(css(".era h2")) == ["From 2027", "2026"]
+  expect standings(tab, 2026) == last_year
+  expect standings(tab, 2027).has("Bruno Díaz | 1 behind | 6 | 0 | 7 days behind")
+}
+
+test "rules for next year change nothing yet, and can be withdrawn" {
+  tab = el_sauz.open("/")
+  this_year = standings(tab, 2027)
+  tab.visit("/rules")
+  adopt(tab, "2028", "24", "70")
+  expect tab.texts(css(".era h2")) == ["From 2028", "2027", "2026"]
+  expect standings(tab, 2027) == this_year
+
+  tab.visit("/rules")
+  tab.click("Withdraw the rules for 2028")
+  expect tab.texts(css(".era h2")) == ["From 2027", "2026"]
+}
+
+test "no year that's over is offered, and numbers out of range are refused" {
+  tab = el_sauz.open("/rules")
+  adopt(tab, "2027", "53", "65")
+  expect tab.texts(css("dialog option")) == ["2027", "2028", "2029"]
+  expect tab.is_visible("The days owed each year have to be from 0 to 52.")
+
+  tab.type("Days owed each year", "6")
+  tab.type("Agreed in assembly on", "2027-03-02")
+  tab.click("Adopt the rules")
+  expect tab.is_visible("That assembly hasn’t been held yet.")
+}
