@@ -2,8 +2,8 @@
 // can change it only through these methods, each of which has to keep the claims below.
 import json { Json }
 import time { Date, Year }
-import ./charter { Amendment, Charter }
-import ./household { Details, Household, HouseholdId, Period, Reason }
+import ./charter { Amendment, Charter, CharterRefusal }
+import ./household { Details, Household, HouseholdId, Period, Reason, is_exempt }
 import ./ledger { Entry, Statement }
 import ./names
 import ./reckoning { behind }
@@ -69,17 +69,52 @@ spec fn Book.agrees_with(self, before: Book, until: Year) -> Bool {
   }
 }
 
+// Whether everyone who was exempt in `before`, on any day up to today, still is for that day.
+spec fn Book.keeps_exemptions_of(self, before: Book, today: Date) -> Bool {
+  every _, household in before.households {
+    every date: Date {
+      if date <= today and is_exempt(household, date, before.charter.governing(date.year)) {
+        is_exempt(household, date, @charter.governing(date.year))
+      }
+    }
+  }
+}
+
 pub fn Book.amend(edit self, year: Year, amendment: Amendment, today: Date) {
   claim @agrees_with(old self, max(year, today.year))
+  claim @keeps_exemptions_of(old self, today)
   claim if succeeds { @charter.governing(year) == amendment.rules }
+  claim if year > today.year >= @charter.first_year and amendment.agreed_on <= today { succeeds }
 
-  @charter.amend(year, amendment, today)
+  var amended = copy @charter
+  amended.amend(year, amendment, today)
+  @check_spares_elders(amended, today)
+  @charter = amended
 }
 
 pub fn Book.withdraw(edit self, year: Year, today: Date) {
   claim @agrees_with(old self, max(year, today.year))
+  claim @keeps_exemptions_of(old self, today)
 
-  @charter.withdraw(year, today)
+  var amended = copy @charter
+  amended.withdraw(year, today)
+  @check_spares_elders(amended, today)
+  @charter = amended
+}
+
+// Rules for the year under way reach back to January. If they raised the age of exemption, an elder
+// could be charged for months in which they'd been told to stay home.
+fn Book.check_spares_elders(self, amended: Charter, today: Date) {
+  (was, now) = (@charter.rules_for(today.year), amended.rules_for(today.year))
+  is_raised = was.excused_age is some(age) and (now.excused_age else Int.max_value()) > age
+  new_year = Date { year: today.year, month: 1, day: 1 }
+  for _, household in @households {
+    if is_raised
+        and household.is_elder_on(today, was)
+        and not household.is_elder_on(new_year, now) {
+      fail CharterRefusal.takes_back_exemption
+    }
+  }
 }
 
 // The register

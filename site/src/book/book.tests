@@ -1,3 +1,4 @@
+import ./charter { Rules }
 import ./fixtures { book_of, day, holder, period, quota_of }
 
 const road = Job { kind: :road }
@@ -74,4 +75,14 @@ test "a saved book reads back the same" {
   book.amend(2026, Amendment { rules: quota_of(6), agreed_on: today }, today)
   book.replace_period(2, none, period(:away, "2025-01-01", ""))
   expect json.try_decode<Book>(json.encode(book)) == book
+}
+
+test "this year's age can be raised only if that takes nobody's exemption back" {
+  var book = book_of(quota_of(12), [Details { ..holder("Ana"), born: day("1960-03-10") }])
+  later = Amendment { rules: Rules { ..quota_of(12), excused_age: 70 }, agreed_on: sunday }
+  expect book.amend(2025, later, today) fails CharterRefusal.takes_back_exemption
+  book.amend(2025, later, day("2025-03-09"))
+
+  book.amend(2025, Amendment { ..later, rules: Rules { ..quota_of(12), excused_age: 60 } }, sunday)
+  expect book.withdraw(2025, sunday) fails CharterRefusal.takes_back_exemption
 }

@@ -46,15 +46,16 @@ pub fn age_on(born: Date, date: Date) -> Int {
   if (date.month, date.day) < (born.month, born.day) { years - 1 } else { years }
 }
 
+pub fn Household.is_elder_on(self, date: Date, rules: Rules) -> Bool {
+  @details.born is some(born) and rules.excused_age is some(age) and age_on(born, date) >= age
+}
+
 // Why the household is excused on a date, if it is. `rules` are those of that date's year.
 pub fn Household.exemption_on(self, date: Date, rules: Rules) -> Reason? {
   claim (result is not none) == is_exempt(self, date, rules)
   claim result != some(Reason.away)
 
-  if @details.born is some(born) and rules.excused_age is some(age) and age_on(born, date) >= age {
-    return :age
-  }
-
+  if @is_elder_on(date, rules) { return :age }
   @periods.first_where(period => period.reason.is_exemption and period.covers(date))?.reason
 }
 

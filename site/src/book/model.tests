@@ -84,7 +84,18 @@ test "the standings match a tally that's kept day by day" (steps: List<Step>) {
       }
       :amend(rules, fortnight) => {
         today = date_of(fortnight)
-        book.amend(today.year, Amendment { rules, agreed_on: today }, today)
+        was = rules_by_year[today.year - 2024]
+        takes_back = first_day.through(today).any(date => {
+          date.year == today.year and is_too_old(2, date, was) and not is_too_old(2, date, rules)
+        })
+
+        var was_refused = false
+        book.amend(today.year, Amendment { rules, agreed_on: today }, today) catch _ {
+          was_refused = true
+        }
+
+        expect was_refused == takes_back
+        if takes_back { continue }
         for year in Int(today.year)..=2026 {
           if year > today.year and amended_years.has(year) { break }
           rules_by_year[year - 2024] = rules

@@ -33,10 +33,18 @@ test "new rules for this year change this year, and leave last year as it was" {
   tab = el_sauz.open("/")
   last_year = standings(tab, 2026)
   tab.visit("/rules")
-  adopt(tab, "2027", "24", "")
+  adopt(tab, "2027", "24", "60")
   expect tab.texts(css(".era h2")) == ["From 2027", "2026"]
   expect standings(tab, 2026) == last_year
-  expect standings(tab, 2027).has("Bruno Díaz | 1 behind | 6 | 0 | 7 days behind")
+  expect standings(tab, 2027).has("Diego Luna | 4 behind | 6 | 0 | 10 days behind")
+}
+
+test "new rules can't charge an elder for months in which they were excused" {
+  for age in ["70", ""] {
+    tab = el_sauz.open("/rules")
+    adopt(tab, "2027", "12", age)
+    expect tab.has_text(css("form .alert"), "A higher age can begin next January.")
+  }
 }
 
 test "rules for next year change nothing yet, and can be withdrawn" {
