@@ -46,6 +46,6 @@ h2 { font-family: var(--font-heading); font-size: 1.4rem; }
 .bunting + * { margin-top: 0; }
 
 @media print {
-  .bunting, .tools { display: none; }
+  .bunting, .shell > header, .screen-only { display: none; }
   .shell > main { padding-top: 0; }
 }

@@ -3,6 +3,7 @@
 import calls { CallError }
 import ./layout { Layout }
 import ./parts/missing { Missing }
+import ./screens/account
 import ./screens/call
 import ./screens/household
 import ./screens/roll

@@ -14,6 +14,7 @@ table Say    | text: Literal? {
   workdays   | `Workdays`
   crew       | `Next crew`
   rules      | `Rules`
+  account    | `Account`
 }
 
 Say is translated
@@ -46,6 +47,9 @@ view Navigation() {
     <a href="/crew" aria-current={current("crew")}><Icon name={icons.megaphone}/>{say(:crew)}</a>
     <a href="/workdays" aria-current={current("workdays")}>
       <Icon name={icons.calendar_check}/>{say(:workdays)}
+    </a>
+    <a href="/account" aria-current={current("account")}>
+      <Icon name={icons.scroll_text}/>{say(:account)}
     </a>
     <a href="/rules" aria-current={current("rules")}><Icon name={icons.scale}/>{say(:rules)}</a>
   </nav>

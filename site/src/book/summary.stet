@@ -54,3 +54,13 @@ pub fn Summary.dates_held(self, book: Book) -> List<Date> {
     )
     .sorted()
 }
+
+// The dates, up to `through`, of rolls that are empty or have someone still to mark.
+pub fn unfinished_rolls(book: Book, through: Date) -> List<Date> {
+  book.workdays
+    .filter((date, workday) => {
+      date <= through and (workday.marks.is_empty() or not workday.awaited().is_empty())
+    })
+    .keys()
+    .sorted()
+}

@@ -9,7 +9,7 @@ import ../desk
 import ../forms/amendment_form { AmendmentForm }
 import ../layout { Layout }
 import ../refusals
-import ../rule_words
+import ../wording/rules
 
 table Say                       | text: Literal? {
   title                         | `The assembly’s rules`
@@ -88,21 +88,21 @@ view EraCard(era: Era) {
     </div>
     <div class="stack">
       <ul class="terms">
-        for sentence in rule_words.sentences(era.rules) { <li>{sentence}</li> }
+        for sentence in rules.sentences(era.rules) { <li>{sentence}</li> }
       </ul>
-      <DueDates rules={era.rules}/>
+      <DueDates agreed={era.rules}/>
     </div>
   </li>
 }
 
-view DueDates(rules: Rules) {
+view DueDates(agreed: Rules) {
   <figure>
     <figcaption>{say(:due_dates)}</figcaption>
     <dl class="due-dates">
       for month in months {
-        <div class.is-due={rules.days_due_in(month) > 0}>
+        <div class.is-due={agreed.days_due_in(month) > 0}>
           <dt>{locale.month_name(month, short: true)}</dt>
-          <dd>"{rules.days_due_in(month)}"</dd>
+          <dd>"{agreed.days_due_in(month)}"</dd>
         </div>
       }
     </dl>

@@ -1,6 +1,6 @@
 // The assembly's rules in plain sentences.
 import messages
-import ./book/charter { Rules }
+import ../book/charter { Rules }
 
 table Say                  | text: Literal? {
   quota(days: Int)         | `Each household owes {days, plural, one {# day} other {# days}} a year.`

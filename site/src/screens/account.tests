@@ -1,0 +1,40 @@
+import test_tabs { css }
+import ../el_sauz
+
+with test_tabs
+
+test "last year's account is read under last year's rules" {
+  tab = el_sauz.open("/account")
+  tab.type("Year", "2026")
+  expect tab.texts(css(".sheet hgroup h2")) == ["Account of faenas for 2026"]
+  expect tab.has_text(css(".rules"), "Each household owes 4 days a year.")
+  expect tab.texts(css(".overview")) == [
+    "The village held 2 workdays, and 5 days were given. 5 households are behind, by 14 days in all.",
+  ]
+  expect tab.texts(css(".lines p")) == [
+    "Ana Ruiz began 3 days behind, owed 4 days, gave 1, and ended 6 days behind.",
+    "Bruno Díaz began up to date, owed 2 days, gave 1, and ended 1 day behind. Excused for age.",
+    "Carmen Paz began up to date, owed 1 day, gave 1, and ended up to date. Excused as Tesorera since April 1, 2026.",
+    "Diego Luna began up to date, owed 5 days, gave 1, and ended 4 days behind.",
+    "Elena Soto began 2 days ahead, owed 4 days, gave none, and ended 2 days behind.",
+    "Félix Mora began up to date, owed 2 days, gave 1, and ended 1 day behind. Left on May 31, 2026.",
+  ]
+}
+
+test "this year's account runs to today, and warns of a roll that isn't finished" {
+  tab = el_sauz.open("/account")
+  expect tab.is_visible("Counted up to March 1, 2027")
+  expect tab.has_text(css(".overview"), "1 roll isn’t finished, so some days may be missing.")
+  expect tab.texts(css(".lines p"))[4..] == [
+    "Elena Soto began 2 days behind, owed 3 days, gave none, and ended 5 days behind. Away, but not excused, since January 15, 2027.",
+    "Gloria Vega began up to date, owed 2 days, gave none, and ended 2 days behind. Joined on January 15, 2027.",
+  ]
+}
+
+test "only the account goes on paper" {
+  tab = el_sauz.open("/account")
+  expect tab.is_visible("Print") and tab.is_visible("Undo")
+  tab.set_printing(true)
+  expect tab.is_visible("Account of faenas for 2027")
+  expect not tab.is_visible("Print") and not tab.is_visible("Undo")
+}

@@ -1,0 +1,97 @@
+// The sentences of the account. They're written to be heard, so they have no signs or columns.
+import messages
+import time { Date }
+import ../book/book { Book }
+import ../book/household { Household, Period, age_on }
+import ../book/summary { Line, Summary }
+
+table Say                                 | text: Literal? {
+  behind(days: Int)                       | `{days, plural, one {# day} other {# days}} behind`
+  ahead(days: Int)                        | `{days, plural, one {# day} other {# days}} ahead`
+  even                                    | `up to date`
+  held(workdays: Int, days: Int)          | `The village held {workdays, plural, =0 {no workdays} one {# workday} other {# workdays}}, and {days, plural, =0 {no days were} one {# day was} other {# days were}} given.`
+  arrears(households: Int, days: Int)     | `{households, plural, one {# household is} other {# households are}} behind, by {days, plural, one {# day} other {# days}} in all.`
+  no_arrears                              | `No household is behind.`
+  figures(carried: Text, owed: Int, given: Int, standing: Text) | `began {carried}, owed {owed, plural, =0 {no days} one {# day} other {# days}}, gave {given, plural, =0 {none} other {#}}, and ended {standing}.`
+  joined(date: Date)                      | `Joined on {date, date, long}.`
+  left(date: Date)                        | `Left on {date, date, long}.`
+  elder                                   | `Excused for age.`
+  office(dates: Text)                     | `Excused for office {dates}.`
+  named_office(office: Text, dates: Text) | `Excused as {office} {dates}.`
+  age(dates: Text)                        | `Excused for age {dates}.`
+  illness(dates: Text)                    | `Excused for illness {dates}.`
+  away(dates: Text)                       | `Away, but not excused, {dates}.`
+  between(from: Date, until: Date)        | `from {from, date, long} to {until, date, long}`
+  since(from: Date)                       | `since {from, date, long}`
+}
+
+Say is translated
+
+pub fn standing(behind: Int) -> Text {
+  if behind == 0 { return say(:even) }
+  if behind > 0 { say(:behind(behind)) } else { say(:ahead(-behind)) }
+}
+
+pub fn overview(book: Book, totals: Summary) -> Text {
+  held = say(:held(totals.dates_held(book).size, totals.days_given()))
+  if totals.households_behind() == 0 { return "{held} {say(:no_arrears)}" }
+  "{held} {say(:arrears(totals.households_behind(), totals.days_behind()))}"
+}
+
+// What's read out after a holder's name.
+pub fn household(book: Book, line: Line, through: Date) -> Text {
+  (member, statement) = (book.households[line.id], line.statement)
+  var sentences: List<Text> = [
+    say(
+      :figures(
+        standing(statement.carried),
+        statement.owed(),
+        statement.given(),
+        standing(statement.behind()),
+      )
+    ),
+  ]
+
+  sentences += circumstances(book, member, through)
+  sentences.join(" ")
+}
+
+// Whatever explains why a household owed less than the rest, or gave less, in the year of
+// `through`.
+fn circumstances(book: Book, member: Household, through: Date) -> List<Text> {
+  new_year = Date { year: through.year, month: 1, day: 1 }
+  var sentences = List<Text>()
+  if new_year < member.details.joined <= through {
+    sentences.push(say(:joined(member.details.joined)))
+  }
+
+  last_day = min(member.details.left else through, through)
+  if member.is_elder_on(last_day, book.charter.rules_for(through.year)) {
+    sentences.push(say(:elder))
+  }
+
+  for period in member.periods {
+    if period.from <= last_day and (period.until else through) >= new_year {
+      sentences.push(describe(period))
+    }
+  }
+
+  if member.details.left is some(left) and left <= through { sentences.push(say(:left(left))) }
+  sentences
+}
+
+fn describe(period: Period) -> Text {
+  dates = if period.until is some(until) {
+    say(:between(period.from, until))
+  } else {
+    say(:since(period.from))
+  }
+
+  match period.reason {
+    :office if period.note.is_empty() => say(:office(dates))
+    :office => say(:named_office(period.note, dates))
+    :age => say(:age(dates))
+    :illness => say(:illness(dates))
+    :away => say(:away(dates))
+  }
+}
