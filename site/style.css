@@ -8,8 +8,8 @@
   --font-heading: "Iowan Old Style", "Palatino Linotype", Palatino, Georgia, "Liberation Serif", serif;
 
   --background: light-dark(#fbf7ef, #1b1715);
-  --secondary: light-dark(#f0e8d9, #302925);
-  --accent: light-dark(#ebe1cf, #3b332e);
+  --secondary: light-dark(#f2ebdd, #302925);
+  --accent: light-dark(#eee4d3, #3b332e);
   --behind: light-dark(#a8400f, #f2a070);
   --ahead: light-dark(#1d6f57, #72cfae);
   --excused: light-dark(#3d479c, #b4bcf7);

@@ -7,7 +7,7 @@ import extra/undo
 import ./book/book { Book }
 import ./book/charter { Amendment }
 import ./book/example
-import ./book/household { Details, HouseholdId, Period }
+import ./book/household { Details, Dispute, HouseholdId, Period }
 import ./book/workday { Job, Mark }
 
 // Until something is saved there's no book, and the example village stands in.
@@ -73,6 +73,14 @@ pub fn unregister(id: HouseholdId) { change(book => book.unregister(id)) }
 
 pub fn replace_period(id: HouseholdId, before: Period?, after: Period?) {
   change(book => book.replace_period(id, before, after))
+}
+
+pub fn raise_dispute(id: HouseholdId, dispute: Dispute) {
+  change(book => book.raise_dispute(id, dispute))
+}
+
+pub fn settle_dispute(id: HouseholdId, dispute: Dispute) {
+  change(book => book.settle_dispute(id, dispute))
 }
 
 pub fn schedule(date: Date, job: Job, called: [HouseholdId]) {

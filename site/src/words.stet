@@ -1,5 +1,7 @@
 // Wording that several screens share.
 import messages
+import time { Date }
+import ./book/book { Book }
 import ./book/household { Reason }
 import ./book/workday { Job, Kind }
 
@@ -57,4 +59,8 @@ pub fn kind(work: Kind) -> Text {
 pub fn job(work: Job) -> Text {
   if work.place.is_empty() { return kind(work.kind) }
   if work.kind == :other { work.place } else { "{kind(work.kind)}, {work.place}" }
+}
+
+pub fn job_on(book: Book, date: Date) -> Text {
+  if book.workdays.get(date) is some(workday) { job(workday.job) } else { "" }
 }

@@ -3,7 +3,7 @@
 import json { Json }
 import time { Date, Year }
 import ./charter { Amendment, Charter, CharterRefusal }
-import ./household { Details, Household, HouseholdId, Period, Reason, is_exempt }
+import ./household { Details, Dispute, Household, HouseholdId, Period, Reason, is_exempt }
 import ./ledger { Entry, Statement }
 import ./names
 import ./reckoning { behind }
@@ -176,6 +176,17 @@ pub fn Book.replace_period(edit self, id: HouseholdId, before: Period?, after: P
   household.periods.retain(period => period != before and period != after)
   if after is some(period) { household.periods.push(period) }
   household.periods.sort_by(period => period.from)
+}
+
+// A figure has one dispute at a time, so a second takes the place of the first.
+pub fn Book.raise_dispute(edit self, id: HouseholdId, dispute: Dispute) {
+  @settle_dispute(id, dispute)
+  @households[id].disputes.push(dispute)
+}
+
+pub fn Book.settle_dispute(edit self, id: HouseholdId, dispute: Dispute) {
+  edit household = @households.get(id) else fail Refusal.gone
+  household.disputes.retain(other => (other.year, other.figure) != (dispute.year, dispute.figure))
 }
 
 // The workdays

@@ -5,7 +5,7 @@ import time { Date, Year }
 import ./book { Book }
 import ./charter { Amendment, Charter, Rules }
 import ./crew { Request }
-import ./household { Details, HouseholdId, Period, Reason }
+import ./household { Details, Dispute, HouseholdId, Period, Reason }
 import ./workday { Job, Mark }
 
 // Each holder's name, and their age when the book began.
@@ -71,6 +71,8 @@ fn play_out(today: Date) -> Book {
     if at % 4 == 0 and not called.has(volunteer) { book.mark(date, volunteer, :came, date) }
   }
 
+  book.raise_dispute(truant, Dispute { year: first_year + 2, figure: :owed })
+  book.raise_dispute(truant, Dispute { year: today.year, figure: :owed })
   book
 }
 

@@ -1,6 +1,6 @@
 // A household of the register, and the dates on which it owes work or is excused.
 import json { Json }
-import time { Date }
+import time { Date, Year }
 import ./charter { Rules }
 
 pub type HouseholdId = Int where it >= 1
@@ -34,7 +34,16 @@ pub data Details is Json {
   opening: Opening = 0,
 } where joined <= (left else joined)
 
-pub data Household is Json { details: Details, periods: List<Period> = [] }
+pub type Figure = carried | owed | given | standing
+
+// A figure that the household contests, so that the year's account gives the dates behind it.
+pub data Dispute is Json { year: Year, figure: Figure, note: Text = "" }
+
+pub data Household is Json {
+  details: Details,
+  periods: List<Period> = [],
+  disputes: List<Dispute> = [],
+}
 
 pub fn Household.is_member_on(self, date: Date) -> Bool {
   @details.joined <= date <= (@details.left else date)

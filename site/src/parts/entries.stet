@@ -32,7 +32,7 @@ data Row { position: Int, date: Text, what: Text, owed: Int?, given: Int?, behin
 Row is fields.Fields
 
 fn describe(id: HouseholdId, entry: Entry) -> Text {
-  job = desk.book.workdays.get(entry.date).map(workday => words.job(workday.job)) else ""
+  job = words.job_on(desk.book, entry.date)
   match entry.event {
     :due => say(:due)
     :waived(reason) => say(:waived(words.reason(reason)))

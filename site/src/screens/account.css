@@ -23,9 +23,15 @@
 .lines li { display: flex; align-items: baseline; gap: 0.25rem 1rem; margin: 0; padding-block: 0.5rem; break-inside: avoid; }
 .lines li + li { border-top: 1px solid var(--border); }
 .lines p { flex: 1; }
+.lines a { color: var(--behind); }
+.lines .screen-only { font: var(--font-size) / 1.5 var(--font-sans); }
 
 .sheet .signatures { display: flex; gap: 3rem; margin-top: 5rem; text-align: center; font-size: 1rem; break-inside: avoid; }
 .signatures span { flex: 1; padding-top: 0.25rem; border-top: 1px solid; }
+
+@media screen and (width < 36rem) {
+  .lines li { flex-direction: column; }
+}
 
 @media print {
   .sheet { max-width: none; padding: 0; border: 0; box-shadow: none; font-size: 13pt; }

@@ -5,21 +5,26 @@ import messages
 import time { Date, Year }
 import ../book/summary { Line, Summary }
 import ../desk
+import ../forms/dispute_form { DisputeForm }
 import ../layout { Layout }
+import ../parts/disputes { Disputes, disputes_of }
 import ../parts/year_picker { YearPicker }
 import ../wording/account
 import ../wording/rules
 
-table Say              | text: Literal? {
-  title                | `Account`
-  subtitle             | `To print, and to read aloud at the assembly.`
-  print                | `Print`
-  heading(year: Text)  | `Account of faenas for {year}`
-  through(date: Date)  | `Counted up to {date, date, long}`
-  unmarked(count: Int) | `{count, plural, one {# roll isn’t} other {# rolls aren’t}} finished, so some days may be missing.`
-  households           | `The households`
-  secretary            | `Secretary`
-  president            | `President of the assembly`
+table Say                     | text: Literal? {
+  title                       | `Account`
+  subtitle                    | `To print and read aloud. Mark a figure as disputed, and its dates are added.`
+  print                       | `Print`
+  heading(year: Text)         | `Account of faenas for {year}`
+  through(date: Date)         | `Counted up to {date, date, long}`
+  unmarked(count: Int)        | `{count, plural, one {# roll isn’t} other {# rolls aren’t}} finished, so some days may be missing.`
+  households                  | `The households`
+  secretary                   | `Secretary`
+  president                   | `President of the assembly`
+  dispute                     | `Dispute`
+  dispute_whose(holder: Text) | `Dispute: {holder}`
+  in_dispute                  | `In dispute: see below.`
 }
 
 Say is translated
@@ -70,12 +75,33 @@ view Sheet(totals: Summary) {
     <ol class="lines">
       for line in @lines { <HouseholdLine line={line} through={totals.through}/> }
     </ol>
+    <Disputes lines={@lines} through={totals.through}/>
     <div class="signatures"><span>{say(:secretary)}</span><span>{say(:president)}</span></div>
   </article>
 }
 
 view HouseholdLine(line: Line, through: Date) {
+  var is_disputing = false
+
+  holder = desk.book.holder_of(line.id)
+
   <li>
-    <p><b>{desk.book.holder_of(line.id)}</b>" {account.household(desk.book, line, through)}"</p>
+    <p>
+      <b>{holder}</b>
+      " {account.household(desk.book, line, through)} "
+      if not disputes_of(line).is_empty() { <a href="#disputes"><em>{say(:in_dispute)}</em></a> }
+    </p>
+    <div class="screen-only">
+      <button
+        class="small"
+        aria-label={say(:dispute_whose(holder))}
+        on.click={@is_disputing = true}
+      >
+        {say(:dispute)}
+      </button>
+      if @is_disputing {
+        <DisputeForm line={line} on.close={@is_disputing = false}/>
+      }
+    </div>
   </li>
 }

@@ -1,6 +1,6 @@
 .eras { display: grid; gap: 1.25rem; padding: 0; list-style: none; }
 .era { display: grid; grid-template-columns: 16rem minmax(0, 1fr); gap: 1rem 2rem; align-items: start; margin: 0; }
-.terms { font-size: 1.05rem; }
+.terms { list-style: disc; font-size: 1.05rem; }
 
 figure { margin: 0; }
 figcaption { margin-bottom: 0.375rem; color: var(--muted-foreground); font-size: 0.85rem; }

@@ -1,0 +1,38 @@
+// The dates that bear on a disputed figure.
+import time { Date, Year }
+import ./book { Book }
+import ./household { Figure, HouseholdId }
+import ./ledger { Entry, Statement }
+
+// The entries to read out. A day that was missed or excused is read with the days given, since
+// that's often the day in question.
+pub fn entries(statement: Statement, figure: Figure) -> List<Entry> {
+  claim every entry in result { statement.entries.has(entry) }
+  claim if figure != :given {
+    result.sum(entry => entry.owed) == statement.entries.sum(entry => entry.owed)
+  }
+
+  claim if figure != :owed {
+    result.sum(entry => entry.given) == statement.entries.sum(entry => entry.given)
+  }
+
+  statement.entries.filter(entry => {
+    match figure {
+      :carried | :standing => true
+      :owed => entry.owed > 0 or entry.event is :waived(_)
+      :given => entry.given > 0 or entry.event is :missed | :pardoned
+    }
+  })
+}
+
+// The days that the holder worked as a substitute, each with the household that was credited.
+pub fn days_stood_in(book: Book, id: HouseholdId, year: Year) -> List<(Date, HouseholdId)> {
+  var days = List<(Date, HouseholdId)>()
+  for date, workday in book.workdays {
+    for sender, mark in workday.marks {
+      if date.year == year and mark == :sent(:holder(id)) { days.push((date, sender)) }
+    }
+  }
+
+  days.sorted()
+}

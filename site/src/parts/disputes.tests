@@ -1,0 +1,74 @@
+import test_tabs { BrowserTab, css }
+import ../el_sauz
+
+with test_tabs
+
+fn dispute(year: Int, holder: Str, figure: Str) -> BrowserTab {
+  tab = el_sauz.open("/account?year={year}")
+  tab.click("Dispute: {holder}")
+  tab.click(figure)
+  tab.click("Add its dates to the account")
+  tab
+}
+
+fn dates(tab: BrowserTab) -> List<Text> { tab.texts(css(".dispute li")) }
+
+test "the days owed are traced to their dates, with fines and exemptions" {
+  expect dates(dispute(2026, "Diego Luna", "Owed 5 days")) == [
+    "January 1, 2026: 1 day fell due.",
+    "February 8, 2026: missed the workday, which added 1 day. Road, El Ocotal.",
+    "April 1, 2026: 1 day fell due.",
+    "July 1, 2026: 1 day fell due.",
+    "October 1, 2026: 1 day fell due.",
+  ]
+  expect dates(dispute(2026, "Bruno Díaz", "Owed 2 days"))[2]
+    == "July 1, 2026: nothing fell due. Excused for age."
+}
+
+test "a substitute who disputes their days hears which household was credited" {
+  expect dates(dispute(2026, "Elena Soto", "Gave no days"))
+    == ["September 6, 2026: worked for Diego Luna, who was credited with the day."]
+  expect dates(dispute(2026, "Diego Luna", "Gave 1 day"))[1]
+    == "September 6, 2026: sent Elena Soto. Ditch, Los Sabinos."
+  expect dates(dispute(2027, "Elena Soto", "Gave no days"))
+    == ["The book has no dates for this figure."]
+}
+
+test "a standing is traced from the start of its year" {
+  expect dates(dispute(2027, "Carmen Paz", "Ended 1 day ahead"))[..3] == [
+    "Began the year up to date.",
+    "January 1, 2027: nothing fell due. In office.",
+    "January 10, 2027: came. Firebreak, Loma Larga.",
+  ]
+}
+
+test "a figure that was carried in is traced through the years before" {
+  expect dates(dispute(2027, "Ana Ruiz", "Began the year 6 days behind")) == [
+    "The household entered this book 3 days behind.",
+    "January 1, 2026: 1 day fell due.",
+    "February 8, 2026: came. Road, El Ocotal.",
+    "April 1, 2026: 1 day fell due.",
+    "July 1, 2026: 1 day fell due.",
+    "September 6, 2026: was excused from the workday. Ditch, Los Sabinos.",
+    "October 1, 2026: 1 day fell due.",
+    "It ended 2026 6 days behind.",
+  ]
+}
+
+test "a dispute is listed once, in its own year, until it's settled" {
+  tab = dispute(2026, "Ana Ruiz", "Gave 1 day")
+  tab.click("Dispute: Ana Ruiz")
+  tab.type("What they say", "I came in September")
+  tab.click("Add its dates to the account")
+  tab.reload()
+  expect tab.texts(css(".dispute > :is(h4, p)"))
+    == ["Ana Ruiz: Gave 1 day", "“I came in September”"]
+  expect tab.texts(css(".lines em")) == ["In dispute: see below."]
+
+  tab.type("Year", "2027")
+  expect not tab.is_visible("Figures in dispute")
+  tab.type("Year", "2026")
+  expect tab.is_visible("Figures in dispute")
+  tab.click("Settled: Ana Ruiz: Gave 1 day")
+  expect not tab.is_visible("Figures in dispute")
+}
