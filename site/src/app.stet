@@ -6,6 +6,7 @@ import ./parts/missing { Missing }
 import ./screens/account
 import ./screens/call
 import ./screens/household
+import ./screens/keeping
 import ./screens/roll
 import ./screens/rules
 import ./screens/village

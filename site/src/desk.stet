@@ -10,6 +10,8 @@ import ./book/example
 import ./book/household { Details, Dispute, HouseholdId, Period }
 import ./book/workday { Job, Mark }
 
+pub const storage_key = "workday-book"
+
 // Until something is saved there's no book, and the example village stands in.
 pub data Saved is Json { book: Book? = none, is_example: Bool = true }
 
@@ -18,11 +20,18 @@ pub var today = local_today()
 var history = undo.History<Saved>.new(max_steps: 50)
 
 // Undoing past another tab's change would erase it, so such a change ends the history.
-live slot =
-  storage.slot("workday-book", Saved {}, area: :unsent, on.outside_change: @history.clear())
+live slot = storage.slot(
+  storage_key,
+  Saved {},
+  area: :unsent,
+  shows_notice: false,
+  on.outside_change: @history.clear(),
+)
 
 pub live book = @slot.value.book else example.book(@today)
 pub live is_example = @slot.value.is_example
+pub live is_unreadable = @slot.is_unreadable
+pub live has_save_failed = @slot.has_failed
 pub live can_undo = @history.can_undo()
 pub live can_redo = @history.can_redo()
 
@@ -38,6 +47,14 @@ fn change<R: Owned, E>(make_change: pure fn(edit Book) -> R fails E) -> R fails 
   if before != @slot.value { @history.record(before) }
   outcome
 }
+
+// Puts another book on the desk, in place of the one that's there.
+pub fn open(other: Book) {
+  @history.record(@slot.value)
+  @slot.set(Saved { book: other, is_example: false })
+}
+
+pub fn saved_text() -> Text { Storage.get(:unsent, storage_key) else "" }
 
 pub fn undo_change() {
   var saved = copy @slot.value
@@ -64,6 +81,8 @@ task follow_the_date {
 }
 
 // The changes that the screens can make.
+
+pub fn rename(village: Str) { change(book => book.village = village) }
 
 pub fn register(details: Details) { _ = change(book => book.register(details)) }
 

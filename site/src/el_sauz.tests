@@ -16,9 +16,7 @@ import ./book/charter { Amendment, Charter }
 import ./book/fixtures { day, period, quota_of }
 import ./book/household { Details, Period }
 import ./book/workday { Job, Mark }
-import ./desk { Saved }
-
-pub const storage_key = "workday-book"
+import ./desk { Saved, storage_key }
 
 pub fn book() -> Book {
   var sauz = Book("El Sauz", Charter(2026, quota_of(4)))

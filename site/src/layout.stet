@@ -5,6 +5,7 @@ import router
 import widgets/dialog
 import widgets/toasts
 import ./desk
+import ./parts/banners { Banners }
 
 table Say    | text: Literal? {
   brand      | `Workday Book`
@@ -15,6 +16,7 @@ table Say    | text: Literal? {
   crew       | `Next crew`
   rules      | `Rules`
   account    | `Account`
+  keeping    | `The book`
 }
 
 Say is translated
@@ -28,6 +30,7 @@ pub view Layout(children: view()) {
     </header>
     <main class="flow">
       <div class="bunting" aria-hidden="true"></div>
+      <Banners/>
       children()
     </main>
     <dialog.ConfirmDialog/>
@@ -75,5 +78,8 @@ view Tools() {
     >
       <Icon name={icons.redo_2}/>
     </button>
+    <a class="button ghost" href="/book" aria-label={say(:keeping)}>
+      <Icon name={icons.book_marked}/><span class="wide-only">{say(:keeping)}</span>
+    </a>
   </div>
 }

@@ -22,7 +22,7 @@ table Say                                  | text: Literal? {
   missed(date: Date, days: Int, job: Text) | `{date, date, long}: missed the workday{days, plural, =0 {} one {, which added # day} other {, which added # days}}. {job}.`
   pardoned(date: Date, job: Text)          | `{date, date, long}: was excused from the workday. {job}.`
   stood_in(date: Date, holder: Text)       | `{date, date, long}: worked for {holder}, who was credited with the day.`
-  ended(standing: Text) | `Ended {standing}`
+  ended(standing: Text)                    | `Ended {standing}`
 }
 
 Say is translated

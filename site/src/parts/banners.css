@@ -1,0 +1,19 @@
+.banner {
+  display: flex;
+  flex-wrap: wrap;
+  align-items: center;
+  justify-content: space-between;
+  gap: 0.5rem 1rem;
+  max-width: none;
+  margin-bottom: 1.5rem;
+  padding: 0.5rem 0.5rem 0.5rem 1rem;
+  border-radius: var(--radius);
+  background: var(--secondary);
+}
+
+.banner.danger { background: var(--destructive-soft); }
+.banner :is(button, a) { background: var(--card); color: var(--primary-text); font-weight: 600; }
+
+@media print {
+  .banner { display: none; }
+}

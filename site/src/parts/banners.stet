@@ -1,0 +1,44 @@
+// What has to be said on every screen about the book itself.
+import browser
+import messages
+import ../desk
+import ../forms/new_book_form { NewBookForm }
+
+table Say    | text: Literal? {
+  example    | `This is a made-up village. Try anything you like in it.`
+  start      | `Start your own book`
+  unreadable | `The book that’s saved in this browser can’t be read, so the example is shown in its place.`
+  rescue     | `Download what was saved`
+  not_saved  | `This browser couldn’t save your last change. Download a copy of the book before you close the page.`
+  keeping    | `Go to the copies`
+}
+
+Say is translated
+
+pub view Banners() {
+  var is_starting = false
+
+  if desk.has_save_failed {
+    <p class="banner danger" role="alert">
+      <span>{say(:not_saved)}</span>
+      <a class="button small" href="/book">{say(:keeping)}</a>
+    </p>
+  }
+  if desk.is_unreadable {
+    <p class="banner danger" role="alert">
+      <span>{say(:unreadable)}</span>
+      <button
+        class="small"
+        on.click={Files.download(File([desk.saved_text()], "faenas-rescued.json"))}
+      >
+        {say(:rescue)}
+      </button>
+    </p>
+  } else if desk.is_example {
+    <p class="banner">
+      <span>{say(:example)}</span>
+      <button class="small" on.click={@is_starting = true}>{say(:start)}</button>
+    </p>
+  }
+  if @is_starting { <NewBookForm on.close={@is_starting = false}/> }
+}

@@ -1,0 +1,1 @@
+.village { max-width: 24rem; }

@@ -1,0 +1,113 @@
+import test_tabs { BrowserTab, becomes_true, css, open_tab }
+import ../desk { storage_key }
+import ../el_sauz { rows }
+
+with test_tabs
+
+fn start_book(tab: BrowserTab, village: Str, holders: Str) {
+  tab.type("Village", village)
+  tab.type("Holders’ names, one on each line", holders)
+  tab.click("Start the book")
+}
+
+fn choose_file(tab: BrowserTab, contents: [u8]) {
+  tab.add_file("copy.json", "application/json", contents)
+  tab.type(css("input[type=file]"), "copy.json")
+
+  // The browser reads the file in its own time, and then the page asks or refuses.
+  expect becomes_true(10s, () => tab.count(css("dialog, .toast")) > 0)
+}
+
+test "a village starts its own book from a list of names" {
+  tab = open_tab("/")
+  tab.click("Start your own book")
+  start_book(tab, " ", "")
+  expect tab.is_visible("Give the village’s name.")
+  start_book(tab, "La Ciénega", "Rosa Gil\nLuis Paz\nrosa gil")
+  expect tab.has_text(css("form .alert"), "rosa gil is on the list twice.")
+
+  tab.type("First year", "2026")
+  start_book(tab, "La Ciénega", "Rosa Gil\n\n  Luis Paz \n")
+  tab.reload()
+  expect tab.texts(css("h1")) == ["La Ciénega"]
+  expect rows(tab) == [
+    "Rosa Gil | 12 behind | 3 | 0 | 15 days behind",
+    "Luis Paz | 12 behind | 3 | 0 | 15 days behind",
+  ]
+  expect not tab.is_visible("Start your own book")
+}
+
+test "an empty book has something to say on every screen, and can be undone" {
+  tab = el_sauz.open("/book")
+  tab.click("Start a new book")
+  expect tab.has_text(css("form .alert"), "This takes the place of the book of El Sauz.")
+  start_book(tab, "La Ciénega", "")
+  expect tab.is_visible("There are no households in this year.")
+  tab.click("Next crew")
+  expect tab.is_visible("No household is available.")
+  tab.click("Workdays")
+  expect tab.is_visible("No workday has been logged yet.")
+  tab.click("Account")
+  expect tab.is_visible(
+    "The village held no workdays, and no days were given. No household is behind."
+  )
+
+  tab.click("Undo")
+  expect tab.texts(css(".sheet .village")) == ["El Sauz"]
+}
+
+test "a copy carries the whole book to another device" {
+  tab = el_sauz.open("/")
+  standings = rows(tab)
+  tab.click("The book")
+  tab.click("Download a copy")
+  expect tab.downloads()[0].name == "faenas-2027-03-01.json"
+
+  phone = open_tab("/book", browser: "phone")
+  choose_file(phone, tab.downloads()[0].body)
+  expect phone.has_text(css("dialog"), "It has 7 households and 4 workdays")
+  phone.click("Open the book")
+  expect rows(phone) == standings
+}
+
+test "a file that isn't a sound book changes nothing" {
+  tab = el_sauz.open("/book")
+  tab.click("Download a copy")
+  sound = tab.downloads()[0].text()
+  credited_twice = sound.replace(`{"holder":5}`, `{"holder":3}`)
+  before = tab.stored(:unsent, storage_key)
+  for contents in ["", `{}`, sound[..200], credited_twice] {
+    tab.reload()
+    choose_file(tab, contents.bytes)
+    expect tab.has_text(css(".toast"), "Nothing has changed.")
+  }
+
+  expect tab.stored(:unsent, storage_key) == before
+}
+
+test "the village can be renamed, but not left without a name" {
+  tab = el_sauz.open("/book")
+  for name in ["El Sauzal", " "] {
+    tab.type("Village’s name", name)
+    tab.press("enter")
+    expect tab.value("Village’s name") == "El Sauzal"
+  }
+}
+
+test "the page says when it can't save, and the change is still in a copy" {
+  tab = el_sauz.open("/book")
+  tab.set_storage_full(true)
+  tab.type("Village’s name", "El Sauz de Arriba")
+  tab.press("enter")
+  expect tab.has_text(css(".banner"), "This browser couldn’t save your last change.")
+  tab.click("Download a copy")
+  expect tab.downloads()[0].text().contains("El Sauz de Arriba")
+}
+
+test "a saved book that can't be read is reported, and can be rescued" {
+  tab = open_tab("/book")
+  tab.store(:unsent, storage_key, `{"book": {"village": "El Sa`)
+  tab.reload()
+  tab.click("Download what was saved")
+  expect tab.downloads()[0].text() == `{"book": {"village": "El Sa`
+}
