@@ -1,14 +1,15 @@
 // The first screen: how every household stands.
+import extra/data_table
 import fields
 import icons { Icon }
 import messages
 import time { Date }
-import extra/data_table
 import ../book/household { Details, Reason }
 import ../book/summary { Line, Summary }
 import ../desk
 import ../forms/household_form { HouseholdForm }
 import ../layout { Layout }
+import ../parts/agenda { Agenda }
 import ../parts/standing { ReasonBadge, StandingBar }
 import ../parts/year_picker { YearPicker }
 import ../words
@@ -63,6 +64,7 @@ pub view Village(edit year: Int? = none) at "/" in Layout {
     <YearPicker year={@shown_year} on.pick={@year = value}/>
     <button on.click={@is_adding = true}><Icon name={icons.plus}/>{say(:add)}</button>
   </header>
+  if @shown_year == desk.today.year { <Agenda/> }
   <Totals totals={@totals}/>
   <Standings totals={@totals}/>
   <Unlisted totals={@totals}/>
