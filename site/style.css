@@ -8,8 +8,8 @@
   --font-heading: "Iowan Old Style", "Palatino Linotype", Palatino, Georgia, "Liberation Serif", serif;
 
   --background: light-dark(#fbf7ef, #1b1715);
-  --secondary: light-dark(#f2ebdd, #302925);
-  --accent: light-dark(#eee4d3, #3b332e);
+  --secondary: light-dark(#f4ede1, #302925);
+  --accent: light-dark(#f0e8d9, #3b332e);
   --behind: light-dark(#a8400f, #f2a070);
   --ahead: light-dark(#1d6f57, #72cfae);
   --excused: light-dark(#3d479c, #b4bcf7);
@@ -19,13 +19,11 @@
 h1 { font-size: clamp(1.75rem, 4vw, 2.5rem); letter-spacing: -0.01em; overflow-wrap: anywhere; }
 h2 { font-family: var(--font-heading); font-size: 1.4rem; }
 
-.brand { font-family: var(--font-heading); font-size: 1.2rem; }
-
 .shell > main { padding-top: 4.5rem; }
 .stats { margin-bottom: 1rem; }
 .stats dd { font-family: var(--font-heading); font-size: 2rem; }
 
-.tools { --gap: 0.125rem; flex-wrap: nowrap; }
+dialog:has(form) { width: 33rem; }
 
 /* Two fields side by side, for as long as there's room. */
 .pair { display: grid; grid-template-columns: repeat(auto-fit, minmax(min(11rem, 100%), 1fr)); gap: 1rem; align-items: end; }

@@ -24,7 +24,7 @@ Say is translated
 pub view Layout(children: view()) {
   <div class="shell">
     <header>
-      <a class="brand" href="/"><Icon name={icons.shovel}/>{say(:brand)}</a>
+      <a class="brand" href="/"><Icon name={icons.shovel}/><span>{say(:brand)}</span></a>
       <Navigation/>
       <Tools/>
     </header>
@@ -79,7 +79,7 @@ view Tools() {
       <Icon name={icons.redo_2}/>
     </button>
     <a class="button ghost" href="/book" aria-label={say(:keeping)}>
-      <Icon name={icons.book_marked}/><span class="wide-only">{say(:keeping)}</span>
+      <Icon name={icons.book_marked}/><span>{say(:keeping)}</span>
     </a>
   </div>
 }

@@ -32,9 +32,11 @@ const jobs: List<Job> = [
   Job { kind: :road, place: "Agua Fría" },
 ]
 
-// One household often misses its turn, and one often comes without being called.
+// This household often misses its turn.
 const truant = 7
-const volunteer = 10
+
+// These come without being called, each to one workday in so many.
+const volunteers: List<(HouseholdId, Int)> = [(10, 3), (3, 20), (1, 6)]
 
 fn date_in(year: Int, month: Int, day: Int) -> Date {
   Date.of(year, month, day) else panic("the example has a bad date")
@@ -51,7 +53,7 @@ fn play_out(today: Date) -> Book {
   add_households(edit book, first_year)
 
   agreed_on = date_in(first_year + 1, 12, 14)
-  stricter = Rules { ..rules, days_per_year: 8, fine: 1 }
+  stricter = Rules { ..rules, days_per_year: 9, fine: 1 }
   book.amend(first_year + 2, Amendment { rules: stricter, agreed_on }, agreed_on)
 
   var rng = random.new(11)
@@ -68,7 +70,9 @@ fn play_out(today: Date) -> Book {
       book.mark(date, id, mark_for(id, seat, rng.below(100)), date)
     }
 
-    if at % 4 == 0 and not called.has(volunteer) { book.mark(date, volunteer, :came, date) }
+    for (id, one_in) in volunteers {
+      if at % one_in == 1 and not called.has(id) { book.mark(date, id, :came, date) }
+    }
   }
 
   book.raise_dispute(truant, Dispute { year: first_year + 2, figure: :owed })
@@ -137,7 +141,7 @@ fn add_period(
 
 // `luck` is a number from 0 to 99.
 fn mark_for(id: HouseholdId, seat: Size, luck: Int) -> Mark {
-  if luck < if id == truant { 55 } else { 5 } { return :missed }
+  if luck < if id == truant { 40 } else { 5 } { return :missed }
   if luck >= 97 { return :pardoned }
   if luck >= 80 and hired_hands.get(seat) is some(name) { :sent(:named(name)) } else { :came }
 }

@@ -1,6 +1,5 @@
 .banner {
   display: flex;
-  flex-wrap: wrap;
   align-items: center;
   justify-content: space-between;
   gap: 0.5rem 1rem;
@@ -12,7 +11,11 @@
 }
 
 .banner.danger { background: var(--destructive-soft); }
-.banner :is(button, a) { background: var(--card); color: var(--primary-text); font-weight: 600; }
+.banner :is(button, a) { flex: none; background: var(--card); color: var(--primary-text); font-weight: 600; }
+
+@media (width < 36rem) {
+  .banner { font-size: 0.85rem; }
+}
 
 @media print {
   .banner { display: none; }

@@ -5,7 +5,7 @@ import ../desk
 import ../forms/new_book_form { NewBookForm }
 
 table Say    | text: Literal? {
-  example    | `This is a made-up village. Try anything you like in it.`
+  example    | `A made-up village’s faenas, or days of shared work. Try anything you like.`
   start      | `Start your own book`
   unreadable | `The book that’s saved in this browser can’t be read, so the example is shown in its place.`
   rescue     | `Download what was saved`

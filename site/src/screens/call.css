@@ -21,3 +21,9 @@
 @media (width < 52rem) {
   .plan { grid-template-columns: minmax(0, 1fr); }
 }
+
+@media (width < 36rem) {
+  .crew li { display: grid; grid-template-columns: auto minmax(0, 1fr) auto; gap: 0 0.75rem; }
+  .crew li::before { grid-row: span 2; }
+  .crew li > button { grid-area: 1 / 3 / span 2; }
+}

@@ -1,9 +1,9 @@
 // The first screen: how every household stands.
-import extra/data_table
 import fields
 import icons { Icon }
 import messages
 import time { Date }
+import extra/data_table
 import ../book/household { Details, Reason }
 import ../book/summary { Line, Summary }
 import ../desk
@@ -17,8 +17,8 @@ import ../words
 table Say                       | text: Literal? {
   title                         | `Households`
   as_of(date: Date)             | `How each household stands on {date, date, long}`
-  workdays_held                 | `Workdays held`
-  days_given                    | `Days given`
+  workdays_held(year: Text)     | `Workdays in {year}`
+  days_given(year: Text)        | `Days given in {year}`
   days_behind                   | `Days still owed`
   households_behind             | `Households behind`
   out_of(part: Int, whole: Int) | `{part} of {whole}`
@@ -79,8 +79,10 @@ pub view Village(edit year: Int? = none) at "/" in Layout {
 
 view Totals(totals: Summary) {
   <dl class="stats">
-    <div><dt>{say(:workdays_held)}</dt><dd>"{totals.dates_held(desk.book).size}"</dd></div>
-    <div><dt>{say(:days_given)}</dt><dd>"{totals.days_given()}"</dd></div>
+    <div>
+      <dt>{say(:workdays_held("{totals.year}"))}</dt><dd>"{totals.dates_held(desk.book).size}"</dd>
+    </div>
+    <div><dt>{say(:days_given("{totals.year}"))}</dt><dd>"{totals.days_given()}"</dd></div>
     <div><dt>{say(:days_behind)}</dt><dd>"{totals.days_behind()}"</dd></div>
     <div>
       <dt>{say(:households_behind)}</dt>
@@ -104,17 +106,25 @@ fn row_for(line: Line, through: Date) -> Row {
 }
 
 view Standings(totals: Summary) {
+  var query = data_table.Query { page_size: 100 }
+
   live rows = totals.lines.map(line => row_for(line, totals.through))
   live scale = @rows.map(row => row.behind.abs()).max() else 0
   live columns = [
     data_table.column("holder", say(:household), cell_class: "wrap", also_shows: ["barrio"]),
-    data_table.column("carried", say(:carried), width: 130, searchable: false),
-    data_table.column("owed", say(:owed), width: 100, searchable: false),
-    data_table.column("given", say(:given), width: 100, searchable: false),
-    data_table.column("behind", say(:standing), width: 300, searchable: false),
+    data_table.column("carried", say(:carried), cell_class: "wide-only", searchable: false),
+    data_table.column("owed", say(:owed), cell_class: "wide-only", searchable: false),
+    data_table.column("given", say(:given), cell_class: "wide-only", searchable: false),
+    data_table.column("behind", say(:standing), cell_class: "card-top", searchable: false),
   ]
-  live table =
-    data_table.table(@rows, row => "{row.id}", @columns, default_sort: "-behind", is_paged: false)
+  live table = data_table.table(
+    @rows,
+    row => "{row.id}",
+    @columns,
+    @query,
+    default_sort: "-behind",
+    on.query: @query = value,
+  )
 
   <div class="stack">
     <data_table.Search table={@table} label={say(:search)}/>
@@ -128,6 +138,7 @@ view Standings(totals: Summary) {
         }
       }
     </data_table.Table>
+    if @table.page_count > 1 { <data_table.Footer table={@table}/> }
   </div>
 }
 
