@@ -8,8 +8,8 @@
   --font-heading: "Iowan Old Style", "Palatino Linotype", Palatino, Georgia, "Liberation Serif", serif;
 
   --background: light-dark(#fbf7ef, #1b1715);
-  --secondary: light-dark(#f4ede1, #302925);
-  --accent: light-dark(#f0e8d9, #3b332e);
+  --secondary: light-dark(#f4ede1, #2d2622);
+  --accent: light-dark(#f0e8d9, #342c28);
   --behind: light-dark(#a8400f, #f2a070);
   --ahead: light-dark(#1d6f57, #72cfae);
   --excused: light-dark(#3d479c, #b4bcf7);

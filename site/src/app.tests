@@ -25,6 +25,17 @@ test "every screen fits a phone and a tablet, even with a very long name" {
   }
 }
 
+test "fifteen years of a large village are saved and added up" {
+  set_time_limit(120s)
+  tab = el_sauz.open_book(el_sauz.large_book(), "/")
+  expect tab.texts(css(".stats dd")) == ["3", "270", "1050", "300 of 300"]
+  tab.visit("/workdays/2012-01-01")
+  tab.click("Missed: Holder 3")
+  tab.visit("/crew")
+  expect tab.texts(css(".crew li:first-child :is(b, .standing-text)"))
+    == ["Holder 3", "5 days behind"]
+}
+
 test "nothing that's pressed or typed at random breaks the page" {
   set_time_limit(5m)
   el_sauz.open(screens[each(0..8)]).run_random_steps(40)

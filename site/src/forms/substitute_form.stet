@@ -33,13 +33,8 @@ fn suggestions(id: HouseholdId, typed: Str) -> List<Text> {
   found
 }
 
-fn substitute_in(date: Date, id: HouseholdId) -> Text {
-  mark = desk.book.workdays.get(date)?.marks.get(id)
-  if mark is some(:sent(worker)) { desk.book.name_of(worker) } else { "" }
-}
-
 pub view SubstituteForm(date: Date, id: HouseholdId, on.close) {
-  var name = substitute_in(date, id)
+  var name = ""
   var problem: Text? = none
 
   fn submit() {

@@ -7,7 +7,7 @@ import ../forms/new_book_form { NewBookForm }
 table Say    | text: Literal? {
   example    | `A made-up village’s faenas, or days of shared work. Try anything you like.`
   start      | `Start your own book`
-  unreadable | `The book that’s saved in this browser can’t be read, so the example is shown in its place.`
+  unreadable | `The book that’s saved in this browser can’t be read, so the example is shown in its place. Download it before you change anything.`
   rescue     | `Download what was saved`
   not_saved  | `This browser couldn’t save your last change. Download a copy of the book before you close the page.`
   keeping    | `Go to the copies`
