@@ -44,6 +44,7 @@ dialog:has(form) { width: 33rem; }
 .bunting + * { margin-top: 0; }
 
 @media print {
+  :root { --background: white; }
   .bunting, .shell > header, .screen-only { display: none; }
   .shell > main { padding-top: 0; }
 }

@@ -1,4 +1,4 @@
-import test_tabs { css }
+import test_tabs { becomes_true, css }
 import ./book/fixtures { holder }
 import ./el_sauz
 
@@ -13,16 +13,33 @@ test "every screen fits a phone and a tablet, even with a very long name" {
   var book = el_sauz.book()
   book.revise(4, holder("María de Guadalupe Xochiquétzal Hernández de la Santísima Trinidad"))
   tab = el_sauz.open_book(book, "/")
-  for width in [360, 820] {
+  for (width, language) in [(360, "en"), (360, "es"), (780, "es"), (1100, "es")] {
     tab.resize(width, 800)
     for address in screens {
-      tab.visit(address)
+      tab.visit("{address}?lang={language}")
       expect (width, address, tab.overflows_horizontally(css("html"))) == (width, address, false)
     }
 
     tab.visit("/")
     expect tab.bounding_boxes(css(".standing-text")).all(box => box.x + box.width <= F64(width))
   }
+}
+
+test "the book can be kept, and its account read, in Spanish" {
+  tab = el_sauz.open("/account?year=2026")
+  tab.click("Español")
+  expect becomes_true(10s, () => tab.is_visible("Informe de faenas de 2026"))
+  expect tab.texts(css(".lines p"))[2..5] == [
+    "Carmen Paz empezó al corriente, le tocó 1 día, dio 1 y quedó al corriente. Con exención como Tesorera desde el 1 de abril de 2026.",
+    "Diego Luna empezó al corriente, le tocaron 5 días, dio 1 y quedó debiendo 4 días.",
+    "Elena Soto empezó con 2 días a favor, le tocaron 4 días, no dio ninguno y quedó debiendo 2 días.",
+  ]
+
+  tab.click("Hogares")
+  tab.reload()
+  expect becomes_true(10s, () => tab.is_visible("Debe 8 días"))
+  tab.click("English")
+  expect becomes_true(10s, () => tab.is_visible("8 days behind"))
 }
 
 test "fifteen years of a large village are saved and added up" {

@@ -79,15 +79,22 @@ pub fn rows(tab: BrowserTab) -> List<Text> {
     .map(cells => cells.join(" | "))
 }
 
-// A village of 300 households that has held a workday for 90 of them, in turn, every fortnight since
-// 2012. Each has owed 122 days. The first half of them have given 119, and the rest 118.
+// A village of 300 households that has held a workday for 90 of them, in turn, every fortnight
+// since 2012. Each has owed 122 days. The first half of them have given 119, and the rest 118.
 pub fn large_book() -> Book {
   start = day("2012-01-01")
   var large = Book("San Juan el Grande", Charter(2012, quota_of(8)))
-  for number in 1..=300 { _ = large.register(Details { holder: "Holder {number}", joined: start }) }
+  for number in 1..=300 {
+    _ = large.register(Details { holder: "Holder {number}", joined: start })
+  }
+
   for fortnight in 0..395 {
     date = start.plus_days(14 * fortnight) else panic("the date is in range")
-    large.schedule(date, Job { kind: :road }, List.filled_by(90, seat => HouseholdId((fortnight * 90 + seat) % 300 + 1)))
+    large.schedule(
+      date,
+      Job { kind: :road },
+      List.filled_by(90, seat => HouseholdId((fortnight * 90 + seat) % 300 + 1)),
+    )
     large.mark_rest_as_came(date, date)
   }
 

@@ -14,3 +14,7 @@
 @media (48rem <= width < 56rem) {
   .brand span { position: absolute; width: 1px; overflow: hidden; clip-path: inset(50%); }
 }
+
+@media (width < 26rem) {
+  .brand { font-size: 1rem; line-height: 1.1; }
+}

@@ -1,5 +1,6 @@
 // The frame around every screen.
 import icons { Icon }
+import locale
 import messages
 import router
 import widgets/dialog
@@ -78,8 +79,32 @@ view Tools() {
     >
       <Icon name={icons.redo_2}/>
     </button>
+    <LanguageLink/>
     <a class="button ghost" href="/book" aria-label={say(:keeping)}>
       <Icon name={icons.book_marked}/><span>{say(:keeping)}</span>
     </a>
   </div>
+}
+
+// Each language is named in its own words, so these aren't translated.
+view LanguageLink() {
+  if locale.language().starts_with("es") {
+    <a
+      class="button ghost"
+      href={router.with_current_query("?lang=en")}
+      lang="en"
+      aria-label="English"
+    >
+      "EN"
+    </a>
+  } else {
+    <a
+      class="button ghost"
+      href={router.with_current_query("?lang=es")}
+      lang="es"
+      aria-label="Español"
+    >
+      "ES"
+    </a>
+  }
 }

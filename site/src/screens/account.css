@@ -20,9 +20,9 @@
 .sheet .village { color: var(--primary-text); letter-spacing: 0.14em; text-transform: uppercase; }
 
 .lines { padding: 0; list-style: none; }
-.lines li { display: flex; align-items: baseline; gap: 0.25rem 1rem; margin: 0; padding-block: 0.5rem; break-inside: avoid; }
+.lines li { display: flex; align-items: baseline; gap: 0.25rem 1rem; margin: 0; padding-block: 0.625rem; break-inside: avoid; }
 .lines li + li { border-top: 1px solid var(--border); }
-.lines p { flex: 1; }
+.lines p { flex: 1; margin: 0; }
 .lines a { color: var(--behind); }
 .lines .screen-only { font: var(--font-size) / 1.5 var(--font-sans); }
 
