@@ -222,6 +222,13 @@ pub fn Book.set_called(edit self, date: Date, id: HouseholdId, is_called: Bool) 
 pub fn Book.mark(edit self, date: Date, id: HouseholdId, mark: Mark, today: Date) {
   claim if succeeds { @workdays[date].marks.get(id) == mark }
 
+  // Marking one household leaves every other line of every roll as it was.
+  claim every held, workday in old @workdays {
+    every other: HouseholdId {
+      (held == date and other == id) or @workdays[held].marks.get(other) == workday.marks.get(other)
+    }
+  }
+
   if date > today { fail Refusal.not_held_yet }
   if not @households.has(id) or not @workdays.has(date) { fail Refusal.gone }
   if mark.worker(id) is some(worker) and @namesake_at(date, id, worker) is some(household) {

@@ -2,7 +2,7 @@
 import time { Date }
 import ./book { Book }
 import ./household { HouseholdId, Reason, is_exempt }
-import ./reckoning { behind }
+import ./reckoning { behind, is_liable }
 
 pub type Obstacle = not_a_member | absent(Reason) | resting(Date) | passed_over
 
@@ -106,18 +106,21 @@ spec fn standing(book: Book, id: HouseholdId, request: Request) -> Int {
   behind(id, book.households[id], book.charter, book.workdays, request.date)
 }
 
+// This calls none of the helpers that `obstacle` does, so that one slip can't change both.
 spec fn is_available(book: Book, id: HouseholdId, request: Request) -> Bool {
   (household, date) = (book.households[id], request.date)
   rules = book.charter.governing(date.year)
-  is_rested = every other, workday in book.workdays {
-    not workday.engages(id) or time.days_between(other, date).abs() > rules.rest_days
+  is_home = every period in household.periods {
+    period.reason != :away or date < period.from or (period.until is some(last) and last < date)
   }
 
-  household.is_member_on(date)
-    and not is_exempt(household, date, rules)
-    and not household.is_away_on(date)
-    and is_rested
-    and not request.passed_over.has(id)
+  is_rested = every other, workday in book.workdays {
+    mark = workday.marks.get(id)
+    is_busy = mark is some(:came | :sent(_)) or (mark is none and workday.called.has(id))
+    not is_busy or (other.day_number() - date.day_number()).abs() > rules.rest_days
+  }
+
+  is_liable(household, date, rules) and is_home and is_rested and not request.passed_over.has(id)
 }
 
 // The list has each available household once, with its true standing, and has no others.

@@ -20,6 +20,7 @@ pub fn Mark.is_work(self) -> Bool { self is :came | :sent(_) }
 // Who did the work that this mark credits to `household`.
 pub fn Mark.worker(self, household: HouseholdId) -> Worker? {
   claim (result is not none) == @is_work()
+  claim if self == :came { result == some(Worker.holder(household)) }
 
   match self {
     :came => :holder(household)

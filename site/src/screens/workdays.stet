@@ -90,7 +90,7 @@ pub view WorkdayList() at "/workdays" in Layout {
   }
 }
 
-pub view RollStatus(date: Date, workday: Workday) {
+view RollStatus(date: Date, workday: Workday) {
   awaited = workday.awaited().size
 
   if date > desk.today {
