@@ -2,6 +2,7 @@
 import json { Json }
 import locale
 import storage
+import tab
 import time { Date, Year }
 import extra/undo
 import ./book/book { Book }
@@ -70,13 +71,15 @@ fn local_today() -> Date { locale.local_date(Clock.now()) else time.date(Clock.n
 
 // The page may be left open overnight, or over the new year.
 task follow_the_date {
+  run while tab.visible
+
   loop {
-    await sleep(1m)
     date = local_today()
 
     // Otherwise Undo could take back a rule whose year has just ended.
     if date.year != @today.year { @history.clear() }
     @today = date
+    await sleep(1m)
   }
 }
 

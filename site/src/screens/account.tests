@@ -1,4 +1,5 @@
 import test_tabs { css }
+import ../book/fixtures { period }
 import ../el_sauz
 
 with test_tabs
@@ -37,4 +38,15 @@ test "only the account goes on paper" {
   tab.set_printing(true)
   expect tab.is_visible("Account of faenas for 2027")
   expect not tab.is_visible("Print") and not tab.is_visible("Undo")
+}
+
+test "an exemption is mentioned only in the years that it touches" {
+  var book = el_sauz.book()
+  book.replace_period(1, none, period(:illness, "2026-09-20", "2026-12-31"))
+  tab = el_sauz.open_book(book, "/account")
+  expect tab.texts(css(".lines p"))[0]
+    == "Ana Ruiz began 5 days behind, owed 3 days, gave 1, and ended 7 days behind."
+  tab.type("Year", "2026")
+  expect tab.texts(css(".lines p"))[0]
+    .ends_with("Excused for illness from September 20, 2026 to December 31, 2026.")
 }

@@ -62,3 +62,11 @@ test "an address for a household that isn't there says so" {
     expect el_sauz.open(address).is_visible("The book has no such page")
   }
 }
+
+test "a band shades the months spent away, and leaves those to come blank" {
+  tab = el_sauz.open("/households/5")
+  months = "button.year:last-of-type .month"
+  expect tab.count(css("{months}.away")) == 2
+  expect tab.count(css("{months}:is(:nth-child(2), :nth-child(3)).away")) == 2
+  expect tab.count(css("{months}.uncounted")) == 9
+}

@@ -1,4 +1,4 @@
-import test_tabs { BrowserTab, css }
+import test_tabs { BrowserTab, css, wait }
 import ../el_sauz { rows }
 
 with test_tabs
@@ -70,4 +70,23 @@ test "no year that's over is offered, and numbers out of range are refused" {
   tab.type("Agreed in assembly on", "2027-03-02")
   tab.click("Adopt the rules")
   expect tab.is_visible("That assembly hasn’t been held yet.")
+}
+
+test "a run of years under the same rules is named by its first and last" {
+  tab = el_sauz.open("/rules")
+  adopt(tab, "2029", "6", "65")
+  expect tab.texts(css(".era h2")) == ["From 2029", "2027 to 2028", "2026"]
+}
+
+test "once the year turns, its rules can't be withdrawn or undone, and its account is offered" {
+  tab = el_sauz.open("/rules")
+  adopt(tab, "2027", "6", "65")
+  expect tab.is_enabled("Undo") and tab.is_visible("Withdraw the rules for 2027")
+
+  tab.hide()
+  wait(24h * 306)
+  tab.show()
+  expect tab.is_disabled("Undo") and not tab.is_visible("Withdraw the rules for 2027")
+  tab.click("Account")
+  expect tab.is_visible("Counted up to December 31, 2027")
 }

@@ -1,4 +1,5 @@
 import test_tabs { css, open_tab, wait }
+import ../book/fixtures { day }
 import ../el_sauz { rows }
 
 with test_tabs
@@ -59,4 +60,12 @@ test "a page that's left open follows the date" {
   tab = el_sauz.open("/")
   wait(24h)
   expect tab.is_visible("How each household stands on March 2, 2027")
+}
+
+test "a day that's given after a household has left still shows in that year" {
+  var book = el_sauz.book()
+  book.mark(day("2027-01-10"), 6, :came, day("2027-01-10"))
+  tab = el_sauz.open_book(book, "/")
+  expect rows(tab).has("Félix Mora | 1 behind | 0 | 1 | Up to date")
+  expect tab.texts(css(".stats dd"))[1] == "3"
 }

@@ -58,3 +58,10 @@ test "deleting a workday asks first, and takes its days with it" {
   tab.click("Households")
   expect rows(tab)[0] == "Ana Ruiz La Loma | 6 behind | 3 | 0 | 9 days behind"
 }
+
+test "a workday that's still to come isn't listed as a roll to take" {
+  tab = el_sauz.open("/crew")
+  tab.click("Call this crew")
+  tab.click("Workdays")
+  expect rows(tab)[0] == "Road | Mar 7, 2027 | 1 | 0 | Coming up"
+}
