@@ -66,7 +66,7 @@
   "site/src/forms/new_book_form.Say.accept: Start the book": "Empezar el libro",
   "site/src/forms/new_book_form.Say.first_year: First year": "Primer año",
   "site/src/forms/new_book_form.Say.holders: Holders’ names, one on each line": "Nombres de titulares, uno por renglón",
-  "site/src/forms/new_book_form.Say.holders_hint: Dates of birth, offices and older debts go on each household’s page.": "Las fechas de nacimiento, los cargos y los adeudos anteriores van en la página de cada hogar.",
+  "site/src/forms/new_book_form.Say.holders_hint: They owe from January of the first year. Dates of birth, offices and older debts go on each household’s page.": "Se les cargan días desde enero del primer año. Las fechas de nacimiento, los cargos y los adeudos anteriores van en la página de cada hogar.",
   "site/src/forms/new_book_form.Say.needs_village: Give the village’s name.": "Indique el nombre de la comunidad.",
   "site/src/forms/new_book_form.Say.past_hint: Check these rules with care. They’ll be fixed for the years that are already over.": "Revise bien estos acuerdos. Quedarán fijos para los años que ya terminaron.",
   "site/src/forms/new_book_form.Say.repeated: {name} is on the list twice. Add a second surname or a nickname to tell them apart.": "{name} aparece dos veces. Agregue el segundo apellido o un apodo para distinguirlos.",

@@ -5,6 +5,7 @@ import messages
 import router
 import widgets/dialog
 import widgets/toasts
+import widgets/tooltips
 import ./desk
 import ./parts/banners { Banners }
 
@@ -36,6 +37,7 @@ pub view Layout(children: view()) {
     </main>
     <dialog.ConfirmDialog/>
     <toasts.ToastList/>
+    <tooltips.Tooltips/>
   </div>
 }
 
@@ -64,7 +66,7 @@ view Tools() {
     <button
       class="ghost icon"
       aria-label={say(:undo)}
-      title={say(:undo)}
+      data-tip={say(:undo)}
       disabled={not desk.can_undo}
       on.click={desk.undo_change()}
     >
@@ -73,7 +75,7 @@ view Tools() {
     <button
       class="ghost icon"
       aria-label={say(:redo)}
-      title={say(:redo)}
+      data-tip={say(:redo)}
       disabled={not desk.can_redo}
       on.click={desk.redo_change()}
     >

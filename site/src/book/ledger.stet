@@ -129,6 +129,8 @@ pub fn statements(
   for year in charter.first_year..=through.year {
     invariant statements.size == year - charter.first_year
     invariant carried == behind_before(id, household, charter, workdays, year, through)
+
+    // Each year that has been added is right, and a later year leaves it alone.
     invariant every at, done in statements {
       done.year == charter.first_year + at
         and is_right(done, id, household, charter, workdays, through)

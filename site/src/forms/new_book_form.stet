@@ -17,7 +17,7 @@ table Say                 | text: Literal? {
   first_year              | `First year`
   past_hint               | `Check these rules with care. They’ll be fixed for the years that are already over.`
   holders                 | `Holders’ names, one on each line`
-  holders_hint            | `Dates of birth, offices and older debts go on each household’s page.`
+  holders_hint            | `They owe from January of the first year. Dates of birth, offices and older debts go on each household’s page.`
   replaces(village: Text) | `This takes the place of the book of {village}. Download a copy of that first.`
   needs_village           | `Give the village’s name.`
   repeated(name: Text)    | `{name} is on the list twice. Add a second surname or a nickname to tell them apart.`
