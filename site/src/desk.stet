@@ -58,27 +58,33 @@ pub fn open(other: Book) {
 pub fn saved_text() -> Text { Storage.get(:unsent, storage_key) else "" }
 
 pub fn undo_change() {
+  catch_up_with_the_clock()
   var saved = copy @slot.value
   if @history.undo(edit saved) { @slot.set(saved) }
 }
 
 pub fn redo_change() {
+  catch_up_with_the_clock()
   var saved = copy @slot.value
   if @history.redo(edit saved) { @slot.set(saved) }
 }
 
 fn local_today() -> Date { locale.local_date(Clock.now()) else time.date(Clock.now()) }
 
+fn catch_up_with_the_clock() {
+  date = local_today()
+
+  // Otherwise Undo could take back a rule whose year has just ended.
+  if date.year != @today.year { @history.clear() }
+  @today = date
+}
+
 // The page may be left open overnight, or over the new year.
 task follow_the_date {
   run while tab.visible
 
   loop {
-    date = local_today()
-
-    // Otherwise Undo could take back a rule whose year has just ended.
-    if date.year != @today.year { @history.clear() }
-    @today = date
+    catch_up_with_the_clock()
     await sleep(1m)
   }
 }

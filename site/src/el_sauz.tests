@@ -10,7 +10,7 @@
 //   6 Félix, left in May     0      2     1      1
 //   7 Gloria, joined late                                  2     0      2
 import json
-import test_tabs { BrowserTab, css, open_tab }
+import test_tabs { BrowserTab, css, open_blank_tab }
 import ./book/book { Book }
 import ./book/charter { Amendment, Charter }
 import ./book/fixtures { day, period, quota_of }
@@ -62,11 +62,16 @@ fn hold(edit sauz: Book, date: Str, job: Job, marks: [(Int, Mark)]) {
   for (id, mark) in marks { sauz.mark(day(date), id, mark, day(date)) }
 }
 
-pub fn open_book(kept: Book, address: Str) -> BrowserTab {
+pub fn open_in(tab: BrowserTab, kept: Book, address: Str) {
   // A test can write to this area of storage only once the page has been opened.
-  tab = open_tab("/nowhere")
+  tab.visit("/nowhere")
   tab.store(:unsent, storage_key, json.encode(Saved { book: kept, is_example: false }))
   tab.visit(address)
+}
+
+pub fn open_book(kept: Book, address: Str) -> BrowserTab {
+  tab = open_blank_tab()
+  open_in(tab, kept, address)
   tab
 }
 

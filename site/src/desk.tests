@@ -1,0 +1,90 @@
+// Which day the page takes it to be, as a year ends in a village six hours behind UTC.
+import test_tabs { BrowserTab, css, open_blank_tab, wait }
+import ./el_sauz
+
+with test_tabs
+
+const year_is_over = "That year is over, so its rules are fixed."
+
+// Opens El Sauz's rules when 2027 has this long left there.
+fn open_before_midnight(left: Duration) -> BrowserTab {
+  tab = open_blank_tab()
+  tab.set_time_zone("America/Mexico_City")
+  midnight = time.parse("2028-01-01T00:00:00-06:00") else panic("that's a moment")
+  wait(midnight - Clock.now() - left)
+  el_sauz.open_in(tab, el_sauz.book(), "/rules")
+  tab
+}
+
+fn propose_six_days_for_2027(tab: BrowserTab) {
+  tab.click("Record new rules")
+  tab.type("In force from January of", "2027")
+  tab.type("Days owed each year", "6")
+}
+
+// The quota that's saved for 2027, which El Sauz set at 12, after 4 the year before.
+fn quota(tab: BrowserTab) -> Int? {
+  saved = try json.try_decode<Saved>(try tab.stored(:unsent, storage_key))
+  (try saved.book).charter.rules_for(2027).days_per_year
+}
+
+// The page looks at the clock once a minute, so this passes midnight without its noticing.
+fn pass_midnight_unnoticed(tab: BrowserTab) {
+  wait(40s)
+  expect tab.texts(css(".era .badge")) == ["In force", "Fixed"]
+  expect tab.is_visible("Withdraw the rules for 2027")
+}
+
+test "the year lasts until midnight in the village, though it has ended in UTC" {
+  tab = open_before_midnight(5m)
+  propose_six_days_for_2027(tab)
+  tab.click("Adopt the rules")
+  expect quota(tab) == 6
+  tab.click("Withdraw the rules for 2027")
+  expect quota(tab) == 4
+  tab.click("Undo")
+  expect quota(tab) == 6
+
+  tab.click("Households")
+  expect tab.is_visible("How each household stands on December 31, 2027")
+  wait(6m)
+  expect tab.is_visible("How each household stands on January 1, 2028")
+}
+
+test "rules can't be adopted for a year that ended seconds ago" {
+  tab = open_before_midnight(20s)
+  propose_six_days_for_2027(tab)
+  pass_midnight_unnoticed(tab)
+  tab.click("Adopt the rules")
+  expect tab.is_visible(year_is_over)
+  expect quota(tab) == 12
+}
+
+test "rules can't be withdrawn from a year that ended seconds ago" {
+  tab = open_before_midnight(20s)
+  pass_midnight_unnoticed(tab)
+  tab.click("Withdraw the rules for 2027")
+  expect tab.has_text(css(".toast"), year_is_over)
+  expect quota(tab) == 12
+}
+
+test "Undo can't change the rules of a year that ended seconds ago" {
+  tab = open_before_midnight(20s)
+  propose_six_days_for_2027(tab)
+  tab.click("Adopt the rules")
+  pass_midnight_unnoticed(tab)
+  tab.click("Undo")
+  expect quota(tab) == 6
+  expect tab.is_disabled("Undo")
+}
+
+test "Redo can't change the rules of a year that ended seconds ago" {
+  tab = open_before_midnight(20s)
+  propose_six_days_for_2027(tab)
+  tab.click("Adopt the rules")
+  tab.click("Undo")
+  pass_midnight_unnoticed(tab)
+  tab.click("Redo")
+  expect quota(tab) == 12
+  expect tab.is_disabled("Redo")
+}
