@@ -2,6 +2,8 @@
 // screens has a file in screens/.
 import calls { CallError }
 import site
+import ./book/book { Book }
+import ./desk
 import ./layout { Layout }
 import ./parts/missing { Missing }
 import ./screens/account
@@ -15,5 +17,10 @@ import ./screens/workdays
 
 // A roll is often taken where there's no signal, so the page opens without a network.
 const config = site.Config { offline: site.Offline { files: ["icon.svg"] } }
+
+// Rules are adopted and withdrawn by a date that's read from the clock for the purpose, and never
+// by the one on screen.
+claim before Book.amend(_, _, _, today) { desk.local_today returned today }
+claim before Book.withdraw(_, _, today) { desk.local_today returned today }
 
 view NotFound(_error: CallError) at else in Layout { <Missing/> }

@@ -49,12 +49,13 @@ pub fn book(today: Date) -> Book {
 fn play_out(today: Date) -> Book {
   first_year: Year = today.year - 3
   rules = Rules { days_per_year: 6, excused_age: 65, fine: 0, rest_days: 14 }
-  var book = Book("San Isidro del Monte", Charter(first_year, rules))
-  add_households(edit book, first_year)
-
+  var charter = Charter(first_year, rules)
   agreed_on = date_in(first_year + 1, 12, 14)
   stricter = Rules { ..rules, days_per_year: 9, fine: 1 }
-  book.amend(first_year + 2, Amendment { rules: stricter, agreed_on }, agreed_on)
+  charter.amend(first_year + 2, Amendment { rules: stricter, agreed_on }, agreed_on)
+
+  var book = Book("San Isidro del Monte", charter)
+  add_households(edit book, first_year)
 
   var rng = random.new(11)
   sundays = date_in(first_year, 1, 1).through(today).filter(date => date.weekday() == 7)
