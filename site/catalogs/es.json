@@ -181,6 +181,7 @@
   "site/src/refusals.Say.gone: That’s no longer in the book.": "Eso ya no está en el libro.",
   "site/src/refusals.Say.household_has_history: This household is on a roll, so it stays in the book. Give it a last day instead.": "Este hogar aparece en una lista, así que se queda en el libro. Mejor anote su último día.",
   "site/src/refusals.Say.name_is_blank: Give the holder’s name.": "Indique el nombre de quien es titular.",
+  "site/src/refusals.Say.name_is_counted: Someone of that name is already counted for {holder} on {date, date, long}, when this holder worked too. Correct that roll first, or add a nickname to tell them apart.": "Alguien con ese nombre ya cuenta para {holder} el {date, date, long}, cuando también trabajó quien es titular de este hogar. Corrija primero esa lista, o agregue un apodo para distinguirlos.",
   "site/src/refusals.Say.name_is_taken: Another household has that name. Add a second surname or a nickname to tell them apart.": "Otro hogar tiene ese nombre. Agregue el segundo apellido o un apodo para distinguirlos.",
   "site/src/refusals.Say.not_held_yet: A roll can’t be taken before its day.": "No se puede pasar lista antes del día de la faena.",
   "site/src/refusals.Say.takes_back_exemption: That would charge someone for months of this year in which they were excused for age. A higher age can begin next January.": "Eso le cargaría a alguien meses de este año en que tuvo exención por edad. Una edad mayor puede empezar el próximo enero.",

@@ -29,6 +29,8 @@ pub Book is Json
 pub type Refusal =
   | name_is_blank
   | name_is_taken
+  // Someone of the holder's new name is already counted for this household, on this date.
+  | name_is_counted(Date, HouseholdId)
   | household_has_history
   | date_is_taken
   | before_the_book
@@ -154,8 +156,21 @@ pub fn Book.register(edit self, details: Details) -> HouseholdId {
 pub fn Book.revise(edit self, id: HouseholdId, details: Details) {
   if details.holder.is_blank() { fail Refusal.name_is_blank }
   if (@household_named(details.holder) else id) != id { fail Refusal.name_is_taken }
+  @check_rolls_allow(id, details.holder)
   edit household = @households.get(id) else fail Refusal.gone
   household.details = details
+}
+
+// A holder's new name can show that they and a substitute on the same roll are one person.
+fn Book.check_rolls_allow(self, id: HouseholdId, name: Str) {
+  for date, workday in @workdays {
+    for credited, mark in workday.marks {
+      if mark.worker(credited) == some(Worker.holder(id))
+          and @namesake_at(date, credited, name) is some(other) {
+        fail Refusal.name_is_counted(date, other)
+      }
+    }
+  }
 }
 
 pub fn Book.has_history(self, id: HouseholdId) -> Bool {
@@ -231,7 +246,8 @@ pub fn Book.mark(edit self, date: Date, id: HouseholdId, mark: Mark, today: Date
 
   if date > today { fail Refusal.not_held_yet }
   if not @households.has(id) or not @workdays.has(date) { fail Refusal.gone }
-  if mark.worker(id) is some(worker) and @namesake_at(date, id, worker) is some(household) {
+  if mark.worker(id) is some(worker)
+      and @namesake_at(date, id, @name_of(worker)) is some(household) {
     fail AlreadyCounted { household }
   }
 
@@ -277,9 +293,9 @@ pub fn Book.known_workers(self) -> List<Text> {
 }
 
 // A roll can't tell that "Jose Luna" is "José Luna", or that a substitute has since become a
-// holder. This finds the other household for which someone of the worker's name is counted.
-fn Book.namesake_at(self, date: Date, id: HouseholdId, worker: Worker) -> HouseholdId? {
-  wanted = names.key(@name_of(worker))
+// holder. This finds the other household for which someone of that name is counted.
+fn Book.namesake_at(self, date: Date, id: HouseholdId, name: Str) -> HouseholdId? {
+  wanted = names.key(name)
   for other, mark in @workdays[date].marks {
     if other != id
         and mark.worker(other) is some(counted)

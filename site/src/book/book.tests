@@ -32,6 +32,22 @@ test "a substitute is known by their name, even after they've become a holder" {
   expect book.mark(sunday, tomas, :came, today) fails AlreadyCounted { household: 1 }
 }
 
+test "a holder can't take the name of a substitute beside whom they worked" {
+  var book = village()
+  book.mark(sunday, 1, :sent(:named("José Luna Paz")), today)
+  for (id, mark) in [(2, Mark.came), (3, :sent(:holder(2)))] {
+    book.mark(sunday, id, mark, today)
+    expect book.revise(2, holder("jose luna PAZ")) fails Refusal.name_is_counted(sunday, 1)
+    book.revise(2, holder("Jose Luna"))
+    book.unmark(sunday, id)
+  }
+
+  // On a day that they missed, the name is counted only once.
+  book.mark(sunday, 2, :missed, today)
+  book.revise(2, holder("José Luna Paz"))
+  expect book.mark(sunday, 2, :came, today) fails AlreadyCounted { household: 1 }
+}
+
 test "a household can be removed only while no roll names it" {
   var book = village()
   book.mark(sunday, 1, :sent(:holder(2)), today)

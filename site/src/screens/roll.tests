@@ -13,6 +13,13 @@ fn send(tab: BrowserTab, holder: Str, substitute: Str) {
   tab.press("enter")
 }
 
+fn rename(tab: BrowserTab, id: Int, name: Str) {
+  tab.visit("/households/{id}")
+  tab.click("Edit")
+  tab.type("Holder’s name", name)
+  tab.click("Save")
+}
+
 // The numbers who came, sent a substitute, missed, were excused and are still to mark.
 fn counts(tab: BrowserTab) -> Text { tab.texts(css(".stats dd")).join(" ") }
 
@@ -83,6 +90,21 @@ test "one substitute can't be entered for two households, under any spelling" {
   expect tab.has_text(css("form .alert"), "is already counted for Ana Ruiz that day.")
   tab.click("Cancel")
   expect counts(tab) == "0 1 0 0 1"
+}
+
+test "correcting a holder's name can't credit their day to two households" {
+  tab = el_sauz.open(last_sunday)
+  send(tab, "Ana Ruiz", "Diego Luna Paz")
+  tab.click("Came: Diego Luna")
+  rename(tab, 4, "Diego Luna Paz")
+  expect tab.has_text(css("form .alert"), "already counted for Ana Ruiz on February 28, 2027")
+  tab.click("Cancel")
+  expect tab.texts(css("h1")) == ["Diego Luna"]
+
+  tab.visit(last_sunday)
+  tab.click("Came: Diego Luna")
+  rename(tab, 4, "Diego Luna Paz")
+  expect tab.texts(css("h1")) == ["Diego Luna Paz"]
 }
 
 test "two tabs can't each credit the same substitute" {
