@@ -2,9 +2,7 @@
 import text_search
 import unicode
 
-pub fn tidy(name: Str) -> Text {
-  unicode.trim(name).split(' ').list().filter(word => not word.is_empty()).join(" ")
-}
+pub fn tidy(name: Str) -> Text { unicode.words(name).join(" ") }
 
 // Two spellings with the same key are taken for one person. Case, accents and spacing don't count.
 pub fn key(name: Str) -> Text { text_search.fold(tidy(name)) }
@@ -12,3 +10,7 @@ pub fn key(name: Str) -> Text { text_search.fold(tidy(name)) }
 expect tidy("  José   Luna ") == "José Luna"
 expect key("JOSE  luna") == key("José Luna")
 expect key("José Luna") != key("Josefa Luna")
+
+// A name that's pasted from two columns of a spreadsheet has a tab in it.
+expect key("José\tLuna") == key("José Luna")
+expect key("Jose\u{301}\u{a0}Luna") == key("José Luna")
