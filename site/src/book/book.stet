@@ -6,6 +6,7 @@ import ./charter { Amendment, Charter, CharterRefusal }
 import ./household { Details, Dispute, Household, HouseholdId, Period, Reason, is_exempt }
 import ./ledger { Entry, Statement }
 import ./names
+import ./people
 import ./reckoning { behind }
 import ./workday { AlreadyCounted, Job, Mark, Workday, Workdays, Worker }
 
@@ -18,11 +19,28 @@ pub type Book {
 }
   claim every id, _ in @households { id < @next_id }
   // No day's work is lost, by going to a household or a year that the book doesn't have.
-  // allow(slow-guard): this visits each mark once.
   claim every date, workday in @workdays {
-    date.year >= @charter.first_year and every id, _ in workday.marks { @households.has(id) }
+    date.year >= @charter.first_year and people.knows_everyone(workday, @households)
   }
+  claim people.has_distinct_holders(@households)
+  // Nobody's day is credited to two households, whatever is later done to the register.
+  claim every _, workday in @workdays { people.counts_each_person_once(workday, @households) }
   claim every method except [amend, withdraw] { identical(@charter, old @charter) }
+
+// A book as it's written down, before it's known to keep the rules.
+pub data Draft is Json {
+  village: Text,
+  charter: Charter,
+  households: Map<HouseholdId, Household>,
+  workdays: Workdays,
+  next_id: HouseholdId,
+}
+
+pub Book is StandIn {
+  fn stand_in(self) -> Draft { @draft() }
+
+  fn from_stand_in(take draft: Draft) -> Book? { Book.of(draft) }
+}
 
 pub Book is Json
 
@@ -40,6 +58,45 @@ pub type Refusal =
 
 pub fn Book.new(village: Str, charter: Charter) -> Book {
   Book { village, charter, households: Map(), workdays: Map(), next_id: 1 }
+}
+
+pub fn Book.draft(self) -> Draft {
+  claim result.keeps_the_rules()
+
+  Draft {
+    village: @village,
+    charter: @charter,
+    households: @households,
+    workdays: @workdays,
+    next_id: @next_id,
+  }
+}
+
+// Every saved book and every copy is read by this. It refuses only what no Book could have written.
+pub fn Book.of(take draft: Draft) -> Book? {
+  claim (result is not none) == draft.keeps_the_rules()
+  claim if result is some(book) { identical(book.draft(), draft) }
+
+  Draft { village, charter, households, workdays, next_id } = take draft
+  keys = try people.holder_keys(households)
+  if households.any((id, _) => id >= next_id) { return none }
+  for date, workday in workdays {
+    if date.year < charter.first_year or not people.is_sound(workday, households, keys) {
+      return none
+    }
+  }
+
+  Book { village, charter, households, workdays, next_id }
+}
+
+spec fn Draft.keeps_the_rules(self) -> Bool {
+  people.has_distinct_holders(@households)
+    and (every id, _ in @households { id < @next_id })
+    and every date, workday in @workdays {
+      date.year >= @charter.first_year
+        and people.knows_everyone(workday, @households)
+        and people.counts_each_person_once(workday, @households)
+    }
 }
 
 pub fn Book.statements(self, id: HouseholdId, through: Date) -> List<Statement> {
@@ -135,9 +192,16 @@ pub fn Book.exempt_on(self, date: Date) -> Map<HouseholdId, Reason> {
   }))
 }
 
-fn Book.household_named(self, name: Str) -> HouseholdId? {
-  wanted = names.key(name)
-  @households.keys().first_where(id => names.key(@holder_of(id)) == wanted)
+fn Book.household_keyed(self, key: Str) -> HouseholdId? {
+  claim every id: HouseholdId {
+    (result == id) == (people.holder_key(id, @households) == key)
+  }
+
+  for id, household in @households {
+    if names.key(household.details.holder) == key { return id }
+  }
+
+  none
 }
 
 pub fn Book.register(edit self, details: Details) -> HouseholdId {
@@ -145,8 +209,8 @@ pub fn Book.register(edit self, details: Details) -> HouseholdId {
     not (old @households).has(result) and @households.has(result)
   }
 
-  if details.holder.is_blank() { fail Refusal.name_is_blank }
-  if @household_named(details.holder) is not none { fail Refusal.name_is_taken }
+  key = names.key(details.holder) else fail Refusal.name_is_blank
+  if @household_keyed(key) is not none { fail Refusal.name_is_taken }
   id = @next_id
   @next_id += 1
   @households[id] = Household { details }
@@ -154,21 +218,26 @@ pub fn Book.register(edit self, details: Details) -> HouseholdId {
 }
 
 pub fn Book.revise(edit self, id: HouseholdId, details: Details) {
-  if details.holder.is_blank() { fail Refusal.name_is_blank }
-  if (@household_named(details.holder) else id) != id { fail Refusal.name_is_taken }
-  @check_rolls_allow(id, details.holder)
+  key = names.key(details.holder) else fail Refusal.name_is_blank
+  if (@household_keyed(key) else id) != id { fail Refusal.name_is_taken }
+  @check_rolls_allow(id, key)
   edit household = @households.get(id) else fail Refusal.gone
   household.details = details
 }
 
 // A holder's new name can show that they and a substitute on the same roll are one person.
-fn Book.check_rolls_allow(self, id: HouseholdId, name: Str) {
+fn Book.check_rolls_allow(self, id: HouseholdId, key: Str) {
+  claim succeeds
+    == every _, workday in @workdays { people.allows_name(workday, id, key, @households) }
+
   for date, workday in @workdays {
-    for credited, mark in workday.marks {
-      if mark.worker(credited) == some(Worker.holder(id))
-          and @namesake_at(date, credited, name) is some(other) {
-        fail Refusal.name_is_counted(date, other)
-      }
+    invariant every held, done in @workdays {
+      _rest.has(held) or people.allows_name(done, id, key, @households)
+    }
+
+    if workday.credited_for(:holder(id)) is some(credited)
+        and @namesake_at(date, credited, key) is some(other) {
+      fail Refusal.name_is_counted(date, other)
     }
   }
 }
@@ -246,12 +315,19 @@ pub fn Book.mark(edit self, date: Date, id: HouseholdId, mark: Mark, today: Date
 
   if date > today { fail Refusal.not_held_yet }
   if not @households.has(id) or not @workdays.has(date) { fail Refusal.gone }
-  if mark.worker(id) is some(worker)
-      and @namesake_at(date, id, @name_of(worker)) is some(household) {
-    fail AlreadyCounted { household }
+  if mark is :sent(:holder(substitute)) and not @households.has(substitute) { fail Refusal.gone }
+  if mark.is_work() {
+    key = @key_of(id, mark) else fail Refusal.name_is_blank
+    if @namesake_at(date, id, key) is some(household) { fail AlreadyCounted { household } }
+  }
+
+  spec before = @workdays[date]
+  prove not mark.is_work() or every other, its in before.marks {
+    other == id or people.counted(other, its, @households) != people.counted(id, mark, @households)
   }
 
   @workdays[date].mark(id, mark)
+  proof people.a_new_person_counts_once(before, @workdays[date], id, mark, @households)
 }
 
 // A holder who has stood in for someone else is left unmarked.
@@ -277,7 +353,11 @@ pub fn Book.name_of(self, worker: Worker) -> Text {
 }
 
 pub fn Book.worker_named(self, name: Str) -> Worker {
-  if @household_named(name) is some(id) { :holder(id) } else { :named(names.tidy(name)) }
+  if names.key(name) is some(key) and @household_keyed(key) is some(id) {
+    :holder(id)
+  } else {
+    :named(names.tidy(name))
+  }
 }
 
 // The names of the holders, and of everyone who has been a substitute.
@@ -292,16 +372,30 @@ pub fn Book.known_workers(self) -> List<Text> {
   known.keys()
 }
 
+fn Book.key_of(self, id: HouseholdId, mark: Mark) -> Text? {
+  claim result == people.counted(id, mark, @households)
+
+  match try mark.worker(id) {
+    :holder(holder) => names.key((try @households.get(holder)).details.holder)
+    :named(name) => names.key(name)
+  }
+}
+
 // A roll can't tell that "Jose Luna" is "José Luna", or that a substitute has since become a
-// holder. This finds the other household for which someone of that name is counted.
-fn Book.namesake_at(self, date: Date, id: HouseholdId, name: Str) -> HouseholdId? {
-  wanted = names.key(name)
-  for other, mark in @workdays[date].marks {
-    if other != id
-        and mark.worker(other) is some(counted)
-        and names.key(@name_of(counted)) == wanted {
-      return other
+// holder. This finds the other household for which someone with that key is counted.
+fn Book.namesake_at(self, date: Date, id: HouseholdId, key: Str) -> HouseholdId? {
+  proved require @workdays.has(date)
+  claim (result is none) == every other, mark in @workdays[date].marks {
+    other == id or people.counted(other, mark, @households) != key
+  }
+
+  marks = @workdays[date].marks
+  for other, mark in marks {
+    invariant every line, done in marks {
+      _rest.has(line) or line == id or people.counted(line, done, @households) != key
     }
+
+    if other != id and @key_of(other, mark) == key { return other }
   }
 
   none

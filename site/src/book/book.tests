@@ -93,6 +93,39 @@ test "a saved book reads back the same" {
   expect json.try_decode<Book>(json.encode(book)) == book
 }
 
+test "a saved book is refused if it breaks a rule that the forms keep" {
+  var book = village()
+  book.mark(sunday, 1, :sent(:named("Beto Gil")), today)
+  book.mark(sunday, 2, :sent(:named("Lupe Gil")), today)
+  book.mark(sunday, 3, :sent(:holder(2)), today)
+  saved = json.encode(book)
+  expect json.try_decode<Book>(saved.replace("Lupe Gil", "Eva Paz")) is not none
+
+  for (sound, unsound) in [
+    ("Lupe Gil", "beto gil"),
+    ("Lupe Gil", "Jose Luna"),
+    ("Lupe Gil", " "),
+    ("Eva Paz", "Ana Ruiz"),
+    ("Eva Paz", "ANA  RUÍZ"),
+    ("Eva Paz", ""),
+    (`{"holder":2}`, `{"holder":9}`),
+    (`"called":[1]`, `"called":[1,9]`),
+    (`[3,{"sent"`, `[9,{"sent"`),
+    (`"next_id":4`, `"next_id":3`),
+    ("2025-03-02", "2023-03-02"),
+  ] {
+    edited = saved.replace(sound, unsound)
+    expect json.try_decode<Draft>(edited) is not none
+    expect (unsound, json.try_decode<Book>(edited)) == (unsound, none)
+  }
+}
+
+test "a substitute has a name, or is a holder whom the register has" {
+  var book = village()
+  expect book.mark(sunday, 1, :sent(:holder(9)), today) fails Refusal.gone
+  expect book.mark(sunday, 1, :sent(:named(" ")), today) fails Refusal.name_is_blank
+}
+
 test "this year's age can be raised only if that takes nobody's exemption back" {
   var book = book_of(quota_of(12), [Details { ..holder("Ana"), born: day("1960-03-10") }])
   later = Amendment { rules: Rules { ..quota_of(12), excused_age: 70 }, agreed_on: sunday }

@@ -68,6 +68,17 @@ pub fn Workday.worker_for(self, household: HouseholdId) -> Worker? {
   (try @marks.get(household)).worker(household)
 }
 
+// The household that's credited with a worker's day, if they worked.
+pub fn Workday.credited_for(self, worker: Worker) -> HouseholdId? {
+  claim every household: HouseholdId { (result == household) == (@worker_for(household) == worker) }
+
+  for household, mark in @marks {
+    if mark.worker(household) == worker { return household }
+  }
+
+  none
+}
+
 pub fn Workday.lists(self, household: HouseholdId) -> Bool {
   @called.has(household) or @marks.has(household)
 }

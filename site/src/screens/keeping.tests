@@ -71,12 +71,26 @@ test "a copy carries the whole book to another device" {
 }
 
 test "a file that isn't a sound book changes nothing" {
+  set_time_limit(120s)
   tab = el_sauz.open("/book")
   tab.click("Download a copy")
   sound = tab.downloads()[0].text()
   credited_twice = sound.replace(`{"holder":5}`, `{"holder":3}`)
+  spelled_twice = sound.replace(`[6,"came"]`, `[6,{"sent":{"named":"beto gil"}}]`)
+  two_anas = sound.replace("Gloria Vega", "Ana Ruiz")
+  unknown_substitute = sound.replace(`{"holder":5}`, `{"holder":9}`)
+  unknown_call = sound.replace(`"called":[1,4]`, `"called":[1,9]`)
   before = tab.stored(:unsent, storage_key)
-  for contents in ["", `{}`, sound[..200], credited_twice] {
+  for contents in [
+    "",
+    `{}`,
+    sound[..200],
+    credited_twice,
+    spelled_twice,
+    two_anas,
+    unknown_substitute,
+    unknown_call,
+  ] {
     tab.reload()
     choose_file(tab, contents.bytes)
     expect tab.has_text(css(".toast"), "Nothing has changed.")

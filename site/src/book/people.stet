@@ -1,0 +1,151 @@
+// Who is who, in the register and on a roll. Two names with the same key are one person's.
+import ./household { Household, HouseholdId }
+import ./names
+import ./workday { Mark, Workday, Worker }
+
+pub type Register = Map<HouseholdId, Household>
+
+pub spec fn holder_key(id: HouseholdId, register: Register) -> Text? {
+  if register.get(id) is some(household) { names.key(household.details.holder) } else { none }
+}
+
+// Whose work a household's mark credits it with, by the name that they go by today.
+pub spec fn counted(id: HouseholdId, mark: Mark, register: Register) -> Text? {
+  match mark {
+    :came => holder_key(id, register)
+    :sent(:holder(substitute)) => holder_key(substitute, register)
+    :sent(:named(name)) => names.key(name)
+    :missed | :pardoned => none
+  }
+}
+
+// Every holder has a name, and it's nobody else's.
+pub spec fn has_distinct_holders(register: Register) -> Bool {
+  every first, _ in register {
+    holder_key(first, register) is not none and every second, _ in register {
+      first == second or holder_key(first, register) != holder_key(second, register)
+    }
+  }
+}
+
+// A workday calls and marks only households of the register. Each substitute is a holder who's in
+// it too, or else has a name.
+pub spec fn knows_everyone(workday: Workday, register: Register) -> Bool {
+  (every id in workday.called { register.has(id) }) and every id, mark in workday.marks {
+    register.has(id) and (not mark.is_work() or counted(id, mark, register) is not none)
+  }
+}
+
+// No two households are credited with the work of one person, however that person was entered.
+pub spec fn counts_each_person_once(workday: Workday, register: Register) -> Bool {
+  every first, one in workday.marks {
+    every second, other in workday.marks {
+      first == second
+        or not (one.is_work() and other.is_work())
+        or counted(first, one, register) != counted(second, other, register)
+    }
+  }
+}
+
+pub proof fn a_new_person_counts_once(
+  before: Workday,
+  after: Workday,
+  id: HouseholdId,
+  mark: Mark,
+  register: Register,
+) {
+  require counts_each_person_once(before, register)
+  require after.marks.get(id) == mark
+  require every other: HouseholdId {
+    other == id or after.marks.get(other) == before.marks.get(other)
+  }
+
+  require not mark.is_work() or every other, its in before.marks {
+    other == id or counted(other, its, register) != counted(id, mark, register)
+  }
+
+  claim counts_each_person_once(after, register)
+}
+
+// Either the holder didn't work that day, or nobody else who did has this key.
+pub spec fn allows_name(workday: Workday, id: HouseholdId, key: Str, register: Register) -> Bool {
+  every credited, own in workday.marks {
+    every other, mark in workday.marks {
+      own.worker(credited) != some(Worker.holder(id))
+        or other == credited
+        or counted(other, mark, register) != key
+    }
+  }
+}
+
+// The rest of this file checks those rules in one pass, since a large book is checked as it's read.
+
+type Keys = Map<HouseholdId, Text>
+
+spec fn are_keys_of(keys: Keys, register: Register) -> Bool {
+  every id: HouseholdId { keys.get(id) == holder_key(id, register) }
+}
+
+// The key of each holder's name, or none if a name is blank or repeated.
+pub fn holder_keys(register: Register) -> Keys? {
+  claim (result is not none) == has_distinct_holders(register)
+  claim if result is some(keys) { are_keys_of(keys, register) }
+
+  var keys = Keys(), holders = Map<Text, HouseholdId>()
+  for id, household in register {
+    invariant every done, _ in register { _rest.has(done) or keys.has(done) }
+    invariant every done, key in keys {
+      not _rest.has(done) and holder_key(done, register) == key and holders.get(key) == done
+    }
+
+    invariant every key, done in holders { keys.get(done) == key }
+
+    key = try names.key(household.details.holder)
+    if holders.has(key) { return none }
+    holders[key] = id
+    keys[id] = key
+  }
+
+  keys
+}
+
+pub fn is_sound(workday: Workday, register: Register, keys: Keys) -> Bool {
+  proved require are_keys_of(keys, register)
+  claim result == (knows_everyone(workday, register) and counts_each_person_once(workday, register))
+
+  for id in workday.called {
+    if not register.has(id) { return false }
+  }
+
+  var credited = Map<Text, HouseholdId>()
+  for id, mark in workday.marks {
+    invariant every line, done in workday.marks {
+      _rest.has(line)
+        or (register.has(line)
+          and if done.is_work() {
+            counted(line, done, register) is some(key) and credited.get(key) == line
+          })
+    }
+
+    invariant every key, line in credited {
+      not _rest.has(line)
+        and workday.marks.get(line) is some(done)
+        and counted(line, done, register) == key
+    }
+
+    if not register.has(id) { return false }
+    if not mark.is_work() { continue }
+    key = key_of(id, mark, keys) else return false
+    if credited.has(key) { return false }
+    credited[key] = id
+  }
+
+  true
+}
+
+fn key_of(id: HouseholdId, mark: Mark, keys: Keys) -> Text? {
+  match try mark.worker(id) {
+    :holder(holder) => keys.get(holder)
+    :named(name) => names.key(name)
+  }
+}
