@@ -124,8 +124,10 @@
   "site/src/parts/banners.Say.example: A made-up village’s faenas, or days of shared work. Try anything you like.": "Las faenas de una comunidad inventada. Pruebe lo que quiera.",
   "site/src/parts/banners.Say.keeping: Go to the copies": "Ir a las copias",
   "site/src/parts/banners.Say.not_saved: This browser couldn’t save your last change. Download a copy of the book before you close the page.": "Este navegador no pudo guardar el último cambio. Descargue una copia del libro antes de cerrar la página.",
+  "site/src/parts/banners.Say.noted: Noted": "Entendido",
   "site/src/parts/banners.Say.rescue: Download what was saved": "Descargar lo guardado",
   "site/src/parts/banners.Say.start: Start your own book": "Empezar su libro",
+  "site/src/parts/banners.Say.taken_off: {name} was counted for two households on {date, date, long}, so the mark for {holder} was taken off that roll.": "El día de {name} contaba para dos hogares el {date, date, long}, así que se quitó de esa lista lo anotado para {holder}.",
   "site/src/parts/banners.Say.unreadable: The book that’s saved in this browser can’t be read, so the example is shown in its place. Download it before you change anything.": "No se puede leer el libro guardado en este navegador, y en su lugar se muestra el ejemplo. Descárguelo antes de cambiar nada.",
   "site/src/parts/disputes.Say.correct: Open the household": "Abrir el hogar",
   "site/src/parts/disputes.Say.settle: Settled": "Aclarado",

@@ -5,16 +5,31 @@ import storage
 import tab
 import time { Date, Year }
 import extra/undo
-import ./book/book { Book }
+import ./book/book { Book, Draft }
 import ./book/charter { Amendment }
 import ./book/example
 import ./book/household { Details, Dispute, HouseholdId, Period }
+import ./book/mending { TakenOff }
 import ./book/workday { Job, Mark }
 
 pub const storage_key = "workday-book"
 
 // Until something is saved there's no book, and the example village stands in.
-pub data Saved is Json { book: Book? = none, is_example: Bool = true }
+pub data Saved is Json {
+  book: Book? = none,
+  is_example: Bool = true,
+  // The marks that mending took off the book, until the secretary has seen them.
+  taken_off: List<TakenOff> = [],
+}
+
+data SavedDraft is Json { book: Draft, is_example: Bool = true }
+
+fn read_saved(text: Str) -> Saved? {
+  if json.try_decode<Saved>(text) is some(saved) { return saved }
+  unsound = try json.try_decode<SavedDraft>(text)
+  mended = try mending.mend(unsound.book)
+  Saved { book: mended.book, is_example: unsound.is_example, taken_off: mended.taken_off }
+}
 
 pub var today = local_today()
 
@@ -24,6 +39,7 @@ var history = undo.History<Saved>.new(max_steps: 50)
 live slot = storage.slot(
   storage_key,
   Saved {},
+  from_text: read_saved,
   area: :unsent,
   shows_notice: false,
   on.outside_change: @history.clear(),
@@ -31,6 +47,7 @@ live slot = storage.slot(
 
 pub live book = @slot.value.book else example.book(@today)
 pub live is_example = @slot.value.is_example
+pub live taken_off = @slot.value.taken_off
 pub live is_unreadable = @slot.is_unreadable
 pub live has_save_failed = @slot.has_failed
 pub live can_undo = @history.can_undo()
@@ -50,10 +67,12 @@ fn change<R: Owned, E>(make_change: pure fn(edit Book) -> R fails E) -> R fails 
 }
 
 // Puts another book on the desk, in place of the one that's there.
-pub fn open(other: Book) {
+pub fn open(other: Book, taken_off: List<TakenOff> = []) {
   @history.record(@slot.value)
-  @slot.set(Saved { book: other, is_example: false })
+  @slot.set(Saved { book: other, is_example: false, taken_off })
 }
+
+pub fn forget_taken_off() { @slot.change(saved => saved.taken_off.clear()) }
 
 pub fn saved_text() -> Text { Storage.get(:unsent, storage_key) else "" }
 

@@ -1,6 +1,7 @@
 // What has to be said on every screen about the book itself.
 import browser
 import messages
+import time { Date }
 import ../desk
 import ../forms/new_book_form { NewBookForm }
 
@@ -11,6 +12,8 @@ table Say    | text: Literal? {
   rescue     | `Download what was saved`
   not_saved  | `This browser couldn’t save your last change. Download a copy of the book before you close the page.`
   keeping    | `Go to the copies`
+  taken_off(name: Text, date: Date, holder: Text) | `{name} was counted for two households on {date, date, long}, so the mark for {holder} was taken off that roll.`
+  noted      | `Noted`
 }
 
 Say is translated
@@ -40,5 +43,17 @@ pub view Banners() {
       <button class="small" on.click={@is_starting = true}>{say(:start)}</button>
     </p>
   }
+  if not desk.taken_off.is_empty() { <TakenOffBanner/> }
   if @is_starting { <NewBookForm on.close={@is_starting = false}/> }
+}
+
+view TakenOffBanner() {
+  live sentences = desk.taken_off.map(
+    mark => say(:taken_off(mark.substitute, mark.date, desk.book.holder_of(mark.sender)))
+  )
+
+  <p class="banner danger" role="alert">
+    <span>{@sentences.join(" ")}</span>
+    <button class="small" on.click={desk.forget_taken_off()}>{say(:noted)}</button>
+  </p>
 }

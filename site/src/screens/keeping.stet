@@ -6,7 +6,8 @@ import messages
 import router
 import uploads
 import widgets/toasts
-import ../book/book { Book }
+import ../book/book { Draft }
+import ../book/mending { Mended }
 import ../book/names
 import ../desk
 import ../forms/form_dialog { FormDialog }
@@ -66,15 +67,17 @@ pub view KeepingScreen() at "/book" in Layout {
   if @is_starting { <NewBookForm on.close={@is_starting = false}/> }
 }
 
+fn read_book(text: Str) -> Mended? { mending.mend(try json.try_decode<Draft>(text)) }
+
 view OpenCopy() {
   // The book that has been read from a file, until the secretary says whether to open it.
-  var offered: Book? = none
+  var offered: Mended? = none
 
   action read_copy(file: File) {
     restart if running
 
     text = await Files.read_text(file)
-    @offered = json.try_decode<Book>(text else "")
+    @offered = read_book(text else "")
     if @offered is none { toasts.show(say(:unreadable), kind: :error, duration: 10s) }
   }
 
@@ -87,16 +90,16 @@ view OpenCopy() {
   </uploads.FileButton>
   if @offered is some(offered) {
     <FormDialog
-      title={say(:open_question(offered.village))}
+      title={say(:open_question(offered.book.village))}
       accept={say(:open_accept)}
       problem={none}
       on.accept={
-        desk.open(offered)
+        desk.open(offered.book, taken_off: offered.taken_off)
         router.push("/")
       }
       on.close={@offered = none}
     >
-      <p>{say(:open_detail(offered.households.size, offered.workdays.size))}</p>
+      <p>{say(:open_detail(offered.book.households.size, offered.book.workdays.size))}</p>
     </FormDialog>
   }
 }

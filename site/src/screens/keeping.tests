@@ -125,3 +125,37 @@ test "a saved book that can't be read is reported, and can be rescued" {
   tab.click("Download what was saved")
   expect tab.downloads()[0].text() == `{"book": {"village": "El Sa`
 }
+
+// The first version of the page saved this, after "Diego Luna" was corrected to "Diego Luna Paz".
+const counted_twice: Str = embed "counted_twice.json"
+
+const taken_off = "Diego Luna Paz was counted for two households on February 28, 2027, so the mark for Ana Ruiz was taken off that roll."
+
+fn expect_mended(tab: BrowserTab) {
+  tab.reload()
+  expect tab.texts(css(".banner span")) == [taken_off]
+  expect rows(tab)
+    == ["Ana Ruiz | 0 | 3 | 0 | 3 days behind", "Diego Luna Paz | 0 | 3 | 1 | 2 days behind"]
+
+  tab.click("Take the roll")
+  tab.click("Excused: Ana Ruiz")
+  tab.reload()
+  expect tab.texts(css(".banner span")) == [taken_off]
+  tab.click("Noted")
+  tab.reload()
+  expect tab.count(css(".banner")) == 0
+  expect tab.texts(css(".stats dd")) == ["1", "0", "0", "1", "0"]
+}
+
+test "a book that was saved with a holder counted twice is mended, and the page says so" {
+  tab = open_tab("/")
+  tab.store(:unsent, storage_key, "\{\"book\":{counted_twice},\"is_example\":false}")
+  expect_mended(tab)
+}
+
+test "so is a copy of one" {
+  tab = open_tab("/book")
+  choose_file(tab, counted_twice.bytes)
+  tab.click("Open the book")
+  expect_mended(tab)
+}
