@@ -3,7 +3,9 @@
 import json { Json }
 import time { Date, Year }
 import ./charter { Amendment, Charter, CharterRefusal }
-import ./household { Details, Dispute, Household, HouseholdId, Period, Reason, is_exempt }
+import ./household {
+  Details, Dispute, Household, HouseholdId, Period, Reason, are_apart, is_exempt,
+}
 import ./ledger { Entry, Statement }
 import ./names
 import ./people
@@ -26,6 +28,28 @@ pub type Book {
   // Nobody's day is credited to two households, whatever is later done to the register.
   claim every _, workday in @workdays { people.counts_each_person_once(workday, @households) }
   claim every method except [amend, withdraw] { identical(@charter, old @charter) }
+  claim every method except [
+    register,
+    revise,
+    unregister,
+    replace_period,
+    raise_dispute,
+    settle_dispute,
+  ] { identical(@households, old @households) }
+  claim every method except [
+    schedule,
+    reschedule,
+    cancel,
+    set_called,
+    mark,
+    mark_rest_as_came,
+    unmark,
+  ] { identical(@workdays, old @workdays) }
+  // A change that's refused changes nothing.
+  claim every method {
+    succeeds
+      or identical((@charter, @households, @workdays), old (@charter, @households, @workdays))
+  }
 
 // A book as it's written down, before it's known to keep the rules.
 pub data Draft is Json {
@@ -178,6 +202,20 @@ fn Book.check_spares_elders(self, amended: Charter, today: Date) {
 
 // The register
 
+// Whether every household but this one is just as it was in `before`, with none added or removed.
+spec fn Book.keeps_households_of(self, before: Book, but: HouseholdId) -> Bool {
+  every other: HouseholdId {
+    other == but or identical(@households.get(other), before.households.get(other))
+  }
+}
+
+// Whether a name isn't blank, and is no other holder's.
+spec fn Book.is_name_free(self, name: Str, but: HouseholdId?) -> Bool {
+  names.key(name) is some(key) and every other, _ in @households {
+    other == but or people.holder_key(other, @households) != key
+  }
+}
+
 pub fn Book.holder_of(self, id: HouseholdId) -> Text { @households.get(id)?.details.holder else "" }
 
 // The members who are exempt on a date, and why.
@@ -205,8 +243,13 @@ fn Book.household_keyed(self, key: Str) -> HouseholdId? {
 }
 
 pub fn Book.register(edit self, details: Details) -> HouseholdId {
+  claim succeeds == (old self).is_name_free(details.holder, none)
   claim if succeeds {
     not (old @households).has(result) and @households.has(result)
+  }
+
+  claim if succeeds {
+    @households[result] == Household { details } and @keeps_households_of(old self, result)
   }
 
   key = names.key(details.holder) else fail Refusal.name_is_blank
@@ -218,6 +261,17 @@ pub fn Book.register(edit self, details: Details) -> HouseholdId {
 }
 
 pub fn Book.revise(edit self, id: HouseholdId, details: Details) {
+  claim succeeds
+    == (old @households.has(id)
+      and (old self).is_name_free(details.holder, id)
+      and names.key(details.holder) is some(key)
+      and every _, workday in @workdays { people.allows_name(workday, id, key, old @households) })
+  claim if succeeds {
+    @households[id] == Household { ..old @households[id], details }
+  }
+
+  claim @keeps_households_of(old self, id)
+
   key = names.key(details.holder) else fail Refusal.name_is_blank
   if (@household_keyed(key) else id) != id { fail Refusal.name_is_taken }
   @check_rolls_allow(id, key)
@@ -250,12 +304,35 @@ pub fn Book.has_history(self, id: HouseholdId) -> Bool {
 
 // This is for a household that was entered by mistake. One that leaves gets a leaving date instead.
 pub fn Book.unregister(edit self, id: HouseholdId) {
+  claim fails == any _, workday in @workdays {
+    workday.called.has(id)
+      or any line, mark in workday.marks { line == id or mark == :sent(:holder(id)) }
+  }
+
+  claim if succeeds { not @households.has(id) }
+  claim @keeps_households_of(old self, id)
+
   if @has_history(id) { fail Refusal.household_has_history }
   @households.swap_remove(id)
 }
 
 // Adds a period, removes one, or puts one in the place of another.
 pub fn Book.replace_period(edit self, id: HouseholdId, before: Period?, after: Period?) {
+  spec was = old @households[id]
+  claim succeeds == old @households.has(id)
+  claim if succeeds {
+    @households[id] == Household { ..was, periods: @households[id].periods }
+  }
+
+  claim if succeeds {
+    every period: Period {
+      @households[id].periods.has(period)
+        == (period == after or (period != before and was.periods.has(period)))
+    }
+  }
+
+  claim @keeps_households_of(old self, id)
+
   edit household = @households.get(id) else fail Refusal.gone
   household.periods.retain(period => period != before and period != after)
   if after is some(period) { household.periods.push(period) }
@@ -264,16 +341,56 @@ pub fn Book.replace_period(edit self, id: HouseholdId, before: Period?, after: P
 
 // A figure has one dispute at a time, so a second takes the place of the first.
 pub fn Book.raise_dispute(edit self, id: HouseholdId, dispute: Dispute) {
+  spec was = old @households[id]
+  claim succeeds == old @households.has(id)
+  claim if succeeds {
+    @households[id] == Household { ..was, disputes: @households[id].disputes }
+  }
+
+  claim if succeeds {
+    every other: Dispute {
+      @households[id].disputes.has(other)
+        == (other == dispute or (was.disputes.has(other) and are_apart(other, dispute)))
+    }
+  }
+
+  claim @keeps_households_of(old self, id)
+
   @settle_dispute(id, dispute)
   @households[id].disputes.push(dispute)
 }
 
 pub fn Book.settle_dispute(edit self, id: HouseholdId, dispute: Dispute) {
+  spec was = old @households[id]
+  claim succeeds == old @households.has(id)
+  claim if succeeds {
+    @households[id] == Household { ..was, disputes: @households[id].disputes }
+  }
+
+  claim if succeeds {
+    every other: Dispute {
+      @households[id].disputes.has(other) == (was.disputes.has(other) and are_apart(other, dispute))
+    }
+  }
+
+  claim @keeps_households_of(old self, id)
+
   edit household = @households.get(id) else fail Refusal.gone
   household.disputes.retain(other => (other.year, other.figure) != (dispute.year, dispute.figure))
 }
 
 // The workdays
+
+// Whether every workday but this one is just as it was in `before`, with none added or removed.
+spec fn Book.keeps_workdays_of(self, before: Book, but: Date) -> Bool {
+  every other: Date {
+    other == but or identical(@workdays.get(other), before.workdays.get(other))
+  }
+}
+
+spec fn Book.is_date_free(self, date: Date) -> Bool {
+  date.year >= @charter.first_year and not @workdays.has(date)
+}
 
 pub fn Book.check_date_is_free(self, date: Date) {
   if date.year < @charter.first_year { fail Refusal.before_the_book }
@@ -281,12 +398,38 @@ pub fn Book.check_date_is_free(self, date: Date) {
 }
 
 pub fn Book.schedule(edit self, date: Date, job: Job, called: [HouseholdId]) {
+  claim succeeds == ((old self).is_date_free(date) and every id in called { @households.has(id) })
+  claim if succeeds {
+    @workdays[date].job == job
+      and @workdays[date].marks.is_empty()
+      and every id: HouseholdId { @workdays[date].called.has(id) == called.has(id) }
+  }
+
+  claim @keeps_workdays_of(old self, date)
+
   @check_date_is_free(date)
   if not called.all(id => @households.has(id)) { fail Refusal.gone }
   @workdays[date] = Workday(job, called)
 }
 
 pub fn Book.reschedule(edit self, from: Date, to: Date, job: Job, today: Date) {
+  claim succeeds
+    == (old @workdays.get(from) is some(was)
+      and (to == from or (old self).is_date_free(to))
+      and (to <= today or was.marks.is_empty()))
+
+  // The call and the roll move with the workday, and nothing is left behind.
+  claim if succeeds {
+    @workdays[to].job == job
+      and identical(@workdays[to].called, old @workdays[from].called)
+      and identical(@workdays[to].marks, old @workdays[from].marks)
+      and (to == from or not @workdays.has(from))
+  }
+
+  claim every other: Date {
+    other == from or other == to or identical(@workdays.get(other), (old @workdays).get(other))
+  }
+
   var workday = copy (@workdays.get(from) else fail Refusal.gone)
   if to != from { @check_date_is_free(to) }
   if to > today and not workday.marks.is_empty() { fail Refusal.not_held_yet }
@@ -295,16 +438,40 @@ pub fn Book.reschedule(edit self, from: Date, to: Date, job: Job, today: Date) {
   @workdays[to] = workday
 }
 
-pub fn Book.cancel(edit self, date: Date) { @workdays.swap_remove(date) }
+pub fn Book.cancel(edit self, date: Date) {
+  claim not @workdays.has(date) and @keeps_workdays_of(old self, date)
+
+  @workdays.swap_remove(date)
+}
 
 pub fn Book.set_called(edit self, date: Date, id: HouseholdId, is_called: Bool) {
+  spec was = old @workdays[date]
+  claim succeeds == (@households.has(id) and old @workdays.has(date))
+  claim if succeeds {
+    @workdays[date].job == was.job
+      and identical(@workdays[date].marks, was.marks)
+      and every other: HouseholdId {
+        @workdays[date].called.has(other)
+          == if other == id { is_called } else { was.called.has(other) }
+      }
+  }
+
+  claim @keeps_workdays_of(old self, date)
+
   if not @households.has(id) { fail Refusal.gone }
   edit workday = @workdays.get(date) else fail Refusal.gone
   workday.set_called(id, is_called)
 }
 
 pub fn Book.mark(edit self, date: Date, id: HouseholdId, mark: Mark, today: Date) {
+  claim succeeds
+    == (date <= today
+      and @households.has(id)
+      and old @workdays.get(date) is some(was)
+      and people.allows_mark(was, id, mark, @households))
   claim if succeeds { @workdays[date].marks.get(id) == mark }
+  claim if succeeds { @workdays[date].has_call_of(old @workdays[date]) }
+  claim @keeps_workdays_of(old self, date)
 
   // Marking one household leaves every other line of every roll as it was.
   claim every held, workday in old @workdays {
@@ -322,9 +489,7 @@ pub fn Book.mark(edit self, date: Date, id: HouseholdId, mark: Mark, today: Date
   }
 
   spec before = @workdays[date]
-  prove not mark.is_work() or every other, its in before.marks {
-    other == id or people.counted(other, its, @households) != people.counted(id, mark, @households)
-  }
+  prove people.allows_mark(before, id, mark, @households)
 
   @workdays[date].mark(id, mark)
   proof people.a_new_person_counts_once(before, @workdays[date], id, mark, @households)
@@ -332,13 +497,39 @@ pub fn Book.mark(edit self, date: Date, id: HouseholdId, mark: Mark, today: Date
 
 // A holder who has stood in for someone else is left unmarked.
 pub fn Book.mark_rest_as_came(edit self, date: Date, today: Date) {
+  spec was = old @workdays[date]
+  claim if old @workdays.has(date) and date <= today { succeeds }
+  claim @keeps_workdays_of(old self, date)
+  claim if succeeds { @workdays[date].adds_only_arrivals_to(was) }
+  claim if succeeds {
+    every id in was.called { people.is_accounted_for(@workdays[date], id, @households) }
+  }
+
   awaited = (@workdays.get(date) else fail Refusal.gone).awaited()
-  for id in awaited {
+  for at, id in awaited {
+    invariant identical(@charter, old @charter) and identical(@households, old @households)
+    invariant date <= today or identical(@workdays, old @workdays)
+    invariant @keeps_workdays_of(old self, date)
+    invariant @workdays.has(date) and @workdays[date].adds_only_arrivals_to(old @workdays[date])
+    invariant every done in awaited[..at] {
+      people.is_accounted_for(@workdays[date], done, @households)
+    }
+
     @mark(date, id, :came, today) catch AlreadyCounted(_) { continue }
   }
 }
 
 pub fn Book.unmark(edit self, date: Date, id: HouseholdId) {
+  spec was = old @workdays[date]
+  claim succeeds == old @workdays.has(date)
+  claim if succeeds {
+    @workdays[date].has_call_of(was) and every other: HouseholdId {
+      @workdays[date].marks.get(other) == if other == id { none } else { was.marks.get(other) }
+    }
+  }
+
+  claim @keeps_workdays_of(old self, date)
+
   edit workday = @workdays.get(date) else fail Refusal.gone
   workday.unmark(id)
 }

@@ -85,6 +85,22 @@ test "a period that's entered twice is kept once" {
   expect book.behind_on(1, today) == 3
 }
 
+test "a dispute replaces or settles only the one over the same figure of the same year" {
+  var book = village()
+  (earlier, owed) = (Dispute { year: 2024, figure: :given }, Dispute { year: 2025, figure: :owed })
+  given = Dispute { year: 2025, figure: :given }
+  for dispute in [earlier, owed, given, Dispute { ..given, note: "I came" }] {
+    book.raise_dispute(1, dispute)
+  }
+
+  book.raise_dispute(2, given)
+  expect book.households[1].disputes == [earlier, owed, Dispute { ..given, note: "I came" }]
+
+  book.settle_dispute(1, given)
+  expect book.households[1].disputes == [earlier, owed]
+  expect book.households[2].disputes == [given]
+}
+
 test "a saved book reads back the same" {
   var book = village()
   book.mark(sunday, 1, :sent(:named("Beto")), today)

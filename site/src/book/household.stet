@@ -39,6 +39,10 @@ pub type Figure = carried | owed | given | standing
 // A figure that the household contests, so that the year's account gives the dates behind it.
 pub data Dispute is Json { year: Year, figure: Figure, note: Text = "" }
 
+pub spec fn are_apart(one: Dispute, other: Dispute) -> Bool {
+  one.year != other.year or one.figure != other.figure
+}
+
 pub data Household is Json {
   details: Details,
   periods: List<Period> = [],

@@ -47,6 +47,21 @@ pub spec fn counts_each_person_once(workday: Workday, register: Register) -> Boo
   }
 }
 
+// Either the mark credits no work, or its worker is known and is counted for no other household.
+pub spec fn allows_mark(workday: Workday, id: HouseholdId, mark: Mark, register: Register) -> Bool {
+  not mark.is_work()
+    or (counted(id, mark, register) is not none and every other, its in workday.marks {
+      other == id or counted(other, its, register) != counted(id, mark, register)
+    })
+}
+
+// Either the household has a mark, or its holder is counted for another.
+pub spec fn is_accounted_for(workday: Workday, id: HouseholdId, register: Register) -> Bool {
+  workday.marks.has(id) or any other, mark in workday.marks {
+    counted(other, mark, register) == holder_key(id, register)
+  }
+}
+
 pub proof fn a_new_person_counts_once(
   before: Workday,
   after: Workday,
@@ -60,9 +75,7 @@ pub proof fn a_new_person_counts_once(
     other == id or after.marks.get(other) == before.marks.get(other)
   }
 
-  require not mark.is_work() or every other, its in before.marks {
-    other == id or counted(other, its, register) != counted(id, mark, register)
-  }
+  require allows_mark(before, id, mark, register)
 
   claim counts_each_person_once(after, register)
 }

@@ -87,6 +87,10 @@ pub fn Workday.days_given(self) -> Int { @marks.count((_, mark) => mark.is_work(
 
 // Those who were called, and haven't been marked yet.
 pub fn Workday.awaited(self) -> List<HouseholdId> {
+  claim every household: HouseholdId {
+    result.has(household) == (@called.has(household) and not @marks.has(household))
+  }
+
   var awaited = List<HouseholdId>()
   for household in @called {
     if not @marks.has(household) { awaited.push(household) }
@@ -95,12 +99,27 @@ pub fn Workday.awaited(self) -> List<HouseholdId> {
   awaited
 }
 
+pub spec fn Workday.has_call_of(self, before: Workday) -> Bool {
+  @job == before.job and identical(@called, before.called)
+}
+
+// The only change since `before` is that some who were called, and unmarked, have now come.
+pub spec fn Workday.adds_only_arrivals_to(self, before: Workday) -> Bool {
+  @has_call_of(before) and every household: HouseholdId {
+    @marks.get(household) == before.marks.get(household)
+      or (before.called.has(household)
+        and not before.marks.has(household)
+        and @marks.get(household) == some(Mark.came))
+  }
+}
+
 pub fn Workday.mark(edit self, household: HouseholdId, mark: Mark) {
   spec is_counted = mark.is_work() and any other, other_mark in old @marks {
     other != household and other_mark.worker(other) == mark.worker(household)
   }
 
   claim fails == is_counted
+  claim @has_call_of(old self)
   claim if succeeds { @marks.get(household) == mark } else { identical(self, old self) }
   claim every other: HouseholdId {
     other == household or @marks.get(other) == (old @marks).get(other)

@@ -72,3 +72,14 @@ test "a dispute is listed once, in its own year, until it's settled" {
   tab.click("Settled: Ana Ruiz: Gave 1 day")
   expect not tab.is_visible("Figures in dispute")
 }
+
+test "the same figure can be disputed in two years, and settled in one" {
+  tab = dispute(2026, "Ana Ruiz", "Gave 1 day")
+  tab.type("Year", "2027")
+  tab.click("Dispute: Ana Ruiz")
+  tab.click("Add its dates to the account")
+  tab.click("Settled: Ana Ruiz: Gave 1 day")
+  expect not tab.is_visible("Figures in dispute")
+  tab.type("Year", "2026")
+  expect tab.texts(css(".dispute h4")) == ["Ana Ruiz: Gave 1 day"]
+}
