@@ -19,7 +19,7 @@ pub type Book {
   pub readonly workdays: Workdays,
   next_id: HouseholdId,
 }
-  claim every id, _ in @households { id < @next_id }
+  claim every id, household in @households { id < @next_id and household.has_distinct_disputes() }
   // No day's work is lost, by going to a household or a year that the book doesn't have.
   claim every date, workday in @workdays {
     date.year >= @charter.first_year and people.knows_everyone(workday, @households)
@@ -103,7 +103,10 @@ pub fn Book.of(take draft: Draft) -> Book? {
 
   Draft { village, charter, households, workdays, next_id } = take draft
   keys = try people.holder_keys(households)
-  if households.any((id, _) => id >= next_id) { return none }
+  if households.any((id, household) => id >= next_id or not household.has_distinct_disputes()) {
+    return none
+  }
+
   for date, workday in workdays {
     if date.year < charter.first_year or not people.is_sound(workday, households, keys) {
       return none
@@ -115,7 +118,7 @@ pub fn Book.of(take draft: Draft) -> Book? {
 
 spec fn Draft.keeps_the_rules(self) -> Bool {
   people.has_distinct_holders(@households)
-    and (every id, _ in @households { id < @next_id })
+    and (every id, household in @households { id < @next_id and household.has_distinct_disputes() })
     and every date, workday in @workdays {
       date.year >= @charter.first_year
         and people.knows_everyone(workday, @households)

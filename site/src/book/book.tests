@@ -114,6 +114,9 @@ test "a saved book is refused if it breaks a rule that the forms keep" {
   book.mark(sunday, 1, :sent(:named("Beto Gil")), today)
   book.mark(sunday, 2, :sent(:named("Lupe Gil")), today)
   book.mark(sunday, 3, :sent(:holder(2)), today)
+  book.amend(2026, Amendment { rules: quota_of(6), agreed_on: today }, today)
+  book.schedule(day("2025-03-09"), road, [])
+  for year in [2024, 2025] { book.raise_dispute(1, Dispute { year, figure: :owed }) }
   saved = json.encode(book)
   expect json.try_decode<Book>(saved.replace("Lupe Gil", "Eva Paz")) is not none
 
@@ -133,6 +136,16 @@ test "a saved book is refused if it breaks a rule that the forms keep" {
     edited = saved.replace(sound, unsound)
     expect json.try_decode<Draft>(edited) is not none
     expect (unsound, json.try_decode<Book>(edited)) == (unsound, none)
+  }
+
+  // These repeat a date, a line of a roll or a dispute, or have rules from before the book began.
+  for (sound, unsound) in [
+    ("2025-03-09", "2025-03-02"),
+    (`[3,{"sent"`, `[2,{"sent"`),
+    (`{"year":2024`, `{"year":2025`),
+    ("[2026,", "[2023,"),
+  ] {
+    expect (unsound, json.try_decode<Book>(saved.replace(sound, unsound))) == (unsound, none)
   }
 }
 

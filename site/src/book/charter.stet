@@ -43,6 +43,8 @@ pub type Charter {
   // Each amendment is kept under the first year that it governs.
   pub readonly amendments: Map<Year, Amendment>,
 }
+  // allow(slow-guard): this visits each amendment once.
+  claim every year, _ in @amendments { year >= @first_year }
 
 pub Charter is Json
 

@@ -49,6 +49,16 @@ pub data Household is Json {
   disputes: List<Dispute> = [],
 }
 
+// No figure of any one year is disputed twice.
+pub fn Household.has_distinct_disputes(self) -> Bool {
+  every later in 0..@disputes.size {
+    every earlier in 0..later {
+      @disputes[earlier].year != @disputes[later].year
+        or @disputes[earlier].figure != @disputes[later].figure
+    }
+  }
+}
+
 pub fn Household.is_member_on(self, date: Date) -> Bool {
   @details.joined <= date <= (@details.left else date)
 }
