@@ -3,7 +3,7 @@
 import time { Date, Year }
 import ./charter { Charter, Rules, months }
 import ./household { Household, HouseholdId, Reason, is_exempt }
-import ./reckoning { behind, behind_before, days_due, days_fined, days_given, days_owed }
+import ./reckoning { behind, behind_before, days_due, days_fined, days_given, days_owed, is_liable }
 import ./workday { Mark, Workdays, Worker }
 
 pub type Event =
@@ -21,12 +21,33 @@ pub data Entry { date: Date, event: Event, owed: Days = 0, given: Days = 0 }
 // One household's year, with the days that it was behind when the year began.
 pub data Statement { year: Year, carried: Int, entries: List<Entry> }
 
-pub fn Statement.owed(self) -> Int { @entries.sum(entry => entry.owed) }
+pub fn Statement.owed(self) -> Int {
+  claim result == owed_in(self)
 
-pub fn Statement.given(self) -> Int { @entries.sum(entry => entry.given) }
+  @entries.sum(entry => entry.owed)
+}
+
+pub fn Statement.given(self) -> Int {
+  claim result == given_in(self)
+
+  @entries.sum(entry => entry.given)
+}
 
 // This is negative for a household that's ahead.
-pub fn Statement.behind(self) -> Int { @carried + @owed() - @given() }
+pub fn Statement.behind(self) -> Int {
+  claim result == behind_in(self)
+
+  @carried + @owed() - @given()
+}
+
+// What the claims mean by a statement's figures.
+pub spec fn owed_in(statement: Statement) -> Int { statement.entries.sum(entry => entry.owed) }
+
+pub spec fn given_in(statement: Statement) -> Int { statement.entries.sum(entry => entry.given) }
+
+pub spec fn behind_in(statement: Statement) -> Int {
+  statement.carried + owed_in(statement) - given_in(statement)
+}
 
 fn month_entry(household: Household, rules: Rules, date: Date) -> Entry? {
   owed = rules.days_due_in(date.month)
@@ -45,9 +66,11 @@ pub fn roll_entry(
   date: Date,
   mark: Mark,
 ) -> Entry {
+  claim result.date == date and is_for_mark(result, mark, id, household, rules)
+
   if mark.worker(id) is some(worker) { return Entry { date, event: :worked(worker), given: 1 } }
-  is_liable = household.is_member_on(date) and household.exemption_on(date, rules) is none
-  if mark == :missed and is_liable {
+  can_be_fined = household.is_member_on(date) and household.exemption_on(date, rules) is none
+  if mark == :missed and can_be_fined {
     Entry { date, event: :missed, owed: rules.fine }
   } else {
     Entry { date, event: :pardoned }
@@ -57,6 +80,7 @@ pub fn roll_entry(
 fn month_entries(household: Household, rules: Rules, year: Year, through: Date) -> List<Entry> {
   claim result.sum(entry => entry.owed) == days_due(household, rules, year, through)
   claim result.sum(entry => entry.given) == 0
+  claim every entry in result { is_for_month(entry, household, rules) }
   claim every entry in result { is_fair(entry, household, rules, year, through) }
 
   var entries = List<Entry>()
@@ -81,6 +105,8 @@ fn roll_entries(
   claim result.sum(entry => entry.owed) == days_fined(id, household, rules, workdays, year, through)
   claim result.sum(entry => entry.given) == days_given(id, workdays, year, through)
   claim every entry in result { is_fair(entry, household, rules, year, through) }
+  claim every entry in result { is_for_roll(entry, id, household, rules, workdays) }
+  claim has_every_roll(result, id, workdays, year, through)
 
   var entries = List<Entry>()
   for date, workday in workdays {
@@ -104,6 +130,8 @@ fn year_entries(
   claim result.sum(entry => entry.owed) == days_owed(id, household, rules, workdays, year, through)
   claim result.sum(entry => entry.given) == days_given(id, workdays, year, through)
   claim every entry in result { is_fair(entry, household, rules, year, through) }
+  claim are_true(result, id, household, rules, workdays)
+  claim has_every_roll(result, id, workdays, year, through)
 
   var entries = month_entries(household, rules, year, through)
   entries += roll_entries(id, household, rules, workdays, year, through)
@@ -174,6 +202,8 @@ pub spec fn is_right(
     and statement.entries.sum(entry => entry.owed)
       == days_owed(id, household, rules, workdays, year, through)
     and statement.entries.sum(entry => entry.given) == days_given(id, workdays, year, through)
+    and are_true(statement.entries, id, household, rules, workdays)
+    and has_every_roll(statement.entries, id, workdays, year, through)
     and every entry in statement.entries { is_fair(entry, household, rules, year, through) }
 }
 
@@ -188,4 +218,76 @@ pub spec fn is_fair(
   entry.date.year == year
     and entry.date <= through
     and (entry.owed == 0 or not is_exempt(household, entry.date, rules))
+}
+
+// The entries are in order of date, and each says what happened on its date.
+spec fn are_true(
+  entries: [Entry],
+  id: HouseholdId,
+  household: Household,
+  rules: Rules,
+  workdays: Workdays,
+) -> Bool {
+  (every at in 1..entries.size { entries[at - 1].date <= entries[at].date })
+    and every entry in entries {
+      is_for_month(entry, household, rules) or is_for_roll(entry, id, household, rules, workdays)
+    }
+}
+
+spec fn is_for_month(entry: Entry, household: Household, rules: Rules) -> Bool {
+  (date, details) = (entry.date, household.details)
+  is_member = details.joined <= date and not (details.left is some(last) and last < date)
+  is_member
+    and date.day == 1
+    and entry.given == 0
+    and if is_exempt(household, date, rules) {
+      entry.event is :waived(_) and entry.owed == 0
+    } else {
+      entry.event == :due and entry.owed == rules.days_due_in(date.month)
+    }
+}
+
+spec fn is_for_roll(
+  entry: Entry,
+  id: HouseholdId,
+  household: Household,
+  rules: Rules,
+  workdays: Workdays,
+) -> Bool {
+  workdays.get(entry.date) is some(workday)
+    and workday.marks.get(id) is some(mark)
+    and is_for_mark(entry, mark, id, household, rules)
+}
+
+pub spec fn is_for_mark(
+  entry: Entry,
+  mark: Mark,
+  id: HouseholdId,
+  household: Household,
+  rules: Rules,
+) -> Bool {
+  date = entry.date
+  entry == match mark {
+    :came => Entry { date, event: :worked(:holder(id)), given: 1 }
+    :sent(worker) => Entry { date, event: :worked(worker), given: 1 }
+    :missed if is_liable(household, date, rules) => Entry { date, event: :missed, owed: rules.fine }
+    :missed | :pardoned => Entry { date, event: :pardoned }
+  }
+}
+
+// No roll of the year that marks the household is left out, even one that counts for nothing.
+spec fn has_every_roll(
+  entries: [Entry],
+  id: HouseholdId,
+  workdays: Workdays,
+  year: Year,
+  through: Date,
+) -> Bool {
+  every date, workday in workdays {
+    if date.year == year and date <= through and workday.marks.has(id) {
+      any entry in entries {
+        entry.date == date and entry.event is :worked(_) | :missed | :pardoned
+      }
+    }
+  }
 }

@@ -2,7 +2,8 @@
 import time { Date, Year }
 import ./book { Book }
 import ./household { Household, HouseholdId }
-import ./ledger { Statement }
+import ./ledger { Statement, behind_in, given_in, is_right }
+import ./reckoning { behind, days_given }
 
 pub data Line { key id: HouseholdId, statement: Statement }
 
@@ -25,29 +26,110 @@ pub fn last_day(year: Year, today: Date) -> Date {
 }
 
 pub fn of_year(book: Book, year: Year, today: Date) -> Summary {
+  claim result.year == year
+  claim result.through == if year == today.year { today } else { Date { year, month: 12, day: 31 } }
+  claim every line in result.lines { is_true_line(line, book, result.through) }
+  claim every id: HouseholdId {
+    result.lines.count(line => line.id == id)
+      == if belongs_in(id, book, result.through) { 1 } else { 0 }
+  }
+
+  // A household that has no line has given nothing that year, so the village's total loses no day.
+  claim if year >= book.charter.first_year {
+    result.lines.sum(line => given_in(line.statement))
+      == book.households.keys().sum(id => days_given(id, book.workdays, year, result.through))
+  }
+
   through = last_day(year, today)
-  lines = book.households.filter_map((id, household) => {
-    statement = try book.statements(id, through).last()
-    is_listed = was_member_in(household, through) or not statement.entries.is_empty()
-    if is_listed { some(Line { id, statement }) } else { none }
-  })
+  var lines = List<Line>()
+  ids = book.households.keys()
+  for at, id in ids {
+    invariant every other: HouseholdId {
+      lines.count(line => line.id == other)
+        == if ids[..at].has(other) and belongs_in(other, book, through) { 1 } else { 0 }
+    }
+
+    invariant if year >= book.charter.first_year {
+      lines.sum(line => given_in(line.statement))
+        == ids[..at].sum(done => days_given(done, book.workdays, year, through))
+    }
+
+    if line_for(id, book, through) is some(line) { lines.push(line) }
+  }
 
   Summary { year, through, lines }
+}
+
+fn line_for(id: HouseholdId, book: Book, through: Date) -> Line? {
+  proved require book.households.has(id)
+  claim (result is not none) == belongs_in(id, book, through)
+  claim if result is some(line) { line.id == id and is_true_line(line, book, through) }
+  claim if through.year >= book.charter.first_year {
+    days_given(id, book.workdays, through.year, through)
+      == if result is some(line) { given_in(line.statement) } else { 0 }
+  }
+
+  statement = try book.statements(id, through).last()
+  is_listed = was_member_in(book.households[id], through) or not statement.entries.is_empty()
+  if is_listed { Line { id, statement } } else { none }
+}
+
+// The line is that household's statement for that year, and ends at its true standing.
+spec fn is_true_line(line: Line, book: Book, through: Date) -> Bool {
+  (id, statement) = (line.id, line.statement)
+  book.households.get(id) is some(household)
+    and statement.year == through.year
+    and is_right(statement, id, household, book.charter, book.workdays, through)
+    and behind_in(statement) == behind(id, household, book.charter, book.workdays, through)
+}
+
+// The household has been a member on some day of the year so far, or is marked on one of its rolls.
+spec fn belongs_in(id: HouseholdId, book: Book, through: Date) -> Bool {
+  household = book.households.get(id) else return false
+  details = household.details
+  has_left = details.left is some(last) and last.year < through.year
+  is_marked = any date, workday in book.workdays {
+    date.year == through.year and date <= through and workday.marks.has(id)
+  }
+
+  through.year >= book.charter.first_year
+    and ((details.joined <= through and not has_left) or is_marked)
 }
 
 fn was_member_in(household: Household, through: Date) -> Bool {
   household.details.joined <= through and (household.details.left else through).year >= through.year
 }
 
-pub fn Summary.days_given(self) -> Int { @lines.sum(line => line.statement.given()) }
+pub fn Summary.days_given(self) -> Int {
+  claim result == @lines.sum(line => given_in(line.statement))
+
+  @lines.sum(line => line.statement.given())
+}
 
 // One household's days ahead don't make up for another's days behind.
-pub fn Summary.days_behind(self) -> Int { @lines.sum(line => max(0, line.statement.behind())) }
+pub fn Summary.days_behind(self) -> Int {
+  claim result
+    == @lines.sum(line => if behind_in(line.statement) > 0 { behind_in(line.statement) } else { 0 })
 
-pub fn Summary.households_behind(self) -> Int { @lines.count(line => line.statement.behind() > 0) }
+  @lines.sum(line => max(0, line.statement.behind()))
+}
+
+pub fn Summary.households_behind(self) -> Int {
+  claim result == @lines.count(line => behind_in(line.statement) > 0)
+
+  @lines.count(line => line.statement.behind() > 0)
+}
 
 // The dates of the workdays at which someone has worked, in order.
 pub fn Summary.dates_held(self, book: Book) -> List<Date> {
+  claim every date: Date {
+    result.has(date)
+      == (date.year == @year
+        and date <= @through
+        and book.workdays.get(date) is some(workday)
+        and any _, mark in workday.marks { mark is :came | :sent(_) })
+  }
+
   book.workdays.keys()
     .filter(
       date => date.year == @year and date <= @through and book.workdays[date].days_given() > 0
@@ -57,10 +139,19 @@ pub fn Summary.dates_held(self, book: Book) -> List<Date> {
 
 // The dates, up to `through`, of rolls that are empty or have someone still to mark.
 pub fn unfinished_rolls(book: Book, through: Date) -> List<Date> {
-  book.workdays
-    .filter((date, workday) => {
-      date <= through and (workday.marks.is_empty() or not workday.awaited().is_empty())
-    })
-    .keys()
-    .sorted()
+  claim every date: Date {
+    result.has(date)
+      == (date <= through
+        and book.workdays.get(date) is some(workday)
+        and (workday.marks.is_empty() or any id in workday.called { not workday.marks.has(id) }))
+  }
+
+  var dates = List<Date>()
+  for date, workday in book.workdays {
+    if date <= through and (workday.marks.is_empty() or not workday.awaited().is_empty()) {
+      dates.push(date)
+    }
+  }
+
+  dates.sorted()
 }

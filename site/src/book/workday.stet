@@ -91,6 +91,8 @@ pub fn Workday.awaited(self) -> List<HouseholdId> {
     result.has(household) == (@called.has(household) and not @marks.has(household))
   }
 
+  claim result.is_empty() == every household in @called { @marks.has(household) }
+
   var awaited = List<HouseholdId>()
   for household in @called {
     if not @marks.has(household) { awaited.push(household) }
