@@ -45,6 +45,8 @@ pub fn obstacle(book: Book, id: HouseholdId, request: Request) -> Obstacle? {
 }
 
 fn last_worked(book: Book, id: HouseholdId, before: Date) -> Date? {
+  claim is_last_worked(result, book, id, before)
+
   book.workdays
     .filter_map((date, workday) => {
       if date < before and workday.credits(id) { some(date) } else { none }
@@ -78,6 +80,7 @@ pub fn propose(book: Book, request: Request) -> Proposal {
   claim is_roster(result.crew + result.reserves, book, request)
   claim result.crew.size == min(request.size, result.crew.size + result.reserves.size)
   claim is_furthest_behind_first(result.crew + result.reserves)
+  claim breaks_ties_fairly(result.crew + result.reserves)
 
   // Nobody is called while they're excused, or while someone who owes more is left at home.
   claim every called in result.crew {
@@ -129,6 +132,7 @@ spec fn is_roster(list: [Candidate], book: Book, request: Request) -> Bool {
     book.households.has(candidate.id)
       and is_available(book, candidate.id, request)
       and candidate.behind == standing(book, candidate.id, request)
+      and is_last_worked(candidate.last_worked, book, candidate.id, request.date)
   }
 
   are_all = every id, _ in book.households {
@@ -145,5 +149,38 @@ spec fn is_roster(list: [Candidate], book: Book, request: Request) -> Bool {
 spec fn is_furthest_behind_first(list: [Candidate]) -> Bool {
   every later in 0..list.size {
     every earlier in 0..later { list[earlier].behind >= list[later].behind }
+  }
+}
+
+// `last` is the latest date before that one on which the household came or sent someone.
+spec fn is_last_worked(last: Date?, book: Book, id: HouseholdId, before: Date) -> Bool {
+  opaque
+
+  is_real = if last is some(date) {
+    date < before
+      and book.workdays.get(date) is some(workday)
+      and workday.marks.get(id) is some(:came | :sent(_))
+  }
+
+  is_real and every date, workday in book.workdays {
+    if date < before and workday.marks.get(id) is some(:came | :sent(_)) {
+      last is some(latest) and date <= latest
+    }
+  }
+}
+
+spec fn breaks_ties_fairly(list: [Candidate]) -> Bool {
+  every later in 0..list.size {
+    every earlier in 0..later {
+      (first, second) = (list[earlier], list[later])
+      if first.behind == second.behind {
+        match (first.last_worked, second.last_worked) {
+          (none, none) => first.id < second.id
+          (none, some(_)) => true
+          (some(_), none) => false
+          (some(one), some(other)) => (one.day_number(), first.id) < (other.day_number(), second.id)
+        }
+      }
+    }
   }
 }
