@@ -187,6 +187,7 @@ spec fn Book.keeps_exemptions_of(self, before: Book, today: Date) -> Bool {
 pub fn Book.amend(edit self, year: Year, amendment: Amendment, today: Date) {
   claim @agrees_with(old self, max(year, today.year))
   claim @keeps_exemptions_of(old self, today)
+  claim @charter.keeps_amendments_of(old @charter, year)
   claim if succeeds { @charter.governing(year) == amendment.rules }
   claim if year > today.year >= @charter.first_year and amendment.agreed_on <= today { succeeds }
 
@@ -199,6 +200,9 @@ pub fn Book.amend(edit self, year: Year, amendment: Amendment, today: Date) {
 pub fn Book.withdraw(edit self, year: Year, today: Date) {
   claim @agrees_with(old self, max(year, today.year))
   claim @keeps_exemptions_of(old self, today)
+  claim @charter.keeps_amendments_of(old @charter, year)
+  claim if succeeds { not @charter.amendments.has(year) }
+  claim if year > today.year { succeeds }
 
   var amended = copy @charter
   amended.withdraw(year, today)

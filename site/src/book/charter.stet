@@ -86,10 +86,18 @@ pub fn Charter.eras(self) -> List<Era> {
   })
 }
 
+// Whether the rules that begin in every year but this one are just as they were in `before`.
+pub spec fn Charter.keeps_amendments_of(self, before: Charter, but: Year) -> Bool {
+  @first_rules == before.first_rules and every other: Year {
+    other == but or @amendments.get(other) == before.amendments.get(other)
+  }
+}
+
 // Adopts new rules from January of `year`, in place of any amendment that was to begin then.
 pub fn Charter.amend(edit self, year: Year, amendment: Amendment, today: Date) {
   claim succeeds == (year >= max(today.year, @first_year) and amendment.agreed_on <= today)
   claim if succeeds { @governing(year) == amendment.rules } else { identical(self, old self) }
+  claim @keeps_amendments_of(old self, year)
   claim @first_year == old @first_year
   claim every earlier: Year {
     if earlier < max(year, today.year) { @governing(earlier) == (old self).governing(earlier) }
@@ -104,6 +112,7 @@ pub fn Charter.amend(edit self, year: Year, amendment: Amendment, today: Date) {
 pub fn Charter.withdraw(edit self, year: Year, today: Date) {
   claim succeeds == (year >= today.year)
   claim if succeeds { not @amendments.has(year) } else { identical(self, old self) }
+  claim @keeps_amendments_of(old self, year)
   claim @first_year == old @first_year
   claim every earlier: Year {
     if earlier < max(year, today.year) { @governing(earlier) == (old self).governing(earlier) }
