@@ -588,6 +588,29 @@ pub fn Book.known_workers(self) -> List<Text> {
   known.keys()
 }
 
+// The household that sent this one's holder in its place on a date, however the name was entered.
+pub fn Book.sender_of(self, date: Date, id: HouseholdId) -> HouseholdId? {
+  claim every sender: HouseholdId { (result == sender) == @was_sent_by(date, id, sender) }
+
+  key = try @key_of(id, :came)
+  marks = (try @workdays.get(date)).marks
+  for sender, mark in marks {
+    invariant every line, _ in marks { _rest.has(line) or not @was_sent_by(date, id, line) }
+
+    if sender != id and mark is :sent(_) and @key_of(sender, mark) == key { return sender }
+  }
+
+  none
+}
+
+pub spec fn Book.was_sent_by(self, date: Date, id: HouseholdId, sender: HouseholdId) -> Bool {
+  sender != id
+    and people.holder_key(id, @households) is some(key)
+    and @workdays.get(date) is some(workday)
+    and workday.marks.get(sender) is some(mark)
+    and people.counted(sender, mark, @households) == key
+}
+
 fn Book.key_of(self, id: HouseholdId, mark: Mark) -> Text? {
   claim result == people.counted(id, mark, @households)
 

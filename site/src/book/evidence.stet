@@ -27,11 +27,17 @@ pub fn entries(statement: Statement, figure: Figure) -> List<Entry> {
 
 // The days that the holder worked as a substitute, each with the household that was credited.
 pub fn days_stood_in(book: Book, id: HouseholdId, year: Year) -> List<(Date, HouseholdId)> {
-  var days = List<(Date, HouseholdId)>()
-  for date, workday in book.workdays {
-    for sender, mark in workday.marks {
-      if date.year == year and mark == :sent(:holder(id)) { days.push((date, sender)) }
+  claim every date: Date {
+    every sender: HouseholdId {
+      result.has((date, sender)) == (date.year == year and book.was_sent_by(date, id, sender))
     }
+  }
+
+  var days = List<(Date, HouseholdId)>()
+  for date, _ in book.workdays {
+    invariant every day in days { day.0.year == year and book.was_sent_by(day.0, id, day.1) }
+
+    if date.year == year and book.sender_of(date, id) is some(sender) { days.push((date, sender)) }
   }
 
   days.sorted()

@@ -1,4 +1,5 @@
 import test_tabs { BrowserTab, css }
+import ../book/fixtures
 import ../el_sauz
 
 with test_tabs
@@ -32,6 +33,15 @@ test "a substitute who disputes their days hears which household was credited" {
     == "September 6, 2026: sent Elena Soto. Ditch, Los Sabinos."
   expect dates(dispute(2027, "Elena Soto", "Gave no days"))
     == ["The book has no dates for this figure."]
+}
+
+test "so does one who was entered by name, before the register had them" {
+  var book = el_sauz.book()
+  _ = book.register(fixtures.holder("Beto Gil"))
+  tab = el_sauz.open_book(book, "/account?year=2026")
+  tab.click("Dispute: Beto Gil")
+  tab.click("Add its dates to the account")
+  expect dates(tab) == ["February 8, 2026: worked for Bruno Díaz, who was credited with the day."]
 }
 
 test "a standing is traced from the start of its year" {

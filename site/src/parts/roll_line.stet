@@ -53,8 +53,8 @@ fn notes(date: Date, workday: Workday, id: HouseholdId) -> List<Text> {
     said.push(say(:fined(entry.owed)))
   }
 
-  for other, mark in workday.marks {
-    if mark == :sent(:holder(id)) { said.push(say(:stood_in(desk.book.holder_of(other)))) }
+  if desk.book.sender_of(date, id) is some(sender) {
+    said.push(say(:stood_in(desk.book.holder_of(sender))))
   }
 
   said

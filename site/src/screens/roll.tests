@@ -93,6 +93,7 @@ test "one substitute can't be entered for two households, under any spelling" {
 }
 
 test "correcting a holder's name can't credit their day to two households" {
+  set_time_limit(120s)
   tab = el_sauz.open(last_sunday)
   send(tab, "Ana Ruiz", "Diego Luna Paz")
   tab.click("Came: Diego Luna")
@@ -105,6 +106,21 @@ test "correcting a holder's name can't credit their day to two households" {
   tab.click("Came: Diego Luna")
   rename(tab, 4, "Diego Luna Paz")
   expect tab.texts(css("h1")) == ["Diego Luna Paz"]
+  tab.visit(last_sunday)
+  expect tab.texts(css(".roll small"))
+    == ["Called · Sent Diego Luna Paz", "Called · Worked for Ana Ruiz"]
+}
+
+test "one tab can't rename a holder to the substitute that another has just entered" {
+  set_time_limit(120s)
+  (first, second) = (el_sauz.open(last_sunday), open_tab("/households/4"))
+  first.click("Came: Diego Luna")
+  second.click("Edit")
+  second.type("Holder’s name", "Diego Luna Paz")
+  send(first, "Ana Ruiz", "Diego Luna Paz")
+  second.click("Save")
+  expect second.has_text(css("form .alert"), "already counted for Ana Ruiz on February 28, 2027")
+  expect first.texts(css(".roll a")) == ["Ana Ruiz", "Diego Luna"]
 }
 
 test "two tabs can't each credit the same substitute" {
