@@ -1,0 +1,89 @@
+// The proofs go by a name's key, whatever that is. This model knows people by number instead, and
+// gives the book their names in many spellings. It also reads the book back after every step.
+import json
+import ./book { Book }
+import ./fixtures { book_of, day, holder, quota_of }
+import ./workday { Job }
+
+type Id = Int where 1 <= it <= 3
+type Person = Int where 0 <= it <= 4
+type Spelling = plain | shouted | unaccented | spaced | pasted
+
+type Step = come(Id) | send(Id, Person, Spelling) | unmark(Id) | rename(Id, Person, Spelling)
+
+// Who worked for a household: whoever is a household's holder, or else someone from outside.
+type Hand = holder_of(Id) | outsider(Person)
+
+const full_names: List<Text> = [
+  "José Peña", "Inés Peña", "José Luna", "José Luna Paz", "Josefa Luna",
+]
+
+const sunday = day("2025-03-02")
+
+fn spell(person: Person, spelling: Spelling) -> Text {
+  name = full_names[person]
+  match spelling {
+    :plain => name
+    :shouted => name.upper_ascii().replace("é", "É").replace("ñ", "Ñ")
+    :unaccented => name.replace("é", "e").replace("ñ", "n")
+    :spaced => " {name.replace(" ", "  \u{a0}")} "
+    :pasted => name.replace(" ", "\t").replace("é", "e\u{301}")
+  }
+}
+
+data Model { holders: Map<Id, Person>, roll: Map<Id, Hand> = Map() }
+
+fn Model.after(self, step: Step) -> Model {
+  var next = copy self
+  match step {
+    :come(id) => next.roll[id] = :holder_of(id)
+    :send(id, person, _) => {
+      home = @holders.keys().first_where(other => @holders[other] == person)
+      next.roll[id] = if home is some(other) { :holder_of(other) } else { :outsider(person) }
+    }
+    :unmark(id) => { next.roll.swap_remove(id) }
+    :rename(id, person, _) => next.holders[id] = person
+  }
+
+  next
+}
+
+fn Model.is_fair(self) -> Bool {
+  workers = @roll.values().map(hand => {
+    match hand {
+      :holder_of(id) => @holders[id]
+      :outsider(person) => person
+    }
+  })
+
+  Set.of(workers).size == workers.size and Set.of(@holders.values()).size == @holders.size
+}
+
+fn take_step(edit book: Book, step: Step) {
+  match step {
+    :come(id) => book.mark(sunday, id, :came, sunday)
+    :send(id, person, spelling) =>
+      book.mark(sunday, id, :sent(book.worker_named(spell(person, spelling))), sunday)
+    :unmark(id) => book.unmark(sunday, id)
+    :rename(id, person, spelling) => book.revise(id, holder(spell(person, spelling)))
+  }
+}
+
+test "a mark or a new name is refused just when it would count one person twice" (
+  steps: List<Step>,
+) {
+  set_time_limit(120s)
+  var book = book_of(quota_of(12), full_names[..3].map(name => holder(name)))
+  book.schedule(sunday, Job { kind: :road }, [])
+  var model = Model { holders: Map.of_pairs([(1, 0), (2, 1), (3, 2)]) }
+
+  for step in steps {
+    var was_refused = false
+    take_step(edit book, step) catch _ { was_refused = true }
+    expect was_refused == not model.after(step).is_fair()
+    if not was_refused { model = model.after(step) }
+
+    expect model.holders.all((id, _) => book.workdays[sunday].credits(id) == model.roll.has(id))
+    expect json.try_decode<Book>(json.encode(book)) == book
+  }
+}
