@@ -43,6 +43,7 @@ pub type Book {
     set_called,
     mark,
     mark_rest_as_came,
+    mark_unless_counted,
     unmark,
   ] { identical(@workdays, old @workdays) }
   // A change that's refused changes nothing.
@@ -540,8 +541,24 @@ pub fn Book.mark_rest_as_came(edit self, date: Date, today: Date) {
       people.is_accounted_for(@workdays[date], done, @households)
     }
 
-    @mark(date, id, :came, today) catch AlreadyCounted(_) { continue }
+    spec before = @workdays[date]
+    @mark_unless_counted(date, id, today)
+    prove every done in awaited[..at] {
+      people.is_accounted_for(@workdays[date], done, @households)
+    } by {
+      people.stays_accounted_for(before, @workdays[date], id, done, @households)
+    }
   }
+}
+
+fn Book.mark_unless_counted(edit self, date: Date, id: HouseholdId, today: Date) {
+  proved require @workdays.has(date) and @households.has(id)
+  claim succeeds == (date <= today)
+  claim @keeps_workdays_of(old self, date)
+  claim @workdays.has(date) and @workdays[date].at_most_adds_arrival(old @workdays[date], id)
+  claim if succeeds { people.is_accounted_for(@workdays[date], id, @households) }
+
+  @mark(date, id, :came, today) catch AlreadyCounted(_) { return }
 }
 
 pub fn Book.unmark(edit self, date: Date, id: HouseholdId) {

@@ -57,9 +57,25 @@ pub spec fn allows_mark(workday: Workday, id: HouseholdId, mark: Mark, register:
 
 // Either the household has a mark, or its holder is counted for another.
 pub spec fn is_accounted_for(workday: Workday, id: HouseholdId, register: Register) -> Bool {
+  opaque
+
   workday.marks.has(id) or any other, mark in workday.marks {
     counted(other, mark, register) == holder_key(id, register)
   }
+}
+
+pub proof fn stays_accounted_for(
+  before: Workday,
+  after: Workday,
+  arrival: HouseholdId,
+  id: HouseholdId,
+  register: Register,
+) {
+  require is_accounted_for(before, id, register)
+  require after.at_most_adds_arrival(before, arrival)
+  require before.marks.get(arrival) is none | some(:came)
+
+  claim is_accounted_for(after, id, register)
 }
 
 pub proof fn a_new_person_counts_once(

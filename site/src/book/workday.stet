@@ -115,6 +115,13 @@ pub spec fn Workday.adds_only_arrivals_to(self, before: Workday) -> Bool {
   }
 }
 
+pub spec fn Workday.at_most_adds_arrival(self, before: Workday, arrival: HouseholdId) -> Bool {
+  @has_call_of(before) and every household: HouseholdId {
+    @marks.get(household) == before.marks.get(household)
+      or (household == arrival and @marks.get(household) == some(Mark.came))
+  }
+}
+
 pub fn Workday.mark(edit self, household: HouseholdId, mark: Mark) {
   spec is_counted = mark.is_work() and any other, other_mark in old @marks {
     other != household and other_mark.worker(other) == mark.worker(household)
