@@ -32,18 +32,24 @@ The brief leaves these open. This is what the page does for now.
 - **Does someone who's away go on owing?** Yes. They aren't proposed, but only office, age and illness stop their days.
 - **Can an earlier year be corrected?** Its rules can't, but its rolls and the register can, since that's how a dispute is settled. Opening a copy replaces the whole book, rules included.
 - **What happens to a debt when a holder leaves?** It stays on their page, and drops out of later years' totals. If an heir takes it on, enter it as the heir's days from an older book.
+- **What if a corrected name shows that one person worked for two households?** The correction is refused, and the page names the roll to put right first. An earlier version allowed it. If a book from then counts a holder twice, the substitute's mark is taken off as the book is read, and the page says which, so that the roll can be finished again.
 
 ## The rules that it keeps
 
 | Rule | Proved | Only tested |
 |-|-|-|
-| A substitute's day is credited to exactly one household. | A substitute is the worker of the household that sent them, and of no other on that roll, even their own. A household's days given are exactly the rolls on which it came or sent someone. | Telling from a typed name who a substitute is. Case, accents and spacing are ignored, but a nickname counts as another person. |
-| No obligation builds up during an exemption. | Nothing falls due and no fine is charged on a day of exemption, so a household falls no further behind during one. A new rule never takes back an exemption for a day that has passed. | |
-| A new rule never changes earlier years. | Adopting or withdrawing rules leaves every household's standing the same on every date of an earlier year. No other change to a book touches its rules. | That the page passes the true date, and that Undo stops at the new year. It trusts the device's clock. |
-| Among the households available, those furthest behind are proposed first. | The crew has only available households, each once, furthest behind first. It's as large as was asked if there are enough, and nobody who's available and further behind is left out. | How ties are broken. |
-| The figures follow the assembly's rules. | Each year's figures are the sums of its dated entries, under that year's rules. A household that is a member all year, with no exemption, is asked for exactly the quota, besides fines. The entries that are picked for a dispute over days owed or given add up to that figure. | Which months the days fall in, the village's totals, and the wording of the account. |
+| A substitute's day is credited to exactly one household. | No roll credits two households with one person's work, whether they came, were sent as a holder or were sent by name. That holds after every change, including a correction to the register, and in every book that's read. A household's days given are exactly the rolls on which it came or sent someone. | Which spellings are one name. Case, accents and spacing are ignored, but a nickname counts as another person. |
+| No obligation builds up during an exemption. | Nothing falls due and no fine is charged on a day of exemption, so a household falls no further behind during one. A new rule never takes back an exemption for a day that has passed. | Which reason is shown for an exemption. |
+| A new rule never changes earlier years. | Adopting or withdrawing rules leaves every household's standing the same on every date of an earlier year. No other change to a book touches its rules. The page does both by a date that it has just read from the clock, and not by the one on screen. | That the date is the one in the device's time zone, and that Undo and Redo stop at midnight on December 31. It trusts the device's clock and zone. |
+| Among the households available, those furthest behind are proposed first. | The crew has only available households, each once, furthest behind first, with ties broken as below. It's as large as was asked if there are enough, and nobody who's available and further behind is left out. | The reason that's given for someone who isn't available, and the first guess at a job's date and size. |
+| The figures follow the assembly's rules. | Each year's figures are the sums of its dated entries, under that year's rules, and each entry says what happened on its date. A year's summary has one line with those figures for each household that was a member or was marked on a roll, and the village's totals add up those lines. A household that is a member all year, with no exemption, is asked for exactly the quota, besides fines. The entries that are picked for a dispute over days owed or given add up to that figure, and the days that a holder stood in for others are all found. | Which months the days fall in, the running standing on a household's page, and the wording of the account. |
+| A change touches only what it's about. | Marking or unmarking changes one line of one roll. "The rest of the crew came" marks everyone who's awaited, unless they stood in for someone, and nobody else. A workday moves with its call and its roll, and adding, moving or deleting one leaves the others alone. Editing a household, a period or a dispute leaves everything else as it was, including a dispute of another year. Each of these is refused only if it would break a rule on this page, or if what it's about has gone. A change that's refused changes nothing. | That each button asks for the right change, and that two tabs keep each other's changes. |
 
-The proofs are in site/src/book/, and cover calls that return. Everything that's drawn, saved, undone or translated is only tested. Those tests read back figures that were worked out by hand, and another compares the standings with a tally that's kept day by day. Opening without a network was tried by hand. No native speaker has checked the Spanish.
+Undo and opening a copy replace the whole book, so the proofs about changes don't cover them. Undo can take back a rule of the year under way, along with any exemption that it gave.
+
+**A saved book or a copy is checked each time that it's read.** It's refused if it counts a person twice on a roll, has a blank name or two holders of one name, calls or marks a household that it doesn't have, has such a holder as a substitute, repeats a dispute, or has a workday or rules from before its first year. That check is proved to let through no such book, and to pass every book that the page can now make. Writing and parsing the JSON, and mending an earlier version's book, are only tested. Nothing checks a saved date against the clock.
+
+The proofs are in site/src/book/, and cover calls that return. The one about the clock is in app.stet, and assumes that Stet's page runtime keeps to its model. Everything that's drawn, saved, undone or translated is only tested. Those tests read back figures that were worked out by hand. One model compares the standings with a tally that's kept day by day, and another knows people by number and tries their names in many spellings. Opening without a network was tried by hand. No native speaker has checked the Spanish.
 
 These are the smaller rules.
 
@@ -53,6 +59,7 @@ These are the smaller rules.
 - A household is available unless it's exempt, away, not a member, or passed over by the secretary, or it has worked or is called within the days of rest.
 - A crew is chosen by the standings on the day of the job. A tie goes to whoever has gone longest without working, and then by the order of the register.
 - There's one workday to a date, and a household earns at most one day at it. A roll can't be taken before its day, and someone who's left unmarked is neither credited nor fined.
+- A figure has one dispute at a time in each year, so a second takes the place of the first.
 - No two holders have the same name. A household that's on any roll can be given a last day, but can't be removed.
 - Undo goes back 50 changes. It's forgotten at a reload, at the new year, and when another tab changes the book.
 
