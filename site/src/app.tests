@@ -1,5 +1,5 @@
 import test_tabs { becomes_true, css }
-import ./book/fixtures { holder }
+import ./book/fixtures { correct, holder }
 import ./el_sauz
 
 with test_tabs
@@ -11,7 +11,11 @@ const screens: List<Text> = [
 test "every screen fits a phone and a tablet, even with a very long name" {
   set_time_limit(120s)
   var book = el_sauz.book()
-  book.revise(4, holder("María de Guadalupe Xochiquétzal Hernández de la Santísima Trinidad"))
+  correct(
+    edit book,
+    4,
+    holder("María de Guadalupe Xochiquétzal Hernández de la Santísima Trinidad"),
+  )
   tab = el_sauz.open_book(book, "/")
   for (width, language) in [(360, "en"), (360, "es"), (780, "es"), (1100, "es")] {
     tab.resize(width, 800)

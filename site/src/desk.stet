@@ -114,7 +114,9 @@ pub fn rename(village: Str) { change(book => book.village = village) }
 
 pub fn register(details: Details) { _ = change(book => book.register(details)) }
 
-pub fn revise(id: HouseholdId, details: Details) { change(book => book.revise(id, details)) }
+pub fn revise(id: HouseholdId, seen: Details, details: Details) {
+  change(book => book.revise(id, seen, details))
+}
 
 pub fn unregister(id: HouseholdId) { change(book => book.unregister(id)) }
 
@@ -134,9 +136,9 @@ pub fn schedule(date: Date, job: Job, called: [HouseholdId]) {
   change(book => book.schedule(date, job, called))
 }
 
-pub fn reschedule(from: Date, to: Date, job: Job) {
+pub fn reschedule(from: Date, seen: Job, to: Date, job: Job) {
   now = @today
-  change(book => book.reschedule(from, to, job, now))
+  change(book => book.reschedule(from, seen, to, job, now))
 }
 
 pub fn cancel(date: Date) { change(book => book.cancel(date)) }

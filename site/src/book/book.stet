@@ -286,9 +286,11 @@ pub fn Book.register(edit self, details: Details) -> HouseholdId {
   id
 }
 
-pub fn Book.revise(edit self, id: HouseholdId, details: Details) {
+// `seen` is what the register said when the correction was begun.
+pub fn Book.revise(edit self, id: HouseholdId, seen: Details, details: Details) {
   claim succeeds
     == (old @households.has(id)
+      and old @households[id].details == seen
       and (old self).is_name_free(details.holder, id)
       and names.key(details.holder) is some(key)
       and every _, workday in @workdays { people.allows_name(workday, id, key, old @households) })
@@ -345,7 +347,7 @@ pub fn Book.unregister(edit self, id: HouseholdId) {
 // Adds a period, removes one, or puts one in the place of another.
 pub fn Book.replace_period(edit self, id: HouseholdId, before: Period?, after: Period?) {
   spec was = old @households[id]
-  claim succeeds == old @households.has(id)
+  claim succeeds == (old @households.has(id) and if before is some(seen) { was.periods.has(seen) })
   claim if succeeds {
     @households[id] == Household { ..was, periods: @households[id].periods }
   }
@@ -438,9 +440,11 @@ pub fn Book.schedule(edit self, date: Date, job: Job, called: [HouseholdId]) {
   @workdays[date] = Workday(job, called)
 }
 
-pub fn Book.reschedule(edit self, from: Date, to: Date, job: Job, today: Date) {
+// `seen` is the workday's job when the correction was begun.
+pub fn Book.reschedule(edit self, from: Date, seen: Job, to: Date, job: Job, today: Date) {
   claim succeeds
     == (old @workdays.get(from) is some(was)
+      and was.job == seen
       and (to == from or (old self).is_date_free(to))
       and (to <= today or was.marks.is_empty()))
 

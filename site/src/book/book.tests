@@ -1,5 +1,5 @@
 import ./charter { Rules }
-import ./fixtures { book_of, day, holder, period, quota_of }
+import ./fixtures { book_of, correct, day, holder, period, quota_of }
 
 const road = Job { kind: :road }
 const sunday = day("2025-03-02")
@@ -15,8 +15,8 @@ test "two households can't have the same name, however it's spelled" {
   var book = village()
   expect book.register(holder("jose  LUNA")) fails Refusal.name_is_taken
   expect book.register(holder(" ")) fails Refusal.name_is_blank
-  expect book.revise(1, holder("Eva Paz")) fails Refusal.name_is_taken
-  book.revise(1, holder("Ana Ruíz"))
+  expect correct(edit book, 1, holder("Eva Paz")) fails Refusal.name_is_taken
+  correct(edit book, 1, holder("Ana Ruíz"))
   expect book.holder_of(1) == "Ana Ruíz"
 }
 
@@ -37,14 +37,14 @@ test "a holder can't take the name of a substitute beside whom they worked" {
   book.mark(sunday, 1, :sent(:named("José Luna Paz")), today)
   for (id, mark) in [(2, Mark.came), (3, :sent(:holder(2)))] {
     book.mark(sunday, id, mark, today)
-    expect book.revise(2, holder("jose luna PAZ")) fails Refusal.name_is_counted(sunday, 1)
-    book.revise(2, holder("Jose Luna"))
+    expect correct(edit book, 2, holder("jose luna PAZ")) fails Refusal.name_is_counted(sunday, 1)
+    correct(edit book, 2, holder("Jose Luna"))
     book.unmark(sunday, id)
   }
 
   // On a day that they missed, the name is counted only once.
   book.mark(sunday, 2, :missed, today)
-  book.revise(2, holder("José Luna Paz"))
+  correct(edit book, 2, holder("José Luna Paz"))
   expect book.mark(sunday, 2, :came, today) fails AlreadyCounted { household: 1 }
 }
 
@@ -62,16 +62,16 @@ test "a date has one workday, which is within the book's years" {
   expect book.schedule(sunday, road, []) fails Refusal.date_is_taken
   expect book.schedule(day("2023-12-31"), road, []) fails Refusal.before_the_book
   book.schedule(today, road, [])
-  expect book.reschedule(today, sunday, road, today) fails Refusal.date_is_taken
+  expect book.reschedule(today, road, sunday, road, today) fails Refusal.date_is_taken
 }
 
 test "work isn't logged ahead of time, and moves with its workday" {
   var book = village()
   expect book.mark(sunday, 1, :came, day("2025-03-01")) fails Refusal.not_held_yet
   book.mark(sunday, 1, :came, sunday)
-  expect book.reschedule(sunday, day("2025-03-11"), road, today) fails Refusal.not_held_yet
+  expect book.reschedule(sunday, road, day("2025-03-11"), road, today) fails Refusal.not_held_yet
 
-  book.reschedule(sunday, today, road, today)
+  book.reschedule(sunday, road, today, road, today)
   expect (book.behind_on(1, sunday), book.behind_on(1, today)) == (15, 14)
 }
 

@@ -1,4 +1,4 @@
-import ./fixtures { book_of, day, holder, period, quota_of }
+import ./fixtures { book_of, correct, day, holder, period, quota_of }
 import ./household { Details }
 import ./workday { Job, Mark }
 
@@ -36,7 +36,7 @@ test "a crew is short if too few are available, and says why" {
   var book = owing([9, 9, 9, 9, 9, 0])
   book.replace_period(1, none, period(:office, "2024-06-16", ""))
   book.replace_period(2, none, period(:away, "2024-01-01", "2024-06-16"))
-  book.revise(3, Details { ..holder("Gone"), left: day("2024-06-15") })
+  correct(edit book, 3, Details { ..holder("Gone"), left: day("2024-06-15") })
   log(edit book, "2024-06-02", 4, :came)
   request = Request { date, size: 3, passed_over: Set.of([5]) }
 

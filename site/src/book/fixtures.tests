@@ -2,7 +2,7 @@
 import time { Date }
 import ./book { Book }
 import ./charter { Charter, Quota, Rules }
-import ./household { Details, Period, Reason }
+import ./household { Details, HouseholdId, Period, Reason }
 
 pub fn day(text: Str) -> Date { Date.parse(text) else panic("{text} isn't a date") }
 
@@ -21,4 +21,10 @@ pub fn book_of(rules: Rules, holders: [Details]) -> Book {
   var book = Book("El Sauz", Charter(2024, rules))
   for details in holders { _ = book.register(details) }
   book
+}
+
+// A correction that nothing else has got ahead of.
+pub fn correct(edit book: Book, id: HouseholdId, details: Details) {
+  seen = copy book.households[id].details
+  book.revise(id, seen, details)
 }

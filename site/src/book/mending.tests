@@ -1,4 +1,4 @@
-import ./fixtures { book_of, day, holder, quota_of }
+import ./fixtures { book_of, correct, day, holder, quota_of }
 import ./workday { Job, Mark }
 
 const sunday = day("2025-03-02")
@@ -29,7 +29,7 @@ test "only the mark that counts a holder twice is taken off" {
 
   expected.unmark(sunday, 1)
   expected.set_called(sunday, 1, true)
-  expected.revise(2, holder("diego luna paz"))
+  correct(edit expected, 2, holder("diego luna paz"))
   expect mended == Mended {
     book: expected,
     taken_off: [TakenOff { date: sunday, sender: 1, substitute: "Diego Luna Paz" }],
@@ -38,7 +38,7 @@ test "only the mark that counts a holder twice is taken off" {
 
 test "a sound book is left as it is, though a substitute has a holder's name" {
   var book = village(2, :missed)
-  book.revise(2, holder("Diego Luna Paz"))
+  correct(edit book, 2, holder("Diego Luna Paz"))
   expect mend(book.draft()) == Mended { book, taken_off: [] }
 }
 

@@ -2,7 +2,7 @@
 // gives the book their names in many spellings. It also reads the book back after every step.
 import json
 import ./book { Book }
-import ./fixtures { book_of, day, holder, quota_of }
+import ./fixtures { book_of, correct, day, holder, quota_of }
 import ./workday { Job }
 
 type Id = Int where 1 <= it <= 3
@@ -65,7 +65,7 @@ fn take_step(edit book: Book, step: Step) {
     :send(id, person, spelling) =>
       book.mark(sunday, id, :sent(book.worker_named(spell(person, spelling))), sunday)
     :unmark(id) => book.unmark(sunday, id)
-    :rename(id, person, spelling) => book.revise(id, holder(spell(person, spelling)))
+    :rename(id, person, spelling) => correct(edit book, id, holder(spell(person, spelling)))
   }
 }
 

@@ -35,6 +35,8 @@ type Direction = behind | ahead
 
 // With no `id`, the household is a new one.
 pub view HouseholdForm(id: HouseholdId?, details: Details, on.close) {
+  // `details` follows the book, which another tab may change while this is open.
+  var seen = copy details
   var holder = copy details.holder
   var barrio = copy details.barrio
   var born = details.born
@@ -50,7 +52,7 @@ pub view HouseholdForm(id: HouseholdId?, details: Details, on.close) {
     if (@born else desk.today) > desk.today { return refuse(:born_too_late) }
     opening = signed(@days else 0, @direction) else return refuse(:bad_opening)
 
-    save(id, Details {
+    save(id, @seen, Details {
       holder: names.tidy(@holder),
       barrio: names.tidy(@barrio),
       born: @born,
@@ -99,8 +101,8 @@ fn signed(days: Int, direction: Direction) -> Opening? {
   Opening.of(if direction == :ahead { -days } else { days })
 }
 
-fn save(id: HouseholdId?, details: Details) {
-  if id is some(known) { return desk.revise(known, details) }
+fn save(id: HouseholdId?, seen: Details, details: Details) {
+  if id is some(known) { return desk.revise(known, seen, details) }
   desk.register(details)
   toasts.show(say(:added(details.holder)), kind: :success)
 }

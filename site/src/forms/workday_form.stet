@@ -39,6 +39,8 @@ pub view JobFields(edit date: Date?, edit kind: Kind, edit place: Text) {
 
 // `editing` is the date of the workday that's being corrected, or none for a new one.
 pub view WorkdayForm(editing: Date?, job: Job, on.close) {
+  // `job` follows the book, which another tab may change while this is open.
+  var seen = copy job
   var date: Date? = editing else desk.today
   var kind = job.kind
   var place = copy job.place
@@ -50,7 +52,7 @@ pub view WorkdayForm(editing: Date?, job: Job, on.close) {
       return
     }
 
-    save(editing, chosen, Job { kind: @kind, place: names.tidy(@place) }) catch refusal {
+    save(editing, @seen, chosen, Job { kind: @kind, place: names.tidy(@place) }) catch refusal {
       @problem = refusals.explain(refusal)
       return
     }
@@ -69,9 +71,9 @@ pub view WorkdayForm(editing: Date?, job: Job, on.close) {
   </FormDialog>
 }
 
-fn save(editing: Date?, date: Date, job: Job) {
+fn save(editing: Date?, seen: Job, date: Date, job: Job) {
   if editing is some(from) {
-    desk.reschedule(from, date, job)
+    desk.reschedule(from, seen, date, job)
     router.replace("/workdays/{date}")
   } else {
     desk.schedule(date, job, [])
