@@ -179,6 +179,7 @@
   "site/src/refusals.Say.agreed_in_future: That assembly hasn’t been held yet.": "Esa asamblea todavía no se celebra.",
   "site/src/refusals.Say.already_counted: {worker} is already counted for {holder} that day. One person’s day goes to one household.": "El día de {worker} ya cuenta para {holder}. El día de una persona se abona a un solo hogar.",
   "site/src/refusals.Say.before_the_book: The book begins in {year}.": "El libro empieza en {year}.",
+  "site/src/refusals.Say.changed: This has been changed in another tab, so nothing was saved. Open it again to see how it stands.": "Esto se cambió en otra pestaña, así que no se guardó nada. Ábralo de nuevo para ver cómo quedó.",
   "site/src/refusals.Say.date_is_taken: That date already has a workday.": "Ya hay una faena en esa fecha.",
   "site/src/refusals.Say.gone: That’s no longer in the book.": "Eso ya no está en el libro.",
   "site/src/refusals.Say.household_has_history: This household is on a roll, so it stays in the book. Give it a last day instead.": "Este hogar aparece en una lista, así que se queda en el libro. Mejor anote su último día.",

@@ -17,6 +17,7 @@ table Say                                     | text: Literal? {
   before_the_book(year: Text)                 | `The book begins in {year}.`
   not_held_yet                                | `A roll can’t be taken before its day.`
   gone                                        | `That’s no longer in the book.`
+  changed                                     | `This has been changed in another tab, so nothing was saved. Open it again to see how it stands.`
   already_counted(worker: Text, holder: Text) | `{worker} is already counted for {holder} that day. One person’s day goes to one household.`
   year_is_over                                | `That year is over, so its rules are fixed.`
   agreed_in_future                            | `That assembly hasn’t been held yet.`
@@ -35,6 +36,7 @@ pub fn explain(refusal: Refusal) -> Text {
     :before_the_book => say(:before_the_book("{desk.book.charter.first_year}"))
     :not_held_yet => say(:not_held_yet)
     :gone => say(:gone)
+    :changed => say(:changed)
   }
 }
 

@@ -1,10 +1,15 @@
 // A form that's left open in one tab, while another changes what it's about.
-import test_tabs { css, open_tab }
+import test_tabs { BrowserTab, css, open_tab }
 import ./el_sauz
 
 with test_tabs
 
 const edit_office = "Edit “In office: From April 1, 2026, with no last day yet”"
+
+fn expect_refused(tab: BrowserTab) {
+  tab.click("Save")
+  expect tab.has_text(css("form .alert"), "This has been changed in another tab")
+}
 
 test "a form that was left open doesn't erase a date of birth" {
   set_time_limit(120s)
@@ -14,8 +19,14 @@ test "a form that was left open doesn't erase a date of birth" {
   second.type("Date of birth", "1950-01-01")
   second.click("Save")
   first.type("Barrio", "El Centro")
-  first.click("Save")
+  expect_refused(first)
   expect second.texts(css(".today")) == ["2 days ahead Excused for age"]
+
+  first.click("Cancel")
+  first.click("Edit")
+  first.type("Barrio", "El Centro")
+  first.click("Save")
+  expect second.is_visible("El Centro · Aged 77 · Member from January 1, 2026")
 }
 
 test "a form that was left open doesn't bring back an office that has ended" {
@@ -26,7 +37,7 @@ test "a form that was left open doesn't bring back an office that has ended" {
   second.type("Last day, if known", "2026-12-31")
   second.click("Save")
   first.type("Office", "Presidenta")
-  first.click("Save")
+  expect_refused(first)
   expect second.texts(css(".today")) == ["2 days behind"]
 }
 
@@ -38,7 +49,7 @@ test "a form that was left open doesn't write over a household of another book" 
   second.type("Village", "La Ciénega")
   second.type("Holders’ names, one on each line", "Rosa Gil")
   second.click("Start the book")
-  first.click("Save")
+  expect_refused(first)
   expect second.texts(css(".holder-name")) == ["Rosa Gil"]
 }
 
@@ -49,6 +60,6 @@ test "a form that was left open doesn't put back a workday's old place" {
   second.click("Edit")
   second.type("Place", "Cerro Alto")
   second.click("Save")
-  first.click("Save")
+  expect_refused(first)
   expect second.texts(css("h1")) == ["Firebreak, Cerro Alto"]
 }

@@ -80,6 +80,8 @@ pub type Refusal =
   | not_held_yet
   // Another tab has removed the household or the workday.
   | gone
+  // Another tab has changed what's being corrected, since the correction was begun.
+  | changed
 
 pub fn Book.new(village: Str, charter: Charter) -> Book {
   Book { village, charter, households: Map(), workdays: Map(), next_id: 1 }
@@ -300,11 +302,11 @@ pub fn Book.revise(edit self, id: HouseholdId, seen: Details, details: Details) 
 
   claim @keeps_households_of(old self, id)
 
+  if (@households.get(id) else fail Refusal.gone).details != seen { fail Refusal.changed }
   key = names.key(details.holder) else fail Refusal.name_is_blank
   if (@household_keyed(key) else id) != id { fail Refusal.name_is_taken }
   @check_rolls_allow(id, key)
-  edit household = @households.get(id) else fail Refusal.gone
-  household.details = details
+  @households[id].details = details
 }
 
 // A holder's new name can show that they and a substitute on the same roll are one person.
@@ -362,6 +364,7 @@ pub fn Book.replace_period(edit self, id: HouseholdId, before: Period?, after: P
   claim @keeps_households_of(old self, id)
 
   edit household = @households.get(id) else fail Refusal.gone
+  if before is some(seen) and not household.periods.has(seen) { fail Refusal.changed }
   household.periods.retain(period => period != before and period != after)
   if after is some(period) { household.periods.push(period) }
   household.periods.sort_by(period => period.from)
@@ -461,6 +464,7 @@ pub fn Book.reschedule(edit self, from: Date, seen: Job, to: Date, job: Job, tod
   }
 
   var workday = copy (@workdays.get(from) else fail Refusal.gone)
+  if workday.job != seen { fail Refusal.changed }
   if to != from { @check_date_is_free(to) }
   if to > today and not workday.marks.is_empty() { fail Refusal.not_held_yet }
   workday.job = job
