@@ -164,3 +164,16 @@ test "this year's age can be raised only if that takes nobody's exemption back" 
   book.amend(2025, Amendment { ..later, rules: Rules { ..quota_of(12), excused_age: 60 } }, sunday)
   expect book.withdraw(2025, sunday) fails CharterRefusal.takes_back_exemption
 }
+
+test "an elder who wasn't a member at the time doesn't stop this year's age being raised" {
+  details = each(
+    // This one left the year before, and the next left before turning 65.
+    Details { ..holder("Ana"), born: day("1958-05-01"), left: day("2024-06-30") },
+    Details { ..holder("Ana"), born: day("1960-03-01"), left: day("2025-02-28") },
+    // This one was 70 before joining.
+    Details { holder: "Ana", born: day("1955-02-01"), joined: day("2025-02-01") },
+  )
+  var book = book_of(quota_of(12), [details])
+  later = Amendment { rules: Rules { ..quota_of(12), excused_age: 70 }, agreed_on: sunday }
+  expect book.amend(2025, later, today) succeeds
+}
