@@ -2,14 +2,14 @@
 // can change it only through these methods, each of which has to keep the claims below.
 import json { Json }
 import time { Date, Year }
-import ./charter { Amendment, Charter, CharterRefusal }
+import ./charter { Amendment, Charter, CharterRefusal, Rules }
 import ./household {
-  Details, Dispute, Household, HouseholdId, Period, Reason, are_apart, is_exempt,
+  Details, Dispute, Household, HouseholdId, Period, Reason, are_apart, is_member, is_old_enough,
 }
 import ./ledger { Entry, Statement }
 import ./names
 import ./people
-import ./reckoning { behind }
+import ./reckoning { behind, is_liable }
 import ./workday { AlreadyCounted, Job, Mark, Workday, Workdays, Worker }
 
 pub type Book {
@@ -176,13 +176,26 @@ spec fn Book.agrees_with(self, before: Book, until: Year) -> Bool {
   }
 }
 
-// Whether everyone who was exempt in `before`, on any day up to today, still is for that day.
+// Whether no member has become liable for a day, up to today, on which they weren't in `before`.
 spec fn Book.keeps_exemptions_of(self, before: Book, today: Date) -> Bool {
   every _, household in before.households {
     every date: Date {
-      if date <= today and is_exempt(household, date, before.charter.governing(date.year)) {
-        is_exempt(household, date, @charter.governing(date.year))
+      if date <= today and is_liable(household, date, @charter.governing(date.year)) {
+        is_liable(household, date, before.charter.governing(date.year))
       }
+    }
+  }
+}
+
+// Whether, on some day of this year so far, a member was excused for age who isn't under `rules`.
+spec fn Book.has_elder_left_out_by(self, rules: Rules, today: Date) -> Bool {
+  any _, household in @households {
+    any date: Date {
+      date.year == today.year
+        and date <= today
+        and is_member(household, date)
+        and is_old_enough(household, date, @charter.governing(today.year))
+        and not is_old_enough(household, date, rules)
     }
   }
 }
@@ -192,7 +205,10 @@ pub fn Book.amend(edit self, year: Year, amendment: Amendment, today: Date) {
   claim @keeps_exemptions_of(old self, today)
   claim @charter.keeps_amendments_of(old @charter, year)
   claim if succeeds { @charter.governing(year) == amendment.rules }
-  claim if year > today.year >= @charter.first_year and amendment.agreed_on <= today { succeeds }
+  claim succeeds
+    == (year >= max(today.year, @charter.first_year)
+      and amendment.agreed_on <= today
+      and (year > today.year or not (old self).has_elder_left_out_by(amendment.rules, today)))
 
   var amended = copy @charter
   amended.amend(year, amendment, today)
@@ -205,7 +221,11 @@ pub fn Book.withdraw(edit self, year: Year, today: Date) {
   claim @keeps_exemptions_of(old self, today)
   claim @charter.keeps_amendments_of(old @charter, year)
   claim if succeeds { not @charter.amendments.has(year) }
-  claim if year > today.year { succeeds }
+  claim succeeds
+    == (year > today.year
+      or (year == today.year
+        and not (old @charter.amendments.has(year)
+          and (old self).has_elder_left_out_by(old @charter.governing(year - 1), today))))
 
   var amended = copy @charter
   amended.withdraw(year, today)

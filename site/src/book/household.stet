@@ -95,13 +95,19 @@ pub fn Household.absence_on(self, date: Date, rules: Rules) -> Reason? {
 // What the claims mean by an exemption. It's written apart from the code above, and calls none of
 // it, so that one slip can't change both.
 pub spec fn is_exempt(household: Household, date: Date, rules: Rules) -> Bool {
-  is_old_enough = household.details.born is some(born)
-    and rules.excused_age is some(age)
-    and (born.year + age, born.month, born.day) <= (date.year, date.month, date.day)
-
-  is_old_enough or any period in household.periods {
+  is_old_enough(household, date, rules) or any period in household.periods {
     period.reason != :away
       and not (date < period.from)
       and not (period.until is some(last) and last < date)
   }
+}
+
+pub spec fn is_old_enough(household: Household, date: Date, rules: Rules) -> Bool {
+  household.details.born is some(born)
+    and rules.excused_age is some(age)
+    and (born.year + age, born.month, born.day) <= (date.year, date.month, date.day)
+}
+
+pub spec fn is_member(household: Household, date: Date) -> Bool {
+  household.details.joined <= date and not (household.details.left is some(last) and last < date)
 }

@@ -2,7 +2,7 @@
 // read out in a dispute are the very ones that were counted.
 import time { Date, Year }
 import ./charter { Charter, Rules, months }
-import ./household { Household, HouseholdId, Reason, is_exempt }
+import ./household { Household, HouseholdId, Reason, is_exempt, is_member }
 import ./reckoning { behind, behind_before, days_due, days_fined, days_given, days_owed, is_liable }
 import ./workday { Mark, Workdays, Worker }
 
@@ -235,9 +235,8 @@ spec fn are_true(
 }
 
 spec fn is_for_month(entry: Entry, household: Household, rules: Rules) -> Bool {
-  (date, details) = (entry.date, household.details)
-  is_member = details.joined <= date and not (details.left is some(last) and last < date)
-  is_member
+  date = entry.date
+  is_member(household, date)
     and date.day == 1
     and entry.given == 0
     and if is_exempt(household, date, rules) {

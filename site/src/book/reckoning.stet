@@ -2,13 +2,11 @@
 // is proved to give these figures, so what's proved of them is true of the page's.
 import time { Date, Month, Year }
 import ./charter { Charter, Rules, months }
-import ./household { Household, HouseholdId, is_exempt }
+import ./household { Household, HouseholdId, is_exempt, is_member }
 import ./workday { Mark, Workday, Workdays }
 
 pub spec fn is_liable(household: Household, date: Date, rules: Rules) -> Bool {
-  household.details.joined <= date
-    and not (household.details.left is some(last) and last < date)
-    and not is_exempt(household, date, rules)
+  is_member(household, date) and not is_exempt(household, date, rules)
 }
 
 pub spec fn days_due(household: Household, rules: Rules, year: Year, through: Date) -> Int {
