@@ -4,7 +4,7 @@ import json { Json }
 import time { Date, Year }
 import ./charter { Amendment, Charter, CharterRefusal, Rules }
 import ./household {
-  Details, Dispute, Household, HouseholdId, Period, Reason, are_apart, is_member, is_old_enough,
+  Details, Dispute, Household, HouseholdId, Period, Reason, are_apart, is_left_out,
 }
 import ./ledger { Entry, Statement }
 import ./names
@@ -187,15 +187,10 @@ spec fn Book.keeps_exemptions_of(self, before: Book, today: Date) -> Bool {
   }
 }
 
-// Whether, on some day of this year so far, a member was excused for age who isn't under `rules`.
 spec fn Book.has_elder_left_out_by(self, rules: Rules, today: Date) -> Bool {
   any _, household in @households {
     any date: Date {
-      date.year == today.year
-        and date <= today
-        and is_member(household, date)
-        and is_old_enough(household, date, @charter.governing(today.year))
-        and not is_old_enough(household, date, rules)
+      is_left_out(household, date, @charter.governing(today.year), rules, today)
     }
   }
 }
@@ -237,14 +232,8 @@ pub fn Book.withdraw(edit self, year: Year, today: Date) {
 // could be charged for months in which they'd been told to stay home.
 fn Book.check_spares_elders(self, amended: Charter, today: Date) {
   (was, now) = (@charter.rules_for(today.year), amended.rules_for(today.year))
-  is_raised = was.excused_age is some(age) and (now.excused_age else Int.max_value()) > age
-  new_year = Date { year: today.year, month: 1, day: 1 }
-  for _, household in @households {
-    if is_raised
-        and household.is_elder_on(today, was)
-        and not household.is_elder_on(new_year, now) {
-      fail CharterRefusal.takes_back_exemption
-    }
+  if @households.any((_, household) => household.loses_age_exemption(was, now, today)) {
+    fail CharterRefusal.takes_back_exemption
   }
 }
 

@@ -73,6 +73,24 @@ pub fn Household.is_elder_on(self, date: Date, rules: Rules) -> Bool {
   @details.born is some(born) and rules.excused_age is some(age) and age_on(born, date) >= age
 }
 
+// Whether a change of this year's rules would take back a day on which a member was excused for age.
+pub fn Household.loses_age_exemption(self, was: Rules, now: Rules, today: Date) -> Bool {
+  claim result == any date: Date { is_left_out(self, date, was, now, today) }
+
+  born = @details.born else return false
+  year = today.year
+  birthday = Date.of(year, born.month, born.day) else Date { year, month: 3, day: 1 }
+
+  // A run of such days can begin only on one of these.
+  [Date { year, month: 1, day: 1 }, @details.joined, birthday].any(date => {
+    date.year == year
+      and date <= today
+      and @is_member_on(date)
+      and @is_elder_on(date, was)
+      and not @is_elder_on(date, now)
+  })
+}
+
 // Why the household is excused on a date, if it is. `rules` are those of that date's year.
 pub fn Household.exemption_on(self, date: Date, rules: Rules) -> Reason? {
   claim (result is not none) == is_exempt(self, date, rules)
@@ -102,7 +120,7 @@ pub spec fn is_exempt(household: Household, date: Date, rules: Rules) -> Bool {
   }
 }
 
-pub spec fn is_old_enough(household: Household, date: Date, rules: Rules) -> Bool {
+spec fn is_old_enough(household: Household, date: Date, rules: Rules) -> Bool {
   household.details.born is some(born)
     and rules.excused_age is some(age)
     and (born.year + age, born.month, born.day) <= (date.year, date.month, date.day)
@@ -110,4 +128,13 @@ pub spec fn is_old_enough(household: Household, date: Date, rules: Rules) -> Boo
 
 pub spec fn is_member(household: Household, date: Date) -> Bool {
   household.details.joined <= date and not (household.details.left is some(last) and last < date)
+}
+
+// On this day of the year so far, a member is excused for age under `was` and not under `now`.
+pub spec fn is_left_out(household: Household, date: Date, was: Rules, now: Rules, today: Date) -> Bool {
+  date.year == today.year
+    and date <= today
+    and is_member(household, date)
+    and is_old_enough(household, date, was)
+    and not is_old_enough(household, date, now)
 }
