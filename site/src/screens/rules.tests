@@ -90,3 +90,13 @@ test "once the year turns, its rules can't be withdrawn or undone, and its accou
   tab.click("Account")
   expect tab.is_visible("Counted up to December 31, 2027")
 }
+
+test "a new fine for this year doesn't bring next year's quota forward" {
+  tab = el_sauz.open("/rules")
+  adopt(tab, "2028", "24", "65")
+  tab.click("Record new rules")
+  tab.type("In force from January of", "2027")
+  tab.type("Extra days for missing", "2")
+  tab.click("Adopt the rules")
+  expect standings(tab, 2027).has("Diego Luna | 4 behind | 3 | 0 | 7 days behind")
+}
