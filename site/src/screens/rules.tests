@@ -1,4 +1,6 @@
 import test_tabs { BrowserTab, css, wait }
+import ../book/charter { Amendment, Rules }
+import ../book/fixtures { day }
 import ../el_sauz { rows }
 
 with test_tabs
@@ -99,4 +101,42 @@ test "a new fine for this year doesn't bring next year's quota forward" {
   tab.type("Extra days for missing", "2")
   tab.click("Adopt the rules")
   expect standings(tab, 2027).has("Diego Luna | 4 behind | 3 | 0 | 7 days behind")
+}
+
+const rule_fields: List<Text> = [
+  "Days owed each year",
+  "Excused from the age of",
+  "Extra days for missing",
+  "Days of rest between calls",
+]
+
+test "the form has the picked year's rules, apart from what's typed before or after picking it" {
+  set_time_limit(120s)
+  var book = el_sauz.book()
+  agreed_on = day("2027-02-01")
+  for (year, rules) in [
+    (2028, Rules { days_per_year: 24, excused_age: none, fine: 2, rest_days: 7 }),
+    (2029, Rules { days_per_year: 6, excused_age: 60, fine: 0, rest_days: 21 }),
+  ] {
+    book.amend(year, Amendment { rules, agreed_on }, agreed_on)
+  }
+
+  tab = el_sauz.open_book(book, "/rules")
+  typed = each(0..4)
+  for picked_first in ["2027", "2028", "2029"] {
+    tab.click("Record new rules")
+    tab.type("In force from January of", picked_first)
+    tab.type(rule_fields[typed], "33")
+    for (year, agreed) in [
+      ("2027", ["12", "65", "1", "14"]),
+      ("2029", ["6", "60", "0", "21"]),
+      ("2028", ["24", "", "2", "7"]),
+    ] {
+      tab.type("In force from January of", year)
+      expect rule_fields.map(field => tab.value(field))
+        == List.filled_by(4, at => if at == typed { "33" } else { copy agreed[at] })
+    }
+
+    tab.click("Cancel")
+  }
 }
