@@ -26,6 +26,11 @@ pub view AmendmentForm(on.close) {
   var draft = RulesDraft.of(desk.book.charter.rules_for(desk.today.year + 1))
   var problem: Text? = none
 
+  fn pick_year(picked: Int) {
+    @draft.rebase(desk.book.charter.rules_for(@year), desk.book.charter.rules_for(picked))
+    @year = picked
+  }
+
   fn submit() {
     date = @agreed_on else {
       @problem = say(:needs_date)
@@ -56,7 +61,7 @@ pub view AmendmentForm(on.close) {
       <label>{say(:agreed_on)} <input type="date" value={edit @agreed_on}/></label>
       <label>
         {say(:from)}
-        <select value={edit @year}>
+        <select value={@year} on.change={pick_year(value)}>
           for year in desk.today.year..=desk.today.year + 2 {
             <option value="{year}">"{year}"</option>
           }

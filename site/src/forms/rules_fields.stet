@@ -30,6 +30,15 @@ pub fn RulesDraft.of(rules: Rules) -> RulesDraft {
   }
 }
 
+// Starts from other rules instead, and keeps whatever has been typed over the first.
+pub fn RulesDraft.rebase(edit self, from: Rules, to: Rules) {
+  (was, now) = (RulesDraft.of(from), RulesDraft.of(to))
+  if @days_per_year == was.days_per_year { @days_per_year = now.days_per_year }
+  if @excused_age == was.excused_age { @excused_age = now.excused_age }
+  if @fine == was.fine { @fine = now.fine }
+  if @rest_days == was.rest_days { @rest_days = now.rest_days }
+}
+
 fn bad(why: Say) -> BadDraft { BadDraft { problem: say(why) } }
 
 pub fn RulesDraft.rules(self) -> Rules {

@@ -110,7 +110,7 @@ const rule_fields: List<Text> = [
   "Days of rest between calls",
 ]
 
-test "the form has the picked year's rules, apart from what's typed before or after picking it" {
+test "the form has the picked year's rules, apart from what has been typed" {
   set_time_limit(120s)
   var book = el_sauz.book()
   agreed_on = day("2027-02-01")
