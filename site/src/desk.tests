@@ -1,5 +1,7 @@
 // Which day the page takes it to be, as a year ends in a village six hours behind UTC.
 import test_tabs { BrowserTab, css, open_blank_tab, wait }
+import ./book/fixtures { correct, day }
+import ./book/household { Details }
 import ./el_sauz
 
 with test_tabs
@@ -87,4 +89,21 @@ test "Redo can't change the rules of a year that ended seconds ago" {
   tab.click("Redo")
   expect quota(tab) == 12
   expect tab.is_disabled("Redo")
+}
+
+test "Undo doesn't charge an elder for the months since a rule excused them" {
+  var sauz = el_sauz.book()
+  correct(edit sauz, 4, Details { ..sauz.households[4].details, born: day("1965-01-01") })
+  tab = el_sauz.open_book(sauz, "/rules")
+  tab.click("Record new rules")
+  tab.type("In force from January of", "2027")
+  tab.type("Excused from the age of", "60")
+  tab.click("Adopt the rules")
+  tab.hide()
+  wait(24h * 200)
+  tab.show()
+
+  if tab.is_enabled("Undo") { tab.click("Undo") }
+  tab.visit("/households/4")
+  expect tab.texts(css(".today")) == ["4 days behind Excused for age"]
 }
