@@ -1,4 +1,4 @@
-// Which day the page takes it to be, as a year ends in a village six hours behind UTC.
+// Which day the page takes it to be, as a day or a year ends in a village six hours behind UTC.
 import test_tabs { BrowserTab, css, open_blank_tab, wait }
 import ./book/fixtures { correct, day }
 import ./book/household { Details }
@@ -9,10 +9,12 @@ with test_tabs
 const year_is_over = "That year is over, so its rules are fixed."
 
 // Opens El Sauz's rules when 2027 has this long left there.
-fn open_before_midnight(left: Duration) -> BrowserTab {
+fn open_before_midnight(left: Duration) -> BrowserTab { open_before("2028-01-01", left) }
+
+fn open_before(date: Str, left: Duration) -> BrowserTab {
   tab = open_blank_tab()
   tab.set_time_zone("America/Mexico_City")
-  midnight = time.parse("2028-01-01T00:00:00-06:00") else panic("that's a moment")
+  midnight = time.parse("{date}T00:00:00-06:00") else panic("that's a moment")
   wait(midnight - Clock.now() - left)
   el_sauz.open_in(tab, el_sauz.book(), "/rules")
   tab
@@ -106,4 +108,33 @@ test "Undo doesn't charge an elder for the months since a rule excused them" {
   if tab.is_enabled("Undo") { tab.click("Undo") }
   tab.visit("/households/4")
   expect tab.texts(css(".today")) == ["4 days behind Excused for age"]
+}
+
+test "Undo and Redo change the rules only on the day that they were recorded" {
+  (is_withdrawn, button, is_next_day) = (each(false, true), each("Undo", "Redo"), each(false, true))
+  tab = open_before("2027-06-01", 20s)
+  if is_withdrawn {
+    tab.click("Withdraw the rules for 2027")
+  } else {
+    propose_six_days_for_2027(tab)
+    tab.click("Adopt the rules")
+  }
+
+  if button == "Redo" { tab.click("Undo") }
+  before = quota(tab)
+  if is_next_day { wait(40s) }
+  tab.click(button)
+  expect (quota(tab) == before) == is_next_day
+}
+
+test "any other change can still be undone the next day" {
+  tab = open_before("2027-06-01", 20s)
+  tab.click("Withdraw the rules for 2027")
+  wait(2m)
+  tab.click("The book")
+  tab.type("Village’s name", "El Sauzal")
+  tab.press("enter")
+  wait(24h)
+  tab.click("Undo")
+  expect tab.value("Village’s name") == "El Sauz"
 }
