@@ -45,7 +45,7 @@ The brief leaves these open. This is what the page does for now.
 | The figures follow the assembly's rules. | Each year's figures are the sums of its dated entries, under that year's rules, and each entry says what happened on its date. A year's summary has one line with those figures for each household that was a member or was marked on a roll, and the village's totals add up those lines. A household that is a member all year, with no exemption, is asked for exactly the quota, besides fines. The entries that are picked for a dispute over days owed or given add up to that figure, and the days that a holder stood in for others are all found. | Which months the days fall in, the running standing on a household's page, and the wording of the account. |
 | A change touches only what it's about. | Marking or unmarking changes one line of one roll. "The rest of the crew came" marks everyone who's awaited, unless they stood in for someone, and nobody else. A workday moves with its call and its roll, and adding, moving or deleting one leaves the others alone. Editing a household, a period or a dispute leaves everything else as it was, including a dispute of another year. Each of these is refused only if it would break a rule on this page, or if what it's about has gone. A change that's refused changes nothing. | That each button asks for the right change, and that two tabs keep each other's changes. |
 
-Undo and opening a copy replace the whole book, so the proofs about changes don't cover them. Undo can take back a rule of the year under way, along with any exemption that it gave.
+Undo and opening a copy replace the whole book, so the proofs about changes don't cover them. On the day that a rule is recorded, Undo can take it back, along with any exemption that it gave.
 
 **A saved book or a copy is checked each time that it's read.** It's refused if it counts a person twice on a roll, has a blank name or two holders of one name, calls or marks a household that it doesn't have, has such a holder as a substitute, repeats a dispute, or has a workday or rules from before its first year. That check is proved to let through no such book, and to pass every book that the page can now make. Writing and parsing the JSON, and mending an earlier version's book, are only tested. Nothing checks a saved date against the clock.
 
@@ -61,7 +61,7 @@ These are the smaller rules.
 - There's one workday to a date, and a household earns at most one day at it. A roll can't be taken before its day, and someone who's left unmarked is neither credited nor fined.
 - A figure has one dispute at a time in each year, so a second takes the place of the first.
 - No two holders have the same name. A household that's on any roll can be given a last day, but can't be removed.
-- Undo goes back 50 changes. It's forgotten at a reload, at the new year, and when another tab changes the book.
+- Undo goes back 50 changes. It's forgotten at a reload, at the new year, when another tab changes the book, and at the end of a day on which the rules were changed.
 
 ## The code
 

@@ -35,6 +35,9 @@ pub var today = local_today()
 
 var history = undo.History<Saved>.new(max_steps: 50)
 
+// The date of the history's first change to the rules.
+var rules_changed_on: Date? = none
+
 // Undoing past another tab's change would erase it, so such a change ends the history.
 live slot = storage.slot(
   storage_key,
@@ -42,7 +45,7 @@ live slot = storage.slot(
   from_text: read_saved,
   area: :unsent,
   shows_notice: false,
-  on.outside_change: @history.clear(),
+  on.outside_change: forget_history(),
 )
 
 pub live book = @slot.value.book else example.book(@today)
@@ -88,13 +91,19 @@ pub fn redo_change() {
   if @history.redo(edit saved) { @slot.set(saved) }
 }
 
+fn forget_history() {
+  @history.clear()
+  @rules_changed_on = none
+}
+
 fn local_today() -> Date { locale.local_date(Clock.now()) else time.date(Clock.now()) }
 
 fn catch_up_with_the_clock() {
   date = local_today()
 
-  // Otherwise Undo could take back a rule whose year has just ended.
-  if date.year != @today.year { @history.clear() }
+  // Otherwise Undo could change the rules of a year that has ended, or take back an exemption that
+  // someone has had since a rule was recorded.
+  if date.year != @today.year or (@rules_changed_on else date) != date { forget_history() }
   @today = date
 }
 
@@ -163,9 +172,11 @@ pub fn mark_rest_as_came(date: Date) {
 pub fn amend(year: Year, amendment: Amendment) {
   now = local_today()
   change(book => book.amend(year, amendment, now))
+  @rules_changed_on = @rules_changed_on else now
 }
 
 pub fn withdraw(year: Year) {
   now = local_today()
   change(book => book.withdraw(year, now))
+  @rules_changed_on = @rules_changed_on else now
 }

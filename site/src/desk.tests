@@ -105,7 +105,7 @@ test "Undo doesn't charge an elder for the months since a rule excused them" {
   wait(24h * 200)
   tab.show()
 
-  if tab.is_enabled("Undo") { tab.click("Undo") }
+  expect tab.is_disabled("Undo")
   tab.visit("/households/4")
   expect tab.texts(css(".today")) == ["4 days behind Excused for age"]
 }
