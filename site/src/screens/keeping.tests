@@ -1,5 +1,6 @@
+import json
 import test_tabs { BrowserTab, becomes_true, css, open_tab }
-import ../desk { storage_key }
+import ../desk { Saved, storage_key }
 import ../el_sauz { rows }
 
 with test_tabs
@@ -124,6 +125,38 @@ test "a saved book that can't be read is reported, and can be rescued" {
   tab.reload()
   tab.click("Download what was saved")
   expect tab.downloads()[0].text() == `{"book": {"village": "El Sa`
+}
+
+// El Sauz's saved book, with one name damaged so that it can't be read.
+fn damaged_book() -> Text {
+  json.encode(Saved { book: el_sauz.book(), is_example: false }).replace("Gloria Vega", "Ana Ruiz")
+}
+
+fn open_damaged_book() -> BrowserTab {
+  tab = open_tab("/")
+  tab.store(:unsent, storage_key, damaged_book())
+  tab.reload()
+  tab
+}
+
+test "it can still be rescued after the example has been tried" {
+  tab = open_damaged_book()
+  tab.click("Take the roll")
+  tab.click("The rest of the crew came")
+  tab.click("Download what was saved")
+  expect tab.downloads()[0].text() == damaged_book()
+}
+
+test "what was rescued can be opened once it has been put right" {
+  tab = open_damaged_book()
+  tab.click("Download what was saved")
+  tab.click("The book")
+  choose_file(
+    tab,
+    tab.downloads()[0].text().replace(`"Ana Ruiz","barrio":""`, `"Eva","barrio":""`).bytes,
+  )
+  tab.click("Open the book")
+  expect rows(tab)[3] == "Eva | 0 | 2 | 0 | 2 days behind"
 }
 
 // The first version of the page saved this, after "Diego Luna" was corrected to "Diego Luna Paz".
