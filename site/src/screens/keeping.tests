@@ -147,6 +147,38 @@ test "it can still be rescued after the example has been tried" {
   expect tab.downloads()[0].text() == damaged_book()
 }
 
+type Replacement = change_the_example | start_a_book | open_a_copy
+
+test "whatever takes its place, it can be rescued from any tab and after a reload" {
+  set_time_limit(120s)
+  tab = open_damaged_book()
+  other = open_tab("/book")
+  tab.click("The book")
+  match each(Replacement.change_the_example, :start_a_book, :open_a_copy) {
+    :change_the_example => {
+      tab.type("Village’s name", "La Ciénega")
+      tab.press("enter")
+    }
+    :start_a_book => {
+      tab.click("Start a new book")
+      start_book(tab, "La Ciénega", "")
+    }
+    :open_a_copy => {
+      choose_file(tab, json.encode(el_sauz.book()).bytes)
+      tab.click("Open the book")
+    }
+  }
+
+  if each(false, true) { tab.click("Undo") }
+  tab.click("The book")
+  tab.click("Download what was saved")
+  tab.reload()
+  tab.click("Download what was saved")
+  other.click("Download what was saved")
+  expect (tab.downloads() + other.downloads()).map(file => file.text())
+    == List.filled(3, damaged_book())
+}
+
 test "what was rescued can be opened once it has been put right" {
   tab = open_damaged_book()
   tab.click("Download what was saved")
