@@ -125,7 +125,6 @@
   "site/src/parts/banners.Say.keeping: Go to the copies": "Ir a las copias",
   "site/src/parts/banners.Say.not_saved: This browser couldn’t save your last change. Download a copy of the book before you close the page.": "Este navegador no pudo guardar el último cambio. Descargue una copia del libro antes de cerrar la página.",
   "site/src/parts/banners.Say.noted: Noted": "Entendido",
-  "site/src/parts/banners.Say.rescue: Download what was saved": "Descargar lo guardado",
   "site/src/parts/banners.Say.start: Start your own book": "Empezar su libro",
   "site/src/parts/banners.Say.taken_off: {name} was counted for two households on {date, date, long}, so the mark for {holder} was taken off that roll.": "El día de {name} contaba para dos hogares el {date, date, long}, así que se quitó de esa lista lo anotado para {holder}.",
   "site/src/parts/banners.Say.unreadable: The book that’s saved in this browser can’t be read, so the example is shown in its place. Download it before you change anything.": "No se puede leer el libro guardado en este navegador, y en su lugar se muestra el ejemplo. Descárguelo antes de cambiar nada.",
@@ -158,6 +157,7 @@
   "site/src/parts/periods.Say.remove: Remove “{period}”": "Quitar “{period}”",
   "site/src/parts/periods.Say.since: From {from, date, long}, with no last day yet": "Desde el {from, date, long}, todavía sin último día",
   "site/src/parts/periods.Say.title: Offices, exemptions and time away": "Cargos, exenciones y ausencias",
+  "site/src/parts/rescue.Say.rescue: Download what was saved": "Descargar lo guardado",
   "site/src/parts/roll_line.Say.call: Call {holder}": "Citar a {holder}",
   "site/src/parts/roll_line.Say.called: Called": "Con cita",
   "site/src/parts/roll_line.Say.came: Came": "Vino",
@@ -241,6 +241,7 @@
   "site/src/screens/keeping.Say.open_accept: Open the book": "Abrir el libro",
   "site/src/screens/keeping.Say.open_detail: It has {households, plural, one {# household} other {# households}} and {workdays, plural, one {# workday} other {# workdays}}, and takes the place of the book that’s open now.": "Tiene {households, plural, one {# hogar} other {# hogares}} y {workdays, plural, one {# faena} other {# faenas}}, y sustituirá al libro que está abierto.",
   "site/src/screens/keeping.Say.open_question: Open the book of {village}?": "¿Abrir el libro de {village}?",
+  "site/src/screens/keeping.Say.set_aside: This browser has set aside an earlier book that it couldn’t read. If that’s put right, it can be opened as a copy.": "Este navegador apartó un libro anterior que no pudo leer. Si se corrige, se puede abrir como una copia.",
   "site/src/screens/keeping.Say.start: Start a new book": "Empezar un libro nuevo",
   "site/src/screens/keeping.Say.subtitle: It’s kept in this browser, on this device, and is sent nowhere.": "Se guarda en este navegador, en este aparato, y no se envía a ninguna parte.",
   "site/src/screens/keeping.Say.title: The book": "El libro",

@@ -9,7 +9,7 @@ import ./book/book { Book, Draft }
 import ./book/charter { Amendment }
 import ./book/example
 import ./book/household { Details, Dispute, HouseholdId, Period }
-import ./book/mending { TakenOff }
+import ./book/mending { Mended, TakenOff }
 import ./book/workday { Job, Mark }
 
 pub const storage_key = "workday-book"
@@ -31,6 +31,11 @@ fn read_saved(text: Str) -> Saved? {
   Saved { book: mended.book, is_example: unsound.is_example, taken_off: mended.taken_off }
 }
 
+// A copy holds just the book, but a file that was rescued holds all that was saved.
+pub fn read_copy(text: Str) -> Mended? {
+  mending.mend(try (json.try_decode<Draft>(text) else json.try_decode<SavedDraft>(text)?.book))
+}
+
 pub var today = local_today()
 
 var history = undo.History<Saved>.new(max_steps: 50)
@@ -48,10 +53,23 @@ live slot = storage.slot(
   on.outside_change: forget_history(),
 )
 
+// When it saves over a text that it couldn't read, the slot above copies that text to this key.
+live set_aside = storage.slot(
+  "workday-book.unread",
+  Text(),
+  from_text: any_text,
+  to_text: same_text,
+  area: :unsent,
+)
+
+fn any_text(text: Str) -> Text? { same_text(text) }
+
+fn same_text(text: Str) -> Text { text }
+
 pub live book = @slot.value.book else example.book(@today)
 pub live is_example = @slot.value.is_example
 pub live taken_off = @slot.value.taken_off
-pub live is_unreadable = @slot.is_unreadable
+pub live has_unread_book = @slot.is_unreadable or not @set_aside.value.is_empty()
 pub live has_save_failed = @slot.has_failed
 pub live can_undo = @history.can_undo()
 pub live can_redo = @history.can_redo()
@@ -77,7 +95,9 @@ pub fn open(other: Book, taken_off: List<TakenOff> = []) {
 
 pub fn forget_taken_off() { @slot.change(saved => saved.taken_off.clear()) }
 
-pub fn saved_text() -> Text { Storage.get(:unsent, storage_key) else "" }
+pub fn unread_text() -> Text {
+  if @slot.is_unreadable { Storage.get(:unsent, storage_key) else "" } else { @set_aside.value }
+}
 
 pub fn undo_change() {
   catch_up_with_the_clock()

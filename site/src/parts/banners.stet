@@ -1,15 +1,14 @@
 // What has to be said on every screen about the book itself.
-import browser
 import messages
 import time { Date }
 import ../desk
 import ../forms/new_book_form { NewBookForm }
+import ./rescue { RescueButton }
 
 table Say    | text: Literal? {
   example    | `A made-up village’s faenas, or days of shared work. Try anything you like.`
   start      | `Start your own book`
   unreadable | `The book that’s saved in this browser can’t be read, so the example is shown in its place. Download it before you change anything.`
-  rescue     | `Download what was saved`
   not_saved  | `This browser couldn’t save your last change. Download a copy of the book before you close the page.`
   keeping    | `Go to the copies`
   taken_off(name: Text, date: Date, holder: Text) | `{name} was counted for two households on {date, date, long}, so the mark for {holder} was taken off that roll.`
@@ -27,15 +26,10 @@ pub view Banners() {
       <a class="button small" href="/book">{say(:keeping)}</a>
     </p>
   }
-  if desk.is_unreadable {
+  if desk.is_example and desk.has_unread_book {
     <p class="banner danger" role="alert">
       <span>{say(:unreadable)}</span>
-      <button
-        class="small"
-        on.click={Files.download(File([desk.saved_text()], "faenas-rescued.json"))}
-      >
-        {say(:rescue)}
-      </button>
+      <RescueButton class="small"/>
     </p>
   } else if desk.is_example {
     <p class="banner">

@@ -6,13 +6,13 @@ import messages
 import router
 import uploads
 import widgets/toasts
-import ../book/book { Draft }
 import ../book/mending { Mended }
 import ../book/names
 import ../desk
 import ../forms/form_dialog { FormDialog }
 import ../forms/new_book_form { NewBookForm }
 import ../layout { Layout }
+import ../parts/rescue { RescueButton }
 
 table Say                                     | text: Literal? {
   title                                       | `The book`
@@ -26,6 +26,7 @@ table Say                                     | text: Literal? {
   open_question(village: Text)                | `Open the book of {village}?`
   open_detail(households: Int, workdays: Int) | `It has {households, plural, one {# household} other {# households}} and {workdays, plural, one {# workday} other {# workdays}}, and takes the place of the book that’s open now.`
   open_accept                                 | `Open the book`
+  set_aside                                   | `This browser has set aside an earlier book that it couldn’t read. If that’s put right, it can be opened as a copy.`
   another                                     | `Another book`
   another_hint                                | `This browser holds one book at a time.`
   start                                       | `Start a new book`
@@ -58,6 +59,11 @@ pub view KeepingScreen() at "/book" in Layout {
       </button>
       <OpenCopy/>
     </div>
+    // While the example is shown, a banner offers this on every screen.
+    if desk.has_unread_book and not desk.is_example {
+      <p>{say(:set_aside)}</p>
+      <div><RescueButton/></div>
+    }
   </section>
   <section>
     <h2>{say(:another)}</h2>
@@ -67,8 +73,6 @@ pub view KeepingScreen() at "/book" in Layout {
   if @is_starting { <NewBookForm on.close={@is_starting = false}/> }
 }
 
-fn read_book(text: Str) -> Mended? { mending.mend(try json.try_decode<Draft>(text)) }
-
 view OpenCopy() {
   // The book that has been read from a file, until the secretary says whether to open it.
   var offered: Mended? = none
@@ -77,7 +81,7 @@ view OpenCopy() {
     restart if running
 
     text = await Files.read_text(file)
-    @offered = read_book(text else "")
+    @offered = desk.read_copy(text else "")
     if @offered is none { toasts.show(say(:unreadable), kind: :error, duration: 10s) }
   }
 

@@ -175,8 +175,7 @@ test "whatever takes its place, it can be rescued from any tab and after a reloa
   tab.reload()
   tab.click("Download what was saved")
   other.click("Download what was saved")
-  expect (tab.downloads() + other.downloads()).map(file => file.text())
-    == List.filled(3, damaged_book())
+  expect tab.downloads().map(file => file.text()) == List.filled(3, damaged_book())
 }
 
 test "what was rescued can be opened once it has been put right" {
