@@ -223,3 +223,14 @@ test "so is a copy of one" {
   tab.click("Open the book")
   expect_mended(tab)
 }
+
+// The first version kept a tab that was pasted inside a name, and took that for another person's.
+test "a book whose names differ only by a tab still opens" {
+  saved = json.encode(Saved { book: el_sauz.book(), is_example: false })
+  (was, pasted) =
+    each(("Gloria Vega", `Ana\tRuiz`), (`[6,"came"]`, `[6,{"sent":{"named":"Beto\tGil"}}]`))
+  tab = open_tab("/")
+  tab.store(:unsent, storage_key, saved.replace(was, pasted))
+  tab.reload()
+  expect tab.texts(css("h1")) == ["El Sauz"]
+}
