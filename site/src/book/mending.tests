@@ -1,5 +1,5 @@
 import ./fixtures { book_of, correct, day, holder, quota_of }
-import ./workday { Job, Mark }
+import ./workday { Job, Mark, Workday }
 
 const sunday = day("2025-03-02")
 const next_sunday = day("2025-03-09")
@@ -47,4 +47,64 @@ test "what the page could never have saved isn't mended" {
   var draft = village(2, :came).draft()
   draft.workdays[sunday].mark(3, :sent(:named("DIEGO LUNA PAZ")))
   expect mend(draft) is none
+}
+
+type Person = Int where 0 <= it <= 2
+type Spelling = Int where 0 <= it <= 2
+type Seat = Int where 1 <= it <= 4
+
+// The first version took each of these for another person. The last person's name is the one that
+// a second Ana Ruiz would be given.
+fn spell(person: Person, spelling: Spelling) -> Text {
+  name = ["Ana Ruiz", "Eva Paz", "Ana Ruiz (2)"][person]
+  name.replace(" ", [" ", "\t", "\u{a0}"][spelling])
+}
+
+test "whatever names the first version told apart, its book opens and loses only doubled marks" (
+  holders: List<(Person, Spelling)>,
+  lines: List<(Seat, (Person, Spelling)?)>,
+) {
+  var draft = book_of(quota_of(12), ["A", "B", "C", "D"].map(name => holder(name))).draft()
+  for at, (person, spelling) in Set.of(holders).keys() {
+    if at < 4 {
+      draft.households[at + 1].details.holder = spell(person, spelling)
+    }
+  }
+
+  var roll = Workday(Job { kind: :road }, [])
+  for (id, sent) in lines {
+    mark: Mark = if sent is some((person, spelling)) {
+      :sent(:named(spell(person, spelling)))
+    } else {
+      :came
+    }
+
+    roll.mark(id, mark) catch _ { continue }
+  }
+
+  draft.workdays[sunday] = roll
+  Mended { book, taken_off, .. } = mend(draft) else panic("the village is locked out")
+
+  // Of the holders who share a name, only the first keeps it.
+  for id, household in draft.households {
+    name = household.details.holder
+    is_first = not draft.households.any((other, its) => {
+      other < id and names.key(its.details.holder) == names.key(name)
+    })
+
+    expect (book.holder_of(id) == name) == is_first
+  }
+
+  kept = book.workdays[sunday]
+  for id, mark in roll.marks {
+    if kept.marks.get(id) == mark { continue }
+    :sent(:named(substitute)) = mark else panic("a holder's own day was taken off")
+    expect taken_off.has(TakenOff { date: sunday, sender: id, substitute })
+    expect kept.awaited().has(id)
+    expect kept.marks.any((other, its) => {
+      its.worker(other) is some(worker) and names.key(book.name_of(worker)) == names.key(substitute)
+    })
+  }
+
+  expect kept.marks.size + taken_off.size == roll.marks.size
 }
