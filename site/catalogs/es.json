@@ -125,6 +125,7 @@
   "site/src/parts/banners.Say.keeping: Go to the copies": "Ir a las copias",
   "site/src/parts/banners.Say.not_saved: This browser couldn’t save your last change. Download a copy of the book before you close the page.": "Este navegador no pudo guardar el último cambio. Descargue una copia del libro antes de cerrar la página.",
   "site/src/parts/banners.Say.noted: Noted": "Entendido",
+  "site/src/parts/banners.Say.numbered: Two holders had the same name, so the later one is now {name}. Check whether they’re one person.": "Dos titulares tenían el mismo nombre, así que el más reciente ahora es {name}. Revise si son la misma persona.",
   "site/src/parts/banners.Say.start: Start your own book": "Empezar su libro",
   "site/src/parts/banners.Say.taken_off: {name} was counted for two households on {date, date, long}, so the mark for {holder} was taken off that roll.": "El día de {name} contaba para dos hogares el {date, date, long}, así que se quitó de esa lista lo anotado para {holder}.",
   "site/src/parts/banners.Say.unreadable: The book that’s saved in this browser can’t be read, so the example is shown in its place. Download it before you change anything.": "No se puede leer el libro guardado en este navegador, y en su lugar se muestra el ejemplo. Descárguelo antes de cambiar nada.",

@@ -18,17 +18,18 @@ pub const storage_key = "workday-book"
 pub data Saved is Json {
   book: Book? = none,
   is_example: Bool = true,
-  // The marks that mending took off the book, until the secretary has seen them.
+  // What mending changed in the book, until the secretary has seen it.
   taken_off: List<TakenOff> = [],
+  numbered: List<Text> = [],
 }
 
-data SavedDraft is Json { book: Draft, is_example: Bool = true }
+data SavedDraft is Json { book: Draft, is_example: Bool = true, taken_off: List<TakenOff> = [] }
 
 fn read_saved(text: Str) -> Saved? {
   if json.try_decode<Saved>(text) is some(saved) { return saved }
   unsound = try json.try_decode<SavedDraft>(text)
   mended = try mending.mend(unsound.book)
-  Saved { book: mended.book, is_example: unsound.is_example, taken_off: mended.taken_off }
+  Saved { book: mended.book, is_example: unsound.is_example, taken_off: unsound.taken_off + mended.taken_off, numbered: mended.numbered }
 }
 
 // A copy holds just the book, but a file that was rescued holds all that was saved.
@@ -69,6 +70,7 @@ fn same_text(text: Str) -> Text { text }
 pub live book = @slot.value.book else example.book(@today)
 pub live is_example = @slot.value.is_example
 pub live taken_off = @slot.value.taken_off
+pub live numbered = @slot.value.numbered
 pub live has_unread_book = @slot.is_unreadable or not @set_aside.value.is_empty()
 pub live has_save_failed = @slot.has_failed
 pub live can_undo = @history.can_undo()
@@ -88,12 +90,17 @@ fn change<R: Owned, E>(make_change: pure fn(edit Book) -> R fails E) -> R fails 
 }
 
 // Puts another book on the desk, in place of the one that's there.
-pub fn open(other: Book, taken_off: List<TakenOff> = []) {
+pub fn open(other: Mended) {
   @history.record(@slot.value)
-  @slot.set(Saved { book: other, is_example: false, taken_off })
+  @slot.set(Saved { book: other.book, is_example: false, taken_off: other.taken_off, numbered: other.numbered })
 }
 
-pub fn forget_taken_off() { @slot.change(saved => saved.taken_off.clear()) }
+pub fn forget_mending() {
+  @slot.change(saved => {
+    saved.taken_off.clear()
+    saved.numbered.clear()
+  })
+}
 
 pub fn unread_text() -> Text {
   if @slot.is_unreadable { Storage.get(:unsent, storage_key) else "" } else { @set_aside.value }

@@ -57,7 +57,7 @@ type Seat = Int where 1 <= it <= 4
 // a second Ana Ruiz would be given.
 fn spell(person: Person, spelling: Spelling) -> Text {
   name = ["Ana Ruiz", "Eva Paz", "Ana Ruiz (2)"][person]
-  name.replace(" ", [" ", "\t", "\u{a0}"][spelling])
+  name.replace(" ", [" ", "\t", " \u{a0}"][spelling])
 }
 
 test "whatever names the first version told apart, its book opens and loses only doubled marks" (

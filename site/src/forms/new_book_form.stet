@@ -5,6 +5,7 @@ import time { Date, Year }
 import ../book/book { Book }
 import ../book/charter { Charter }
 import ../book/household { Details }
+import ../book/mending { Mended }
 import ../book/names
 import ../desk
 import ./form_dialog { FormDialog }
@@ -57,7 +58,7 @@ pub view NewBookForm(on.close) {
       return
     }
 
-    desk.open(started)
+    desk.open(Mended { book: started })
     router.push("/")
     on.close()
   }

@@ -12,6 +12,7 @@ table Say    | text: Literal? {
   not_saved  | `This browser couldn’t save your last change. Download a copy of the book before you close the page.`
   keeping    | `Go to the copies`
   taken_off(name: Text, date: Date, holder: Text) | `{name} was counted for two households on {date, date, long}, so the mark for {holder} was taken off that roll.`
+  numbered(name: Text) | `Two holders had the same name, so the later one is now {name}. Check whether they’re one person.`
   noted      | `Noted`
 }
 
@@ -37,17 +38,19 @@ pub view Banners() {
       <button class="small" on.click={@is_starting = true}>{say(:start)}</button>
     </p>
   }
-  if not desk.taken_off.is_empty() { <TakenOffBanner/> }
+  <MendedBanner/>
   if @is_starting { <NewBookForm on.close={@is_starting = false}/> }
 }
 
-view TakenOffBanner() {
-  live sentences = desk.taken_off.map(
+view MendedBanner() {
+  live sentences = desk.numbered.map(name => say(:numbered(name))) + desk.taken_off.map(
     mark => say(:taken_off(mark.substitute, mark.date, desk.book.holder_of(mark.sender)))
   )
 
-  <p class="banner danger" role="alert">
-    <span>{@sentences.join(" ")}</span>
-    <button class="small" on.click={desk.forget_taken_off()}>{say(:noted)}</button>
-  </p>
+  if not @sentences.is_empty() {
+    <p class="banner danger" role="alert">
+      <span>{@sentences.join(" ")}</span>
+      <button class="small" on.click={desk.forget_mending()}>{say(:noted)}</button>
+    </p>
+  }
 }

@@ -98,7 +98,7 @@ view OpenCopy() {
       accept={say(:open_accept)}
       problem={none}
       on.accept={
-        desk.open(offered.book, taken_off: offered.taken_off)
+        desk.open(offered)
         router.push("/")
       }
       on.close={@offered = none}

@@ -225,12 +225,25 @@ test "so is a copy of one" {
 }
 
 // The first version kept a tab that was pasted inside a name, and took that for another person's.
-test "a book whose names differ only by a tab still opens" {
+test "a book whose names differ only by a tab still opens, and the page says what it mended" {
   saved = json.encode(Saved { book: el_sauz.book(), is_example: false })
-  (was, pasted) =
-    each(("Gloria Vega", `Ana\tRuiz`), (`[6,"came"]`, `[6,{"sent":{"named":"Beto\tGil"}}]`))
+  (was, pasted, told) = each(
+    (
+      "Gloria Vega",
+      `Ana\tRuiz`,
+      "Two holders had the same name, so the later one is now Ana Ruiz (2). Check whether they’re one person.",
+    ),
+    (
+      `[6,"came"]`,
+      `[6,{"sent":{"named":"Beto\tGil"}}]`,
+      "Beto Gil was counted for two households on February 8, 2026, so the mark for Félix Mora was taken off that roll.",
+    ),
+  )
   tab = open_tab("/")
   tab.store(:unsent, storage_key, saved.replace(was, pasted))
   tab.reload()
-  expect tab.texts(css("h1")) == ["El Sauz"]
+  expect tab.texts(css("h1, .banner span")) == [told, "El Sauz"]
+  tab.click("Noted")
+  tab.reload()
+  expect tab.texts(css("h1, .banner span")) == ["El Sauz"]
 }
