@@ -38,6 +38,21 @@ test "a village starts its own book from a list of names" {
   expect not tab.is_visible("Start your own book")
 }
 
+test "a holder whose name was pasted with an invisible character isn't credited twice" {
+  set_time_limit(120s)
+  tab = open_tab("/")
+  tab.click("Start your own book")
+  start_book(tab, "La Ciénega", "\u{2060}Rosa Gil\nLuis Paz")
+  tab.click("Workdays")
+  tab.click("Log a workday")
+  tab.click("Open its roll")
+  tab.click("Came: \u{2060}Rosa Gil")
+  tab.click("Substitute: Luis Paz")
+  tab.type("Substitute’s name", "Rosa Gil")
+  tab.press("enter")
+  expect tab.texts(css(".stats dd"))[..2] == ["1", "0"]
+}
+
 test "an empty book has something to say on every screen, and can be undone" {
   tab = el_sauz.open("/book")
   tab.click("Start a new book")
