@@ -29,7 +29,12 @@ fn read_saved(text: Str) -> Saved? {
   if json.try_decode<Saved>(text) is some(saved) { return saved }
   unsound = try json.try_decode<SavedDraft>(text)
   mended = try mending.mend(unsound.book)
-  Saved { book: mended.book, is_example: unsound.is_example, taken_off: unsound.taken_off + mended.taken_off, numbered: mended.numbered }
+  Saved {
+    book: mended.book,
+    is_example: unsound.is_example,
+    taken_off: unsound.taken_off + mended.taken_off,
+    numbered: mended.numbered,
+  }
 }
 
 // A copy holds just the book, but a file that was rescued holds all that was saved.
@@ -92,7 +97,12 @@ fn change<R: Owned, E>(make_change: pure fn(edit Book) -> R fails E) -> R fails 
 // Puts another book on the desk, in place of the one that's there.
 pub fn open(other: Mended) {
   @history.record(@slot.value)
-  @slot.set(Saved { book: other.book, is_example: false, taken_off: other.taken_off, numbered: other.numbered })
+  @slot.set(Saved {
+    book: other.book,
+    is_example: false,
+    taken_off: other.taken_off,
+    numbered: other.numbered,
+  })
 }
 
 pub fn forget_mending() {

@@ -73,7 +73,8 @@ pub fn Household.is_elder_on(self, date: Date, rules: Rules) -> Bool {
   @details.born is some(born) and rules.excused_age is some(age) and age_on(born, date) >= age
 }
 
-// Whether a change of this year's rules would take back a day on which a member was excused for age.
+// Whether a change of this year's rules would take back a day on which a member was excused for
+// age.
 pub fn Household.loses_age_exemption(self, was: Rules, now: Rules, today: Date) -> Bool {
   claim result == any date: Date { is_left_out(self, date, was, now, today) }
 
@@ -131,7 +132,13 @@ pub spec fn is_member(household: Household, date: Date) -> Bool {
 }
 
 // On this day of the year so far, a member is excused for age under `was` and not under `now`.
-pub spec fn is_left_out(household: Household, date: Date, was: Rules, now: Rules, today: Date) -> Bool {
+pub spec fn is_left_out(
+  household: Household,
+  date: Date,
+  was: Rules,
+  now: Rules,
+  today: Date,
+) -> Bool {
   date.year == today.year
     and date <= today
     and is_member(household, date)

@@ -5,15 +5,15 @@ import ../desk
 import ../forms/new_book_form { NewBookForm }
 import ./rescue { RescueButton }
 
-table Say    | text: Literal? {
-  example    | `A made-up village’s faenas, or days of shared work. Try anything you like.`
-  start      | `Start your own book`
-  unreadable | `The book that’s saved in this browser can’t be read, so the example is shown in its place. Download it before you change anything.`
-  not_saved  | `This browser couldn’t save your last change. Download a copy of the book before you close the page.`
-  keeping    | `Go to the copies`
+table Say              | text: Literal? {
+  example              | `A made-up village’s faenas, or days of shared work. Try anything you like.`
+  start                | `Start your own book`
+  unreadable           | `The book that’s saved in this browser can’t be read, so the example is shown in its place. Download it before you change anything.`
+  not_saved            | `This browser couldn’t save your last change. Download a copy of the book before you close the page.`
+  keeping              | `Go to the copies`
   taken_off(name: Text, date: Date, holder: Text) | `{name} was counted for two households on {date, date, long}, so the mark for {holder} was taken off that roll.`
   numbered(name: Text) | `Two holders had the same name, so the later one is now {name}. Check whether they’re one person.`
-  noted      | `Noted`
+  noted                | `Noted`
 }
 
 Say is translated
