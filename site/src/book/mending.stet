@@ -1,7 +1,7 @@
 // Earlier versions of the page could save a book that has one person twice. They let a holder's
 // name be corrected to that of a substitute beside whom they'd worked, and they told apart names
-// that differ only in their spacing. A village shouldn't lose its book for that, so it's mended as
-// it's read, and the secretary is told. Nothing else is mended.
+// that differ only in spacing or in characters that can't be seen. A village shouldn't lose its
+// book for that, so it's mended as it's read, and the secretary is told. Nothing else is mended.
 import json { Json }
 import text_search
 import time { Date }

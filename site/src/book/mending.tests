@@ -50,14 +50,14 @@ test "what the page could never have saved isn't mended" {
 }
 
 type Person = Int where 0 <= it <= 2
-type Spelling = Int where 0 <= it <= 2
+type Spelling = Int where 0 <= it <= 3
 type Seat = Int where 1 <= it <= 4
 
 // The first version took each of these for another person. The last person's name is the one that
 // a second Ana Ruiz would be given.
 fn spell(person: Person, spelling: Spelling) -> Text {
   name = ["Ana Ruiz", "Eva Paz", "Ana Ruiz (2)"][person]
-  name.replace(" ", [" ", "\t", " \u{a0}"][spelling])
+  name.replace(" ", [" ", "\t", " \u{a0}", " \u{2060}"][spelling])
 }
 
 test "whatever names the first version told apart, its book opens and loses only doubled marks" (

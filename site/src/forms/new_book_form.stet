@@ -33,7 +33,7 @@ fn build(village: Str, first_year: Year, draft: RulesDraft, holders: Str) -> Boo
   var started = Book(names.tidy(village), Charter(first_year, draft.rules()))
   for line in holders.lines() {
     holder = names.tidy(line)
-    if holder.is_empty() { continue }
+    if holder.is_blank() { continue }
     _ = started.register(Details {
       holder,
       joined: Date { year: first_year, month: 1, day: 1 },

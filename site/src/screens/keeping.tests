@@ -42,7 +42,7 @@ test "a holder whose name was pasted with an invisible character isn't credited 
   set_time_limit(120s)
   tab = open_tab("/")
   tab.click("Start your own book")
-  start_book(tab, "La Ciénega", "\u{2060}Rosa Gil\nLuis Paz")
+  start_book(tab, "La Ciénega", "\u{2060}Rosa Gil\n\u{2060}\nLuis Paz")
   tab.click("Workdays")
   tab.click("Log a workday")
   tab.click("Open its roll")
@@ -50,6 +50,7 @@ test "a holder whose name was pasted with an invisible character isn't credited 
   tab.click("Substitute: Luis Paz")
   tab.type("Substitute’s name", "Rosa Gil")
   tab.press("enter")
+  expect tab.has_text(css("form .alert"), "One person’s day goes to one household.")
   expect tab.texts(css(".stats dd"))[..2] == ["1", "0"]
 }
 
