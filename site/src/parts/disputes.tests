@@ -65,6 +65,11 @@ test "a figure that was carried in is traced through the years before" {
   ]
 }
 
+test "one who disputes what they carried in hears of a day that they stood in that year" {
+  expect dates(dispute(2027, "Elena Soto", "Began the year 2 days behind"))
+    .has("September 6, 2026: worked for Diego Luna, who was credited with the day.")
+}
+
 test "a dispute is listed once, in its own year, until it's settled" {
   tab = dispute(2026, "Ana Ruiz", "Gave 1 day")
   tab.click("Dispute: Ana Ruiz")
