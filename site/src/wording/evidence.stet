@@ -43,6 +43,13 @@ pub fn dates(book: Book, id: HouseholdId, which: Figure, through: Date) -> List<
   statement = earlier.pop() else return []
   if which == :carried { return history(book, id, earlier) }
 
+  var sentences = in_year(book, id, statement, which)
+  if which == :standing { sentences.insert(0, "{figure(statement, :carried)}.") }
+  if sentences.is_empty() { [say(:nothing)] } else { sentences }
+}
+
+// One year's dated sentences that bear on a figure, in order.
+fn in_year(book: Book, id: HouseholdId, statement: Statement, which: Figure) -> List<Text> {
   var dated =
     evidence.entries(statement, which).map(entry => (entry.date, describe(book, id, entry)))
   if which != :owed {
@@ -52,17 +59,16 @@ pub fn dates(book: Book, id: HouseholdId, which: Figure, through: Date) -> List<
   }
 
   dated.sort_by(((date, _)) => date)
-  var sentences = dated.map(((_, sentence)) => copy sentence)
-  if which == :standing { sentences.insert(0, "{figure(statement, :carried)}.") }
-  if sentences.is_empty() { [say(:nothing)] } else { sentences }
+  dated.map(((_, sentence)) => copy sentence)
 }
 
 // A figure that's carried in rests on every year before it.
 fn history(book: Book, id: HouseholdId, earlier: [Statement]) -> List<Text> {
   var sentences: List<Text> = [say(:opening(account.standing(book.households[id].details.opening)))]
   for statement in earlier {
-    if statement.entries.is_empty() { continue }
-    sentences += evidence.entries(statement, :carried).map(entry => describe(book, id, entry))
+    dated = in_year(book, id, statement, :carried)
+    if dated.is_empty() { continue }
+    sentences += dated
     sentences.push(say(:closing("{statement.year}", account.standing(statement.behind()))))
   }
 
