@@ -1,5 +1,6 @@
 import test_tabs { css, open_tab, wait }
-import ../book/fixtures { day }
+import ../book/fixtures { correct, day }
+import ../book/household { Details }
 import ../el_sauz { rows }
 
 with test_tabs
@@ -68,4 +69,10 @@ test "a day that's given after a household has left still shows in that year" {
   tab = el_sauz.open_book(book, "/")
   expect rows(tab).has("Félix Mora | 1 behind | 0 | 1 | Up to date")
   expect tab.texts(css(".stats dd"))[1] == "3"
+}
+
+test "a holder who left before turning 65 isn't shown as excused for age" {
+  var book = el_sauz.book()
+  correct(edit book, 6, Details { ..book.households[6].details, born: day("1961-09-01") })
+  expect rows(el_sauz.open_book(book, "/?year=2026")).has("Félix Mora | 0 | 2 | 1 | 1 day behind")
 }
