@@ -105,8 +105,13 @@ pub fn Household.is_away_on(self, date: Date) -> Bool {
   @periods.any(period => period.reason == :away and period.covers(date))
 }
 
-// Why the household can't be called on a date, whether it's excused or only away.
+// Why a member can't be called on a date, whether it's excused or only away.
 pub fn Household.absence_on(self, date: Date, rules: Rules) -> Reason? {
+  claim (result is some(reason) and reason != :away)
+    == (is_member(self, date) and is_exempt(self, date, rules))
+  claim (result == some(Reason.away))
+    == (is_member(self, date) and not is_exempt(self, date, rules) and @is_away_on(date))
+
   if @exemption_on(date, rules) is some(reason) { return reason }
   if @is_away_on(date) { :away } else { none }
 }
