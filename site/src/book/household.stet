@@ -112,6 +112,7 @@ pub fn Household.absence_on(self, date: Date, rules: Rules) -> Reason? {
   claim (result == some(Reason.away))
     == (is_member(self, date) and not is_exempt(self, date, rules) and @is_away_on(date))
 
+  if not @is_member_on(date) { return none }
   if @exemption_on(date, rules) is some(reason) { return reason }
   if @is_away_on(date) { :away } else { none }
 }

@@ -91,8 +91,7 @@ view Heading(id: HouseholdId, household: Household) {
   <p class="row today">
     <StandingText behind={desk.book.behind_on(id, desk.today)}/>
     " "
-    if household.is_member_on(desk.today)
-        and household.absence_on(desk.today, @rules) is some(reason) {
+    if household.absence_on(desk.today, @rules) is some(reason) {
       <ReasonBadge reason={reason}/>
     }
   </p>
