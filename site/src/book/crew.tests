@@ -59,3 +59,8 @@ test "an empty village, and a date far ahead" {
   book = book_of(quota_of(1), [holder("Ana")])
   expect propose(book, Request { date: day("9999-12-31"), size: 1 }).crew[0].behind == 7976
 }
+
+test "a year that's mistyped as 9027 doesn't hold up a large village" {
+  book = owing(List.filled(1000, 0))
+  expect propose(book, Request { date: day("9027-04-04"), size: 2 }).crew.size == 2
+}
