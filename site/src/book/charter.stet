@@ -58,11 +58,32 @@ pub fn Charter.new(first_year: Year, first_rules: Rules) -> Charter {
 pub fn Charter.rules_for(self, year: Year) -> Rules {
   claim result == @governing(year)
 
-  for earlier in reverse @first_year..=year {
-    if @amendments.get(earlier) is some(amendment) { return amendment.rules }
+  // This goes by the amendments and not the years, since it's asked of every year up to a job's.
+  var latest: Year? = none
+  for start, _ in @amendments {
+    if start <= year and (latest else start) <= start { latest = start }
   }
 
-  @first_rules
+  proof carries_on(self, latest, year)
+  if latest is some(start) { @amendments[start].rules } else { @first_rules }
+}
+
+// The rules carry on through the years in which no amendment begins.
+proof fn carries_on(charter: Charter, latest: Year?, year: Int) {
+  require year <= 9999
+  require if latest is some(start) { start <= year and charter.amendments.has(start) }
+  require every other, _ in charter.amendments {
+    other > year or (latest is some(start) and other <= start)
+  }
+
+  decreases year
+
+  claim charter.governing(year)
+    == if latest is some(start) { charter.amendments[start].rules } else { charter.first_rules }
+
+  if year >= charter.first_year and not charter.amendments.has(year) {
+    carries_on(charter, latest, year - 1)
+  }
 }
 
 pub spec fn Charter.governing(self, year: Int) -> Rules {
