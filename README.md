@@ -13,7 +13,7 @@ The first visit shows a made-up village. **Start your own book** asks for the as
 - **Workdays** has each roll: who came, sent a substitute, missed or was excused.
 - **Account** is the page to print. Mark a figure as disputed, and its dates are added at the end.
 - **Rules** has what the assembly has agreed: the days owed each year, the age of exemption, the fine for missing, and the rest between calls.
-- **The book** downloads a copy, or opens one. Clearing the browser's data erases the book, so keep copies.
+- **The book** downloads a copy, or opens one. Clearing the browser's data erases the book, so keep copies. A saved book that can't be read is set aside, and can be downloaded, put right and opened as a copy.
 
 To run it, with Node 22.15 or later:
 
@@ -28,28 +28,34 @@ Put site/dist at the top of a site, on a host that answers unknown paths with in
 
 The brief leaves these open. This is what the page does for now.
 
-- **Can a rule change the year that's under way?** Yes, back to January, since assemblies often meet early in the year. But it's refused if it would take back an exemption for age that someone has already had.
+- **Can a rule change the year that's under way?** Yes, back to January, since assemblies often meet early in the year. But it's refused if it would take back an exemption for age that a member has already had.
+- **What if the age for this year was mistyped?** Undo takes it back that same day, until a reload. After that, 56 typed for 65 excuses those holders until January, and so does too low an age in a new book. The other way is to allow a higher age after naming whom it would charge.
+- **Should an exemption count by the day?** It counts only on the days when something falls due. With one day a year, a holder in office from January 2 to December 31 owes it, and one who's ill just on January 1 doesn't. The other way is to owe fractions of a day.
+- **Does a call count before the work is done?** No. If two jobs are planned further apart than the days of rest, the same households are proposed for both. Nor does a holder get days of rest for standing in for another.
 - **Does someone who's away go on owing?** Yes. They aren't proposed, but only office, age and illness stop their days.
 - **Can an earlier year be corrected?** Its rules can't, but its rolls and the register can, since that's how a dispute is settled. Opening a copy replaces the whole book, rules included.
-- **What happens to a debt when a holder leaves?** It stays on their page, and drops out of later years' totals. If an heir takes it on, enter it as the heir's days from an older book.
-- **What if a corrected name shows that one person worked for two households?** The correction is refused, and the page names the roll to put right first. An earlier version allowed it. If a book from then counts a holder twice, the substitute's mark is taken off as the book is read, and the page says which, so that the roll can be finished again.
+- **What happens to a debt when a holder leaves?** It stays on their page, and drops out of later years' totals. If an heir takes it on, enter it as the heir's days from an older book. In the year of the handover, the village's total then **counts that debt twice**, once for each of them. The other way is an entry that passes a debt on.
+- **Should the book trust the device's clock?** It does. With the clock set back a year, that year's rules can be changed, even if the book has later rolls. The other way is to refuse that, which would lock the rules if a roll had been taken under a clock that was ahead.
+- **What if a corrected name shows that one person worked for two households?** The correction is refused, and the page names the roll to put right first.
+- **Does a substitute who was entered by name follow a holder's new name?** No. If Hugo Gil was sent, later joined the register, and was then renamed Hugo Gil Mora, they count as two people, and both can be credited on that day. That's also how two people of one name are told apart.
+- **What if a book from an earlier version has one person twice?** It's mended as it's read, and the page says how. A substitute's mark that counts someone twice is taken off, so that the roll can be finished again. A second holder of one name gets a number after it.
 
 ## The rules that it keeps
 
 | Rule | Proved | Only tested |
 |-|-|-|
-| A substitute's day is credited to exactly one household. | No roll credits two households with one person's work, whether they came, were sent as a holder or were sent by name. That holds after every change, including a correction to the register, and in every book that's read. A household's days given are exactly the rolls on which it came or sent someone. | Which spellings are one name. Case, accents and spacing are ignored, but a nickname counts as another person. |
-| No obligation builds up during an exemption. | Nothing falls due and no fine is charged on a day of exemption, so a household falls no further behind during one. A new rule never takes back an exemption for a day that has passed. | Which reason is shown for an exemption. |
+| A substitute's day is credited to exactly one household. | No roll credits two households with one person's work, whether they came, were sent as a holder or were sent by name. That holds after every change, including a correction to the register, and in every book that's read. A household's days given are exactly the rolls on which it came or sent someone. | Which spellings are one name. Case, accents, spacing and invisible characters are ignored, but a nickname counts as another person. |
+| No obligation builds up during an exemption. | Nothing falls due and no fine is charged on a day of exemption, so a household falls no further behind during one. A new rule never takes back a member's exemption for a day that has passed, and is refused over age only if it would. | Which reason is shown for an exemption, and that Undo and Redo change the rules only on the day that they were recorded. |
 | A new rule never changes earlier years. | Adopting or withdrawing rules leaves every household's standing the same on every date of an earlier year. No other change to a book touches its rules. The page does both by a date that it has just read from the clock, and not by the one on screen. | That the date is the one in the device's time zone, and that Undo and Redo stop at midnight on December 31. It trusts the device's clock and zone. |
 | Among the households available, those furthest behind are proposed first. | The crew has only available households, each once, furthest behind first, with ties broken as below. It's as large as was asked if there are enough, and nobody who's available and further behind is left out. | The reason that's given for someone who isn't available, and the first guess at a job's date and size. |
 | The figures follow the assembly's rules. | Each year's figures are the sums of its dated entries, under that year's rules, and each entry says what happened on its date. A year's summary has one line with those figures for each household that was a member or was marked on a roll, and the village's totals add up those lines. A household that is a member all year, with no exemption, is asked for exactly the quota, besides fines. The entries that are picked for a dispute over days owed or given add up to that figure, and the days that a holder stood in for others are all found. | Which months the days fall in, the running standing on a household's page, and the wording of the account. |
-| A change touches only what it's about. | Marking or unmarking changes one line of one roll. "The rest of the crew came" marks everyone who's awaited, unless they stood in for someone, and nobody else. A workday moves with its call and its roll, and adding, moving or deleting one leaves the others alone. Editing a household, a period or a dispute leaves everything else as it was, including a dispute of another year. Each of these is refused only if it would break a rule on this page, or if what it's about has gone. A change that's refused changes nothing. | That each button asks for the right change, and that two tabs keep each other's changes. |
+| A change touches only what it's about. | Marking or unmarking changes one line of one roll. "The rest of the crew came" marks everyone who's awaited, unless they stood in for someone, and nobody else. A workday moves with its call and its roll, and adding, moving or deleting one leaves the others alone. Editing a household, a period or a dispute leaves everything else as it was, including a dispute of another year. Each of these is refused only if it would break a rule on this page, or if what it's about has gone. A correction to a household, a period or a job is also refused if that has changed since its form was opened. A change that's refused changes nothing. | That each button and form asks for the right change, and that two tabs keep each other's changes. |
 
 Undo and opening a copy replace the whole book, so the proofs about changes don't cover them. On the day that a rule is recorded, Undo can take it back, along with any exemption that it gave.
 
 **A saved book or a copy is checked each time that it's read.** It's refused if it counts a person twice on a roll, has a blank name or two holders of one name, calls or marks a household that it doesn't have, has such a holder as a substitute, repeats a dispute, or has a workday or rules from before its first year. That check is proved to let through no such book, and to pass every book that the page can now make. Writing and parsing the JSON, and mending an earlier version's book, are only tested. Nothing checks a saved date against the clock.
 
-The proofs are in site/src/book/, and cover calls that return. The one about the clock is in app.stet, and assumes that Stet's page runtime keeps to its model. Everything that's drawn, saved, undone or translated is only tested. Those tests read back figures that were worked out by hand. One model compares the standings with a tally that's kept day by day, and another knows people by number and tries their names in many spellings. Opening without a network was tried by hand. No native speaker has checked the Spanish.
+The proofs are in site/src/book/, and cover calls that return. The one about the clock is in app.stet, and assumes that Stet's page runtime keeps to its model. Everything that's drawn, saved, undone or translated is only tested. Those tests read back figures that were worked out by hand. One model compares the standings with a tally that's kept day by day, and another knows people by number and tries their names in many spellings. Opening without a network, and printing on several sheets, were tried by hand. No native speaker has checked the Spanish.
 
 These are the smaller rules.
 
