@@ -76,3 +76,28 @@ test "a holder who left before turning 65 isn't shown as excused for age" {
   correct(edit book, 6, Details { ..book.households[6].details, born: day("1961-09-01") })
   expect rows(el_sauz.open_book(book, "/?year=2026")).has("Félix Mora | 0 | 2 | 1 | 1 day behind")
 }
+
+test "a debt that passes to an heir is counted once" {
+  set_time_limit(120s)
+  tab = el_sauz.open("/households/1")
+  tab.click("Edit")
+  tab.type("Last day as a member", "2027-02-10")
+  tab.click("Save")
+  tab.click("Households")
+  tab.click("Add a household")
+  tab.type("Holder’s name", "Luis Ruiz")
+  tab.type("Member from", "2027-02-11")
+  tab.type("Days from an older book", "7")
+  tab.click("Save")
+  expect tab.texts(css(".stats dd")) == ["1", "2", "23", "5 of 6"]
+  expect rows(tab)[..2] == [
+    "Luis Ruiz | 7 behind | 1 | 0 | 8 days behind",
+    "Ana Ruiz La Loma Last day Feb 10, 2027 | 6 behind | 2 | 1 | 7 days behind",
+  ]
+
+  tab.click("Account")
+  expect tab.has_text(
+    css(".overview"),
+    "5 households are behind, by 23 days in all. Apart from that, Ana Ruiz left 7 days behind.",
+  )
+}
