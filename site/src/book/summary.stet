@@ -1,7 +1,7 @@
 // The whole village's figures for one year.
 import time { Date, Year }
 import ./book { Book }
-import ./household { Household, HouseholdId }
+import ./household { Household, HouseholdId, is_member }
 import ./ledger { Statement, behind_in, given_in, is_right }
 import ./reckoning { behind, days_given }
 
@@ -40,6 +40,17 @@ pub fn of_year(book: Book, year: Year, today: Date) -> Summary {
       == book.households.keys().sum(id => days_given(id, book.workdays, year, result.through))
   }
 
+  // The village is owed just what its members owe on the last day counted.
+  claim if year >= book.charter.first_year {
+    result.days_behind()
+      == book.households.keys().sum(id => debt_as_member(id, book, result.through))
+  }
+
+  claim if year >= book.charter.first_year {
+    result.households_behind()
+      == book.households.keys().count(id => debt_as_member(id, book, result.through) > 0)
+  }
+
   through = last_day(year, today)
   var lines = List<Line>()
   ids = book.households.keys()
@@ -58,6 +69,12 @@ pub fn of_year(book: Book, year: Year, today: Date) -> Summary {
   }
 
   Summary { year, through, lines }
+}
+
+spec fn debt_as_member(id: HouseholdId, book: Book, date: Date) -> Int {
+  household = book.households[id]
+  if not is_member(household, date) { return 0 }
+  max(0, behind(id, household, book.charter, book.workdays, date))
 }
 
 fn line_for(id: HouseholdId, book: Book, through: Date) -> Line? {
