@@ -34,7 +34,6 @@ The brief leaves these open. This is what the page does for now.
 - **Does a call count before the work is done?** No. If two jobs are planned further apart than the days of rest, the same households are proposed for both. Nor does a holder get days of rest for standing in for another.
 - **Does someone who's away go on owing?** Yes. They aren't proposed, but only office, age and illness stop their days.
 - **Can an earlier year be corrected?** Its rules can't, but its rolls and the register can, since that's how a dispute is settled. Opening a copy replaces the whole book, rules included.
-- **What happens to a debt when a holder leaves?** It stays on their page, and drops out of later years' totals. If an heir takes it on, enter it as the heir's days from an older book. In the year of the handover, the village's total then **counts that debt twice**, once for each of them. The other way is an entry that passes a debt on.
 - **Should the book trust the device's clock?** It does. With the clock set back a year, that year's rules can be changed, even if the book has later rolls. The other way is to refuse that, which would lock the rules if a roll had been taken under a clock that was ahead.
 - **What if a corrected name shows that one person worked for two households?** The correction is refused, and the page names the roll to put right first.
 - **Does a substitute who was entered by name follow a holder's new name?** No. If Hugo Gil was sent, later joined the register, and was then renamed Hugo Gil Mora, they count as two people, and both can be credited on that day. That's also how two people of one name are told apart.
@@ -48,7 +47,8 @@ The brief leaves these open. This is what the page does for now.
 | No obligation builds up during an exemption. | Nothing falls due and no fine is charged on a day of exemption, so a household falls no further behind during one. A new rule never takes back a member's exemption for a day that has passed, and is refused over age only if it would. | Which reason is shown for an exemption, and that Undo and Redo change the rules only on the day that they were recorded. |
 | A new rule never changes earlier years. | Adopting or withdrawing rules leaves every household's standing the same on every date of an earlier year. No other change to a book touches its rules. The page does both by a date that it has just read from the clock, and not by the one on screen. | That the date is the one in the device's time zone, and that Undo and Redo stop at midnight on December 31. It trusts the device's clock and zone. |
 | Among the households available, those furthest behind are proposed first. | The crew has only available households, each once, furthest behind first, with ties broken as below. It's as large as was asked if there are enough, and nobody who's available and further behind is left out. | The reason that's given for someone who isn't available, and the first guess at a job's date and size. |
-| The figures follow the assembly's rules. | Each year's figures are the sums of its dated entries, under that year's rules, and each entry says what happened on its date. A year's summary has one line with those figures for each household that was a member or was marked on a roll, and the village's totals add up those lines. A household that is a member all year, with no exemption, is asked for exactly the quota, besides fines. The entries that are picked for a dispute over days owed or given add up to that figure, and the days that a holder stood in for others are all found. | Which months the days fall in, the running standing on a household's page, and the wording of the account. |
+| The figures follow the assembly's rules. | Each year's figures are the sums of its dated entries, under that year's rules, and each entry says what happened on its date. A year's summary has one line with those figures for each household that was a member or was marked on a roll, and the village's days given add up those lines. A household that is a member all year, with no exemption, is asked for exactly the quota, besides fines. The entries that are picked for a dispute over days owed or given add up to that figure, and the days that a holder stood in for others are all found. | Which months the days fall in, the running standing on a household's page, and the wording of the account. |
+| The village's days still owed are exactly those of its members. | In every year, the days still owed and both counts of households cover just those who are members on the last day counted. A line is marked as having left only if its last day is before that. | The account's sentence about those who left owing. |
 | A change touches only what it's about. | Marking or unmarking changes one line of one roll. "The rest of the crew came" marks everyone who's awaited, unless they stood in for someone, and nobody else. A workday moves with its call and its roll, and adding, moving or deleting one leaves the others alone. Editing a household, a period or a dispute leaves everything else as it was, including a dispute of another year. Each of these is refused only if it would break a rule on this page, or if what it's about has gone. A correction to a household, a period or a job is also refused if that has changed since its form was opened. A change that's refused changes nothing. | That each button and form asks for the right change, and that two tabs keep each other's changes. |
 
 Undo and opening a copy replace the whole book, so the proofs about changes don't cover them. On the day that a rule is recorded, Undo can take it back, along with any exemption that it gave.
@@ -61,6 +61,7 @@ These are the smaller rules.
 
 - A year's days fall due on the first of the month, spread evenly from January. What counts is whether the household is a member, and isn't exempt, on that day.
 - Days behind and days ahead both carry over in full. Work that's done during an exemption still counts.
+- A holder who has left keeps their debt on their page. They keep their line, with their last day, in the year that they left and in any year whose rolls mark them, and that year's account names them apart from the total if they owe days. A holder is still a member on their last day. So if an heir takes on the debt, enter the heir from the day after, with those days as days from an older book.
 - Age excuses a holder from their birthday. A birthday on February 29 falls on March 1 in other years.
 - A household is available unless it's exempt, away, not a member, or passed over by the secretary, or it has worked or is called within the days of rest.
 - A crew is chosen by the standings on the day of the job. A tie goes to whoever has gone longest without working, and then by the order of the register.

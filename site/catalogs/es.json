@@ -286,6 +286,7 @@
   "site/src/screens/village.Say.given: Given": "Dados",
   "site/src/screens/village.Say.household: Household": "Hogar",
   "site/src/screens/village.Say.households_behind: Households behind": "Hogares que deben",
+  "site/src/screens/village.Say.left: Last day {date, date, medium}": "Último día: {date, date, medium}",
   "site/src/screens/village.Say.no_households: There are no households in this year.": "No hay hogares en este año.",
   "site/src/screens/village.Say.others: {count} more in the register": "{count} más en el padrón",
   "site/src/screens/village.Say.others_hint: These households had left before this year, or hadn’t yet joined.": "Estos hogares salieron antes de este año, o todavía no entraban.",
@@ -308,6 +309,7 @@
   "site/src/screens/workdays.Say.upcoming: Coming up": "Próxima",
   "site/src/wording/account.Say.age: Excused for age {dates}.": "Con exención por edad {dates}.",
   "site/src/wording/account.Say.ahead: {days, plural, one {# day} other {# days}} ahead": "con {days, plural, one {# día} other {# días}} a favor",
+  "site/src/wording/account.Say.apart: Apart from that, {holders}.": "Aparte de eso, {holders}.",
   "site/src/wording/account.Say.arrears: {households, plural, one {# household is} other {# households are}} behind, by {days, plural, one {# day} other {# days}} in all.": "{households, plural, one {# hogar debe} other {# hogares deben}} {days, plural, one {# día} other {# días}} en total.",
   "site/src/wording/account.Say.away: Away, but not excused, {dates}.": "Ausente, sin exención, {dates}.",
   "site/src/wording/account.Say.behind: {days, plural, one {# day} other {# days}} behind": "debiendo {days, plural, one {# día} other {# días}}",
@@ -319,6 +321,7 @@
   "site/src/wording/account.Say.illness: Excused for illness {dates}.": "Con exención por enfermedad {dates}.",
   "site/src/wording/account.Say.joined: Joined on {date, date, long}.": "Entró al padrón el {date, date, long}.",
   "site/src/wording/account.Say.left: Left on {date, date, long}.": "Salió del padrón el {date, date, long}.",
+  "site/src/wording/account.Say.left_owing: {holder} left {days, plural, one {# day} other {# days}} behind": "{holder} salió del padrón debiendo {days, plural, one {# día} other {# días}}",
   "site/src/wording/account.Say.named_office: Excused as {office} {dates}.": "Con exención como {office} {dates}.",
   "site/src/wording/account.Say.no_arrears: No household is behind.": "Ningún hogar debe días.",
   "site/src/wording/account.Say.office: Excused for office {dates}.": "Con exención por cargo {dates}.",

@@ -5,7 +5,10 @@ import ./household { Household, HouseholdId, is_member }
 import ./ledger { Statement, behind_in, given_in, is_right }
 import ./reckoning { behind, days_given }
 
-pub data Line { key id: HouseholdId, statement: Statement }
+// Where a household stands in the register on the last day counted.
+pub type Membership = not_yet | member | left(last_day: Date)
+
+pub data Line { key id: HouseholdId, statement: Statement, membership: Membership }
 
 // `lines` has the households that were members or were on a roll that year, in register order.
 pub data Summary { year: Year, through: Date, lines: List<Line> }
@@ -51,6 +54,11 @@ pub fn of_year(book: Book, year: Year, today: Date) -> Summary {
       == book.households.keys().count(id => debt_as_member(id, book, result.through) > 0)
   }
 
+  claim if year >= book.charter.first_year {
+    result.member_count()
+      == book.households.keys().count(id => is_member(book.households[id], result.through))
+  }
+
   through = last_day(year, today)
   var lines = List<Line>()
   ids = book.households.keys()
@@ -63,6 +71,18 @@ pub fn of_year(book: Book, year: Year, today: Date) -> Summary {
     invariant if year >= book.charter.first_year {
       lines.sum(line => given_in(line.statement))
         == ids[..at].sum(done => days_given(done, book.workdays, year, through))
+    }
+
+    invariant if year >= book.charter.first_year {
+      lines.sum(line => debt_in(line)) == ids[..at].sum(done => debt_as_member(done, book, through))
+    }
+
+    invariant if year >= book.charter.first_year {
+      lines.count(line => debt_in(line) > 0) == ids[..at].count(done => debt_as_member(done, book, through) > 0)
+    }
+
+    invariant if year >= book.charter.first_year {
+      lines.count(line => line.membership == :member) == ids[..at].count(done => is_member(book.households[done], through))
     }
 
     if line_for(id, book, through) is some(line) { lines.push(line) }
@@ -87,8 +107,14 @@ fn line_for(id: HouseholdId, book: Book, through: Date) -> Line? {
   }
 
   statement = try book.statements(id, through).last()
-  is_listed = was_member_in(book.households[id], through) or not statement.entries.is_empty()
-  if is_listed { Line { id, statement } } else { none }
+  household = book.households[id]
+  is_listed = was_member_in(household, through) or not statement.entries.is_empty()
+  if is_listed { Line { id, statement, membership: membership_on(household, through) } } else { none }
+}
+
+fn membership_on(household: Household, date: Date) -> Membership {
+  if date < household.details.joined { return :not_yet }
+  if household.details.left is some(last) and last < date { :left(last) } else { :member }
 }
 
 // The line is that household's statement for that year, and ends at its true standing.
@@ -98,6 +124,11 @@ spec fn is_true_line(line: Line, book: Book, through: Date) -> Bool {
     and statement.year == through.year
     and is_right(statement, id, household, book.charter, book.workdays, through)
     and behind_in(statement) == behind(id, household, book.charter, book.workdays, through)
+    and match line.membership {
+      :not_yet => through < household.details.joined
+      :member => is_member(household, through)
+      :left(last) => household.details.left == last and last < through
+    }
 }
 
 // The household has been a member on some day of the year so far, or is marked on one of its rolls.
@@ -123,18 +154,28 @@ pub fn Summary.days_given(self) -> Int {
   @lines.sum(line => line.statement.given())
 }
 
+// Only a member's debt is counted, since an heir may have taken on that of a holder who has left.
 // One household's days ahead don't make up for another's days behind.
-pub fn Summary.days_behind(self) -> Int {
-  claim result
-    == @lines.sum(line => if behind_in(line.statement) > 0 { behind_in(line.statement) } else { 0 })
+spec fn debt_in(line: Line) -> Int {
+  if line.membership == :member { max(0, behind_in(line.statement)) } else { 0 }
+}
 
-  @lines.sum(line => max(0, line.statement.behind()))
+pub fn Summary.days_behind(self) -> Int {
+  claim result == @lines.sum(line => debt_in(line))
+
+  @lines.sum(line => if line.membership == :member { max(0, line.statement.behind()) } else { 0 })
 }
 
 pub fn Summary.households_behind(self) -> Int {
-  claim result == @lines.count(line => behind_in(line.statement) > 0)
+  claim result == @lines.count(line => debt_in(line) > 0)
 
-  @lines.count(line => line.statement.behind() > 0)
+  @lines.count(line => line.membership == :member and line.statement.behind() > 0)
+}
+
+pub fn Summary.member_count(self) -> Int { @lines.count(line => line.membership == :member) }
+
+pub fn Summary.left_owing(self) -> List<Line> {
+  @lines.filter(line => line.membership is :left(_) and line.statement.behind() > 0)
 }
 
 // The dates of the workdays at which someone has worked, in order.

@@ -1,5 +1,6 @@
 import test_tabs { css }
-import ../book/fixtures { period }
+import ../book/fixtures { correct, day, period }
+import ../book/household { Details }
 import ../el_sauz
 
 with test_tabs
@@ -10,7 +11,7 @@ test "last year's account is read under last year's rules" {
   expect tab.texts(css(".sheet hgroup h2")) == ["Account of faenas for 2026"]
   expect tab.has_text(css(".rules"), "Each household owes 4 days a year.")
   expect tab.texts(css(".overview")) == [
-    "The village held 2 workdays, and 5 days were given. 5 households are behind, by 14 days in all.",
+    "The village held 2 workdays, and 5 days were given. 4 households are behind, by 13 days in all. Apart from that, Félix Mora left 1 day behind.",
   ]
   expect tab.texts(css(".lines p")) == [
     "Ana Ruiz began 3 days behind, owed 4 days, gave 1, and ended 6 days behind.",
@@ -49,4 +50,24 @@ test "an exemption is mentioned only in the years that it touches" {
   tab.type("Year", "2026")
   expect tab.texts(css(".lines p"))[0]
     .ends_with("Excused for illness from September 20, 2026 to December 31, 2026.")
+}
+
+test "a holder whose last day is the last day counted is in the total" {
+  var book = el_sauz.book()
+  correct(edit book, 6, Details { ..book.households[6].details, left: day("2026-12-31") })
+  expect el_sauz.open_book(book, "/account?year=2026").texts(css(".overview")) == [
+    "The village held 2 workdays, and 5 days were given. 5 households are behind, by 16 days in all.",
+  ]
+}
+
+test "all who left owing are named, and no others, even if no member is behind" {
+  var book = el_sauz.book()
+  for id in book.households.keys() {
+    correct(edit book, id, Details { ..book.households[id].details, left: day("2027-01-20") })
+  }
+
+  expect el_sauz.open_book(book, "/account").has_text(
+    css(".overview"),
+    "No household is behind. Apart from that, Ana Ruiz left 6 days behind, Bruno Díaz left 1 day behind, Diego Luna left 5 days behind, Elena Soto left 3 days behind, and Félix Mora left 4 days behind.",
+  )
 }

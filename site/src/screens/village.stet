@@ -5,7 +5,7 @@ import messages
 import time { Date }
 import extra/data_table
 import ../book/household { Details, Reason }
-import ../book/summary { Line, Summary }
+import ../book/summary { Line, Membership, Summary }
 import ../desk
 import ../forms/household_form { HouseholdForm }
 import ../layout { Layout }
@@ -23,6 +23,7 @@ table Say                       | text: Literal? {
   households_behind             | `Households behind`
   out_of(part: Int, whole: Int) | `{part} of {whole}`
   household                     | `Household`
+  left(date: Date)              | `Last day {date, date, medium}`
   carried                       | `Carried in`
   owed                          | `Owed`
   given                         | `Given`
@@ -41,6 +42,7 @@ data Row {
   holder: Text,
   barrio: Text,
   absence: Reason?,
+  membership: Membership,
   carried: Int,
   owed: Int,
   given: Int,
@@ -86,7 +88,7 @@ view Totals(totals: Summary) {
     <div><dt>{say(:days_behind)}</dt><dd>"{totals.days_behind()}"</dd></div>
     <div>
       <dt>{say(:households_behind)}</dt>
-      <dd>{say(:out_of(totals.households_behind(), totals.lines.size))}</dd>
+      <dd>{say(:out_of(totals.households_behind(), totals.member_count()))}</dd>
     </div>
   </dl>
 }
@@ -98,6 +100,7 @@ fn row_for(line: Line, through: Date) -> Row {
     holder: household.details.holder,
     barrio: household.details.barrio,
     absence: household.absence_on(through, desk.book.charter.rules_for(through.year)),
+    membership: line.membership,
     carried: statement.carried,
     owed: statement.owed(),
     given: statement.given(),
@@ -148,6 +151,7 @@ view Holder(row: Row) {
     " "
     <small class="muted">"{row.barrio} "</small>
     if row.absence is some(reason) { <ReasonBadge reason={reason}/> }
+    if row.membership is :left(date) { <span class="badge">{say(:left(date))}</span> }
   </span>
 }
 

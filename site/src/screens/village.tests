@@ -35,13 +35,13 @@ test "each bar is as long as its figure, and points the other way for days ahead
 test "an earlier year has its own members, under its own rules" {
   tab = el_sauz.open("/")
   tab.type("Year", "2026")
-  expect tab.texts(css(".stats dd")) == ["2", "5", "14", "5 of 6"]
+  expect tab.texts(css(".stats dd")) == ["2", "5", "13", "4 of 5"]
   expect rows(tab) == [
     "Ana Ruiz La Loma | 3 behind | 4 | 1 | 6 days behind",
     "Diego Luna | 0 | 5 | 1 | 4 days behind",
     "Elena Soto | 2 ahead | 4 | 0 | 2 days behind",
     "Bruno Díaz Excused for age | 0 | 2 | 1 | 1 day behind",
-    "Félix Mora | 0 | 2 | 1 | 1 day behind",
+    "Félix Mora Last day May 31, 2026 | 0 | 2 | 1 | 1 day behind",
     "Carmen Paz In office | 0 | 1 | 1 | Up to date",
   ]
 }
@@ -67,14 +67,26 @@ test "a day that's given after a household has left still shows in that year" {
   var book = el_sauz.book()
   book.mark(day("2027-01-10"), 6, :came, day("2027-01-10"))
   tab = el_sauz.open_book(book, "/")
-  expect rows(tab).has("Félix Mora | 1 behind | 0 | 1 | Up to date")
-  expect tab.texts(css(".stats dd"))[1] == "3"
+  expect rows(tab).has("Félix Mora Last day May 31, 2026 | 1 behind | 0 | 1 | Up to date")
+  expect tab.texts(css(".stats dd")) == ["1", "3", "23", "5 of 6"]
+}
+
+test "a household that worked before it joined adds only to the days given" {
+  var book = el_sauz.book()
+  correct(edit book, 7, Details { ..book.households[7].details, opening: 4 })
+  book.mark(day("2026-09-06"), 7, :came, day("2026-09-06"))
+  tab = el_sauz.open_book(book, "/?year=2026")
+  expect rows(tab).has("Gloria Vega | 4 behind | 0 | 1 | 3 days behind")
+  expect tab.texts(css(".stats dd")) == ["2", "6", "13", "4 of 5"]
+  tab.visit("/account?year=2026")
+  expect tab.has_text(css(".overview"), "Apart from that, Félix Mora left 1 day behind.")
 }
 
 test "a holder who left before turning 65 isn't shown as excused for age" {
   var book = el_sauz.book()
   correct(edit book, 6, Details { ..book.households[6].details, born: day("1961-09-01") })
-  expect rows(el_sauz.open_book(book, "/?year=2026")).has("Félix Mora | 0 | 2 | 1 | 1 day behind")
+  expect rows(el_sauz.open_book(book, "/?year=2026"))
+    .has("Félix Mora Last day May 31, 2026 | 0 | 2 | 1 | 1 day behind")
 }
 
 test "a debt that passes to an heir is counted once" {
