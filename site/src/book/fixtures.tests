@@ -1,7 +1,7 @@
 // Short ways to write the values that the tests need.
 import time { Date }
 import ./book { Book }
-import ./charter { Charter, Quota, Rules }
+import ./charter { Age, Charter, Quota, Rules }
 import ./household { Details, HouseholdId, Period, Reason }
 
 pub fn day(text: Str) -> Date { Date.parse(text) else panic("{text} isn't a date") }
@@ -20,6 +20,14 @@ pub fn period(reason: Reason, from: Str, until: Str) -> Period {
 pub fn book_of(rules: Rules, holders: [Details]) -> Book {
   var book = Book("El Sauz", Charter(2024, rules))
   for details in holders { _ = book.register(details) }
+  book
+}
+
+// A book as "Start your own book" makes it in 2027, with 12 days a year and 7 days of rest.
+pub fn new_book(names: [Str], excused_age: Age = 65) -> Book {
+  rules = Rules { days_per_year: 12, excused_age, fine: 0, rest_days: 7 }
+  var book = Book("La Ciénega", Charter(2027, rules))
+  for name in names { _ = book.register(Details { holder: name, joined: day("2027-01-01") }) }
   book
 }
 

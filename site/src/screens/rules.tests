@@ -1,15 +1,20 @@
 import test_tabs { BrowserTab, css, wait }
-import ../book/charter { Amendment, Rules }
-import ../book/fixtures { day }
+import ../book/charter { Age, Amendment, Rules }
+import ../book/fixtures { correct, day, new_book }
+import ../book/household { Details }
 import ../el_sauz { rows }
 
 with test_tabs
 
-fn adopt(tab: BrowserTab, year: Str, days: Str, age: Str) {
+fn fill_in(tab: BrowserTab, year: Str, days: Str, age: Str) {
   tab.click("Record new rules")
   tab.type("In force from January of", year)
   tab.type("Days owed each year", days)
   tab.type("Excused from the age of", age)
+}
+
+fn adopt(tab: BrowserTab, year: Str, days: Str, age: Str) {
+  fill_in(tab, year, days, age)
   tab.click("Adopt the rules")
 }
 
@@ -139,4 +144,47 @@ test "the form has the picked year's rules, apart from what has been typed" {
 
     tab.click("Cancel")
   }
+}
+
+// Irma is 58.
+fn open_with_irma(excused_age: Age) -> BrowserTab {
+  var book = new_book(["Irma"], excused_age: excused_age)
+  correct(edit book, 1, Details { ..book.households[1].details, born: day("1968-05-20") })
+  el_sauz.open_book(book, "/rules")
+}
+
+fn named(tab: BrowserTab) -> List<Text> { tab.texts(css("dialog .kept b")) }
+
+fn expect_irma_excused_through_today(tab: BrowserTab) {
+  tab.visit("/crew")
+  tab.type("Date", "2027-04-04")
+  expect tab.texts(css(".crew :is(b, .standing-text)")) == ["Irma", "1 day behind"]
+  tab.visit("/households/1")
+  expect tab.texts(css(".periods li")) == ["Excused for age January 1, 2027 to March 1, 2027"]
+  expect tab.texts(css(".today")) == ["Up to date Excused for age"]
+  tab.click("Remove “Excused for age: January 1, 2027 to March 1, 2027”")
+  expect tab.texts(css(".today")) == ["3 days behind"]
+}
+
+test "an age that was mistyped in a new book can be put right" {
+  tab = open_with_irma(56)
+  fill_in(tab, "2027", "12", "65")
+  was_named = named(tab)
+  tab.click("Adopt the rules")
+  expect tab.texts(css("form .alert")) == []
+  expect was_named == ["Irma"]
+  expect_irma_excused_through_today(tab)
+}
+
+test "rules with a mistyped age can be withdrawn" {
+  tab = open_with_irma(65)
+  adopt(tab, "2027", "12", "56")
+  tab.reload()
+  tab.click("Withdraw the rules for 2027")
+  expect named(tab) == ["Irma"]
+  tab.click("Cancel")
+  expect tab.is_disabled("Undo")
+  tab.click("Withdraw the rules for 2027")
+  tab.click("Withdraw the rules")
+  expect_irma_excused_through_today(tab)
 }
