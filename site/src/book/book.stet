@@ -178,19 +178,11 @@ spec fn Book.agrees_with(self, before: Book, until: Year) -> Bool {
 
 // Whether no member has become liable for a day, up to today, on which they weren't in `before`.
 spec fn Book.keeps_exemptions_of(self, before: Book, today: Date) -> Bool {
-  every _, household in before.households {
+  every id, household in before.households {
     every date: Date {
-      if date <= today and is_liable(household, date, @charter.governing(date.year)) {
+      if date <= today and is_liable(@households[id], date, @charter.governing(date.year)) {
         is_liable(household, date, before.charter.governing(date.year))
       }
-    }
-  }
-}
-
-spec fn Book.has_elder_left_out_by(self, rules: Rules, today: Date) -> Bool {
-  any _, household in @households {
-    any date: Date {
-      is_left_out(household, date, @charter.governing(today.year), rules, today)
     }
   }
 }
@@ -202,8 +194,7 @@ pub fn Book.amend(edit self, year: Year, amendment: Amendment, today: Date) {
   claim if succeeds { @charter.governing(year) == amendment.rules }
   claim succeeds
     == (year >= max(today.year, @charter.first_year)
-      and amendment.agreed_on <= today
-      and (year > today.year or not (old self).has_elder_left_out_by(amendment.rules, today)))
+      and amendment.agreed_on <= today)
 
   var amended = copy @charter
   amended.amend(year, amendment, today)
@@ -216,11 +207,7 @@ pub fn Book.withdraw(edit self, year: Year, today: Date) {
   claim @keeps_exemptions_of(old self, today)
   claim @charter.keeps_amendments_of(old @charter, year)
   claim if succeeds { not @charter.amendments.has(year) }
-  claim succeeds
-    == (year > today.year
-      or (year == today.year
-        and not (old @charter.amendments.has(year)
-          and (old self).has_elder_left_out_by(old @charter.governing(year - 1), today))))
+  claim succeeds == (year >= today.year)
 
   var amended = copy @charter
   amended.withdraw(year, today)

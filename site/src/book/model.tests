@@ -11,7 +11,8 @@ type Fortnight = Int where 0 <= it <= 52
 type Step =
   | log(Fortnight, Id, Choice)
   | excuse(Id, Reason, from: Fortnight, length: Fortnight)
-  | amend(Rules, today: Fortnight)
+  // With no rules, this withdraws those of the year under way.
+  | amend(Rules?, today: Fortnight)
 
 type Choice = came | missed | pardoned | sent_hired_hand | sent_neighbor(Id)
 
@@ -44,6 +45,11 @@ fn is_too_old(id: Int, date: Date, rules: Rules) -> Bool {
   id == 2 and rules.excused_age is some(age) and "{date}" >= "{1959 + age}-07-01"
 }
 
+fn rules_in(year: Int, amendments: Map<Int, Rules>) -> Rules {
+  if year < 2024 { return quota_of(8) }
+  amendments.get(year) else rules_in(year - 1, amendments)
+}
+
 // The k-th day of a quota, counting from 0, falls due k/quota of the way through the year.
 fn due_on(date: Date, rules: Rules) -> Int {
   var due = 0
@@ -58,7 +64,7 @@ test "the standings match a tally that's kept day by day" (steps: List<Step>) {
   set_time_limit(120s)
   elder = Details { ..holder("Bruno"), born: day("1959-07-01") }
   var book = book_of(quota_of(8), [holder("Ana"), elder, holder("Cruz")])
-  var rules_by_year = List.filled(3, quota_of(8)), amended_years = Set<Int>()
+  var amendments = Map<Int, Rules>()
   var roll = Map<(Date, Int), Choice>(), excused = Set<(Date, Int)>()
 
   for step in steps {
@@ -82,26 +88,23 @@ test "the standings match a tally that's kept day by day" (steps: List<Step>) {
           if reason != :away { excused.add((date, Int(id))) }
         }
       }
-      :amend(rules, fortnight) => {
+      :amend(agreed, fortnight) => {
         today = date_of(fortnight)
-        was = rules_by_year[today.year - 2024]
-        takes_back = first_day.through(today).any(date => {
-          date.year == today.year and is_too_old(2, date, was) and not is_too_old(2, date, rules)
-        })
-
-        var was_refused = false
-        book.amend(today.year, Amendment { rules, agreed_on: today }, today) catch _ {
-          was_refused = true
+        was = rules_in(today.year, amendments)
+        if agreed is some(rules) {
+          book.amend(today.year, Amendment { rules, agreed_on: today }, today)
+          amendments[today.year] = rules
+        } else {
+          book.withdraw(today.year, today)
+          amendments.swap_remove(today.year)
         }
 
-        expect was_refused == takes_back
-        if takes_back { continue }
-        for year in Int(today.year)..=2026 {
-          if year > today.year and amended_years.has(year) { break }
-          rules_by_year[year - 2024] = rules
+        now = rules_in(today.year, amendments)
+        had = first_day.through(today)
+          .filter(date => date.year == today.year and is_too_old(2, date, was))
+        if had.any(date => not is_too_old(2, date, now)) {
+          for date in had { excused.add((date, 2)) }
         }
-
-        amended_years.add(today.year)
       }
     }
   }
@@ -109,7 +112,7 @@ test "the standings match a tally that's kept day by day" (steps: List<Step>) {
   for id in 1..=3 {
     var behind = 0
     for date in first_day.through(day("2026-01-31")) {
-      rules = rules_by_year[date.year - 2024]
+      rules = rules_in(date.year, amendments)
       choice = roll.get((date, id)) else :pardoned
       if not excused.has((date, id)) and not is_too_old(id, date, rules) {
         behind += due_on(date, rules) + if choice == :missed { rules.fine } else { 0 }
