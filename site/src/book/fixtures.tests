@@ -27,7 +27,10 @@ pub fn book_of(rules: Rules, holders: [Details]) -> Book {
 pub fn new_book(names: [Str], excused_age: Age = 65) -> Book {
   rules = Rules { days_per_year: 12, excused_age, fine: 0, rest_days: 7 }
   var book = Book("La Ciénega", Charter(2027, rules))
-  for name in names { _ = book.register(Details { holder: name, joined: day("2027-01-01") }) }
+  for name in names {
+    _ = book.register(Details { holder: name, joined: day("2027-01-01") })
+  }
+
   book
 }
 

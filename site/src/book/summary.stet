@@ -78,11 +78,13 @@ pub fn of_year(book: Book, year: Year, today: Date) -> Summary {
     }
 
     invariant if year >= book.charter.first_year {
-      lines.count(line => debt_in(line) > 0) == ids[..at].count(done => debt_as_member(done, book, through) > 0)
+      lines.count(line => debt_in(line) > 0)
+        == ids[..at].count(done => debt_as_member(done, book, through) > 0)
     }
 
     invariant if year >= book.charter.first_year {
-      lines.count(line => line.membership == :member) == ids[..at].count(done => is_member(book.households[done], through))
+      lines.count(line => line.membership == :member)
+        == ids[..at].count(done => is_member(book.households[done], through))
     }
 
     if line_for(id, book, through) is some(line) { lines.push(line) }
@@ -109,7 +111,11 @@ fn line_for(id: HouseholdId, book: Book, through: Date) -> Line? {
   statement = try book.statements(id, through).last()
   household = book.households[id]
   is_listed = was_member_in(household, through) or not statement.entries.is_empty()
-  if is_listed { Line { id, statement, membership: membership_on(household, through) } } else { none }
+  if is_listed {
+    Line { id, statement, membership: membership_on(household, through) }
+  } else {
+    none
+  }
 }
 
 fn membership_on(household: Household, date: Date) -> Membership {

@@ -13,8 +13,8 @@ table Say                                 | text: Literal? {
   held(workdays: Int, days: Int)          | `The village held {workdays, plural, =0 {no workdays} one {# workday} other {# workdays}}, and {days, plural, =0 {no days were} one {# day was} other {# days were}} given.`
   arrears(households: Int, days: Int)     | `{households, plural, one {# household is} other {# households are}} behind, by {days, plural, one {# day} other {# days}} in all.`
   no_arrears                              | `No household is behind.`
-  apart(holders: Text) | `Apart from that, {holders}.`
-  left_owing(holder: Text, days: Int) | `{holder} left {days, plural, one {# day} other {# days}} behind`
+  apart(holders: Text)                    | `Apart from that, {holders}.`
+  left_owing(holder: Text, days: Int)     | `{holder} left {days, plural, one {# day} other {# days}} behind`
   figures(carried: Text, owed: Int, given: Int, standing: Text) | `began {carried}, owed {owed, plural, =0 {no days} one {# day} other {# days}}, gave {given, plural, =0 {none} other {#}}, and ended {standing}.`
   joined(date: Date)                      | `Joined on {date, date, long}.`
   left(date: Date)                        | `Left on {date, date, long}.`
@@ -38,10 +38,15 @@ pub fn standing(behind: Int) -> Text {
 pub fn overview(book: Book, totals: Summary) -> Text {
   var sentences: List<Text> = [
     say(:held(totals.dates_held(book).size, totals.days_given())),
-    if totals.households_behind() == 0 { say(:no_arrears) } else { say(:arrears(totals.households_behind(), totals.days_behind())) },
+    if totals.households_behind() == 0 {
+      say(:no_arrears)
+    } else {
+      say(:arrears(totals.households_behind(), totals.days_behind()))
+    },
   ]
 
-  leavers = totals.left_owing().map(line => say(:left_owing(book.holder_of(line.id), line.statement.behind())))
+  leavers = totals.left_owing()
+    .map(line => say(:left_owing(book.holder_of(line.id), line.statement.behind())))
   if not leavers.is_empty() { sentences.push(say(:apart(locale.list(leavers)))) }
   sentences.join(" ")
 }
