@@ -28,8 +28,7 @@ Put site/dist at the top of a site, on a host that answers unknown paths with in
 
 The brief leaves these open. This is what the page does for now.
 
-- **Can a rule change the year that's under way?** Yes, back to January, since assemblies often meet early in the year. But it's refused if it would take back an exemption for age that a member has already had.
-- **What if the age for this year was mistyped?** Undo takes it back that same day, until a reload. After that, 56 typed for 65 excuses those holders until January, and so does too low an age in a new book. The other way is to allow a higher age after naming whom it would charge.
+- **Can a rule change the year that's under way?** Yes, back to January, since assemblies often meet early in the year.
 - **Should an exemption count by the day?** It counts only on the days when something falls due. With one day a year, a holder in office from January 2 to December 31 owes it, and one who's ill just on January 1 doesn't. The other way is to owe fractions of a day.
 - **Does a call count before the work is done?** No. If two jobs are planned further apart than the days of rest, the same households are proposed for both. Nor does a holder get days of rest for standing in for another.
 - **Does someone who's away go on owing?** Yes. They aren't proposed, but only office, age and illness stop their days.
@@ -44,7 +43,7 @@ The brief leaves these open. This is what the page does for now.
 | Rule | Proved | Only tested |
 |-|-|-|
 | A substitute's day is credited to exactly one household. | No roll credits two households with one person's work, whether they came, were sent as a holder or were sent by name. That holds after every change, including a correction to the register, and in every book that's read. A household's days given are exactly the rolls on which it came or sent someone. | Which spellings are one name. Case, accents, spacing and invisible characters are ignored, but a nickname counts as another person. |
-| No obligation builds up during an exemption. | Nothing falls due and no fine is charged on a day of exemption, so a household falls no further behind during one. A new rule never takes back a member's exemption for a day that has passed, and is refused over age only if it would. | Which reason is shown for an exemption, and that Undo and Redo change the rules only on the day that they were recorded. |
+| No obligation builds up during an exemption. | Nothing falls due and no fine is charged on a day of exemption, so a household falls no further behind during one. Adopting or withdrawing rules never takes back a member's exemption for a day up to today. It gives just the exemptions that are described below, to just the members who are found for naming, and changes nothing else in the register. | Which reason is shown for an exemption, that the forms show those names, and that Undo and Redo change the rules only on the day that they were recorded. |
 | A new rule never changes earlier years. | Adopting or withdrawing rules leaves every household's standing the same on every date of an earlier year. No other change to a book touches its rules. The page does both by a date that it has just read from the clock, and not by the one on screen. | That the date is the one in the device's time zone, and that Undo and Redo stop at midnight on December 31. It trusts the device's clock and zone. |
 | Among the households available, those furthest behind are proposed first. | The crew has only available households, each once, furthest behind first, with ties broken as below. It's as large as was asked if there are enough, and nobody who's available and further behind is left out. | The reason that's given for someone who isn't available, and the first guess at a job's date and size. |
 | The figures follow the assembly's rules. | Each year's figures are the sums of its dated entries, under that year's rules, and each entry says what happened on its date. A year's summary has one line with those figures for each household that was a member or was marked on a roll, and the village's days given add up those lines. A household that is a member all year, with no exemption, is asked for exactly the quota, besides fines. The entries that are picked for a dispute over days owed or given add up to that figure, and the days that a holder stood in for others are all found. | Which months the days fall in, the running standing on a household's page, and the wording of the account. |
@@ -63,6 +62,7 @@ These are the smaller rules.
 - Days behind and days ahead both carry over in full. Work that's done during an exemption still counts.
 - A holder who has left keeps their debt on their page. They keep their line, with their last day, in the year that they left and in any year whose rolls mark them, and that year's account names them apart from the total if they owe days. A holder is still a member on their last day. So if an heir takes on the debt, enter the heir from the day after, with those days as days from an older book.
 - Age excuses a holder from their birthday. A birthday on February 29 falls on March 1 in other years.
+- This year's age can be raised or dropped, by recording rules or withdrawing them. Whoever would lose a day on which age excused them as a member is named first, even if they've since left or also held an office. Each gets an ordinary exemption for age, from the first such day of this year through today, and from tomorrow the new age decides. If the old age was a slip, remove the exemptions on the households' pages. One Undo takes back the rules and these exemptions together.
 - A household is available unless it's exempt, away, not a member, or passed over by the secretary, or it has worked or is called within the days of rest.
 - A crew is chosen by the standings on the day of the job. A tie goes to whoever has gone longest without working, and then by the order of the register.
 - There's one workday to a date, and a household earns at most one day at it. A roll can't be taken before its day, and someone who's left unmarked is neither credited nor fined.

@@ -145,6 +145,7 @@
   "site/src/parts/entries.Say.standing: Standing": "Saldo",
   "site/src/parts/entries.Say.waived: {reason}, so nothing fell due": "{reason}, así que no se cargó nada",
   "site/src/parts/entries.Say.what: Entry": "Movimiento",
+  "site/src/parts/kept_days.Say.keep: {count, plural, one {keeps} other {keep}} the days already excused this year, as an exemption for age through today. From tomorrow the new age decides. If the old age was a slip, remove the exemption on the household’s page.": "{count, plural, one {conserva} other {conservan}} los días ya exentos de este año, como una exención por edad hasta hoy. Desde mañana rige la nueva edad. Si la edad anterior fue un error, quite la exención en la página del hogar.",
   "site/src/parts/missing.Say.go_home: Back to the households": "Volver a los hogares",
   "site/src/parts/missing.Say.not_found: The book has no such page": "El libro no tiene esa página",
   "site/src/parts/notice.Say.copied: The notice is copied.": "Se copió el aviso.",
@@ -188,7 +189,6 @@
   "site/src/refusals.Say.name_is_counted: Someone of that name is already counted for {holder} on {date, date, long}, when this holder worked too. Correct that roll first, or add a nickname to tell them apart.": "Alguien con ese nombre ya cuenta para {holder} el {date, date, long}, cuando también trabajó quien es titular de este hogar. Corrija primero esa lista, o agregue un apodo para distinguirlos.",
   "site/src/refusals.Say.name_is_taken: Another household has that name. Add a second surname or a nickname to tell them apart.": "Otro hogar tiene ese nombre. Agregue el segundo apellido o un apodo para distinguirlos.",
   "site/src/refusals.Say.not_held_yet: A roll can’t be taken before its day.": "No se puede pasar lista antes del día de la faena.",
-  "site/src/refusals.Say.takes_back_exemption: That would charge someone for months of this year in which they were excused for age. A higher age can begin next January.": "Eso le cargaría a alguien meses de este año en que tuvo exención por edad. Una edad mayor puede empezar el próximo enero.",
   "site/src/refusals.Say.year_is_over: That year is over, so its rules are fixed.": "Ese año ya terminó, así que sus acuerdos están fijos.",
   "site/src/screens/account.Say.dispute: Dispute": "Reclamar",
   "site/src/screens/account.Say.dispute_whose: Dispute: {holder}": "Reclamar: {holder}",
@@ -277,6 +277,8 @@
   "site/src/screens/rules.Say.title: The assembly’s rules": "Acuerdos de la asamblea",
   "site/src/screens/rules.Say.to_come: Still to come": "Por venir",
   "site/src/screens/rules.Say.withdraw: Withdraw": "Retirar",
+  "site/src/screens/rules.Say.withdraw_accept: Withdraw the rules": "Retirar los acuerdos",
+  "site/src/screens/rules.Say.withdraw_question: Withdraw the rules for {year}?": "¿Retirar los acuerdos de {year}?",
   "site/src/screens/rules.Say.withdraw_year: Withdraw the rules for {year}": "Retirar los acuerdos de {year}",
   "site/src/screens/village.Say.add: Add a household": "Agregar un hogar",
   "site/src/screens/village.Say.as_of: How each household stands on {date, date, long}": "Cómo va cada hogar al {date, date, long}",

@@ -21,7 +21,6 @@ table Say                                     | text: Literal? {
   already_counted(worker: Text, holder: Text) | `{worker} is already counted for {holder} that day. One person’s day goes to one household.`
   year_is_over                                | `That year is over, so its rules are fixed.`
   agreed_in_future                            | `That assembly hasn’t been held yet.`
-  takes_back_exemption                        | `That would charge someone for months of this year in which they were excused for age. A higher age can begin next January.`
 }
 
 Say is translated
@@ -43,7 +42,6 @@ pub fn explain(refusal: Refusal) -> Text {
 pub fn explain_charter(refusal: CharterRefusal) -> Text {
   match refusal {
     :year_is_over => say(:year_is_over)
-    :takes_back_exemption => say(:takes_back_exemption)
     :agreed_in_future => say(:agreed_in_future)
   }
 }

@@ -2,7 +2,7 @@
 // can change it only through these methods, each of which has to keep the claims below.
 import json { Json }
 import time { Date, Year }
-import ./charter { Amendment, Charter, CharterRefusal, Rules }
+import ./charter { Amendment, Charter, Rules }
 import ./household {
   Details, Dispute, Household, HouseholdId, Period, Reason, are_apart, is_left_out,
 }
@@ -27,8 +27,11 @@ pub type Book {
   claim people.has_distinct_holders(@households)
   // Nobody's day is credited to two households, whatever is later done to the register.
   claim every _, workday in @workdays { people.counts_each_person_once(workday, @households) }
-  claim every method except [amend, withdraw] { identical(@charter, old @charter) }
+  claim every method except [amend, withdraw, adopt] { identical(@charter, old @charter) }
   claim every method except [
+    amend,
+    withdraw,
+    adopt,
     register,
     revise,
     unregister,
@@ -187,40 +190,117 @@ spec fn Book.keeps_exemptions_of(self, before: Book, today: Date) -> Bool {
   }
 }
 
+// Whether the register is as it was in `before`, but for the exemptions that are kept under
+// `rules`.
+spec fn Book.only_keeps_days_of(self, before: Book, rules: Rules, today: Date) -> Bool {
+  was = before.charter.governing(today.year)
+  @households.keys() == before.households.keys() and every id, household in before.households {
+    @households[id].only_keeps_days_of(household, was, rules, today)
+  }
+}
+
+// Those who would be given an exemption if these rules were to govern `year`.
+pub fn Book.elders_left_out_by(self, year: Year, rules: Rules, today: Date) -> List<HouseholdId> {
+  claim every id: HouseholdId {
+    result.has(id)
+      == (year == today.year and @households.has(id) and any date: Date {
+        is_left_out(@households[id], date, @charter.governing(year), rules, today)
+      })
+  }
+
+  if year != today.year { return [] }
+  was = @charter.rules_for(year)
+  @households.keys().filter(id => @households[id].exemption_to_keep(was, rules, today) is not none)
+}
+
 pub fn Book.amend(edit self, year: Year, amendment: Amendment, today: Date) {
   claim @agrees_with(old self, max(year, today.year))
   claim @keeps_exemptions_of(old self, today)
+  claim @only_keeps_days_of(old self, @charter.governing(today.year), today)
   claim @charter.keeps_amendments_of(old @charter, year)
   claim if succeeds { @charter.governing(year) == amendment.rules }
-  claim succeeds
-    == (year >= max(today.year, @charter.first_year)
-      and amendment.agreed_on <= today)
+  claim succeeds == (year >= max(today.year, @charter.first_year) and amendment.agreed_on <= today)
 
   var amended = copy @charter
   amended.amend(year, amendment, today)
-  @check_spares_elders(amended, today)
-  @charter = amended
+  @adopt(amended, today)
+  proof earlier_years_agree(self, old self, max(year, today.year), today)
 }
 
 pub fn Book.withdraw(edit self, year: Year, today: Date) {
   claim @agrees_with(old self, max(year, today.year))
   claim @keeps_exemptions_of(old self, today)
+  claim @only_keeps_days_of(old self, @charter.governing(today.year), today)
   claim @charter.keeps_amendments_of(old @charter, year)
   claim if succeeds { not @charter.amendments.has(year) }
   claim succeeds == (year >= today.year)
 
   var amended = copy @charter
   amended.withdraw(year, today)
-  @check_spares_elders(amended, today)
-  @charter = amended
+  @adopt(amended, today)
+  proof earlier_years_agree(self, old self, max(year, today.year), today)
 }
 
 // Rules for the year under way reach back to January. If they raised the age of exemption, an elder
 // could be charged for months in which they'd been told to stay home.
-fn Book.check_spares_elders(self, amended: Charter, today: Date) {
+fn Book.adopt(edit self, amended: Charter, today: Date) {
+  proved require amended.first_year == @charter.first_year
+  claim identical(@charter, amended)
+  claim @only_keeps_days_of(old self, amended.governing(today.year), today)
+
   (was, now) = (@charter.rules_for(today.year), amended.rules_for(today.year))
-  if @households.any((_, household) => household.loses_age_exemption(was, now, today)) {
-    fail CharterRefusal.takes_back_exemption
+  ids = @households.keys()
+  for at, id in ids {
+    invariant identical(self, Book { ..old self, households: @households })
+    invariant @households.keys() == ids
+    invariant every other, before in old @households {
+      if ids[..at].has(other) {
+        @households[other].only_keeps_days_of(before, was, now, today)
+      } else {
+        @households[other] == before
+      }
+    }
+
+    @households[id].keep_excused_days(was, now, today)
+  }
+
+  @charter = amended
+}
+
+proof fn earlier_years_agree(after: Book, before: Book, until: Year, today: Date) {
+  require after.only_keeps_days_of(before, after.charter.governing(today.year), today)
+  require identical(after.workdays, before.workdays)
+  require after.charter.first_year == before.charter.first_year
+  require every year: Year {
+    year >= until or after.charter.governing(year) == before.charter.governing(year)
+  }
+
+  claim after.agrees_with(before, until)
+
+  prove every id, household in before.households {
+    every period in after.households[id].periods {
+      household.periods.has(period) or period.from.year >= until
+    }
+  }
+
+  prove every id, household in before.households {
+    every date: Date {
+      if date.year < until {
+        behind(id, after.households[id], after.charter, after.workdays, date)
+          == behind(id, household, before.charter, before.workdays, date)
+      }
+    }
+  } by {
+    reckoning.later_exemptions_change_nothing(
+      id,
+      household,
+      after.households[id],
+      before.charter,
+      after.charter,
+      before.workdays,
+      date,
+      date.year + 1,
+    )
   }
 }
 
@@ -361,9 +441,7 @@ pub fn Book.replace_period(edit self, id: HouseholdId, before: Period?, after: P
 
   edit household = @households.get(id) else fail Refusal.gone
   if before is some(seen) and not household.periods.has(seen) { fail Refusal.changed }
-  household.periods.retain(period => period != before and period != after)
-  if after is some(period) { household.periods.push(period) }
-  household.periods.sort_by(period => period.from)
+  household.replace_period(before, after)
 }
 
 // A figure has one dispute at a time, so a second takes the place of the first.

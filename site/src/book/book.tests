@@ -155,17 +155,31 @@ test "a substitute has a name, or is a holder whom the register has" {
   expect book.mark(sunday, 1, :sent(:named(" ")), today) fails Refusal.name_is_blank
 }
 
-test "this year's age can be raised only if that takes nobody's exemption back" {
-  var book = book_of(quota_of(12), [Details { ..holder("Ana"), born: day("1960-03-10") }])
-  later = Amendment { rules: Rules { ..quota_of(12), excused_age: 70 }, agreed_on: sunday }
-  expect book.amend(2025, later, today) fails CharterRefusal.takes_back_exemption
-  book.amend(2025, later, day("2025-03-09"))
-
-  book.amend(2025, Amendment { ..later, rules: Rules { ..quota_of(12), excused_age: 60 } }, sunday)
-  expect book.withdraw(2025, sunday) fails CharterRefusal.takes_back_exemption
+const from_seventy = Amendment {
+  rules: Rules { ..quota_of(12), excused_age: 70 },
+  agreed_on: sunday,
 }
 
-test "an elder who wasn't a member at the time doesn't stop this year's age being raised" {
+test "a higher age keeps an exemption from the first day that age excused a member this year" {
+  elder = Details { ..holder("Ana"), born: day("1958-05-01") }
+  for (details, from) in [
+    (elder, "2025-01-01"),
+    (Details { ..elder, joined: day("2025-02-15") }, "2025-02-15"),
+    (Details { ..elder, left: day("2025-01-20") }, "2025-01-01"),
+    // This one is 65 today, the next has no birthday this year, and the last has just turned 70.
+    (Details { ..elder, born: day("1960-03-10") }, "2025-03-10"),
+    (Details { ..elder, born: day("1960-02-29") }, "2025-03-01"),
+    (Details { ..elder, born: day("1955-02-01") }, "2025-01-01"),
+  ] {
+    var book = book_of(quota_of(12), [details])
+    behind = book.behind_on(1, today)
+    book.amend(2025, from_seventy, today)
+    expect book.households[1].periods == [period(:age, from, "2025-03-10")]
+    expect book.behind_on(1, today) == behind
+  }
+}
+
+test "an elder who wasn't a member at the time gets no exemption from a higher age" {
   details = each(
     // This one left the year before, and the next left before turning 65.
     Details { ..holder("Ana"), born: day("1958-05-01"), left: day("2024-06-30") },
@@ -174,6 +188,6 @@ test "an elder who wasn't a member at the time doesn't stop this year's age bein
     Details { holder: "Ana", born: day("1955-02-01"), joined: day("2025-02-01") },
   )
   var book = book_of(quota_of(12), [details])
-  later = Amendment { rules: Rules { ..quota_of(12), excused_age: 70 }, agreed_on: sunday }
-  expect book.amend(2025, later, today) succeeds
+  expect book.amend(2025, from_seventy, today) succeeds
+  expect book.households[1].periods == []
 }

@@ -73,23 +73,42 @@ pub fn Household.is_elder_on(self, date: Date, rules: Rules) -> Bool {
   @details.born is some(born) and rules.excused_age is some(age) and age_on(born, date) >= age
 }
 
-// Whether a change of this year's rules would take back a day on which a member was excused for
-// age.
-pub fn Household.loses_age_exemption(self, was: Rules, now: Rules, today: Date) -> Bool {
-  claim result == any date: Date { is_left_out(self, date, was, now, today) }
+// If a change of this year's rules would take back a day on which a member was excused for age,
+// this is the exemption that keeps their days.
+pub fn Household.exemption_to_keep(self, was: Rules, now: Rules, today: Date) -> Period? {
+  claim (result is not none) == any date: Date { is_left_out(self, date, was, now, today) }
+  claim every period: Period { (result == period) == is_kept(period, self, was, now, today) }
 
-  born = @details.born else return false
+  born = try @details.born
   year = today.year
   birthday = Date.of(year, born.month, born.day) else Date { year, month: 3, day: 1 }
 
-  // A run of such days can begin only on one of these.
-  [Date { year, month: 1, day: 1 }, @details.joined, birthday].any(date => {
-    date.year == year
-      and date <= today
-      and @is_member_on(date)
-      and @is_elder_on(date, was)
-      and not @is_elder_on(date, now)
-  })
+  // Age first excused them as their year began, or else on their birthday.
+  start = max(Date { year, month: 1, day: 1 }, @details.joined)
+  from = if @is_elder_on(start, was) { start } else { birthday }
+  is_lost = from <= today
+    and @is_member_on(from)
+    and @is_elder_on(from, was)
+    and not @is_elder_on(from, now)
+  if is_lost { Period { reason: :age, from, until: today } } else { none }
+}
+
+pub fn Household.keep_excused_days(edit self, was: Rules, now: Rules, today: Date) {
+  claim @only_keeps_days_of(old self, was, now, today)
+
+  if @exemption_to_keep(was, now, today) is some(period) { @replace_period(none, period) }
+}
+
+// Adds a period, removes one, or puts one in the place of another.
+pub fn Household.replace_period(edit self, before: Period?, after: Period?) {
+  claim self == Household { ..old self, periods: @periods }
+  claim every period: Period {
+    @periods.has(period) == (period == after or (period != before and (old @periods).has(period)))
+  }
+
+  @periods.retain(period => period != before and period != after)
+  if after is some(period) { @periods.push(period) }
+  @periods.sort_by(period => period.from)
 }
 
 // Why the household is excused on a date, if it is. `rules` are those of that date's year.
@@ -137,7 +156,14 @@ pub spec fn is_member(household: Household, date: Date) -> Bool {
   household.details.joined <= date and not (household.details.left is some(last) and last < date)
 }
 
-// On this day of the year so far, a member is excused for age under `was` and not under `now`.
+// On this day of the year so far, a member is excused for age.
+spec fn is_spared(household: Household, date: Date, rules: Rules, today: Date) -> Bool {
+  date.year == today.year
+    and date <= today
+    and is_member(household, date)
+    and is_old_enough(household, date, rules)
+}
+
 pub spec fn is_left_out(
   household: Household,
   date: Date,
@@ -145,9 +171,34 @@ pub spec fn is_left_out(
   now: Rules,
   today: Date,
 ) -> Bool {
-  date.year == today.year
-    and date <= today
-    and is_member(household, date)
-    and is_old_enough(household, date, was)
-    and not is_old_enough(household, date, now)
+  is_spared(household, date, was, today) and not is_old_enough(household, date, now)
+}
+
+// The member would lose a day, and this runs from the first that they were spared, through today.
+spec fn is_kept(period: Period, household: Household, was: Rules, now: Rules, today: Date) -> Bool {
+  (any date: Date { is_left_out(household, date, was, now, today) })
+    and period.reason == :age
+    and period.note == ""
+    and period.until == today
+    and is_spared(household, period.from, was, today)
+    and every date: Date {
+      if is_spared(household, date, was, today) { period.from <= date }
+    }
+}
+
+// The only change since `before` is that the household has gained the exemption that it keeps.
+pub spec fn Household.only_keeps_days_of(
+  self,
+  before: Household,
+  was: Rules,
+  now: Rules,
+  today: Date,
+) -> Bool {
+  loses_no_day = every date: Date {
+    if is_left_out(before, date, was, now, today) { is_exempt(self, date, now) }
+  }
+
+  loses_no_day and self == Household { ..before, periods: @periods } and every period: Period {
+    @periods.has(period) == (before.periods.has(period) or is_kept(period, before, was, now, today))
+  }
 }

@@ -164,3 +164,39 @@ pub proof fn later_rules_change_nothing(
   claim behind(id, household, before, workdays, through)
     == behind(id, household, after, workdays, through)
 }
+
+// Nor does it depend on an exemption that begins later.
+pub proof fn later_exemptions_change_nothing(
+  id: HouseholdId,
+  was: Household,
+  now: Household,
+  before: Charter,
+  after: Charter,
+  workdays: Workdays,
+  through: Date,
+  year: Int,
+) {
+  require before.first_year == after.first_year and was.details == now.details
+  require year <= through.year + 1
+  require every other: Year {
+    other > through.year or before.governing(other) == after.governing(other)
+  }
+
+  require every date: Date {
+    rules = before.governing(date.year)
+    date > through or is_exempt(was, date, rules) == is_exempt(now, date, rules)
+  }
+
+  decreases year
+
+  claim behind_before(id, was, before, workdays, year, through)
+    == behind_before(id, now, after, workdays, year, through)
+
+  if year > before.first_year {
+    later_exemptions_change_nothing(id, was, now, before, after, workdays, through, year - 1)
+    rules = before.governing(year - 1)
+    prove days_due(was, rules, year - 1, through) == days_due(now, rules, year - 1, through)
+    prove days_fined(id, was, rules, workdays, year - 1, through)
+      == days_fined(id, now, rules, workdays, year - 1, through)
+  }
+}

@@ -1,8 +1,9 @@
 // Records the rules that an assembly has agreed.
 import messages
 import time { Date, Year }
-import ../book/charter { Amendment }
+import ../book/charter { Amendment, Rules }
 import ../desk
+import ../parts/kept_days { KeptDays }
 import ../refusals
 import ./form_dialog { FormDialog }
 import ./rules_fields { BadDraft, RulesDraft, RulesFields }
@@ -25,6 +26,8 @@ pub view AmendmentForm(on.close) {
   var agreed_on: Date? = desk.today
   var draft = RulesDraft.of(desk.book.charter.rules_for(desk.today.year + 1))
   var problem: Text? = none
+
+  live typed: Rules? = some(@draft.rules()) catch _ { none }
 
   fn pick_year(picked: Int) {
     @draft.rebase(desk.book.charter.rules_for(@year), desk.book.charter.rules_for(picked))
@@ -77,5 +80,6 @@ pub view AmendmentForm(on.close) {
       }
       if desk.book.charter.amendments.has(@year) { " {say(:replaces("{@year}"))}" }
     </p>
+    if @typed is some(rules) { <KeptDays year={@year} rules={rules}/> }
   </FormDialog>
 }

@@ -7,7 +7,9 @@ import widgets/toasts
 import ../book/charter { Era, Rules, months }
 import ../desk
 import ../forms/amendment_form { AmendmentForm }
+import ../forms/form_dialog { FormDialog }
 import ../layout { Layout }
+import ../parts/kept_days { KeptDays }
 import ../refusals
 import ../wording/rules
 
@@ -24,6 +26,8 @@ table Say                       | text: Literal? {
   over                          | `Fixed`
   withdraw                      | `Withdraw`
   withdraw_year(year: Text)     | `Withdraw the rules for {year}`
+  withdraw_question(year: Text) | `Withdraw the rules for {year}?`
+  withdraw_accept               | `Withdraw the rules`
   due_dates                     | `Days that fall due on the first of each month`
 }
 
@@ -51,7 +55,17 @@ fn years_of(era: Era) -> Text {
 }
 
 view EraCard(era: Era) {
+  var is_confirming = false
+
+  live earlier = desk.book.charter.rules_for(era.first_year - 1)
+
+  fn ask_to_withdraw() {
+    elders = desk.book.elders_left_out_by(era.first_year, @earlier, desk.today)
+    if elders.is_empty() { withdraw() } else { @is_confirming = true }
+  }
+
   fn withdraw() {
+    @is_confirming = false
     desk.withdraw(era.first_year) catch refusal {
       toasts.show(refusals.explain_charter(refusal), kind: :error)
     }
@@ -79,10 +93,21 @@ view EraCard(era: Era) {
           <button
             class="small"
             aria-label={say(:withdraw_year("{era.first_year}"))}
-            on.click={withdraw()}
+            on.click={ask_to_withdraw()}
           >
             {say(:withdraw)}
           </button>
+          if @is_confirming {
+            <FormDialog
+              title={say(:withdraw_question("{era.first_year}"))}
+              accept={say(:withdraw_accept)}
+              problem={none}
+              on.accept={withdraw()}
+              on.close={@is_confirming = false}
+            >
+              <KeptDays year={era.first_year} rules={@earlier}/>
+            </FormDialog>
+          }
         }
       </div>
     </div>

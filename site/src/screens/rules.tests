@@ -1,4 +1,4 @@
-import test_tabs { BrowserTab, css, wait }
+import test_tabs { BrowserTab, css, open_tab, wait }
 import ../book/charter { Age, Amendment, Rules }
 import ../book/fixtures { correct, day, new_book }
 import ../book/household { Details }
@@ -47,11 +47,41 @@ test "new rules for this year change this year, and leave last year as it was" {
 }
 
 test "new rules can't charge an elder for months in which they were excused" {
-  for age in ["70", ""] {
-    tab = el_sauz.open("/rules")
-    adopt(tab, "2027", "12", age)
-    expect tab.has_text(css("form .alert"), "A higher age can begin next January.")
-  }
+  tab = el_sauz.open("/")
+  (last_year, this_year) = (standings(tab, 2026), standings(tab, 2027))
+  tab.visit("/rules")
+  fill_in(tab, "2027", "12", each("70", ""))
+  expect named(tab) == ["Bruno Díaz"]
+  tab.click("Adopt the rules")
+  expect (standings(tab, 2026), standings(tab, 2027)) == (last_year, this_year)
+
+  tab.visit("/crew")
+  tab.type("Date", "2027-04-04")
+  expect tab.texts(css(".reserves li")).has("Bruno Díaz 2 days behind")
+}
+
+test "one Undo takes back a higher age and the exemptions that it gave" {
+  tab = el_sauz.open("/rules")
+  adopt(tab, "2027", "12", "70")
+  expect tab.has_text(css(".era:first-child"), "from the age of 70")
+  tab.click("Undo")
+  expect tab.has_text(css(".era:first-child"), "from the age of 65")
+  tab.visit("/households/2")
+  expect tab.texts(css(".periods li")) == []
+}
+
+test "those who are named follow the year that's picked, and another tab's changes" {
+  set_time_limit(120s)
+  (first, second) = (el_sauz.open("/rules"), open_tab("/households/5"))
+  fill_in(first, "2028", "12", "70")
+  expect named(first) == []
+  first.type("In force from January of", "2027")
+  second.click("Edit")
+  second.type("Date of birth", "1962-02-10")
+  second.click("Save")
+  expect named(first) == ["Bruno Díaz and Elena Soto"]
+  first.click("Adopt the rules")
+  expect second.texts(css(".periods li")).has("Excused for age February 10, 2027 to March 1, 2027")
 }
 
 test "rules for next year change nothing yet, and can be withdrawn" {
@@ -169,10 +199,9 @@ fn expect_irma_excused_through_today(tab: BrowserTab) {
 test "an age that was mistyped in a new book can be put right" {
   tab = open_with_irma(56)
   fill_in(tab, "2027", "12", "65")
-  was_named = named(tab)
+  expect named(tab) == ["Irma"]
   tab.click("Adopt the rules")
   expect tab.texts(css("form .alert")) == []
-  expect was_named == ["Irma"]
   expect_irma_excused_through_today(tab)
 }
 
