@@ -1,0 +1,57 @@
+// A book that has a marked roll from after the date on the device.
+import test_tabs { BrowserTab, css }
+import ./book/book { Book }
+import ./book/fixtures { day, new_book }
+import ./book/workday { Job, Mark }
+import ./el_sauz
+
+with test_tabs
+
+const roll = "/workdays/2028-02-06"
+
+const refusal =
+  "The book has a marked roll on February 6, 2028, so the rules of earlier years are fixed."
+
+// Ana is called for the date, and has this mark.
+fn book_with(date: Str, mark: Mark?) -> Book {
+  var kept = new_book(["Ana"])
+  kept.schedule(day(date), Job { kind: :road }, [1])
+  if mark is some(made) { kept.mark(day(date), 1, made, day(date)) }
+  kept
+}
+
+fn double_2027(tab: BrowserTab) {
+  tab.visit("/rules")
+  tab.click("Record new rules")
+  tab.type("In force from January of", "2027")
+  tab.type("Days owed each year", "24")
+  tab.click("Adopt the rules")
+}
+
+fn standing_of_ana(tab: BrowserTab) -> List<Text> {
+  tab.visit("/households/1")
+  tab.texts(css(".today"))
+}
+
+fn is_warned(tab: BrowserTab) -> Bool { tab.screen().contains("This device’s date may be wrong.") }
+
+test "a slow clock can't change a year that's over, until the later roll is deleted" {
+  tab = el_sauz.open_book(book_with("2028-02-06", :came), "/")
+  double_2027(tab)
+  expect tab.texts(css("form .alert")) == [refusal]
+  expect standing_of_ana(tab) == ["3 days behind"]
+  expect is_warned(tab)
+
+  tab.visit(roll)
+  tab.click("Delete")
+  tab.click("Delete the workday")
+  expect not is_warned(tab)
+  double_2027(tab)
+  expect standing_of_ana(tab) == ["6 days behind"]
+}
+
+test "a roll that's dated after today shows its marks" {
+  tab = el_sauz.open_book(book_with("2028-02-06", :came), roll)
+  expect tab.texts(css(".roll [aria-pressed=true]")) == ["Came"]
+  expect tab.texts(css(".stats dd")) == ["1", "0", "0", "0", "0"]
+}
