@@ -1,5 +1,5 @@
 // A book that has a marked roll from after the date on the device.
-import test_tabs { BrowserTab, css }
+import test_tabs { BrowserTab, css, open_blank_tab }
 import ./book/book { Book }
 import ./book/fixtures { day, new_book }
 import ./book/workday { Job, Mark }
@@ -54,4 +54,31 @@ test "a roll that's dated after today shows its marks" {
   tab = el_sauz.open_book(book_with("2028-02-06", :came), roll)
   expect tab.texts(css(".roll [aria-pressed=true]")) == ["Came"]
   expect tab.texts(css(".stats dd")) == ["1", "0", "0", "0", "0"]
+}
+
+test "every screen warns of a mark that's dated after today, and of nothing else" {
+  (date, mark) = (each("2027-03-01", "2027-03-02", "2028-02-06"), each(some(Mark.pardoned), none))
+  tab = el_sauz.open_book(book_with(date, mark), "/workdays/{date}")
+  is_ahead = date != "2027-03-01" and mark is not none
+  expect is_warned(tab) == is_ahead
+  for address in ["/", "/households/1", "/crew", "/workdays", "/account", "/rules", "/book"] {
+    tab.visit(address)
+    expect (address, is_warned(tab)) == (address, is_ahead)
+  }
+}
+
+// What the roll's own screen, the list of workdays and the first screen say of it.
+fn looks_of(tab: BrowserTab, date: Str, mark: Mark) -> List<Text> {
+  el_sauz.open_in(tab, book_with(date, mark), "/workdays/{date}")
+  var looks = tab.texts(css(".stats dd, .roll small, .roll [aria-pressed=true]"))
+  tab.visit("/workdays")
+  looks += tab.texts(css("tbody td:last-child"))
+  tab.visit("/")
+  looks + tab.texts(css(".agenda h2"))
+}
+
+test "a marked roll looks the same on either side of today" {
+  mark = each(Mark.came, :sent(:named("Beto")), :missed, :pardoned)
+  tab = open_blank_tab()
+  expect looks_of(tab, "2028-02-06", mark) == looks_of(tab, "2027-02-07", mark)
 }

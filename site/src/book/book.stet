@@ -179,6 +179,17 @@ spec fn Book.agrees_with(self, before: Book, until: Year) -> Bool {
   }
 }
 
+spec fn Book.has_marks_after(self, year: Year) -> Bool {
+  any date, workday in @workdays { date.year > year and not workday.marks.is_empty() }
+}
+
+// Whatever the clock says, a year is finished once a later year has a marked roll.
+spec fn Book.keeps_rules_of_finished_years(self, before: Book) -> Bool {
+  every year: Year {
+    if before.has_marks_after(year) { @charter.governing(year) == before.charter.governing(year) }
+  }
+}
+
 // Whether no member has become liable for a day, up to today, on which they weren't in `before`.
 spec fn Book.keeps_exemptions_of(self, before: Book, today: Date) -> Bool {
   every id, household in before.households {
@@ -215,11 +226,15 @@ pub fn Book.elders_left_out_by(self, year: Year, rules: Rules, today: Date) -> L
 
 pub fn Book.amend(edit self, year: Year, amendment: Amendment, today: Date) {
   claim @agrees_with(old self, max(year, today.year))
+  claim @keeps_rules_of_finished_years(old self)
   claim @keeps_exemptions_of(old self, today)
   claim @only_keeps_days_of(old self, @charter.governing(today.year), today)
   claim @charter.keeps_amendments_of(old @charter, year)
   claim if succeeds { @charter.governing(year) == amendment.rules }
-  claim succeeds == (year >= max(today.year, @charter.first_year) and amendment.agreed_on <= today)
+  claim succeeds
+    == (year >= max(today.year, @charter.first_year)
+      and amendment.agreed_on <= today
+      and not @has_marks_after(year))
 
   var amended = copy @charter
   amended.amend(year, amendment, today)
@@ -229,11 +244,12 @@ pub fn Book.amend(edit self, year: Year, amendment: Amendment, today: Date) {
 
 pub fn Book.withdraw(edit self, year: Year, today: Date) {
   claim @agrees_with(old self, max(year, today.year))
+  claim @keeps_rules_of_finished_years(old self)
   claim @keeps_exemptions_of(old self, today)
   claim @only_keeps_days_of(old self, @charter.governing(today.year), today)
   claim @charter.keeps_amendments_of(old @charter, year)
   claim if succeeds { not @charter.amendments.has(year) }
-  claim succeeds == (year >= today.year)
+  claim succeeds == (year >= today.year and not @has_marks_after(year))
 
   var amended = copy @charter
   amended.withdraw(year, today)

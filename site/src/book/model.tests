@@ -1,5 +1,6 @@
 // Compares the book with a tally that's kept the slow way, by walking through the calendar.
 import time { Date }
+import ./book { Book }
 import ./charter { Amendment, Rules }
 import ./fixtures { book_of, day, holder, quota_of }
 import ./household { Details, Period, Reason }
@@ -38,6 +39,16 @@ fn mark_for(choice: Choice) -> Mark {
     :sent_hired_hand => :sent(:named("Beto"))
     :sent_neighbor(neighbor) => :sent(:holder(neighbor))
   }
+}
+
+fn was_adopted(edit book: Book, agreed: Rules?, today: Date) -> Bool {
+  if agreed is some(rules) {
+    book.amend(today.year, Amendment { rules, agreed_on: today }, today) catch _ { return false }
+  } else {
+    book.withdraw(today.year, today) catch _ { return false }
+  }
+
+  true
 }
 
 // The second holder was born on the first of July, 1959.
@@ -91,13 +102,11 @@ test "the standings match a tally that's kept day by day" (steps: List<Step>) {
       :amend(agreed, fortnight) => {
         today = date_of(fortnight)
         was = rules_in(today.year, amendments)
-        if agreed is some(rules) {
-          book.amend(today.year, Amendment { rules, agreed_on: today }, today)
-          amendments[today.year] = rules
-        } else {
-          book.withdraw(today.year, today)
-          amendments.swap_remove(today.year)
-        }
+        is_finished = roll.any((key, _) => key.0.year > today.year)
+        expect was_adopted(edit book, agreed, today) == not is_finished
+        if is_finished { continue }
+        amendments.swap_remove(today.year)
+        if agreed is some(rules) { amendments[today.year] = rules }
 
         now = rules_in(today.year, amendments)
         had = first_day.through(today)
