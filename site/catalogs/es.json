@@ -126,9 +126,11 @@
   "site/src/parts/banners.Say.not_saved: This browser couldn’t save your last change. Download a copy of the book before you close the page.": "Este navegador no pudo guardar el último cambio. Descargue una copia del libro antes de cerrar la página.",
   "site/src/parts/banners.Say.noted: Noted": "Entendido",
   "site/src/parts/banners.Say.numbered: Two holders had the same name, so the later one is now {name}. Check whether they’re one person.": "Dos titulares tenían el mismo nombre, así que el más reciente ahora es {name}. Revise si son la misma persona.",
+  "site/src/parts/banners.Say.open_roll: Open that roll": "Abrir esa lista",
   "site/src/parts/banners.Say.start: Start your own book": "Empezar su libro",
   "site/src/parts/banners.Say.taken_off: {name} was counted for two households on {date, date, long}, so the mark for {holder} was taken off that roll.": "El día de {name} contaba para dos hogares el {date, date, long}, así que se quitó de esa lista lo anotado para {holder}.",
   "site/src/parts/banners.Say.unreadable: The book that’s saved in this browser can’t be read, so the example is shown in its place. Download it before you change anything.": "No se puede leer el libro guardado en este navegador, y en su lugar se muestra el ejemplo. Descárguelo antes de cambiar nada.",
+  "site/src/parts/banners.Say.wrong_clock: This device’s date may be wrong. It says {today, date, long}, but the book has a marked roll on {roll, date, long}.": "Puede que la fecha de este aparato esté mal. Dice {today, date, long}, pero el libro tiene una lista marcada del {roll, date, long}.",
   "site/src/parts/disputes.Say.correct: Open the household": "Abrir el hogar",
   "site/src/parts/disputes.Say.settle: Settled": "Aclarado",
   "site/src/parts/disputes.Say.settle_which: Settled: {figure}": "Aclarado: {figure}",
@@ -185,6 +187,7 @@
   "site/src/refusals.Say.date_is_taken: That date already has a workday.": "Ya hay una faena en esa fecha.",
   "site/src/refusals.Say.gone: That’s no longer in the book.": "Eso ya no está en el libro.",
   "site/src/refusals.Say.household_has_history: This household is on a roll, so it stays in the book. Give it a last day instead.": "Este hogar aparece en una lista, así que se queda en el libro. Mejor anote su último día.",
+  "site/src/refusals.Say.later_roll: The book has a marked roll on {date, date, long}, so the rules of earlier years are fixed.": "El libro tiene una lista marcada del {date, date, long}, así que los acuerdos de los años anteriores están fijos.",
   "site/src/refusals.Say.name_is_blank: Give the holder’s name.": "Indique el nombre de quien es titular.",
   "site/src/refusals.Say.name_is_counted: Someone of that name is already counted for {holder} on {date, date, long}, when this holder worked too. Correct that roll first, or add a nickname to tell them apart.": "Alguien con ese nombre ya cuenta para {holder} el {date, date, long}, cuando también trabajó quien es titular de este hogar. Corrija primero esa lista, o agregue un apodo para distinguirlos.",
   "site/src/refusals.Say.name_is_taken: Another household has that name. Add a second surname or a nickname to tell them apart.": "Otro hogar tiene ese nombre. Agregue el segundo apellido o un apodo para distinguirlos.",
@@ -258,6 +261,7 @@
   "site/src/screens/roll.Say.everyone: Whole village": "Toda la comunidad",
   "site/src/screens/roll.Say.exempt: Exempt on this date": "Con exención en esta fecha",
   "site/src/screens/roll.Say.listed: On the roll": "En la lista",
+  "site/src/screens/roll.Say.marked_ahead: These marks can’t be changed before their day. If this workday’s date is wrong, move it to a past date or delete it.": "Lo marcado no se puede cambiar antes de su día. Si la fecha de esta faena está mal, pásela a una fecha pasada o bórrela.",
   "site/src/screens/roll.Say.missed: Missed": "Faltó",
   "site/src/screens/roll.Say.nobody: No household to show.": "No hay hogares que mostrar.",
   "site/src/screens/roll.Say.not_yet: The roll can be taken from the day itself. Until then, you can change who’s called.": "Se puede pasar lista desde el día de la faena. Mientras tanto, puede cambiar a quién se cita.",

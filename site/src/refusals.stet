@@ -20,6 +20,7 @@ table Say                                     | text: Literal? {
   changed                                     | `This has been changed in another tab, so nothing was saved. Open it again to see how it stands.`
   already_counted(worker: Text, holder: Text) | `{worker} is already counted for {holder} that day. One person’s day goes to one household.`
   year_is_over                                | `That year is over, so its rules are fixed.`
+  later_roll(date: Date)                      | `The book has a marked roll on {date, date, long}, so the rules of earlier years are fixed.`
   agreed_in_future                            | `That assembly hasn’t been held yet.`
 }
 
@@ -42,6 +43,7 @@ pub fn explain(refusal: Refusal) -> Text {
 pub fn explain_charter(refusal: CharterRefusal) -> Text {
   match refusal {
     :year_is_over => say(:year_is_over)
+    :later_roll(date) => say(:later_roll(date))
     :agreed_in_future => say(:agreed_in_future)
   }
 }

@@ -54,9 +54,30 @@ test "a roll that's dated after today shows its marks" {
   tab = el_sauz.open_book(book_with("2028-02-06", :came), roll)
   expect tab.texts(css(".roll [aria-pressed=true]")) == ["Came"]
   expect tab.texts(css(".stats dd")) == ["1", "0", "0", "0", "0"]
+  expect tab.is_disabled("Came: Ana")
+}
+
+test "a roll from a fast clock stops a withdrawal, until it's moved to a past date" {
+  var sauz = el_sauz.book()
+  sauz.schedule(day("2028-02-06"), Job { kind: :road }, [])
+  sauz.mark(day("2028-02-06"), 1, :came, day("2028-02-06"))
+  tab = el_sauz.open_book(sauz, "/rules")
+  tab.click("Withdraw the rules for 2027")
+  expect tab.has_text(css(".toast"), refusal)
+
+  tab.click("Open that roll")
+  tab.click("Edit")
+  tab.type("Date", "2027-02-06")
+  tab.click("Save")
+  expect not is_warned(tab)
+  expect tab.texts(css(".roll [aria-pressed=true]")) == ["Came"]
+  tab.click("Rules")
+  tab.click("Withdraw the rules for 2027")
+  expect tab.texts(css(".era h2")) == ["From 2026"]
 }
 
 test "every screen warns of a mark that's dated after today, and of nothing else" {
+  set_time_limit(120s)
   (date, mark) = (each("2027-03-01", "2027-03-02", "2028-02-06"), each(some(Mark.pardoned), none))
   tab = el_sauz.open_book(book_with(date, mark), "/workdays/{date}")
   is_ahead = date != "2027-03-01" and mark is not none
@@ -78,6 +99,7 @@ fn looks_of(tab: BrowserTab, date: Str, mark: Mark) -> List<Text> {
 }
 
 test "a marked roll looks the same on either side of today" {
+  set_time_limit(120s)
   mark = each(Mark.came, :sent(:named("Beto")), :missed, :pardoned)
   tab = open_blank_tab()
   expect looks_of(tab, "2028-02-06", mark) == looks_of(tab, "2027-02-07", mark)

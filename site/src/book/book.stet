@@ -2,7 +2,7 @@
 // can change it only through these methods, each of which has to keep the claims below.
 import json { Json }
 import time { Date, Year }
-import ./charter { Amendment, Charter, Rules }
+import ./charter { Amendment, Charter, CharterRefusal, Rules }
 import ./household {
   Details, Dispute, Household, HouseholdId, Period, Reason, are_apart, is_left_out,
 }
@@ -236,6 +236,7 @@ pub fn Book.amend(edit self, year: Year, amendment: Amendment, today: Date) {
       and amendment.agreed_on <= today
       and not @has_marks_after(year))
 
+  @check_no_later_roll(year)
   var amended = copy @charter
   amended.amend(year, amendment, today)
   @adopt(amended, today)
@@ -251,10 +252,20 @@ pub fn Book.withdraw(edit self, year: Year, today: Date) {
   claim if succeeds { not @charter.amendments.has(year) }
   claim succeeds == (year >= today.year and not @has_marks_after(year))
 
+  @check_no_later_roll(year)
   var amended = copy @charter
   amended.withdraw(year, today)
   @adopt(amended, today)
   proof earlier_years_agree(self, old self, max(year, today.year), today)
+}
+
+// A slow clock can make a year that's over look like the one under way.
+fn Book.check_no_later_roll(self, year: Year) {
+  claim fails == @has_marks_after(year)
+
+  if @latest_marked_roll() is some(date) and year < date.year {
+    fail CharterRefusal.later_roll(date)
+  }
 }
 
 // Rules for the year under way reach back to January. If they raised the age of exemption, an elder
@@ -511,6 +522,23 @@ spec fn Book.keeps_workdays_of(self, before: Book, but: Date) -> Bool {
 
 spec fn Book.is_date_free(self, date: Date) -> Bool {
   date.year >= @charter.first_year and not @workdays.has(date)
+}
+
+pub fn Book.latest_marked_roll(self) -> Date? {
+  claim if result is some(latest) {
+    @workdays.has(latest) and not @workdays[latest].marks.is_empty()
+  }
+
+  claim every date, workday in @workdays {
+    workday.marks.is_empty() or (result is some(latest) and date <= latest)
+  }
+
+  @workdays.keys().filter(date => not @workdays[date].marks.is_empty()).max()
+}
+
+// A workday whose roll is marked has been held, whatever the clock says.
+pub fn Book.is_upcoming(self, date: Date, today: Date) -> Bool {
+  date > today and @workdays.get(date) is some(workday) and workday.marks.is_empty()
 }
 
 pub fn Book.check_date_is_free(self, date: Date) {

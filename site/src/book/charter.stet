@@ -48,7 +48,7 @@ pub type Charter {
 
 pub Charter is Json
 
-pub type CharterRefusal = year_is_over | agreed_in_future
+pub type CharterRefusal = year_is_over | agreed_in_future | later_roll(Date)
 
 pub fn Charter.new(first_year: Year, first_rules: Rules) -> Charter {
   Charter { first_year, first_rules, amendments: Map() }

@@ -31,7 +31,8 @@ fn name_some(ids: [HouseholdId]) -> Text {
 }
 
 pub view Agenda() {
-  live upcoming = desk.book.workdays.keys().filter(date => date > desk.today).min()
+  live upcoming =
+    desk.book.workdays.keys().filter(date => desk.book.is_upcoming(date, desk.today)).min()
 
   <div class="agenda">
     if @upcoming is some(date) { <Upcoming date={date}/> } else { <NextInLine/> }

@@ -5,15 +5,17 @@ import ../desk
 import ../forms/new_book_form { NewBookForm }
 import ./rescue { RescueButton }
 
-table Say              | text: Literal? {
-  example              | `A made-up village’s faenas, or days of shared work. Try anything you like.`
-  start                | `Start your own book`
-  unreadable           | `The book that’s saved in this browser can’t be read, so the example is shown in its place. Download it before you change anything.`
-  not_saved            | `This browser couldn’t save your last change. Download a copy of the book before you close the page.`
-  keeping              | `Go to the copies`
+table Say                              | text: Literal? {
+  example                              | `A made-up village’s faenas, or days of shared work. Try anything you like.`
+  start                                | `Start your own book`
+  unreadable                           | `The book that’s saved in this browser can’t be read, so the example is shown in its place. Download it before you change anything.`
+  not_saved                            | `This browser couldn’t save your last change. Download a copy of the book before you close the page.`
+  keeping                              | `Go to the copies`
   taken_off(name: Text, date: Date, holder: Text) | `{name} was counted for two households on {date, date, long}, so the mark for {holder} was taken off that roll.`
-  numbered(name: Text) | `Two holders had the same name, so the later one is now {name}. Check whether they’re one person.`
-  noted                | `Noted`
+  numbered(name: Text)                 | `Two holders had the same name, so the later one is now {name}. Check whether they’re one person.`
+  wrong_clock(today: Date, roll: Date) | `This device’s date may be wrong. It says {today, date, long}, but the book has a marked roll on {roll, date, long}.`
+  open_roll                            | `Open that roll`
+  noted                                | `Noted`
 }
 
 Say is translated
@@ -38,8 +40,18 @@ pub view Banners() {
       <button class="small" on.click={@is_starting = true}>{say(:start)}</button>
     </p>
   }
+  <ClockBanner/>
   <MendedBanner/>
   if @is_starting { <NewBookForm on.close={@is_starting = false}/> }
+}
+
+view ClockBanner() {
+  if desk.book.latest_marked_roll() is some(date) and date > desk.today {
+    <p class="banner danger" role="alert">
+      <span>{say(:wrong_clock(desk.today, date))}</span>
+      <a class="button small" href="/workdays/{date}">{say(:open_roll)}</a>
+    </p>
+  }
 }
 
 view MendedBanner() {

@@ -6,7 +6,7 @@ li > label, li > .segmented { flex: none; }
 .who a:hover { text-decoration: underline; }
 
 .segmented button { min-height: 2.25rem; padding-inline: 0.875rem; }
-.segmented [aria-pressed="true"] { background: var(--ahead); color: var(--background); }
+.segmented [aria-pressed="true"] { background: var(--ahead); color: var(--background); opacity: 1; }
 .segmented .choice-missed[aria-pressed="true"] { background: var(--behind); }
 .segmented .choice-pardoned[aria-pressed="true"] { background: var(--excused); }
 

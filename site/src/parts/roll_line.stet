@@ -41,10 +41,15 @@ fn label(choice: Choice) -> Text {
   }
 }
 
+// A mark is shown even if a wrong clock puts its day in the future.
+fn shows_call_box(date: Date, workday: Workday, id: HouseholdId) -> Bool {
+  date > desk.today and not workday.marks.has(id)
+}
+
 // What's worth saying under the holder's name.
 fn notes(date: Date, workday: Workday, id: HouseholdId) -> List<Text> {
   var said = List<Text>()
-  if workday.called.has(id) and date <= desk.today { said.push(say(:called)) }
+  if workday.called.has(id) and not shows_call_box(date, workday, id) { said.push(say(:called)) }
   if workday.marks.get(id) is some(:sent(worker)) {
     said.push(say(:sent_whom(desk.book.name_of(worker))))
   }
@@ -73,7 +78,7 @@ pub view RollLine(date: Date, workday: Workday, id: HouseholdId) {
       </span>
       <small>{notes(date, workday, id).join(" · ")}</small>
     </div>
-    if date > desk.today {
+    if shows_call_box(date, workday, id) {
       <CallBox date={date} id={id} is_called={workday.called.has(id)}/>
     } else {
       <Choices
@@ -127,7 +132,7 @@ view Choices(date: Date, id: HouseholdId, chosen: Choice?, is_exempt: Bool) {
         class="choice-{choice.name}"
         aria-label="{label(choice)}: {desk.book.holder_of(id)}"
         aria-pressed={choice == chosen}
-        disabled={is_exempt and choice == :missed and choice != chosen}
+        disabled={date > desk.today or (is_exempt and choice == :missed and choice != chosen)}
         on.click={press(choice)}
       >
         {label(choice)}

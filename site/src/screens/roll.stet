@@ -36,6 +36,7 @@ table Say         | text: Literal? {
   nobody          | `No household to show.`
   exempt          | `Exempt on this date`
   not_yet         | `The roll can be taken from the day itself. Until then, you can change who’s called.`
+  marked_ahead    | `These marks can’t be changed before their day. If this workday’s date is wrong, move it to a past date or delete it.`
 }
 
 Say is translated
@@ -44,10 +45,11 @@ pub view RollScreen(date: Date) at "/workdays/{date}" in Layout {
   if desk.book.workdays.get(date) is some(workday) {
     <title>"{words.job(workday.job)} · {locale.date(date)}"</title>
     <Heading date={date} workday={workday}/>
-    if date <= desk.today {
-      <Counts workday={workday}/>
-    } else {
+    if desk.book.is_upcoming(date, desk.today) {
       <p class="muted">{say(:not_yet)}</p>
+    } else {
+      if date > desk.today { <p class="muted">{say(:marked_ahead)}</p> }
+      <Counts workday={workday}/>
     }
     if date >= desk.today and not workday.called.is_empty() {
       <Notice date={date} workday={workday}/>

@@ -93,7 +93,7 @@ pub view WorkdayList() at "/workdays" in Layout {
 view RollStatus(date: Date, workday: Workday) {
   awaited = workday.awaited().size
 
-  if date > desk.today {
+  if desk.book.is_upcoming(date, desk.today) {
     <span class="badge primary">{say(:upcoming)}</span>
   } else if awaited > 0 {
     <span class="badge warning">{say(:awaited(awaited))}</span>
