@@ -1,4 +1,6 @@
 import test_tabs { BrowserTab, css }
+import ../book/fixtures { correct, new_book }
+import ../book/household { Details }
 import ../el_sauz
 
 with test_tabs
@@ -75,4 +77,52 @@ test "a crew needs a size, and a date that hasn't passed" {
     expect tab.is_visible("Say how many households the job needs.")
     expect tab.is_disabled("Call this crew")
   }
+}
+
+const six: [Str] = ["Ana", "Beto", "Cruz", "Dora", "Eva", "Fito"]
+
+fn plan_two(tab: BrowserTab, date: Str) {
+  tab.click("Next crew")
+  tab.type("Date", date)
+  tab.type("Households needed", "2")
+}
+
+fn call_two(tab: BrowserTab, date: Str) -> List<Text> {
+  plan_two(tab, date)
+  tab.click("Call this crew")
+  tab.texts(css(".roll a"))
+}
+
+test "jobs that are planned ahead go round the households that are level" {
+  set_time_limit(120s)
+  tab = el_sauz.open_book(new_book(six), "/crew")
+  expect call_two(tab, "2027-04-04") == ["Ana", "Beto"]
+  expect call_two(tab, "2027-03-07") == ["Cruz", "Dora"]
+  expect call_two(tab, "2027-03-21") == ["Eva", "Fito"]
+  plan_two(tab, "2027-04-18")
+  expect tab.texts(css(".crew li > :not(button)")) == [
+    "Ana Hasn’t worked yet Already called for Apr 4, 2027",
+    "4 days behind",
+    "Beto Hasn’t worked yet Already called for Apr 4, 2027",
+    "4 days behind",
+  ]
+}
+
+test "a household that's further behind comes first, though it has a call waiting" {
+  set_time_limit(120s)
+  var book = new_book(six)
+  correct(edit book, 1, Details { ..book.households[1].details, opening: 2 })
+  tab = el_sauz.open_book(book, "/crew")
+  expect call_two(tab, "2027-03-07") == ["Ana", "Beto"]
+  plan_two(tab, "2027-03-21")
+  expect tab.texts(css(".crew li > :not(button)")) == [
+    "Ana Hasn’t worked yet Already called for Mar 7, 2027",
+    "5 days behind",
+    "Cruz Hasn’t worked yet",
+    "3 days behind",
+  ]
+
+  tab.click("Call this crew")
+  plan_two(tab, "2027-04-04")
+  expect tab.is_visible("Already called for Mar 7, 2027 and Mar 21, 2027")
 }
