@@ -13,7 +13,7 @@ pub data Proposal { crew: List<Candidate>, reserves: List<Candidate> }
 
 // What a crew is wanted for. `passed_over` has those who've told the secretary that they can't
 // come.
-pub data Request { date: Date, size: Size, passed_over: Set<HouseholdId> = Set() }
+pub data Request { date: Date, size: Size, today: Date, passed_over: Set<HouseholdId> = Set() }
 
 const first_crew_size = 6
 
@@ -23,7 +23,8 @@ pub fn usual_request(book: Book, today: Date) -> Request {
   while date.weekday() != 7 or book.workdays.has(date) { date = date.plus_days(1) else break }
 
   latest = book.workdays.keys().filter(held => not book.workdays[held].called.is_empty()).max()
-  Request { date, size: latest.map(held => book.workdays[held].called.size) else first_crew_size }
+  size = latest.map(held => book.workdays[held].called.size) else first_crew_size
+  Request { date, size, today }
 }
 
 // Why a household can't be called, or none if it's available.
@@ -80,7 +81,7 @@ pub fn propose(book: Book, request: Request) -> Proposal {
   claim is_roster(result.crew + result.reserves, book, request)
   claim result.crew.size == min(request.size, result.crew.size + result.reserves.size)
   claim is_furthest_behind_first(result.crew + result.reserves)
-  claim breaks_ties_fairly(result.crew + result.reserves)
+  claim breaks_ties_fairly(result.crew + result.reserves, book, request.today)
 
   // Nobody is called while they're excused, or while someone who owes more is left at home.
   claim every called in result.crew {
@@ -169,12 +170,24 @@ spec fn is_last_worked(last: Date?, book: Book, id: HouseholdId, before: Date) -
   }
 }
 
-spec fn breaks_ties_fairly(list: [Candidate]) -> Bool {
+spec fn is_waiting(book: Book, id: HouseholdId, date: Date, today: Date) -> Bool {
+  date >= today
+    and book.workdays.get(date) is some(workday)
+    and workday.called.has(id)
+    and not workday.marks.has(id)
+}
+
+spec fn calls_waiting(book: Book, id: HouseholdId, today: Date) -> Int {
+  book.workdays.keys().count(date => is_waiting(book, id, date, today))
+}
+
+spec fn breaks_ties_fairly(list: [Candidate], book: Book, today: Date) -> Bool {
   every later in 0..list.size {
     every earlier in 0..later {
       (first, second) = (list[earlier], list[later])
-      if first.behind == second.behind {
-        match (first.last_worked, second.last_worked) {
+      more_calls = calls_waiting(book, second.id, today) - calls_waiting(book, first.id, today)
+      if first.behind == second.behind and more_calls <= 0 {
+        more_calls == 0 and match (first.last_worked, second.last_worked) {
           (none, none) => first.id < second.id
           (none, some(_)) => true
           (some(_), none) => false

@@ -3,6 +3,7 @@ import ./household { Details }
 import ./workday { Job, Mark }
 
 const date = day("2024-06-16")
+const today = day("2024-06-10")
 
 fn owing(openings: [Int]) -> Book {
   var book = book_of(quota_of(0), [])
@@ -21,7 +22,7 @@ fn log(edit book: Book, on: Str, id: HouseholdId, mark: Mark) {
 fn ids(candidates: [Candidate]) -> List<Int> { candidates.map(candidate => Int(candidate.id)) }
 
 test "those furthest behind are called, and the rest wait in order" {
-  proposal = propose(owing([1, 5, -2, 3]), Request { date, size: 2 })
+  proposal = propose(owing([1, 5, -2, 3]), Request { date, size: 2, today })
   expect (ids(proposal.crew), ids(proposal.reserves)) == ([2, 4], [1, 3])
 }
 
@@ -29,7 +30,7 @@ test "a tie goes to whoever has gone longest without working, and then by the re
   var book = owing([3, 3, 2, 2])
   log(edit book, "2024-04-07", 1, :came)
   log(edit book, "2024-03-03", 2, :came)
-  expect ids(propose(book, Request { date, size: 4 }).crew) == [3, 4, 2, 1]
+  expect ids(propose(book, Request { date, size: 4, today }).crew) == [3, 4, 2, 1]
 }
 
 test "a crew is short if too few are available, and says why" {
@@ -38,7 +39,7 @@ test "a crew is short if too few are available, and says why" {
   book.replace_period(2, none, period(:away, "2024-01-01", "2024-06-16"))
   correct(edit book, 3, Details { ..holder("Gone"), left: day("2024-06-15") })
   log(edit book, "2024-06-02", 4, :came)
-  request = Request { date, size: 3, passed_over: Set.of([5]) }
+  request = Request { date, size: 3, today, passed_over: Set.of([5]) }
 
   expect ids(propose(book, request).crew) == [6]
   expect book.households.keys().filter_map(id => obstacle(book, id, request))
@@ -51,16 +52,33 @@ test "a rest follows work or a standing call, but not a day that was missed" {
   log(edit book, "2024-06-09", 2, :missed)
   book.schedule(day("2024-06-30"), Job { kind: :ditch }, [3])
   book.schedule(day("2024-07-01"), Job { kind: :ditch }, [4])
-  expect ids(propose(book, Request { date, size: 4 }).crew) == [2, 4, 1]
+  expect ids(propose(book, Request { date, size: 4, today }).crew) == [2, 4, 1]
 }
 
 test "an empty village, and a date far ahead" {
-  expect propose(owing([]), Request { date, size: 5 }).crew == []
+  expect propose(owing([]), Request { date, size: 5, today }).crew == []
   book = book_of(quota_of(1), [holder("Ana")])
-  expect propose(book, Request { date: day("9999-12-31"), size: 1 }).crew[0].behind == 7976
+  expect propose(book, Request { date: day("9999-12-31"), size: 1, today }).crew[0].behind == 7976
 }
 
 test "a year that's mistyped as 9027 doesn't hold up a large village" {
   book = owing(List.filled(1000, 0))
-  expect propose(book, Request { date: day("9027-04-04"), size: 2 }).crew.size == 2
+  expect propose(book, Request { date: day("9027-04-04"), size: 2, today }).crew.size == 2
+}
+
+type MonthsAhead = Int where 1 <= it <= 24
+type CrewSize = Int where 1 <= it <= 6
+
+test "however jobs are planned ahead, no level household has two calls more than another" (
+  jobs: List<(MonthsAhead, CrewSize)>,
+) {
+  var book = owing([0, 0, 0, 0, 0, 0]), calls = List.filled(6, 0)
+  for (month, size) in jobs {
+    planned = today.plus_months(month) else panic("the date is in range")
+    if book.workdays.has(planned) { continue }
+    called = propose(book, Request { date: planned, size, today }).crew.map(member => member.id)
+    book.schedule(planned, Job { kind: :road }, called)
+    for id in called { calls[id - 1] += 1 }
+    expect calls.all(one => calls.all(other => one <= other + 1))
+  }
 }

@@ -62,7 +62,8 @@ fn play_out(today: Date) -> Book {
   dates = sundays.reversed().chunks(2).map(pair => pair[0]).reversed()
   for at, date in dates {
     size = if date.year < first_year + 2 { 4 } else { 5 }
-    called = crew.propose(book, Request { date, size }).crew.map(candidate => candidate.id)
+    called =
+      crew.propose(book, Request { date, size, today: date }).crew.map(candidate => candidate.id)
     book.schedule(date, jobs[at % jobs.size], called)
 
     // The latest roll is left half taken, for a visitor to finish.

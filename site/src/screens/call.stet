@@ -80,7 +80,7 @@ view Outcome(date: Date?, size: Int?, job: Job) {
 view Proposed(date: Date, size: Size, job: Job) {
   var passed_over = Set<HouseholdId>()
 
-  live request = Request { date, size, passed_over: @passed_over }
+  live request = Request { date, size, today: desk.today, passed_over: @passed_over }
   live proposal = crew.propose(desk.book, @request)
 
   fn call_crew() {
