@@ -205,7 +205,7 @@
   "site/src/screens/account.Say.through: Counted up to {date, date, long}": "Con corte al {date, date, long}",
   "site/src/screens/account.Say.title: Account": "Informe",
   "site/src/screens/account.Say.unmarked: {count, plural, one {# roll isn’t} other {# rolls aren’t}} finished, so some days may be missing.": "{count, plural, one {Hay # lista} other {Hay # listas}} sin terminar, así que pueden faltar días.",
-  "site/src/screens/call.Say.as_of: Standings are as they’ll be on that day. A tie goes to whoever has gone longest without working.": "Los saldos son los de ese día. En un empate va primero quien lleva más tiempo sin trabajar.",
+  "site/src/screens/call.Say.as_of: Standings are as they’ll be on that day. A tie goes to whoever has fewer calls waiting, and then to whoever has gone longest without working.": "Los saldos son los de ese día. En un empate va primero quien tiene menos citas pendientes, y luego quien lleva más tiempo sin trabajar.",
   "site/src/screens/call.Say.call: Call this crew": "Citar a esta cuadrilla",
   "site/src/screens/call.Say.cannot_come: Can’t come": "No puede",
   "site/src/screens/call.Say.job: The job": "El trabajo",
@@ -225,6 +225,7 @@
   "site/src/screens/call.Say.subtitle: Of the households that are available, those furthest behind come first.": "De los hogares disponibles, van primero los que más deben.",
   "site/src/screens/call.Say.title: Next crew": "Cuadrilla",
   "site/src/screens/call.Say.unavailable: Not available": "No disponibles",
+  "site/src/screens/call.Say.waiting: Already called for {dates}": "Ya tiene cita para: {dates}",
   "site/src/screens/household.Say.age: Aged {years}": "{years} años",
   "site/src/screens/household.Say.dates: The dates behind {year}": "Las fechas de {year}",
   "site/src/screens/household.Say.edit_details: Edit": "Editar",

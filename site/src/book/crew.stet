@@ -6,7 +6,7 @@ import ./reckoning { behind, is_liable }
 
 pub type Obstacle = not_a_member | absent(Reason) | resting(Date) | passed_over
 
-pub data Candidate { key id: HouseholdId, behind: Int, last_worked: Date? }
+pub data Candidate { key id: HouseholdId, behind: Int, waiting: List<Date>, last_worked: Date? }
 
 // `reserves` are the other available households, in the order that they'd be called.
 pub data Proposal { crew: List<Candidate>, reserves: List<Candidate> }
@@ -55,6 +55,18 @@ fn last_worked(book: Book, id: HouseholdId, before: Date) -> Date? {
     .max()
 }
 
+// The dates, from today on, for which the household is called and has no mark.
+fn waiting_calls(book: Book, id: HouseholdId, today: Date) -> List<Date> {
+  claim result.size == calls_waiting(book, id, today)
+  claim are_waiting_calls(result, book, id, today)
+
+  book.workdays.keys()
+    .filter(date => {
+      date >= today and book.workdays[date].called.has(id) and not book.workdays[date].marks.has(id)
+    })
+    .sorted()
+}
+
 fn candidates(book: Book, request: Request) -> List<Candidate> {
   claim is_roster(result, book, request)
 
@@ -64,6 +76,7 @@ fn candidates(book: Book, request: Request) -> List<Candidate> {
       found.push(Candidate {
         id,
         behind: book.behind_on(id, request.date),
+        waiting: waiting_calls(book, id, request.today),
         last_worked: last_worked(book, id, request.date),
       })
     }
@@ -72,9 +85,10 @@ fn candidates(book: Book, request: Request) -> List<Candidate> {
   found
 }
 
-// A tie goes to whoever has gone longest without working, and then by the order of the register.
-fn Candidate.rank(self) -> (Int, Int, Int) {
-  (-@behind, @last_worked?.day_number() else Int.min_value(), @id)
+// A tie goes to whoever has fewer calls waiting, then to whoever has gone longest without working,
+// and then by the order of the register.
+fn Candidate.rank(self) -> (Int, Int, Int, Int) {
+  (-@behind, @waiting.size, @last_worked?.day_number() else Int.min_value(), @id)
 }
 
 pub fn propose(book: Book, request: Request) -> Proposal {
@@ -133,6 +147,8 @@ spec fn is_roster(list: [Candidate], book: Book, request: Request) -> Bool {
     book.households.has(candidate.id)
       and is_available(book, candidate.id, request)
       and candidate.behind == standing(book, candidate.id, request)
+      and candidate.waiting.size == calls_waiting(book, candidate.id, request.today)
+      and are_waiting_calls(candidate.waiting, book, candidate.id, request.today)
       and is_last_worked(candidate.last_worked, book, candidate.id, request.date)
   }
 
@@ -179,6 +195,12 @@ spec fn is_waiting(book: Book, id: HouseholdId, date: Date, today: Date) -> Bool
 
 spec fn calls_waiting(book: Book, id: HouseholdId, today: Date) -> Int {
   book.workdays.keys().count(date => is_waiting(book, id, date, today))
+}
+
+spec fn are_waiting_calls(dates: [Date], book: Book, id: HouseholdId, today: Date) -> Bool {
+  opaque
+
+  every date: Date { dates.has(date) == is_waiting(book, id, date, today) }
 }
 
 spec fn breaks_ties_fairly(list: [Candidate], book: Book, today: Date) -> Bool {

@@ -33,6 +33,18 @@ test "a tie goes to whoever has gone longest without working, and then by the re
   expect ids(propose(book, Request { date, size: 4, today }).crew) == [3, 4, 2, 1]
 }
 
+test "a call waits from today on, until it's marked, and counts before the last day worked" {
+  var book = owing([0, 0, 0, 1])
+  book.schedule(day("2024-06-09"), Job { kind: :road }, [2])
+  book.schedule(today, Job { kind: :road }, [1, 3, 4])
+  log(edit book, "{today}", 3, :pardoned)
+  log(edit book, "{today}", 4, :came)
+  crew = propose(book, Request { date: day("2024-08-04"), size: 4, today }).crew
+  expect ids(crew) == [2, 3, 4, 1]
+  expect crew[3].waiting == [today]
+  expect crew.all(member => member.behind == 0)
+}
+
 test "a crew is short if too few are available, and says why" {
   var book = owing([9, 9, 9, 9, 9, 0])
   book.replace_period(1, none, period(:office, "2024-06-16", ""))

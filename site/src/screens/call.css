@@ -2,6 +2,7 @@
 .others { margin-top: 1.5rem; }
 
 .crew { counter-reset: place; }
+.crew small { white-space: normal; }
 
 .crew li::before {
   counter-increment: place;

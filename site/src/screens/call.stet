@@ -1,5 +1,6 @@
 // Proposes a crew for the next job, and calls it.
 import icons { Icon }
+import locale
 import messages
 import router
 import time { Date }
@@ -23,10 +24,11 @@ table Say                     | text: Literal? {
   needs_size                  | `Say how many households the job needs.`
   open_it                     | `Open it`
   proposed(date: Date)        | `Proposed for {date, date, full}`
-  as_of                       | `Standings are as they’ll be on that day. A tie goes to whoever has gone longest without working.`
+  as_of                       | `Standings are as they’ll be on that day. A tie goes to whoever has fewer calls waiting, and then to whoever has gone longest without working.`
   short(count: Int)           | `{count, plural, =0 {No household is available.} one {Only # household is available.} other {Only # households are available.}}`
   last_worked(date: Date)     | `Last worked {date, date, medium}`
   never_worked                | `Hasn’t worked yet`
+  waiting(dates: Text)        | `Already called for {dates}`
   cannot_come                 | `Can’t come`
   pass_over(holder: Text)     | `Can’t come: {holder}`
   call                        | `Call this crew`
@@ -126,6 +128,11 @@ view Member(candidate: Candidate, on.pass_over) {
           {say(:never_worked)}
         }
       </small>
+      if not candidate.waiting.is_empty() {
+        <small>
+          {say(:waiting(locale.list(candidate.waiting.map(date => locale.date(date)))))}
+        </small>
+      }
     </div>
     <StandingText behind={candidate.behind}/>
     <button class="small" aria-label={say(:pass_over(holder))} on.click={on.pass_over()}>

@@ -125,4 +125,6 @@ test "a household that's further behind comes first, though it has a call waitin
   tab.click("Call this crew")
   plan_two(tab, "2027-04-04")
   expect tab.is_visible("Already called for Mar 7, 2027 and Mar 21, 2027")
+  tab.resize(360, 800)
+  expect not tab.overflows_horizontally(css(".crew li:first-child small:last-child"))
 }
