@@ -24,32 +24,19 @@ To run it, with Node 22.15 or later:
 
 Put site/dist at the top of a site, on a host that answers unknown paths with index.html. After one visit, the page opens without a network.
 
-## Questions for the assembly
-
-The brief leaves these open. This is what the page does for now.
-
-- **Can a rule change the year that's under way?** Yes, back to January, since assemblies often meet early in the year.
-- **Should an exemption count by the day?** It counts only on the days when something falls due. With one day a year, a holder in office from January 2 to December 31 owes it, and one who's ill just on January 1 doesn't. The other way is to owe fractions of a day.
-- **Does standing in earn a rest?** No.
-- **Does someone who's away go on owing?** Yes. They aren't proposed, but only office, age and illness stop their days.
-- **Can an earlier year be corrected?** Its rules can't, but its rolls and the register can, since that's how a dispute is settled. Opening a copy replaces the whole book, rules included.
-- **What if a corrected name shows that one person worked for two households?** The correction is refused, and the page names the roll to put right first.
-- **Does a substitute who was entered by name follow a holder's new name?** No. If Hugo Gil was sent, later joined the register, and was then renamed Hugo Gil Mora, they count as two people, and both can be credited on that day. That's also how two people of one name are told apart.
-- **What if a book from an earlier version has one person twice?** It's mended as it's read, and the page says how. A substitute's mark that counts someone twice is taken off, so that the roll can be finished again. A second holder of one name gets a number after it.
-
 ## The rules that it keeps
 
 | Rule | Proved | Only tested |
 |-|-|-|
 | A substitute's day is credited to exactly one household. | No roll credits two households with one person's work, whether they came, were sent as a holder or were sent by name. That holds after every change, including a correction to the register, and in every book that's read. A household's days given are exactly the rolls on which it came or sent someone. | Which spellings are one name. Case, accents, spacing and invisible characters are ignored, but a nickname counts as another person. |
-| No obligation builds up during an exemption. | Nothing falls due and no fine is charged on a day of exemption, so a household falls no further behind during one. Adopting or withdrawing rules never takes back a member's exemption for a day up to today. It gives just the exemptions that are described below, to just the members who are found for naming, and changes nothing else in the register. | Which reason is shown for an exemption, that the forms show those names, and that Undo and Redo change the rules only on the day that they were recorded. |
+| No obligation builds up during an exemption. | Nothing falls due and no fine is charged on a day of exemption, so a household falls no further behind during one. Adopting or withdrawing rules never takes back a member's exemption for a day up to today. It's never refused over age. It gives just the exemptions for age that are described below, and changes nothing else in the register. | Which reason is shown for an exemption, that the page names those who'll get one, and that Undo and Redo change the rules only on the day that they were recorded. |
 | A new rule never changes earlier years. | Adopting or withdrawing rules leaves every household's standing the same on every date of an earlier year. Whatever the clock says, neither changes the rules of a year before that of the latest marked roll. No other change to a book touches its rules. The page does both by a date that it has just read from the clock, and not by the one on screen. | That the date is the one in the device's time zone, that Undo and Redo stop at midnight on December 31, and the warning about a wrong clock. |
 | Among the households available, those furthest behind are proposed first. | The crew has only available households, each once, furthest behind first, with ties broken as below. It's as large as was asked if there are enough, and nobody who's available and further behind is left out, whatever calls are waiting. The dates of each one's waiting calls are all found. | The reason that's given for someone who isn't available, and the first guess at a job's date and size. |
 | The figures follow the assembly's rules. | Each year's figures are the sums of its dated entries, under that year's rules, and each entry says what happened on its date. A year's summary has one line with those figures for each household that was a member or was marked on a roll, and the village's days given add up those lines. A household that is a member all year, with no exemption, is asked for exactly the quota, besides fines. The entries that are picked for a dispute over days owed or given add up to that figure, and the days that a holder stood in for others are all found. | Which months the days fall in, the running standing on a household's page, and the wording of the account. |
 | The village's days still owed are exactly those of its members. | In every year, the days still owed and both counts of households cover just those who are members on the last day counted. A line is marked as having left only if its last day is before that. | The account's sentence about those who left owing. |
 | A change touches only what it's about. | Marking or unmarking changes one line of one roll. "The rest of the crew came" marks everyone who's awaited, unless they stood in for someone, and nobody else. A workday moves with its call and its roll, and adding, moving or deleting one leaves the others alone. Editing a household, a period or a dispute leaves everything else as it was, including a dispute of another year. Each of these is refused only if it would break a rule on this page, or if what it's about has gone. A correction to a household, a period or a job is also refused if that has changed since its form was opened. A change that's refused changes nothing. | That each button and form asks for the right change, and that two tabs keep each other's changes. |
 
-Undo and opening a copy replace the whole book, so the proofs about changes don't cover them. On the day that a rule is recorded, Undo can take it back, along with any exemption that it gave.
+Undo and opening a copy replace the whole book, rules included, so the proofs about changes don't cover them. On the day that a rule is recorded, Undo can take it back, along with any exemption that it gave.
 
 **A saved book or a copy is checked each time that it's read.** It's refused if it counts a person twice on a roll, has a blank name or two holders of one name, calls or marks a household that it doesn't have, has such a holder as a substitute, repeats a dispute, or has a workday or rules from before its first year. That check is proved to let through no such book, and to pass every book that the page can now make. Writing and parsing the JSON, and mending an earlier version's book, are only tested.
 
@@ -58,22 +45,28 @@ The proofs are in site/src/book/, and cover calls that return. The one about the
 These are the smaller rules.
 
 - A year's days fall due on the first of the month, spread evenly from January. What counts is whether the household is a member, and isn't exempt, on that day.
+- Rules for the year under way reach back to January. An earlier year's rules are fixed, but its rolls and the register can be corrected, since that's how a dispute is settled.
+- Someone who's away goes on owing. Only office, age and illness stop their days.
 - Days behind and days ahead both carry over in full. Work that's done during an exemption still counts.
 - A holder who has left keeps their debt on their page. They keep their line, with their last day, in the year that they left and in any year whose rolls mark them, and that year's account names them apart from the total if they owe days. A holder is still a member on their last day. So if an heir takes on the debt, enter the heir from the day after, with those days as days from an older book.
 - Age excuses a holder from their birthday. A birthday on February 29 falls on March 1 in other years.
 - This year's age can be raised or dropped, by recording rules or withdrawing them. Whoever would lose a day on which age excused them as a member is named first, even if they've since left or also held an office. Each gets an ordinary exemption for age, from the first such day of this year through today, and from tomorrow the new age decides. If the old age was a slip, remove the exemptions on the households' pages. One Undo takes back the rules and these exemptions together.
-- A household is available unless it's exempt, away, not a member, or passed over by the secretary, or it has worked or is called within the days of rest.
+- A household is available unless it's exempt, away, not a member, or passed over by the secretary, or it has worked or is called within the days of rest. Standing in for another household earns no rest.
 - A crew is chosen by the standings on the day of the job. A tie goes to whoever has fewer calls waiting, then to whoever has gone longest without working, and then by the order of the register. A call is waiting if its workday is today or later, before or after the job, and the household has no mark on it. A call changes no standing.
 - There's one workday to a date, and a household earns at most one day at it. A roll can't be taken before its day, and someone who's left unmarked is neither credited nor fined.
 - Rules can't be recorded or withdrawn for a year before that of the latest marked roll. While a marked roll is dated after today, every screen warns that the device's date may be wrong. That roll shows its marks, which can't be changed, but it can be moved to a past date or deleted. A call with no marks sets off none of this.
 - A figure has one dispute at a time in each year, so a second takes the place of the first.
 - No two holders have the same name. A household that's on any roll can be given a last day, but can't be removed.
+- A corrected name is refused if it shows that one person worked for two households, and the page names the roll to put right first.
 - Undo goes back 50 changes. It's forgotten at a reload, at the new year, when another tab changes the book, and at the end of a day on which the rules were changed.
 
 ## Limits
 
 - A wrong clock that the book shows no sign of is trusted, and so is the device's time zone.
 - While it warns about the date, the page still takes the device's date for today. So put the clock right before raising an age, or the days since that date won't be kept as excused.
+- An exemption counts only on the days when something falls due. With one day a year, a holder in office from January 2 to December 31 owes it, and one who's ill just on January 1 doesn't.
+- A substitute who was entered by name doesn't follow a holder's new name. If Hugo Gil was sent, later joined the register, and was then renamed Hugo Gil Mora, they count as two people, and both can be credited on that day. That's also how two people of one name are told apart.
+- A book from an earlier version that has one person twice is mended as it's read, and the page says how. A substitute's mark that counts someone twice is taken off, so that the roll can be finished again. A second holder of one name gets a number after it.
 
 ## The code
 
