@@ -8,11 +8,11 @@ It's written in Stet, whose pages are experimental. It has been tried only in Ch
 
 The first visit shows a made-up village. **Start your own book** asks for the assembly's rules and a list of names.
 
-- **Households** shows who is behind or ahead. A household's own page has the dates behind each year, and takes its offices, other exemptions and time away.
+- **Households** shows who is behind or ahead. A household's own page has the dates behind each year, and takes its payments and forgiven days, offices, other exemptions and time away.
 - **Next crew** proposes whom to call, with the dates for which they're already called, and says why others aren't available. Calling the crew gives a notice to send round.
 - **Workdays** has each roll: who came, sent a substitute, missed or was excused.
 - **Account** is the page to print. Mark a figure as disputed, and its dates are added at the end.
-- **Rules** has what the assembly has agreed: the days owed each year, the age of exemption, the fine for missing, and the rest between calls.
+- **Rules** has what the assembly has agreed: the days owed each year, the age of exemption, the fine for missing, the rest between calls, and the price of a day.
 - **The book** downloads a copy, or opens one. Clearing the browser's data erases the book, so keep copies. A saved book that can't be read is set aside, and can be downloaded, put right and opened as a copy.
 
 To run it, with Node 22.15 or later:
@@ -48,22 +48,33 @@ These are the smaller rules.
 - Rules for the year under way reach back to January. An earlier year's rules are fixed, but its rolls and the register can be corrected, since that's how a dispute is settled.
 - Someone who's away goes on owing. Only office, age and illness stop their days.
 - Days behind and days ahead both carry over in full. Work that's done during an exemption still counts.
-- A holder who has left keeps their debt on their page. They keep their line, with their last day, in the year that they left and in any year whose rolls mark them, and that year's account names them apart from the total if they owe days. A holder is still a member on their last day. So if an heir takes on the debt, enter the heir from the day after, with those days as days from an older book.
-- Age excuses a holder from their birthday. A birthday on February 29 falls on March 1 in other years.
+- A holder who has left keeps their debt on their page. They keep their line, with their last day, in the year that they left and in any year whose rolls mark them or in which they settled, and that year's account names them apart from the total if they still owe days. A holder is still a member on their last day. So if an heir takes on the debt, enter the heir from the day after, with those days as days from an older book.
+- Age excuses a holder from their birthday. A birthday on February 29 falls on March 1 in other years. The account gives the date in the year of that birthday, once it has come.
 - This year's age can be raised or dropped, by recording rules or withdrawing them. Whoever would lose a day on which age excused them as a member is named first, even if they've since left or also held an office. Each gets an ordinary exemption for age, from the first such day of this year through today, and from tomorrow the new age decides. If the old age was a slip, remove the exemptions on the households' pages. One Undo takes back the rules and these exemptions together.
 - A household is available unless it's exempt, away, not a member, or passed over by the secretary, or it has worked or is called within the days of rest. Standing in for another household earns no rest.
 - A crew is chosen by the standings on the day of the job. A tie goes to whoever has fewer calls waiting, then to whoever has gone longest without working, and then by the order of the register. A call is waiting if its workday is today or later, before or after the job, and the household has no mark on it. A call changes no standing.
 - There's one workday to a date, and a household earns at most one day at it. A roll can't be taken before its day, and someone who's left unmarked is neither credited nor fined.
-- Rules can't be recorded or withdrawn for a year before that of the latest marked roll. While a marked roll is dated after today, every screen warns that the device's date may be wrong. That roll shows its marks, which can't be changed, but it can be moved to a past date or deleted. A call with no marks sets off none of this.
+- While a marked roll or a settlement is dated after today, every screen warns that the device's date may be wrong, and no rules can be recorded or withdrawn. The warning and the refusal name the latest such roll, or else the latest such settlement. That roll shows its marks, which can't be changed, but it can be moved to a past date or deleted. That settlement is listed on its household's page, and can be removed. A call with no marks sets off none of this.
 - A figure has one dispute at a time in each year, so a second takes the place of the first.
-- No two holders have the same name. A household that's on any roll can be given a last day, but can't be removed.
+- No two holders have the same name. A household that's on any roll, or has a settlement, can be given a last day, but can't be removed.
 - A corrected name is refused if it shows that one person worked for two households, and the page names the roll to put right first.
 - Undo goes back 50 changes. It's forgotten at a reload, at the new year, when another tab changes the book, and at the end of a day on which the rules were changed.
+
+These are the rules for settlements, which are days that are paid for or forgiven.
+
+- The price of a day is whole pesos from 1 to 100,000, or none. A book from an earlier version has none.
+- A settlement has a date and one or more whole days. The date can't be after today, before the book's first year or before the household joined. A date in an earlier year corrects that year. Holders who are away, exempt or have left may settle.
+- A payment costs the price of its date's year, however old the debt, and is refused if that year has none. It may have a note. Its pesos are those that the form showed, and never change afterwards. A forgiveness needs a reason, and no price.
+- Nobody settles in advance. A settlement is refused if it would leave the household ahead at the end of its date, or of the date of a later settlement of theirs, and the page says how many days could be settled.
+- Settled days come off the standing from their date. They aren't work, so they add nothing to days given, earn no rest, break no tie and cancel no call.
+- A settlement can be removed, but not edited. Two that are alike both count, and are removed one at a time.
+- No change to a roll, the register or the rules is refused for making a settlement too large, or for putting it before the household joined. It still counts in full. If the household is then ahead at the end of its date, its page and that year's account point it out, for the assembly to decide. They point out every settlement of that date.
+- The account gives the days paid for, their pesos and the days forgiven, for each household and for the village, and how many of a household's days owed are fines. It leaves out those that are zero. Whoever settled in a year has a line in it, and counts in those totals.
 
 ## Limits
 
 - A wrong clock that the book shows no sign of is trusted, and so is the device's time zone.
-- While it warns about the date, the page still takes the device's date for today. So put the clock right before raising an age, or the days since that date won't be kept as excused.
+- While it warns about the date, the page still takes the device's date for today, in its figures and for a new roll or settlement.
 - An exemption counts only on the days when something falls due. With one day a year, a holder in office from January 2 to December 31 owes it, and one who's ill just on January 1 doesn't.
 - A substitute who was entered by name doesn't follow a holder's new name. If Hugo Gil was sent, later joined the register, and was then renamed Hugo Gil Mora, they count as two people, and both can be credited on that day. That's also how two people of one name are told apart.
 - A book from an earlier version that has one person twice is mended as it's read, and the page says how. A substitute's mark that counts someone twice is taken off, so that the roll can be finished again. A second holder of one name gets a number after it.
