@@ -86,11 +86,14 @@
   "site/src/forms/rules_fields.Say.bad_days_per_year: The days owed each year have to be from 0 to 52.": "Los días por año deben ser de 0 a 52.",
   "site/src/forms/rules_fields.Say.bad_excused_age: The age has to be from 18 to 120, or left blank.": "La edad debe ser de 18 a 120, o quedar en blanco.",
   "site/src/forms/rules_fields.Say.bad_fine: The extra days for missing have to be from 0 to 5.": "Los días de multa deben ser de 0 a 5.",
+  "site/src/forms/rules_fields.Say.bad_price: The price has to be whole pesos from 1 to 100,000, or left blank.": "El precio debe ser de 1 a 100,000 pesos, sin centavos, o quedar en blanco.",
   "site/src/forms/rules_fields.Say.bad_rest_days: The days of rest have to be from 0 to 365.": "Los días de descanso deben ser de 0 a 365.",
   "site/src/forms/rules_fields.Say.days_per_year: Days owed each year": "Días por año",
   "site/src/forms/rules_fields.Say.excused_age: Excused from the age of": "Edad de exención",
   "site/src/forms/rules_fields.Say.fine: Extra days for missing": "Días de multa por faltar",
   "site/src/forms/rules_fields.Say.no_age: No age": "Sin edad",
+  "site/src/forms/rules_fields.Say.no_price: No price": "Sin precio",
+  "site/src/forms/rules_fields.Say.price: Price of a day, in pesos": "Precio de un día, en pesos",
   "site/src/forms/rules_fields.Say.rest_days: Days of rest between calls": "Días de descanso entre faenas",
   "site/src/forms/substitute_form.Say.accept: Credit the day": "Abonar el día",
   "site/src/forms/substitute_form.Say.hint: The day is credited to {holder}, and to no other household.": "El día se abona a {holder}, y a ningún otro hogar.",
@@ -350,7 +353,9 @@
   "site/src/wording/rules.Say.excused_by_age: A holder is excused while in office, and from the age of {age}.": "Hay exención mientras se tiene un cargo, y desde los {age} años de edad.",
   "site/src/wording/rules.Say.excused_by_office: A holder is excused while in office.": "Hay exención mientras se tiene un cargo.",
   "site/src/wording/rules.Say.fine: Missing a workday adds {days, plural, =0 {no days} one {# day} other {# days}}.": "{days, plural, =0 {Faltar a una faena no lleva multa} one {Faltar a una faena agrega # día} other {Faltar a una faena agrega # días}}.",
+  "site/src/wording/rules.Say.no_price: No price is set for a day.": "No hay un precio acordado para el día.",
   "site/src/wording/rules.Say.no_rest: A household may be proposed for one workday after another.": "Se puede proponer a un hogar para una faena tras otra.",
+  "site/src/wording/rules.Say.price: A day can be paid for with {pesos, plural, one {# peso} other {# pesos}}.": "Un día se puede pagar con {pesos, plural, one {# peso} other {# pesos}}.",
   "site/src/wording/rules.Say.quota: Each household owes {days, plural, one {# day} other {# days}} a year.": "A cada hogar {days, plural, one {le toca # día} other {le tocan # días}} al año.",
   "site/src/wording/rules.Say.rest: A household isn’t proposed within {days, plural, one {# day} other {# days}} of another workday of its own.": "No se propone a un hogar que tenga otra faena a {days, plural, one {# día} other {# días}} o menos.",
   "site/src/words.Say.age: Excused for age": "Exención por edad",

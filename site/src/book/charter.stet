@@ -7,6 +7,7 @@ pub type Quota = Int where 0 <= it <= 52
 pub type Age = Int where 18 <= it <= 120
 pub type Fine = Int where 0 <= it <= 5
 pub type Rest = Int where 0 <= it <= 365
+pub type Price = Int where 1 <= it <= 100_000
 
 type MonthCount = Int where 0 <= it <= 12
 
@@ -20,6 +21,8 @@ pub data Rules is Json {
   fine: Fine,
   // A household isn't proposed within this many days of another workday of its own.
   rest_days: Rest,
+  // The pesos that pay for one day. With none, no day can be paid for.
+  price: Price? = none,
 }
 
 // The days that fall due on the first of a month. They're spread evenly, starting with January.

@@ -48,7 +48,7 @@ fn build(village: Str, first_year: Year, draft: RulesDraft, holders: Str) -> Boo
 pub view NewBookForm(on.close) {
   var village = ""
   var first_year = desk.today.year
-  var draft = RulesDraft { days_per_year: 12, excused_age: 65, fine: 0, rest_days: 7 }
+  var draft = RulesDraft { days_per_year: 12, excused_age: 65, fine: 0, rest_days: 7, price: none }
   var holders = ""
   var problem: Text? = none
 

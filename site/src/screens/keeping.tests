@@ -263,3 +263,17 @@ test "a book whose names differ only by a tab still opens, and the page says wha
   tab.reload()
   expect tab.texts(css("h1, .banner span")) == ["El Sauz"]
 }
+
+// El Sauz with one dispute, as the page saved it before there were prices or settlements.
+const before_settlements: Str = embed "before_settlements.json"
+
+test "a book from before settlements opens as it was, with no price" {
+  tab = el_sauz.open("/")
+  standings = rows(tab)
+  tab.store(:unsent, storage_key, before_settlements)
+  tab.reload()
+  expect rows(tab) == standings
+  tab.visit("/account?year=2026")
+  expect tab.has_text(css(".rules"), "No price is set for a day.")
+  expect tab.texts(css(".dispute h4")) == ["Diego Luna: Ended 4 days behind"]
+}

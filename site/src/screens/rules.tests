@@ -32,6 +32,7 @@ test "each set of rules is shown with its years" {
     "A holder is excused while in office, and from the age of 65.",
     "Missing a workday adds 1 day.",
     "A household isn’t proposed within 14 days of another workday of its own.",
+    "No price is set for a day.",
   ]
   expect tab.texts(css(".era:last-child .is-due dt")) == ["Jan", "Apr", "Jul", "Oct"]
 }
@@ -109,6 +110,27 @@ test "no year that's over is offered, and numbers out of range are refused" {
   expect tab.is_visible("That assembly hasn’t been held yet.")
 }
 
+test "a price is whole pesos from 1 to 100,000, and is read out in its own years" {
+  tab = el_sauz.open("/rules")
+  fill_in(tab, "2027", "12", "65")
+  for price in ["0", "-5", "100001", "200.50"] {
+    tab.type("Price of a day, in pesos", price)
+    tab.click("Adopt the rules")
+    expect tab.is_visible("The price has to be whole pesos from 1 to 100,000, or left blank.")
+  }
+
+  (price, read_out) = each(("1", "1 peso"), ("100000", "100,000 pesos"), ("1,500", "1,500 pesos"))
+  tab.type("Price of a day, in pesos", price)
+  tab.click("Adopt the rules")
+  tab.reload()
+  expect tab.texts(css(".terms li:last-child"))
+    == ["A day can be paid for with {read_out}.", "No price is set for a day."]
+  tab.click("Account")
+  expect tab.has_text(css(".rules"), "A day can be paid for with {read_out}.")
+  tab.type("Year", "2026")
+  expect tab.has_text(css(".rules"), "No price is set for a day.")
+}
+
 test "a run of years under the same rules is named by its first and last" {
   tab = el_sauz.open("/rules")
   adopt(tab, "2029", "6", "65")
@@ -143,6 +165,7 @@ const rule_fields: List<Text> = [
   "Excused from the age of",
   "Extra days for missing",
   "Days of rest between calls",
+  "Price of a day, in pesos",
 ]
 
 test "the form has the picked year's rules, apart from what has been typed" {
@@ -150,26 +173,26 @@ test "the form has the picked year's rules, apart from what has been typed" {
   var book = el_sauz.book()
   agreed_on = day("2027-02-01")
   for (year, rules) in [
-    (2028, Rules { days_per_year: 24, excused_age: none, fine: 2, rest_days: 7 }),
-    (2029, Rules { days_per_year: 6, excused_age: 60, fine: 0, rest_days: 21 }),
+    (2028, Rules { days_per_year: 24, excused_age: none, fine: 2, rest_days: 7, price: 200 }),
+    (2029, Rules { days_per_year: 6, excused_age: 60, fine: 0, rest_days: 21, price: 250 }),
   ] {
     book.amend(year, Amendment { rules, agreed_on }, agreed_on)
   }
 
   tab = el_sauz.open_book(book, "/rules")
-  typed = each(0..4)
+  typed = each(0..5)
   for picked_first in ["2027", "2028", "2029"] {
     tab.click("Record new rules")
     tab.type("In force from January of", picked_first)
     tab.type(rule_fields[typed], "33")
     for (year, agreed) in [
-      ("2027", ["12", "65", "1", "14"]),
-      ("2029", ["6", "60", "0", "21"]),
-      ("2028", ["24", "", "2", "7"]),
+      ("2027", ["12", "65", "1", "14", ""]),
+      ("2029", ["6", "60", "0", "21", "250"]),
+      ("2028", ["24", "", "2", "7", "200"]),
     ] {
       tab.type("In force from January of", year)
       expect rule_fields.map(field => tab.value(field))
-        == List.filled_by(4, at => if at == typed { "33" } else { copy agreed[at] })
+        == List.filled_by(5, at => if at == typed { "33" } else { copy agreed[at] })
     }
 
     tab.click("Cancel")

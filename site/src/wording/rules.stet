@@ -9,6 +9,8 @@ table Say                  | text: Literal? {
   fine(days: Int)          | `Missing a workday adds {days, plural, =0 {no days} one {# day} other {# days}}.`
   rest(days: Int)          | `A household isn’t proposed within {days, plural, one {# day} other {# days}} of another workday of its own.`
   no_rest                  | `A household may be proposed for one workday after another.`
+  price(pesos: Int) | `A day can be paid for with {pesos, plural, one {# peso} other {# pesos}}.`
+  no_price | `No price is set for a day.`
 }
 
 Say is translated
@@ -23,5 +25,6 @@ pub fn sentences(agreed: Rules) -> List<Text> {
     },
     say(:fine(agreed.fine)),
     if agreed.rest_days > 0 { say(:rest(agreed.rest_days)) } else { say(:no_rest) },
+    if agreed.price is some(pesos) { say(:price(pesos)) } else { say(:no_price) },
   ]
 }
