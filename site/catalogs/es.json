@@ -147,6 +147,7 @@
   "site/src/parts/entries.Say.owed: Owed": "Le tocan",
   "site/src/parts/entries.Say.pardoned: Excused · {job}": "Con permiso · {job}",
   "site/src/parts/entries.Say.sent: Sent {name} · {job}": "Mandó a {name} · {job}",
+  "site/src/parts/entries.Say.settled: Settled": "Saldados",
   "site/src/parts/entries.Say.standing: Standing": "Saldo",
   "site/src/parts/entries.Say.waived: {reason}, so nothing fell due": "{reason}, así que no se cargó nada",
   "site/src/parts/entries.Say.what: Entry": "Movimiento",
@@ -341,11 +342,13 @@
   "site/src/wording/evidence.Say.closing: It ended {year} {standing}.": "Terminó {year} {standing}.",
   "site/src/wording/evidence.Say.due: {date, date, long}: {days, plural, one {# day} other {# days}} fell due.": "{date, date, long}: {days, plural, one {se le cargó # día} other {se le cargaron # días}}.",
   "site/src/wording/evidence.Say.ended: Ended {standing}": "Quedó {standing}",
+  "site/src/wording/evidence.Say.forgiven: {date, date, long}: was forgiven {days, plural, one {# day} other {# days}}.": "{date, date, long}: {days, plural, one {se le condonó # día} other {se le condonaron # días}}.",
   "site/src/wording/evidence.Say.given: Gave {days, plural, =0 {no days} one {# day} other {# days}}": "{days, plural, =0 {No dio ningún día} one {Dio # día} other {Dio # días}}",
   "site/src/wording/evidence.Say.missed: {date, date, long}: missed the workday{days, plural, =0 {} one {, which added # day} other {, which added # days}}. {job}.": "{date, date, long}: faltó a la faena{days, plural, =0 {} one {, con # día de multa} other {, con # días de multa}}. {job}.",
   "site/src/wording/evidence.Say.nothing: The book has no dates for this figure.": "El libro no tiene fechas para esta cifra.",
   "site/src/wording/evidence.Say.opening: The household entered this book {standing}.": "El hogar entró a este libro {standing}.",
   "site/src/wording/evidence.Say.owed: Owed {days, plural, =0 {no days} one {# day} other {# days}}": "{days, plural, =0 {No le tocó ningún día} one {Le tocó # día} other {Le tocaron # días}}",
+  "site/src/wording/evidence.Say.paid: {date, date, long}: paid {pesos, plural, one {# peso} other {# pesos}} for {days, plural, one {# day} other {# days}}.": "{date, date, long}: pagó {pesos, plural, one {# peso} other {# pesos}} por {days, plural, one {# día} other {# días}}.",
   "site/src/wording/evidence.Say.pardoned: {date, date, long}: was excused from the workday. {job}.": "{date, date, long}: tuvo permiso para faltar. {job}.",
   "site/src/wording/evidence.Say.sent: {date, date, long}: sent {name}. {job}.": "{date, date, long}: mandó a {name}. {job}.",
   "site/src/wording/evidence.Say.stood_in: {date, date, long}: worked for {holder}, who was credited with the day.": "{date, date, long}: trabajó por {holder}, a quien se le abonó el día.",
@@ -365,9 +368,11 @@
   "site/src/words.Say.ditch: Ditch": "Zanja",
   "site/src/words.Say.even: Up to date": "Al corriente",
   "site/src/words.Say.firebreak: Firebreak": "Brecha cortafuego",
+  "site/src/words.Say.forgiven: Forgiven {days, plural, one {# day} other {# days}}": "{days, plural, one {Se le condonó # día} other {Se le condonaron # días}}",
   "site/src/words.Say.illness: Excused for illness": "Exención por enfermedad",
   "site/src/words.Say.office: In office": "Con cargo",
   "site/src/words.Say.other: Other work": "Otro trabajo",
+  "site/src/words.Say.paid: Paid {pesos, plural, one {# peso} other {# pesos}} for {days, plural, one {# day} other {# days}}": "Pagó {pesos, plural, one {# peso} other {# pesos}} por {days, plural, one {# día} other {# días}}",
   "site/src/words.Say.road: Road": "Camino",
   "site/src/words.Say.short_ahead: {days} ahead": "{days} a favor",
   "site/src/words.Say.short_behind: {days} behind": "Debe {days}",

@@ -3,22 +3,25 @@ import messages
 import time { Date }
 import ./book/book { Book }
 import ./book/household { Reason }
+import ./book/settlement { Settlement }
 import ./book/workday { Job, Kind }
 
-table Say                 | text: Literal? {
-  behind(days: Int)       | `{days, plural, one {# day behind} other {# days behind}}`
-  ahead(days: Int)        | `{days, plural, one {# day ahead} other {# days ahead}}`
-  even                    | `Up to date`
-  short_behind(days: Int) | `{days} behind`
-  short_ahead(days: Int)  | `{days} ahead`
-  office                  | `In office`
-  age                     | `Excused for age`
-  illness                 | `Excused for illness`
-  away                    | `Away`
-  road                    | `Road`
-  ditch                   | `Ditch`
-  firebreak               | `Firebreak`
-  other                   | `Other work`
+table Say                     | text: Literal? {
+  behind(days: Int)           | `{days, plural, one {# day behind} other {# days behind}}`
+  ahead(days: Int)            | `{days, plural, one {# day ahead} other {# days ahead}}`
+  even                        | `Up to date`
+  short_behind(days: Int)     | `{days} behind`
+  short_ahead(days: Int)      | `{days} ahead`
+  office                      | `In office`
+  age                         | `Excused for age`
+  illness                     | `Excused for illness`
+  away                        | `Away`
+  road                        | `Road`
+  ditch                       | `Ditch`
+  firebreak                   | `Firebreak`
+  other                       | `Other work`
+  paid(pesos: Int, days: Int) | `Paid {pesos, plural, one {# peso} other {# pesos}} for {days, plural, one {# day} other {# days}}`
+  forgiven(days: Int)         | `Forgiven {days, plural, one {# day} other {# days}}`
 }
 
 Say is translated
@@ -63,4 +66,14 @@ pub fn job(work: Job) -> Text {
 
 pub fn job_on(book: Book, date: Date) -> Text {
   if book.workdays.get(date) is some(workday) { job(workday.job) } else { "" }
+}
+
+// A payment with its pesos and any note, or a forgiveness with its reason.
+pub fn settlement(made: Settlement) -> Text {
+  (what, why) = match made.means {
+    :payment(_, note) => (say(:paid(made.pesos(), made.days)), note)
+    :forgiveness(reason) => (say(:forgiven(made.days)), reason)
+  }
+
+  if why.is_empty() { what } else { "{what} · {why}" }
 }

@@ -24,6 +24,8 @@ pub type Book {
   claim every date, workday in @workdays {
     date.year >= @charter.first_year and people.knows_everyone(workday, @households)
   }
+  // Nor is a settlement.
+  claim every _, household in @households { household.settles_from(@charter.first_year) }
   claim people.has_distinct_holders(@households)
   // Nobody's day is credited to two households, whatever is later done to the register.
   claim every _, workday in @workdays { people.counts_each_person_once(workday, @households) }
@@ -113,6 +115,7 @@ pub fn Book.of(take draft: Draft) -> Book? {
     return none
   }
 
+  if households.any((_, household) => not household.settles_from(charter.first_year)) { return none }
   for date, workday in workdays {
     if date.year < charter.first_year or not people.is_sound(workday, households, keys) {
       return none
@@ -125,6 +128,7 @@ pub fn Book.of(take draft: Draft) -> Book? {
 spec fn Draft.keeps_the_rules(self) -> Bool {
   people.has_distinct_holders(@households)
     and (every id, household in @households { id < @next_id and household.has_distinct_disputes() })
+    and (every _, household in @households { household.settles_from(@charter.first_year) })
     and every date, workday in @workdays {
       date.year >= @charter.first_year
         and people.knows_everyone(workday, @households)

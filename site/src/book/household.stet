@@ -2,6 +2,7 @@
 import json { Json }
 import time { Date, Year }
 import ./charter { Rules }
+import ./settlement { Settlement }
 
 pub type HouseholdId = Int where it >= 1
 
@@ -47,6 +48,8 @@ pub data Household is Json {
   details: Details,
   periods: List<Period> = [],
   disputes: List<Dispute> = [],
+  // These are in the order that they were recorded, and two may be alike.
+  settlements: List<Settlement> = [],
 }
 
 // No figure of any one year is disputed twice.
@@ -57,6 +60,10 @@ pub fn Household.has_distinct_disputes(self) -> Bool {
         or @disputes[earlier].figure != @disputes[later].figure
     }
   }
+}
+
+pub fn Household.settles_from(self, first_year: Year) -> Bool {
+  @settlements.all(settlement => settlement.date.year >= first_year)
 }
 
 pub fn Household.is_member_on(self, date: Date) -> Bool {

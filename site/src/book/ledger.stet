@@ -1,9 +1,13 @@
-// A household's days owed and given. Each figure is the sum of dated entries, so the dates that are
-// read out in a dispute are the very ones that were counted.
+// A household's days owed, given and settled. Each figure is the sum of dated entries, so the dates
+// that are read out in a dispute are the very ones that were counted.
 import time { Date, Year }
 import ./charter { Charter, Rules, months }
 import ./household { Household, HouseholdId, Reason, is_exempt, is_member }
-import ./reckoning { behind, behind_before, days_due, days_fined, days_given, days_owed, is_liable }
+import ./reckoning {
+  behind, behind_before, days_due, days_fined, days_forgiven, days_given, days_owed, days_paid,
+  is_liable, is_within, pesos_paid,
+}
+import ./settlement { Settlement }
 import ./workday { Mark, Workdays, Worker }
 
 pub type Event =
@@ -13,10 +17,25 @@ pub type Event =
   | worked(Worker)
   | missed
   | pardoned
+  | settled(Settlement)
 
 type Days = Int where 0 <= it <= 5
 
 pub data Entry { date: Date, event: Event, owed: Days = 0, given: Days = 0 }
+
+pub fn Entry.paid(self) -> Int {
+  if @event is :settled(settlement) { settlement.paid() } else { 0 }
+}
+
+pub fn Entry.forgiven(self) -> Int {
+  if @event is :settled(settlement) { settlement.forgiven() } else { 0 }
+}
+
+pub fn Entry.pesos(self) -> Int {
+  if @event is :settled(settlement) { settlement.pesos() } else { 0 }
+}
+
+pub fn Entry.settled(self) -> Int { @paid() + @forgiven() }
 
 // One household's year, with the days that it was behind when the year began.
 pub data Statement { year: Year, carried: Int, entries: List<Entry> }
@@ -33,11 +52,35 @@ pub fn Statement.given(self) -> Int {
   @entries.sum(entry => entry.given)
 }
 
+pub fn Statement.paid(self) -> Int {
+  claim result == paid_in(self)
+
+  @entries.sum(entry => entry.paid())
+}
+
+pub fn Statement.forgiven(self) -> Int {
+  claim result == forgiven_in(self)
+
+  @entries.sum(entry => entry.forgiven())
+}
+
+pub fn Statement.pesos(self) -> Int {
+  claim result == pesos_in(self)
+
+  @entries.sum(entry => entry.pesos())
+}
+
+pub fn Statement.settled(self) -> Int {
+  claim result == paid_in(self) + forgiven_in(self)
+
+  @paid() + @forgiven()
+}
+
 // This is negative for a household that's ahead.
 pub fn Statement.behind(self) -> Int {
   claim result == behind_in(self)
 
-  @carried + @owed() - @given()
+  @carried + @owed() - @given() - @settled()
 }
 
 // What the claims mean by a statement's figures.
@@ -45,8 +88,20 @@ pub spec fn owed_in(statement: Statement) -> Int { statement.entries.sum(entry =
 
 pub spec fn given_in(statement: Statement) -> Int { statement.entries.sum(entry => entry.given) }
 
+pub spec fn paid_in(statement: Statement) -> Int { statement.entries.sum(entry => entry.paid()) }
+
+pub spec fn forgiven_in(statement: Statement) -> Int {
+  statement.entries.sum(entry => entry.forgiven())
+}
+
+pub spec fn pesos_in(statement: Statement) -> Int { statement.entries.sum(entry => entry.pesos()) }
+
 pub spec fn behind_in(statement: Statement) -> Int {
-  statement.carried + owed_in(statement) - given_in(statement)
+  statement.carried
+    + owed_in(statement)
+    - given_in(statement)
+    - paid_in(statement)
+    - forgiven_in(statement)
 }
 
 fn month_entry(household: Household, rules: Rules, date: Date) -> Entry? {
@@ -118,6 +173,21 @@ fn roll_entries(
   entries
 }
 
+fn settlement_entries(settlements: [Settlement], year: Year, through: Date) -> List<Entry> {
+  claim every entry in result { is_for_settlement(entry, settlements) }
+  claim every entry in result { entry.date.year == year and entry.date <= through }
+  claim has_every_settlement(result, settlements, year, through)
+
+  var entries = List<Entry>()
+  for settlement in settlements {
+    if settlement.date.year == year and settlement.date <= through {
+      entries.push(Entry { date: settlement.date, event: :settled(settlement) })
+    }
+  }
+
+  entries
+}
+
 // The entries of one year up to and including `through`, in order of date.
 fn year_entries(
   id: HouseholdId,
@@ -132,9 +202,11 @@ fn year_entries(
   claim every entry in result { is_fair(entry, household, rules, year, through) }
   claim are_true(result, id, household, rules, workdays)
   claim has_every_roll(result, id, workdays, year, through)
+  claim has_every_settlement(result, household.settlements, year, through)
 
   var entries = month_entries(household, rules, year, through)
   entries += roll_entries(id, household, rules, workdays, year, through)
+  entries += settlement_entries(household.settlements, year, through)
   entries.sort_by(entry => entry.date)
   entries
 }
@@ -204,6 +276,7 @@ pub spec fn is_right(
     and statement.entries.sum(entry => entry.given) == days_given(id, workdays, year, through)
     and are_true(statement.entries, id, household, rules, workdays)
     and has_every_roll(statement.entries, id, workdays, year, through)
+    and has_every_settlement(statement.entries, household.settlements, year, through)
     and every entry in statement.entries { is_fair(entry, household, rules, year, through) }
 }
 
@@ -230,7 +303,9 @@ spec fn are_true(
 ) -> Bool {
   (every at in 1..entries.size { entries[at - 1].date <= entries[at].date })
     and every entry in entries {
-      is_for_month(entry, household, rules) or is_for_roll(entry, id, household, rules, workdays)
+      is_for_month(entry, household, rules)
+        or is_for_roll(entry, id, household, rules, workdays)
+        or is_for_settlement(entry, household.settlements)
     }
 }
 
@@ -289,4 +364,29 @@ spec fn has_every_roll(
       }
     }
   }
+}
+
+spec fn is_for_settlement(entry: Entry, settlements: [Settlement]) -> Bool {
+  entry.event is :settled(settlement)
+    and settlements.has(settlement)
+    and entry.date == settlement.date
+    and entry.owed == 0
+    and entry.given == 0
+}
+
+// Each settlement of the year has an entry, and counts in full and once.
+spec fn has_every_settlement(
+  entries: [Entry],
+  settlements: [Settlement],
+  year: Year,
+  through: Date,
+) -> Bool {
+  entries.sum(entry => entry.paid()) == days_paid(settlements, year, through)
+    and entries.sum(entry => entry.forgiven()) == days_forgiven(settlements, year, through)
+    and entries.sum(entry => entry.pesos()) == pesos_paid(settlements, year, through)
+    and every settlement in settlements {
+      if is_within(settlement, year, through) {
+        any entry in entries { entry.event == :settled(settlement) }
+      }
+    }
 }

@@ -61,3 +61,19 @@ test "raising the age of exemption doesn't charge for the years before" {
   expect statements(1, ana, charter, Map(), day("2026-12-31")).map(year => year.owed())
     == [2, 0, 12]
 }
+
+test "settled days come off the standing from their date, and aren't days given" {
+  payment = Settlement { date: day("2024-07-01"), days: 2, means: :payment(150, "") }
+  settlements: List<Settlement> = [
+    Settlement { date: day("2025-04-02"), days: 1, means: :forgiveness("Ill") },
+    payment,
+    payment,
+  ]
+  ana = Household { details: Details { ..holder("Ana"), opening: 2 }, settlements }
+  expect figures(ana, Map(), "2024-06-30") == [(2, 2, 0, 4)]
+  expect figures(ana, Map(), "2024-07-01") == [(2, 3, 0, 1)]
+  expect figures(ana, Map(), "2025-04-01") == [(2, 4, 0, 2), (2, 2, 0, 4)]
+  expect statements(1, ana, Charter(2024, quota_of(4)), Map(), day("2025-04-02"))
+      .map(year => (year.paid(), year.pesos(), year.forgiven(), year.behind()))
+    == [(4, 600, 0, 2), (0, 0, 1, 3)]
+}

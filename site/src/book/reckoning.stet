@@ -3,6 +3,7 @@
 import time { Date, Month, Year }
 import ./charter { Charter, Rules, months }
 import ./household { Household, HouseholdId, is_exempt, is_member }
+import ./settlement { Settlement }
 import ./workday { Mark, Workday, Workdays }
 
 pub spec fn is_liable(household: Household, date: Date, rules: Rules) -> Bool {
@@ -55,6 +56,37 @@ pub spec fn days_given(id: HouseholdId, workdays: Workdays, year: Int, through: 
   })
 }
 
+pub spec fn days_paid(settlements: [Settlement], year: Int, through: Date) -> Int {
+  settlements.sum(made => {
+    if is_within(made, year, through) and made.means is :payment(_, _) { Int(made.days) } else { 0 }
+  })
+}
+
+pub spec fn days_forgiven(settlements: [Settlement], year: Int, through: Date) -> Int {
+  settlements.sum(made => {
+    if is_within(made, year, through) and made.means is :forgiveness(_) {
+      Int(made.days)
+    } else {
+      0
+    }
+  })
+}
+
+// The rules have no part in this.
+pub spec fn pesos_paid(settlements: [Settlement], year: Int, through: Date) -> Int {
+  settlements.sum(made => {
+    if is_within(made, year, through) and made.means is :payment(price, _) {
+      Int(made.days) * price
+    } else {
+      0
+    }
+  })
+}
+
+pub spec fn is_within(settlement: Settlement, year: Int, through: Date) -> Bool {
+  settlement.date.year == year and settlement.date <= through
+}
+
 // The days behind, counting the years before `year`, and nothing that's dated after `through`.
 pub spec fn behind_before(
   id: HouseholdId,
@@ -70,6 +102,8 @@ pub spec fn behind_before(
   behind_before(id, household, charter, workdays, year - 1, through)
     + days_owed(id, household, charter.governing(year - 1), workdays, year - 1, through)
     - days_given(id, workdays, year - 1, through)
+    - days_paid(household.settlements, year - 1, through)
+    - days_forgiven(household.settlements, year - 1, through)
 }
 
 pub spec fn behind(
@@ -177,6 +211,7 @@ pub proof fn later_exemptions_change_nothing(
   year: Int,
 ) {
   require before.first_year == after.first_year and was.details == now.details
+  require was.settlements == now.settlements
   require year <= through.year + 1
   require every other: Year {
     other > through.year or before.governing(other) == after.governing(other)

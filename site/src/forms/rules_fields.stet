@@ -8,19 +8,25 @@ table Say           | text: Literal? {
   no_age            | `No age`
   fine              | `Extra days for missing`
   rest_days         | `Days of rest between calls`
-  price | `Price of a day, in pesos`
-  no_price | `No price`
+  price             | `Price of a day, in pesos`
+  no_price          | `No price`
   bad_days_per_year | `The days owed each year have to be from 0 to 52.`
   bad_excused_age   | `The age has to be from 18 to 120, or left blank.`
   bad_fine          | `The extra days for missing have to be from 0 to 5.`
   bad_rest_days     | `The days of rest have to be from 0 to 365.`
-  bad_price | `The price has to be whole pesos from 1 to 100,000, or left blank.`
+  bad_price         | `The price has to be whole pesos from 1 to 100,000, or left blank.`
 }
 
 Say is translated
 
 // The rules as they're being typed, when any of them may be blank or out of range.
-pub data RulesDraft { days_per_year: Int?, excused_age: Int?, fine: Int?, rest_days: Int?, price: Int? }
+pub data RulesDraft {
+  days_per_year: Int?,
+  excused_age: Int?,
+  fine: Int?,
+  rest_days: Int?,
+  price: Int?,
+}
 
 pub data BadDraft { problem: Text }
 
@@ -56,7 +62,11 @@ pub fn RulesDraft.rules(self) -> Rules {
     },
     fine: Fine.of(@fine else 0) else fail bad(:bad_fine),
     rest_days: Rest.of(@rest_days else 0) else fail bad(:bad_rest_days),
-    price: if @price is some(price) { some(Price.of(price) else fail bad(:bad_price)) } else { none },
+    price: if @price is some(price) {
+      some(Price.of(price) else fail bad(:bad_price))
+    } else {
+      none
+    },
   }
 }
 

@@ -15,6 +15,7 @@ table Say                     | text: Literal? {
   what                        | `Entry`
   owed                        | `Owed`
   given                       | `Given`
+  settled                     | `Settled`
   standing                    | `Standing`
   carried                     | `Carried in`
   due                         | `The month’s share fell due`
@@ -27,7 +28,15 @@ table Say                     | text: Literal? {
 
 Say is translated
 
-data Row { position: Int, date: Text, what: Text, owed: Int?, given: Int?, behind: Int }
+data Row {
+  position: Int,
+  date: Text,
+  what: Text,
+  owed: Int?,
+  given: Int?,
+  settled: Int?,
+  behind: Int,
+}
 
 Row is fields.Fields
 
@@ -40,6 +49,7 @@ fn describe(id: HouseholdId, entry: Entry) -> Text {
     :worked(worker) => say(:sent(desk.book.name_of(worker), job))
     :missed => say(:missed(job))
     :pardoned => say(:pardoned(job))
+    :settled(settlement) => words.settlement(settlement)
   }
 }
 
@@ -56,17 +66,19 @@ fn rows_for(id: HouseholdId, statement: Statement) -> List<Row> {
       what: say(:carried),
       owed: none,
       given: none,
+      settled: none,
       behind,
     },
   ]
   for entry in statement.entries {
-    behind += entry.owed - entry.given
+    behind += entry.owed - entry.given - entry.settled()
     rows.push(Row {
       position: rows.size,
       date: locale.date(entry.date, :month_and_day),
       what: describe(id, entry),
       owed: unless_zero(entry.owed),
       given: unless_zero(entry.given),
+      settled: unless_zero(entry.settled()),
       behind,
     })
   }
@@ -82,13 +94,20 @@ pub view EntryTable(id: HouseholdId, statement: Statement) {
     data_table.column("owed", say(:owed), sortable: false, width: 90, cell_class: "wide-only"),
     data_table.column("given", say(:given), sortable: false, width: 90, cell_class: "wide-only"),
     data_table.column(
+      "settled",
+      say(:settled),
+      sortable: false,
+      width: 100,
+      cell_class: "wide-only",
+    ),
+    data_table.column(
       "behind",
       say(:standing),
       sortable: false,
       width: 170,
       cell_class: "card-top",
     ),
-  ]
+  ].filter(column => column.field != "settled" or statement.settled() > 0)
   live table =
     data_table.table(rows_for(id, statement), row => "{row.position}", @columns, is_paged: false)
 

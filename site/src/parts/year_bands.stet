@@ -28,7 +28,7 @@ fn beads_for(id: HouseholdId, entry: Entry) -> List<Bead> {
     :due => List.filled(entry.owed, Bead.due)
     :missed => List.filled(1, Bead.missed) + List.filled(entry.owed, Bead.due)
     :worked(worker) => if worker == :holder(id) { [:came] } else { [:sent] }
-    :waived(_) | :pardoned => []
+    :waived(_) | :pardoned | :settled(_) => []
   }
 }
 

@@ -5,6 +5,7 @@ import ../book/book { Book }
 import ../book/evidence
 import ../book/household { Figure, HouseholdId }
 import ../book/ledger { Entry, Statement }
+import ../book/settlement { Settlement }
 import ../words
 import ./account
 
@@ -21,6 +22,8 @@ table Say                                  | text: Literal? {
   sent(date: Date, name: Text, job: Text)  | `{date, date, long}: sent {name}. {job}.`
   missed(date: Date, days: Int, job: Text) | `{date, date, long}: missed the workday{days, plural, =0 {} one {, which added # day} other {, which added # days}}. {job}.`
   pardoned(date: Date, job: Text)          | `{date, date, long}: was excused from the workday. {job}.`
+  paid(date: Date, pesos: Int, days: Int)  | `{date, date, long}: paid {pesos, plural, one {# peso} other {# pesos}} for {days, plural, one {# day} other {# days}}.`
+  forgiven(date: Date, days: Int)          | `{date, date, long}: was forgiven {days, plural, one {# day} other {# days}}.`
   stood_in(date: Date, holder: Text)       | `{date, date, long}: worked for {holder}, who was credited with the day.`
   ended(standing: Text)                    | `Ended {standing}`
 }
@@ -85,5 +88,15 @@ fn describe(book: Book, id: HouseholdId, entry: Entry) -> Text {
     :worked(worker) => say(:sent(date, book.name_of(worker), job))
     :missed => say(:missed(date, entry.owed, job))
     :pardoned => say(:pardoned(date, job))
+    :settled(settlement) => describe_settlement(settlement)
   }
+}
+
+fn describe_settlement(made: Settlement) -> Text {
+  (what, why) = match made.means {
+    :payment(_, note) => (say(:paid(made.date, made.pesos(), made.days)), note)
+    :forgiveness(reason) => (say(:forgiven(made.date, made.days)), reason)
+  }
+
+  if why.is_empty() { what } else { "{what} “{why}”" }
 }

@@ -9,8 +9,8 @@ table Say                  | text: Literal? {
   fine(days: Int)          | `Missing a workday adds {days, plural, =0 {no days} one {# day} other {# days}}.`
   rest(days: Int)          | `A household isn’t proposed within {days, plural, one {# day} other {# days}} of another workday of its own.`
   no_rest                  | `A household may be proposed for one workday after another.`
-  price(pesos: Int) | `A day can be paid for with {pesos, plural, one {# peso} other {# pesos}}.`
-  no_price | `No price is set for a day.`
+  price(pesos: Int)        | `A day can be paid for with {pesos, plural, one {# peso} other {# pesos}}.`
+  no_price                 | `No price is set for a day.`
 }
 
 Say is translated
