@@ -184,18 +184,24 @@
   "site/src/parts/year_bands.Say.sent: Sent a substitute": "Mandó suplente",
   "site/src/parts/year_bands.Say.show_year: Show the dates behind {year}": "Ver las fechas de {year}",
   "site/src/parts/year_picker.Say.year: Year": "Año",
+  "site/src/refusals.Say.after_today: A settlement can’t be dated after today.": "No se pueden saldar días con fecha posterior a hoy.",
   "site/src/refusals.Say.agreed_in_future: That assembly hasn’t been held yet.": "Esa asamblea todavía no se celebra.",
   "site/src/refusals.Say.already_counted: {worker} is already counted for {holder} that day. One person’s day goes to one household.": "El día de {worker} ya cuenta para {holder}. El día de una persona se abona a un solo hogar.",
+  "site/src/refusals.Say.before_joining: A settlement can’t be dated before the household joined, on {joined, date, long}.": "No se pueden saldar días con fecha anterior a la entrada del hogar al padrón, el {joined, date, long}.",
   "site/src/refusals.Say.before_the_book: The book begins in {year}.": "El libro empieza en {year}.",
   "site/src/refusals.Say.changed: This has been changed in another tab, so nothing was saved. Open it again to see how it stands.": "Esto se cambió en otra pestaña, así que no se guardó nada. Ábralo de nuevo para ver cómo quedó.",
   "site/src/refusals.Say.date_is_taken: That date already has a workday.": "Ya hay una faena en esa fecha.",
   "site/src/refusals.Say.gone: That’s no longer in the book.": "Eso ya no está en el libro.",
-  "site/src/refusals.Say.household_has_history: This household is on a roll, so it stays in the book. Give it a last day instead.": "Este hogar aparece en una lista, así que se queda en el libro. Mejor anote su último día.",
+  "site/src/refusals.Say.household_has_history: This household is on a roll or has a settlement, so it stays in the book. Give it a last day instead.": "Este hogar aparece en una lista o tiene días saldados, así que se queda en el libro. Mejor anote su último día.",
+  "site/src/refusals.Say.in_advance: Nobody settles in advance. That would put the household ahead, on this date or on that of a later settlement. {most, plural, =0 {No days} one {Only # day} other {Only # days}} could be settled on this date.": "Nadie salda por adelantado. El hogar quedaría con días a favor, en esta fecha o en la de un pago o una condonación posterior. En esta fecha {most, plural, =0 {no se puede saldar ningún día} one {solo se puede saldar # día} other {solo se pueden saldar # días}}.",
   "site/src/refusals.Say.later_roll: The book has a marked roll on {date, date, long}, so the rules of earlier years are fixed.": "El libro tiene una lista marcada del {date, date, long}, así que los acuerdos de los años anteriores están fijos.",
   "site/src/refusals.Say.name_is_blank: Give the holder’s name.": "Indique el nombre de quien es titular.",
   "site/src/refusals.Say.name_is_counted: Someone of that name is already counted for {holder} on {date, date, long}, when this holder worked too. Correct that roll first, or add a nickname to tell them apart.": "Alguien con ese nombre ya cuenta para {holder} el {date, date, long}, cuando también trabajó quien es titular de este hogar. Corrija primero esa lista, o agregue un apodo para distinguirlos.",
   "site/src/refusals.Say.name_is_taken: Another household has that name. Add a second surname or a nickname to tell them apart.": "Otro hogar tiene ese nombre. Agregue el segundo apellido o un apodo para distinguirlos.",
+  "site/src/refusals.Say.no_days: Give the days, as a whole number of 1 or more.": "Indique los días, con un número entero de 1 en adelante.",
+  "site/src/refusals.Say.no_price: The rules of {year} set no price for a day, so no payment can be dated in that year.": "Los acuerdos de {year} no fijan un precio para el día, así que no se puede anotar un pago con fecha de ese año.",
   "site/src/refusals.Say.not_held_yet: A roll can’t be taken before its day.": "No se puede pasar lista antes del día de la faena.",
+  "site/src/refusals.Say.reason_is_blank: Give the assembly’s reason for forgiving the days.": "Indique el motivo de la asamblea para condonar los días.",
   "site/src/refusals.Say.year_is_over: That year is over, so its rules are fixed.": "Ese año ya terminó, así que sus acuerdos están fijos.",
   "site/src/screens/account.Say.dispute: Dispute": "Reclamar",
   "site/src/screens/account.Say.dispute_whose: Dispute: {holder}": "Reclamar: {holder}",

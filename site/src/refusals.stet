@@ -12,10 +12,16 @@ table Say                                     | text: Literal? {
   name_is_blank                               | `Give the holder’s name.`
   name_is_taken                               | `Another household has that name. Add a second surname or a nickname to tell them apart.`
   name_is_counted(date: Date, holder: Text)   | `Someone of that name is already counted for {holder} on {date, date, long}, when this holder worked too. Correct that roll first, or add a nickname to tell them apart.`
-  household_has_history                       | `This household is on a roll, so it stays in the book. Give it a last day instead.`
+  household_has_history                       | `This household is on a roll or has a settlement, so it stays in the book. Give it a last day instead.`
   date_is_taken                               | `That date already has a workday.`
   before_the_book(year: Text)                 | `The book begins in {year}.`
   not_held_yet                                | `A roll can’t be taken before its day.`
+  no_days | `Give the days, as a whole number of 1 or more.`
+  reason_is_blank | `Give the assembly’s reason for forgiving the days.`
+  no_price(year: Text) | `The rules of {year} set no price for a day, so no payment can be dated in that year.`
+  after_today | `A settlement can’t be dated after today.`
+  before_joining(joined: Date) | `A settlement can’t be dated before the household joined, on {joined, date, long}.`
+  in_advance(most: Int) | `Nobody settles in advance. That would put the household ahead, on this date or on that of a later settlement. {most, plural, =0 {No days} one {Only # day} other {Only # days}} could be settled on this date.`
   gone                                        | `That’s no longer in the book.`
   changed                                     | `This has been changed in another tab, so nothing was saved. Open it again to see how it stands.`
   already_counted(worker: Text, holder: Text) | `{worker} is already counted for {holder} that day. One person’s day goes to one household.`
@@ -35,6 +41,12 @@ pub fn explain(refusal: Refusal) -> Text {
     :date_is_taken => say(:date_is_taken)
     :before_the_book => say(:before_the_book("{desk.book.charter.first_year}"))
     :not_held_yet => say(:not_held_yet)
+    :no_days => say(:no_days)
+    :reason_is_blank => say(:reason_is_blank)
+    :no_price(year) => say(:no_price("{year}"))
+    :after_today => say(:after_today)
+    :before_joining(joined) => say(:before_joining(joined))
+    :in_advance(most) => say(:in_advance(most))
     :gone => say(:gone)
     :changed => say(:changed)
   }

@@ -10,6 +10,7 @@ import ./ledger { Entry, Statement }
 import ./names
 import ./people
 import ./reckoning { behind, is_liable }
+import ./settlement { Means, Settlement }
 import ./workday { AlreadyCounted, Job, Mark, Workday, Workdays, Worker }
 
 pub type Book {
@@ -40,7 +41,15 @@ pub type Book {
     replace_period,
     raise_dispute,
     settle_dispute,
+    record_settlement,
+    remove_settlement,
   ] { identical(@households, old @households) }
+  // No change of rules, and no correction, alters a settlement or its pesos.
+  claim every method except [record_settlement, remove_settlement] {
+    every id: HouseholdId {
+      settlements_of(id, @households) == settlements_of(id, old @households)
+    }
+  }
   claim every method except [
     schedule,
     reschedule,
@@ -83,7 +92,14 @@ pub type Refusal =
   | date_is_taken
   | before_the_book
   | not_held_yet
-  // Another tab has removed the household or the workday.
+  | no_days
+  | reason_is_blank
+  | no_price(Year)
+  | after_today
+  | before_joining(Date)
+  // The settlement would put the household ahead. It could have been for this many days.
+  | in_advance(most: Int)
+  // Another tab has removed the household, the workday or the settlement.
   | gone
   // Another tab has changed what's being corrected, since the correction was begun.
   | changed
@@ -115,7 +131,10 @@ pub fn Book.of(take draft: Draft) -> Book? {
     return none
   }
 
-  if households.any((_, household) => not household.settles_from(charter.first_year)) { return none }
+  if households.any((_, household) => not household.settles_from(charter.first_year)) {
+    return none
+  }
+
   for date, workday in workdays {
     if date.year < charter.first_year or not people.is_sound(workday, households, keys) {
       return none
@@ -434,17 +453,19 @@ fn Book.check_rolls_allow(self, id: HouseholdId, key: Str) {
 }
 
 pub fn Book.has_history(self, id: HouseholdId) -> Bool {
-  @workdays.any((_, workday) => {
+  has_settled = @households.get(id) is some(household) and not household.settlements.is_empty()
+  has_settled or @workdays.any((_, workday) => {
     workday.lists(id) or workday.marks.any((_, mark) => mark == :sent(:holder(id)))
   })
 }
 
 // This is for a household that was entered by mistake. One that leaves gets a leaving date instead.
 pub fn Book.unregister(edit self, id: HouseholdId) {
-  claim fails == any _, workday in @workdays {
-    workday.called.has(id)
-      or any line, mark in workday.marks { line == id or mark == :sent(:holder(id)) }
-  }
+  claim fails
+    == (not settlements_of(id, old @households).is_empty() or any _, workday in @workdays {
+      workday.called.has(id)
+        or any line, mark in workday.marks { line == id or mark == :sent(:holder(id)) }
+    })
 
   claim if succeeds { not @households.has(id) }
   claim @keeps_households_of(old self, id)
@@ -513,6 +534,120 @@ pub fn Book.settle_dispute(edit self, id: HouseholdId, dispute: Dispute) {
 
   edit household = @households.get(id) else fail Refusal.gone
   household.disputes.retain(other => (other.year, other.figure) != (dispute.year, dispute.figure))
+}
+
+// The settlements
+
+spec fn settlements_of(id: HouseholdId, register: people.Register) -> [Settlement] {
+  if register.get(id) is some(household) { household.settlements } else { [] }
+}
+
+spec fn Book.standing(self, id: HouseholdId, date: Date) -> Int {
+  behind(id, @households[id], @charter, @workdays, date)
+}
+
+// Whether the household owes this many days at the end of the date, and of the date of each of its
+// later settlements.
+spec fn Book.owes_from(self, id: HouseholdId, date: Date, days: Int) -> Bool {
+  @standing(id, date) >= days and every later in @households[id].settlements {
+    later.date <= date or @standing(id, later.date) >= days
+  }
+}
+
+// The most days that a household could settle on a date.
+fn Book.days_to_settle(self, id: HouseholdId, date: Date) -> Int {
+  proved require @households.has(id)
+  claim result >= 0
+  claim every days: Int {
+    if days >= 1 { (days <= result) == @owes_from(id, date, days) }
+  }
+
+  var most = @behind_on(id, date)
+  for later in @households[id].settlements {
+    if later.date > date { most = min(most, @behind_on(id, later.date)) }
+  }
+
+  max(0, most)
+}
+
+// A payment's price is the one that the secretary was shown.
+pub fn Book.record_settlement(
+  edit self,
+  id: HouseholdId,
+  date: Date,
+  days: Int,
+  means: Means,
+  today: Date,
+) {
+  spec was = old @households[id]
+  claim succeeds
+    == (old @households.has(id)
+      and days >= 1
+      and was.details.joined <= date <= today
+      and date.year >= @charter.first_year
+      and (old self).owes_from(id, date, days)
+      and match means {
+        :payment(price, _) => @charter.governing(date.year).price == price
+        :forgiveness(reason) => not reason.is_blank()
+      })
+
+  claim if succeeds {
+    @households[id] == Household { ..was, settlements: @households[id].settlements }
+  }
+
+  claim if succeeds {
+    @households[id].settlements.last() is some(made)
+      and (made.date, Int(made.days), made.means) == (date, days, means)
+      and @households[id].settlements == was.settlements + [made]
+  }
+
+  claim @keeps_households_of(old self, id)
+
+  // The days come off from their date, and no other standing changes.
+  claim every other, _ in old @households {
+    every when: Date {
+      @standing(other, when)
+        == (old self).standing(other, when)
+          - if succeeds and other == id and when >= date { days } else { 0 }
+    }
+  }
+
+  // Nobody is left ahead, on this date or on that of a later settlement.
+  claim if succeeds { @owes_from(id, date, 0) }
+
+  joined = (@households.get(id) else fail Refusal.gone).details.joined
+  if days < 1 { fail Refusal.no_days }
+  if date > today { fail Refusal.after_today }
+  if date.year < @charter.first_year { fail Refusal.before_the_book }
+  if date < joined { fail Refusal.before_joining(joined) }
+  if means.lacks_reason() { fail Refusal.reason_is_blank }
+  if means is :payment(shown, _) {
+    price = @charter.rules_for(date.year).price else fail Refusal.no_price(date.year)
+    if price != shown { fail Refusal.changed }
+  }
+
+  most = @days_to_settle(id, date)
+  if days > most { fail Refusal.in_advance(most) }
+  @households[id].settlements.push(Settlement { date, days, means })
+}
+
+// Of two settlements that are alike, this removes just one.
+pub fn Book.remove_settlement(edit self, id: HouseholdId, settlement: Settlement) {
+  spec was = old @households[id]
+  claim succeeds == settlements_of(id, old @households).has(settlement)
+  claim if succeeds {
+    @households[id] == Household { ..was, settlements: @households[id].settlements }
+  }
+
+  claim if succeeds {
+    is_permutation(@households[id].settlements + [settlement], was.settlements)
+  }
+
+  claim @keeps_households_of(old self, id)
+
+  edit household = @households.get(id) else fail Refusal.gone
+  at = household.settlements.find(settlement) else fail Refusal.gone
+  household.settlements.remove(at)
 }
 
 // The workdays
