@@ -95,6 +95,20 @@
   "site/src/forms/rules_fields.Say.no_price: No price": "Sin precio",
   "site/src/forms/rules_fields.Say.price: Price of a day, in pesos": "Precio de un día, en pesos",
   "site/src/forms/rules_fields.Say.rest_days: Days of rest between calls": "Días de descanso entre faenas",
+  "site/src/forms/settlement_form.Say.accept_forgiveness: Record the forgiveness": "Anotar la condonación",
+  "site/src/forms/settlement_form.Say.accept_payment: Record the payment": "Anotar el pago",
+  "site/src/forms/settlement_form.Say.date: Date": "Fecha",
+  "site/src/forms/settlement_form.Say.days: Days": "Días",
+  "site/src/forms/settlement_form.Say.forgiveness: Forgiveness": "Condonación",
+  "site/src/forms/settlement_form.Say.how: How they’re settled": "Cómo se saldan",
+  "site/src/forms/settlement_form.Say.needs_date: Give the date.": "Indique la fecha.",
+  "site/src/forms/settlement_form.Say.no_price: No price is set for {year}.": "No hay un precio acordado para {year}.",
+  "site/src/forms/settlement_form.Say.note: Note, such as a receipt number": "Nota, como el número de recibo",
+  "site/src/forms/settlement_form.Say.payment: Payment": "Pago",
+  "site/src/forms/settlement_form.Say.price: The price of a day in {year} is {pesos, plural, one {# peso} other {# pesos}}.": "El precio de un día en {year} es de {pesos, plural, one {# peso} other {# pesos}}.",
+  "site/src/forms/settlement_form.Say.reason: The assembly’s reason": "Motivo de la asamblea",
+  "site/src/forms/settlement_form.Say.title: Settle days for {holder}": "Saldar días de {holder}",
+  "site/src/forms/settlement_form.Say.total: To pay: {pesos, plural, one {# peso} other {# pesos}}": "A pagar: {pesos, plural, one {# peso} other {# pesos}}",
   "site/src/forms/substitute_form.Say.accept: Credit the day": "Abonar el día",
   "site/src/forms/substitute_form.Say.hint: The day is credited to {holder}, and to no other household.": "El día se abona a {holder}, y a ningún otro hogar.",
   "site/src/forms/substitute_form.Say.name: Substitute’s name": "Nombre de quien suplió",
@@ -175,6 +189,11 @@
   "site/src/parts/roll_line.Say.sent: Substitute": "Suplente",
   "site/src/parts/roll_line.Say.sent_whom: Sent {name}": "Mandó a {name}",
   "site/src/parts/roll_line.Say.stood_in: Worked for {holder}": "Trabajó por {holder}",
+  "site/src/parts/settlements.Say.add: Settle days": "Saldar días",
+  "site/src/parts/settlements.Say.after_today: Dated after today, so it doesn’t count yet": "Tiene fecha posterior a hoy, así que todavía no cuenta",
+  "site/src/parts/settlements.Say.none_yet: No payment or forgiveness is recorded.": "No hay pagos ni condonaciones.",
+  "site/src/parts/settlements.Say.remove: Remove “{settlement}”": "Quitar “{settlement}”",
+  "site/src/parts/settlements.Say.title: Days paid or forgiven": "Días pagados o condonados",
   "site/src/parts/year_bands.Say.away: Away": "Ausente",
   "site/src/parts/year_bands.Say.came: Came": "Vino",
   "site/src/parts/year_bands.Say.due: Day owed": "Día cargado",

@@ -10,6 +10,7 @@ import ./book/charter { Amendment }
 import ./book/example
 import ./book/household { Details, Dispute, HouseholdId, Period }
 import ./book/mending { Mended, TakenOff }
+import ./book/settlement { Means, Settlement }
 import ./book/workday { Job, Mark }
 
 pub const storage_key = "workday-book"
@@ -176,6 +177,15 @@ pub fn raise_dispute(id: HouseholdId, dispute: Dispute) {
 
 pub fn settle_dispute(id: HouseholdId, dispute: Dispute) {
   change(book => book.settle_dispute(id, dispute))
+}
+
+pub fn record_settlement(id: HouseholdId, date: Date, days: Int, means: Means) {
+  now = @today
+  change(book => book.record_settlement(id, date, days, means, now))
+}
+
+pub fn remove_settlement(id: HouseholdId, settlement: Settlement) {
+  change(book => book.remove_settlement(id, settlement))
 }
 
 pub fn schedule(date: Date, job: Job, called: [HouseholdId]) {

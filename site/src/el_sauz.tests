@@ -12,7 +12,7 @@
 import json
 import test_tabs { BrowserTab, css, open_blank_tab }
 import ./book/book { Book }
-import ./book/charter { Amendment, Charter }
+import ./book/charter { Amendment, Charter, Rules }
 import ./book/fixtures { day, period, quota_of }
 import ./book/household { Details, HouseholdId, Period }
 import ./book/workday { Job, Mark }
@@ -57,6 +57,21 @@ pub fn book() -> Book {
   sauz
 }
 
+// El Sauz, with its rules for 2027 recorded again at 200 pesos a day.
+pub fn with_price() -> Book {
+  var sauz = book()
+  today = day("2027-03-01")
+  sauz.amend(2027, Amendment { rules: Rules { ..quota_of(12), price: 200 }, agreed_on: today }, today)
+  sauz
+}
+
+// The same, after Elena has paid for four days.
+pub fn with_payment() -> Book {
+  var sauz = with_price()
+  sauz.record_settlement(5, day("2027-02-15"), 4, :payment(200, "Receipt 31"), day("2027-03-01"))
+  sauz
+}
+
 fn hold(edit sauz: Book, date: Str, job: Job, marks: [(Int, Mark)]) {
   sauz.schedule(day(date), job, [])
   for (id, mark) in marks { sauz.mark(day(date), id, mark, day(date)) }
@@ -76,6 +91,25 @@ pub fn open_book(kept: Book, address: Str) -> BrowserTab {
 }
 
 pub fn open(address: Str) -> BrowserTab { open_book(book(), address) }
+
+pub fn fill_in_payment(tab: BrowserTab, id: Int, date: Str, days: Str) {
+  tab.visit("/households/{id}")
+  tab.click("Settle days")
+  tab.type("Date", date)
+  tab.type("Days", days)
+}
+
+pub fn pay(tab: BrowserTab, id: Int, date: Str, days: Str) {
+  fill_in_payment(tab, id, date, days)
+  tab.click("Record the payment")
+}
+
+pub fn forgive(tab: BrowserTab, id: Int, date: Str, days: Str, reason: Str) {
+  fill_in_payment(tab, id, date, days)
+  tab.click("Forgiveness")
+  tab.type("The assembly’s reason", reason)
+  tab.click("Record the forgiveness")
+}
 
 // The text of each row of the screen's table, with its cells between bars.
 pub fn rows(tab: BrowserTab) -> List<Text> {

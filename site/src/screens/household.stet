@@ -11,6 +11,7 @@ import ../layout { Layout }
 import ../parts/entries { EntryTable }
 import ../parts/missing { Missing }
 import ../parts/periods { Periods }
+import ../parts/settlements { Settlements }
 import ../parts/standing { ReasonBadge, StandingText }
 import ../parts/year_bands { YearBands }
 import ../refusals
@@ -36,6 +37,7 @@ pub view HouseholdScreen(id: HouseholdId) at "/households/{id}" in Layout {
     <title>{household.details.holder}</title>
     <Heading id={id} household={household}/>
     <Years id={id} household={household}/>
+    <Settlements id={id} settlements={household.settlements}/>
     <Periods id={id} periods={household.periods}/>
   } else {
     <Missing/>
