@@ -199,8 +199,11 @@
   "site/src/parts/year_bands.Say.due: Day owed": "Día cargado",
   "site/src/parts/year_bands.Say.excused: Excused": "Exención",
   "site/src/parts/year_bands.Say.figures: Owed {owed}, gave {given}": "De {owed}, dio {given}",
+  "site/src/parts/year_bands.Say.forgiven: Days forgiven": "Días condonados",
   "site/src/parts/year_bands.Say.missed: Missed": "Faltó",
+  "site/src/parts/year_bands.Say.paid: Days paid for": "Días pagados",
   "site/src/parts/year_bands.Say.sent: Sent a substitute": "Mandó suplente",
+  "site/src/parts/year_bands.Say.settled: settled {days}": "saldó {days}",
   "site/src/parts/year_bands.Say.show_year: Show the dates behind {year}": "Ver las fechas de {year}",
   "site/src/parts/year_picker.Say.year: Year": "Año",
   "site/src/refusals.Say.after_today: A settlement can’t be dated after today.": "No se pueden saldar días con fecha posterior a hoy.",
@@ -329,6 +332,7 @@
   "site/src/screens/village.Say.out_of: {part} of {whole}": "{part} de {whole}",
   "site/src/screens/village.Say.owed: Owed": "Le tocan",
   "site/src/screens/village.Say.search: Find a household": "Buscar un hogar",
+  "site/src/screens/village.Say.settled: Settled": "Saldados",
   "site/src/screens/village.Say.title: Households": "Hogares",
   "site/src/screens/village.Say.workdays_held: Workdays in {year}": "Faenas en {year}",
   "site/src/screens/workdays.Say.add: Log a workday": "Anotar una faena",

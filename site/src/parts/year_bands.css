@@ -19,10 +19,12 @@ button.year[aria-pressed="true"] { background: var(--card); box-shadow: 0 0 0 2p
 .band { grid-column: 2; display: grid; grid-template-columns: repeat(12, minmax(0, 1fr)); gap: 2px; }
 .figures { display: grid; }
 .figures small { color: var(--muted-foreground); }
+.unbroken { white-space: nowrap; }
 
 .month {
   display: flex;
   flex-wrap: wrap;
+  align-items: center;
   place-content: center;
   gap: 3px;
   min-height: 2.75rem;
@@ -47,10 +49,25 @@ button.year[aria-pressed="true"] { background: var(--card); box-shadow: 0 0 0 2p
   clip-path: polygon(18% 0, 50% 32%, 82% 0, 100% 18%, 68% 50%, 100% 82%, 82% 100%, 50% 68%, 18% 100%, 0 82%, 32% 50%, 0 18%);
 }
 
+.tag {
+  min-width: 16px;
+  min-height: 16px;
+  padding-inline: 1px;
+  border: 1px solid var(--excused);
+  border-radius: 3px;
+  background: var(--excused);
+  color: var(--card);
+  font: 700 11px / 14px var(--font-sans);
+  text-align: center;
+  overflow-wrap: anywhere;
+}
+
+.tag.forgiven { background: var(--card); color: var(--excused); }
+
 .legend { display: flex; flex-wrap: wrap; gap: 0.25rem 1.25rem; padding: 0 0.75rem; list-style: none; color: var(--muted-foreground); }
 .legend li { display: flex; align-items: center; gap: 0.375rem; margin: 0; }
 .swatch { width: 22px; height: 16px; border-radius: 3px; }
-.month, .bead, .swatch { print-color-adjust: exact; }
+.month, .bead, .tag, .swatch { print-color-adjust: exact; }
 
 @media (width < 46rem) {
   .year { grid-template-columns: auto 1fr; padding-inline: 0.5rem; }

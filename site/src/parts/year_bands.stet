@@ -10,11 +10,14 @@ import ./standing { StandingText }
 
 table Say                        | text: Literal? {
   figures(owed: Int, given: Int) | `Owed {owed}, gave {given}`
+  settled(days: Int) | `settled {days}`
   show_year(year: Text)          | `Show the dates behind {year}`
   due                            | `Day owed`
   came                           | `Came`
   sent                           | `Sent a substitute`
   missed                         | `Missed`
+  paid | `Days paid for`
+  forgiven | `Days forgiven`
   excused                        | `Excused`
   away                           | `Away`
 }
@@ -60,7 +63,13 @@ pub view YearBands(id: HouseholdId, statements: List<Statement>, picked: Int, on
         <span class="figures">
           <StandingText behind={statement.behind()}/>
           " "
-          <small>{say(:figures(statement.owed(), statement.given()))}</small>
+          <small>
+            {say(:figures(statement.owed(), statement.given()))}
+            if statement.settled() > 0 {
+              ", "
+              <span class="unbroken">{say(:settled(statement.settled()))}</span>
+            }
+          </small>
         </span>
       </button>
     }
@@ -74,9 +83,8 @@ view MonthCell(id: HouseholdId, statement: Statement, month: Month) {
   first = Date { year: statement.year, month, day: 1 }
   is_counted = first <= desk.today and household.is_member_on(first)
   absence = household.absence_on(first, desk.book.charter.rules_for(first.year))
-  beads = statement.entries
-    .filter(entry => entry.date.month == month)
-    .flat_map(entry => beads_for(id, entry))
+  entries = statement.entries.filter(entry => entry.date.month == month)
+  beads = entries.flat_map(entry => beads_for(id, entry))
 
   <span
     class="month"
@@ -85,6 +93,10 @@ view MonthCell(id: HouseholdId, statement: Statement, month: Month) {
     class.away={is_counted and absence == :away}
   >
     for at, bead in beads key at { <i class="bead bead-{bead.name}"></i> }
+    // Years of days may be settled at once, so a settlement has one tag in place of beads.
+    for at, entry in entries.filter(entry => entry.event is :settled(_)) key at {
+      <i class="tag" class.forgiven={entry.forgiven() > 0}>"{entry.settled()}"</i>
+    }
   </span>
 }
 
@@ -94,6 +106,8 @@ view Legend() {
     <li><i class="bead bead-came"></i>{say(:came)}</li>
     <li><i class="bead bead-sent"></i>{say(:sent)}</li>
     <li><i class="bead bead-missed"></i>{say(:missed)}</li>
+    <li><i class="tag"></i>{say(:paid)}</li>
+    <li><i class="tag forgiven"></i>{say(:forgiven)}</li>
     <li><i class="swatch excused"></i>{say(:excused)}</li>
     <li><i class="swatch away"></i>{say(:away)}</li>
   </ul>

@@ -128,3 +128,19 @@ test "a household that's further behind comes first, though it has a call waitin
   tab.resize(360, 800)
   expect not tab.overflows_horizontally(css(".crew li:first-child small:last-child"))
 }
+
+test "settled days count towards a crew, but earn no rest, break no tie and cancel no call" {
+  set_time_limit(120s)
+  tab = el_sauz.open_book(el_sauz.with_price(), "/")
+  el_sauz.pay(tab, 1, "2027-02-20", "3")
+  el_sauz.pay(tab, 4, "2027-03-01", "2")
+  el_sauz.pay(tab, 7, "2027-03-01", "1")
+  tab.visit("/crew")
+  expect tab.texts(css(".crew :is(b, .standing-text)")) == ["Gloria Vega", "1 day behind"]
+  expect tab.texts(css(".unavailable li")).has("Ana Ruiz Resting, for the workday of Feb 28, 2027")
+
+  tab.type("Date", "2027-04-04")
+  tab.type("Households needed", "3")
+  expect tab.texts(css(".crew :is(b, .standing-text)"))
+    == ["Diego Luna", "6 days behind", "Ana Ruiz", "6 days behind", "Gloria Vega", "2 days behind"]
+}

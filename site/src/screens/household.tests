@@ -1,4 +1,5 @@
 import test_tabs { BrowserTab, css }
+import ../book/fixtures { day }
 import ../el_sauz { rows }
 
 with test_tabs
@@ -69,4 +70,16 @@ test "a band shades the months spent away, and leaves those to come blank" {
   expect tab.count(css("{months}.away")) == 2
   expect tab.count(css("{months}:is(:nth-child(2), :nth-child(3)).away")) == 2
   expect tab.count(css("{months}.uncounted")) == 9
+}
+
+test "a band has a tag for each settlement, in its year and month" {
+  var book = el_sauz.with_payment()
+  book.record_settlement(5, day("2027-03-01"), 1, :forgiveness("Hardship"), day("2027-03-01"))
+  tab = el_sauz.open_book(book, "/households/5")
+  expect tab.texts(css(".figures"))
+    == ["2 days behind Owed 4, gave 0", "Up to date Owed 3, gave 0, settled 5"]
+  expect tab.texts(css(".month .tag")) == ["4", "1"]
+  months = "button.year:last-of-type .month"
+  expect tab.texts(css("{months}:nth-child(2) .tag:not(.forgiven)")) == ["4"]
+  expect tab.texts(css("{months}:nth-child(3) .tag.forgiven")) == ["1"]
 }

@@ -27,6 +27,7 @@ table Say                       | text: Literal? {
   carried                       | `Carried in`
   owed                          | `Owed`
   given                         | `Given`
+  settled                       | `Settled`
   standing                      | `Standing`
   search                        | `Find a household`
   no_households                 | `There are no households in this year.`
@@ -46,6 +47,7 @@ data Row {
   carried: Int,
   owed: Int,
   given: Int,
+  settled: Int,
   behind: Int,
 }
 
@@ -104,6 +106,7 @@ fn row_for(line: Line, through: Date) -> Row {
     carried: statement.carried,
     owed: statement.owed(),
     given: statement.given(),
+    settled: statement.settled(),
     behind: statement.behind(),
   }
 }
@@ -113,13 +116,18 @@ view Standings(totals: Summary) {
 
   live rows = totals.lines.map(line => row_for(line, totals.through))
   live scale = @rows.map(row => row.behind.abs()).max() else 0
+  live has_settled = @rows.any(row => row.settled > 0)
+
+  // A phone usually shows just the standing. Days settled need the other figures to add up with.
+  live figure: HtmlName = if @has_settled { "figure" } else { "wide-only" }
   live columns = [
     data_table.column("holder", say(:household), cell_class: "wrap", also_shows: ["barrio"]),
-    data_table.column("carried", say(:carried), cell_class: "wide-only", searchable: false),
-    data_table.column("owed", say(:owed), cell_class: "wide-only", searchable: false),
-    data_table.column("given", say(:given), cell_class: "wide-only", searchable: false),
+    data_table.column("carried", say(:carried), cell_class: @figure, searchable: false),
+    data_table.column("owed", say(:owed), cell_class: @figure, searchable: false),
+    data_table.column("given", say(:given), cell_class: @figure, searchable: false),
+    data_table.column("settled", say(:settled), cell_class: @figure, searchable: false),
     data_table.column("behind", say(:standing), cell_class: "card-top", searchable: false),
-  ]
+  ].filter(column => column.field != "settled" or @has_settled)
   live table = data_table.table(
     @rows,
     row => "{row.id}",

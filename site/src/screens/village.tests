@@ -113,3 +113,27 @@ test "a debt that passes to an heir is counted once" {
     "5 households are behind, by 23 days in all. Apart from that, Ana Ruiz left 7 days behind.",
   )
 }
+
+test "a year with days settled shows them, and each row adds up on a phone too" {
+  set_time_limit(120s)
+  tab = el_sauz.open("/?year=2026")
+  last_year = (rows(tab), tab.texts(css(".stats dd")))
+  el_sauz.open_in(tab, el_sauz.with_payment(), "/?year=2026")
+  expect (rows(tab), tab.texts(css(".stats dd"))) == last_year
+
+  tab.type("Year", "2027")
+  for width in [1100, 360] {
+    tab.resize(width, 800)
+    expect tab.texts(css("tbody td:not([colspan])"))[..30].chunks(6).map(cells => cells.join(" | "))
+      == [
+        "Ana Ruiz La Loma | 6 behind | 3 | 1 | 0 | 8 days behind",
+        "Diego Luna | 4 behind | 3 | 0 | 0 | 7 days behind",
+        "Gloria Vega | 0 | 2 | 0 | 0 | 2 days behind",
+        "Bruno Díaz Excused for age | 1 behind | 0 | 0 | 0 | 1 day behind",
+        "Elena Soto Away | 2 behind | 3 | 0 | 4 | 1 day behind",
+      ]
+    boxes = tab.bounding_boxes(css("tbody td.figure"))
+    expect boxes.size == 24
+    expect boxes.all(box => box.width > 0.0 and box.x + box.width <= F64(width))
+  }
+}
