@@ -349,14 +349,19 @@
   "site/src/screens/workdays.Say.upcoming: Coming up": "Próxima",
   "site/src/wording/account.Say.age: Excused for age {dates}.": "Con exención por edad {dates}.",
   "site/src/wording/account.Say.ahead: {days, plural, one {# day} other {# days}} ahead": "con {days, plural, one {# día} other {# días}} a favor",
+  "site/src/wording/account.Say.all_forgiven: {days, plural, one {# day was} other {# days were}} forgiven.": "{days, plural, one {Se condonó # día} other {Se condonaron # días}}.",
+  "site/src/wording/account.Say.all_paid: {days, plural, one {# day was} other {# days were}} paid for, with {pesos, plural, one {# peso} other {# pesos}}.": "{days, plural, one {Se pagó # día} other {Se pagaron # días}}, con {pesos, plural, one {# peso} other {# pesos}}.",
   "site/src/wording/account.Say.apart: Apart from that, {holders}.": "Aparte de eso, {holders}.",
   "site/src/wording/account.Say.arrears: {households, plural, one {# household is} other {# households are}} behind, by {days, plural, one {# day} other {# days}} in all.": "{households, plural, one {# hogar debe} other {# hogares deben}} {days, plural, one {# día} other {# días}} en total.",
   "site/src/wording/account.Say.away: Away, but not excused, {dates}.": "Ausente, sin exención, {dates}.",
+  "site/src/wording/account.Say.began: began {standing}": "empezó {standing}",
   "site/src/wording/account.Say.behind: {days, plural, one {# day} other {# days}} behind": "debiendo {days, plural, one {# día} other {# días}}",
   "site/src/wording/account.Say.between: from {from, date, long} to {until, date, long}": "del {from, date, long} al {until, date, long}",
   "site/src/wording/account.Say.elder: Excused for age.": "Con exención por edad.",
+  "site/src/wording/account.Say.ended: ended {standing}": "quedó {standing}",
   "site/src/wording/account.Say.even: up to date": "al corriente",
-  "site/src/wording/account.Say.figures: began {carried}, owed {owed, plural, =0 {no days} one {# day} other {# days}}, gave {given, plural, =0 {none} other {#}}, and ended {standing}.": "empezó {carried}, {owed, plural, =0 {no le tocó ningún día} one {le tocó # día} other {le tocaron # días}}, {given, plural, =0 {no dio ninguno} other {dio #}} y quedó {standing}.",
+  "site/src/wording/account.Say.forgiven: was forgiven {days, number}": "{days, plural, one {se le condonó #} other {se le condonaron #}}",
+  "site/src/wording/account.Say.gave: gave {days, plural, =0 {none} other {#}}": "{days, plural, =0 {no dio ninguno} other {dio #}}",
   "site/src/wording/account.Say.held: The village held {workdays, plural, =0 {no workdays} one {# workday} other {# workdays}}, and {days, plural, =0 {no days were} one {# day was} other {# days were}} given.": "La comunidad {workdays, plural, =0 {no hizo faenas} one {hizo # faena} other {hizo # faenas}}, y {days, plural, =0 {no se dio ningún día} one {se dio # día} other {se dieron # días}} de trabajo.",
   "site/src/wording/account.Say.illness: Excused for illness {dates}.": "Con exención por enfermedad {dates}.",
   "site/src/wording/account.Say.joined: Joined on {date, date, long}.": "Entró al padrón el {date, date, long}.",
@@ -365,6 +370,8 @@
   "site/src/wording/account.Say.named_office: Excused as {office} {dates}.": "Con exención como {office} {dates}.",
   "site/src/wording/account.Say.no_arrears: No household is behind.": "Ningún hogar debe días.",
   "site/src/wording/account.Say.office: Excused for office {dates}.": "Con exención por cargo {dates}.",
+  "site/src/wording/account.Say.owed: owed {days, plural, =0 {no days} one {# day} other {# days}}": "{days, plural, =0 {no le tocó ningún día} one {le tocó # día} other {le tocaron # días}}",
+  "site/src/wording/account.Say.paid: paid {pesos, plural, one {# peso} other {# pesos}} for {days, number}": "pagó {pesos, plural, one {# peso} other {# pesos}} por {days, number}",
   "site/src/wording/account.Say.since: since {from, date, long}": "desde el {from, date, long}",
   "site/src/wording/evidence.Say.came: {date, date, long}: came. {job}.": "{date, date, long}: vino. {job}.",
   "site/src/wording/evidence.Say.carried: Began the year {standing}": "Empezó el año {standing}",

@@ -2,15 +2,15 @@
 import time { Date, Year }
 import ./book { Book }
 import ./household { Household, HouseholdId, is_member }
-import ./ledger { Statement, behind_in, given_in, is_right }
-import ./reckoning { behind, days_given }
+import ./ledger { Statement, behind_in, forgiven_in, given_in, is_right, paid_in, pesos_in }
+import ./reckoning { behind, days_forgiven, days_given, days_paid, is_within, pesos_paid }
 
 // Where a household stands in the register on the last day counted.
 pub type Membership = not_yet | member | left(last_day: Date)
 
 pub data Line { key id: HouseholdId, statement: Statement, membership: Membership }
 
-// `lines` has the households that were members or were on a roll that year, in register order.
+// `lines` has those that were members, were on a roll or settled that year, in register order.
 pub data Summary { year: Year, through: Date, lines: List<Line> }
 
 // The years that have figures by today.
@@ -43,6 +43,22 @@ pub fn of_year(book: Book, year: Year, today: Date) -> Summary {
       == book.households.keys().sum(id => days_given(id, book.workdays, year, result.through))
   }
 
+  // Every settlement of the year is in the totals, whether or not its household is a member.
+  claim if year >= book.charter.first_year {
+    result.lines.sum(line => paid_in(line.statement))
+      == book.households.keys().sum(id => days_paid(book.households[id].settlements, year, result.through))
+  }
+
+  claim if year >= book.charter.first_year {
+    result.lines.sum(line => forgiven_in(line.statement))
+      == book.households.keys().sum(id => days_forgiven(book.households[id].settlements, year, result.through))
+  }
+
+  claim if year >= book.charter.first_year {
+    result.lines.sum(line => pesos_in(line.statement))
+      == book.households.keys().sum(id => pesos_paid(book.households[id].settlements, year, result.through))
+  }
+
   // The village is owed just what its members owe on the last day counted.
   claim if year >= book.charter.first_year {
     result.days_behind()
@@ -71,6 +87,21 @@ pub fn of_year(book: Book, year: Year, today: Date) -> Summary {
     invariant if year >= book.charter.first_year {
       lines.sum(line => given_in(line.statement))
         == ids[..at].sum(done => days_given(done, book.workdays, year, through))
+    }
+
+    invariant if year >= book.charter.first_year {
+      lines.sum(line => paid_in(line.statement))
+        == ids[..at].sum(done => days_paid(book.households[done].settlements, year, through))
+    }
+
+    invariant if year >= book.charter.first_year {
+      lines.sum(line => forgiven_in(line.statement))
+        == ids[..at].sum(done => days_forgiven(book.households[done].settlements, year, through))
+    }
+
+    invariant if year >= book.charter.first_year {
+      lines.sum(line => pesos_in(line.statement))
+        == ids[..at].sum(done => pesos_paid(book.households[done].settlements, year, through))
     }
 
     invariant if year >= book.charter.first_year {
@@ -108,6 +139,16 @@ fn line_for(id: HouseholdId, book: Book, through: Date) -> Line? {
       == if result is some(line) { given_in(line.statement) } else { 0 }
   }
 
+  claim if through.year >= book.charter.first_year {
+    (made, year) = (book.households[id].settlements, through.year)
+    (days_paid(made, year, through), days_forgiven(made, year, through), pesos_paid(made, year, through))
+      == if result is some(line) {
+        (paid_in(line.statement), forgiven_in(line.statement), pesos_in(line.statement))
+      } else {
+        (0, 0, 0)
+      }
+  }
+
   statement = try book.statements(id, through).last()
   household = book.households[id]
   is_listed = was_member_in(household, through) or not statement.entries.is_empty()
@@ -137,7 +178,7 @@ spec fn is_true_line(line: Line, book: Book, through: Date) -> Bool {
     }
 }
 
-// The household has been a member on some day of the year so far, or is marked on one of its rolls.
+// In the year so far, the household has been a member, is marked on a roll, or has settled.
 spec fn belongs_in(id: HouseholdId, book: Book, through: Date) -> Bool {
   household = book.households.get(id) else return false
   details = household.details
@@ -146,8 +187,9 @@ spec fn belongs_in(id: HouseholdId, book: Book, through: Date) -> Bool {
     date.year == through.year and date <= through and workday.marks.has(id)
   }
 
+  has_settled = any made in household.settlements { is_within(made, through.year, through) }
   through.year >= book.charter.first_year
-    and ((details.joined <= through and not has_left) or is_marked)
+    and ((details.joined <= through and not has_left) or is_marked or has_settled)
 }
 
 fn was_member_in(household: Household, through: Date) -> Bool {
@@ -158,6 +200,24 @@ pub fn Summary.days_given(self) -> Int {
   claim result == @lines.sum(line => given_in(line.statement))
 
   @lines.sum(line => line.statement.given())
+}
+
+pub fn Summary.days_paid(self) -> Int {
+  claim result == @lines.sum(line => paid_in(line.statement))
+
+  @lines.sum(line => line.statement.paid())
+}
+
+pub fn Summary.days_forgiven(self) -> Int {
+  claim result == @lines.sum(line => forgiven_in(line.statement))
+
+  @lines.sum(line => line.statement.forgiven())
+}
+
+pub fn Summary.pesos(self) -> Int {
+  claim result == @lines.sum(line => pesos_in(line.statement))
+
+  @lines.sum(line => line.statement.pesos())
 }
 
 // Only a member's debt is counted, since an heir may have taken on that of a holder who has left.

@@ -1,4 +1,4 @@
-import test_tabs { css }
+import test_tabs { BrowserTab, css }
 import ../book/fixtures { correct, day, period }
 import ../book/household { Details }
 import ../el_sauz
@@ -70,4 +70,57 @@ test "all who left owing are named, and no others, even if no member is behind" 
     css(".overview"),
     "No household is behind. Apart from that, Ana Ruiz left 6 days behind, Bruno Díaz left 1 day behind, Diego Luna left 5 days behind, Elena Soto left 3 days behind, and Félix Mora left 4 days behind.",
   )
+}
+
+fn read_aloud(tab: BrowserTab, year: Int) -> List<Text> {
+  tab.visit("/account?year={year}")
+  tab.texts(css(".overview, .lines p"))
+}
+
+fn record_price(tab: BrowserTab, pesos: Str) {
+  tab.visit("/rules")
+  tab.click("Record new rules")
+  tab.type("In force from January of", "2027")
+  tab.type("Price of a day, in pesos", pesos)
+  tab.click("Adopt the rules")
+  expect tab.count(css("dialog")) == 0
+}
+
+test "payments keep their pesos as the price changes, and one who has left gets a line by paying" {
+  set_time_limit(120s)
+  tab = el_sauz.open("/")
+  last_year = read_aloud(tab, 2026)
+  record_price(tab, "200")
+  el_sauz.pay(tab, 5, "2027-02-15", "4")
+  record_price(tab, "250")
+  el_sauz.pay(tab, 4, "2027-03-01", "2")
+  el_sauz.pay(tab, 6, "2027-03-01", "1")
+
+  this_year = read_aloud(tab, 2027)
+  expect this_year[0].starts_with(
+    "The village held 1 workday, and 2 days were given. 7 days were paid for, with 1,550 pesos. 5 households are behind, by 17 days in all. 1 roll"
+  )
+  expect this_year[4..7] == [
+    "Diego Luna began 4 days behind, owed 3 days, gave none, paid 500 pesos for 2, and ended 5 days behind.",
+    "Elena Soto began 2 days behind, owed 3 days, gave none, paid 800 pesos for 4, and ended 1 day behind. Away, but not excused, since January 15, 2027.",
+    "Félix Mora began 1 day behind, owed no days, gave none, paid 250 pesos for 1, and ended up to date. Left on May 31, 2026.",
+  ]
+
+  record_price(tab, "")
+  expect (read_aloud(tab, 2026), read_aloud(tab, 2027)) == (last_year, this_year)
+  expect last_year[0].ends_with("Félix Mora left 1 day behind.")
+}
+
+test "a forgiveness in an earlier year corrects that year, whose account has no pesos" {
+  set_time_limit(120s)
+  tab = el_sauz.open("/")
+  el_sauz.forgive(tab, 4, "2026-12-13", "1", "Fine lifted")
+  expect tab.texts(css(".today")) == ["6 days behind"]
+  last_year = read_aloud(tab, 2026)
+  expect last_year[0]
+    == "The village held 2 workdays, and 5 days were given. 1 day was forgiven. 4 households are behind, by 12 days in all. Apart from that, Félix Mora left 1 day behind."
+  expect last_year[4]
+    == "Diego Luna began up to date, owed 5 days, gave 1, was forgiven 1, and ended 3 days behind."
+  expect not tab.screen().contains("peso")
+  expect not read_aloud(tab, 2027).join(" ").contains("forgiven")
 }

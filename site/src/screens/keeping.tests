@@ -87,6 +87,19 @@ test "a copy carries the whole book to another device" {
   expect rows(phone) == standings
 }
 
+test "a copy carries a payment, with its pesos and its note" {
+  tab = el_sauz.open_book(el_sauz.with_payment(), "/book")
+  tab.click("Download a copy")
+  phone = open_tab("/book", browser: "phone")
+  choose_file(phone, tab.downloads()[0].body)
+  phone.click("Open the book")
+  expect phone.texts(css(".stats dd")) == ["1", "2", "19", "5 of 6"]
+  phone.click("Elena Soto")
+  expect phone.has_text(css(".settlements"), "Paid 800 pesos for 4 days · Receipt 31")
+  phone.click("Account")
+  expect phone.has_text(css(".lines"), "gave none, paid 800 pesos for 4, and ended 1 day behind.")
+}
+
 test "a file that isn't a sound book changes nothing" {
   set_time_limit(120s)
   tab = el_sauz.open("/book")

@@ -4,6 +4,7 @@ import messages
 import time { Date }
 import ../book/book { Book }
 import ../book/household { Household, Period, age_on }
+import ../book/ledger { Statement }
 import ../book/summary { Line, Summary }
 
 table Say                                 | text: Literal? {
@@ -11,11 +12,18 @@ table Say                                 | text: Literal? {
   ahead(days: Int)                        | `{days, plural, one {# day} other {# days}} ahead`
   even                                    | `up to date`
   held(workdays: Int, days: Int)          | `The village held {workdays, plural, =0 {no workdays} one {# workday} other {# workdays}}, and {days, plural, =0 {no days were} one {# day was} other {# days were}} given.`
+  all_paid(days: Int, pesos: Int) | `{days, plural, one {# day was} other {# days were}} paid for, with {pesos, plural, one {# peso} other {# pesos}}.`
+  all_forgiven(days: Int) | `{days, plural, one {# day was} other {# days were}} forgiven.`
   arrears(households: Int, days: Int)     | `{households, plural, one {# household is} other {# households are}} behind, by {days, plural, one {# day} other {# days}} in all.`
   no_arrears                              | `No household is behind.`
   apart(holders: Text)                    | `Apart from that, {holders}.`
   left_owing(holder: Text, days: Int)     | `{holder} left {days, plural, one {# day} other {# days}} behind`
-  figures(carried: Text, owed: Int, given: Int, standing: Text) | `began {carried}, owed {owed, plural, =0 {no days} one {# day} other {# days}}, gave {given, plural, =0 {none} other {#}}, and ended {standing}.`
+  began(standing: Text) | `began {standing}`
+  owed(days: Int) | `owed {days, plural, =0 {no days} one {# day} other {# days}}`
+  gave(days: Int) | `gave {days, plural, =0 {none} other {#}}`
+  paid(pesos: Int, days: Int) | `paid {pesos, plural, one {# peso} other {# pesos}} for {days, number}`
+  forgiven(days: Int) | `was forgiven {days, number}`
+  ended(standing: Text) | `ended {standing}`
   joined(date: Date)                      | `Joined on {date, date, long}.`
   left(date: Date)                        | `Left on {date, date, long}.`
   elder                                   | `Excused for age.`
@@ -36,14 +44,14 @@ pub fn standing(behind: Int) -> Text {
 }
 
 pub fn overview(book: Book, totals: Summary) -> Text {
-  var sentences: List<Text> = [
-    say(:held(totals.dates_held(book).size, totals.days_given())),
-    if totals.households_behind() == 0 {
-      say(:no_arrears)
-    } else {
-      say(:arrears(totals.households_behind(), totals.days_behind()))
-    },
-  ]
+  var sentences: List<Text> = [say(:held(totals.dates_held(book).size, totals.days_given()))]
+  if totals.days_paid() > 0 { sentences.push(say(:all_paid(totals.days_paid(), totals.pesos()))) }
+  if totals.days_forgiven() > 0 { sentences.push(say(:all_forgiven(totals.days_forgiven()))) }
+  if totals.households_behind() == 0 {
+    sentences.push(say(:no_arrears))
+  } else {
+    sentences.push(say(:arrears(totals.households_behind(), totals.days_behind())))
+  }
 
   leavers = totals.left_owing()
     .map(line => say(:left_owing(book.holder_of(line.id), line.statement.behind())))
@@ -53,20 +61,22 @@ pub fn overview(book: Book, totals: Summary) -> Text {
 
 // What's read out after a holder's name.
 pub fn household(book: Book, line: Line, through: Date) -> Text {
-  (member, statement) = (book.households[line.id], line.statement)
-  var sentences: List<Text> = [
-    say(
-      :figures(
-        standing(statement.carried),
-        statement.owed(),
-        statement.given(),
-        standing(statement.behind()),
-      )
-    ),
+  var sentences: List<Text> = [figures(line.statement)]
+  sentences += circumstances(book, book.households[line.id], through)
+  sentences.join(" ")
+}
+
+fn figures(statement: Statement) -> Text {
+  var clauses: List<Text> = [
+    say(:began(standing(statement.carried))),
+    say(:owed(statement.owed())),
+    say(:gave(statement.given())),
   ]
 
-  sentences += circumstances(book, member, through)
-  sentences.join(" ")
+  if statement.paid() > 0 { clauses.push(say(:paid(statement.pesos(), statement.paid()))) }
+  if statement.forgiven() > 0 { clauses.push(say(:forgiven(statement.forgiven()))) }
+  clauses.push(say(:ended(standing(statement.behind()))))
+  "{locale.list(clauses)}."
 }
 
 // Whatever explains why a household owed less than the rest, or gave less, in the year of
