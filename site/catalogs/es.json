@@ -358,8 +358,10 @@
   "site/src/wording/account.Say.behind: {days, plural, one {# day} other {# days}} behind": "debiendo {days, plural, one {# día} other {# días}}",
   "site/src/wording/account.Say.between: from {from, date, long} to {until, date, long}": "del {from, date, long} al {until, date, long}",
   "site/src/wording/account.Say.elder: Excused for age.": "Con exención por edad.",
+  "site/src/wording/account.Say.elder_from: Excused for age from {birthday, date, long}.": "Con exención por edad desde el {birthday, date, long}.",
   "site/src/wording/account.Say.ended: ended {standing}": "quedó {standing}",
   "site/src/wording/account.Say.even: up to date": "al corriente",
+  "site/src/wording/account.Say.fines: {fines, plural, one {# of them a fine} other {# of them fines}}": "{fines, number} de ellos de multa",
   "site/src/wording/account.Say.forgiven: was forgiven {days, number}": "{days, plural, one {se le condonó #} other {se le condonaron #}}",
   "site/src/wording/account.Say.gave: gave {days, plural, =0 {none} other {#}}": "{days, plural, =0 {no dio ninguno} other {dio #}}",
   "site/src/wording/account.Say.held: The village held {workdays, plural, =0 {no workdays} one {# workday} other {# workdays}}, and {days, plural, =0 {no days were} one {# day was} other {# days were}} given.": "La comunidad {workdays, plural, =0 {no hizo faenas} one {hizo # faena} other {hizo # faenas}}, y {days, plural, =0 {no se dio ningún día} one {se dio # día} other {se dieron # días}} de trabajo.",
@@ -370,6 +372,7 @@
   "site/src/wording/account.Say.named_office: Excused as {office} {dates}.": "Con exención como {office} {dates}.",
   "site/src/wording/account.Say.no_arrears: No household is behind.": "Ningún hogar debe días.",
   "site/src/wording/account.Say.office: Excused for office {dates}.": "Con exención por cargo {dates}.",
+  "site/src/wording/account.Say.only_a_fine: which was a fine": "que fue de multa",
   "site/src/wording/account.Say.owed: owed {days, plural, =0 {no days} one {# day} other {# days}}": "{days, plural, =0 {no le tocó ningún día} one {le tocó # día} other {le tocaron # días}}",
   "site/src/wording/account.Say.paid: paid {pesos, plural, one {# peso} other {# pesos}} for {days, number}": "pagó {pesos, plural, one {# peso} other {# pesos}} por {days, number}",
   "site/src/wording/account.Say.since: since {from, date, long}": "desde el {from, date, long}",

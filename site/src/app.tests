@@ -35,7 +35,7 @@ test "the book can be kept, and its account read, in Spanish" {
   expect becomes_true(10s, () => tab.is_visible("Informe de faenas de 2026"))
   expect tab.texts(css(".lines p"))[2..5] == [
     "Carmen Paz empezó al corriente, le tocó 1 día, dio 1 y quedó al corriente. Con exención como Tesorera desde el 1 de abril de 2026.",
-    "Diego Luna empezó al corriente, le tocaron 5 días, dio 1 y quedó debiendo 4 días.",
+    "Diego Luna empezó al corriente, le tocaron 5 días, 1 de ellos de multa, dio 1 y quedó debiendo 4 días.",
     "Elena Soto empezó con 2 días a favor, le tocaron 4 días, no dio ninguno y quedó debiendo 2 días.",
   ]
 

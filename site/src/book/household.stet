@@ -76,6 +76,24 @@ pub fn age_on(born: Date, date: Date) -> Int {
   if (date.month, date.day) < (born.month, born.day) { years - 1 } else { years }
 }
 
+fn birthday_in(born: Date, year: Year) -> Date {
+  Date.of(year, born.month, born.day) else Date { year, month: 3, day: 1 }
+}
+
+// The birthday from which age excuses the holder, if it falls in this year.
+pub fn Household.excusing_birthday(self, year: Year, rules: Rules) -> Date? {
+  claim if result is some(birthday) {
+    birthday.year == year
+      and every date: Date { is_old_enough(self, date, rules) == (birthday <= date) }
+  }
+
+  claim (result is not none)
+    == (@details.born is some(born) and rules.excused_age is some(age) and born.year + age == year)
+
+  (born, age) = (try @details.born, try rules.excused_age)
+  if born.year + age == year { birthday_in(born, year) } else { none }
+}
+
 pub fn Household.is_elder_on(self, date: Date, rules: Rules) -> Bool {
   @details.born is some(born) and rules.excused_age is some(age) and age_on(born, date) >= age
 }
@@ -88,7 +106,7 @@ pub fn Household.exemption_to_keep(self, was: Rules, now: Rules, today: Date) ->
 
   born = try @details.born
   year = today.year
-  birthday = Date.of(year, born.month, born.day) else Date { year, month: 3, day: 1 }
+  birthday = birthday_in(born, year)
 
   // Age first excused them as their year began, or else on their birthday.
   start = max(Date { year, month: 1, day: 1 }, @details.joined)

@@ -23,6 +23,10 @@ type Days = Int where 0 <= it <= 5
 
 pub data Entry { date: Date, event: Event, owed: Days = 0, given: Days = 0 }
 
+pub fn Entry.fine(self) -> Int {
+  if @event == :missed { @owed } else { 0 }
+}
+
 pub fn Entry.paid(self) -> Int {
   if @event is :settled(settlement) { settlement.paid() } else { 0 }
 }
@@ -44,6 +48,13 @@ pub fn Statement.owed(self) -> Int {
   claim result == owed_in(self)
 
   @entries.sum(entry => entry.owed)
+}
+
+// These are among the days owed.
+pub fn Statement.fines(self) -> Int {
+  claim result == fines_in(self)
+
+  @entries.sum(entry => entry.fine())
 }
 
 pub fn Statement.given(self) -> Int {
@@ -85,6 +96,8 @@ pub fn Statement.behind(self) -> Int {
 
 // What the claims mean by a statement's figures.
 pub spec fn owed_in(statement: Statement) -> Int { statement.entries.sum(entry => entry.owed) }
+
+spec fn fines_in(statement: Statement) -> Int { statement.entries.sum(entry => entry.fine()) }
 
 pub spec fn given_in(statement: Statement) -> Int { statement.entries.sum(entry => entry.given) }
 
@@ -198,6 +211,7 @@ fn year_entries(
   through: Date,
 ) -> List<Entry> {
   claim result.sum(entry => entry.owed) == days_owed(id, household, rules, workdays, year, through)
+  claim result.sum(entry => entry.fine()) == days_fined(id, household, rules, workdays, year, through)
   claim result.sum(entry => entry.given) == days_given(id, workdays, year, through)
   claim every entry in result { is_fair(entry, household, rules, year, through) }
   claim are_true(result, id, household, rules, workdays)
@@ -273,6 +287,7 @@ pub spec fn is_right(
   statement.carried == behind_before(id, household, charter, workdays, year, through)
     and statement.entries.sum(entry => entry.owed)
       == days_owed(id, household, rules, workdays, year, through)
+    and fines_in(statement) == days_fined(id, household, rules, workdays, year, through)
     and statement.entries.sum(entry => entry.given) == days_given(id, workdays, year, through)
     and are_true(statement.entries, id, household, rules, workdays)
     and has_every_roll(statement.entries, id, workdays, year, through)

@@ -1,5 +1,6 @@
 import test_tabs { BrowserTab, css }
-import ../book/fixtures { correct, day, period }
+import ../book/charter { Amendment, Rules }
+import ../book/fixtures { correct, day, period, quota_of }
 import ../book/household { Details }
 import ../el_sauz
 
@@ -15,9 +16,9 @@ test "last year's account is read under last year's rules" {
   ]
   expect tab.texts(css(".lines p")) == [
     "Ana Ruiz began 3 days behind, owed 4 days, gave 1, and ended 6 days behind.",
-    "Bruno Díaz began up to date, owed 2 days, gave 1, and ended 1 day behind. Excused for age.",
+    "Bruno Díaz began up to date, owed 2 days, gave 1, and ended 1 day behind. Excused for age from June 15, 2026.",
     "Carmen Paz began up to date, owed 1 day, gave 1, and ended up to date. Excused as Tesorera since April 1, 2026.",
-    "Diego Luna began up to date, owed 5 days, gave 1, and ended 4 days behind.",
+    "Diego Luna began up to date, owed 5 days, 1 of them a fine, gave 1, and ended 4 days behind.",
     "Elena Soto began 2 days ahead, owed 4 days, gave none, and ended 2 days behind.",
     "Félix Mora began up to date, owed 2 days, gave 1, and ended 1 day behind. Left on May 31, 2026.",
   ]
@@ -120,7 +121,34 @@ test "a forgiveness in an earlier year corrects that year, whose account has no 
   expect last_year[0]
     == "The village held 2 workdays, and 5 days were given. 1 day was forgiven. 4 households are behind, by 12 days in all. Apart from that, Félix Mora left 1 day behind."
   expect last_year[4]
-    == "Diego Luna began up to date, owed 5 days, gave 1, was forgiven 1, and ended 3 days behind."
+    == "Diego Luna began up to date, owed 5 days, 1 of them a fine, gave 1, was forgiven 1, and ended 3 days behind."
   expect not tab.screen().contains("peso")
   expect not read_aloud(tab, 2027).join(" ").contains("forgiven")
+}
+
+test "the days owed say how many are fines, counting days and not rolls" {
+  var book = el_sauz.book()
+  today = day("2027-03-01")
+  book.amend(2027, Amendment { rules: Rules { ..quota_of(0), fine: 2 }, agreed_on: today }, today)
+  for id in [3, 4] { book.mark(day("2027-02-28"), id, :missed, today) }
+  tab = el_sauz.open_book(book, "/")
+  lines = read_aloud(tab, 2027)
+  expect lines[3].starts_with("Carmen Paz began up to date, owed no days, gave 1,")
+  expect lines[4].starts_with("Diego Luna began 4 days behind, owed 2 days, 2 of them fines, gave")
+
+  book.amend(2027, Amendment { rules: quota_of(0), agreed_on: today }, today)
+  el_sauz.open_in(tab, book, "/")
+  expect read_aloud(tab, 2027)[4].contains("owed 1 day, which was a fine, gave none")
+}
+
+test "the birthday that excuses a holder is given in its own year, once it has come" {
+  (born, ending) = each(
+    ("1961-12-31", "behind. Excused for age."),
+    ("1962-01-01", "behind. Excused for age from January 1, 2027."),
+    ("1962-03-01", "behind. Excused for age from March 1, 2027."),
+    ("1962-03-02", "behind."),
+  )
+  var book = el_sauz.book()
+  correct(edit book, 1, Details { ..book.households[1].details, born: day(born) })
+  expect read_aloud(el_sauz.open_book(book, "/"), 2027)[1].ends_with(ending)
 }

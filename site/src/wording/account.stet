@@ -20,6 +20,8 @@ table Say                                 | text: Literal? {
   left_owing(holder: Text, days: Int)     | `{holder} left {days, plural, one {# day} other {# days}} behind`
   began(standing: Text) | `began {standing}`
   owed(days: Int) | `owed {days, plural, =0 {no days} one {# day} other {# days}}`
+  fines(fines: Int) | `{fines, plural, one {# of them a fine} other {# of them fines}}`
+  only_a_fine | `which was a fine`
   gave(days: Int) | `gave {days, plural, =0 {none} other {#}}`
   paid(pesos: Int, days: Int) | `paid {pesos, plural, one {# peso} other {# pesos}} for {days, number}`
   forgiven(days: Int) | `was forgiven {days, number}`
@@ -27,6 +29,7 @@ table Say                                 | text: Literal? {
   joined(date: Date)                      | `Joined on {date, date, long}.`
   left(date: Date)                        | `Left on {date, date, long}.`
   elder                                   | `Excused for age.`
+  elder_from(birthday: Date) | `Excused for age from {birthday, date, long}.`
   office(dates: Text)                     | `Excused for office {dates}.`
   named_office(office: Text, dates: Text) | `Excused as {office} {dates}.`
   age(dates: Text)                        | `Excused for age {dates}.`
@@ -69,7 +72,7 @@ pub fn household(book: Book, line: Line, through: Date) -> Text {
 fn figures(statement: Statement) -> Text {
   var clauses: List<Text> = [
     say(:began(standing(statement.carried))),
-    say(:owed(statement.owed())),
+    owed(statement.owed(), statement.fines()),
     say(:gave(statement.given())),
   ]
 
@@ -77,6 +80,11 @@ fn figures(statement: Statement) -> Text {
   if statement.forgiven() > 0 { clauses.push(say(:forgiven(statement.forgiven()))) }
   clauses.push(say(:ended(standing(statement.behind()))))
   "{locale.list(clauses)}."
+}
+
+fn owed(days: Int, fines: Int) -> Text {
+  if fines == 0 { return say(:owed(days)) }
+  "{say(:owed(days))}, {if days == 1 { say(:only_a_fine) } else { say(:fines(fines)) }}"
 }
 
 // Whatever explains why a household owed less than the rest, or gave less, in the year of
@@ -89,8 +97,10 @@ fn circumstances(book: Book, member: Household, through: Date) -> List<Text> {
   }
 
   last_day = min(member.details.left else through, through)
-  if member.is_elder_on(last_day, book.charter.rules_for(through.year)) {
-    sentences.push(say(:elder))
+  rules = book.charter.rules_for(through.year)
+  if member.is_elder_on(last_day, rules) {
+    birthday = member.excusing_birthday(through.year, rules)
+    sentences.push(if birthday is some(date) { say(:elder_from(date)) } else { say(:elder) })
   }
 
   for period in member.periods {
