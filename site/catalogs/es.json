@@ -390,6 +390,7 @@
   "site/src/wording/evidence.Say.paid: {date, date, long}: paid {pesos, plural, one {# peso} other {# pesos}} for {days, plural, one {# day} other {# days}}.": "{date, date, long}: pagó {pesos, plural, one {# peso} other {# pesos}} por {days, plural, one {# día} other {# días}}.",
   "site/src/wording/evidence.Say.pardoned: {date, date, long}: was excused from the workday. {job}.": "{date, date, long}: tuvo permiso para faltar. {job}.",
   "site/src/wording/evidence.Say.sent: {date, date, long}: sent {name}. {job}.": "{date, date, long}: mandó a {name}. {job}.",
+  "site/src/wording/evidence.Say.settled: Settled {days, plural, =0 {no days} one {# day} other {# days}}": "{days, plural, =0 {No saldó ningún día} one {Saldó # día} other {Saldó # días}}",
   "site/src/wording/evidence.Say.stood_in: {date, date, long}: worked for {holder}, who was credited with the day.": "{date, date, long}: trabajó por {holder}, a quien se le abonó el día.",
   "site/src/wording/evidence.Say.waived: {date, date, long}: nothing fell due. {reason}.": "{date, date, long}: no se le cargó nada. {reason}.",
   "site/src/wording/rules.Say.excused_by_age: A holder is excused while in office, and from the age of {age}.": "Hay exención mientras se tiene un cargo, y desde los {age} años de edad.",

@@ -8,12 +8,16 @@ import ./ledger { Entry, Statement }
 // that's often the day in question.
 pub fn entries(statement: Statement, figure: Figure) -> List<Entry> {
   claim every entry in result { statement.entries.has(entry) }
-  claim if figure != :given {
+  claim if figure is :carried | :owed | :standing {
     result.sum(entry => entry.owed) == statement.entries.sum(entry => entry.owed)
   }
 
-  claim if figure != :owed {
+  claim if figure is :carried | :given | :standing {
     result.sum(entry => entry.given) == statement.entries.sum(entry => entry.given)
+  }
+
+  claim if figure is :carried | :settled | :standing {
+    result.sum(entry => entry.settled()) == statement.entries.sum(entry => entry.settled())
   }
 
   statement.entries.filter(entry => {
@@ -21,6 +25,7 @@ pub fn entries(statement: Statement, figure: Figure) -> List<Entry> {
       :carried | :standing => true
       :owed => entry.owed > 0 or entry.event is :waived(_)
       :given => entry.given > 0 or entry.event is :missed | :pardoned
+      :settled => entry.event is :settled(_)
     }
   })
 }

@@ -35,7 +35,7 @@ pub data Details is Json {
   opening: Opening = 0,
 } where joined <= (left else joined)
 
-pub type Figure = carried | owed | given | standing
+pub type Figure = carried | owed | given | settled | standing
 
 // A figure that the household contests, so that the year's account gives the dates behind it.
 pub data Dispute is Json { year: Year, figure: Figure, note: Text = "" }

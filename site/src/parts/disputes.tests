@@ -1,11 +1,16 @@
 import test_tabs { BrowserTab, css }
-import ../book/fixtures
+import ../book/book { Book }
+import ../book/fixtures { day }
 import ../el_sauz
 
 with test_tabs
 
 fn dispute(year: Int, holder: Str, figure: Str) -> BrowserTab {
-  tab = el_sauz.open("/account?year={year}")
+  dispute_in(el_sauz.book(), year, holder, figure)
+}
+
+fn dispute_in(book: Book, year: Int, holder: Str, figure: Str) -> BrowserTab {
+  tab = el_sauz.open_book(book, "/account?year={year}")
   tab.click("Dispute: {holder}")
   tab.click(figure)
   tab.click("Add its dates to the account")
@@ -97,4 +102,29 @@ test "the same figure can be disputed in two years, and settled in one" {
   expect not tab.is_visible("Figures in dispute")
   tab.type("Year", "2026")
   expect tab.texts(css(".dispute h4")) == ["Ana Ruiz: Gave 1 day"]
+}
+
+test "the days settled are traced to each payment and forgiveness, and to nothing else" {
+  var book = el_sauz.with_payment()
+  book.record_settlement(5, day("2027-03-01"), 1, :forgiveness("Hardship"), day("2027-03-01"))
+  expect dates(dispute_in(book, 2027, "Elena Soto", "Settled 5 days")) == [
+    "February 15, 2027: paid 800 pesos for 4 days. “Receipt 31”",
+    "March 1, 2027: was forgiven 1 day. “Hardship”",
+  ]
+  expect dates(dispute_in(book, 2026, "Elena Soto", "Settled no days"))
+    == ["The book has no dates for this figure."]
+}
+
+test "a forgiveness is behind a beginning and an ending, but not the days owed or given" {
+  var book = el_sauz.book()
+  book.record_settlement(4, day("2026-12-13"), 1, :forgiveness("Fine lifted"), day("2027-03-01"))
+  (year, figure, is_listed) = each(
+    (2027, "Began the year 3 days behind", true),
+    (2026, "Ended 3 days behind", true),
+    (2026, "Gave 1 day", false),
+    (2026, "Owed 5 days", false),
+  )
+  expect dates(dispute_in(book, year, "Diego Luna", figure))
+      .has("December 13, 2026: was forgiven 1 day. “Fine lifted”")
+    == is_listed
 }

@@ -13,6 +13,7 @@ table Say                                  | text: Literal? {
   carried(standing: Text)                  | `Began the year {standing}`
   owed(days: Int)                          | `Owed {days, plural, =0 {no days} one {# day} other {# days}}`
   given(days: Int)                         | `Gave {days, plural, =0 {no days} one {# day} other {# days}}`
+  settled(days: Int)                       | `Settled {days, plural, =0 {no days} one {# day} other {# days}}`
   opening(standing: Text)                  | `The household entered this book {standing}.`
   closing(year: Text, standing: Text)      | `It ended {year} {standing}.`
   nothing                                  | `The book has no dates for this figure.`
@@ -36,6 +37,7 @@ pub fn figure(statement: Statement, which: Figure) -> Text {
     :carried => say(:carried(account.standing(statement.carried)))
     :owed => say(:owed(statement.owed()))
     :given => say(:given(statement.given()))
+    :settled => say(:settled(statement.settled()))
     :standing => say(:ended(account.standing(statement.behind())))
   }
 }
@@ -55,7 +57,7 @@ pub fn dates(book: Book, id: HouseholdId, which: Figure, through: Date) -> List<
 fn in_year(book: Book, id: HouseholdId, statement: Statement, which: Figure) -> List<Text> {
   var dated =
     evidence.entries(statement, which).map(entry => (entry.date, describe(book, id, entry)))
-  if which != :owed {
+  if which is :carried | :given | :standing {
     for (date, sender) in evidence.days_stood_in(book, id, statement.year) {
       dated.push((date, say(:stood_in(date, book.holder_of(sender)))))
     }

@@ -20,9 +20,10 @@ test "what's carried into a year rests on just the dates that the year before en
   set_time_limit(120s)
   var sauz = el_sauz.book()
   _ = sauz.register(Details { holder: "Beto Gil", joined: day("2026-06-01") })
+  sauz.record_settlement(4, day("2026-12-13"), 1, :forgiveness("Fine lifted"), day("2027-03-01"))
   tab = el_sauz.open_book(sauz, "/")
   for holder in ["Ana Ruiz", "Bruno Díaz", "Carmen Paz", "Diego Luna", "Elena Soto", "Beto Gil"] {
-    ended = read_out(tab, 2026, holder, 4)
+    ended = read_out(tab, 2026, holder, 5)
     expect not ended.is_empty() and read_out(tab, 2027, holder, 1) == ended
   }
 }
