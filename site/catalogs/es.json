@@ -361,6 +361,8 @@
   "site/src/wording/account.Say.elder_from: Excused for age from {birthday, date, long}.": "Con exención por edad desde el {birthday, date, long}.",
   "site/src/wording/account.Say.ended: ended {standing}": "quedó {standing}",
   "site/src/wording/account.Say.even: up to date": "al corriente",
+  "site/src/wording/account.Say.excess_forgiveness: The forgiveness of {date, date, long} is more than was owed, and left the household {standing} that day. That’s for the assembly to decide.": "La condonación del {date, date, long} es mayor que lo que se debía, y ese día el hogar quedó {standing}. Le toca decidir a la asamblea.",
+  "site/src/wording/account.Say.excess_payment: The payment of {date, date, long} is more than was owed, and left the household {standing} that day. That’s for the assembly to decide.": "El pago del {date, date, long} es mayor que lo que se debía, y ese día el hogar quedó {standing}. Le toca decidir a la asamblea.",
   "site/src/wording/account.Say.fines: {fines, plural, one {# of them a fine} other {# of them fines}}": "{fines, number} de ellos de multa",
   "site/src/wording/account.Say.forgiven: was forgiven {days, number}": "{days, plural, one {se le condonó #} other {se le condonaron #}}",
   "site/src/wording/account.Say.gave: gave {days, plural, =0 {none} other {#}}": "{days, plural, =0 {no dio ninguno} other {dio #}}",

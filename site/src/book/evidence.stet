@@ -1,8 +1,10 @@
-// The dates that bear on a disputed figure.
+// The dates that bear on a disputed figure, and the settlements that the assembly should look at.
 import time { Date, Year }
 import ./book { Book }
 import ./household { Figure, HouseholdId }
 import ./ledger { Entry, Statement }
+import ./reckoning { behind }
+import ./settlement { Settlement }
 
 // The entries to read out. A day that was missed or excused is read with the days given, since
 // that's often the day in question.
@@ -46,4 +48,25 @@ pub fn days_stood_in(book: Book, id: HouseholdId, year: Year) -> List<(Date, Hou
   }
 
   days.sorted()
+}
+
+// A correction has made this settlement too large, and the household ends its date so many days
+// ahead.
+pub data Excess { settlement: Settlement, ahead: Int }
+
+// Those of a household's settlements that are now too large.
+pub fn excesses(book: Book, id: HouseholdId, settlements: [Settlement]) -> List<Excess> {
+  claim every excess: Excess {
+    standing = behind(id, book.households[id], book.charter, book.workdays, excess.settlement.date)
+    result.has(excess)
+      == (settlements.has(excess.settlement) and standing < 0 and excess.ahead == -standing)
+  }
+
+  var found = List<Excess>()
+  for settlement in settlements {
+    ahead = -book.behind_on(id, settlement.date)
+    if ahead > 0 { found.push(Excess { settlement, ahead }) }
+  }
+
+  found
 }

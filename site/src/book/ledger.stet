@@ -87,6 +87,10 @@ pub fn Statement.settled(self) -> Int {
   @paid() + @forgiven()
 }
 
+pub fn Statement.settlements(self) -> List<Settlement> {
+  @entries.filter_map(entry => if entry.event is :settled(made) { some(made) } else { none })
+}
+
 // This is negative for a household that's ahead.
 pub fn Statement.behind(self) -> Int {
   claim result == behind_in(self)

@@ -1,4 +1,6 @@
 import test_tabs { BrowserTab, css, open_tab }
+import ../book/fixtures { correct, day }
+import ../book/household { Details }
 import ../el_sauz { fill_in_payment, forgive, pay, rows }
 
 with test_tabs
@@ -115,4 +117,55 @@ test "an open form follows another tab's price, and can't settle the days that i
   first.click("Record the payment")
   expect listed(second)
     == ["Forgiven 1 day · New here March 1, 2027", "Paid 250 pesos for 1 day March 1, 2027"]
+}
+
+fn pointed_out(tab: BrowserTab, year: Int) -> List<Text> {
+  tab.visit("/account?year={year}")
+  tab.texts(css(".lines p")).filter(line => line.contains("more than was owed"))
+}
+
+test "a payment that a correction makes too large counts in full, and is pointed out" {
+  set_time_limit(120s)
+  tab = el_sauz.open_book(el_sauz.with_payment(), "/")
+  expect pointed_out(tab, 2027) == []
+  tab.visit("/households/5")
+  expect tab.texts(css(".excess")) == []
+  tab.click("Record one")
+  tab.type("Reason", "Excused for illness")
+  tab.type("First day", "2027-01-01")
+  tab.type("Last day, if known", "2027-02-28")
+  tab.click("Save")
+  told = "The payment of February 15, 2027 is more than was owed, and left the household 2 days ahead that day. That’s for the assembly to decide."
+  expect standing(tab) == "1 day ahead"
+  expect tab.texts(css(".excess")) == [told]
+
+  tab.click("Remove “February 15, 2027: Paid 800 pesos for 4 days · Receipt 31”")
+  expect standing(tab) == "3 days behind"
+  expect tab.texts(css(".excess")) == []
+  tab.click("Undo")
+  expect listed(tab) == ["Paid 800 pesos for 4 days · Receipt 31 February 15, 2027"]
+  expect pointed_out(tab, 2026) == []
+  expect pointed_out(tab, 2027) is [line] and line.starts_with("Elena") and line.ends_with(told)
+}
+
+test "so is a forgiveness, in its own year, though the household is behind again by now" {
+  var book = el_sauz.book()
+  book.record_settlement(4, day("2026-09-06"), 3, :forgiveness("Ill"), day("2027-03-01"))
+  book.mark(day("2026-02-08"), 4, :pardoned, day("2027-03-01"))
+  tab = el_sauz.open_book(book, "/households/4")
+  told = "The forgiveness of September 6, 2026 is more than was owed, and left the household 1 day ahead that day. That’s for the assembly to decide."
+  expect standing(tab) == "3 days behind"
+  expect tab.texts(css(".excess")) == [told]
+  expect pointed_out(tab, 2026) is [line] and line.starts_with("Diego") and line.ends_with(told)
+  expect pointed_out(tab, 2027) == []
+}
+
+test "a settlement keeps its year when the household is found to have joined later" {
+  var book = el_sauz.book()
+  book.record_settlement(5, day("2026-12-13"), 2, :forgiveness("Ill"), day("2027-03-01"))
+  correct(edit book, 5, Details { ..book.households[5].details, joined: day("2027-01-01") })
+  tab = el_sauz.open_book(book, "/households/5")
+  expect tab.texts(css(".figures"))[0] == "4 days ahead Owed 0, gave 0, settled 2"
+  expect pointed_out(tab, 2026).size == 1
+  expect tab.has_text(css(".overview"), "2 days were forgiven.")
 }

@@ -4,6 +4,7 @@ import messages
 import router
 import time { Date }
 import widgets/dialog
+import ../book/evidence
 import ../book/household { Household, HouseholdId, age_on }
 import ../desk
 import ../forms/household_form { HouseholdForm }
@@ -15,6 +16,7 @@ import ../parts/settlements { Settlements }
 import ../parts/standing { ReasonBadge, StandingText }
 import ../parts/year_bands { YearBands }
 import ../refusals
+import ../wording/account
 
 table Say                     | text: Literal? {
   age(years: Int)             | `Aged {years}`
@@ -36,6 +38,7 @@ pub view HouseholdScreen(id: HouseholdId) at "/households/{id}" in Layout {
   if desk.book.households.get(id) is some(household) {
     <title>{household.details.holder}</title>
     <Heading id={id} household={household}/>
+    <Excesses id={id} household={household}/>
     <Years id={id} household={household}/>
     <Settlements id={id} settlements={household.settlements}/>
     <Periods id={id} periods={household.periods}/>
@@ -97,6 +100,12 @@ view Heading(id: HouseholdId, household: Household) {
       <ReasonBadge reason={reason}/>
     }
   </p>
+}
+
+view Excesses(id: HouseholdId, household: Household) {
+  for at, excess in evidence.excesses(desk.book, id, household.settlements) key at {
+    <p class="alert warning excess">{account.point_out(excess)}</p>
+  }
 }
 
 view Years(id: HouseholdId, household: Household) {

@@ -3,6 +3,7 @@ import locale
 import messages
 import time { Date }
 import ../book/book { Book }
+import ../book/evidence { Excess }
 import ../book/household { Household, Period, age_on }
 import ../book/ledger { Statement }
 import ../book/summary { Line, Summary }
@@ -26,6 +27,8 @@ table Say                                 | text: Literal? {
   paid(pesos: Int, days: Int) | `paid {pesos, plural, one {# peso} other {# pesos}} for {days, number}`
   forgiven(days: Int) | `was forgiven {days, number}`
   ended(standing: Text) | `ended {standing}`
+  excess_payment(date: Date, standing: Text) | `The payment of {date, date, long} is more than was owed, and left the household {standing} that day. That’s for the assembly to decide.`
+  excess_forgiveness(date: Date, standing: Text) | `The forgiveness of {date, date, long} is more than was owed, and left the household {standing} that day. That’s for the assembly to decide.`
   joined(date: Date)                      | `Joined on {date, date, long}.`
   left(date: Date)                        | `Left on {date, date, long}.`
   elder                                   | `Excused for age.`
@@ -66,7 +69,16 @@ pub fn overview(book: Book, totals: Summary) -> Text {
 pub fn household(book: Book, line: Line, through: Date) -> Text {
   var sentences: List<Text> = [figures(line.statement)]
   sentences += circumstances(book, book.households[line.id], through)
+  sentences += evidence.excesses(book, line.id, line.statement.settlements()).map(point_out)
   sentences.join(" ")
+}
+
+pub fn point_out(excess: Excess) -> Text {
+  (date, ahead) = (excess.settlement.date, standing(-excess.ahead))
+  match excess.settlement.means {
+    :payment(_, _) => say(:excess_payment(date, ahead))
+    :forgiveness(_) => say(:excess_forgiveness(date, ahead))
+  }
 }
 
 fn figures(statement: Statement) -> Text {
