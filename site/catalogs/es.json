@@ -140,9 +140,11 @@
   "site/src/parts/agenda.Say.workday: {job}, on {date, date, long}": "{job}, el {date, date, long}",
   "site/src/parts/banners.Say.example: A made-up village’s faenas, or days of shared work. Try anything you like.": "Las faenas de una comunidad inventada. Pruebe lo que quiera.",
   "site/src/parts/banners.Say.keeping: Go to the copies": "Ir a las copias",
+  "site/src/parts/banners.Say.later_settlement: This device’s date may be wrong. It says {today, date, long}, but the book has a settlement for {holder} on {date, date, long}.": "Puede que la fecha de este aparato esté mal. Dice {today, date, long}, pero el libro tiene días saldados de {holder} con fecha del {date, date, long}.",
   "site/src/parts/banners.Say.not_saved: This browser couldn’t save your last change. Download a copy of the book before you close the page.": "Este navegador no pudo guardar el último cambio. Descargue una copia del libro antes de cerrar la página.",
   "site/src/parts/banners.Say.noted: Noted": "Entendido",
   "site/src/parts/banners.Say.numbered: Two holders had the same name, so the later one is now {name}. Check whether they’re one person.": "Dos titulares tenían el mismo nombre, así que el más reciente ahora es {name}. Revise si son la misma persona.",
+  "site/src/parts/banners.Say.open_household: Open that household": "Abrir ese hogar",
   "site/src/parts/banners.Say.open_roll: Open that roll": "Abrir esa lista",
   "site/src/parts/banners.Say.start: Start your own book": "Empezar su libro",
   "site/src/parts/banners.Say.taken_off: {name} was counted for two households on {date, date, long}, so the mark for {holder} was taken off that roll.": "El día de {name} contaba para dos hogares el {date, date, long}, así que se quitó de esa lista lo anotado para {holder}.",
@@ -216,7 +218,8 @@
   "site/src/refusals.Say.gone: That’s no longer in the book.": "Eso ya no está en el libro.",
   "site/src/refusals.Say.household_has_history: This household is on a roll or has a settlement, so it stays in the book. Give it a last day instead.": "Este hogar aparece en una lista o tiene días saldados, así que se queda en el libro. Mejor anote su último día.",
   "site/src/refusals.Say.in_advance: Nobody settles in advance. That would put the household ahead, on this date or on that of a later settlement. {most, plural, =0 {No days} one {Only # day} other {Only # days}} could be settled on this date.": "Nadie salda por adelantado. El hogar quedaría con días a favor, en esta fecha o en la de un pago o una condonación posterior. En esta fecha {most, plural, =0 {no se puede saldar ningún día} one {solo se puede saldar # día} other {solo se pueden saldar # días}}.",
-  "site/src/refusals.Say.later_roll: The book has a marked roll on {date, date, long}, so the rules of earlier years are fixed.": "El libro tiene una lista marcada del {date, date, long}, así que los acuerdos de los años anteriores están fijos.",
+  "site/src/refusals.Say.later_roll: The book has a marked roll on {date, date, long}, which is after today. No rules can be recorded or withdrawn until the device’s date or that roll is put right.": "El libro tiene una lista marcada del {date, date, long}, que es posterior a hoy. No se pueden anotar ni retirar acuerdos hasta corregir la fecha del aparato o esa lista.",
+  "site/src/refusals.Say.later_settlement: The book has a settlement for {holder} on {date, date, long}, which is after today. No rules can be recorded or withdrawn until the device’s date is put right or that settlement is removed.": "El libro tiene días saldados de {holder} con fecha del {date, date, long}, que es posterior a hoy. No se pueden anotar ni retirar acuerdos hasta corregir la fecha del aparato o quitar ese pago o condonación.",
   "site/src/refusals.Say.name_is_blank: Give the holder’s name.": "Indique el nombre de quien es titular.",
   "site/src/refusals.Say.name_is_counted: Someone of that name is already counted for {holder} on {date, date, long}, when this holder worked too. Correct that roll first, or add a nickname to tell them apart.": "Alguien con ese nombre ya cuenta para {holder} el {date, date, long}, cuando también trabajó quien es titular de este hogar. Corrija primero esa lista, o agregue un apodo para distinguirlos.",
   "site/src/refusals.Say.name_is_taken: Another household has that name. Add a second surname or a nickname to tell them apart.": "Otro hogar tiene ese nombre. Agregue el segundo apellido o un apodo para distinguirlos.",

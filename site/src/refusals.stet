@@ -26,7 +26,8 @@ table Say                                     | text: Literal? {
   changed                                     | `This has been changed in another tab, so nothing was saved. Open it again to see how it stands.`
   already_counted(worker: Text, holder: Text) | `{worker} is already counted for {holder} that day. One person’s day goes to one household.`
   year_is_over                                | `That year is over, so its rules are fixed.`
-  later_roll(date: Date)                      | `The book has a marked roll on {date, date, long}, so the rules of earlier years are fixed.`
+  later_roll(date: Date)                      | `The book has a marked roll on {date, date, long}, which is after today. No rules can be recorded or withdrawn until the device’s date or that roll is put right.`
+  later_settlement(date: Date, holder: Text) | `The book has a settlement for {holder} on {date, date, long}, which is after today. No rules can be recorded or withdrawn until the device’s date is put right or that settlement is removed.`
   agreed_in_future                            | `That assembly hasn’t been held yet.`
 }
 
@@ -56,6 +57,7 @@ pub fn explain_charter(refusal: CharterRefusal) -> Text {
   match refusal {
     :year_is_over => say(:year_is_over)
     :later_roll(date) => say(:later_roll(date))
+    :later_settlement(date, holder) => say(:later_settlement(date, holder))
     :agreed_in_future => say(:agreed_in_future)
   }
 }

@@ -1,4 +1,4 @@
-// A book that has a marked roll from after the date on the device.
+// A book that has a marked roll or a settlement from after the date on the device.
 import test_tabs { BrowserTab, css, open_blank_tab }
 import ./book/book { Book }
 import ./book/fixtures { day, new_book }
@@ -9,8 +9,7 @@ with test_tabs
 
 const roll = "/workdays/2028-02-06"
 
-const refusal =
-  "The book has a marked roll on February 6, 2028, so the rules of earlier years are fixed."
+const refusal = "The book has a marked roll on February 6, 2028, which is after today. No rules can be recorded or withdrawn until the device’s date or that roll is put right."
 
 // Ana is called for the date, and has this mark.
 fn book_with(date: Str, mark: Mark?) -> Book {
@@ -103,4 +102,65 @@ test "a marked roll looks the same on either side of today" {
   mark = each(Mark.came, :sent(:named("Beto")), :missed, :pardoned)
   tab = open_blank_tab()
   expect looks_of(tab, "2028-02-06", mark) == looks_of(tab, "2027-02-07", mark)
+}
+
+// El Sauz with a price, saved after Elena paid for two days on a date.
+fn paid_on(date: Str) -> Book {
+  var sauz = el_sauz.with_price()
+  sauz.record_settlement(5, day(date), 2, :payment(200, ""), day(date))
+  sauz
+}
+
+test "every screen warns of a settlement that's dated after today" {
+  set_time_limit(120s)
+  date = each("2027-03-01", "2027-03-02", "2028-02-06")
+  tab = el_sauz.open_book(paid_on(date), "/")
+  for address in ["/", "/households/1", "/crew", "/workdays", "/account", "/rules", "/book"] {
+    tab.visit(address)
+    expect (address, is_warned(tab)) == (address, date != "2027-03-01")
+  }
+}
+
+// What the page says as rules are recorded for 2027 and 2028, and 2027's are withdrawn.
+fn refusals_of_rules(tab: BrowserTab) -> List<Text> {
+  var told = List<Text>()
+  for year in ["2027", "2028"] {
+    tab.visit("/rules")
+    tab.click("Record new rules")
+    tab.type("In force from January of", year)
+    tab.click("Adopt the rules")
+    told += tab.texts(css("form .alert"))
+  }
+
+  tab.visit("/rules")
+  tab.click("Withdraw the rules for 2027")
+  told + tab.texts(css(".toast"))
+}
+
+test "a payment that's dated after today stops all rules, until it's removed" {
+  set_time_limit(120s)
+  tab = el_sauz.open_book(paid_on("2027-04-10"), "/account")
+  expect not tab.screen().contains("400 pesos")
+  told = refusals_of_rules(tab)
+  expect told.size == 3
+  expect told.all(text => text.contains("a settlement for Elena Soto on April 10, 2027"))
+  expect tab.texts(css(".era h2")) == ["From 2027", "2026"]
+
+  tab.click("Open that household")
+  expect tab.texts(css(".today")) == ["5 days behind Away"]
+  expect tab.texts(css(".settlements li"))
+    == ["Paid 400 pesos for 2 days April 10, 2027 · Dated after today, so it doesn’t count yet"]
+  tab.click("Remove “April 10, 2027: Paid 400 pesos for 2 days”")
+  expect not is_warned(tab)
+  expect refusals_of_rules(tab) == []
+  expect tab.texts(css(".era h2")) == ["From 2028", "2026 to 2027"]
+}
+
+test "so does a marked roll that's later in the same year" {
+  set_time_limit(120s)
+  var sauz = el_sauz.with_price()
+  sauz.schedule(day("2027-04-10"), Job { kind: :road }, [])
+  sauz.mark(day("2027-04-10"), 1, :came, day("2027-04-10"))
+  told = refusals_of_rules(el_sauz.open_book(sauz, "/"))
+  expect told.size == 3 and told.all(text => text.contains("a marked roll on April 10, 2027"))
 }

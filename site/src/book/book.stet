@@ -104,6 +104,9 @@ pub type Refusal =
   // Another tab has changed what's being corrected, since the correction was begun.
   | changed
 
+// Something that the book says has happened, on a date that the clock hasn't reached.
+pub type Postdated = roll(Date) | settlement(Date, HouseholdId)
+
 pub fn Book.new(village: Str, charter: Charter) -> Book {
   Book { village, charter, households: Map(), workdays: Map(), next_id: 1 }
 }
@@ -206,10 +209,24 @@ spec fn Book.has_marks_after(self, year: Year) -> Bool {
   any date, workday in @workdays { date.year > year and not workday.marks.is_empty() }
 }
 
-// Whatever the clock says, a year is finished once a later year has a marked roll.
+spec fn Book.has_settlements_after(self, date: Date) -> Bool {
+  any _, household in @households {
+    any settlement in household.settlements { settlement.date > date }
+  }
+}
+
+spec fn Book.is_ahead_of(self, today: Date) -> Bool {
+  @has_settlements_after(today)
+    or any date, workday in @workdays { date > today and not workday.marks.is_empty() }
+}
+
+// Whatever the clock says, a year is finished once a later year has a marked roll or a settlement.
 spec fn Book.keeps_rules_of_finished_years(self, before: Book) -> Bool {
   every year: Year {
-    if before.has_marks_after(year) { @charter.governing(year) == before.charter.governing(year) }
+    if before.has_marks_after(year)
+        or before.has_settlements_after(Date { year, month: 12, day: 31 }) {
+      @charter.governing(year) == before.charter.governing(year)
+    }
   }
 }
 
@@ -257,9 +274,9 @@ pub fn Book.amend(edit self, year: Year, amendment: Amendment, today: Date) {
   claim succeeds
     == (year >= max(today.year, @charter.first_year)
       and amendment.agreed_on <= today
-      and not @has_marks_after(year))
+      and not (old self).is_ahead_of(today))
 
-  @check_no_later_roll(year)
+  @check_the_clock(today)
   var amended = copy @charter
   amended.amend(year, amendment, today)
   @adopt(amended, today)
@@ -273,22 +290,47 @@ pub fn Book.withdraw(edit self, year: Year, today: Date) {
   claim @only_keeps_days_of(old self, @charter.governing(today.year), today)
   claim @charter.keeps_amendments_of(old @charter, year)
   claim if succeeds { not @charter.amendments.has(year) }
-  claim succeeds == (year >= today.year and not @has_marks_after(year))
+  claim succeeds == (year >= today.year and not (old self).is_ahead_of(today))
 
-  @check_no_later_roll(year)
+  @check_the_clock(today)
   var amended = copy @charter
   amended.withdraw(year, today)
   @adopt(amended, today)
   proof earlier_years_agree(self, old self, max(year, today.year), today)
 }
 
-// A slow clock can make a year that's over look like the one under way.
-fn Book.check_no_later_roll(self, year: Year) {
-  claim fails == @has_marks_after(year)
+// A slow clock can make a year that's over look like the one under way, or hide days on which an
+// elder has been excused.
+fn Book.check_the_clock(self, today: Date) {
+  claim fails == @is_ahead_of(today)
 
-  if @latest_marked_roll() is some(date) and year < date.year {
-    fail CharterRefusal.later_roll(date)
+  sign = @dated_after(today) else return
+  match sign {
+    :roll(date) => fail CharterRefusal.later_roll(date)
+    :settlement(date, id) => fail CharterRefusal.later_settlement(date, @holder_of(id))
   }
+}
+
+// The sign that the clock may be wrong, if the book has one.
+pub fn Book.dated_after(self, today: Date) -> Postdated? {
+  claim (result is not none) == @is_ahead_of(today)
+  claim if result is some(:roll(date)) {
+    date > today and @workdays.has(date) and not @workdays[date].marks.is_empty()
+  }
+
+  claim if result is some(:settlement(date, id)) {
+    date > today and any settlement in settlements_of(id, @households) { settlement.date == date }
+  }
+
+  if @latest_marked_roll() is some(date) and date > today { return :roll(date) }
+  var latest = today, settler: HouseholdId? = none
+  for id, household in @households {
+    for settlement in household.settlements {
+      if settlement.date > latest { (latest, settler) = (settlement.date, id) }
+    }
+  }
+
+  :settlement(latest, try settler)
 }
 
 // Rules for the year under way reach back to January. If they raised the age of exemption, an elder
@@ -663,7 +705,7 @@ spec fn Book.is_date_free(self, date: Date) -> Bool {
   date.year >= @charter.first_year and not @workdays.has(date)
 }
 
-pub fn Book.latest_marked_roll(self) -> Date? {
+fn Book.latest_marked_roll(self) -> Date? {
   claim if result is some(latest) {
     @workdays.has(latest) and not @workdays[latest].marks.is_empty()
   }

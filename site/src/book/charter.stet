@@ -51,7 +51,12 @@ pub type Charter {
 
 pub Charter is Json
 
-pub type CharterRefusal = year_is_over | agreed_in_future | later_roll(Date)
+pub type CharterRefusal =
+  | year_is_over
+  | agreed_in_future
+  // These are dated after today, so the clock may be wrong.
+  | later_roll(Date)
+  | later_settlement(Date, holder: Text)
 
 pub fn Charter.new(first_year: Year, first_rules: Rules) -> Charter {
   Charter { first_year, first_rules, amendments: Map() }

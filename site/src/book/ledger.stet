@@ -215,7 +215,8 @@ fn year_entries(
   through: Date,
 ) -> List<Entry> {
   claim result.sum(entry => entry.owed) == days_owed(id, household, rules, workdays, year, through)
-  claim result.sum(entry => entry.fine()) == days_fined(id, household, rules, workdays, year, through)
+  claim result.sum(entry => entry.fine())
+    == days_fined(id, household, rules, workdays, year, through)
   claim result.sum(entry => entry.given) == days_given(id, workdays, year, through)
   claim every entry in result { is_fair(entry, household, rules, year, through) }
   claim are_true(result, id, household, rules, workdays)

@@ -149,9 +149,10 @@ test "the standings match a tally that's kept day by day" (steps: List<Step>) {
       :amend(agreed, fortnight) => {
         today = date_of(fortnight)
         was = rules_in(today.year, tally.amendments)
-        is_finished = tally.roll.any((key, _) => key.0.year > today.year)
-        expect was_adopted(edit book, agreed, today) == not is_finished
-        if is_finished { continue }
+        is_warned =
+          tally.roll.any((key, _) => key.0 > today) or tally.settled.any(one => one.date > today)
+        expect was_adopted(edit book, agreed, today) == not is_warned
+        if is_warned { continue }
         tally.amendments.swap_remove(today.year)
         if agreed is some(rules) { tally.amendments[today.year] = rules }
 

@@ -15,6 +15,8 @@ table Say                              | text: Literal? {
   numbered(name: Text)                 | `Two holders had the same name, so the later one is now {name}. Check whether they’re one person.`
   wrong_clock(today: Date, roll: Date) | `This device’s date may be wrong. It says {today, date, long}, but the book has a marked roll on {roll, date, long}.`
   open_roll                            | `Open that roll`
+  later_settlement(today: Date, holder: Text, date: Date) | `This device’s date may be wrong. It says {today, date, long}, but the book has a settlement for {holder} on {date, date, long}.`
+  open_household | `Open that household`
   noted                                | `Noted`
 }
 
@@ -46,10 +48,18 @@ pub view Banners() {
 }
 
 view ClockBanner() {
-  if desk.book.latest_marked_roll() is some(date) and date > desk.today {
+  if desk.book.dated_after(desk.today) is some(sign) {
     <p class="banner danger" role="alert">
-      <span>{say(:wrong_clock(desk.today, date))}</span>
-      <a class="button small" href="/workdays/{date}">{say(:open_roll)}</a>
+      match sign {
+        :roll(date) => {
+          <span>{say(:wrong_clock(desk.today, date))}</span>
+          <a class="button small" href="/workdays/{date}">{say(:open_roll)}</a>
+        }
+        :settlement(date, id) => {
+          <span>{say(:later_settlement(desk.today, desk.book.holder_of(id), date))}</span>
+          <a class="button small" href="/households/{id}">{say(:open_household)}</a>
+        }
+      }
     </p>
   }
 }
