@@ -35,8 +35,14 @@ const jobs: List<Job> = [
 // This household often misses its turn.
 const truant = 7
 
+// This holder is away, and sends money.
+const migrant = 5
+
+// This one brought a debt from an older book, and is too old to be called.
+const elder = 3
+
 // These come without being called, each to one workday in so many.
-const volunteers: List<(HouseholdId, Int)> = [(10, 3), (3, 20), (1, 6)]
+const volunteers: List<(HouseholdId, Int)> = [(10, 3), (elder, 20), (1, 6)]
 
 fn date_in(year: Int, month: Int, day: Int) -> Date {
   Date.of(year, month, day) else panic("the example has a bad date")
@@ -51,7 +57,7 @@ fn play_out(today: Date) -> Book {
   rules = Rules { days_per_year: 6, excused_age: 65, fine: 0, rest_days: 14 }
   var charter = Charter(first_year, rules)
   agreed_on = date_in(first_year + 1, 12, 14)
-  stricter = Rules { ..rules, days_per_year: 9, fine: 1 }
+  stricter = Rules { ..rules, days_per_year: 9, fine: 1, price: 250 }
   charter.amend(first_year + 2, Amendment { rules: stricter, agreed_on }, agreed_on)
 
   var book = Book("San Isidro del Monte", charter)
@@ -77,6 +83,11 @@ fn play_out(today: Date) -> Book {
     }
   }
 
+  assembly = date_in(first_year + 2, 12, 14)
+  book.record_settlement(elder, assembly, 2, :forgiveness("Por su edad"), today)
+  sent_on = date_in(today.year, today.month, 1)
+  book.record_settlement(migrant, sent_on, 3, :payment(250, "Recibo 114"), today)
+
   book.raise_dispute(truant, Dispute { year: first_year + 2, figure: :owed })
   book.raise_dispute(truant, Dispute { year: today.year, figure: :owed })
   book
@@ -90,7 +101,7 @@ fn add_households(edit book: Book, first_year: Year) {
       barrio: barrios[at % barrios.size],
       born: date_in(first_year - age, at % 12 + 1, at + 3),
       joined: if is_newcomer { date_in(first_year + 2, 5, 10) } else { date_in(first_year, 1, 1) },
-      opening: if at % 4 == 0 { 2 } else { 0 },
+      opening: if at + 1 == elder { 6 } else if at % 4 == 0 { 2 } else { 0 },
     })
   }
 
@@ -119,7 +130,7 @@ fn add_households(edit book: Book, first_year: Year) {
     date_in(first_year + 2, 3, 20),
     date_in(first_year + 2, 7, 15),
   )
-  add_period(edit book, 5, :away, "Oregon", date_in(first_year + 2, 2, 9), none)
+  add_period(edit book, migrant, :away, "Oregon", date_in(first_year + 2, 2, 9), none)
   add_period(
     edit book,
     17,
@@ -151,5 +162,8 @@ fn mark_for(id: HouseholdId, seat: Size, luck: Int) -> Mark {
 test "the example can be played out on any day" (days: u16) {
   set_time_limit(120s)
   today = date_in(2020, 1, 1).plus_days(days) else return
-  expect book(today).workdays.size >= 78
+  played = book(today)
+  expect played.workdays.size >= 78
+  expect played.statements(migrant, today).sum(year => year.pesos()) == 750
+  expect played.statements(elder, today).sum(year => year.forgiven()) == 2
 }
