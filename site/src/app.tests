@@ -1,5 +1,5 @@
 import test_tabs { becomes_true, css }
-import ./book/fixtures { correct, holder }
+import ./book/fixtures { correct, day, holder }
 import ./el_sauz
 
 with test_tabs
@@ -10,14 +10,19 @@ const screens: List<Text> = [
 
 test "every screen fits a phone and a tablet, even with a very long name" {
   set_time_limit(120s)
-  var book = el_sauz.book()
+  var book = el_sauz.with_price()
+  if each(false, true) {
+    today = day("2027-03-01")
+    book.record_settlement(4, today, 2, :payment(200, "0123456789".repeat(8)), today)
+  }
+
   correct(
     edit book,
     4,
     holder("María de Guadalupe Xochiquétzal Hernández de la Santísima Trinidad"),
   )
   tab = el_sauz.open_book(book, "/")
-  for (width, language) in [(360, "en"), (360, "es"), (780, "es"), (1100, "es")] {
+  for (width, language) in [(360, "en"), (360, "es"), (780, "es"), (960, "es"), (1100, "es")] {
     tab.resize(width, 800)
     for address in screens {
       tab.visit("{address}?lang={language}")
@@ -44,6 +49,23 @@ test "the book can be kept, and its account read, in Spanish" {
   expect becomes_true(10s, () => tab.is_visible("Debe 8 días"))
   tab.click("English")
   expect becomes_true(10s, () => tab.is_visible("8 days behind"))
+}
+
+test "a settlement is recorded and read out in Spanish" {
+  set_time_limit(120s)
+  tab = el_sauz.open_book(el_sauz.with_payment(), "/households/5?lang=es")
+  expect becomes_true(10s, () => tab.is_visible("Saldar días"))
+  tab.click("Saldar días")
+  tab.click("Condonación")
+  tab.type("Días", "1")
+  tab.type("Motivo de la asamblea", "Enfermedad")
+  tab.click("Anotar la condonación")
+  tab.click("Informe")
+  expect tab.has_text(css(".overview"), "Se pagaron 4 días, con 800 pesos. Se condonó 1 día.")
+  expect tab.has_text(
+    css(".lines"),
+    "no dio ninguno, pagó 800 pesos por 4, se le condonó 1 y quedó al corriente.",
+  )
 }
 
 test "fifteen years of a large village are saved and added up" {

@@ -61,7 +61,11 @@ pub fn book() -> Book {
 pub fn with_price() -> Book {
   var sauz = book()
   today = day("2027-03-01")
-  sauz.amend(2027, Amendment { rules: Rules { ..quota_of(12), price: 200 }, agreed_on: today }, today)
+  sauz.amend(
+    2027,
+    Amendment { rules: Rules { ..quota_of(12), price: 200 }, agreed_on: today },
+    today,
+  )
   sauz
 }
 

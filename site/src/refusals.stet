@@ -16,18 +16,18 @@ table Say                                     | text: Literal? {
   date_is_taken                               | `That date already has a workday.`
   before_the_book(year: Text)                 | `The book begins in {year}.`
   not_held_yet                                | `A roll can’t be taken before its day.`
-  no_days | `Give the days, as a whole number of 1 or more.`
-  reason_is_blank | `Give the assembly’s reason for forgiving the days.`
-  no_price(year: Text) | `The rules of {year} set no price for a day, so no payment can be dated in that year.`
-  after_today | `A settlement can’t be dated after today.`
-  before_joining(joined: Date) | `A settlement can’t be dated before the household joined, on {joined, date, long}.`
-  in_advance(most: Int) | `Nobody settles in advance. That would put the household ahead, on this date or on that of a later settlement. {most, plural, =0 {No days} one {Only # day} other {Only # days}} could be settled on this date.`
+  no_days                                     | `Give the days, as a whole number of 1 or more.`
+  reason_is_blank                             | `Give the assembly’s reason for forgiving the days.`
+  no_price(year: Text)                        | `The rules of {year} set no price for a day, so no payment can be dated in that year.`
+  after_today                                 | `A settlement can’t be dated after today.`
+  before_joining(joined: Date)                | `A settlement can’t be dated before the household joined, on {joined, date, long}.`
+  in_advance(most: Int)                       | `Nobody settles in advance. That would put the household ahead, on this date or on that of a later settlement. {most, plural, =0 {No days} one {Only # day} other {Only # days}} could be settled on this date.`
   gone                                        | `That’s no longer in the book.`
   changed                                     | `This has been changed in another tab, so nothing was saved. Open it again to see how it stands.`
   already_counted(worker: Text, holder: Text) | `{worker} is already counted for {holder} that day. One person’s day goes to one household.`
   year_is_over                                | `That year is over, so its rules are fixed.`
   later_roll(date: Date)                      | `The book has a marked roll on {date, date, long}, which is after today. No rules can be recorded or withdrawn until the device’s date or that roll is put right.`
-  later_settlement(date: Date, holder: Text) | `The book has a settlement for {holder} on {date, date, long}, which is after today. No rules can be recorded or withdrawn until the device’s date is put right or that settlement is removed.`
+  later_settlement(date: Date, holder: Text)  | `The book has a settlement for {holder} on {date, date, long}, which is after today. No rules can be recorded or withdrawn until the device’s date is put right or that settlement is removed.`
   agreed_in_future                            | `That assembly hasn’t been held yet.`
 }
 

@@ -45,18 +45,18 @@ pub fn of_year(book: Book, year: Year, today: Date) -> Summary {
 
   // Every settlement of the year is in the totals, whether or not its household is a member.
   claim if year >= book.charter.first_year {
-    result.lines.sum(line => paid_in(line.statement))
-      == book.households.keys().sum(id => days_paid(book.households[id].settlements, year, result.through))
+    result.lines.sum(line => paid_in(line.statement)) == book.households.keys()
+      .sum(id => days_paid(book.households[id].settlements, year, result.through))
   }
 
   claim if year >= book.charter.first_year {
-    result.lines.sum(line => forgiven_in(line.statement))
-      == book.households.keys().sum(id => days_forgiven(book.households[id].settlements, year, result.through))
+    result.lines.sum(line => forgiven_in(line.statement)) == book.households.keys()
+      .sum(id => days_forgiven(book.households[id].settlements, year, result.through))
   }
 
   claim if year >= book.charter.first_year {
-    result.lines.sum(line => pesos_in(line.statement))
-      == book.households.keys().sum(id => pesos_paid(book.households[id].settlements, year, result.through))
+    result.lines.sum(line => pesos_in(line.statement)) == book.households.keys()
+      .sum(id => pesos_paid(book.households[id].settlements, year, result.through))
   }
 
   // The village is owed just what its members owe on the last day counted.
@@ -141,7 +141,11 @@ fn line_for(id: HouseholdId, book: Book, through: Date) -> Line? {
 
   claim if through.year >= book.charter.first_year {
     (made, year) = (book.households[id].settlements, through.year)
-    (days_paid(made, year, through), days_forgiven(made, year, through), pesos_paid(made, year, through))
+    (
+      days_paid(made, year, through),
+      days_forgiven(made, year, through),
+      pesos_paid(made, year, through),
+    )
       == if result is some(line) {
         (paid_in(line.statement), forgiven_in(line.statement), pesos_in(line.statement))
       } else {

@@ -10,21 +10,21 @@ import ../desk
 import ../refusals
 import ./form_dialog { FormDialog }
 
-table Say | text: Literal? {
-  title(holder: Text) | `Settle days for {holder}`
-  how | `How they’re settled`
-  payment | `Payment`
-  forgiveness | `Forgiveness`
-  date | `Date`
-  days | `Days`
-  note | `Note, such as a receipt number`
-  reason | `The assembly’s reason`
+table Say                       | text: Literal? {
+  title(holder: Text)           | `Settle days for {holder}`
+  how                           | `How they’re settled`
+  payment                       | `Payment`
+  forgiveness                   | `Forgiveness`
+  date                          | `Date`
+  days                          | `Days`
+  note                          | `Note, such as a receipt number`
+  reason                        | `The assembly’s reason`
   price(year: Text, pesos: Int) | `The price of a day in {year} is {pesos, plural, one {# peso} other {# pesos}}.`
-  no_price(year: Text) | `No price is set for {year}.`
-  total(pesos: Int) | `To pay: {pesos, plural, one {# peso} other {# pesos}}`
-  accept_payment | `Record the payment`
-  accept_forgiveness | `Record the forgiveness`
-  needs_date | `Give the date.`
+  no_price(year: Text)          | `No price is set for {year}.`
+  total(pesos: Int)             | `To pay: {pesos, plural, one {# peso} other {# pesos}}`
+  accept_payment                | `Record the payment`
+  accept_forgiveness            | `Record the forgiveness`
+  needs_date                    | `Give the date.`
 }
 
 Say is translated

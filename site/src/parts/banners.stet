@@ -16,7 +16,7 @@ table Say                              | text: Literal? {
   wrong_clock(today: Date, roll: Date) | `This device’s date may be wrong. It says {today, date, long}, but the book has a marked roll on {roll, date, long}.`
   open_roll                            | `Open that roll`
   later_settlement(today: Date, holder: Text, date: Date) | `This device’s date may be wrong. It says {today, date, long}, but the book has a settlement for {holder} on {date, date, long}.`
-  open_household | `Open that household`
+  open_household                       | `Open that household`
   noted                                | `Noted`
 }
 

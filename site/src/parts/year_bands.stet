@@ -10,14 +10,14 @@ import ./standing { StandingText }
 
 table Say                        | text: Literal? {
   figures(owed: Int, given: Int) | `Owed {owed}, gave {given}`
-  settled(days: Int) | `settled {days}`
+  settled(days: Int)             | `settled {days}`
   show_year(year: Text)          | `Show the dates behind {year}`
   due                            | `Day owed`
   came                           | `Came`
   sent                           | `Sent a substitute`
   missed                         | `Missed`
-  paid | `Days paid for`
-  forgiven | `Days forgiven`
+  paid                           | `Days paid for`
+  forgiven                       | `Days forgiven`
   excused                        | `Excused`
   away                           | `Away`
 }

@@ -8,38 +8,38 @@ import ../book/household { Household, Period, age_on }
 import ../book/ledger { Statement }
 import ../book/summary { Line, Summary }
 
-table Say                                 | text: Literal? {
-  behind(days: Int)                       | `{days, plural, one {# day} other {# days}} behind`
-  ahead(days: Int)                        | `{days, plural, one {# day} other {# days}} ahead`
-  even                                    | `up to date`
-  held(workdays: Int, days: Int)          | `The village held {workdays, plural, =0 {no workdays} one {# workday} other {# workdays}}, and {days, plural, =0 {no days were} one {# day was} other {# days were}} given.`
-  all_paid(days: Int, pesos: Int) | `{days, plural, one {# day was} other {# days were}} paid for, with {pesos, plural, one {# peso} other {# pesos}}.`
-  all_forgiven(days: Int) | `{days, plural, one {# day was} other {# days were}} forgiven.`
-  arrears(households: Int, days: Int)     | `{households, plural, one {# household is} other {# households are}} behind, by {days, plural, one {# day} other {# days}} in all.`
-  no_arrears                              | `No household is behind.`
-  apart(holders: Text)                    | `Apart from that, {holders}.`
-  left_owing(holder: Text, days: Int)     | `{holder} left {days, plural, one {# day} other {# days}} behind`
-  began(standing: Text) | `began {standing}`
-  owed(days: Int) | `owed {days, plural, =0 {no days} one {# day} other {# days}}`
-  fines(fines: Int) | `{fines, plural, one {# of them a fine} other {# of them fines}}`
-  only_a_fine | `which was a fine`
-  gave(days: Int) | `gave {days, plural, =0 {none} other {#}}`
-  paid(pesos: Int, days: Int) | `paid {pesos, plural, one {# peso} other {# pesos}} for {days, number}`
-  forgiven(days: Int) | `was forgiven {days, number}`
-  ended(standing: Text) | `ended {standing}`
+table Say                                    | text: Literal? {
+  behind(days: Int)                          | `{days, plural, one {# day} other {# days}} behind`
+  ahead(days: Int)                           | `{days, plural, one {# day} other {# days}} ahead`
+  even                                       | `up to date`
+  held(workdays: Int, days: Int)             | `The village held {workdays, plural, =0 {no workdays} one {# workday} other {# workdays}}, and {days, plural, =0 {no days were} one {# day was} other {# days were}} given.`
+  all_paid(days: Int, pesos: Int)            | `{days, plural, one {# day was} other {# days were}} paid for, with {pesos, plural, one {# peso} other {# pesos}}.`
+  all_forgiven(days: Int)                    | `{days, plural, one {# day was} other {# days were}} forgiven.`
+  arrears(households: Int, days: Int)        | `{households, plural, one {# household is} other {# households are}} behind, by {days, plural, one {# day} other {# days}} in all.`
+  no_arrears                                 | `No household is behind.`
+  apart(holders: Text)                       | `Apart from that, {holders}.`
+  left_owing(holder: Text, days: Int)        | `{holder} left {days, plural, one {# day} other {# days}} behind`
+  began(standing: Text)                      | `began {standing}`
+  owed(days: Int)                            | `owed {days, plural, =0 {no days} one {# day} other {# days}}`
+  fines(fines: Int)                          | `{fines, plural, one {# of them a fine} other {# of them fines}}`
+  only_a_fine                                | `which was a fine`
+  gave(days: Int)                            | `gave {days, plural, =0 {none} other {#}}`
+  paid(pesos: Int, days: Int)                | `paid {pesos, plural, one {# peso} other {# pesos}} for {days, number}`
+  forgiven(days: Int)                        | `was forgiven {days, number}`
+  ended(standing: Text)                      | `ended {standing}`
   excess_payment(date: Date, standing: Text) | `The payment of {date, date, long} is more than was owed, and left the household {standing} that day. That’s for the assembly to decide.`
   excess_forgiveness(date: Date, standing: Text) | `The forgiveness of {date, date, long} is more than was owed, and left the household {standing} that day. That’s for the assembly to decide.`
-  joined(date: Date)                      | `Joined on {date, date, long}.`
-  left(date: Date)                        | `Left on {date, date, long}.`
-  elder                                   | `Excused for age.`
-  elder_from(birthday: Date) | `Excused for age from {birthday, date, long}.`
-  office(dates: Text)                     | `Excused for office {dates}.`
-  named_office(office: Text, dates: Text) | `Excused as {office} {dates}.`
-  age(dates: Text)                        | `Excused for age {dates}.`
-  illness(dates: Text)                    | `Excused for illness {dates}.`
-  away(dates: Text)                       | `Away, but not excused, {dates}.`
-  between(from: Date, until: Date)        | `from {from, date, long} to {until, date, long}`
-  since(from: Date)                       | `since {from, date, long}`
+  joined(date: Date)                         | `Joined on {date, date, long}.`
+  left(date: Date)                           | `Left on {date, date, long}.`
+  elder                                      | `Excused for age.`
+  elder_from(birthday: Date)                 | `Excused for age from {birthday, date, long}.`
+  office(dates: Text)                        | `Excused for office {dates}.`
+  named_office(office: Text, dates: Text)    | `Excused as {office} {dates}.`
+  age(dates: Text)                           | `Excused for age {dates}.`
+  illness(dates: Text)                       | `Excused for illness {dates}.`
+  away(dates: Text)                          | `Away, but not excused, {dates}.`
+  between(from: Date, until: Date)           | `from {from, date, long} to {until, date, long}`
+  since(from: Date)                          | `since {from, date, long}`
 }
 
 Say is translated
@@ -51,7 +51,10 @@ pub fn standing(behind: Int) -> Text {
 
 pub fn overview(book: Book, totals: Summary) -> Text {
   var sentences: List<Text> = [say(:held(totals.dates_held(book).size, totals.days_given()))]
-  if totals.days_paid() > 0 { sentences.push(say(:all_paid(totals.days_paid(), totals.pesos()))) }
+  if totals.days_paid() > 0 {
+    sentences.push(say(:all_paid(totals.days_paid(), totals.pesos())))
+  }
+
   if totals.days_forgiven() > 0 { sentences.push(say(:all_forgiven(totals.days_forgiven()))) }
   if totals.households_behind() == 0 {
     sentences.push(say(:no_arrears))
@@ -88,7 +91,10 @@ fn figures(statement: Statement) -> Text {
     say(:gave(statement.given())),
   ]
 
-  if statement.paid() > 0 { clauses.push(say(:paid(statement.pesos(), statement.paid()))) }
+  if statement.paid() > 0 {
+    clauses.push(say(:paid(statement.pesos(), statement.paid())))
+  }
+
   if statement.forgiven() > 0 { clauses.push(say(:forgiven(statement.forgiven()))) }
   clauses.push(say(:ended(standing(statement.behind()))))
   "{locale.list(clauses)}."
