@@ -325,8 +325,18 @@ pub fn Book.dated_after(self, today: Date) -> Postdated? {
   if @latest_marked_roll() is some(date) and date > today { return :roll(date) }
   var latest = today, settler: HouseholdId? = none
   for id, household in @households {
-    for settlement in household.settlements {
-      if settlement.date > latest { (latest, settler) = (settlement.date, id) }
+    invariant if settler is some(found) {
+      latest > today and @households.has(found) and @households[found].last_settled_on() == latest
+    } else {
+      latest == today
+    }
+
+    invariant every done, its in @households {
+      _rest.has(done) or every settlement in its.settlements { settlement.date <= latest }
+    }
+
+    if household.last_settled_on() is some(date) and date > latest {
+      (latest, settler) = (date, id)
     }
   }
 
@@ -670,7 +680,23 @@ pub fn Book.record_settlement(
 
   most = @days_to_settle(id, date)
   if days > most { fail Refusal.in_advance(most) }
-  @households[id].settlements.push(Settlement { date, days, means })
+  settlement = Settlement { date, days, means }
+  spec made = settlement
+  @households[id].settlements.push(settlement)
+  prove every when: Date {
+    @standing(id, when) == (old self).standing(id, when) - if when >= date { days } else { 0 }
+  } by {
+    reckoning.a_settlement_counts_from_its_date(
+      id,
+      was,
+      @households[id],
+      made,
+      @charter,
+      @workdays,
+      when,
+      when.year + 1,
+    )
+  }
 }
 
 // Of two settlements that are alike, this removes just one.

@@ -56,6 +56,7 @@ pub data Excess { settlement: Settlement, ahead: Int }
 
 // Those of a household's settlements that are now too large.
 pub fn excesses(book: Book, id: HouseholdId, settlements: [Settlement]) -> List<Excess> {
+  require book.households.has(id)
   claim every excess: Excess {
     standing = behind(id, book.households[id], book.charter, book.workdays, excess.settlement.date)
     result.has(excess)

@@ -66,6 +66,16 @@ pub fn Household.settles_from(self, first_year: Year) -> Bool {
   @settlements.all(settlement => settlement.date.year >= first_year)
 }
 
+pub fn Household.last_settled_on(self) -> Date? {
+  claim if result is some(last) {
+    any settlement in @settlements { settlement.date == last }
+  }
+
+  claim every settlement in @settlements { result is some(last) and settlement.date <= last }
+
+  @settlements.map(settlement => settlement.date).max()
+}
+
 pub fn Household.is_member_on(self, date: Date) -> Bool {
   @details.joined <= date <= (@details.left else date)
 }

@@ -152,6 +152,7 @@ pub fn roll_entry(
 fn month_entries(household: Household, rules: Rules, year: Year, through: Date) -> List<Entry> {
   claim result.sum(entry => entry.owed) == days_due(household, rules, year, through)
   claim result.sum(entry => entry.given) == 0
+  claim settles_nothing(result)
   claim every entry in result { is_for_month(entry, household, rules) }
   claim every entry in result { is_fair(entry, household, rules, year, through) }
 
@@ -177,6 +178,7 @@ fn roll_entries(
   claim result.sum(entry => entry.owed) == days_fined(id, household, rules, workdays, year, through)
   claim result.sum(entry => entry.given) == days_given(id, workdays, year, through)
   claim every entry in result { is_fair(entry, household, rules, year, through) }
+  claim settles_nothing(result)
   claim every entry in result { is_for_roll(entry, id, household, rules, workdays) }
   claim has_every_roll(result, id, workdays, year, through)
 
@@ -392,6 +394,12 @@ spec fn is_for_settlement(entry: Entry, settlements: [Settlement]) -> Bool {
     and entry.date == settlement.date
     and entry.owed == 0
     and entry.given == 0
+}
+
+spec fn settles_nothing(entries: [Entry]) -> Bool {
+  entries.sum(entry => entry.paid()) == 0
+    and entries.sum(entry => entry.forgiven()) == 0
+    and entries.sum(entry => entry.pesos()) == 0
 }
 
 // Each settlement of the year has an entry, and counts in full and once.

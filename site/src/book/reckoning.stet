@@ -235,3 +235,32 @@ pub proof fn later_exemptions_change_nothing(
       == days_fined(id, now, rules, workdays, year - 1, through)
   }
 }
+
+// A new settlement takes its days off every standing from its date on, and off none before.
+pub proof fn a_settlement_counts_from_its_date(
+  id: HouseholdId,
+  was: Household,
+  now: Household,
+  made: Settlement,
+  charter: Charter,
+  workdays: Workdays,
+  through: Date,
+  year: Int,
+) {
+  require now.details == was.details and now.periods == was.periods
+  require now.settlements == was.settlements + [made]
+  require made.date.year >= charter.first_year and year <= 10_000
+  decreases year
+
+  claim behind_before(id, now, charter, workdays, year, through)
+    == behind_before(id, was, charter, workdays, year, through)
+      - if made.date.year < year and made.date <= through { Int(made.days) } else { 0 }
+
+  if year > charter.first_year {
+    a_settlement_counts_from_its_date(id, was, now, made, charter, workdays, through, year - 1)
+    rules = charter.governing(year - 1)
+    prove days_due(was, rules, year - 1, through) == days_due(now, rules, year - 1, through)
+    prove days_fined(id, was, rules, workdays, year - 1, through)
+      == days_fined(id, now, rules, workdays, year - 1, through)
+  }
+}
