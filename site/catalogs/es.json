@@ -381,6 +381,7 @@
   "site/src/wording/account.Say.owed: owed {days, plural, =0 {no days} one {# day} other {# days}}": "{days, plural, =0 {no le tocó ningún día} one {le tocó # día} other {le tocaron # días}}",
   "site/src/wording/account.Say.paid: paid {pesos, plural, one {# peso} other {# pesos}} for {days, number}": "pagó {pesos, plural, one {# peso} other {# pesos}} por {days, number}",
   "site/src/wording/account.Say.since: since {from, date, long}": "desde el {from, date, long}",
+  "site/src/wording/account.Say.still_owing: {holder} has left and is still {days, plural, one {# day} other {# days}} behind": "{holder} salió del padrón y todavía debe {days, plural, one {# día} other {# días}}",
   "site/src/wording/evidence.Say.came: {date, date, long}: came. {job}.": "{date, date, long}: vino. {job}.",
   "site/src/wording/evidence.Say.carried: Began the year {standing}": "Empezó el año {standing}",
   "site/src/wording/evidence.Say.closing: It ended {year} {standing}.": "Terminó {year} {standing}.",

@@ -152,3 +152,16 @@ test "the birthday that excuses a holder is given in its own year, once it has c
   correct(edit book, 1, Details { ..book.households[1].details, born: day(born) })
   expect read_aloud(el_sauz.open_book(book, "/"), 2027)[1].ends_with(ending)
 }
+
+test "one who pays part of a debt after leaving isn't said to have left with the rest" {
+  var book = el_sauz.with_price()
+  correct(edit book, 1, Details { ..book.households[1].details, left: day("2026-11-30") })
+  book.record_settlement(1, day("2027-02-01"), 2, :payment(200, ""), day("2027-03-01"))
+  tab = el_sauz.open_book(book, "/")
+  expect read_aloud(tab, 2026)[0].contains("Ana Ruiz left 6 days behind")
+
+  // She also worked a day in January.
+  expect read_aloud(tab, 2027)[0].contains(
+    "2 days were paid for, with 400 pesos. 4 households are behind, by 15 days in all. Apart from that, Ana Ruiz has left and is still 3 days behind."
+  )
+}

@@ -19,6 +19,7 @@ table Say                                    | text: Literal? {
   no_arrears                                 | `No household is behind.`
   apart(holders: Text)                       | `Apart from that, {holders}.`
   left_owing(holder: Text, days: Int)        | `{holder} left {days, plural, one {# day} other {# days}} behind`
+  still_owing(holder: Text, days: Int) | `{holder} has left and is still {days, plural, one {# day} other {# days}} behind`
   began(standing: Text)                      | `began {standing}`
   owed(days: Int)                            | `owed {days, plural, =0 {no days} one {# day} other {# days}}`
   fines(fines: Int)                          | `{fines, plural, one {# of them a fine} other {# of them fines}}`
@@ -62,10 +63,17 @@ pub fn overview(book: Book, totals: Summary) -> Text {
     sentences.push(say(:arrears(totals.households_behind(), totals.days_behind())))
   }
 
-  leavers = totals.left_owing()
-    .map(line => say(:left_owing(book.holder_of(line.id), line.statement.behind())))
+  leavers = totals.left_owing().map(line => leaver(book, line))
   if not leavers.is_empty() { sentences.push(say(:apart(locale.list(leavers)))) }
   sentences.join(" ")
+}
+
+// One who has settled since their last day no longer owes what they left with.
+fn leaver(book: Book, line: Line) -> Text {
+  (holder, days) = (book.holder_of(line.id), line.statement.behind())
+  has_settled = line.membership is :left(last)
+    and line.statement.settlements().any(settlement => settlement.date > last)
+  if has_settled { say(:still_owing(holder, days)) } else { say(:left_owing(holder, days)) }
 }
 
 // What's read out after a holder's name.
