@@ -30,17 +30,20 @@ Put site/dist at the top of a site, on a host that answers unknown paths with in
 |-|-|-|
 | A substitute's day is credited to exactly one household. | No roll credits two households with one person's work, whether they came, were sent as a holder or were sent by name. That holds after every change, including a correction to the register, and in every book that's read. A household's days given are exactly the rolls on which it came or sent someone. | Which spellings are one name. Case, accents, spacing and invisible characters are ignored, but a nickname counts as another person. |
 | No obligation builds up during an exemption. | Nothing falls due and no fine is charged on a day of exemption, so a household falls no further behind during one. Adopting or withdrawing rules never takes back a member's exemption for a day up to today. It's never refused over age. It gives just the exemptions for age that are described below, and changes nothing else in the register. | Which reason is shown for an exemption, that the page names those who'll get one, and that Undo and Redo change the rules only on the day that they were recorded. |
-| A new rule never changes earlier years. | Adopting or withdrawing rules leaves every household's standing the same on every date of an earlier year. Whatever the clock says, neither changes the rules of a year before that of the latest marked roll. No other change to a book touches its rules. The page does both by a date that it has just read from the clock, and not by the one on screen. | That the date is the one in the device's time zone, that Undo and Redo stop at midnight on December 31, and the warning about a wrong clock. |
+| A new rule never changes earlier years. | Adopting or withdrawing rules leaves every household's standing the same on every date of an earlier year. Both are refused while a marked roll or a settlement is dated after today, so whatever the clock says, neither changes the rules of a year before that of the latest one. No other change to a book touches its rules. The page does both by a date that it has just read from the clock, and not by the one on screen. | That the date is the one in the device's time zone, that Undo and Redo stop at midnight on December 31, and that the page shows the warning about a wrong clock and names the roll or settlement. |
 | Among the households available, those furthest behind are proposed first. | The crew has only available households, each once, furthest behind first, with ties broken as below. It's as large as was asked if there are enough, and nobody who's available and further behind is left out, whatever calls are waiting. The dates of each one's waiting calls are all found. | The reason that's given for someone who isn't available, and the first guess at a job's date and size. |
-| The figures follow the assembly's rules. | Each year's figures are the sums of its dated entries, under that year's rules, and each entry says what happened on its date. A year's summary has one line with those figures for each household that was a member or was marked on a roll, and the village's days given add up those lines. A household that is a member all year, with no exemption, is asked for exactly the quota, besides fines. The entries that are picked for a dispute over days owed or given add up to that figure, and the days that a holder stood in for others are all found. | Which months the days fall in, the running standing on a household's page, and the wording of the account. |
+| The figures follow the assembly's rules. | Each year's figures are the sums of its dated entries, under that year's rules, and each entry says what happened on its date. A year's summary has one line with those figures for each household that was a member, was marked on a roll or settled, and the village's days given add up those lines. A household that is a member all year, with no exemption, is asked for exactly the quota, besides fines. The days that are counted as fines are just those for missing a workday. The entries that are picked for a dispute over days owed, given or settled add up to that figure, and the days that a holder stood in for others are all found. | Which months the days fall in, the running standing on a household's page, and the wording of the account. |
+| Every standing is what was carried in, plus days owed, less days given, paid and forgiven. | That holds on every date, and for the standings that a crew is chosen by. Each settlement counts once and in full from its date, whatever is corrected later. Only rolls count as days given or as having worked, and only rolls and calls earn rest. | That Households, the bands and the dates show those figures. |
+| Recording a settlement never leaves a household ahead on its date, or changes an earlier date or another household. | It takes its days off that household's standing from its date on, and changes no other standing. It leaves them ahead neither on that date nor on that of a later settlement. It's refused only if it would break a rule for settlements below, if its household has gone, or if its price isn't that year's. Removing takes away just one settlement. A household that has one can't be removed. Of the settlements that are looked at, just those that leave the household ahead are found to be too large. | The number of days that a refusal offers, that the form's pesos are those recorded, and that the page and the account look at all of theirs and point them out. |
+| A year's pesos are exactly those of its payments, and no change of rules alters them. | A payment is recorded at the price of its date's year. A year's pesos, days paid and days forgiven are the sums of its settlements up to the last day counted, for each household and for the village, members or not. Nothing but recording or removing a settlement changes any. | The account's sentences about them. |
 | The village's days still owed are exactly those of its members. | In every year, the days still owed and both counts of households cover just those who are members on the last day counted. A line is marked as having left only if its last day is before that. | The account's sentence about those who left owing. |
 | A change touches only what it's about. | Marking or unmarking changes one line of one roll. "The rest of the crew came" marks everyone who's awaited, unless they stood in for someone, and nobody else. A workday moves with its call and its roll, and adding, moving or deleting one leaves the others alone. Editing a household, a period or a dispute leaves everything else as it was, including a dispute of another year. Each of these is refused only if it would break a rule on this page, or if what it's about has gone. A correction to a household, a period or a job is also refused if that has changed since its form was opened. A change that's refused changes nothing. | That each button and form asks for the right change, and that two tabs keep each other's changes. |
 
 Undo and opening a copy replace the whole book, rules included, so the proofs about changes don't cover them. On the day that a rule is recorded, Undo can take it back, along with any exemption that it gave.
 
-**A saved book or a copy is checked each time that it's read.** It's refused if it counts a person twice on a roll, has a blank name or two holders of one name, calls or marks a household that it doesn't have, has such a holder as a substitute, repeats a dispute, or has a workday or rules from before its first year. That check is proved to let through no such book, and to pass every book that the page can now make. Writing and parsing the JSON, and mending an earlier version's book, are only tested.
+**A saved book or a copy is checked each time that it's read.** It's refused if it counts a person twice on a roll, has a blank name or two holders of one name, calls or marks a household that it doesn't have, has such a holder as a substitute, repeats a dispute, has a settlement of no days or a forgiveness with no reason, or has a workday, a settlement or rules from before its first year. That check is proved to let through no such book, and to pass every book that the page can now make. Writing and parsing the JSON, and mending an earlier version's book, are only tested.
 
-The proofs are in site/src/book/, and cover calls that return. The one about the clock is in app.stet, and assumes that Stet's page runtime keeps to its model. Everything that's drawn, saved, undone or translated is only tested. Those tests read back figures that were worked out by hand. One model compares the standings with a tally that's kept day by day, and another knows people by number and tries their names in many spellings. Opening without a network, and printing on several sheets, were tried by hand. No native speaker has checked the Spanish.
+The proofs are in site/src/book/, and cover calls that return. The one about the clock is in app.stet, and assumes that Stet's page runtime keeps to its model. Everything that's drawn, saved, undone or translated is only tested. Those tests read back figures that were worked out by hand. One model compares the standings, and which settlements are refused, with a tally that's kept day by day, and another knows people by number and tries their names in many spellings. Opening without a network, and printing on several sheets, were tried by hand. No native speaker has checked the Spanish.
 
 These are the smaller rules.
 
@@ -48,7 +51,7 @@ These are the smaller rules.
 - Rules for the year under way reach back to January. An earlier year's rules are fixed, but its rolls and the register can be corrected, since that's how a dispute is settled.
 - Someone who's away goes on owing. Only office, age and illness stop their days.
 - Days behind and days ahead both carry over in full. Work that's done during an exemption still counts.
-- A holder who has left keeps their debt on their page. They keep their line, with their last day, in the year that they left and in any year whose rolls mark them or in which they settled, and that year's account names them apart from the total if they still owe days. A holder is still a member on their last day. So if an heir takes on the debt, enter the heir from the day after, with those days as days from an older book.
+- A holder who has left keeps their debt on their page. They keep their line, with their last day, in the year that they left and in any year whose rolls mark them or in which they settled, and that year's account names them apart from the total if they still owe days. A holder is still a member on their last day. So if an heir takes on the debt, enter the heir from the day after, with those days as days from an older book, and record any payment on the heir's page.
 - Age excuses a holder from their birthday. A birthday on February 29 falls on March 1 in other years. The account gives the date in the year of that birthday, once it has come.
 - This year's age can be raised or dropped, by recording rules or withdrawing them. Whoever would lose a day on which age excused them as a member is named first, even if they've since left or also held an office. Each gets an ordinary exemption for age, from the first such day of this year through today, and from tomorrow the new age decides. If the old age was a slip, remove the exemptions on the households' pages. One Undo takes back the rules and these exemptions together.
 - A household is available unless it's exempt, away, not a member, or passed over by the secretary, or it has worked or is called within the days of rest. Standing in for another household earns no rest.
@@ -77,10 +80,11 @@ These are the rules for settlements, which are days that are paid for or forgive
 - While it warns about the date, the page still takes the device's date for today, in its figures and for a new roll or settlement.
 - An exemption counts only on the days when something falls due. With one day a year, a holder in office from January 2 to December 31 owes it, and one who's ill just on January 1 doesn't.
 - A substitute who was entered by name doesn't follow a holder's new name. If Hugo Gil was sent, later joined the register, and was then renamed Hugo Gil Mora, they count as two people, and both can be credited on that day. That's also how two people of one name are told apart.
+- A version of the page from before settlements drops them, and the price, if it saves or opens a newer book. So reload any tab or device that still has the old page before using it.
 - A book from an earlier version that has one person twice is mended as it's read, and the page says how. A substitute's mark that counts someone twice is taken off, so that the roll can be finished again. A second holder of one name gets a number after it.
 
 ## The code
 
 In site/src/, book/ has the rules and their claims, with no views. desk.stet holds the open book and saves it. screens/, forms/ and parts/ draw it, and wording/ writes the account. The Spanish is in site/catalogs/es.json.
 
-It uses Stet's look, data tables, dialogs, toasts, tooltips, combobox, file button, icons and undo. The roll and the proposed crew are plain lists and not data tables, since they're rows of buttons in a fixed order. Tabs were left because each screen has its own address. MultiSelect was left because a roll needs a mark for each household, and not just a set of them. The year bands and the bars are drawn by hand, since there's no part for charts.
+It uses Stet's look, data tables, dialogs, toasts, tooltips, combobox, file button, icons and undo. The roll, the proposed crew and a household's settlements are plain lists and not data tables, since they're rows of buttons in a fixed order. Tabs were left because each screen has its own address. MultiSelect was left because a roll needs a mark for each household, and not just a set of them. The year bands and the bars are drawn by hand, since there's no part for charts.
