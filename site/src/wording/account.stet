@@ -19,7 +19,7 @@ table Say                                    | text: Literal? {
   no_arrears                                 | `No household is behind.`
   apart(holders: Text)                       | `Apart from that, {holders}.`
   left_owing(holder: Text, days: Int)        | `{holder} left {days, plural, one {# day} other {# days}} behind`
-  still_owing(holder: Text, days: Int) | `{holder} has left and is still {days, plural, one {# day} other {# days}} behind`
+  still_owing(holder: Text, days: Int)       | `{holder} has left and is still {days, plural, one {# day} other {# days}} behind`
   began(standing: Text)                      | `began {standing}`
   owed(days: Int)                            | `owed {days, plural, =0 {no days} one {# day} other {# days}}`
   fines(fines: Int)                          | `{fines, plural, one {# of them a fine} other {# of them fines}}`
