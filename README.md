@@ -74,6 +74,16 @@ These are the rules for settlements, which are days that are paid for or forgive
 - No change to a roll, the register or the rules is refused for making a settlement too large, or for putting it before the household joined. It still counts in full. If the household is then ahead at the end of its date, its page and that year's account point it out, for the assembly to decide. They point out every settlement of that date.
 - The account gives the days paid for, their pesos and the days forgiven, for each household and for the village, and how many of a household's days owed are fines. It leaves out those that are zero. Whoever settled in a year has a line in it, and counts in those totals.
 
+These are the rules for a usual substitute, who is the person that a household always sends.
+
+- A household has one or none, named when it's added or edited. Blank means none, and a book from an earlier version has none.
+- A holder's name means that holder, and follows a correction to their name. If their household is removed, they stay on as a usual substitute under that name.
+- A household's own holder is refused, in any spelling. So is giving the holder the name of their usual substitute.
+- The household's page says whom it usually sends, and so does its line on a roll while that's unmarked. Substitute opens with that name, and Came means that the holder came in person.
+- "The rest of the crew came" first marks each awaited household that has a usual substitute as having sent them, and then the others as having come. So a called holder who's sent by another household is left unmarked, like anyone who stood in, unless they have a usual substitute of their own.
+- One person's day still goes to one household. A household whose usual substitute is already counted that day is left unmarked, and the page says so. If two awaited households usually send the same person, the one that's earlier in the call gets the day.
+- Naming, changing or clearing a usual substitute changes no mark and no standing, nor who's available or proposed.
+
 ## Limits
 
 - A wrong clock that the book shows no sign of is trusted, and so is the device's time zone.
