@@ -9,8 +9,8 @@ import ../wording/evidence
 
 table Say                    | text: Literal? {
   title                      | `Figures in dispute`
-  settle                     | `Settled`
-  settle_which(figure: Text) | `Settled: {figure}`
+  settle                     | `Resolved`
+  settle_which(figure: Text) | `Resolved: {figure}`
   correct                    | `Open the household`
 }
 

@@ -75,7 +75,7 @@ test "one who disputes what they carried in hears of a day that they stood in th
     .has("September 6, 2026: worked for Diego Luna, who was credited with the day.")
 }
 
-test "a dispute is listed once, in its own year, until it's settled" {
+test "a dispute is listed once, in its own year, until it's resolved" {
   tab = dispute(2026, "Ana Ruiz", "Gave 1 day")
   tab.click("Dispute: Ana Ruiz")
   tab.type("What they say", "I came in September")
@@ -89,16 +89,16 @@ test "a dispute is listed once, in its own year, until it's settled" {
   expect not tab.is_visible("Figures in dispute")
   tab.type("Year", "2026")
   expect tab.is_visible("Figures in dispute")
-  tab.click("Settled: Ana Ruiz: Gave 1 day")
+  tab.click("Resolved: Ana Ruiz: Gave 1 day")
   expect not tab.is_visible("Figures in dispute")
 }
 
-test "the same figure can be disputed in two years, and settled in one" {
+test "the same figure can be disputed in two years, and resolved in one" {
   tab = dispute(2026, "Ana Ruiz", "Gave 1 day")
   tab.type("Year", "2027")
   tab.click("Dispute: Ana Ruiz")
   tab.click("Add its dates to the account")
-  tab.click("Settled: Ana Ruiz: Gave 1 day")
+  tab.click("Resolved: Ana Ruiz: Gave 1 day")
   expect not tab.is_visible("Figures in dispute")
   tab.type("Year", "2026")
   expect tab.texts(css(".dispute h4")) == ["Ana Ruiz: Gave 1 day"]
@@ -113,6 +113,13 @@ test "the days settled are traced to each payment and forgiveness, and to nothin
   ]
   expect dates(dispute_in(book, 2026, "Elena Soto", "Settled no days"))
     == ["The book has no dates for this figure."]
+}
+
+test "a dispute of days settled is closed by Resolved" {
+  tab = dispute_in(el_sauz.with_payment(), 2027, "Elena Soto", "Settled 4 days")
+  expect tab.texts(css(".dispute button")) == ["Resolved"]
+  tab.click("Resolved: Elena Soto: Settled 4 days")
+  expect not tab.is_visible("Figures in dispute")
 }
 
 test "a forgiveness is behind a beginning and an ending, but not the days owed or given" {
