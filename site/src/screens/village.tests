@@ -1,4 +1,4 @@
-import test_tabs { css, open_tab, wait }
+import test_tabs { becomes_true, css, open_tab, wait }
 import ../book/fixtures { correct, day }
 import ../book/household { Details }
 import ../el_sauz { rows }
@@ -136,4 +136,33 @@ test "a year with days settled shows them, and each row adds up on a phone too" 
     expect boxes.size == 24
     expect boxes.all(box => box.width > 0.0 and box.x + box.width <= F64(width))
   }
+}
+
+test "on a phone, the four figures are side by side under the name, each with its label" {
+  set_time_limit(120s)
+  (language, labels, carried) = each(
+    ("en", "Carried in, Owed, Given, Settled", "2 behind"),
+    ("es", "Saldo anterior, Le tocan, Dados, Saldados", "Debe 2"),
+  )
+  tab = el_sauz.open_book(el_sauz.with_payment(), "/?lang={language}")
+  tab.resize(390, 800)
+  elena = "tbody tr:has(a[href='/households/5'])"
+  figures = css("{elena} .figure")
+  expect becomes_true(10s, () => tab.texts(figures) == [carried, "3", "0", "4"])
+
+  name = tab.bounding_box(css("{elena} .holder"))
+  boxes = tab.bounding_boxes(figures)
+  var shown_labels = List<Text>()
+  for at, box in boxes {
+    cell = css("{elena} td:nth-child({at + 2})")
+    shown_labels.push(tab.attribute(cell, "data-label") else "")
+    expect not tab.overflows_horizontally(cell)
+    expect box.y == boxes[0].y and box.y >= name.y + name.height
+    expect box.x + box.width <= (boxes.get(at + 1)?.x else 390.0)
+
+    // It has one line for the label, and one for the figure.
+    expect 30.0 < box.height < 50.0
+  }
+
+  expect shown_labels.join(", ") == labels
 }
