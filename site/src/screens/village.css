@@ -7,7 +7,7 @@
 }
 
 /* Where the table's rows become cards, the four figures go side by side, each under its label. */
-@media (width <= 48rem) {
+@media screen and (width <= 48rem) {
   :global(tbody tr:has(> .figure)) { display: grid; grid-template-columns: 1.6fr 1.1fr 0.9fr 1.9fr; gap: 0.25rem 0.5rem; }
   :global(tbody tr:has(> .figure) > :first-child) { grid-area: 1 / 1 / auto / 4; }
   :global(tbody tr:has(> .figure) > .card-top) { grid-area: 1 / 4; justify-self: end; }
