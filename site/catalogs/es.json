@@ -227,6 +227,7 @@
   "site/src/refusals.Say.no_price: The rules of {year} set no price for a day, so no payment can be dated in that year.": "Los acuerdos de {year} no fijan un precio para el día, así que no se puede anotar un pago con fecha de ese año.",
   "site/src/refusals.Say.not_held_yet: A roll can’t be taken before its day.": "No se puede pasar lista antes del día de la faena.",
   "site/src/refusals.Say.reason_is_blank: Give the assembly’s reason for forgiving the days.": "Indique el motivo de la asamblea para condonar los días.",
+  "site/src/refusals.Say.sends_own_holder: A household’s own holder can’t be its usual substitute. Name someone else, or leave it blank.": "Quien es titular del hogar no puede ser su suplente habitual. Indique a otra persona, o déjelo en blanco.",
   "site/src/refusals.Say.year_is_over: That year is over, so its rules are fixed.": "Ese año ya terminó, así que sus acuerdos están fijos.",
   "site/src/screens/account.Say.dispute: Dispute": "Reclamar",
   "site/src/screens/account.Say.dispute_whose: Dispute: {holder}": "Reclamar: {holder}",

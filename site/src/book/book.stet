@@ -28,6 +28,7 @@ pub type Book {
   // Nor is a settlement.
   claim every _, household in @households { household.settles_from(@charter.first_year) }
   claim people.has_distinct_holders(@households)
+  claim people.knows_usual_substitutes(@households)
   // Nobody's day is credited to two households, whatever is later done to the register.
   claim every _, workday in @workdays { people.counts_each_person_once(workday, @households) }
   claim every method except [amend, withdraw, adopt] { identical(@charter, old @charter) }
@@ -88,6 +89,7 @@ pub type Refusal =
   | name_is_taken
   // Someone of the holder's new name is already counted for this household, on this date.
   | name_is_counted(Date, HouseholdId)
+  | sends_own_holder
   | household_has_history
   | date_is_taken
   | before_the_book
@@ -138,6 +140,12 @@ pub fn Book.of(take draft: Draft) -> Book? {
     return none
   }
 
+  if households.any((id, household) => {
+    usual_substitute_refusal(id, household.details, households) is not none
+  }) {
+    return none
+  }
+
   for date, workday in workdays {
     if date.year < charter.first_year or not people.is_sound(workday, households, keys) {
       return none
@@ -149,6 +157,7 @@ pub fn Book.of(take draft: Draft) -> Book? {
 
 spec fn Draft.keeps_the_rules(self) -> Bool {
   people.has_distinct_holders(@households)
+    and people.knows_usual_substitutes(@households)
     and (every id, household in @households { id < @next_id and household.has_distinct_disputes() })
     and (every _, household in @households { household.settles_from(@charter.first_year) })
     and every date, workday in @workdays {
@@ -448,8 +457,26 @@ fn Book.household_keyed(self, key: Str) -> HouseholdId? {
   none
 }
 
+fn usual_substitute_refusal(
+  id: HouseholdId,
+  details: Details,
+  register: people.Register,
+) -> Refusal? {
+  claim (result is none) == people.allows_usual_substitute(id, details, register)
+
+  match try details.usual_substitute {
+    :holder(other) if not register.has(other) => :gone
+    :holder(other) if other == id => :sends_own_holder
+    :named(name) if names.key(name) is none => :name_is_blank
+    :named(name) if names.key(name) == names.key(details.holder) => :sends_own_holder
+    else => none
+  }
+}
+
 pub fn Book.register(edit self, details: Details) -> HouseholdId {
-  claim succeeds == (old self).is_name_free(details.holder, none)
+  claim succeeds
+    == ((old self).is_name_free(details.holder, none)
+      and people.allows_usual_substitute(old @next_id, details, old @households))
   claim if succeeds {
     not (old @households).has(result) and @households.has(result)
   }
@@ -461,6 +488,7 @@ pub fn Book.register(edit self, details: Details) -> HouseholdId {
   key = names.key(details.holder) else fail Refusal.name_is_blank
   if @household_keyed(key) is not none { fail Refusal.name_is_taken }
   id = @next_id
+  if usual_substitute_refusal(id, details, @households) is some(refusal) { fail refusal }
   @next_id += 1
   @households[id] = Household { details }
   id
@@ -472,6 +500,7 @@ pub fn Book.revise(edit self, id: HouseholdId, seen: Details, details: Details) 
     == (old @households.has(id)
       and old @households[id].details == seen
       and (old self).is_name_free(details.holder, id)
+      and people.allows_usual_substitute(id, details, old @households)
       and names.key(details.holder) is some(key)
       and every _, workday in @workdays { people.allows_name(workday, id, key, old @households) })
   claim if succeeds {
@@ -483,6 +512,7 @@ pub fn Book.revise(edit self, id: HouseholdId, seen: Details, details: Details) 
   if (@households.get(id) else fail Refusal.gone).details != seen { fail Refusal.changed }
   key = names.key(details.holder) else fail Refusal.name_is_blank
   if (@household_keyed(key) else id) != id { fail Refusal.name_is_taken }
+  if usual_substitute_refusal(id, details, @households) is some(refusal) { fail refusal }
   @check_rolls_allow(id, key)
   @households[id].details = details
 }
@@ -520,10 +550,28 @@ pub fn Book.unregister(edit self, id: HouseholdId) {
     })
 
   claim if succeeds { not @households.has(id) }
-  claim @keeps_households_of(old self, id)
+  claim every other: HouseholdId {
+    other == id or @households.has(other) == old @households.has(other)
+  }
+
+  // Whoever usually sent this holder still sends them, by name. Nothing else changes.
+  claim every other, was in old @households {
+    if succeeds and was.details.usual_substitute == some(Worker.holder(id)) {
+      usual_substitute = Worker.named(old @households[id].details.holder)
+      @households[other]
+        == Household { ..was, details: Details { ..was.details, usual_substitute } }
+    } else {
+      other == id or identical(@households[other], was)
+    }
+  }
 
   if @has_history(id) { fail Refusal.household_has_history }
-  @households.swap_remove(id)
+  removed = @households.swap_remove(id) else return
+  for _, edit household in @households {
+    if household.details.usual_substitute == some(Worker.holder(id)) {
+      household.details.usual_substitute = :named(removed.details.holder)
+    }
+  }
 }
 
 // Adds a period, removes one, or puts one in the place of another.

@@ -1,5 +1,5 @@
 import ./charter { Rules }
-import ./fixtures { book_of, correct, day, holder, period, quota_of }
+import ./fixtures { book_of, correct, day, holder, period, quota_of, usually_send }
 
 const road = Job { kind: :road }
 const sunday = day("2025-03-02")
@@ -153,6 +153,48 @@ test "a substitute has a name, or is a holder whom the register has" {
   var book = village()
   expect book.mark(sunday, 1, :sent(:holder(9)), today) fails Refusal.gone
   expect book.mark(sunday, 1, :sent(:named(" ")), today) fails Refusal.name_is_blank
+}
+
+test "a household's usual substitute is never its own holder, whichever name is changed" {
+  var book = village()
+  expect usually_send(edit book, 1, " ana  RUÍZ") fails Refusal.sends_own_holder
+  hugo = Details { ..holder("Hugo Gil"), usual_substitute: :named("hugo gil") }
+  expect book.register(hugo) fails Refusal.sends_own_holder
+
+  usually_send(edit book, 1, "Beto Gil")
+  renamed = Details { ..book.households[1].details, holder: "BETO GIL" }
+  expect correct(edit book, 1, renamed) fails Refusal.sends_own_holder
+}
+
+test "a holder who's removed stays on as a usual substitute, by their latest name" {
+  var book = village()
+  for id in [1, 2] { usually_send(edit book, id, "eva paz") }
+  correct(edit book, 3, holder("Eva Paz Luna"))
+  book.unregister(3)
+  for id in [1, 2] {
+    expect book.households[id].details.usual_substitute == some(Worker.named("Eva Paz Luna"))
+  }
+
+  expect json.try_decode<Book>(json.encode(book)) == book
+}
+
+test "a saved book is refused if a usual substitute is blank, unknown or the holder" {
+  var book = village()
+  usually_send(edit book, 1, "Beto Gil")
+  usually_send(edit book, 2, "Eva Paz")
+  saved = json.encode(book)
+  expect json.try_decode<Book>(saved) == book
+
+  for (sound, unsound) in [
+    ("Beto Gil", " "),
+    ("Beto Gil", "ana ruiz"),
+    (`{"holder":3}`, `{"holder":2}`),
+    (`{"holder":3}`, `{"holder":9}`),
+  ] {
+    edited = saved.replace(sound, unsound)
+    expect json.try_decode<Draft>(edited) is not none
+    expect (unsound, json.try_decode<Book>(edited)) == (unsound, none)
+  }
 }
 
 const from_seventy = Amendment {

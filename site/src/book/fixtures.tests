@@ -39,3 +39,8 @@ pub fn correct(edit book: Book, id: HouseholdId, details: Details) {
   seen = copy book.households[id].details
   book.revise(id, seen, details)
 }
+
+pub fn usually_send(edit book: Book, id: HouseholdId, name: Str) {
+  details = Details { ..book.households[id].details, usual_substitute: book.worker_named(name) }
+  correct(edit book, id, details)
+}

@@ -3,6 +3,7 @@ import json { Json }
 import time { Date, Year }
 import ./charter { Rules }
 import ./settlement { Settlement }
+import ./workday { Worker }
 
 pub type HouseholdId = Int where it >= 1
 
@@ -33,6 +34,7 @@ pub data Details is Json {
   joined: Date,
   left: Date? = none,
   opening: Opening = 0,
+  usual_substitute: Worker? = none,
 } where joined <= (left else joined)
 
 pub type Figure = carried | owed | given | settled | standing

@@ -1,5 +1,5 @@
 // Who is who, in the register and on a roll. Two names with the same key are one person's.
-import ./household { Household, HouseholdId }
+import ./household { Details, Household, HouseholdId }
 import ./names
 import ./workday { Mark, Workday, Worker }
 
@@ -26,6 +26,20 @@ pub spec fn has_distinct_holders(register: Register) -> Bool {
       first == second or holder_key(first, register) != holder_key(second, register)
     }
   }
+}
+
+// A usual substitute is a holder of the register, or else has a name. It's never the household's
+// own holder.
+pub spec fn allows_usual_substitute(id: HouseholdId, details: Details, register: Register) -> Bool {
+  match details.usual_substitute {
+    none => true
+    some(:holder(other)) => other != id and register.has(other)
+    some(:named(name)) => names.key(name) is some(key) and names.key(details.holder) != key
+  }
+}
+
+pub spec fn knows_usual_substitutes(register: Register) -> Bool {
+  every id, household in register { allows_usual_substitute(id, household.details, register) }
 }
 
 // A workday calls and marks only households of the register. Each substitute is a holder who's in
