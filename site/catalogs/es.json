@@ -63,6 +63,7 @@
   "site/src/forms/household_form.Say.needs_joined: Give the date from which the household is a member.": "Indique desde cuándo está el hogar en el padrón.",
   "site/src/forms/household_form.Say.opening: Days from an older book": "Días de un libro anterior",
   "site/src/forms/household_form.Say.save: Save": "Guardar",
+  "site/src/forms/household_form.Say.usual_substitute: Usual substitute, if any": "Suplente habitual, si lo hay",
   "site/src/forms/new_book_form.Say.accept: Start the book": "Empezar el libro",
   "site/src/forms/new_book_form.Say.first_year: First year": "Primer año",
   "site/src/forms/new_book_form.Say.holders: Holders’ names, one on each line": "Nombres de titulares, uno por renglón",
@@ -423,6 +424,7 @@
   "site/src/words.Say.road: Road": "Camino",
   "site/src/words.Say.short_ahead: {days} ahead": "{days} a favor",
   "site/src/words.Say.short_behind: {days} behind": "Debe {days}",
+  "site/src/words.Say.usually_sends: Usually sends {name}": "Suele mandar a {name}",
   "text: (what you haven't saved will be lost)": "(se perderá lo que no haya guardado)",
   "text: A change wasn't kept, because its item has been closed, replaced or removed.": "No se guardó un cambio, porque su elemento se cerró, se sustituyó o se quitó.",
   "text: Cancel": "Cancelar",

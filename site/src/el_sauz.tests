@@ -96,6 +96,13 @@ pub fn open_book(kept: Book, address: Str) -> BrowserTab {
 
 pub fn open(address: Str) -> BrowserTab { open_book(book(), address) }
 
+pub fn name_usual_substitute(tab: BrowserTab, id: Int, name: Str) {
+  tab.visit("/households/{id}")
+  tab.click("Edit")
+  tab.type("Usual substitute, if any", name)
+  tab.click("Save")
+}
+
 pub fn fill_in_payment(tab: BrowserTab, id: Int, date: Str, days: Str) {
   tab.visit("/households/{id}")
   tab.click("Settle days")

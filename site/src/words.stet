@@ -2,7 +2,7 @@
 import messages
 import time { Date }
 import ./book/book { Book }
-import ./book/household { Reason }
+import ./book/household { Details, Reason }
 import ./book/settlement { Settlement }
 import ./book/workday { Job, Kind }
 
@@ -16,6 +16,7 @@ table Say                     | text: Literal? {
   age                         | `Excused for age`
   illness                     | `Excused for illness`
   away                        | `Away`
+  usually_sends(name: Text)   | `Usually sends {name}`
   road                        | `Road`
   ditch                       | `Ditch`
   firebreak                   | `Firebreak`
@@ -48,6 +49,10 @@ pub fn reason(why: Reason) -> Text {
     :illness => say(:illness)
     :away => say(:away)
   }
+}
+
+pub fn usually_sends(book: Book, details: Details) -> Text? {
+  say(:usually_sends(try book.usual_substitute_name(details)))
 }
 
 pub fn kind(work: Kind) -> Text {

@@ -974,13 +974,21 @@ pub fn Book.worker_named(self, name: Str) -> Worker {
   }
 }
 
-// The names of the holders, and of everyone who has been a substitute.
+pub fn Book.usual_substitute_name(self, details: Details) -> Text? {
+  @name_of(try details.usual_substitute)
+}
+
+// The names of the holders, and of everyone who has been a substitute or is a usual one.
 pub fn Book.known_workers(self) -> List<Text> {
   var known = Set.of(@households.map((_, household) => copy household.details.holder))
   for _, workday in @workdays {
     for _, mark in workday.marks {
       if mark is :sent(:named(name)) { known.add(name) }
     }
+  }
+
+  for _, household in @households {
+    if household.details.usual_substitute is some(:named(name)) { known.add(name) }
   }
 
   known.keys()

@@ -1,12 +1,15 @@
 // Registers a household, or corrects what the register says of one.
 import messages
 import time { Date }
+import widgets/combobox
 import widgets/toasts
 import ../book/household { Details, HouseholdId, Opening }
 import ../book/names
+import ../book/workday { Worker }
 import ../desk
 import ../refusals
 import ./form_dialog { FormDialog }
+import ./substitute_form
 
 table Say           | text: Literal? {
   add_title         | `Add a household`
@@ -15,6 +18,7 @@ table Say           | text: Literal? {
   holder            | `Holder’s name`
   barrio            | `Barrio`
   born              | `Date of birth`
+  usual_substitute  | `Usual substitute, if any`
   joined            | `Member from`
   left              | `Last day as a member`
   left_hint         | `If the land passes to a new holder, give this one a last day and add the new one.`
@@ -40,6 +44,8 @@ pub view HouseholdForm(id: HouseholdId?, details: Details, on.close) {
   var holder = copy details.holder
   var barrio = copy details.barrio
   var born = details.born
+  var seen_substitute = desk.book.usual_substitute_name(details) else ""
+  var substitute = desk.book.usual_substitute_name(details) else ""
   var joined: Date? = details.joined
   var left = details.left
   var days: Int? = details.opening.abs()
@@ -59,12 +65,20 @@ pub view HouseholdForm(id: HouseholdId?, details: Details, on.close) {
       joined: first_day,
       left: @left,
       opening,
+      usual_substitute: usual_substitute(),
     }) catch refusal {
       @problem = refusals.explain(refusal)
       return
     }
 
     on.close()
+  }
+
+  // A name that's left alone means the same person, even if another tab has since corrected it.
+  fn usual_substitute() -> Worker? {
+    if @substitute == @seen_substitute { return @seen.usual_substitute }
+    if (names.key(@substitute) else "").is_empty() { return none }
+    desk.book.worker_named(@substitute)
   }
 
   fn refuse(why: Say) { @problem = say(why) }
@@ -81,6 +95,19 @@ pub view HouseholdForm(id: HouseholdId?, details: Details, on.close) {
       <label>{say(:barrio)} <input value={edit @barrio}/></label>
       <label>{say(:born)} <input type="date" value={edit @born}/></label>
     </div>
+    <label>
+      {say(:usual_substitute)}
+      <combobox.Combobox
+        aria-label={say(:usual_substitute)}
+        text={@substitute}
+        options={substitute_form.suggestions(@seen.holder, @substitute)}
+        no_options=""
+        on.input={@substitute = value}
+        on.pick={@substitute = value}
+      >
+        view row(known) { {known} }
+      </combobox.Combobox>
+    </label>
     <div class="pair">
       <label>{say(:joined)} <input type="date" value={edit @joined}/></label>
       <label>{say(:left)} <input type="date" value={edit @left}/></label>

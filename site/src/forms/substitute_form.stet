@@ -23,9 +23,9 @@ Say is translated
 const max_suggestions = 6
 
 // Offering the names that the book knows keeps one person from being entered under two.
-fn suggestions(id: HouseholdId, typed: Str) -> List<Text> {
+pub fn suggestions(holder: Str, typed: Str) -> List<Text> {
   var found = desk.book.known_workers().filter(name => {
-    name != desk.book.holder_of(id) and text_search.contains(name, typed)
+    name != holder and text_search.contains(name, typed)
   })
 
   locale.sort_by(edit found, name => name)
@@ -63,7 +63,7 @@ pub view SubstituteForm(date: Date, id: HouseholdId, on.close) {
       aria-label={say(:name)}
       placeholder={say(:name)}
       text={@name}
-      options={suggestions(id, @name)}
+      options={suggestions(holder, @name)}
       on.input={@name = value}
       on.pick={@name = value}
     >

@@ -7,6 +7,7 @@ import ../book/workday { Mark, Workday }
 import ../desk
 import ../forms/substitute_form { SubstituteForm }
 import ../refusals
+import ../words
 import ./standing { ReasonBadge }
 
 table Say                | text: Literal? {
@@ -52,6 +53,11 @@ fn notes(date: Date, workday: Workday, id: HouseholdId) -> List<Text> {
   if workday.called.has(id) and not shows_call_box(date, workday, id) { said.push(say(:called)) }
   if workday.marks.get(id) is some(:sent(worker)) {
     said.push(say(:sent_whom(desk.book.name_of(worker))))
+  }
+
+  if not workday.marks.has(id)
+      and words.usually_sends(desk.book, desk.book.households[id].details) is some(habit) {
+    said.push(habit)
   }
 
   if desk.book.entry_on(date, id) is some(entry) and entry.owed > 0 {

@@ -17,6 +17,7 @@ import ../parts/standing { ReasonBadge, StandingText }
 import ../parts/year_bands { YearBands }
 import ../refusals
 import ../wording/account
+import ../words
 
 table Say                     | text: Literal? {
   age(years: Int)             | `Aged {years}`
@@ -57,6 +58,7 @@ fn facts(household: Household) -> Text {
 
   known.push(say(:joined(details.joined)))
   if details.left is some(left) { known.push(say(:left(left))) }
+  if words.usually_sends(desk.book, details) is some(habit) { known.push(habit) }
   known.join(" · ")
 }
 

@@ -87,6 +87,23 @@ test "a copy carries the whole book to another device" {
   expect rows(phone) == standings
 }
 
+test "a copy carries a usual substitute" {
+  set_time_limit(120s)
+  tab = el_sauz.open("/")
+  el_sauz.name_usual_substitute(tab, 1, "Beto Gil")
+  tab.click("The book")
+  tab.click("Download a copy")
+  phone = open_tab("/book", browser: "phone")
+  choose_file(phone, tab.downloads()[0].body)
+  phone.click("Open the book")
+  expect phone.texts(css(".stats dd")) == ["1", "2", "23", "5 of 6"]
+  phone.click("Ana Ruiz")
+  expect phone.has_text(css("hgroup"), "Usually sends Beto Gil")
+  expect phone.texts(css(".today")) == ["8 days behind"]
+  phone.visit("/workdays/2027-02-28")
+  expect phone.texts(css(".roll small")) == ["Called · Usually sends Beto Gil", "Called"]
+}
+
 test "a copy carries a payment, with its pesos and its note" {
   tab = el_sauz.open_book(el_sauz.with_payment(), "/book")
   tab.click("Download a copy")
@@ -280,7 +297,7 @@ test "a book whose names differ only by a tab still opens, and the page says wha
 // El Sauz with one dispute, as the page saved it before there were prices or settlements.
 const before_settlements: Str = embed "before_settlements.json"
 
-test "a book from before settlements opens as it was, with no price" {
+test "a book from before settlements opens as it was, with no price or usual substitute" {
   tab = el_sauz.open("/")
   standings = rows(tab)
   tab.store(:unsent, storage_key, before_settlements)
@@ -289,4 +306,6 @@ test "a book from before settlements opens as it was, with no price" {
   tab.visit("/account?year=2026")
   expect tab.has_text(css(".rules"), "No price is set for a day.")
   expect tab.texts(css(".dispute h4")) == ["Diego Luna: Ended 4 days behind"]
+  tab.visit("/workdays/2027-02-28")
+  expect tab.texts(css(".roll small")) == ["Called", "Called"]
 }

@@ -1,0 +1,94 @@
+// A household's usual substitute, from its form to a roll. Ana and Diego are called and unmarked.
+import test_tabs { BrowserTab, css, open_tab }
+import ./book/fixtures { usually_send }
+import ./desk { storage_key }
+import ./el_sauz { name_usual_substitute }
+
+with test_tabs
+
+const the_roll = "/workdays/2027-02-28"
+const field = "Usual substitute, if any"
+
+fn open_with(habits: [(Int, Str)], address: Str) -> BrowserTab {
+  var book = el_sauz.book()
+  for (id, name) in habits { usually_send(edit book, id, name) }
+  el_sauz.open_book(book, address)
+}
+
+fn lines(tab: BrowserTab) -> List<Text> { tab.texts(css(".roll small")) }
+
+// What a household's page says of whom it sends, and its standing.
+fn page_of(tab: BrowserTab, id: Int) -> Text {
+  tab.visit("/households/{id}")
+  habit =
+    tab.texts(css("hgroup p"))[0].split_text(" · ").list().filter(fact => fact.contains("Usually"))
+  (habit.map(fact => "{fact}") + tab.texts(css(".today .standing-text"))).join(", ")
+}
+
+test "a usual substitute shows on the household's page and its line, and changes no standing" {
+  set_time_limit(120s)
+  tab = el_sauz.open("/")
+  name_usual_substitute(tab, 1, "Beto Gil")
+  for _ in 0..2 {
+    expect page_of(tab, 1) == "Usually sends Beto Gil, 8 days behind"
+    expect page_of(tab, 4) == "7 days behind"
+    tab.visit(the_roll)
+    expect lines(tab) == ["Called · Usually sends Beto Gil", "Called"]
+    tab.click("Households")
+    expect tab.texts(css(".stats dd")) == ["1", "2", "23", "5 of 6"]
+    tab.reload()
+  }
+}
+
+test "a new household can be given a usual substitute, from the names that the book knows" {
+  set_time_limit(120s)
+  tab = open_with([(1, "Lupe Ríos")], "/")
+  tab.click("Add a household")
+  tab.type("Holder’s name", "Hugo Gil")
+  tab.type(field, "lupe")
+  tab.click(css("[role=option]", text: "Lupe Ríos"))
+  tab.click("Save")
+  expect page_of(tab, 8) == "Usually sends Lupe Ríos, 1 day behind"
+}
+
+test "a name that shows nothing is no usual substitute" {
+  set_time_limit(120s)
+  tab = open_with([(1, "Beto Gil")], "/")
+  name_usual_substitute(tab, 1, each("", "  ", "\u{a0}\u{2060}"))
+  expect page_of(tab, 1) == "8 days behind"
+}
+
+test "a household's own holder is refused, and nothing changes" {
+  set_time_limit(120s)
+  why = "A household’s own holder can’t be its usual substitute."
+  tab = el_sauz.open("/")
+  before = tab.stored(:unsent, storage_key)
+  name_usual_substitute(tab, 1, " ana  RUIZ")
+  expect tab.has_text(css("form .alert"), why)
+
+  tab.visit("/")
+  tab.click("Add a household")
+  tab.type("Holder’s name", "Hugo Gil")
+  tab.type(field, "Hugo Gil")
+  tab.click("Save")
+  expect tab.has_text(css("form .alert"), why)
+  expect tab.stored(:unsent, storage_key) == before
+}
+
+test "a holder who's a usual substitute stays so through a new name, even with a form left open" {
+  set_time_limit(120s)
+  (first, second) = (open_with([(4, "gloria vega")], "/households/4"), open_tab("/households/7"))
+  first.click("Edit")
+  expect first.value(field) == "Gloria Vega"
+  second.click("Edit")
+  second.type("Holder’s name", "Gloria Vega Paz")
+  second.click("Save")
+  first.type("Barrio", "El Centro")
+  first.click("Save")
+  expect first.has_text(css("hgroup"), "El Centro")
+  expect page_of(first, 4) == "Usually sends Gloria Vega Paz, 7 days behind"
+
+  second.click("Remove")
+  second.click("Remove the household")
+  expect page_of(first, 4) == "Usually sends Gloria Vega Paz, 7 days behind"
+}
