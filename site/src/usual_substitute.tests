@@ -17,6 +17,9 @@ fn open_with(habits: [(Int, Str)], address: Str) -> BrowserTab {
 
 fn lines(tab: BrowserTab) -> List<Text> { tab.texts(css(".roll small")) }
 
+// The numbers who came, sent a substitute, missed, were excused and are still to mark.
+fn counts(tab: BrowserTab) -> Text { tab.texts(css(".stats dd")).join(" ") }
+
 // What a household's page says of whom it sends, and its standing.
 fn page_of(tab: BrowserTab, id: Int) -> Text {
   tab.visit("/households/{id}")
@@ -91,4 +94,31 @@ test "a holder who's a usual substitute stays so through a new name, even with a
   second.click("Remove")
   second.click("Remove the household")
   expect page_of(first, 4) == "Usually sends Gloria Vega Paz, 7 days behind"
+}
+
+test "Substitute opens with the usual name, which can be kept or typed over for the day" {
+  set_time_limit(120s)
+  tab = open_with([(1, "Beto Gil")], the_roll)
+  tab.click("Substitute: Diego Luna")
+  expect tab.value("Substitute’s name") == ""
+  tab.click("Cancel")
+
+  tab.click("Substitute: Ana Ruiz")
+  expect tab.value("Substitute’s name") == "Beto Gil"
+  tab.click("Credit the day")
+  expect lines(tab) == ["Called · Sent Beto Gil", "Called"]
+
+  tab.click("Undo")
+  tab.click("Substitute: Ana Ruiz")
+  tab.type("Substitute’s name", "Lupe Ríos")
+  tab.press("enter")
+  expect lines(tab) == ["Called · Sent Lupe Ríos", "Called"]
+  expect page_of(tab, 1) == "Usually sends Beto Gil, 7 days behind"
+}
+
+test "Came still means that the holder came in person" {
+  tab = open_with([(1, "Beto Gil")], the_roll)
+  tab.click("Came: Ana Ruiz")
+  expect lines(tab) == ["Called", "Called"]
+  expect counts(tab) == "1 0 0 0 1"
 }

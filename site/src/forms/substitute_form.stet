@@ -34,7 +34,7 @@ pub fn suggestions(holder: Str, typed: Str) -> List<Text> {
 }
 
 pub view SubstituteForm(date: Date, id: HouseholdId, on.close) {
-  var name = ""
+  var name = desk.book.usual_substitute_name(desk.book.households[id].details) else ""
   var problem: Text? = none
 
   fn submit() {
