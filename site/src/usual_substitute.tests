@@ -7,6 +7,7 @@ import ./el_sauz { name_usual_substitute }
 with test_tabs
 
 const the_roll = "/workdays/2027-02-28"
+const the_rest = "The rest of the crew came"
 const field = "Usual substitute, if any"
 
 fn open_with(habits: [(Int, Str)], address: Str) -> BrowserTab {
@@ -121,4 +122,103 @@ test "Came still means that the holder came in person" {
   tab.click("Came: Ana Ruiz")
   expect lines(tab) == ["Called", "Called"]
   expect counts(tab) == "1 0 0 0 1"
+}
+
+test "the rest of the crew sent their usual substitutes or came, and one Undo takes it back" {
+  set_time_limit(120s)
+  tab = open_with([(1, "Beto Gil")], the_roll)
+  tab.click(the_rest)
+  expect lines(tab) == ["Called · Sent Beto Gil", "Called"]
+  expect counts(tab) == "1 1 0 0 0"
+  expect tab.count(css(".toast")) == 0
+
+  // These follow links, since a reload would forget what there is to undo.
+  tab.click("Households")
+  expect tab.texts(css(".stats dd"))[1..3] == ["4", "21"]
+  expect el_sauz.rows(tab)[..2] == [
+    "Ana Ruiz La Loma | 6 behind | 3 | 2 | 7 days behind",
+    "Diego Luna | 4 behind | 3 | 1 | 6 days behind",
+  ]
+
+  tab.click("Undo")
+  tab.visit(the_roll)
+  expect lines(tab) == ["Called · Usually sends Beto Gil", "Called"]
+  expect counts(tab) == "0 0 0 0 2"
+}
+
+test "a household that's marked as having missed isn't given its usual substitute" {
+  tab = open_with([(1, "Beto Gil")], the_roll)
+  tab.click("Missed: Ana Ruiz")
+  tab.click(the_rest)
+  expect counts(tab) == "1 0 1 0 0"
+  expect page_of(tab, 1) == "Usually sends Beto Gil, 9 days behind"
+}
+
+test "a holder who's usually sent gets no mark, credit or rest for it" {
+  set_time_limit(120s)
+  tab = el_sauz.open("/")
+  name_usual_substitute(tab, 4, "gloria vega")
+  tab.visit(the_roll)
+  tab.click(the_rest)
+  expect lines(tab) == ["Called", "Called · Sent Gloria Vega"]
+  expect counts(tab) == "1 1 0 0 0"
+  expect page_of(tab, 4) == "Usually sends Gloria Vega, 6 days behind"
+  expect page_of(tab, 7) == "2 days behind"
+  tab.click("Next crew")
+  expect (tab.value("Date"), tab.texts(css(".crew b"))) == ("2027-03-07", ["Gloria Vega"])
+}
+
+test "changing or clearing a usual substitute leaves the roll as it was" {
+  set_time_limit(120s)
+  tab = open_with([(1, "Beto Gil")], the_roll)
+  tab.click(the_rest)
+  for (name, page) in [
+    ("Lupe Ríos", "Usually sends Lupe Ríos, 7 days behind"),
+    ("", "7 days behind"),
+  ] {
+    name_usual_substitute(tab, 1, name)
+    expect page_of(tab, 1) == page
+    tab.visit(the_roll)
+    expect lines(tab) == ["Called · Sent Beto Gil", "Called"]
+  }
+}
+
+test "someone who's away is still away, with a usual substitute" {
+  set_time_limit(120s)
+  tab = open_with([(5, "Lupe Ríos")], "/crew")
+  tab.type("Date", "2027-04-04")
+  tab.type("Households needed", "4")
+  expect tab.texts(css(".crew :is(b, .standing-text)"))
+    == ["Ana Ruiz", "9 days behind", "Diego Luna", "8 days behind", "Gloria Vega", "3 days behind"]
+  expect tab.texts(css(".unavailable li")).has("Elena Soto Away")
+  tab.visit(the_roll)
+  tab.click(the_rest)
+  expect counts(tab) == "2 0 0 0 0"
+  expect page_of(tab, 5) == "Usually sends Lupe Ríos, 5 days behind"
+}
+
+test "of two households that usually send one person, the second is left unmarked and named" {
+  set_time_limit(120s)
+  (first, second) = (open_with([(1, "Beto Gil"), (4, "beto gil")], the_roll), open_tab(the_roll))
+  first.click(the_rest)
+  second.click(the_rest)
+  for tab in [first, second] {
+    expect lines(tab) == ["Called · Sent Beto Gil", "Called · Usually sends beto gil"]
+    expect counts(tab) == "0 1 0 0 1"
+    expect tab.has_text(
+      css(".toast"),
+      "already counted for another household that day: Diego Luna.",
+    )
+  }
+}
+
+test "a called holder who's usually sent by another stood in, whichever was called first" {
+  (habit, said) = each(
+    ((1, "Diego Luna"), "Called · Sent Diego Luna | Called · Worked for Ana Ruiz"),
+    ((4, "Ana Ruiz"), "Called · Worked for Diego Luna | Called · Sent Ana Ruiz"),
+  )
+  tab = open_with([habit], the_roll)
+  tab.click(the_rest)
+  expect lines(tab).join(" | ") == said
+  expect counts(tab) == "0 1 0 0 1"
 }

@@ -902,22 +902,38 @@ pub fn Book.mark(edit self, date: Date, id: HouseholdId, mark: Mark, today: Date
   proof people.a_new_person_counts_once(before, @workdays[date], id, mark, @households)
 }
 
-// A holder who has stood in for someone else is left unmarked.
+// Each household that's awaited sent its usual substitute, or came if it has none. It's left
+// unmarked if that person is counted for another.
 pub fn Book.mark_rest_as_came(edit self, date: Date, today: Date) {
   spec was = old @workdays[date]
   claim if old @workdays.has(date) and date <= today { succeeds }
   claim @keeps_workdays_of(old self, date)
-  claim if succeeds { @workdays[date].adds_only_arrivals_to(was) }
+  claim if succeeds {
+    people.adds_only_usual_marks(@workdays[date], was, @households)
+  }
+
   claim if succeeds {
     every id in was.called { people.is_accounted_for(@workdays[date], id, @households) }
   }
 
-  awaited = (@workdays.get(date) else fail Refusal.gone).awaited()
+  // No mark that's already there is changed, and nobody is marked who wasn't called.
+  claim every held, workday in old @workdays {
+    every id: HouseholdId {
+      if workday.marks.has(id) or not workday.called.has(id) {
+        @workdays[held].marks.get(id) == workday.marks.get(id)
+      }
+    }
+  }
+
+  // Substitutes go first, so that a holder who's sent isn't taken to have come for themselves.
+  var awaited = (@workdays.get(date) else fail Refusal.gone).awaited()
+  awaited.sort_by(id => @households[id].details.usual_substitute is none)
   for at, id in awaited {
     invariant identical(@charter, old @charter) and identical(@households, old @households)
     invariant date <= today or identical(@workdays, old @workdays)
     invariant @keeps_workdays_of(old self, date)
-    invariant @workdays.has(date) and @workdays[date].adds_only_arrivals_to(old @workdays[date])
+    invariant @workdays.has(date)
+      and people.adds_only_usual_marks(@workdays[date], old @workdays[date], @households)
     invariant every done in awaited[..at] {
       people.is_accounted_for(@workdays[date], done, @households)
     }
@@ -927,19 +943,35 @@ pub fn Book.mark_rest_as_came(edit self, date: Date, today: Date) {
     prove every done in awaited[..at] {
       people.is_accounted_for(@workdays[date], done, @households)
     } by {
-      people.stays_accounted_for(before, @workdays[date], id, done, @households)
+      people.stays_accounted_for(before, @workdays[date], done, @households)
     }
   }
 }
 
 fn Book.mark_unless_counted(edit self, date: Date, id: HouseholdId, today: Date) {
-  proved require @workdays.has(date) and @households.has(id)
-  claim succeeds == (date <= today)
+  proved require @workdays.has(date) and @workdays[date].called.has(id)
+  claim if date <= today { succeeds } else { identical(@workdays, old @workdays) }
   claim @keeps_workdays_of(old self, date)
-  claim @workdays.has(date) and @workdays[date].at_most_adds_arrival(old @workdays[date], id)
+  claim @workdays.has(date)
+    and people.adds_only_usual_marks(@workdays[date], old @workdays[date], @households)
   claim if succeeds { people.is_accounted_for(@workdays[date], id, @households) }
 
-  @mark(date, id, :came, today) catch AlreadyCounted(_) { return }
+  if @workdays[date].marks.has(id) { return }
+  @mark(date, id, @usual_mark(id), today) catch AlreadyCounted(_) { return }
+}
+
+fn Book.usual_mark(self, id: HouseholdId) -> Mark {
+  proved require @households.has(id)
+  claim people.is_usual(result, id, @households)
+
+  substitute = @households[id].details.usual_substitute else return :came
+
+  // They may have become a holder since they were named.
+  if substitute is :named(name) and @worker_named(name) is :holder(holder) {
+    return :sent(:holder(holder))
+  }
+
+  :sent(substitute)
 }
 
 pub fn Book.unmark(edit self, date: Date, id: HouseholdId) {

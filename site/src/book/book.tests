@@ -166,6 +166,14 @@ test "a household's usual substitute is never its own holder, whichever name is 
   expect correct(edit book, 1, renamed) fails Refusal.sends_own_holder
 }
 
+test "a usual substitute who has since become a holder is sent as that holder" {
+  var book = village()
+  usually_send(edit book, 1, "Beto Gil")
+  beto = book.register(holder("Beto Gil"))
+  book.mark_rest_as_came(sunday, today)
+  expect book.workdays[sunday].marks[1] == :sent(:holder(beto))
+}
+
 test "a holder who's removed stays on as a usual substitute, by their latest name" {
   var book = village()
   for id in [1, 2] { usually_send(edit book, id, "eva paz") }

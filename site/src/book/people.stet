@@ -69,25 +69,50 @@ pub spec fn allows_mark(workday: Workday, id: HouseholdId, mark: Mark, register:
     })
 }
 
-// Either the household has a mark, or its holder is counted for another.
+// Who usually works for a household: its usual substitute, or else its holder.
+pub spec fn usual_key(id: HouseholdId, register: Register) -> Text? {
+  match register[id].details.usual_substitute {
+    none => holder_key(id, register)
+    some(:holder(substitute)) => holder_key(substitute, register)
+    some(:named(name)) => names.key(name)
+  }
+}
+
+// The mark says that the household sent its usual substitute, or that it came if it has none.
+pub spec fn is_usual(mark: Mark, id: HouseholdId, register: Register) -> Bool {
+  mark.is_work()
+    and (mark == :came) == (register[id].details.usual_substitute is none)
+    and counted(id, mark, register) == usual_key(id, register)
+}
+
+// The only change since `before` is that some who were called, and unmarked, are marked as usual.
+pub spec fn adds_only_usual_marks(after: Workday, before: Workday, register: Register) -> Bool {
+  after.has_call_of(before) and every id: HouseholdId {
+    after.marks.get(id) == before.marks.get(id)
+      or (before.called.has(id)
+        and not before.marks.has(id)
+        and after.marks.get(id) is some(mark)
+        and is_usual(mark, id, register))
+  }
+}
+
+// Either the household has a mark, or whoever usually works for it is counted for another.
 pub spec fn is_accounted_for(workday: Workday, id: HouseholdId, register: Register) -> Bool {
   opaque
 
   workday.marks.has(id) or any other, mark in workday.marks {
-    counted(other, mark, register) == holder_key(id, register)
+    counted(other, mark, register) == usual_key(id, register)
   }
 }
 
 pub proof fn stays_accounted_for(
   before: Workday,
   after: Workday,
-  arrival: HouseholdId,
   id: HouseholdId,
   register: Register,
 ) {
   require is_accounted_for(before, id, register)
-  require after.at_most_adds_arrival(before, arrival)
-  require before.marks.get(arrival) is none | some(:came)
+  require every other, mark in before.marks { after.marks.get(other) == mark }
 
   claim is_accounted_for(after, id, register)
 }

@@ -2,14 +2,23 @@
 // gives the book their names in many spellings. It also reads the book back after every step.
 import json
 import ./book { Book }
-import ./fixtures { book_of, correct, day, holder, quota_of }
+import ./fixtures { book_of, correct, day, holder, quota_of, usually_send }
+import ./household { Details }
+import ./names
 import ./workday { Job }
 
 type Id = Int where 1 <= it <= 3
 type Person = Int where 0 <= it <= 4
 type Spelling = plain | shouted | unaccented | spaced | pasted
 
-type Step = come(Id) | send(Id, Person, Spelling) | unmark(Id) | rename(Id, Person, Spelling)
+type Step =
+  | come(Id)
+  | send(Id, Person, Spelling)
+  | unmark(Id)
+  | rename(Id, Person, Spelling)
+  | name_usual(Id, Person, Spelling)
+  | clear_usual(Id)
+  | rest_came
 
 // Who worked for a household: whoever is a household's holder, or else someone from outside.
 type Hand = holder_of(Id) | outsider(Person)
@@ -19,6 +28,9 @@ const full_names: List<Text> = [
 ]
 
 const sunday = day("2025-03-02")
+
+// The first household isn't called.
+const crew: List<Id> = [3, 2]
 
 fn spell(person: Person, spelling: Spelling) -> Text {
   name = full_names[person]
@@ -31,32 +43,54 @@ fn spell(person: Person, spelling: Spelling) -> Text {
   }
 }
 
-data Model { holders: Map<Id, Person>, roll: Map<Id, Hand> = Map() }
+data Model { holders: Map<Id, Person>, roll: Map<Id, Hand> = Map(), usual: Map<Id, Hand> = Map() }
+
+fn Model.hand_for(self, person: Person) -> Hand {
+  home = @holders.keys().first_where(other => @holders[other] == person)
+  if home is some(other) { :holder_of(other) } else { :outsider(person) }
+}
+
+fn Model.person_of(self, hand: Hand) -> Person {
+  match hand {
+    :holder_of(id) => @holders[id]
+    :outsider(person) => person
+  }
+}
+
+fn Model.try_marking(edit self, id: Id, hand: Hand) {
+  if @roll.has(id) { return }
+  @roll[id] = hand
+  if not @is_fair() { @roll.swap_remove(id) }
+}
 
 fn Model.after(self, step: Step) -> Model {
   var next = copy self
   match step {
     :come(id) => next.roll[id] = :holder_of(id)
-    :send(id, person, _) => {
-      home = @holders.keys().first_where(other => @holders[other] == person)
-      next.roll[id] = if home is some(other) { :holder_of(other) } else { :outsider(person) }
-    }
+    :send(id, person, _) => next.roll[id] = @hand_for(person)
     :unmark(id) => { next.roll.swap_remove(id) }
     :rename(id, person, _) => next.holders[id] = person
+    :name_usual(id, person, _) => next.usual[id] = @hand_for(person)
+    :clear_usual(id) => { next.usual.swap_remove(id) }
+    :rest_came => {
+      for id in crew {
+        if @usual.get(id) is some(hand) { next.try_marking(id, @hand_for(@person_of(hand))) }
+      }
+
+      for id in crew {
+        if not @usual.has(id) { next.try_marking(id, :holder_of(id)) }
+      }
+    }
   }
 
   next
 }
 
 fn Model.is_fair(self) -> Bool {
-  workers = @roll.values().map(hand => {
-    match hand {
-      :holder_of(id) => @holders[id]
-      :outsider(person) => person
-    }
-  })
-
-  Set.of(workers).size == workers.size and Set.of(@holders.values()).size == @holders.size
+  workers = @roll.values().map(hand => @person_of(hand))
+  Set.of(workers).size == workers.size
+    and Set.of(@holders.values()).size == @holders.size
+    and @usual.all((id, hand) => @person_of(hand) != @holders[id])
 }
 
 fn take_step(edit book: Book, step: Step) {
@@ -65,7 +99,16 @@ fn take_step(edit book: Book, step: Step) {
     :send(id, person, spelling) =>
       book.mark(sunday, id, :sent(book.worker_named(spell(person, spelling))), sunday)
     :unmark(id) => book.unmark(sunday, id)
-    :rename(id, person, spelling) => correct(edit book, id, holder(spell(person, spelling)))
+    :rename(id, person, spelling) => {
+      renamed = Details { ..book.households[id].details, holder: spell(person, spelling) }
+      correct(edit book, id, renamed)
+    }
+    :name_usual(id, person, spelling) => usually_send(edit book, id, spell(person, spelling))
+    :clear_usual(id) => {
+      cleared = Details { ..book.households[id].details, usual_substitute: none }
+      correct(edit book, id, cleared)
+    }
+    :rest_came => book.mark_rest_as_came(sunday, sunday)
   }
 }
 
@@ -74,7 +117,7 @@ test "a mark or a new name is refused just when it would count one person twice"
 ) {
   set_time_limit(120s)
   var book = book_of(quota_of(12), full_names[..3].map(name => holder(name)))
-  book.schedule(sunday, Job { kind: :road }, [])
+  book.schedule(sunday, Job { kind: :road }, [3, 2])
   var model = Model { holders: Map.of_pairs([(1, 0), (2, 1), (3, 2)]) }
 
   for step in steps {
@@ -84,6 +127,11 @@ test "a mark or a new name is refused just when it would count one person twice"
     if not was_refused { model = model.after(step) }
 
     expect model.holders.all((id, _) => book.workdays[sunday].credits(id) == model.roll.has(id))
+    for id, hand in model.roll {
+      worker = book.workdays[sunday].worker_for(id) else panic("it's credited")
+      expect names.key(book.name_of(worker)) == names.key(full_names[model.person_of(hand)])
+    }
+
     expect json.try_decode<Book>(json.encode(book)) == book
   }
 }

@@ -105,23 +105,6 @@ pub spec fn Workday.has_call_of(self, before: Workday) -> Bool {
   @job == before.job and identical(@called, before.called)
 }
 
-// The only change since `before` is that some who were called, and unmarked, have now come.
-pub spec fn Workday.adds_only_arrivals_to(self, before: Workday) -> Bool {
-  @has_call_of(before) and every household: HouseholdId {
-    @marks.get(household) == before.marks.get(household)
-      or (before.called.has(household)
-        and not before.marks.has(household)
-        and @marks.get(household) == some(Mark.came))
-  }
-}
-
-pub spec fn Workday.at_most_adds_arrival(self, before: Workday, arrival: HouseholdId) -> Bool {
-  @has_call_of(before) and every household: HouseholdId {
-    @marks.get(household) == before.marks.get(household)
-      or (household == arrival and @marks.get(household) == some(Mark.came))
-  }
-}
-
 pub fn Workday.mark(edit self, household: HouseholdId, mark: Mark) {
   spec is_counted = mark.is_work() and any other, other_mark in old @marks {
     other != household and other_mark.worker(other) == mark.worker(household)

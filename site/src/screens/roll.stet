@@ -6,6 +6,7 @@ import router
 import text_search
 import time { Date }
 import widgets/dialog
+import widgets/toasts
 import ../book/household { HouseholdId }
 import ../book/workday { Workday }
 import ../desk
@@ -18,25 +19,26 @@ import ../parts/standing { ReasonBadge }
 import ../refusals
 import ../words
 
-table Say         | text: Literal? {
-  edit_workday    | `Edit`
-  delete          | `Delete`
-  delete_question | `Delete this workday?`
-  delete_detail   | `The days that were given at it, and any fines, go with it.`
-  delete_accept   | `Delete the workday`
-  came            | `Came`
-  sent            | `Sent a substitute`
-  missed          | `Missed`
-  pardoned        | `Excused for the day`
-  awaited         | `Still to mark`
-  listed          | `On the roll`
-  everyone        | `Whole village`
-  search          | `Find a household`
-  rest_came       | `The rest of the crew came`
-  nobody          | `No household to show.`
-  exempt          | `Exempt on this date`
-  not_yet         | `The roll can be taken from the day itself. Until then, you can change who’s called.`
-  marked_ahead    | `These marks can’t be changed before their day. If this workday’s date is wrong, move it to a past date or delete it.`
+table Say                      | text: Literal? {
+  edit_workday                 | `Edit`
+  delete                       | `Delete`
+  delete_question              | `Delete this workday?`
+  delete_detail                | `The days that were given at it, and any fines, go with it.`
+  delete_accept                | `Delete the workday`
+  came                         | `Came`
+  sent                         | `Sent a substitute`
+  missed                       | `Missed`
+  pardoned                     | `Excused for the day`
+  awaited                      | `Still to mark`
+  listed                       | `On the roll`
+  everyone                     | `Whole village`
+  search                       | `Find a household`
+  rest_came                    | `The rest of the crew came`
+  left_unmarked(holders: Text) | `Left unmarked, because their usual substitute is already counted for another household that day: {holders}.`
+  nobody                       | `No household to show.`
+  exempt                       | `Exempt on this date`
+  not_yet                      | `The roll can be taken from the day itself. Until then, you can change who’s called.`
+  marked_ahead                 | `These marks can’t be changed before their day. If this workday’s date is wrong, move it to a past date or delete it.`
 }
 
 Say is translated
@@ -105,6 +107,19 @@ fn by_name(take ids: List<HouseholdId>) -> List<HouseholdId> {
   ids
 }
 
+// The line of a holder who stood in says why it's left unmarked, but these lines wouldn't.
+fn mark_the_rest(date: Date) {
+  desk.mark_rest_as_came(date) catch refusal { return refusals.announce(refusal) }
+
+  unmarked = desk.book.workdays[date].awaited().filter(id => {
+    desk.book.households[id].details.usual_substitute is not none
+  })
+
+  if unmarked.is_empty() { return }
+  holders = by_name(unmarked).map(id => desk.book.holder_of(id))
+  toasts.show(say(:left_unmarked(locale.list(holders))), duration: 8s)
+}
+
 view Roll(date: Date, workday: Workday) {
   var shows_everyone = workday.called.is_empty()
   var search = ""
@@ -137,10 +152,7 @@ view Roll(date: Date, workday: Workday) {
         value={edit @search}
       />
       if date <= desk.today and not workday.awaited().is_empty() {
-        <button
-          class="end"
-          on.click={desk.mark_rest_as_came(date) catch refusal { refusals.announce(refusal) }}
-        >
+        <button class="end" on.click={mark_the_rest(date)}>
           <Icon name={icons.check_check}/>{say(:rest_came)}
         </button>
       }
