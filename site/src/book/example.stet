@@ -6,7 +6,7 @@ import ./book { Book }
 import ./charter { Amendment, Charter, Rules }
 import ./crew { Request }
 import ./household { Details, Dispute, HouseholdId, Period, Reason }
-import ./workday { Job, Mark }
+import ./workday { Job, Mark, Worker }
 
 // Each holder's name, and their age when the book began.
 const holders: List<(Text, Int)> = [
@@ -40,6 +40,10 @@ const migrant = 5
 
 // This one brought a debt from an older book, and is too old to be called.
 const elder = 3
+
+// This one sends her son.
+const mother = 8
+const son = Worker.named("Toño Ruiz")
 
 // These come without being called, each to one workday in so many.
 const volunteers: List<(HouseholdId, Int)> = [(10, 3), (elder, 20), (1, 6)]
@@ -102,6 +106,7 @@ fn add_households(edit book: Book, first_year: Year) {
       born: date_in(first_year - age, at % 12 + 1, at + 3),
       joined: if is_newcomer { date_in(first_year + 2, 5, 10) } else { date_in(first_year, 1, 1) },
       opening: if at + 1 == elder { 6 } else if at % 4 == 0 { 2 } else { 0 },
+      usual_substitute: if at + 1 == mother { son } else { none },
     })
   }
 
@@ -156,6 +161,7 @@ fn add_period(
 fn mark_for(id: HouseholdId, seat: Size, luck: Int) -> Mark {
   if luck < if id == truant { 40 } else { 5 } { return :missed }
   if luck >= 97 { return :pardoned }
+  if id == mother { return :sent(son) }
   if luck >= 80 and hired_hands.get(seat) is some(name) { :sent(:named(name)) } else { :came }
 }
 

@@ -9,6 +9,8 @@ test "the first visit shows the example village" {
   tab = open_tab("/")
   expect tab.texts(css("h1")) == ["San Isidro del Monte"]
   expect rows(tab).size > 10
+  tab.click("Herminia Ruiz Pacheco")
+  expect tab.has_text(css("hgroup"), "Usually sends Toño Ruiz")
 }
 
 test "households are listed furthest behind first, with this year's figures" {
