@@ -12,7 +12,7 @@ table Say                                     | text: Literal? {
   name_is_blank                               | `Give the holder’s name.`
   name_is_taken                               | `Another household has that name. Add a second surname or a nickname to tell them apart.`
   name_is_counted(date: Date, holder: Text)   | `Someone of that name is already counted for {holder} on {date, date, long}, when this holder worked too. Correct that roll first, or add a nickname to tell them apart.`
-  sends_own_holder | `A household’s own holder can’t be its usual substitute. Name someone else, or leave it blank.`
+  sends_own_holder                            | `A household’s own holder can’t be its usual substitute. Name someone else, or leave it blank.`
   household_has_history                       | `This household is on a roll or has a settlement, so it stays in the book. Give it a last day instead.`
   date_is_taken                               | `That date already has a workday.`
   before_the_book(year: Text)                 | `The book begins in {year}.`

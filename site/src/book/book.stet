@@ -509,12 +509,35 @@ pub fn Book.revise(edit self, id: HouseholdId, seen: Details, details: Details) 
 
   claim @keeps_households_of(old self, id)
 
+  // Naming, changing or clearing a usual substitute changes no standing.
+  claim if seen.matches_but_for_substitute(details) {
+    every other, _ in old @households {
+      every when: Date { @standing(other, when) == (old self).standing(other, when) }
+    }
+  }
+
   if (@households.get(id) else fail Refusal.gone).details != seen { fail Refusal.changed }
   key = names.key(details.holder) else fail Refusal.name_is_blank
   if (@household_keyed(key) else id) != id { fail Refusal.name_is_taken }
   if usual_substitute_refusal(id, details, @households) is some(refusal) { fail refusal }
   @check_rolls_allow(id, key)
   @households[id].details = details
+  prove every when: Date {
+    if seen.matches_but_for_substitute(details) {
+      @standing(id, when) == (old self).standing(id, when)
+    }
+  } by {
+    reckoning.later_exemptions_change_nothing(
+      id,
+      old @households[id],
+      @households[id],
+      @charter,
+      @charter,
+      @workdays,
+      when,
+      when.year + 1,
+    )
+  }
 }
 
 // A holder's new name can show that they and a substitute on the same roll are one person.
@@ -554,12 +577,9 @@ pub fn Book.unregister(edit self, id: HouseholdId) {
     other == id or @households.has(other) == old @households.has(other)
   }
 
-  // Whoever usually sent this holder still sends them, by name. Nothing else changes.
   claim every other, was in old @households {
-    if succeeds and was.details.usual_substitute == some(Worker.holder(id)) {
-      usual_substitute = Worker.named(old @households[id].details.holder)
-      @households[other]
-        == Household { ..was, details: Details { ..was.details, usual_substitute } }
+    if succeeds and other != id and old @households.get(id) is some(removed) {
+      @households[other].only_unlinks(was, id, removed.details.holder)
     } else {
       other == id or identical(@households[other], was)
     }
@@ -567,9 +587,21 @@ pub fn Book.unregister(edit self, id: HouseholdId) {
 
   if @has_history(id) { fail Refusal.household_has_history }
   removed = @households.swap_remove(id) else return
-  for _, edit household in @households {
-    if household.details.usual_substitute == some(Worker.holder(id)) {
-      household.details.usual_substitute = :named(removed.details.holder)
+  spec remaining = @households
+  ids = @households.keys()
+  for at, other in ids {
+    invariant identical(self, Book { ..old self, households: @households })
+    invariant @households.keys() == ids
+    invariant every kept, was in remaining {
+      if ids[..at].has(kept) {
+        @households[kept].only_unlinks(was, id, removed.details.holder)
+      } else {
+        identical(@households[kept], was)
+      }
+    }
+
+    if @households[other].details.usual_substitute == some(Worker.holder(id)) {
+      @households[other].details.usual_substitute = :named(removed.details.holder)
     }
   }
 }
@@ -943,20 +975,19 @@ pub fn Book.mark_rest_as_came(edit self, date: Date, today: Date) {
     prove every done in awaited[..at] {
       people.is_accounted_for(@workdays[date], done, @households)
     } by {
-      people.stays_accounted_for(before, @workdays[date], done, @households)
+      people.stays_accounted_for(before, @workdays[date], id, done, @households)
     }
   }
 }
 
 fn Book.mark_unless_counted(edit self, date: Date, id: HouseholdId, today: Date) {
-  proved require @workdays.has(date) and @workdays[date].called.has(id)
-  claim if date <= today { succeeds } else { identical(@workdays, old @workdays) }
+  proved require @workdays.has(date) and @households.has(id)
+  claim succeeds == (date <= today)
   claim @keeps_workdays_of(old self, date)
   claim @workdays.has(date)
-    and people.adds_only_usual_marks(@workdays[date], old @workdays[date], @households)
+    and people.at_most_marks_as_usual(@workdays[date], old @workdays[date], id, @households)
   claim if succeeds { people.is_accounted_for(@workdays[date], id, @households) }
 
-  if @workdays[date].marks.has(id) { return }
   @mark(date, id, @usual_mark(id), today) catch AlreadyCounted(_) { return }
 }
 

@@ -141,6 +141,21 @@ spec fn is_available(book: Book, id: HouseholdId, request: Request) -> Bool {
   is_liable(household, date, rules) and is_home and is_rested and not request.passed_over.has(id)
 }
 
+// A usual substitute makes nobody available, or unavailable.
+pub proof fn a_usual_substitute_changes_no_availability(
+  before: Book,
+  after: Book,
+  id: HouseholdId,
+  request: Request,
+) {
+  require identical((before.charter, before.workdays), (after.charter, after.workdays))
+  require before.households.has(id) and after.households.has(id)
+  require before.households[id].periods == after.households[id].periods
+  require before.households[id].details.matches_but_for_substitute(after.households[id].details)
+
+  claim is_available(before, id, request) == is_available(after, id, request)
+}
+
 // The list has each available household once, with its true standing, and has no others.
 spec fn is_roster(list: [Candidate], book: Book, request: Request) -> Bool {
   are_right = every candidate in list {

@@ -37,6 +37,11 @@ pub data Details is Json {
   usual_substitute: Worker? = none,
 } where joined <= (left else joined)
 
+// These differ in nothing, unless it's the usual substitute.
+pub spec fn Details.matches_but_for_substitute(self, other: Details) -> Bool {
+  self == Details { ..other, usual_substitute: @usual_substitute }
+}
+
 pub type Figure = carried | owed | given | settled | standing
 
 // A figure that the household contests, so that the year's account gives the dates behind it.
@@ -52,6 +57,23 @@ pub data Household is Json {
   disputes: List<Dispute> = [],
   // These are in the order that they were recorded, and two may be alike.
   settlements: List<Settlement> = [],
+}
+
+// If the household usually sent a holder who has been removed, it still sends them, by name.
+// Nothing else has changed since `before`.
+pub spec fn Household.only_unlinks(
+  self,
+  before: Household,
+  removed: HouseholdId,
+  name: Text,
+) -> Bool {
+  if before.details.usual_substitute == some(Worker.holder(removed)) {
+    @details.usual_substitute == some(Worker.named(name))
+      and @details.matches_but_for_substitute(before.details)
+      and self == Household { ..before, details: @details }
+  } else {
+    identical(self, before)
+  }
 }
 
 // No figure of any one year is disputed twice.

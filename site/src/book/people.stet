@@ -96,6 +96,18 @@ pub spec fn adds_only_usual_marks(after: Workday, before: Workday, register: Reg
   }
 }
 
+pub spec fn at_most_marks_as_usual(
+  after: Workday,
+  before: Workday,
+  arrival: HouseholdId,
+  register: Register,
+) -> Bool {
+  after.has_call_of(before) and every id: HouseholdId {
+    after.marks.get(id) == before.marks.get(id)
+      or (id == arrival and after.marks.get(id) is some(mark) and is_usual(mark, id, register))
+  }
+}
+
 // Either the household has a mark, or whoever usually works for it is counted for another.
 pub spec fn is_accounted_for(workday: Workday, id: HouseholdId, register: Register) -> Bool {
   opaque
@@ -108,11 +120,14 @@ pub spec fn is_accounted_for(workday: Workday, id: HouseholdId, register: Regist
 pub proof fn stays_accounted_for(
   before: Workday,
   after: Workday,
+  arrival: HouseholdId,
   id: HouseholdId,
   register: Register,
 ) {
+  require register.has(id) and register.has(arrival)
   require is_accounted_for(before, id, register)
-  require every other, mark in before.marks { after.marks.get(other) == mark }
+  require at_most_marks_as_usual(after, before, arrival, register)
+  require if before.marks.get(arrival) is some(mark) { is_usual(mark, arrival, register) }
 
   claim is_accounted_for(after, id, register)
 }

@@ -199,7 +199,7 @@ pub proof fn later_rules_change_nothing(
     == behind(id, household, after, workdays, through)
 }
 
-// Nor does it depend on an exemption that begins later.
+// Nor does it depend on an exemption that begins later, or on a usual substitute.
 pub proof fn later_exemptions_change_nothing(
   id: HouseholdId,
   was: Household,
@@ -210,7 +210,8 @@ pub proof fn later_exemptions_change_nothing(
   through: Date,
   year: Int,
 ) {
-  require before.first_year == after.first_year and was.details == now.details
+  require before.first_year == after.first_year
+  require was.details.matches_but_for_substitute(now.details)
   require was.settlements == now.settlements
   require year <= through.year + 1
   require every other: Year {

@@ -24,9 +24,8 @@ const max_suggestions = 6
 
 // Offering the names that the book knows keeps one person from being entered under two.
 pub fn suggestions(holder: Str, typed: Str) -> List<Text> {
-  var found = desk.book.known_workers().filter(name => {
-    name != holder and text_search.contains(name, typed)
-  })
+  var found = desk.book.known_workers()
+    .filter(name => { name != holder and text_search.contains(name, typed) })
 
   locale.sort_by(edit found, name => name)
   found.truncate(max_suggestions)
