@@ -298,7 +298,7 @@
   "site/src/screens/roll.Say.edit_workday: Edit": "Editar",
   "site/src/screens/roll.Say.everyone: Whole village": "Toda la comunidad",
   "site/src/screens/roll.Say.exempt: Exempt on this date": "Con exención en esta fecha",
-  "site/src/screens/roll.Say.left_unmarked: Left unmarked, because their usual substitute is already counted for another household that day: {holders}.": "Sin marcar, porque el día de su suplente habitual ya cuenta para otro hogar: {holders}.",
+  "site/src/screens/roll.Say.left_unmarked: No mark was made for {holders}, whose usual substitute is already counted for another household that day.": "No se marcó a {holders}, porque el día de su suplente habitual ya cuenta para otro hogar.",
   "site/src/screens/roll.Say.listed: On the roll": "En la lista",
   "site/src/screens/roll.Say.marked_ahead: These marks can’t be changed before their day. If this workday’s date is wrong, move it to a past date or delete it.": "Lo marcado no se puede cambiar antes de su día. Si la fecha de esta faena está mal, pásela a una fecha pasada o bórrela.",
   "site/src/screens/roll.Say.missed: Missed": "Faltó",

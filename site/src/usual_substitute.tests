@@ -1,5 +1,5 @@
 // A household's usual substitute, from its form to a roll. Ana and Diego are called and unmarked.
-import test_tabs { BrowserTab, css, open_tab }
+import test_tabs { BrowserTab, becomes_true, css, open_tab }
 import ./book/fixtures { usually_send }
 import ./desk { storage_key }
 import ./el_sauz { name_usual_substitute }
@@ -207,7 +207,7 @@ test "of two households that usually send one person, the second is left unmarke
     expect counts(tab) == "0 1 0 0 1"
     expect tab.has_text(
       css(".toast"),
-      "already counted for another household that day: Diego Luna.",
+      "No mark was made for Diego Luna, whose usual substitute is already counted",
     )
   }
 }
@@ -221,4 +221,23 @@ test "a called holder who's usually sent by another stood in, whichever was call
   tab.click(the_rest)
   expect lines(tab).join(" | ") == said
   expect counts(tab) == "0 1 0 0 1"
+}
+
+test "a usual substitute is refused, named and sent in Spanish" {
+  set_time_limit(120s)
+  tab = open_with([(4, "Beto Gil")], "/households/1?lang=es")
+  expect becomes_true(10s, () => tab.is_visible("Editar"))
+  tab.click("Editar")
+  tab.type("Suplente habitual, si lo hay", "Ana Ruiz")
+  tab.click("Guardar")
+  expect tab.has_text(css("form .alert"), "no puede ser su suplente habitual.")
+  tab.type("Suplente habitual, si lo hay", "Beto Gil")
+  tab.click("Guardar")
+  expect tab.has_text(css("hgroup"), "Suele mandar a Beto Gil")
+
+  tab.visit("{the_roll}?lang=es")
+  expect becomes_true(10s, () => tab.is_visible("El resto de la cuadrilla vino"))
+  tab.click("El resto de la cuadrilla vino")
+  expect lines(tab) == ["Con cita · Mandó a Beto Gil", "Con cita · Suele mandar a Beto Gil"]
+  expect tab.has_text(css(".toast"), "No se marcó a Diego Luna, porque")
 }

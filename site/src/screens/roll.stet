@@ -34,7 +34,7 @@ table Say                      | text: Literal? {
   everyone                     | `Whole village`
   search                       | `Find a household`
   rest_came                    | `The rest of the crew came`
-  left_unmarked(holders: Text) | `Left unmarked, because their usual substitute is already counted for another household that day: {holders}.`
+  left_unmarked(holders: Text) | `No mark was made for {holders}, whose usual substitute is already counted for another household that day.`
   nobody                       | `No household to show.`
   exempt                       | `Exempt on this date`
   not_yet                      | `The roll can be taken from the day itself. Until then, you can change who’s called.`
