@@ -8,7 +8,7 @@ It's written in Stet, whose pages are experimental. It has been tried only in Ch
 
 The first visit shows a made-up village. **Start your own book** asks for the assembly's rules and a list of names.
 
-- **Households** shows who is behind or ahead. A household's own page has the dates behind each year, and takes its payments and forgiven days, offices, other exemptions and time away.
+- **Households** shows who is behind or ahead. A household's own page has the dates behind each year, and takes its payments and forgiven days, offices, other exemptions and time away. Its form names whom it usually sends.
 - **Next crew** proposes whom to call, with the dates for which they're already called, and says why others aren't available. Calling the crew gives a notice to send round.
 - **Workdays** has each roll: who came, sent a substitute, missed or was excused.
 - **Account** is the page to print. Mark a figure as disputed, and its dates are added at the end.
@@ -37,13 +37,15 @@ Put site/dist at the top of a site, on a host that answers unknown paths with in
 | Recording a settlement never leaves a household ahead on its date, or changes an earlier date or another household. | It takes its days off that household's standing from its date on, and changes no other standing. It leaves them ahead neither on that date nor on that of a later settlement. It's refused only if it would break a rule for settlements below, if its household has gone, or if its price isn't that year's. Removing takes away just one settlement. A household that has one can't be removed. Of the settlements that are looked at, just those that leave the household ahead are found to be too large. | The number of days that a refusal offers, that the form's pesos are those recorded, and that the page and the account look at all of theirs and point them out. |
 | A year's pesos are exactly those of its payments, and no change of rules alters them. | A payment is recorded at the price of its date's year. A year's pesos, days paid and days forgiven are the sums of its settlements up to the last day counted, for each household and for the village, members or not. Nothing but recording or removing a settlement changes any. | The account's sentences about them. |
 | The village's days still owed are exactly those of its members. | In every year, the days still owed and both counts of households cover just those who are members on the last day counted. A line is marked as having left only if its last day is before that. | The account's sentence about those who left owing. |
-| A change touches only what it's about. | Marking or unmarking changes one line of one roll. "The rest of the crew came" marks everyone who's awaited, unless they stood in for someone, and nobody else. A workday moves with its call and its roll, and adding, moving or deleting one leaves the others alone. Editing a household, a period or a dispute leaves everything else as it was, including a dispute of another year. Each of these is refused only if it would break a rule on this page, or if what it's about has gone. A correction to a household, a period or a job is also refused if that has changed since its form was opened. A change that's refused changes nothing. | That each button and form asks for the right change, and that two tabs keep each other's changes. |
+| Naming, changing or clearing a usual substitute changes no mark and no standing. | No change to the register touches a roll. A correction to nothing but the usual substitute leaves every household's standing the same on every date, and changes nobody's availability. A usual substitute is another holder of the register, or has a name that isn't the household's own holder's. | That the form records the person who was typed, and changes nothing else, that the proposed crew is the same, and what the page, the roll and Substitute show. |
+| "The rest of the crew came" never changes a mark that's already there, or marks a household that wasn't called. | That holds for every roll. Each mark that it adds says that the household sent its usual substitute, or came if it has none. It marks everyone who's awaited, unless that person ends up counted for another household. | Which household gets the day when two would count one person, that the page names those whose usual substitute was already counted, and that one Undo takes it all back. |
+| A change touches only what it's about. | Marking or unmarking changes one line of one roll. A workday moves with its call and its roll, and adding, moving or deleting one leaves the others alone. Editing a household, a period or a dispute leaves everything else as it was, including a dispute of another year. Removing a household changes another only by turning its usual substitute from that holder into their name. Each of these is refused only if it would break a rule on this page, or if what it's about has gone. A correction to a household, a period or a job is also refused if that has changed since its form was opened. A change that's refused changes nothing. | That each button and form asks for the right change, and that two tabs keep each other's changes. |
 
 Undo and opening a copy replace the whole book, rules included, so the proofs about changes don't cover them. On the day that a rule is recorded, Undo can take it back, along with any exemption that it gave.
 
-**A saved book or a copy is checked each time that it's read.** It's refused if it counts a person twice on a roll, has a blank name or two holders of one name, calls or marks a household that it doesn't have, has such a holder as a substitute, repeats a dispute, has a settlement of no days or a forgiveness with no reason, or has a workday, a settlement or rules from before its first year. That check is proved to let through no such book, and to pass every book that the page can now make. Writing and parsing the JSON, and mending an earlier version's book, are only tested.
+**A saved book or a copy is checked each time that it's read.** It's refused if it counts a person twice on a roll, has a blank name or two holders of one name, calls or marks a household that it doesn't have, has such a holder as a substitute or a usual one, has a household whose usual substitute is its own holder, repeats a dispute, has a settlement of no days or a forgiveness with no reason, or has a workday, a settlement or rules from before its first year. That check is proved to let through no such book, and to pass every book that the page can now make. Writing and parsing the JSON, and mending an earlier version's book, are only tested.
 
-The proofs are in site/src/book/, and cover calls that return. The one about the clock is in app.stet, and assumes that Stet's page runtime keeps to its model. Everything that's drawn, saved, undone or translated is only tested. Those tests read back figures that were worked out by hand. One model compares the standings, and which settlements are refused, with a tally that's kept day by day, and another knows people by number and tries their names in many spellings. Opening without a network, and printing on several sheets, were tried by hand. No native speaker has checked the Spanish.
+The proofs are in site/src/book/, and cover calls that return. The one about the clock is in app.stet, and assumes that Stet's page runtime keeps to its model. Everything that's drawn, saved, undone or translated is only tested. Those tests read back figures that were worked out by hand. One model compares the standings, and which settlements are refused, with a tally that's kept day by day, and another knows people by number and tries their names in many spellings, as holders, substitutes and usual substitutes. Opening without a network, and printing on several sheets, were tried by hand. No native speaker has checked the Spanish.
 
 These are the smaller rules.
 
@@ -89,8 +91,8 @@ These are the rules for a usual substitute, who is the person that a household a
 - A wrong clock that the book shows no sign of is trusted, and so is the device's time zone.
 - While it warns about the date, the page still takes the device's date for today, in its figures and for a new roll or settlement.
 - An exemption counts only on the days when something falls due. With one day a year, a holder in office from January 2 to December 31 owes it, and one who's ill just on January 1 doesn't.
-- A substitute who was entered by name doesn't follow a holder's new name. If Hugo Gil was sent, later joined the register, and was then renamed Hugo Gil Mora, they count as two people, and both can be credited on that day. That's also how two people of one name are told apart.
-- A version of the page from before settlements drops them, and the price, if it saves or opens a newer book. So reload any tab or device that still has the old page before using it.
+- A substitute who was entered by name doesn't follow a holder's new name. If Hugo Gil was sent, later joined the register, and was then renamed Hugo Gil Mora, they count as two people, and both can be credited on that day. That's also how two people of one name are told apart. The same goes for a usual substitute who was named before they joined, so name them again after such a correction.
+- A version of the page from before settlements drops them, and the price, if it saves or opens a newer book. So reload any tab or device that still has the old page before using it. A version from before usual substitutes drops those in the same way.
 - A book from an earlier version that has one person twice is mended as it's read, and the page says how. A substitute's mark that counts someone twice is taken off, so that the roll can be finished again. A second holder of one name gets a number after it.
 
 ## The code
