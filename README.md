@@ -26,26 +26,39 @@ Put site/dist at the top of a site, on a host that answers unknown paths with in
 
 ## The rules that it keeps
 
+The proofs are about the book and the figures that are worked out from it. These gaps apply to every rule below.
+
+- **The page is only tested.** That covers what it shows and prints, in both languages, that each button and form asks for the right change, and saving and Undo.
+- **A person is known only by their name as it's now written.** Which spellings count as one name, or as blank, is only tested. Case, accents, extra spaces and invisible characters are ignored. A nickname counts as another person, and so does a holder's former name.
+- **"Today" and "an earlier year" go by the device's clock,** which may be wrong. That its time zone is followed is only tested.
+- **Undo, opening a copy and starting a new book replace the whole book,** rules included, so the proofs about changes don't cover them. On the day that a rule is recorded, Undo can take it back, along with any exemption that it gave.
+
 | Rule | Proved | Only tested |
 |-|-|-|
-| A substitute's day is credited to exactly one household. | No roll credits two households with one person's work, whether they came, were sent as a holder or were sent by name. That holds after every change, including a correction to the register, and in every book that's read. A household's days given are exactly the rolls on which it came or sent someone. | Which spellings are one name. Case, accents, spacing and invisible characters are ignored, but a nickname counts as another person. |
-| No obligation builds up during an exemption. | Nothing falls due and no fine is charged on a day of exemption, so a household falls no further behind during one. Adopting or withdrawing rules never takes back a member's exemption for a day up to today. It's never refused over age. It gives just the exemptions for age that are described below, and changes nothing else in the register. | Which reason is shown for an exemption, that the page names those who'll get one, and that Undo and Redo change the rules only on the day that they were recorded. |
-| A new rule never changes earlier years. | Adopting or withdrawing rules leaves every household's standing the same on every date of an earlier year. Both are refused while a marked roll or a settlement is dated after today, so whatever the clock says, neither changes the rules of a year before that of the latest one. No other change to a book touches its rules. The page does both by a date that it has just read from the clock, and not by the one on screen. | That the date is the one in the device's time zone, that Undo and Redo stop at midnight on December 31, and that the page shows the warning about a wrong clock and names the roll or settlement. |
-| Among the households available, those furthest behind are proposed first. | The crew has only available households, each once, furthest behind first, with ties broken as below. It's as large as was asked if there are enough, and nobody who's available and further behind is left out, whatever calls are waiting. The dates of each one's waiting calls are all found. | The reason that's given for someone who isn't available, and the first guess at a job's date and size. |
-| The figures follow the assembly's rules. | Each year's figures are the sums of its dated entries, under that year's rules, and each entry says what happened on its date. A year's summary has one line with those figures for each household that was a member, was marked on a roll or settled, and the village's days given add up those lines. A household that is a member all year, with no exemption, is asked for exactly the quota, besides fines. The days that are counted as fines are just those for missing a workday. The entries that are picked for a dispute over days owed, given or settled add up to that figure, and the days that a holder stood in for others are all found. | Which months the days fall in, the running standing on a household's page, and the wording of the account. |
-| Every standing is what was carried in, plus days owed, less days given, paid and forgiven. | That holds on every date, and for the standings that a crew is chosen by. Each settlement counts once and in full from its date, whatever is corrected later. Only rolls count as days given or as having worked, and only rolls and calls earn rest. | That Households, the bands and the dates show those figures. |
-| Recording a settlement never leaves a household ahead on its date, or changes an earlier date or another household. | It takes its days off that household's standing from its date on, and changes no other standing. It leaves them ahead neither on that date nor on that of a later settlement. It's refused only if it would break a rule for settlements below, if its household has gone, or if its price isn't that year's. Removing takes away just one settlement. A household that has one can't be removed. Of the settlements that are looked at, just those that leave the household ahead are found to be too large. | The number of days that a refusal offers, that the form's pesos are those recorded, and that the page and the account look at all of theirs and point them out. |
-| A year's pesos are exactly those of its payments, and no change of rules alters them. | A payment is recorded at the price of its date's year. A year's pesos, days paid and days forgiven are the sums of its settlements up to the last day counted, for each household and for the village, members or not. Nothing but recording or removing a settlement changes any. | The account's sentences about them. |
-| The village's days still owed are exactly those of its members. | In every year, the days still owed and both counts of households cover just those who are members on the last day counted. A line is marked as having left only if its last day is before that. | The account's sentence about those who left owing. |
-| Naming, changing or clearing a usual substitute changes no mark and no standing. | No change to the register touches a roll. A correction to nothing but the usual substitute leaves every household's standing the same on every date, and changes nobody's availability. A usual substitute is another holder of the register, or has a name that isn't the household's own holder's. | That the form records the person who was typed, and changes nothing else, that the proposed crew is the same, and what the page, the roll and Substitute show. |
-| "The rest of the crew came" never changes a mark that's already there, or marks a household that wasn't called. | That holds for every roll. Each mark that it adds says that the household sent its usual substitute, or came if it has none. It marks everyone who's awaited, unless that person ends up counted for another household. | Which household gets the day when two would count one person, that the page names those whose usual substitute was already counted, and that one Undo takes it all back. |
-| A change touches only what it's about. | Marking or unmarking changes one line of one roll. A workday moves with its call and its roll, and adding, moving or deleting one leaves the others alone. Editing a household, a period or a dispute leaves everything else as it was, including a dispute of another year. Removing a household changes another only by turning its usual substitute from that holder into their name. Each of these is refused only if it would break a rule on this page, or if what it's about has gone. A correction to a household, a period or a job is also refused if that has changed since its form was opened. A change that's refused changes nothing. | That each button and form asks for the right change, and that two tabs keep each other's changes. |
+| A substitute's day is credited to exactly one household. | No roll credits two households with work under one name, even after the register is corrected. A household's days given are exactly the rolls on which it came or sent someone. | |
+| No obligation builds up during an exemption. | Nothing falls due and no fine is charged on a day of exemption. A change of rules never takes back a day on which a member was excused, up to today. It keeps such days by the exemptions for age that are described below, and changes nothing else in the register. | Which reason is given for an exemption. |
+| A new rule never changes earlier years. | Recording or withdrawing rules changes no standing in an earlier year, and the page reads the clock afresh to do either. Both are refused while a marked roll or a settlement is dated after today. So even with a wrong clock, a year's rules are fixed once a later year has one of those. No other change touches the rules. | |
+| Among the households available, those furthest behind are proposed first. | The proposed crew has only available households, each once, furthest behind first, with ties broken as below. It's as large as was asked, if there are enough. Nobody who's available and further behind is left out. The dates for which each is already called are all found. | The reason that's given for someone who isn't available, and the first guess at a job's date and size. |
+| The figures follow the assembly's rules. | Each year's figures are the sums of what happened on its dates, under that year's rules. A member all year, with no exemption, owes exactly the year's days, plus fines for missed workdays. Each household that was a member, was marked or settled has one line in the year, and the village's days given add up those lines. The dates behind disputed days owed, given or settled add up to that figure, and the days that a holder stood in for others are all found. | Which months the days fall in, and the running standing on a household's page. |
+| Every standing is what was carried in, plus days owed, less days given, paid and forgiven. | That holds on every date. Each settlement counts once and in full from its date, whatever is corrected later. It never counts as work, or earns rest. | |
+| Recording a settlement never leaves a household ahead on its date, or changes an earlier date or another household. | All of that, and it doesn't leave them ahead on the date of a later settlement either. It's accepted if it keeps the rules for settlements below. Removing takes away just one. The check for a settlement that has become too large finds just those that leave the household ahead. | The number of days that a refusal offers, and that the page runs that check on every settlement. |
+| A year's pesos are exactly those of its payments, and no change of rules alters them. | A payment is recorded at the price of its date's year. A year's pesos, days paid and days forgiven are the sums of its settlements so far, for each household and for the village, members or not. Only recording or removing a settlement changes them. | |
+| The village's days still owed are exactly those of its members. | The days still owed, and both counts of households, cover just those who are members today, or on December 31 of an earlier year. | Who is named as having left owing, and with how many days. |
+| Naming, changing or clearing a usual substitute changes no mark and no standing. | All of that, and it changes nobody's availability. A usual substitute is never the household's own holder. | That the proposed crew is the same. |
+| "The rest of the crew came" never changes a mark that's already there, or marks a household that wasn't called. | All of that. It marks each awaited household as having sent its usual substitute, or as having come if it has none. It skips one only if that substitute or holder ends up counted for another household. | Which household gets the day when two would count one person. |
+| A change touches only what it's about. | Marking or unmarking changes one line of one roll. A workday moves with its call and its roll, and adding, moving or deleting one leaves the others alone. Editing a household, a period or a dispute leaves everything else as it was. Removing a household changes no other, except that its holder stays on by name as a usual substitute. Each of these is accepted unless it breaks a rule on this page, or what it's about has gone. A correction to a household, a period or a job is also refused if that has changed since its form was opened, but recording rules has no such check. A change that's refused changes nothing. | That two tabs keep each other's changes. |
 
-Undo and opening a copy replace the whole book, rules included, so the proofs about changes don't cover them. On the day that a rule is recorded, Undo can take it back, along with any exemption that it gave.
+**A saved book or a copy is checked each time that it's read.** Unless it can be mended, as Limits describes, it's refused if it:
 
-**A saved book or a copy is checked each time that it's read.** It's refused if it counts a person twice on a roll, has a blank name or two holders of one name, calls or marks a household that it doesn't have, has such a holder as a substitute or a usual one, has a household whose usual substitute is its own holder, repeats a dispute, has a settlement of no days or a forgiveness with no reason, or has a workday, a settlement or rules from before its first year. That check is proved to let through no such book, and to pass every book that the page can now make. Writing and parsing the JSON, and mending an earlier version's book, are only tested.
+- counts a person twice on a roll, or has a blank name or two holders of one name;
+- calls, marks or has as a substitute a holder who isn't in the register;
+- has a household whose usual substitute is its own holder, or repeats a dispute;
+- has a settlement of no days, or a forgiveness with no reason;
+- has a workday, a settlement or rules from before its first year.
 
-The proofs are in site/src/book/, and cover calls that return. The one about the clock is in app.stet, and assumes that Stet's page runtime keeps to its model. Everything that's drawn, saved, undone or translated is only tested. Those tests read back figures that were worked out by hand. One model compares the standings, and which settlements are refused, with a tally that's kept day by day, and another knows people by number and tries their names in many spellings, as holders, substitutes and usual substitutes. Opening without a network, and printing on several sheets, were tried by hand. No native speaker has checked the Spanish.
+That check is proved to let through no such book, and to pass every book that the page can now make. Writing and reading the file, and mending it, are only tested.
+
+The proofs are in site/src/book/, and don't rule out a crash or a hang. The one about reading the clock is in app.stet, and relies on Stet's page runtime. The page's tests read back figures that were worked out by hand. Other tests compare the standings and settlements with a tally that's kept day by day, and try people's names in many spellings. Opening without a network, and printing on several sheets, were tried by hand. No native speaker has checked the Spanish. REVIEWS.md has the bugs that a review has found.
 
 These are the smaller rules.
 
