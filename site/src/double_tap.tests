@@ -2,6 +2,8 @@
 import test_tabs { BrowserTab, css, open_blank_tab, wait }
 import ./book/book { Book }
 import ./book/fixtures { day, period }
+import ./book/household { Dispute }
+import ./desk { storage_key }
 import ./el_sauz
 
 with test_tabs
@@ -24,9 +26,11 @@ fn scroll_to(tab: BrowserTab, target: Str, height: Int) {
 
 fn double_tap(tab: BrowserTab, target: Str) {
   box = tab.bounding_box(target)
+  (x, y) = (box.x + box.width / 2.0, box.y + box.height / 2.0)
   for _ in 0..2 {
-    page = tab.bounding_box(css("html"))
-    tab.finger_down(css("html"), box.x + box.width / 2.0, box.y + box.height / 2.0 - page.y)
+    surface = css(if tab.count(css("dialog")) > 0 { "dialog" } else { "html" })
+    origin = tab.bounding_box(surface)
+    tab.finger_down(surface, x - origin.x, y - origin.y)
     tab.finger_up()
     wait(250ms)
   }
@@ -75,4 +79,56 @@ test "a double tap on an illness leaves the office that's listed below it" {
   double_tap(tab, bin)
   expect tab.texts(css(".periods span:has(.badge)")) == ["In office Tesorera"]
   expect standing(tab) == "1 day ahead"
+}
+
+// Each list has several rows. Ana's first two settlements are alike, and are from a year whose
+// dates aren't shown above them, so removing one moves nothing but the rows below it.
+fn crowded_book() -> Book {
+  var sauz = with_payments([("2027-02-20", 3)])
+  for _ in 0..2 {
+    sauz.record_settlement(1, day("2026-12-13"), 1, :forgiveness("Ill"), day("2027-03-01"))
+  }
+
+  for month in ["02", "03", "05"] {
+    sauz.replace_period(1, none, period(:illness, "2026-{month}-10", "2026-{month}-20"))
+  }
+
+  for id in [1, 2, 3] {
+    sauz.raise_dispute(id, Dispute { year: 2027, figure: :settled })
+  }
+
+  sauz.mark(day("2027-02-28"), 1, :missed, day("2027-03-01"))
+  sauz
+}
+
+// Each control that takes something away, and the screen that it's on.
+const removers: List<(Text, Text)> = [
+  ("/households/1", ".settlements li:nth-child(1) button"),
+  ("/households/1", ".settlements li:nth-child(2) button"),
+  ("/households/1", ".settlements li:nth-child(3) button"),
+  ("/households/1", ".periods li:nth-child(1) button:last-child"),
+  ("/households/1", ".periods li:nth-child(2) button:last-child"),
+  ("/households/1", ".periods li:nth-child(3) button:last-child"),
+  ("/account", ".dispute:nth-of-type(1) button"),
+  ("/account", ".dispute:nth-of-type(3) button"),
+  ("/workdays/2027-01-10", ".roll li:first-child .choice-came"),
+  ("/workdays/2027-02-28", ".roll li:first-child .choice-came"),
+  ("/workdays/2027-02-28", "main > header .ghost"),
+  ("/rules", ".era:first-child button"),
+]
+
+test "a double tap does to the book just what one tap does, however the page is scrolled" {
+  set_time_limit(120s)
+  (address, selector) = removers[each(0..removers.size)]
+  (book, target) = (crowded_book(), css(selector))
+  tab = open_phone(book, address)
+  tab.tap(target)
+  after_one = tab.stored(:unsent, storage_key)
+  for height in 150..=screen_height - 120 by 130 {
+    el_sauz.open_in(tab, book, address)
+    scroll_to(tab, target, height)
+    double_tap(tab, target)
+    is_same = tab.stored(:unsent, storage_key) == after_one
+    expect (selector, height, is_same) == (selector, height, true)
+  }
 }
