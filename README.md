@@ -76,6 +76,7 @@ These are the smaller rules.
 - A figure has one dispute at a time in each year, so a second takes the place of the first.
 - No two holders have the same name. A household that's on any roll, or has a settlement, can be given a last day, but can't be removed.
 - A corrected name is refused if it shows that one person worked for two households, and the page names the roll to put right first.
+- Two taps on one spot within half a second count as one, on a bin, on a mark, and wherever the first puts another control under the finger. So does a double click. Quick presses on Undo and Redo all count, since that's how they're used.
 - Undo goes back 50 changes. It's forgotten at a reload, at the new year, when another tab changes the book, and at the end of a day on which the rules were changed.
 
 These are the rules for settlements, which are days that are paid for or forgiven.

@@ -47,7 +47,8 @@ pub view Periods(id: HouseholdId, periods: List<Period>) {
       <p class="muted">{say(:none_yet)}</p>
     } else {
       <ul class="list periods" tabindex="-1">
-        for at, period in periods key at {
+        // A removal draws every row anew, since Stet drops a second tap only on another control.
+        for at, period in periods key (periods.size, at) {
           name = "{words.reason(period.reason)}: {dates_of(period)}"
           <li>
             <div>

@@ -24,6 +24,8 @@ table Say                | text: Literal? {
 
 Say is translated
 
+const double_tap_ms = 500.0
+
 type Choice = came | sent | missed | pardoned
 
 table choice_of(mark: Mark) -> Choice {
@@ -111,6 +113,7 @@ view CallBox(date: Date, id: HouseholdId, is_called: Bool) {
 
 view Choices(date: Date, id: HouseholdId, chosen: Choice?, is_exempt: Bool) {
   var is_asking_who = false
+  var last_press: (Choice, F64)? = none
 
   fn mark_as(mark: Mark) {
     if refusals.try_marking(date, id, mark) is some(problem) {
@@ -118,8 +121,13 @@ view Choices(date: Date, id: HouseholdId, chosen: Choice?, is_exempt: Bool) {
     }
   }
 
-  // Pressing the chosen mark again takes it back.
-  fn press(choice: Choice) {
+  // Pressing the chosen mark again takes it back, unless that's the rest of a double tap or click.
+  fn press(choice: Choice, click: PointerEvent) {
+    is_quick =
+      @last_press is some((last, at)) and last == choice and click.time_stamp - at <= double_tap_ms
+    @last_press = (choice, click.time_stamp)
+    if is_quick and (click.touch or click.click_count > 1) { return }
+
     if choice == chosen {
       return desk.unmark(date, id) catch refusal { refusals.announce(refusal) }
     }
@@ -139,7 +147,7 @@ view Choices(date: Date, id: HouseholdId, chosen: Choice?, is_exempt: Bool) {
         aria-label="{label(choice)}: {desk.book.holder_of(id)}"
         aria-pressed={choice == chosen}
         disabled={date > desk.today or (is_exempt and choice == :missed and choice != chosen)}
-        on.click={press(choice)}
+        on.click={press(choice, event)}
       >
         {label(choice)}
       </button>

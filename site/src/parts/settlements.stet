@@ -31,7 +31,8 @@ pub view Settlements(id: HouseholdId, settlements: List<Settlement>) {
       <p class="muted">{say(:none_yet)}</p>
     } else {
       <ul class="list settlements" tabindex="-1">
-        for at, settlement in settlements.sorted_by(made => made.date) key at {
+        // A removal draws every row anew, since Stet drops a second tap only on another control.
+        for at, settlement in settlements.sorted_by(made => made.date) key (settlements.size, at) {
           <SettlementLine id={id} settlement={settlement}/>
         }
       </ul>
