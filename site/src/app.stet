@@ -20,7 +20,7 @@ const config = site.Config { offline: site.Offline { files: ["icon.svg"] } }
 
 // Rules are adopted and withdrawn by a date that's read from the clock for the purpose, and never
 // by the one on screen.
-claim before Book.amend(_, _, _, today) { desk.local_today returned today }
-claim before Book.withdraw(_, _, today) { desk.local_today returned today }
+claim before Book.amend(_, _, _, _, today) { desk.local_today returned today }
+claim before Book.withdraw(_, _, _, today) { desk.local_today returned today }
 
 view NotFound(_error: CallError) at else in Layout { <Missing/> }

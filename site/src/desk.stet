@@ -6,7 +6,7 @@ import tab
 import time { Date, Year }
 import extra/undo
 import ./book/book { Book, Draft }
-import ./book/charter { Amendment }
+import ./book/charter { Amendment, Rules }
 import ./book/example
 import ./book/household { Details, Dispute, HouseholdId, Period }
 import ./book/mending { Mended, TakenOff }
@@ -216,14 +216,14 @@ pub fn mark_rest_as_came(date: Date) {
 }
 
 // These read the clock, since `today` may be a minute behind it as a year ends.
-pub fn amend(year: Year, amendment: Amendment) {
+pub fn amend(year: Year, seen: Rules, amendment: Amendment) {
   now = local_today()
-  change(book => book.amend(year, amendment, now))
+  change(book => book.amend(year, seen, amendment, now))
   @rules_changed_on = @rules_changed_on else now
 }
 
-pub fn withdraw(year: Year) {
+pub fn withdraw(year: Year, seen: Rules) {
   now = local_today()
-  change(book => book.withdraw(year, now))
+  change(book => book.withdraw(year, seen, now))
   @rules_changed_on = @rules_changed_on else now
 }

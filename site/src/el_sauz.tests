@@ -13,15 +13,14 @@ import json
 import test_tabs { BrowserTab, css, open_blank_tab }
 import ./book/book { Book }
 import ./book/charter { Amendment, Charter, Rules }
-import ./book/fixtures { day, period, quota_of }
+import ./book/fixtures { adopt_rules, day, period, quota_of }
 import ./book/household { Details, HouseholdId, Period }
 import ./book/workday { Job, Mark }
 import ./desk { Saved, storage_key }
 
 pub fn book() -> Book {
   var sauz = Book("El Sauz", Charter(2026, quota_of(4)))
-  agreed_on = day("2026-12-13")
-  sauz.amend(2027, Amendment { rules: quota_of(12), agreed_on }, agreed_on)
+  adopt_rules(edit sauz, 2027, quota_of(12), day("2026-12-13"))
 
   joined = day("2026-01-01")
   for details in [
@@ -60,12 +59,7 @@ pub fn book() -> Book {
 // El Sauz, with its rules for 2027 recorded again at 200 pesos a day.
 pub fn with_price() -> Book {
   var sauz = book()
-  today = day("2027-03-01")
-  sauz.amend(
-    2027,
-    Amendment { rules: Rules { ..quota_of(12), price: 200 }, agreed_on: today },
-    today,
-  )
+  adopt_rules(edit sauz, 2027, Rules { ..quota_of(12), price: 200 }, day("2027-03-01"))
   sauz
 }
 
@@ -81,10 +75,15 @@ fn hold(edit sauz: Book, date: Str, job: Job, marks: [(Int, Mark)]) {
   for (id, mark) in marks { sauz.mark(day(date), id, mark, day(date)) }
 }
 
+// An open page hears this as another tab's change.
+pub fn save(tab: BrowserTab, kept: Book) {
+  tab.store(:unsent, storage_key, json.encode(Saved { book: kept, is_example: false }))
+}
+
 pub fn open_in(tab: BrowserTab, kept: Book, address: Str) {
   // A test can write to this area of storage only once the page has been opened.
   tab.visit("/nowhere")
-  tab.store(:unsent, storage_key, json.encode(Saved { book: kept, is_example: false }))
+  save(tab, kept)
   tab.visit(address)
 }
 

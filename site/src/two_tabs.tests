@@ -1,5 +1,11 @@
 // A form that's left open in one tab, while another changes what it's about.
 import test_tabs { BrowserTab, css, open_tab }
+import ./book/book { Book }
+import ./book/charter { Rules }
+import ./book/fixtures { adopt_rules, correct, day, period, quota_of }
+import ./book/household { Details, Dispute }
+import ./book/workday { Job }
+import ./desk { storage_key }
 import ./el_sauz
 
 with test_tabs
@@ -119,4 +125,61 @@ test "a rules form that was left open is accepted after a payment, or a later ye
     "Missing a workday adds 2 days.",
   ]
   expect second.texts(css(".settlements span")) == ["Paid 800 pesos for 4 days"]
+}
+
+// Every form or question that replaces or removes a part of the book.
+table Form   | address: Str           | opener: Str                   | accept: Str {
+  household  | "/households/1"        | "Edit"                        | "Save"
+  period     | "/households/3"        | edit_office                   | "Save"
+  workday    | "/workdays/2027-02-28" | "Edit"                        | "Save"
+  rules      | "/rules"               | "Record new rules"            | "Adopt the rules"
+  withdrawal | "/rules"               | "Withdraw the rules for 2027" | "Withdraw the rules"
+  substitute | "/workdays/2027-02-28" | "Substitute: Ana Ruiz"        | "Credit the day"
+  dispute    | "/account"             | "Dispute: Ana Ruiz"           | "Add its dates to the account"
+  deletion   | "/workdays/2027-02-28" | "Delete"                      | "Delete the workday"
+  removal    | "/households/7"        | "Remove"                      | "Remove the household"
+}
+
+// Records something that the form would take away.
+fn get_ahead_of(form: Form, edit book: Book) {
+  (today, sunday) = (day("2027-03-01"), day("2027-02-28"))
+  match form {
+    :household => correct(edit book, 1, Details { ..book.households[1].details, barrio: "El Río" })
+    :period => {
+      office = copy book.households[3].periods[0]
+      book.replace_period(3, office, period(:office, "2026-04-01", "2026-12-31"))
+    }
+    :workday => {
+      seen = copy book.workdays[sunday].job
+      book.reschedule(sunday, seen, sunday, Job { kind: :ditch }, today)
+    }
+    :rules | :withdrawal =>
+      adopt_rules(edit book, 2027, Rules { ..quota_of(12), excused_age: 60, price: 300 }, today)
+    :substitute | :deletion => book.mark(sunday, 1, :came, today)
+    :dispute => book.raise_dispute(1, Dispute { year: 2027, figure: :given, note: "I came twice" })
+    :removal => book.replace_period(7, none, period(:office, "2027-02-01", ""))
+  }
+}
+
+test "no form takes away what another tab recorded, and none is refused for anything else" {
+  set_time_limit(120s)
+  (form, is_overtaken) = (Form.all[each(0..Form.all.size)], each(true, false))
+
+  // Ana is 60, so that withdrawing this age has someone to name.
+  var book = el_sauz.book()
+  correct(edit book, 1, Details { ..book.households[1].details, born: day("1967-01-01") })
+  adopt_rules(edit book, 2027, Rules { ..quota_of(12), excused_age: 60 }, day("2027-03-01"))
+  tab = el_sauz.open_book(book, form.address)
+  tab.click(form.opener)
+  if form == :substitute { tab.type("Substitute’s name", "Beto Gil") }
+
+  book.mark(day("2027-01-10"), 4, :came, day("2027-03-01"))
+  if is_overtaken { get_ahead_of(form, edit book) }
+  el_sauz.save(tab, book)
+  before = tab.stored(:unsent, storage_key)
+  tab.click(form.accept)
+  is_refused = tab.screen().contains("This has been changed in another tab")
+  expect (form, is_refused) == (form, is_overtaken)
+  if is_overtaken { expect tab.stored(:unsent, storage_key) == before }
+  if not is_overtaken { expect tab.count(css("dialog")) == 0 }
 }

@@ -273,7 +273,8 @@ pub fn Book.elders_left_out_by(self, year: Year, rules: Rules, today: Date) -> L
   @households.keys().filter(id => @households[id].exemption_to_keep(was, rules, today) is not none)
 }
 
-pub fn Book.amend(edit self, year: Year, amendment: Amendment, today: Date) {
+// `seen` has the rules that governed the year when the change was begun.
+pub fn Book.amend(edit self, year: Year, seen: Rules, amendment: Amendment, today: Date) {
   claim @agrees_with(old self, max(year, today.year))
   claim @keeps_rules_of_finished_years(old self)
   claim @keeps_exemptions_of(old self, today)
@@ -283,6 +284,7 @@ pub fn Book.amend(edit self, year: Year, amendment: Amendment, today: Date) {
   claim succeeds
     == (year >= max(today.year, @charter.first_year)
       and amendment.agreed_on <= today
+      and (old @charter).governing(year) == seen
       and not (old self).is_ahead_of(today))
 
   @check_the_clock(today)
@@ -292,14 +294,17 @@ pub fn Book.amend(edit self, year: Year, amendment: Amendment, today: Date) {
   proof earlier_years_agree(self, old self, max(year, today.year), today)
 }
 
-pub fn Book.withdraw(edit self, year: Year, today: Date) {
+pub fn Book.withdraw(edit self, year: Year, seen: Rules, today: Date) {
   claim @agrees_with(old self, max(year, today.year))
   claim @keeps_rules_of_finished_years(old self)
   claim @keeps_exemptions_of(old self, today)
   claim @only_keeps_days_of(old self, @charter.governing(today.year), today)
   claim @charter.keeps_amendments_of(old @charter, year)
   claim if succeeds { not @charter.amendments.has(year) }
-  claim succeeds == (year >= today.year and not (old self).is_ahead_of(today))
+  claim succeeds
+    == (year >= today.year
+      and (old @charter).governing(year) == seen
+      and not (old self).is_ahead_of(today))
 
   @check_the_clock(today)
   var amended = copy @charter

@@ -1,5 +1,5 @@
 import ./charter { Rules }
-import ./fixtures { book_of, correct, day, holder, period, quota_of, usually_send }
+import ./fixtures { adopt_rules, book_of, correct, day, holder, period, quota_of, usually_send }
 
 const road = Job { kind: :road }
 const sunday = day("2025-03-02")
@@ -104,7 +104,7 @@ test "a dispute replaces or settles only the one over the same figure of the sam
 test "a saved book reads back the same" {
   var book = village()
   book.mark(sunday, 1, :sent(:named("Beto")), today)
-  book.amend(2026, Amendment { rules: quota_of(6), agreed_on: today }, today)
+  adopt_rules(edit book, 2026, quota_of(6), today)
   book.replace_period(2, none, period(:away, "2025-01-01", ""))
   expect json.try_decode<Book>(json.encode(book)) == book
 }
@@ -114,7 +114,7 @@ test "a saved book is refused if it breaks a rule that the forms keep" {
   book.mark(sunday, 1, :sent(:named("Beto Gil")), today)
   book.mark(sunday, 2, :sent(:named("Lupe Gil")), today)
   book.mark(sunday, 3, :sent(:holder(2)), today)
-  book.amend(2026, Amendment { rules: quota_of(6), agreed_on: today }, today)
+  adopt_rules(edit book, 2026, quota_of(6), today)
   book.schedule(day("2025-03-09"), road, [])
   for year in [2024, 2025] { book.raise_dispute(1, Dispute { year, figure: :owed }) }
   saved = json.encode(book)
@@ -223,7 +223,7 @@ test "a higher age keeps an exemption from the first day that age excused a memb
   ] {
     var book = book_of(quota_of(12), [details])
     behind = book.behind_on(1, today)
-    book.amend(2025, from_seventy, today)
+    book.amend(2025, quota_of(12), from_seventy, today)
     expect book.households[1].periods == [period(:age, from, "2025-03-10")]
     expect book.behind_on(1, today) == behind
   }
@@ -238,6 +238,6 @@ test "an elder who wasn't a member at the time gets no exemption from a higher a
     Details { holder: "Ana", born: day("1955-02-01"), joined: day("2025-02-01") },
   )
   var book = book_of(quota_of(12), [details])
-  expect book.amend(2025, from_seventy, today) succeeds
+  expect book.amend(2025, quota_of(12), from_seventy, today) succeeds
   expect book.households[1].periods == []
 }

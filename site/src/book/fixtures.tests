@@ -1,7 +1,7 @@
 // Short ways to write the values that the tests need.
-import time { Date }
+import time { Date, Year }
 import ./book { Book }
-import ./charter { Age, Charter, Quota, Rules }
+import ./charter { Age, Amendment, Charter, Quota, Rules }
 import ./household { Details, HouseholdId, Period, Reason }
 
 pub fn day(text: Str) -> Date { Date.parse(text) else panic("{text} isn't a date") }
@@ -43,4 +43,13 @@ pub fn correct(edit book: Book, id: HouseholdId, details: Details) {
 pub fn usually_send(edit book: Book, id: HouseholdId, name: Str) {
   details = Details { ..book.households[id].details, usual_substitute: book.worker_named(name) }
   correct(edit book, id, details)
+}
+
+// A change of rules that nothing else has got ahead of.
+pub fn adopt_rules(edit book: Book, year: Year, rules: Rules, today: Date) {
+  book.amend(year, book.charter.rules_for(year), Amendment { rules, agreed_on: today }, today)
+}
+
+pub fn withdraw_rules(edit book: Book, year: Year, today: Date) {
+  book.withdraw(year, book.charter.rules_for(year), today)
 }

@@ -2,7 +2,7 @@
 import time { Date }
 import ./book { Book, Refusal }
 import ./charter { Amendment, Rules }
-import ./fixtures { book_of, day, holder, quota_of }
+import ./fixtures { adopt_rules, book_of, day, holder, quota_of, withdraw_rules }
 import ./household { Details, Period, Reason }
 import ./settlement { Means }
 import ./workday { Job, Mark }
@@ -50,9 +50,9 @@ fn mark_for(choice: Choice) -> Mark {
 
 fn was_adopted(edit book: Book, agreed: Rules?, today: Date) -> Bool {
   if agreed is some(rules) {
-    book.amend(today.year, Amendment { rules, agreed_on: today }, today) catch _ { return false }
+    adopt_rules(edit book, today.year, rules, today) catch _ { return false }
   } else {
-    book.withdraw(today.year, today) catch _ { return false }
+    withdraw_rules(edit book, today.year, today) catch _ { return false }
   }
 
   true

@@ -1,6 +1,6 @@
 import ./book { Book, Refusal }
 import ./charter { Amendment, Rules }
-import ./fixtures { book_of, correct, day, holder, period, quota_of }
+import ./fixtures { adopt_rules, book_of, correct, day, holder, period, quota_of, withdraw_rules }
 import ./household { Details }
 
 const today = day("2025-03-10")
@@ -13,7 +13,7 @@ fn village() -> Book {
   eva = Details { holder: "Eva", joined: day("2025-01-15"), opening: 1 }
   var book = book_of(quota_of(12), [Details { holder: "Ana", joined: day("2020-01-01") }, eva])
   rules = Rules { ..quota_of(12), price: 200 }
-  book.amend(2025, Amendment { rules, agreed_on: today }, today)
+  adopt_rules(edit book, 2025, rules, today)
   book
 }
 
@@ -66,7 +66,7 @@ test "a settlement counts in full after a correction, and its household stays in
   book.record_settlement(2, day("2025-02-02"), 2, payment, today)
   book.replace_period(2, none, period(:illness, "2025-02-01", ""))
   correct(edit book, 2, Details { holder: "Eva", joined: today })
-  book.withdraw(2025, today)
+  withdraw_rules(edit book, 2025, today)
   expect (book.behind_on(2, today), book.statements(2, today)[1].pesos()) == (-2, 400)
   expect book.unregister(2) fails Refusal.household_has_history
 }

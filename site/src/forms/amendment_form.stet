@@ -22,6 +22,8 @@ table Say               | text: Literal? {
 Say is translated
 
 pub view AmendmentForm(on.close) {
+  // Another tab may change the book's rules while this is open.
+  var seen = copy desk.book.charter
   var year = desk.today.year + 1
   var agreed_on: Date? = desk.today
   var draft = RulesDraft.of(desk.book.charter.rules_for(desk.today.year + 1))
@@ -45,7 +47,7 @@ pub view AmendmentForm(on.close) {
       return
     }
 
-    desk.amend(@year, Amendment { rules, agreed_on: date }) catch refusal {
+    desk.amend(@year, @seen.rules_for(@year), Amendment { rules, agreed_on: date }) catch refusal {
       @problem = refusals.explain_charter(refusal)
       return
     }

@@ -1,6 +1,6 @@
 import test_tabs { BrowserTab, css }
 import ../book/charter { Amendment, Rules }
-import ../book/fixtures { correct, day, period, quota_of }
+import ../book/fixtures { adopt_rules, correct, day, period, quota_of }
 import ../book/household { Details }
 import ../el_sauz
 
@@ -129,14 +129,14 @@ test "a forgiveness in an earlier year corrects that year, whose account has no 
 test "the days owed say how many are fines, counting days and not rolls" {
   var book = el_sauz.book()
   today = day("2027-03-01")
-  book.amend(2027, Amendment { rules: Rules { ..quota_of(0), fine: 2 }, agreed_on: today }, today)
+  adopt_rules(edit book, 2027, Rules { ..quota_of(0), fine: 2 }, today)
   for id in [3, 4] { book.mark(day("2027-02-28"), id, :missed, today) }
   tab = el_sauz.open_book(book, "/")
   lines = read_aloud(tab, 2027)
   expect lines[3].starts_with("Carmen Paz began up to date, owed no days, gave 1,")
   expect lines[4].starts_with("Diego Luna began 4 days behind, owed 2 days, 2 of them fines, gave")
 
-  book.amend(2027, Amendment { rules: quota_of(0), agreed_on: today }, today)
+  adopt_rules(edit book, 2027, quota_of(0), today)
   el_sauz.open_in(tab, book, "/")
   expect read_aloud(tab, 2027)[4].contains("owed 1 day, which was a fine, gave none")
 }

@@ -66,7 +66,7 @@ view EraCard(era: Era) {
 
   fn withdraw() {
     @is_confirming = false
-    desk.withdraw(era.first_year) catch refusal {
+    desk.withdraw(era.first_year, era.rules) catch refusal {
       toasts.show(refusals.explain_charter(refusal), kind: :error)
     }
   }

@@ -1,6 +1,6 @@
 import test_tabs { BrowserTab, css, open_tab, wait }
 import ../book/charter { Age, Amendment, Rules }
-import ../book/fixtures { correct, day, new_book }
+import ../book/fixtures { adopt_rules, correct, day, new_book }
 import ../book/household { Details }
 import ../el_sauz { rows }
 
@@ -176,7 +176,7 @@ test "the form has the picked year's rules, apart from what has been typed" {
     (2028, Rules { days_per_year: 24, excused_age: none, fine: 2, rest_days: 7, price: 200 }),
     (2029, Rules { days_per_year: 6, excused_age: 60, fine: 0, rest_days: 21, price: 250 }),
   ] {
-    book.amend(year, Amendment { rules, agreed_on }, agreed_on)
+    adopt_rules(edit book, year, rules, agreed_on)
   }
 
   tab = el_sauz.open_book(book, "/rules")
