@@ -46,7 +46,7 @@ The proofs are about the book and the figures that are worked out from it. These
 | The village's days still owed are exactly those of its members. | The days still owed, and both counts of households, cover just those who are members today, or on December 31 of an earlier year. | Who is named as having left owing, and with how many days. |
 | Naming, changing or clearing a usual substitute changes no mark and no standing. | All of that, and it changes nobody's availability. A usual substitute is never the household's own holder. | That the proposed crew is the same. |
 | "The rest of the crew came" never changes a mark that's already there, or marks a household that wasn't called. | All of that. It marks each awaited household as having sent its usual substitute, or as having come if it has none. It skips one only if that substitute or holder ends up counted for another household. | Which household gets the day when two would count one person. |
-| A change touches only what it's about. | Marking or unmarking changes one line of one roll. A workday moves with its call and its roll, and adding, moving or deleting one leaves the others alone. Editing a household, a period or a dispute leaves everything else as it was. Removing a household changes no other, except that its holder stays on by name as a usual substitute. Each of these is accepted unless it breaks a rule on this page, or what it's about has gone. A correction to a household, a period or a job is also refused if that has changed since its form was opened, but recording rules has no such check. A change that's refused changes nothing. | That two tabs keep each other's changes. |
+| A change touches only what it's about. | Marking or unmarking changes one line of one roll. A workday moves with its call and its roll, and adding, moving or deleting one leaves the others alone. Editing a household, a period or a dispute leaves everything else as it was. Removing a household changes no other, except that its holder stays on by name as a usual substitute. Each of these is accepted unless it breaks a rule on this page, or what it's about has gone. A correction to a household, a period or a job is also refused if that has changed since its form was opened, and so is recording or withdrawing rules if those in force for that year have. A change that's refused changes nothing. | That two tabs keep each other's changes. That Substitute, Dispute, Delete and Remove are refused in the same way. |
 
 **A saved book or a copy is checked each time that it's read.** Unless it can be mended, as Limits describes, it's refused if it:
 
@@ -76,6 +76,7 @@ These are the smaller rules.
 - A figure has one dispute at a time in each year, so a second takes the place of the first.
 - No two holders have the same name. A household that's on any roll, or has a settlement, can be given a last day, but can't be removed.
 - A corrected name is refused if it shows that one person worked for two households, and the page names the roll to put right first.
+- A form or a question that was left open is refused if another tab has changed what it would replace or remove: the household, period, job, workday, mark or dispute, or the rules in force for the chosen year. Any other change from that tab is kept, and doesn't stop it.
 - Two taps on one spot within half a second count as one, on a bin, on a mark, and wherever the first puts another control under the finger. So does a double click. Quick presses on Undo and Redo all count, since that's how they're used.
 - Undo goes back 50 changes. It's forgotten at a reload, at the new year, when another tab changes the book, and at the end of a day on which the rules were changed.
 

@@ -61,6 +61,7 @@ pub fn explain_charter(refusal: CharterRefusal) -> Text {
     :later_roll(date) => say(:later_roll(date))
     :later_settlement(date, holder) => say(:later_settlement(date, holder))
     :agreed_in_future => say(:agreed_in_future)
+    :changed => say(:changed)
   }
 }
 
@@ -68,8 +69,8 @@ pub fn explain_charter(refusal: CharterRefusal) -> Text {
 pub fn announce(refusal: Refusal) { toasts.show(explain(refusal), kind: :error) }
 
 // Marks a roll, or returns why it couldn't.
-pub fn try_marking(date: Date, id: HouseholdId, mark: Mark) -> Text? {
-  desk.set_mark(date, id, mark) catch failure {
+pub fn try_marking(date: Date, id: HouseholdId, seen: Mark?, mark: Mark) -> Text? {
+  desk.set_mark(date, id, seen, mark) catch failure {
     return match failure {
       Refusal(refusal) => explain(refusal)
       AlreadyCounted(counted) => {

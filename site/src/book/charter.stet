@@ -54,6 +54,8 @@ pub Charter is Json
 pub type CharterRefusal =
   | year_is_over
   | agreed_in_future
+  // Another tab has changed the year's rules, since this change was begun.
+  | changed
   // These are dated after today, so the clock may be wrong.
   | later_roll(Date)
   | later_settlement(Date, holder: Text)

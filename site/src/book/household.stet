@@ -86,6 +86,11 @@ pub fn Household.has_distinct_disputes(self) -> Bool {
   }
 }
 
+// The dispute over the same figure of the same year.
+pub fn Household.dispute_like(self, dispute: Dispute) -> Dispute? {
+  @disputes.first_where(other => (other.year, other.figure) == (dispute.year, dispute.figure))
+}
+
 pub fn Household.settles_from(self, first_year: Year) -> Bool {
   @settlements.all(settlement => settlement.date.year >= first_year)
 }

@@ -32,7 +32,7 @@ pub view AmendmentForm(on.close) {
   live typed: Rules? = some(@draft.rules()) catch _ { none }
 
   fn pick_year(picked: Int) {
-    @draft.rebase(desk.book.charter.rules_for(@year), desk.book.charter.rules_for(picked))
+    @draft.rebase(@seen.rules_for(@year), @seen.rules_for(picked))
     @year = picked
   }
 

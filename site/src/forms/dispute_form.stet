@@ -18,13 +18,14 @@ table Say             | text: Literal? {
 Say is translated
 
 pub view DisputeForm(line: Line, on.close) {
+  var seen = copy desk.book.households[line.id]
   var figure = Figure.given
   var note = ""
   var problem: Text? = none
 
   fn submit() {
     dispute = Dispute { year: line.statement.year, figure: @figure, note: names.tidy(@note) }
-    desk.raise_dispute(line.id, dispute) catch refusal {
+    desk.raise_dispute(line.id, @seen, dispute) catch refusal {
       @problem = refusals.explain(refusal)
       return
     }

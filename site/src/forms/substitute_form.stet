@@ -32,7 +32,9 @@ pub fn suggestions(holder: Str, typed: Str) -> List<Text> {
   found
 }
 
-pub view SubstituteForm(date: Date, id: HouseholdId, on.close) {
+pub view SubstituteForm(date: Date, id: HouseholdId, shown: Mark?, on.close) {
+  // `shown` follows the book, which another tab may change while this is open.
+  var seen = copy shown
   var name = desk.book.usual_substitute_name(desk.book.households[id].details) else ""
   var problem: Text? = none
 
@@ -44,7 +46,7 @@ pub view SubstituteForm(date: Date, id: HouseholdId, on.close) {
 
     worker = desk.book.worker_named(@name)
     mark: Mark = if worker == :holder(id) { :came } else { :sent(worker) }
-    @problem = refusals.try_marking(date, id, mark)
+    @problem = refusals.try_marking(date, id, @seen, mark)
     if @problem is none { on.close() }
   }
 

@@ -92,7 +92,7 @@ pub view RollLine(date: Date, workday: Workday, id: HouseholdId) {
       <Choices
         date={date}
         id={id}
-        chosen={workday.marks.get(id).map(choice_of)}
+        shown={workday.marks.get(id)}
         is_exempt={absence?.is_exemption else false}
       />
     }
@@ -111,12 +111,14 @@ view CallBox(date: Date, id: HouseholdId, is_called: Bool) {
   </label>
 }
 
-view Choices(date: Date, id: HouseholdId, chosen: Choice?, is_exempt: Bool) {
+view Choices(date: Date, id: HouseholdId, shown: Mark?, is_exempt: Bool) {
   var is_asking_who = false
   var last_press: (Choice, F64)? = none
 
+  live chosen = shown.map(choice_of)
+
   fn mark_as(mark: Mark) {
-    if refusals.try_marking(date, id, mark) is some(problem) {
+    if refusals.try_marking(date, id, shown, mark) is some(problem) {
       toasts.show(problem, kind: :error, duration: 8s)
     }
   }
@@ -128,7 +130,7 @@ view Choices(date: Date, id: HouseholdId, chosen: Choice?, is_exempt: Bool) {
     @last_press = (choice, click.time_stamp)
     if is_quick and (click.touch or click.click_count > 1) { return }
 
-    if choice == chosen {
+    if choice == @chosen {
       return desk.unmark(date, id) catch refusal { refusals.announce(refusal) }
     }
 
@@ -145,8 +147,8 @@ view Choices(date: Date, id: HouseholdId, chosen: Choice?, is_exempt: Bool) {
       <button
         class="choice-{choice.name}"
         aria-label="{label(choice)}: {desk.book.holder_of(id)}"
-        aria-pressed={choice == chosen}
-        disabled={date > desk.today or (is_exempt and choice == :missed and choice != chosen)}
+        aria-pressed={choice == @chosen}
+        disabled={date > desk.today or (is_exempt and choice == :missed and choice != @chosen)}
         on.click={press(choice, event)}
       >
         {label(choice)}
@@ -154,6 +156,6 @@ view Choices(date: Date, id: HouseholdId, chosen: Choice?, is_exempt: Bool) {
     }
   </div>
   if @is_asking_who {
-    <SubstituteForm date={date} id={id} on.close={@is_asking_who = false}/>
+    <SubstituteForm date={date} id={id} shown={shown} on.close={@is_asking_who = false}/>
   }
 }

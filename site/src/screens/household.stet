@@ -62,7 +62,7 @@ fn facts(household: Household) -> Text {
   known.join(" · ")
 }
 
-action remove(id: HouseholdId) {
+action remove(id: HouseholdId, seen: Household) {
   skip if running
 
   is_sure = await dialog.confirm(
@@ -72,7 +72,7 @@ action remove(id: HouseholdId) {
     is_destructive: true,
   )
   if not is_sure { return }
-  desk.unregister(id) catch refusal { return refusals.announce(refusal) }
+  desk.unregister(id, seen) catch refusal { return refusals.announce(refusal) }
 
   router.replace("/")
 }
@@ -88,7 +88,7 @@ view Heading(id: HouseholdId, household: Household) {
       <p>{facts(household)}</p>
     </hgroup>
     if not desk.book.has_history(id) {
-      <button class="ghost" on.click={remove(id)}>{say(:remove)}</button>
+      <button class="ghost" on.click={remove(id, household)}>{say(:remove)}</button>
     }
     <button on.click={@is_editing = true}><Icon name={icons.pencil}/>{say(:edit_details)}</button>
   </header>

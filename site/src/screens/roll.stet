@@ -63,7 +63,7 @@ pub view RollScreen(date: Date) at "/workdays/{date}" in Layout {
   }
 }
 
-action delete(date: Date) {
+action delete(date: Date, seen: Workday) {
   skip if running
 
   is_sure = await dialog.confirm(
@@ -73,7 +73,8 @@ action delete(date: Date) {
     is_destructive: true,
   )
   if not is_sure { return }
-  desk.cancel(date)
+  desk.cancel(date, seen) catch refusal { return refusals.announce(refusal) }
+
   router.replace("/workdays")
 }
 
@@ -82,7 +83,7 @@ view Heading(date: Date, workday: Workday) {
 
   <header>
     <hgroup><h1>{words.job(workday.job)}</h1><p>{locale.date(date, :full)}</p></hgroup>
-    <button class="ghost" on.click={delete(date)}>{say(:delete)}</button>
+    <button class="ghost" on.click={delete(date, workday)}>{say(:delete)}</button>
     <button on.click={@is_editing = true}><Icon name={icons.pencil}/>{say(:edit_workday)}</button>
   </header>
   if @is_editing {

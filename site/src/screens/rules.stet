@@ -55,18 +55,19 @@ fn years_of(era: Era) -> Text {
 }
 
 view EraCard(era: Era) {
-  var is_confirming = false
+  // The rules that are to be withdrawn, until the secretary has answered.
+  var asked: Rules? = none
 
   live earlier = desk.book.charter.rules_for(era.first_year - 1)
 
   fn ask_to_withdraw() {
     elders = desk.book.elders_left_out_by(era.first_year, @earlier, desk.today)
-    if elders.is_empty() { withdraw() } else { @is_confirming = true }
+    if elders.is_empty() { withdraw(era.rules) } else { @asked = era.rules }
   }
 
-  fn withdraw() {
-    @is_confirming = false
-    desk.withdraw(era.first_year, era.rules) catch refusal {
+  fn withdraw(seen: Rules) {
+    @asked = none
+    desk.withdraw(era.first_year, seen) catch refusal {
       toasts.show(refusals.explain_charter(refusal), kind: :error)
     }
   }
@@ -97,13 +98,13 @@ view EraCard(era: Era) {
           >
             {say(:withdraw)}
           </button>
-          if @is_confirming {
+          if @asked is some(seen) {
             <FormDialog
               title={say(:withdraw_question("{era.first_year}"))}
               accept={say(:withdraw_accept)}
               problem={none}
-              on.accept={withdraw()}
-              on.close={@is_confirming = false}
+              on.accept={withdraw(seen)}
+              on.close={@asked = none}
             >
               <KeptDays year={era.first_year} rules={@earlier}/>
             </FormDialog>
