@@ -1,7 +1,9 @@
 // A household's usual substitute, from its form to a roll. Ana and Diego are called and unmarked.
+import json
 import test_tabs { BrowserTab, becomes_true, css, open_tab }
-import ./book/fixtures { usually_send }
-import ./desk { storage_key }
+import ./book/fixtures { day, usually_send }
+import ./book/household { Details }
+import ./desk { Saved, storage_key }
 import ./el_sauz { name_usual_substitute }
 
 with test_tabs
@@ -240,4 +242,76 @@ test "a usual substitute is refused, named and sent in Spanish" {
   tab.click("El resto de la cuadrilla vino")
   expect lines(tab) == ["Con cita · Mandó a Beto Gil", "Con cita · Suele mandar a Beto Gil"]
   expect tab.has_text(css(".toast"), "No se marcó a Diego Luna, porque")
+}
+
+fn edit_names(tab: BrowserTab, id: Int, holder: Str, substitute: Str? = none) {
+  tab.visit("/households/{id}")
+  tab.click("Edit")
+  tab.type("Holder’s name", holder)
+  if substitute is some(name) { tab.type(field, name) }
+  tab.click("Save")
+}
+
+fn add_hugo(tab: BrowserTab) {
+  tab.visit("/")
+  tab.click("Add a household")
+  tab.type("Holder’s name", "Hugo Gil")
+  tab.type("Member from", "2027-01-01")
+  tab.click("Save")
+}
+
+// Earlier versions kept Ana's usual substitute as a name, after Hugo had joined.
+fn saved_with_hugo_by_name() -> Text {
+  var book = el_sauz.book()
+  usually_send(edit book, 1, "Beto Luna")
+  _ = book.register(Details { holder: "Hugo Gil", joined: day("2027-01-01") })
+  json.encode(Saved { book, is_example: false }).replace("Beto Luna", "Hugo Gil")
+}
+
+test "a usual substitute who joins the register is one person under a later name" {
+  set_time_limit(120s)
+  tab = open_with([(1, "Hugo Gil")], "/")
+  if each(false, true) {
+    tab.store(:unsent, storage_key, saved_with_hugo_by_name())
+  } else {
+    add_hugo(tab)
+  }
+
+  edit_names(tab, 8, "Hugo Gil Mora")
+  expect page_of(tab, 1) == "Usually sends Hugo Gil Mora, 8 days behind"
+  expect tab.count(css(".banner")) == 0
+
+  tab.visit(the_roll)
+  tab.click("Whole village")
+  tab.click("Came: Hugo Gil Mora")
+  tab.click(the_rest)
+  expect tab.has_text(css(".toast"), "No mark was made for Ana Ruiz,")
+  expect counts(tab) == "2 0 0 0 1"
+  expect [1, 4, 8].map(id => page_of(tab, id))
+    == ["Usually sends Hugo Gil Mora, 8 days behind", "6 days behind", "2 days behind"]
+}
+
+test "Substitute, left open on a usual substitute's old name, doesn't credit their day again" {
+  set_time_limit(120s)
+  (first, second) = (open_with([(1, "Hugo Gil")], the_roll), open_tab("/"))
+  first.click("Substitute: Ana Ruiz")
+  add_hugo(second)
+  edit_names(second, 8, "Hugo Gil Mora")
+  second.visit(the_roll)
+  second.click("Whole village")
+  second.click("Came: Hugo Gil Mora")
+  first.click("Credit the day")
+  expect counts(second) == "1 0 0 0 2"
+  expect first.has_text(css("form .alert"), "This has been changed in another tab")
+}
+
+test "a holder and their usual substitute can swap names in one Save" {
+  set_time_limit(120s)
+  tab = open_with([(1, "Lupe Ríos")], "/")
+  edit_names(tab, 1, "lupe rios")
+  expect tab.has_text(css("form .alert"), "own holder can’t be its usual substitute.")
+
+  edit_names(tab, 1, "Lupe Ríos", substitute: "Ana Ruiz")
+  expect tab.texts(css("h1")) == ["Lupe Ríos"]
+  expect page_of(tab, 1) == "Usually sends Ana Ruiz, 8 days behind"
 }
