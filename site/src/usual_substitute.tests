@@ -1,8 +1,9 @@
 // A household's usual substitute, from its form to a roll. Ana and Diego are called and unmarked.
 import json
-import test_tabs { BrowserTab, becomes_true, css, open_tab }
+import test_tabs { BrowserTab, becomes_true, css, open_blank_tab, open_tab }
 import ./book/fixtures { day, usually_send }
 import ./book/household { Details }
+import ./book/names
 import ./desk { Saved, storage_key }
 import ./el_sauz { name_usual_substitute }
 
@@ -314,4 +315,24 @@ test "a holder and their usual substitute can swap names in one Save" {
   edit_names(tab, 1, "Lupe Ríos", substitute: "Ana Ruiz")
   expect tab.texts(css("h1")) == ["Lupe Ríos"]
   expect page_of(tab, 1) == "Usually sends Ana Ruiz, 8 days behind"
+}
+
+test "a Save is refused as naming the own holder just when the two names would be one" {
+  set_time_limit(120s)
+
+  // Each name has the number of the person that it stands for. The first two are Ana's as they are.
+  spellings = [("Ana Ruiz", 1), ("Lupe Ríos", 2), ("ANA  ruiz", 1), ("Eva Paz", 3)]
+  (holder, one) = spellings[each(0..4)]
+  tab = open_blank_tab()
+  for (substitute, other) in spellings {
+    var book = el_sauz.book()
+    usually_send(edit book, 1, "Lupe Ríos")
+    el_sauz.open_in(tab, book, "/nowhere")
+    edit_names(tab, 1, holder, substitute: substitute)
+    is_refused = tab.screen().contains("own holder can’t be its usual substitute")
+    expect (holder, substitute, is_refused) == (holder, substitute, one == other)
+    if not is_refused {
+      expect tab.has_text(css("hgroup"), "sends {names.tidy(substitute)}")
+    }
+  }
 }

@@ -7,7 +7,8 @@ import ./household { Details }
 import ./names
 import ./workday { Job }
 
-type Id = Int where 1 <= it <= 3
+// The fourth household has yet to join.
+type Id = Int where 1 <= it <= 4
 type Person = Int where 0 <= it <= 4
 type Spelling = plain | shouted | unaccented | spaced | pasted
 
@@ -15,6 +16,7 @@ type Step =
   | come(Id)
   | send(Id, Person, Spelling)
   | unmark(Id)
+  // This names the holder of a household, which joins if it's new.
   | rename(Id, Person, Spelling)
   | name_usual(Id, Person, Spelling)
   | clear_usual(Id)
@@ -69,12 +71,17 @@ fn Model.after(self, step: Step) -> Model {
     :come(id) => next.roll[id] = :holder_of(id)
     :send(id, person, _) => next.roll[id] = @hand_for(person)
     :unmark(id) => { next.roll.swap_remove(id) }
-    :rename(id, person, _) => next.holders[id] = person
+    :rename(id, person, _) => {
+      next.holders[id] = person
+      for sender, hand in @usual {
+        if hand == :outsider(person) { next.usual[sender] = :holder_of(id) }
+      }
+    }
     :name_usual(id, person, _) => next.usual[id] = @hand_for(person)
     :clear_usual(id) => { next.usual.swap_remove(id) }
     :rest_came => {
       for id in crew {
-        if @usual.get(id) is some(hand) { next.try_marking(id, @hand_for(@person_of(hand))) }
+        if @usual.get(id) is some(hand) { next.try_marking(id, hand) }
       }
 
       for id in crew {
@@ -99,6 +106,9 @@ fn take_step(edit book: Book, step: Step) {
     :send(id, person, spelling) =>
       book.mark(sunday, id, :sent(book.worker_named(spell(person, spelling))), sunday)
     :unmark(id) => book.unmark(sunday, id)
+    :rename(id, person, spelling) if not book.households.has(id) => {
+      _ = book.register(holder(spell(person, spelling)))
+    }
     :rename(id, person, spelling) => {
       renamed = Details { ..book.households[id].details, holder: spell(person, spelling) }
       correct(edit book, id, renamed)
@@ -121,6 +131,11 @@ test "a mark or a new name is refused just when it would count one person twice"
   var model = Model { holders: Map.of_pairs([(1, 0), (2, 1), (3, 2)]) }
 
   for step in steps {
+    if step is :come(4) | :send(4, _, _) | :name_usual(4, _, _) | :clear_usual(4)
+        and not model.holders.has(4) {
+      continue
+    }
+
     var was_refused = false
     take_step(edit book, step) catch _ { was_refused = true }
     expect was_refused == not model.after(step).is_fair()
@@ -130,6 +145,11 @@ test "a mark or a new name is refused just when it would count one person twice"
     for id, hand in model.roll {
       worker = book.workdays[sunday].worker_for(id) else panic("it's credited")
       expect names.key(book.name_of(worker)) == names.key(full_names[model.person_of(hand)])
+    }
+
+    for id, hand in model.usual {
+      name = book.usual_substitute_name(book.households[id].details) else panic("it has one")
+      expect names.key(name) == names.key(full_names[model.person_of(hand)])
     }
 
     expect json.try_decode<Book>(json.encode(book)) == book
