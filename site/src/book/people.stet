@@ -42,6 +42,19 @@ pub spec fn knows_usual_substitutes(register: Register) -> Bool {
   every id, household in register { allows_usual_substitute(id, household.details, register) }
 }
 
+pub spec fn is_holders_name(name: Str, register: Register) -> Bool {
+  any id, _ in register { holder_key(id, register) == names.key(name) }
+}
+
+// A usual substitute who has a holder's name is kept as that holder, and so follows a correction.
+pub spec fn links_usual_substitutes(register: Register) -> Bool {
+  every _, household in register {
+    if household.details.usual_substitute is some(:named(name)) {
+      not is_holders_name(name, register)
+    }
+  }
+}
+
 // A workday calls and marks only households of the register. Each substitute is a holder who's in
 // it too, or else has a name.
 pub spec fn knows_everyone(workday: Workday, register: Register) -> Bool {
