@@ -29,7 +29,7 @@ Put site/dist at the top of a site, on a host that answers unknown paths with in
 The proofs are about the book and the figures that are worked out from it. These gaps apply to every rule below.
 
 - **The page is only tested.** That covers what it shows and prints, in both languages, that each button and form asks for the right change, and saving and Undo.
-- **A person is known only by their name as it's now written.** Which spellings count as one name, or as blank, is only tested. Case, accents, extra spaces and invisible characters are ignored. A nickname counts as another person, and so does a holder's former name.
+- **A person is known only by their name as it's now written.** Which spellings count as one name, or as blank, is only tested. Case, accents, extra spaces and invisible characters are ignored. A nickname counts as another person, and so does a holder's former name if it's typed or is already on a roll.
 - **"Today" and "an earlier year" go by the device's clock,** which may be wrong. That its time zone is followed is only tested.
 - **Undo, opening a copy and starting a new book replace the whole book,** rules included, so the proofs about changes don't cover them. On the day that a rule is recorded, Undo can take it back, along with any exemption that it gave.
 
@@ -45,8 +45,9 @@ The proofs are about the book and the figures that are worked out from it. These
 | A year's pesos are exactly those of its payments, and no change of rules alters them. | A payment is recorded at the price of its date's year. A year's pesos, days paid and days forgiven are the sums of its settlements so far, for each household and for the village, members or not. Only recording or removing a settlement changes them. | |
 | The village's days still owed are exactly those of its members. | The days still owed, and both counts of households, cover just those who are members today, or on December 31 of an earlier year. | Who is named as having left owing, and with how many days. |
 | Naming, changing or clearing a usual substitute changes no mark and no standing. | All of that, and it changes nobody's availability. A usual substitute is never the household's own holder. | That the proposed crew is the same. |
+| A usual substitute who has become a holder is one person under any later name. | No book has a usual substitute who's kept by a name that's a holder's. Adding a household, correcting one and reading a book each make that substitute that holder, and change no mark. They stay that holder until the household names someone else, or theirs is removed. | That Substitute is refused if it was left open on their old name. |
 | "The rest of the crew came" never changes a mark that's already there, or marks a household that wasn't called. | All of that. It marks each awaited household as having sent its usual substitute, or as having come if it has none. It skips one only if that substitute or holder ends up counted for another household. | Which household gets the day when two would count one person. |
-| A change touches only what it's about. | Marking or unmarking changes one line of one roll. A workday moves with its call and its roll, and adding, moving or deleting one leaves the others alone. Editing a household, a period or a dispute leaves everything else as it was. Removing a household changes no other, except that its holder stays on by name as a usual substitute. Each of these is accepted unless it breaks a rule on this page, or what it's about has gone. A correction to a household, a period or a job is also refused if that has changed since its form was opened, and so is recording or withdrawing rules if those in force for that year have. A change that's refused changes nothing. | That two tabs keep each other's changes. That Substitute, Dispute, Delete and Remove are refused in the same way. |
+| A change touches only what it's about. | Marking or unmarking changes one line of one roll. A workday moves with its call and its roll, and adding, moving or deleting one leaves the others alone. Editing a household, a period or a dispute leaves everything else as it was, except that a usual substitute may become the holder whose name they have. Removing a household changes no other, except that its holder stays on by name as a usual substitute. Each of these is accepted unless it breaks a rule on this page, or what it's about has gone. A correction to a household, a period or a job is also refused if that has changed since its form was opened, and so is recording or withdrawing rules if those in force for that year have. A change that's refused changes nothing. | That two tabs keep each other's changes. That Substitute, Dispute, Delete and Remove are refused in the same way. |
 
 **A saved book or a copy is checked each time that it's read.** Unless it can be mended, as Limits describes, it's refused if it:
 
@@ -94,9 +95,9 @@ These are the rules for settlements, which are days that are paid for or forgive
 These are the rules for a usual substitute, who is the person that a household always sends.
 
 - A household has one or none, named when it's added or edited. Blank means none, and a book from an earlier version has none.
-- A holder's name means that holder, and follows a correction to their name. If their household is removed, they stay on as a usual substitute under that name.
-- A household's own holder is refused, in any spelling. So is giving the holder the name of their usual substitute.
-- The household's page says whom it usually sends, and so does its line on a roll while that's unmarked. Substitute opens with that name, and Came means that the holder came in person.
+- A holder's name means that holder, and follows a correction to their name. That's so whether the holder had the name first, joined with it or was given it by a correction, and in a book from an earlier version too. Marks that are already on rolls stay as they are. If their household is removed, they stay on as a usual substitute under that name.
+- A household's own holder is refused, in any spelling, going by the two names as they'd be once saved. So the holder can't be given just the name of their usual substitute, but the two names can be swapped in one Save.
+- The household's page says whom it usually sends, and so does its line on a roll while that's unmarked. Substitute opens with that name, and won't credit it if another tab has since changed it. Came means that the holder came in person.
 - "The rest of the crew came" first marks each awaited household that has a usual substitute as having sent them, and then the others as having come. So a called holder who's sent by another household is left unmarked, like anyone who stood in, unless they have a usual substitute of their own.
 - One person's day still goes to one household. A household whose usual substitute is already counted that day is left unmarked, and the page says so. If two awaited households usually send the same person, the one that's earlier in the call gets the day.
 - Naming, changing or clearing a usual substitute changes no mark and no standing, nor who's available or proposed.
@@ -106,7 +107,8 @@ These are the rules for a usual substitute, who is the person that a household a
 - A wrong clock that the book shows no sign of is trusted, and so is the device's time zone.
 - While it warns about the date, the page still takes the device's date for today, in its figures and for a new roll or settlement.
 - An exemption counts only on the days when something falls due. With one day a year, a holder in office from January 2 to December 31 owes it, and one who's ill just on January 1 doesn't.
-- A substitute who was entered by name doesn't follow a holder's new name. If Hugo Gil was sent, later joined the register, and was then renamed Hugo Gil Mora, they count as two people, and both can be credited on that day. That's also how two people of one name are told apart. The same goes for a usual substitute who was named before they joined, so name them again after such a correction.
+- A substitute who was entered on a roll by name doesn't follow a holder's new name. If Hugo Gil was sent, later joined the register, and was then renamed Hugo Gil Mora, they count as two people, and both can be credited on that day. That's also how two people of one name are told apart.
+- A name can't tell namesakes apart. If a holder joins with a usual substitute's name, or is given it even by a slip, they're taken for one person, and the substitute follows that holder's later names. If they're two people, name the substitute again, with a second surname or a nickname. If an earlier version saved the book after a substitute had both joined and been renamed, nothing connects the two names, so name that substitute again too.
 - A version of the page from before settlements drops them, and the price, if it saves or opens a newer book. So reload any tab or device that still has the old page before using it. A version from before usual substitutes drops those in the same way.
 - A book from an earlier version that has one person twice is mended as it's read, and the page says how. A substitute's mark that counts someone twice is taken off, so that the roll can be finished again. A second holder of one name gets a number after it.
 

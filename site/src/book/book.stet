@@ -127,9 +127,16 @@ pub fn Book.draft(self) -> Draft {
 }
 
 // Every saved book and every copy is read by this. It refuses only what no Book could have written.
+// An earlier version may have saved a usual substitute by name, though they'd become a holder.
 pub fn Book.of(take draft: Draft) -> Book? {
   claim (result is not none) == draft.keeps_the_rules()
-  claim if result is some(book) { identical(book.draft(), draft) }
+  claim if result is some(book) {
+    identical(book.draft(), Draft { ..draft, households: book.households })
+      and book.households.keys() == draft.households.keys()
+      and every id, saved in draft.households {
+        people.only_links(book.households[id], saved, book.households)
+      }
+  }
 
   Draft { village, charter, households, workdays, next_id } = take draft
   keys = try people.holder_keys(households)
@@ -153,7 +160,9 @@ pub fn Book.of(take draft: Draft) -> Book? {
     }
   }
 
-  Book { village, charter, households, workdays, next_id }
+  var linked = households
+  people.link_usual_substitutes(edit linked)
+  Book { village, charter, households: linked, workdays, next_id }
 }
 
 spec fn Draft.keeps_the_rules(self) -> Bool {
@@ -432,6 +441,16 @@ spec fn Book.keeps_households_of(self, before: Book, but: HouseholdId) -> Bool {
   }
 }
 
+// The same, except that a usual substitute who now has a holder's name has become that holder.
+spec fn Book.only_links_households_of(self, before: Book, but: HouseholdId) -> Bool {
+  (every other: HouseholdId {
+    other == but or @households.has(other) == before.households.has(other)
+  })
+    and every other, was in before.households {
+      other == but or people.only_links(@households[other], was, @households)
+    }
+}
+
 // Whether a name isn't blank, and is no other holder's.
 spec fn Book.is_name_free(self, name: Str, but: HouseholdId?) -> Bool {
   names.key(name) is some(key) and every other, _ in @households {
@@ -490,7 +509,8 @@ pub fn Book.register(edit self, details: Details) -> HouseholdId {
   }
 
   claim if succeeds {
-    @households[result] == Household { details } and @keeps_households_of(old self, result)
+    people.only_links(@households[result], Household { details }, @households)
+      and @only_links_households_of(old self, result)
   }
 
   key = names.key(details.holder) else fail Refusal.name_is_blank
@@ -499,6 +519,9 @@ pub fn Book.register(edit self, details: Details) -> HouseholdId {
   if usual_substitute_refusal(id, details, @households) is some(refusal) { fail refusal }
   @next_id += 1
   @households[id] = Household { details }
+  prove every _, workday in @workdays { people.knows_everyone(workday, @households) }
+  prove every _, workday in @workdays { people.counts_each_person_once(workday, @households) }
+  people.link_usual_substitutes(edit @households)
   id
 }
 
@@ -512,10 +535,10 @@ pub fn Book.revise(edit self, id: HouseholdId, seen: Details, details: Details) 
       and names.key(details.holder) is some(key)
       and every _, workday in @workdays { people.allows_name(workday, id, key, old @households) })
   claim if succeeds {
-    @households[id] == Household { ..old @households[id], details }
+    people.only_links(@households[id], Household { ..old @households[id], details }, @households)
   }
 
-  claim @keeps_households_of(old self, id)
+  claim @only_links_households_of(old self, id)
 
   // Naming, changing or clearing a usual substitute changes no standing.
   claim if seen.matches_but_for_substitute(details) {
@@ -530,15 +553,23 @@ pub fn Book.revise(edit self, id: HouseholdId, seen: Details, details: Details) 
   if usual_substitute_refusal(id, details, @households) is some(refusal) { fail refusal }
   @check_rolls_allow(id, key)
   @households[id].details = details
-  prove every when: Date {
-    if seen.matches_but_for_substitute(details) {
-      @standing(id, when) == (old self).standing(id, when)
+  prove every _, workday in @workdays { people.knows_everyone(workday, @households) }
+  prove every _, workday in @workdays { people.counts_each_person_once(workday, @households) }
+  people.link_usual_substitutes(edit @households)
+  prove @only_links_households_of(old self, id)
+  prove every other, was in old @households { @households[other].settlements == was.settlements }
+
+  prove every other, was in old @households {
+    every when: Date {
+      if seen.matches_but_for_substitute(details) {
+        @standing(other, when) == (old self).standing(other, when)
+      }
     }
   } by {
     reckoning.later_exemptions_change_nothing(
-      id,
-      old @households[id],
-      @households[id],
+      other,
+      was,
+      @households[other],
       @charter,
       @charter,
       @workdays,
@@ -611,6 +642,16 @@ pub fn Book.unregister(edit self, id: HouseholdId) {
     if @households[other].details.usual_substitute == some(Worker.holder(id)) {
       @households[other].details.usual_substitute = :named(removed.details.holder)
     }
+  }
+
+  prove every other: HouseholdId {
+    other == id
+      or people.holder_key(other, @households) == people.holder_key(other, old @households)
+  }
+
+  prove not people.is_holders_name(removed.details.holder, @households)
+  prove every name: Text {
+    if people.is_holders_name(name, @households) { people.is_holders_name(name, old @households) }
   }
 }
 
@@ -1003,14 +1044,7 @@ fn Book.usual_mark(self, id: HouseholdId) -> Mark {
   proved require @households.has(id)
   claim people.is_usual(result, id, @households)
 
-  substitute = @households[id].details.usual_substitute else return :came
-
-  // They may have become a holder since they were named.
-  if substitute is :named(name) and @worker_named(name) is :holder(holder) {
-    return :sent(:holder(holder))
-  }
-
-  :sent(substitute)
+  :sent(@households[id].details.usual_substitute else return :came)
 }
 
 pub fn Book.unmark(edit self, date: Date, id: HouseholdId) {

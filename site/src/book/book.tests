@@ -174,6 +174,15 @@ test "a usual substitute who has since become a holder is sent as that holder" {
   expect book.workdays[sunday].marks[1] == :sent(:holder(beto))
 }
 
+test "a saved usual substitute who has a holder's name is read as that holder, and no mark is" {
+  var book = village()
+  book.mark(sunday, 1, :sent(:named("eva paz")), today)
+  var saved = book.draft()
+  saved.households[1].details.usual_substitute = :named("eva paz")
+  usually_send(edit book, 1, "Eva Paz")
+  expect json.try_decode<Book>(json.encode(saved)) == book
+}
+
 test "a holder who's removed stays on as a usual substitute, by their latest name" {
   var book = village()
   for id in [1, 2] { usually_send(edit book, id, "eva paz") }

@@ -43,6 +43,8 @@ pub spec fn knows_usual_substitutes(register: Register) -> Bool {
 }
 
 pub spec fn is_holders_name(name: Str, register: Register) -> Bool {
+  opaque
+
   any id, _ in register { holder_key(id, register) == names.key(name) }
 }
 
@@ -52,6 +54,19 @@ pub spec fn links_usual_substitutes(register: Register) -> Bool {
     if household.details.usual_substitute is some(:named(name)) {
       not is_holders_name(name, register)
     }
+  }
+}
+
+// If the household usually sent someone by a holder's name, it now sends that holder. Nothing else
+// has changed since `before`.
+pub spec fn only_links(after: Household, before: Household, register: Register) -> Bool {
+  if before.details.usual_substitute is some(:named(name)) and is_holders_name(name, register) {
+    after.details.usual_substitute is some(:holder(id))
+      and holder_key(id, register) == names.key(name)
+      and after.details.matches_but_for_substitute(before.details)
+      and after == Household { ..before, details: after.details }
+  } else {
+    identical(after, before)
   }
 }
 
@@ -174,7 +189,8 @@ pub spec fn allows_name(workday: Workday, id: HouseholdId, key: Str, register: R
   }
 }
 
-// The rest of this file checks those rules in one pass, since a large book is checked as it's read.
+// The rest of this file checks and keeps those rules in one pass, since a large book is checked as
+// it's read.
 
 type Keys = Map<HouseholdId, Text>
 
@@ -244,4 +260,98 @@ fn key_of(id: HouseholdId, mark: Mark, keys: Keys) -> Text? {
     :holder(holder) => keys.get(holder)
     :named(name) => names.key(name)
   }
+}
+
+// Makes each usual substitute who has a holder's name that holder.
+pub fn link_usual_substitutes(edit register: Register) {
+  proved require has_distinct_holders(register) and knows_usual_substitutes(register)
+  claim register.keys() == (old register).keys()
+  claim every id, before in old register { only_links(register[id], before, register) }
+  claim every id: HouseholdId { register.has(id) == (old register).has(id) }
+  claim has_distinct_holders(register) and knows_usual_substitutes(register)
+  claim links_usual_substitutes(register)
+  claim has_same_people(register, old register)
+
+  // A new book registers hundreds of holders in a row, and their keys are slow to work out.
+  if not register.any((_, its) => its.details.usual_substitute is some(:named(_))) { return }
+
+  unlinked = copy register
+  keys = holder_keys(unlinked) else panic("the holders are distinct")
+  ids = unlinked.keys()
+  for at, id in ids {
+    invariant register.keys() == ids
+    invariant every done in ids[..at] { only_links(register[done], unlinked[done], unlinked) }
+
+    register[id] = linked(unlinked[id], unlinked, keys)
+  }
+
+  proof linking_keeps_the_holders(unlinked, register)
+  proof holders_decide_who_is_who(unlinked, register)
+  proof linking_keeps_the_rules(unlinked, register)
+}
+
+fn linked(household: Household, register: Register, keys: Keys) -> Household {
+  proved require are_keys_of(keys, register)
+  claim only_links(result, household, register)
+
+  some(:named(name)) = household.details.usual_substitute else return household
+  key = names.key(name)
+  for id, _ in register {
+    if keys[id] == key {
+      return Household {
+        ..household,
+        details: Details { ..household.details, usual_substitute: :holder(id) },
+      }
+    }
+  }
+
+  household
+}
+
+// Any roll counts the same people by either register.
+pub spec fn has_same_people(one: Register, other: Register) -> Bool {
+  every workday: Workday {
+    knows_everyone(workday, one) == knows_everyone(workday, other)
+      and counts_each_person_once(workday, one) == counts_each_person_once(workday, other)
+  }
+}
+
+spec fn has_same_holders(one: Register, other: Register) -> Bool {
+  every id: HouseholdId {
+    one.has(id) == other.has(id) and holder_key(id, one) == holder_key(id, other)
+  }
+}
+
+proof fn linking_keeps_the_holders(before: Register, after: Register) {
+  require after.keys() == before.keys()
+  require every id, was in before { only_links(after[id], was, before) }
+
+  claim has_same_holders(after, before)
+}
+
+proof fn holders_decide_who_is_who(before: Register, after: Register) {
+  require has_same_holders(after, before)
+
+  claim has_same_people(after, before)
+  claim has_distinct_holders(after) == has_distinct_holders(before)
+  claim every name: Text {
+    is_holders_name(name, after) == is_holders_name(name, before)
+  }
+
+  prove every id: HouseholdId {
+    every mark: Mark { counted(id, mark, after) == counted(id, mark, before) }
+  }
+}
+
+proof fn linking_keeps_the_rules(before: Register, after: Register) {
+  require has_same_holders(after, before) and knows_usual_substitutes(before)
+  require every name: Text {
+    is_holders_name(name, after) == is_holders_name(name, before)
+  }
+
+  require every id, was in before { only_links(after[id], was, before) }
+
+  claim every id, was in before { only_links(after[id], was, after) }
+  claim knows_usual_substitutes(after)
+  claim links_usual_substitutes(after)
 }

@@ -78,7 +78,9 @@ pub view HouseholdForm(id: HouseholdId?, details: Details, on.close) {
   fn usual_substitute() -> Worker? {
     if @substitute == @seen_substitute { return @seen.usual_substitute }
     if (names.key(@substitute) else "").is_empty() { return none }
-    desk.book.worker_named(@substitute)
+
+    // The book finds whether that's a holder's name, once the one in this form has been saved.
+    :named(names.tidy(@substitute))
   }
 
   fn refuse(why: Say) { @problem = say(why) }

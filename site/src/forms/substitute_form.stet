@@ -5,6 +5,7 @@ import text_search
 import time { Date }
 import widgets/combobox
 import ../book/household { HouseholdId }
+import ../book/names
 import ../book/workday { Mark }
 import ../desk
 import ../refusals
@@ -32,15 +33,27 @@ pub fn suggestions(holder: Str, typed: Str) -> List<Text> {
   found
 }
 
+fn usual_name(id: HouseholdId) -> Text {
+  desk.book.usual_substitute_name(desk.book.households[id].details) else ""
+}
+
 pub view SubstituteForm(date: Date, id: HouseholdId, shown: Mark?, on.close) {
   // `shown` follows the book, which another tab may change while this is open.
   var seen = copy shown
-  var name = desk.book.usual_substitute_name(desk.book.households[id].details) else ""
+  var seen_usual = usual_name(id)
+  var name = usual_name(id)
   var problem: Text? = none
 
   fn submit() {
     if @name.is_blank() {
       @problem = say(:needs_name)
+      return
+    }
+
+    // If another tab has corrected the usual name, the old one would count as a second person.
+    key = names.key(@name)
+    if key == names.key(@seen_usual) and key != names.key(usual_name(id)) {
+      @problem = refusals.explain(:changed)
       return
     }
 
