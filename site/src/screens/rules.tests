@@ -240,3 +240,36 @@ test "rules with a mistyped age can be withdrawn" {
   tab.click("Withdraw the rules")
   expect_irma_excused_through_today(tab)
 }
+
+fn days_still_owed(tab: BrowserTab) -> Text {
+  tab.click("Households")
+  owed = copy tab.texts(css(".stats dd"))[2]
+  tab.click("Rules")
+  owed
+}
+
+test "Withdraw asks first, and says that December's days a year would go with the price" {
+  set_time_limit(120s)
+  priced = "A day can be paid for with 200 pesos."
+  tab = el_sauz.open("/rules")
+  fill_in(tab, "2027", "12", "65")
+  tab.type("Price of a day, in pesos", "200")
+  tab.click("Adopt the rules")
+  tab.click("Withdraw the rules for 2027")
+  expect tab.texts(css("dialog :is(p, li)")) == [
+    "2027 would go back to these rules:",
+    "Each household owes 4 days a year.",
+    "A holder is excused while in office, and from the age of 65.",
+    "Missing a workday adds 1 day.",
+    "A household isn’t proposed within 14 days of another workday of its own.",
+    "No price is set for a day.",
+  ]
+  tab.click("Cancel")
+  expect days_still_owed(tab) == "23" and tab.is_visible(priced)
+
+  tab.click("Withdraw the rules for 2027")
+  tab.click("Withdraw the rules")
+  expect days_still_owed(tab) == "15" and not tab.is_visible(priced)
+  tab.click("Undo")
+  expect days_still_owed(tab) == "23" and tab.is_visible(priced)
+}
