@@ -1,7 +1,9 @@
-import test_tabs { BrowserTab, css, open_tab, wait }
+import test_tabs { BrowserTab, css, open_blank_tab, open_tab, wait }
+import time { Year }
 import ../book/charter { Age, Amendment, Rules }
 import ../book/fixtures { adopt_rules, correct, day, new_book }
 import ../book/household { Details }
+import ../desk { storage_key }
 import ../el_sauz { rows }
 
 with test_tabs
@@ -272,4 +274,38 @@ test "Withdraw asks first, and says that December's days a year would go with th
   expect days_still_owed(tab) == "15" and not tab.is_visible(priced)
   tab.click("Undo")
   expect days_still_owed(tab) == "23" and tab.is_visible(priced)
+}
+
+test "whichever rules are withdrawn, the question first gives just those that the year then has" {
+  set_time_limit(120s)
+  choices: List<List<Year>> = [[2027, 2028, 2029], [2027, 2029], [2028]]
+  years = choices[each(0..3)]
+  var book = new_book(["Irma"])
+  for year in years {
+    step = year - 2026
+    rules = Rules {
+      days_per_year: step,
+      excused_age: 65 + step,
+      fine: step,
+      rest_days: step,
+      price: step,
+    }
+
+    adopt_rules(edit book, year, rules, day("2027-03-01"))
+  }
+
+  tab = open_blank_tab()
+  for year in years {
+    el_sauz.open_in(tab, book, "/rules")
+    before = tab.stored(:unsent, storage_key)
+    tab.click("Withdraw the rules for {year}")
+    expect tab.stored(:unsent, storage_key) == before
+    promised = tab.texts(css("dialog li"))
+    tab.click("Withdraw the rules")
+    expect tab.stored(:unsent, storage_key) != before
+
+    // The latest rules are listed first.
+    place = years.count(other => other > year) + 1
+    expect promised == tab.texts(css(".era:nth-child({place}) .terms li"))
+  }
 }
