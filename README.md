@@ -65,6 +65,7 @@ These are the smaller rules.
 
 - A year's days fall due on the first of the month, spread evenly from January. What counts is whether the household is a member, and isn't exempt, on that day.
 - Rules for the year under way reach back to January. An earlier year's rules are fixed, but its rolls and the register can be corrected, since that's how a dispute is settled.
+- Withdraw takes away all of the rules that begin in a year, so that those of the year before carry on. It always asks first, and gives in full the rules that the year would go back to.
 - Someone who's away goes on owing. Only office, age and illness stop their days.
 - Days behind and days ahead both carry over in full. Work that's done during an exemption still counts.
 - A holder who has left keeps their debt on their page. They keep their line, with their last day, in the year that they left and in any year whose rolls mark them or in which they settled, and that year's account names them apart from the total if they still owe days. A holder is still a member on their last day. So if an heir takes on the debt, enter the heir from the day after, with those days as days from an older book, and record any payment on the heir's page.

@@ -312,6 +312,7 @@
   "site/src/screens/rules.Say.agreed_on: Agreed on {date, date, long}": "Acordado el {date, date, long}",
   "site/src/screens/rules.Say.due_dates: Days that fall due on the first of each month": "Días que se cargan el primero de cada mes",
   "site/src/screens/rules.Say.first_rules: The rules that the book began with": "Los acuerdos con que empezó el libro",
+  "site/src/screens/rules.Say.goes_back: {year} would go back to these rules:": "En {year} volverían a regir estos acuerdos:",
   "site/src/screens/rules.Say.in_force: In force": "Vigentes",
   "site/src/screens/rules.Say.onward: From {year}": "Desde {year}",
   "site/src/screens/rules.Say.over: Fixed": "Fijos",

@@ -44,7 +44,7 @@ test "the year lasts until midnight in the village, though it has ended in UTC" 
   propose_six_days_for_2027(tab)
   tab.click("Adopt the rules")
   expect quota(tab) == 6
-  tab.click("Withdraw the rules for 2027")
+  el_sauz.withdraw(tab, 2027)
   expect quota(tab) == 4
   tab.click("Undo")
   expect quota(tab) == 6
@@ -67,7 +67,7 @@ test "rules can't be adopted for a year that ended seconds ago" {
 test "rules can't be withdrawn from a year that ended seconds ago" {
   tab = open_before_midnight(20s)
   pass_midnight_unnoticed(tab)
-  tab.click("Withdraw the rules for 2027")
+  el_sauz.withdraw(tab, 2027)
   expect tab.has_text(css(".toast"), year_is_over)
   expect quota(tab) == 12
 }
@@ -114,7 +114,7 @@ test "Undo and Redo change the rules only on the day that they were recorded" {
   (is_withdrawn, button, is_next_day) = (each(false, true), each("Undo", "Redo"), each(false, true))
   tab = open_before("2027-06-01", 20s)
   if is_withdrawn {
-    tab.click("Withdraw the rules for 2027")
+    el_sauz.withdraw(tab, 2027)
   } else {
     propose_six_days_for_2027(tab)
     tab.click("Adopt the rules")
@@ -129,7 +129,7 @@ test "Undo and Redo change the rules only on the day that they were recorded" {
 
 test "any other change can still be undone the next day" {
   tab = open_before("2027-06-01", 20s)
-  tab.click("Withdraw the rules for 2027")
+  el_sauz.withdraw(tab, 2027)
   wait(2m)
   tab.click("The book")
   tab.type("Village’s name", "El Sauzal")

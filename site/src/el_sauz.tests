@@ -102,6 +102,11 @@ pub fn name_usual_substitute(tab: BrowserTab, id: Int, name: Str) {
   tab.click("Save")
 }
 
+pub fn withdraw(tab: BrowserTab, year: Int) {
+  tab.click("Withdraw the rules for {year}")
+  tab.click("Withdraw the rules")
+}
+
 pub fn fill_in_payment(tab: BrowserTab, id: Int, date: Str, days: Str) {
   tab.visit("/households/{id}")
   tab.click("Settle days")

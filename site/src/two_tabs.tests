@@ -154,7 +154,7 @@ fn get_ahead_of(form: Form, edit book: Book) {
       book.reschedule(sunday, seen, sunday, Job { kind: :ditch }, today)
     }
     :rules | :withdrawal =>
-      adopt_rules(edit book, 2027, Rules { ..quota_of(12), excused_age: 60, price: 300 }, today)
+      adopt_rules(edit book, 2027, Rules { ..quota_of(12), price: 300 }, today)
     :substitute | :deletion => book.mark(sunday, 1, :came, today)
     :dispute => book.raise_dispute(1, Dispute { year: 2027, figure: :given, note: "I came twice" })
     :removal => book.replace_period(7, none, period(:office, "2027-02-01", ""))
@@ -164,11 +164,7 @@ fn get_ahead_of(form: Form, edit book: Book) {
 test "no form takes away what another tab recorded, and none is refused for anything else" {
   set_time_limit(120s)
   (form, is_overtaken) = (Form.all[each(0..Form.all.size)], each(true, false))
-
-  // Ana is 60, so that withdrawing this age has someone to name.
-  var book = el_sauz.book()
-  correct(edit book, 1, Details { ..book.households[1].details, born: day("1967-01-01") })
-  adopt_rules(edit book, 2027, Rules { ..quota_of(12), excused_age: 60 }, day("2027-03-01"))
+  var book = el_sauz.with_price()
   tab = el_sauz.open_book(book, form.address)
   tab.click(form.opener)
   if form == :substitute { tab.type("Substitute’s name", "Beto Gil") }

@@ -61,7 +61,7 @@ test "a roll from a fast clock stops a withdrawal, until it's moved to a past da
   sauz.schedule(day("2028-02-06"), Job { kind: :road }, [])
   sauz.mark(day("2028-02-06"), 1, :came, day("2028-02-06"))
   tab = el_sauz.open_book(sauz, "/rules")
-  tab.click("Withdraw the rules for 2027")
+  el_sauz.withdraw(tab, 2027)
   expect tab.has_text(css(".toast"), refusal)
 
   tab.click("Open that roll")
@@ -71,7 +71,7 @@ test "a roll from a fast clock stops a withdrawal, until it's moved to a past da
   expect not is_warned(tab)
   expect tab.texts(css(".roll [aria-pressed=true]")) == ["Came"]
   tab.click("Rules")
-  tab.click("Withdraw the rules for 2027")
+  el_sauz.withdraw(tab, 2027)
   expect tab.texts(css(".era h2")) == ["From 2026"]
 }
 
@@ -133,7 +133,7 @@ fn refusals_of_rules(tab: BrowserTab) -> List<Text> {
   }
 
   tab.visit("/rules")
-  tab.click("Withdraw the rules for 2027")
+  el_sauz.withdraw(tab, 2027)
   told + tab.texts(css(".toast"))
 }
 

@@ -27,6 +27,7 @@ table Say                       | text: Literal? {
   withdraw                      | `Withdraw`
   withdraw_year(year: Text)     | `Withdraw the rules for {year}`
   withdraw_question(year: Text) | `Withdraw the rules for {year}?`
+  goes_back(year: Text)         | `{year} would go back to these rules:`
   withdraw_accept               | `Withdraw the rules`
   due_dates                     | `Days that fall due on the first of each month`
 }
@@ -60,11 +61,6 @@ view EraCard(era: Era) {
 
   live earlier = desk.book.charter.rules_for(era.first_year - 1)
 
-  fn ask_to_withdraw() {
-    elders = desk.book.elders_left_out_by(era.first_year, @earlier, desk.today)
-    if elders.is_empty() { withdraw(era.rules) } else { @asked = era.rules }
-  }
-
   fn withdraw(seen: Rules) {
     @asked = none
     desk.withdraw(era.first_year, seen) catch refusal {
@@ -94,7 +90,7 @@ view EraCard(era: Era) {
           <button
             class="small"
             aria-label={say(:withdraw_year("{era.first_year}"))}
-            on.click={ask_to_withdraw()}
+            on.click={@asked = era.rules}
           >
             {say(:withdraw)}
           </button>
@@ -106,6 +102,8 @@ view EraCard(era: Era) {
               on.accept={withdraw(seen)}
               on.close={@asked = none}
             >
+              <p>{say(:goes_back("{era.first_year}"))}</p>
+              <Terms agreed={@earlier}/>
               <KeptDays year={era.first_year} rules={@earlier}/>
             </FormDialog>
           }
@@ -113,12 +111,16 @@ view EraCard(era: Era) {
       </div>
     </div>
     <div class="stack">
-      <ul class="terms">
-        for sentence in rules.sentences(era.rules) { <li>{sentence}</li> }
-      </ul>
+      <Terms agreed={era.rules}/>
       <DueDates agreed={era.rules}/>
     </div>
   </li>
+}
+
+view Terms(agreed: Rules) {
+  <ul class="terms">
+    for sentence in rules.sentences(agreed) { <li>{sentence}</li> }
+  </ul>
 }
 
 view DueDates(agreed: Rules) {

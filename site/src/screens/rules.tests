@@ -96,7 +96,7 @@ test "rules for next year change nothing yet, and can be withdrawn" {
   expect standings(tab, 2027) == this_year
 
   tab.visit("/rules")
-  tab.click("Withdraw the rules for 2028")
+  el_sauz.withdraw(tab, 2028)
   expect tab.texts(css(".era h2")) == ["From 2027", "2026"]
 }
 
