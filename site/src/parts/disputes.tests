@@ -1,6 +1,7 @@
 import test_tabs { BrowserTab, css }
 import ../book/book { Book }
-import ../book/fixtures { day }
+import ../book/fixtures { correct, day }
+import ../book/household { Details }
 import ../el_sauz
 
 with test_tabs
@@ -134,4 +135,12 @@ test "a forgiveness is behind a beginning and an ending, but not the days owed o
   expect dates(dispute_in(book, year, "Diego Luna", figure))
       .has("December 13, 2026: was forgiven 1 day. “Fine lifted”")
     == is_listed
+}
+
+test "a holder who's marked as having missed after their last day isn't read out as excused" {
+  var book = el_sauz.book()
+  correct(edit book, 4, Details { ..book.households[4].details, left: day("2027-02-20") })
+  book.mark(day("2027-02-28"), 4, :missed, day("2027-03-01"))
+  expect dates(dispute_in(book, 2027, "Diego Luna", "Gave no days"))
+    == ["February 28, 2027: missed the workday. Road, Agua Fría."]
 }

@@ -1,4 +1,4 @@
-import test_tabs { BrowserTab, css }
+import test_tabs { BrowserTab, becomes_true, css }
 import ../book/charter { Amendment, Rules }
 import ../book/fixtures { adopt_rules, correct, day, period, quota_of }
 import ../book/household { Details }
@@ -164,4 +164,37 @@ test "one who pays part of a debt after leaving isn't said to have left with the
   expect read_aloud(tab, 2027)[0].contains(
     "2 days were paid for, with 400 pesos. 4 households are behind, by 15 days in all. Apart from that, Ana Ruiz has left and is still 3 days behind."
   )
+}
+
+test "a holder who's away and excused isn't read out as not excused" {
+  set_time_limit(120s)
+  var book = el_sauz.with_price()
+  for id in [2, 3] {
+    book.replace_period(id, none, period(:away, "2027-01-15", ""))
+  }
+
+  book.replace_period(4, none, period(:away, "2027-01-15", "2027-02-20"))
+  book.replace_period(4, none, period(:illness, "2027-02-01", "2027-02-10"))
+  tab = el_sauz.open_book(book, "/")
+  expect read_aloud(tab, 2027)[2..6] == [
+    "Bruno Díaz began 1 day behind, owed no days, gave none, and ended 1 day behind. Excused for age. Away since January 15, 2027.",
+    "Carmen Paz began up to date, owed no days, gave 1, and ended 1 day ahead. Excused as Tesorera since April 1, 2026. Away since January 15, 2027.",
+    "Diego Luna began 4 days behind, owed 2 days, gave none, and ended 6 days behind. Away from January 15, 2027 to February 20, 2027. Excused for illness from February 1, 2027 to February 10, 2027.",
+    "Elena Soto began 2 days behind, owed 3 days, gave none, and ended 5 days behind. Away, but not excused, since January 15, 2027.",
+  ]
+
+  tab.click("Español")
+  expect becomes_true(10s, () => {
+    tab.has_text(css(".lines"), "Con exención por edad. Ausente desde el 15 de enero de 2027.")
+  })
+}
+
+test "an age that was lowered after a holder left isn't read out as excusing them" {
+  var book = el_sauz.book()
+  today = day("2027-03-01")
+  correct(edit book, 6, Details { ..book.households[6].details, born: day("1964-01-10") })
+  adopt_rules(edit book, 2027, Rules { ..quota_of(12), excused_age: 60, price: 200 }, today)
+  book.record_settlement(6, today, 1, :payment(200, ""), today)
+  expect read_aloud(el_sauz.open_book(book, "/"), 2027)[6]
+    .ends_with("ended up to date. Left on May 31, 2026.")
 }
