@@ -140,6 +140,11 @@ pub fn roll_entry(
 ) -> Entry {
   claim result.date == date and is_for_mark(result, mark, id, household, rules)
 
+  // Nobody is said to have been excused unless they were marked so, or were an exempt member.
+  claim if result.event == :pardoned {
+    mark == :pardoned or (is_member(household, date) and is_exempt(household, date, rules))
+  }
+
   if mark.worker(id) is some(worker) { return Entry { date, event: :worked(worker), given: 1 } }
   can_be_fined = household.is_member_on(date) and household.exemption_on(date, rules) is none
   if mark == :missed and can_be_fined {
