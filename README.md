@@ -37,6 +37,7 @@ The proofs are about the book and the figures that are worked out from it. These
 |-|-|-|
 | A substitute's day is credited to exactly one household. | No roll credits two households with work under one name, even after the register is corrected. A household's days given are exactly the rolls on which it came or sent someone. | |
 | No obligation builds up during an exemption. | Nothing falls due and no fine is charged on a day of exemption. A change of rules never takes back a day on which a member was excused, up to today. It keeps such days by the exemptions for age that are described below, and changes nothing else in the register. | Which reason is given for an exemption. |
+| What the account says of who was excused is true. | A date is given as excused only for a member who was exempt on it, or for someone who was marked Excused. The check for an exemption between two dates finds one just if there is one. | Which days of an absence that check is given, and which sentences follow a household's figures. |
 | A new rule never changes earlier years. | Recording or withdrawing rules changes no standing in an earlier year, and the page reads the clock afresh to do either. Both are refused while a marked roll or a settlement is dated after today. So even with a wrong clock, a year's rules are fixed once a later year has one of those. No other change touches the rules. | |
 | Among the households available, those furthest behind are proposed first. | The proposed crew has only available households, each once, furthest behind first, with ties broken as below. It's as large as was asked, if there are enough. Nobody who's available and further behind is left out. The dates for which each is already called are all found. | The reason that's given for someone who isn't available, and the first guess at a job's date and size. |
 | The figures follow the assembly's rules. | Each year's figures are the sums of what happened on its dates, under that year's rules. A member all year, with no exemption, owes exactly the year's days, plus fines for missed workdays. Each household that was a member, was marked or settled has one line in the year, and the village's days given add up those lines. The dates behind disputed days owed, given or settled add up to that figure, and the days that a holder stood in for others are all found. | Which months the days fall in, and the running standing on a household's page. |
@@ -67,6 +68,8 @@ These are the smaller rules.
 - Rules for the year under way reach back to January. An earlier year's rules are fixed, but its rolls and the register can be corrected, since that's how a dispute is settled.
 - Withdraw takes away all of the rules that begin in a year, so that those of the year before carry on. It always asks first, and gives in full the rules that the year would go back to.
 - Someone who's away goes on owing. Only office, age and illness stop their days.
+- A year's account reads out an exemption or an absence only if it touches a day of that year, so far, on which the holder was a member. It says "but not excused" of an absence only if office, age or illness excused them on none of those days of it. Being excused from one workday doesn't count for that.
+- Someone who's marked Missed when they aren't a member is read out as having missed, with no fine. An exempt member who's marked Missed is read out as excused.
 - Days behind and days ahead both carry over in full. Work that's done during an exemption still counts.
 - A holder who has left keeps their debt on their page. They keep their line, with their last day, in the year that they left and in any year whose rolls mark them or in which they settled, and that year's account names them apart from the total if they still owe days. A holder is still a member on their last day. So if an heir takes on the debt, enter the heir from the day after, with those days as days from an older book, and record any payment on the heir's page.
 - Age excuses a holder from their birthday. A birthday on February 29 falls on March 1 in other years. The account gives the date in the year of that birthday, once it has come.

@@ -360,7 +360,8 @@
   "site/src/wording/account.Say.all_paid: {days, plural, one {# day was} other {# days were}} paid for, with {pesos, plural, one {# peso} other {# pesos}}.": "{days, plural, one {Se pagó # día} other {Se pagaron # días}}, con {pesos, plural, one {# peso} other {# pesos}}.",
   "site/src/wording/account.Say.apart: Apart from that, {holders}.": "Aparte de eso, {holders}.",
   "site/src/wording/account.Say.arrears: {households, plural, one {# household is} other {# households are}} behind, by {days, plural, one {# day} other {# days}} in all.": "{households, plural, one {# hogar debe} other {# hogares deben}} {days, plural, one {# día} other {# días}} en total.",
-  "site/src/wording/account.Say.away: Away, but not excused, {dates}.": "Ausente, sin exención, {dates}.",
+  "site/src/wording/account.Say.away: Away {dates}.": "Ausente {dates}.",
+  "site/src/wording/account.Say.away_unexcused: Away, but not excused, {dates}.": "Ausente, sin exención, {dates}.",
   "site/src/wording/account.Say.began: began {standing}": "empezó {standing}",
   "site/src/wording/account.Say.behind: {days, plural, one {# day} other {# days}} behind": "debiendo {days, plural, one {# día} other {# días}}",
   "site/src/wording/account.Say.between: from {from, date, long} to {until, date, long}": "del {from, date, long} al {until, date, long}",

@@ -26,6 +26,19 @@ pub data Period is Json { reason: Reason, note: Text = "", from: Date, until: Da
 
 pub fn Period.covers(self, date: Date) -> Bool { @from <= date <= (@until else date) }
 
+// The first and last of its days that fall from `first` through `last`, if any does.
+pub fn Period.part_within(self, first: Date, last: Date) -> (Date, Date)? {
+  claim every date: Date {
+    (result is some((from, until)) and from <= date <= until)
+      == (first <= date <= last and @covers(date))
+  }
+
+  claim if result is some((from, until)) { from <= until }
+
+  (from, until) = (max(@from, first), min(@until else last, last))
+  if from <= until { (from, until) } else { none }
+}
+
 // What the register says of a household. It's a member on the days that it joins and leaves.
 pub data Details is Json {
   holder: Text,
@@ -182,6 +195,16 @@ pub fn Household.exemption_on(self, date: Date, rules: Rules) -> Reason? {
 
   if @is_elder_on(date, rules) { return :age }
   @periods.first_where(period => period.reason.is_exemption and period.covers(date))?.reason
+}
+
+// Whether the household is excused on any day from `first` through `last`, in the year of `rules`.
+pub fn Household.is_exempt_within(self, first: Date, last: Date, rules: Rules) -> Bool {
+  require first <= last
+  claim result == any date: Date { first <= date <= last and is_exempt(self, date, rules) }
+
+  @is_elder_on(last, rules) or @periods.any(period => {
+    period.reason.is_exemption and period.part_within(first, last) is not none
+  })
 }
 
 pub fn Household.is_away_on(self, date: Date) -> Bool {

@@ -146,8 +146,8 @@ pub fn roll_entry(
   }
 
   if mark.worker(id) is some(worker) { return Entry { date, event: :worked(worker), given: 1 } }
-  can_be_fined = household.is_member_on(date) and household.exemption_on(date, rules) is none
-  if mark == :missed and can_be_fined {
+  if mark == :missed and not household.is_member_on(date) { return Entry { date, event: :missed } }
+  if mark == :missed and household.exemption_on(date, rules) is none {
     Entry { date, event: :missed, owed: rules.fine }
   } else {
     Entry { date, event: :pardoned }
@@ -372,6 +372,7 @@ pub spec fn is_for_mark(
     :came => Entry { date, event: :worked(:holder(id)), given: 1 }
     :sent(worker) => Entry { date, event: :worked(worker), given: 1 }
     :missed if is_liable(household, date, rules) => Entry { date, event: :missed, owed: rules.fine }
+    :missed if not is_member(household, date) => Entry { date, event: :missed }
     :missed | :pardoned => Entry { date, event: :pardoned }
   }
 }

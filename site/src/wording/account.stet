@@ -38,7 +38,8 @@ table Say                                    | text: Literal? {
   named_office(office: Text, dates: Text)    | `Excused as {office} {dates}.`
   age(dates: Text)                           | `Excused for age {dates}.`
   illness(dates: Text)                       | `Excused for illness {dates}.`
-  away(dates: Text)                          | `Away, but not excused, {dates}.`
+  away(dates: Text)                          | `Away {dates}.`
+  away_unexcused(dates: Text)                | `Away, but not excused, {dates}.`
   between(from: Date, until: Date)           | `from {from, date, long} to {until, date, long}`
   since(from: Date)                          | `since {from, date, long}`
 }
@@ -122,24 +123,25 @@ fn circumstances(book: Book, member: Household, through: Date) -> List<Text> {
     sentences.push(say(:joined(member.details.joined)))
   }
 
+  // Only a member is excused or away.
+  first_day = max(member.details.joined, new_year)
   last_day = min(member.details.left else through, through)
   rules = book.charter.rules_for(through.year)
-  if member.is_elder_on(last_day, rules) {
+  if first_day <= last_day and member.is_elder_on(last_day, rules) {
     birthday = member.excusing_birthday(through.year, rules)
     sentences.push(if birthday is some(date) { say(:elder_from(date)) } else { say(:elder) })
   }
 
   for period in member.periods {
-    if period.from <= last_day and (period.until else through) >= new_year {
-      sentences.push(describe(period))
-    }
+    (from, until) = period.part_within(first_day, last_day) else continue
+    sentences.push(describe(period, member.is_exempt_within(from, until, rules)))
   }
 
   if member.details.left is some(left) and left <= through { sentences.push(say(:left(left))) }
   sentences
 }
 
-fn describe(period: Period) -> Text {
+fn describe(period: Period, was_excused: Bool) -> Text {
   dates = if period.until is some(until) {
     say(:between(period.from, until))
   } else {
@@ -151,6 +153,7 @@ fn describe(period: Period) -> Text {
     :office => say(:named_office(period.note, dates))
     :age => say(:age(dates))
     :illness => say(:illness(dates))
-    :away => say(:away(dates))
+    :away if was_excused => say(:away(dates))
+    :away => say(:away_unexcused(dates))
   }
 }
