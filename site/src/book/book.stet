@@ -4,7 +4,8 @@ import json { Json }
 import time { Date, Year }
 import ./charter { Amendment, Charter, CharterRefusal, Rules }
 import ./household {
-  Details, Dispute, Household, HouseholdId, Period, Reason, are_apart, is_left_out,
+  Details, Dispute, Household, HouseholdId, Period, Reason, a_new_dispute_is_distinct, are_apart,
+  is_left_out,
 }
 import ./ledger { Entry, Statement }
 import ./names
@@ -695,7 +696,17 @@ pub fn Book.raise_dispute(edit self, id: HouseholdId, dispute: Dispute) {
   claim @keeps_households_of(old self, id)
 
   @settle_dispute(id, dispute)
+  spec before = @households
+  prove every other in before[id].disputes { are_apart(other, dispute) }
   @households[id].disputes.push(dispute)
+  proof a_new_dispute_is_distinct(before[id], @households[id], dispute)
+  prove every other: HouseholdId {
+    people.holder_key(other, @households) == people.holder_key(other, before)
+  }
+
+  prove every name: Text {
+    people.is_holders_name(name, @households) == people.is_holders_name(name, before)
+  }
 }
 
 pub fn Book.settle_dispute(edit self, id: HouseholdId, dispute: Dispute) {

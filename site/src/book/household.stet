@@ -99,6 +99,13 @@ pub fn Household.has_distinct_disputes(self) -> Bool {
   }
 }
 
+pub proof fn a_new_dispute_is_distinct(before: Household, after: Household, dispute: Dispute) {
+  require before.has_distinct_disputes() and after.disputes == before.disputes + [dispute]
+  require every other in before.disputes { are_apart(other, dispute) }
+
+  claim after.has_distinct_disputes()
+}
+
 // The dispute over the same figure of the same year.
 pub fn Household.dispute_like(self, dispute: Dispute) -> Dispute? {
   @disputes.first_where(other => (other.year, other.figure) == (dispute.year, dispute.figure))
