@@ -1020,6 +1020,7 @@ pub fn Book.mark_rest_as_came(edit self, date: Date, today: Date) {
   // Substitutes go first, so that a holder who's sent isn't taken to have come for themselves.
   var awaited = (@workdays.get(date) else fail Refusal.gone).awaited()
   awaited.sort_by(id => @households[id].details.usual_substitute is none)
+  prove every id in was.called { was.marks.has(id) or awaited.has(id) }
   for at, id in awaited {
     invariant identical(@charter, old @charter) and identical(@households, old @households)
     invariant date <= today or identical(@workdays, old @workdays)
@@ -1038,6 +1039,9 @@ pub fn Book.mark_rest_as_came(edit self, date: Date, today: Date) {
       people.stays_accounted_for(before, @workdays[date], id, done, @households)
     }
   }
+
+  prove every id in awaited { people.is_accounted_for(@workdays[date], id, @households) }
+  prove every id, _ in was.marks { people.is_accounted_for(@workdays[date], id, @households) }
 }
 
 fn Book.mark_unless_counted(edit self, date: Date, id: HouseholdId, today: Date) {
