@@ -28,7 +28,7 @@ Put site/dist at the top of a site, on a host that answers unknown paths with in
 
 The proofs are about the book and the figures that are worked out from it. These gaps apply to every rule below.
 
-- **The page is only tested.** That covers what it shows and prints, in both languages, that each button and form asks for the right change, and saving and Undo.
+- **The page is only tested.** That covers what it shows and prints, in both languages, that each button and form asks for the right change, that a double tap asks once and Withdraw asks first, and saving and Undo.
 - **A person is known only by their name as it's now written.** Which spellings count as one name, or as blank, is only tested. Case, accents, extra spaces and invisible characters are ignored. A nickname counts as another person, and so does a holder's former name if it's typed or is already on a roll.
 - **"Today" and "an earlier year" go by the device's clock,** which may be wrong. That its time zone is followed is only tested.
 - **Undo, opening a copy and starting a new book replace the whole book,** rules included, so the proofs about changes don't cover them. On the day that a rule is recorded, Undo can take it back, along with any exemption that it gave.
@@ -60,7 +60,7 @@ The proofs are about the book and the figures that are worked out from it. These
 
 That check is proved to let through no such book, and to pass every book that the page can now make. Writing and reading the file, and mending it, are only tested.
 
-The proofs are in site/src/book/, and don't rule out a crash or a hang. The one about reading the clock is in app.stet, and relies on Stet's page runtime. The page's tests read back figures that were worked out by hand. Other tests compare the standings and settlements with a tally that's kept day by day, and try people's names in many spellings. Opening without a network, and printing on several sheets, were tried by hand. No native speaker has checked the Spanish. REVIEWS.md has the bugs that a review has found.
+The proofs are in site/src/book/, and don't rule out a crash or a hang. The one about reading the clock is in app.stet, and relies on Stet's page runtime. The page's tests read back figures that were worked out by hand. Other tests compare the standings and settlements with a tally that's kept day by day, check who the account calls excused in the same way, and try people's names in many spellings. Double taps are tried on Chromium's emulated touch screen, and not on a real phone. Opening without a network, and printing on several sheets, were tried by hand. No native speaker has checked the Spanish. REVIEWS.md has the bugs that a review has found.
 
 These are the smaller rules.
 
@@ -81,7 +81,7 @@ These are the smaller rules.
 - A figure has one dispute at a time in each year, so a second takes the place of the first.
 - No two holders have the same name. A household that's on any roll, or has a settlement, can be given a last day, but can't be removed.
 - A corrected name is refused if it shows that one person worked for two households, and the page names the roll to put right first.
-- A form or a question that was left open is refused if another tab has changed what it would replace or remove: the household, period, job, workday, mark or dispute, or the rules in force for the chosen year. Any other change from that tab is kept, and doesn't stop it.
+- A form or a question that was left open is refused if another tab has changed what it would replace or remove: the household, period, job, workday, mark or dispute, or the rules in force for the chosen year. That tab's other changes are kept. Opening a copy or starting a new book replaces the whole book as it then stands, and one Undo brings it back.
 - Two taps on one spot within half a second count as one, on a bin, on a mark, and wherever the first puts another control under the finger. So does a double click. Quick presses on Undo and Redo all count, since that's how they're used.
 - Undo goes back 50 changes. It's forgotten at a reload, at the new year, when another tab changes the book, and at the end of a day on which the rules were changed.
 

@@ -1,5 +1,7 @@
 # Reviews
 
+Of the bugs below, 1, 3, 6, 7, 8 and 10 have since been fixed, and 2, 4, 5 and 9 are open. Of the questions, the owner has had a usual substitute follow their name and Withdraw ask first, and has left the page as it is on the rest.
+
 ## January 9, 2027, at 31cbc10
 
 I read the code and the Spanish, and drove the built page in Chromium. I tried usual substitutes against other marks, absences and new names, two tabs, double clicks, Undo after replacing the book, full storage, a restart, no network, damaged copies, odd names and numbers, a slow clock, a phone and printing. With 300 households and 15 years, each step took under a second, and a crew for the year 9027 took four. No standing or total was added up wrongly, and no claim failed.
