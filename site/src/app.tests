@@ -1,18 +1,24 @@
 import test_tabs { becomes_true, css }
 import ./book/fixtures { correct, day, holder }
-import ./el_sauz
+import ./el_sauz { the_roll, today }
 
 with test_tabs
 
 const screens: List<Text> = [
-  "/", "/households/4", "/crew", "/workdays", "/workdays/2027-02-28", "/account", "/rules", "/book",
+  "/",
+  "/households/4",
+  "/crew",
+  "/workdays",
+  the_roll,
+  "/account",
+  "/rules",
+  "/book",
 ]
 
 test "every screen fits a phone and a tablet, even with a very long name" {
   set_time_limit(120s)
   var book = el_sauz.with_price()
   if each(false, true) {
-    today = day("2027-03-01")
     book.record_settlement(4, today, 2, :payment(200, "0123456789".repeat(8)), today)
   }
 

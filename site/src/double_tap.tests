@@ -4,7 +4,7 @@ import ./book/book { Book }
 import ./book/fixtures { day, period }
 import ./book/household { Dispute }
 import ./desk { storage_key }
-import ./el_sauz
+import ./el_sauz { last_sunday, the_roll, today }
 
 with test_tabs
 
@@ -42,7 +42,7 @@ fn standing(tab: BrowserTab) -> Text { tab.texts(css(".today .standing-text")).j
 fn with_payments(payments: [(Str, Int)]) -> Book {
   var sauz = el_sauz.with_price()
   for (date, days) in payments {
-    sauz.record_settlement(1, day(date), days, :payment(200, ""), day("2027-03-01"))
+    sauz.record_settlement(1, day(date), days, :payment(200, ""), today)
   }
 
   sauz
@@ -86,7 +86,7 @@ test "a double tap on an illness leaves the office that's listed below it" {
 fn crowded_book() -> Book {
   var sauz = with_payments([("2027-02-20", 3)])
   for _ in 0..2 {
-    sauz.record_settlement(1, day("2026-12-13"), 1, :forgiveness("Ill"), day("2027-03-01"))
+    sauz.record_settlement(1, day("2026-12-13"), 1, :forgiveness("Ill"), today)
   }
 
   for month in ["02", "03", "05"] {
@@ -97,7 +97,7 @@ fn crowded_book() -> Book {
     sauz.raise_dispute(id, Dispute { year: 2027, figure: :settled })
   }
 
-  sauz.mark(day("2027-02-28"), 1, :missed, day("2027-03-01"))
+  sauz.mark(last_sunday, 1, :missed, today)
   sauz
 }
 
@@ -112,8 +112,8 @@ const removers: List<(Text, Text)> = [
   ("/account", ".dispute:nth-of-type(1) button"),
   ("/account", ".dispute:nth-of-type(3) button"),
   ("/workdays/2027-01-10", ".roll li:first-child .choice-came"),
-  ("/workdays/2027-02-28", ".roll li:first-child .choice-came"),
-  ("/workdays/2027-02-28", "main > header .ghost"),
+  (the_roll, ".roll li:first-child .choice-came"),
+  (the_roll, "main > header .ghost"),
   ("/rules", ".era:first-child button"),
 ]
 

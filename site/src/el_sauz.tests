@@ -18,6 +18,12 @@ import ./book/household { Details, HouseholdId, Period }
 import ./book/workday { Job, Mark }
 import ./desk { Saved, storage_key }
 
+pub const today = day("2027-03-01")
+
+// Ana and Diego are called for this day, and haven't been marked.
+pub const last_sunday = day("2027-02-28")
+pub const the_roll = "/workdays/2027-02-28"
+
 pub fn book() -> Book {
   var sauz = Book("El Sauz", Charter(2026, quota_of(4)))
   adopt_rules(edit sauz, 2027, quota_of(12), day("2026-12-13"))
@@ -52,21 +58,21 @@ pub fn book() -> Book {
   hold(edit sauz, "2027-01-10", Job { kind: :firebreak, place: "Loma Larga" }, [
     (1, :came), (3, :came),
   ])
-  sauz.schedule(day("2027-02-28"), Job { kind: :road, place: "Agua Fría" }, [1, 4])
+  sauz.schedule(last_sunday, Job { kind: :road, place: "Agua Fría" }, [1, 4])
   sauz
 }
 
 // El Sauz, with its rules for 2027 recorded again at 200 pesos a day.
 pub fn with_price() -> Book {
   var sauz = book()
-  adopt_rules(edit sauz, 2027, Rules { ..quota_of(12), price: 200 }, day("2027-03-01"))
+  adopt_rules(edit sauz, 2027, Rules { ..quota_of(12), price: 200 }, today)
   sauz
 }
 
 // The same, after Elena has paid for four days.
 pub fn with_payment() -> Book {
   var sauz = with_price()
-  sauz.record_settlement(5, day("2027-02-15"), 4, :payment(200, "Receipt 31"), day("2027-03-01"))
+  sauz.record_settlement(5, day("2027-02-15"), 4, :payment(200, "Receipt 31"), today)
   sauz
 }
 

@@ -6,7 +6,7 @@ import ./book/fixtures { adopt_rules, correct, day, period, quota_of }
 import ./book/household { Details, Dispute }
 import ./book/workday { Job }
 import ./desk { storage_key }
-import ./el_sauz
+import ./el_sauz { last_sunday, the_roll, today }
 
 with test_tabs
 
@@ -128,21 +128,20 @@ test "a rules form that was left open is accepted after a payment, or a later ye
 }
 
 // Every form or question that replaces or removes a part of the book.
-table Form   | address: Str           | opener: Str                   | accept: Str {
-  household  | "/households/1"        | "Edit"                        | "Save"
-  period     | "/households/3"        | edit_office                   | "Save"
-  workday    | "/workdays/2027-02-28" | "Edit"                        | "Save"
-  rules      | "/rules"               | "Record new rules"            | "Adopt the rules"
-  withdrawal | "/rules"               | "Withdraw the rules for 2027" | "Withdraw the rules"
-  substitute | "/workdays/2027-02-28" | "Substitute: Ana Ruiz"        | "Credit the day"
-  dispute    | "/account"             | "Dispute: Ana Ruiz"           | "Add its dates to the account"
-  deletion   | "/workdays/2027-02-28" | "Delete"                      | "Delete the workday"
-  removal    | "/households/7"        | "Remove"                      | "Remove the household"
+table Form   | address: Str    | opener: Str                   | accept: Str {
+  household  | "/households/1" | "Edit"                        | "Save"
+  period     | "/households/3" | edit_office                   | "Save"
+  workday    | the_roll        | "Edit"                        | "Save"
+  rules      | "/rules"        | "Record new rules"            | "Adopt the rules"
+  withdrawal | "/rules"        | "Withdraw the rules for 2027" | "Withdraw the rules"
+  substitute | the_roll        | "Substitute: Ana Ruiz"        | "Credit the day"
+  dispute    | "/account"      | "Dispute: Ana Ruiz"           | "Add its dates to the account"
+  deletion   | the_roll        | "Delete"                      | "Delete the workday"
+  removal    | "/households/7" | "Remove"                      | "Remove the household"
 }
 
 // Records something that the form would take away.
 fn get_ahead_of(form: Form, edit book: Book) {
-  (today, sunday) = (day("2027-03-01"), day("2027-02-28"))
   match form {
     :household => correct(edit book, 1, Details { ..book.households[1].details, barrio: "El Río" })
     :period => {
@@ -150,12 +149,12 @@ fn get_ahead_of(form: Form, edit book: Book) {
       book.replace_period(3, office, period(:office, "2026-04-01", "2026-12-31"))
     }
     :workday => {
-      seen = copy book.workdays[sunday].job
-      book.reschedule(sunday, seen, sunday, Job { kind: :ditch }, today)
+      seen = copy book.workdays[last_sunday].job
+      book.reschedule(last_sunday, seen, last_sunday, Job { kind: :ditch }, today)
     }
     :rules | :withdrawal =>
       adopt_rules(edit book, 2027, Rules { ..quota_of(12), price: 300 }, today)
-    :substitute | :deletion => book.mark(sunday, 1, :came, today)
+    :substitute | :deletion => book.mark(last_sunday, 1, :came, today)
     :dispute => book.raise_dispute(1, Dispute { year: 2027, figure: :given, note: "I came twice" })
     :removal => book.replace_period(7, none, period(:office, "2027-02-01", ""))
   }
@@ -169,7 +168,7 @@ test "no form takes away what another tab recorded, and none is refused for anyt
   tab.click(form.opener)
   if form == :substitute { tab.type("Substitute’s name", "Beto Gil") }
 
-  book.mark(day("2027-01-10"), 4, :came, day("2027-03-01"))
+  book.mark(day("2027-01-10"), 4, :came, today)
   if is_overtaken { get_ahead_of(form, edit book) }
   el_sauz.save(tab, book)
   before = tab.stored(:unsent, storage_key)

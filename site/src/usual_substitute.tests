@@ -5,11 +5,10 @@ import ./book/fixtures { day, usually_send }
 import ./book/household { Details }
 import ./book/names
 import ./desk { Saved, storage_key }
-import ./el_sauz { name_usual_substitute }
+import ./el_sauz { name_usual_substitute, the_roll }
 
 with test_tabs
 
-const the_roll = "/workdays/2027-02-28"
 const the_rest = "The rest of the crew came"
 const field = "Usual substitute, if any"
 

@@ -2,7 +2,7 @@ import test_tabs { BrowserTab, css }
 import ../book/book { Book }
 import ../book/fixtures { correct, day }
 import ../book/household { Details }
-import ../el_sauz
+import ../el_sauz { last_sunday, today }
 
 with test_tabs
 
@@ -107,7 +107,7 @@ test "the same figure can be disputed in two years, and resolved in one" {
 
 test "the days settled are traced to each payment and forgiveness, and to nothing else" {
   var book = el_sauz.with_payment()
-  book.record_settlement(5, day("2027-03-01"), 1, :forgiveness("Hardship"), day("2027-03-01"))
+  book.record_settlement(5, today, 1, :forgiveness("Hardship"), today)
   expect dates(dispute_in(book, 2027, "Elena Soto", "Settled 5 days")) == [
     "February 15, 2027: paid 800 pesos for 4 days. “Receipt 31”",
     "March 1, 2027: was forgiven 1 day. “Hardship”",
@@ -125,7 +125,7 @@ test "a dispute of days settled is closed by Resolved" {
 
 test "a forgiveness is behind a beginning and an ending, but not the days owed or given" {
   var book = el_sauz.book()
-  book.record_settlement(4, day("2026-12-13"), 1, :forgiveness("Fine lifted"), day("2027-03-01"))
+  book.record_settlement(4, day("2026-12-13"), 1, :forgiveness("Fine lifted"), today)
   (year, figure, is_listed) = each(
     (2027, "Began the year 3 days behind", true),
     (2026, "Ended 3 days behind", true),
@@ -140,7 +140,7 @@ test "a forgiveness is behind a beginning and an ending, but not the days owed o
 test "a holder who's marked as having missed after their last day isn't read out as excused" {
   var book = el_sauz.book()
   correct(edit book, 4, Details { ..book.households[4].details, left: day("2027-02-20") })
-  book.mark(day("2027-02-28"), 4, :missed, day("2027-03-01"))
+  book.mark(last_sunday, 4, :missed, today)
   expect dates(dispute_in(book, 2027, "Diego Luna", "Gave no days"))
     == ["February 28, 2027: missed the workday. Road, Agua Fría."]
 }

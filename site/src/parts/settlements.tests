@@ -1,7 +1,7 @@
 import test_tabs { BrowserTab, css, open_tab }
 import ../book/fixtures { correct, day }
 import ../book/household { Details }
-import ../el_sauz { fill_in_payment, forgive, pay, rows }
+import ../el_sauz { fill_in_payment, forgive, pay, rows, today }
 
 with test_tabs
 
@@ -150,8 +150,8 @@ test "a payment that a correction makes too large counts in full, and is pointed
 
 test "so is a forgiveness, in its own year, though the household is behind again by now" {
   var book = el_sauz.book()
-  book.record_settlement(4, day("2026-09-06"), 3, :forgiveness("Ill"), day("2027-03-01"))
-  book.mark(day("2026-02-08"), 4, :pardoned, day("2027-03-01"))
+  book.record_settlement(4, day("2026-09-06"), 3, :forgiveness("Ill"), today)
+  book.mark(day("2026-02-08"), 4, :pardoned, today)
   tab = el_sauz.open_book(book, "/households/4")
   told = "The forgiveness of September 6, 2026 is more than was owed, and left the household 1 day ahead that day. That’s for the assembly to decide."
   expect standing(tab) == "3 days behind"
@@ -162,7 +162,7 @@ test "so is a forgiveness, in its own year, though the household is behind again
 
 test "a settlement keeps its year when the household is found to have joined later" {
   var book = el_sauz.book()
-  book.record_settlement(5, day("2026-12-13"), 2, :forgiveness("Ill"), day("2027-03-01"))
+  book.record_settlement(5, day("2026-12-13"), 2, :forgiveness("Ill"), today)
   correct(edit book, 5, Details { ..book.households[5].details, joined: day("2027-01-01") })
   tab = el_sauz.open_book(book, "/households/5")
   expect tab.texts(css(".figures"))[0] == "4 days ahead Owed 0, gave 0, settled 2"

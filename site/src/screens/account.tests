@@ -2,7 +2,7 @@ import test_tabs { BrowserTab, becomes_true, css }
 import ../book/charter { Amendment, Rules }
 import ../book/fixtures { adopt_rules, correct, day, period, quota_of }
 import ../book/household { Details }
-import ../el_sauz
+import ../el_sauz { last_sunday, today }
 
 with test_tabs
 
@@ -128,9 +128,8 @@ test "a forgiveness in an earlier year corrects that year, whose account has no 
 
 test "the days owed say how many are fines, counting days and not rolls" {
   var book = el_sauz.book()
-  today = day("2027-03-01")
   adopt_rules(edit book, 2027, Rules { ..quota_of(0), fine: 2 }, today)
-  for id in [3, 4] { book.mark(day("2027-02-28"), id, :missed, today) }
+  for id in [3, 4] { book.mark(last_sunday, id, :missed, today) }
   tab = el_sauz.open_book(book, "/")
   lines = read_aloud(tab, 2027)
   expect lines[3].starts_with("Carmen Paz began up to date, owed no days, gave 1,")
@@ -156,7 +155,7 @@ test "the birthday that excuses a holder is given in its own year, once it has c
 test "one who pays part of a debt after leaving isn't said to have left with the rest" {
   var book = el_sauz.with_price()
   correct(edit book, 1, Details { ..book.households[1].details, left: day("2026-11-30") })
-  book.record_settlement(1, day("2027-02-01"), 2, :payment(200, ""), day("2027-03-01"))
+  book.record_settlement(1, day("2027-02-01"), 2, :payment(200, ""), today)
   tab = el_sauz.open_book(book, "/")
   expect read_aloud(tab, 2026)[0].contains("Ana Ruiz left 6 days behind")
 
@@ -191,7 +190,6 @@ test "a holder who's away and excused isn't read out as not excused" {
 
 test "an age that was lowered after a holder left isn't read out as excusing them" {
   var book = el_sauz.book()
-  today = day("2027-03-01")
   correct(edit book, 6, Details { ..book.households[6].details, born: day("1964-01-10") })
   adopt_rules(edit book, 2027, Rules { ..quota_of(12), excused_age: 60, price: 200 }, today)
   book.record_settlement(6, today, 1, :payment(200, ""), today)

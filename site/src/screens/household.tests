@@ -1,6 +1,5 @@
 import test_tabs { BrowserTab, css }
-import ../book/fixtures { day }
-import ../el_sauz { rows }
+import ../el_sauz { rows, today }
 
 with test_tabs
 
@@ -74,7 +73,7 @@ test "a band shades the months spent away, and leaves those to come blank" {
 
 test "a band has a tag for each settlement, in its year and month" {
   var book = el_sauz.with_payment()
-  book.record_settlement(5, day("2027-03-01"), 1, :forgiveness("Hardship"), day("2027-03-01"))
+  book.record_settlement(5, today, 1, :forgiveness("Hardship"), today)
   tab = el_sauz.open_book(book, "/households/5")
   expect tab.texts(css(".figures"))
     == ["2 days behind Owed 4, gave 0", "Up to date Owed 3, gave 0, settled 5"]

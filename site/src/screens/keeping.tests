@@ -1,7 +1,7 @@
 import json
 import test_tabs { BrowserTab, becomes_true, css, open_tab }
 import ../desk { Saved, storage_key }
-import ../el_sauz { rows }
+import ../el_sauz { rows, the_roll }
 
 with test_tabs
 
@@ -100,7 +100,7 @@ test "a copy carries a usual substitute" {
   phone.click("Ana Ruiz")
   expect phone.has_text(css("hgroup"), "Usually sends Beto Gil")
   expect phone.texts(css(".today")) == ["8 days behind"]
-  phone.visit("/workdays/2027-02-28")
+  phone.visit(the_roll)
   expect phone.texts(css(".roll small")) == ["Called · Usually sends Beto Gil", "Called"]
 }
 
@@ -306,6 +306,6 @@ test "a book from before settlements opens as it was, with no price or usual sub
   tab.visit("/account?year=2026")
   expect tab.has_text(css(".rules"), "No price is set for a day.")
   expect tab.texts(css(".dispute h4")) == ["Diego Luna: Ended 4 days behind"]
-  tab.visit("/workdays/2027-02-28")
+  tab.visit(the_roll)
   expect tab.texts(css(".roll small")) == ["Called", "Called"]
 }

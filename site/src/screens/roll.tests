@@ -1,11 +1,9 @@
 import test_tabs { BrowserTab, css, open_tab }
 import ../book/fixtures { day }
 import ../book/workday { Job }
-import ../el_sauz { rows }
+import ../el_sauz { rows, the_roll }
 
 with test_tabs
-
-const last_sunday = "/workdays/2027-02-28"
 
 fn send(tab: BrowserTab, holder: Str, substitute: Str) {
   tab.click("Substitute: {holder}")
@@ -29,7 +27,7 @@ fn standing_of(tab: BrowserTab, id: Int) -> Text {
 }
 
 test "a roll starts with those who were called, and names those who were excused" {
-  tab = el_sauz.open(last_sunday)
+  tab = el_sauz.open(the_roll)
   expect tab.texts(css(".roll a")) == ["Ana Ruiz", "Diego Luna"]
   expect tab.texts(css(".exempt li")) == ["Bruno Díaz Excused for age", "Carmen Paz In office"]
   expect counts(tab) == "0 0 0 0 2"
@@ -43,7 +41,7 @@ test "a roll starts with those who were called, and names those who were excused
 }
 
 test "coming is credited, missing is fined, and being excused is neither" {
-  tab = el_sauz.open(last_sunday)
+  tab = el_sauz.open(the_roll)
   tab.click("Whole village")
   for button in [
     "Came: Ana Ruiz",
@@ -61,7 +59,7 @@ test "coming is credited, missing is fined, and being excused is neither" {
 }
 
 test "pressing a mark again takes it back" {
-  tab = el_sauz.open(last_sunday)
+  tab = el_sauz.open(the_roll)
   tab.click("Came: Ana Ruiz")
   expect tab.attribute("Came: Ana Ruiz", "aria-pressed") == "true"
   tab.click("Came: Ana Ruiz")
@@ -69,7 +67,7 @@ test "pressing a mark again takes it back" {
 }
 
 test "a holder who stands in is credited to the sender alone" {
-  tab = el_sauz.open(last_sunday)
+  tab = el_sauz.open(the_roll)
   send(tab, "Ana Ruiz", "diego luna")
   expect tab.texts(css(".roll small"))
     == ["Called · Sent Diego Luna", "Called · Worked for Ana Ruiz"]
@@ -81,7 +79,7 @@ test "a holder who stands in is credited to the sender alone" {
 }
 
 test "one substitute can't be entered for two households, under any spelling" {
-  tab = el_sauz.open(last_sunday)
+  tab = el_sauz.open(the_roll)
   send(tab, "Ana Ruiz", "Tomás Gil")
   send(tab, "Diego Luna", " ")
   expect tab.is_visible("Give the substitute’s name.")
@@ -94,7 +92,7 @@ test "one substitute can't be entered for two households, under any spelling" {
 
 test "correcting a holder's name can't credit their day to two households" {
   set_time_limit(120s)
-  tab = el_sauz.open(last_sunday)
+  tab = el_sauz.open(the_roll)
   send(tab, "Ana Ruiz", "Diego Luna Paz")
   tab.click("Came: Diego Luna")
   rename(tab, 4, "Diego Luna Paz")
@@ -102,18 +100,18 @@ test "correcting a holder's name can't credit their day to two households" {
   tab.click("Cancel")
   expect tab.texts(css("h1")) == ["Diego Luna"]
 
-  tab.visit(last_sunday)
+  tab.visit(the_roll)
   tab.click("Came: Diego Luna")
   rename(tab, 4, "Diego Luna Paz")
   expect tab.texts(css("h1")) == ["Diego Luna Paz"]
-  tab.visit(last_sunday)
+  tab.visit(the_roll)
   expect tab.texts(css(".roll small"))
     == ["Called · Sent Diego Luna Paz", "Called · Worked for Ana Ruiz"]
 }
 
 test "one tab can't rename a holder to the substitute that another has just entered" {
   set_time_limit(120s)
-  (first, second) = (el_sauz.open(last_sunday), open_tab("/households/4"))
+  (first, second) = (el_sauz.open(the_roll), open_tab("/households/4"))
   first.click("Came: Diego Luna")
   second.click("Edit")
   second.type("Holder’s name", "Diego Luna Paz")
@@ -124,7 +122,7 @@ test "one tab can't rename a holder to the substitute that another has just ente
 }
 
 test "two tabs can't each credit the same substitute" {
-  (first, second) = (el_sauz.open(last_sunday), open_tab(last_sunday))
+  (first, second) = (el_sauz.open(the_roll), open_tab(the_roll))
   second.click("Substitute: Diego Luna")
   second.type("Substitute’s name", "Tomás Gil")
   send(first, "Ana Ruiz", "Tomás Gil")
@@ -134,7 +132,7 @@ test "two tabs can't each credit the same substitute" {
 }
 
 test "earlier substitutes are suggested" {
-  tab = el_sauz.open(last_sunday)
+  tab = el_sauz.open(the_roll)
   tab.click("Substitute: Ana Ruiz")
   tab.type("Substitute’s name", "bet")
   tab.click(css("[role=option]", text: "Beto Gil"))

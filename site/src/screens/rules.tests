@@ -4,7 +4,7 @@ import ../book/charter { Age, Amendment, Rules }
 import ../book/fixtures { adopt_rules, correct, day, new_book }
 import ../book/household { Details }
 import ../desk { storage_key }
-import ../el_sauz { rows }
+import ../el_sauz { rows, today }
 
 with test_tabs
 
@@ -291,7 +291,7 @@ test "whichever rules are withdrawn, the question first gives just those that th
       price: step,
     }
 
-    adopt_rules(edit book, year, rules, day("2027-03-01"))
+    adopt_rules(edit book, year, rules, today)
   }
 
   tab = open_blank_tab()

@@ -1,7 +1,7 @@
 import test_tabs { BrowserTab, css }
 import ../book/fixtures { day }
 import ../book/household { Details }
-import ../el_sauz
+import ../el_sauz { today }
 
 with test_tabs
 
@@ -20,7 +20,7 @@ test "what's carried into a year rests on just the dates that the year before en
   set_time_limit(120s)
   var sauz = el_sauz.book()
   _ = sauz.register(Details { holder: "Beto Gil", joined: day("2026-06-01") })
-  sauz.record_settlement(4, day("2026-12-13"), 1, :forgiveness("Fine lifted"), day("2027-03-01"))
+  sauz.record_settlement(4, day("2026-12-13"), 1, :forgiveness("Fine lifted"), today)
   tab = el_sauz.open_book(sauz, "/")
   for holder in ["Ana Ruiz", "Bruno Díaz", "Carmen Paz", "Diego Luna", "Elena Soto", "Beto Gil"] {
     ended = read_out(tab, 2026, holder, 5)
