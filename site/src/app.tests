@@ -1,5 +1,5 @@
 import test_tabs { becomes_true, css }
-import ./book/fixtures { correct, day, holder }
+import ./book/fixtures { correct, holder }
 import ./el_sauz { the_roll, today }
 
 with test_tabs

@@ -3,6 +3,7 @@ import test_tabs { BrowserTab, css, open_blank_tab, wait }
 import ./book/fixtures { correct, day }
 import ./book/household { Details }
 import ./el_sauz
+import ./secretary { fill_in_rules, record_rules, standing }
 
 with test_tabs
 
@@ -20,12 +21,6 @@ fn open_before(date: Str, left: Duration) -> BrowserTab {
   tab
 }
 
-fn propose_six_days_for_2027(tab: BrowserTab) {
-  tab.click("Record new rules")
-  tab.type("In force from January of", "2027")
-  tab.type("Days owed each year", "6")
-}
-
 // The quota that's saved for 2027, which El Sauz set at 12, after 4 the year before.
 fn quota(tab: BrowserTab) -> Int? {
   saved = try json.try_decode<Saved>(try tab.stored(:unsent, storage_key))
@@ -41,10 +36,9 @@ fn pass_midnight_unnoticed(tab: BrowserTab) {
 
 test "the year lasts until midnight in the village, though it has ended in UTC" {
   tab = open_before_midnight(5m)
-  propose_six_days_for_2027(tab)
-  tab.click("Adopt the rules")
+  record_rules(tab, 2027, days: "6")
   expect quota(tab) == 6
-  el_sauz.withdraw(tab, 2027)
+  secretary.withdraw(tab, 2027)
   expect quota(tab) == 4
   tab.click("Undo")
   expect quota(tab) == 6
@@ -57,7 +51,7 @@ test "the year lasts until midnight in the village, though it has ended in UTC" 
 
 test "rules can't be adopted for a year that ended seconds ago" {
   tab = open_before_midnight(20s)
-  propose_six_days_for_2027(tab)
+  fill_in_rules(tab, 2027, days: "6")
   pass_midnight_unnoticed(tab)
   tab.click("Adopt the rules")
   expect tab.is_visible(year_is_over)
@@ -67,15 +61,14 @@ test "rules can't be adopted for a year that ended seconds ago" {
 test "rules can't be withdrawn from a year that ended seconds ago" {
   tab = open_before_midnight(20s)
   pass_midnight_unnoticed(tab)
-  el_sauz.withdraw(tab, 2027)
+  secretary.withdraw(tab, 2027)
   expect tab.has_text(css(".toast"), year_is_over)
   expect quota(tab) == 12
 }
 
 test "Undo can't change the rules of a year that ended seconds ago" {
   tab = open_before_midnight(20s)
-  propose_six_days_for_2027(tab)
-  tab.click("Adopt the rules")
+  record_rules(tab, 2027, days: "6")
   pass_midnight_unnoticed(tab)
   tab.click("Undo")
   expect quota(tab) == 6
@@ -84,8 +77,7 @@ test "Undo can't change the rules of a year that ended seconds ago" {
 
 test "Redo can't change the rules of a year that ended seconds ago" {
   tab = open_before_midnight(20s)
-  propose_six_days_for_2027(tab)
-  tab.click("Adopt the rules")
+  record_rules(tab, 2027, days: "6")
   tab.click("Undo")
   pass_midnight_unnoticed(tab)
   tab.click("Redo")
@@ -97,28 +89,20 @@ test "Undo doesn't charge an elder for the months since a rule excused them" {
   var sauz = el_sauz.book()
   correct(edit sauz, 4, Details { ..sauz.households[4].details, born: day("1965-01-01") })
   tab = el_sauz.open_book(sauz, "/rules")
-  tab.click("Record new rules")
-  tab.type("In force from January of", "2027")
-  tab.type("Excused from the age of", "60")
-  tab.click("Adopt the rules")
+  record_rules(tab, 2027, age: "60")
   tab.hide()
   wait(24h * 200)
   tab.show()
 
   expect tab.is_disabled("Undo")
   tab.visit("/households/4")
-  expect tab.texts(css(".today")) == ["4 days behind Excused for age"]
+  expect standing(tab) == "4 days behind Excused for age"
 }
 
 test "Undo and Redo change the rules only on the day that they were recorded" {
   (is_withdrawn, button, is_next_day) = (each(false, true), each("Undo", "Redo"), each(false, true))
   tab = open_before("2027-06-01", 20s)
-  if is_withdrawn {
-    el_sauz.withdraw(tab, 2027)
-  } else {
-    propose_six_days_for_2027(tab)
-    tab.click("Adopt the rules")
-  }
+  if is_withdrawn { secretary.withdraw(tab, 2027) } else { record_rules(tab, 2027, days: "6") }
 
   if button == "Redo" { tab.click("Undo") }
   before = quota(tab)
@@ -129,7 +113,7 @@ test "Undo and Redo change the rules only on the day that they were recorded" {
 
 test "any other change can still be undone the next day" {
   tab = open_before("2027-06-01", 20s)
-  el_sauz.withdraw(tab, 2027)
+  secretary.withdraw(tab, 2027)
   wait(2m)
   tab.click("The book")
   tab.type("Village’s name", "El Sauzal")

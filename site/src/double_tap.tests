@@ -5,6 +5,7 @@ import ./book/fixtures { day, period }
 import ./book/household { Dispute }
 import ./desk { storage_key }
 import ./el_sauz { last_sunday, the_roll, today }
+import ./secretary { standing }
 
 with test_tabs
 
@@ -35,8 +36,6 @@ fn double_tap(tab: BrowserTab, target: Str) {
     wait(250ms)
   }
 }
-
-fn standing(tab: BrowserTab) -> Text { tab.texts(css(".today .standing-text")).join(" ") }
 
 // Ana has paid for these days, on these dates.
 fn with_payments(payments: [(Str, Int)]) -> Book {
@@ -78,7 +77,7 @@ test "a double tap on an illness leaves the office that's listed below it" {
   scroll_to(tab, bin, screen_height - 120)
   double_tap(tab, bin)
   expect tab.texts(css(".periods span:has(.badge)")) == ["In office Tesorera"]
-  expect standing(tab) == "1 day ahead"
+  expect standing(tab) == "1 day ahead In office"
 }
 
 // Each list has several rows. Ana's first two settlements are alike, and are from a year whose

@@ -10,9 +10,9 @@
 //   6 Félix, left in May     0      2     1      1
 //   7 Gloria, joined late                                  2     0      2
 import json
-import test_tabs { BrowserTab, css, open_blank_tab }
+import test_tabs { BrowserTab, open_blank_tab }
 import ./book/book { Book }
-import ./book/charter { Amendment, Charter, Rules }
+import ./book/charter { Charter, Rules }
 import ./book/fixtures { adopt_rules, day, period, quota_of }
 import ./book/household { Details, HouseholdId, Period }
 import ./book/workday { Job, Mark }
@@ -100,44 +100,6 @@ pub fn open_book(kept: Book, address: Str) -> BrowserTab {
 }
 
 pub fn open(address: Str) -> BrowserTab { open_book(book(), address) }
-
-pub fn name_usual_substitute(tab: BrowserTab, id: Int, name: Str) {
-  tab.visit("/households/{id}")
-  tab.click("Edit")
-  tab.type("Usual substitute, if any", name)
-  tab.click("Save")
-}
-
-pub fn withdraw(tab: BrowserTab, year: Int) {
-  tab.click("Withdraw the rules for {year}")
-  tab.click("Withdraw the rules")
-}
-
-pub fn fill_in_payment(tab: BrowserTab, id: Int, date: Str, days: Str) {
-  tab.visit("/households/{id}")
-  tab.click("Settle days")
-  tab.type("Date", date)
-  tab.type("Days", days)
-}
-
-pub fn pay(tab: BrowserTab, id: Int, date: Str, days: Str) {
-  fill_in_payment(tab, id, date, days)
-  tab.click("Record the payment")
-}
-
-pub fn forgive(tab: BrowserTab, id: Int, date: Str, days: Str, reason: Str) {
-  fill_in_payment(tab, id, date, days)
-  tab.click("Forgiveness")
-  tab.type("The assembly’s reason", reason)
-  tab.click("Record the forgiveness")
-}
-
-// The text of each row of the screen's table, with its cells between bars.
-pub fn rows(tab: BrowserTab) -> List<Text> {
-  tab.texts(css("tbody td:not([colspan])"))
-    .chunks(tab.count(css("thead th")))
-    .map(cells => cells.join(" | "))
-}
 
 // A village of 300 households that has held a workday for 90 of them, in turn, every fortnight
 // since 2012. Each has owed 122 days. The first half of them have given 119, and the rest 118.

@@ -7,6 +7,7 @@ import ./book/household { Details, Dispute }
 import ./book/workday { Job }
 import ./desk { storage_key }
 import ./el_sauz { last_sunday, the_roll, today }
+import ./secretary { fill_in_rules, pay, record_rules, standing }
 
 with test_tabs
 
@@ -29,7 +30,7 @@ test "a form that was left open doesn't erase a date of birth" {
   second.click("Save")
   first.type("Barrio", "El Centro")
   expect_refused(first)
-  expect second.texts(css(".today")) == ["2 days ahead Excused for age"]
+  expect standing(second) == "2 days ahead Excused for age"
 
   first.click("Cancel")
   first.click("Edit")
@@ -47,7 +48,7 @@ test "a form that was left open doesn't bring back an office that has ended" {
   second.click("Save")
   first.type("Office", "Presidenta")
   expect_refused(first)
-  expect second.texts(css(".today")) == ["2 days behind"]
+  expect standing(second) == "2 days behind"
 }
 
 test "a form that was left open doesn't write over a household of another book" {
@@ -73,18 +74,6 @@ test "a form that was left open doesn't put back a workday's old place" {
   expect second.texts(css("h1")) == ["Firebreak, Cerro Alto"]
 }
 
-fn open_rules_form(tab: BrowserTab, year: Int) {
-  tab.click("Record new rules")
-  tab.type("In force from January of", "{year}")
-}
-
-fn record_rule(tab: BrowserTab, year: Int, field: Str, figure: Str) {
-  open_rules_form(tab, year)
-  tab.type(field, figure)
-  tab.click("Adopt the rules")
-  expect tab.count(css("dialog")) == 0
-}
-
 fn two_tabs_at(address: Str) -> (BrowserTab, BrowserTab) {
   (el_sauz.open_book(el_sauz.with_price(), address), open_tab(address))
 }
@@ -92,8 +81,8 @@ fn two_tabs_at(address: Str) -> (BrowserTab, BrowserTab) {
 test "a rules form that was left open doesn't put back the old price" {
   set_time_limit(120s)
   (first, second) = two_tabs_at("/rules")
-  open_rules_form(first, each(2027, 2028))
-  record_rule(second, 2027, price, "300")
+  fill_in_rules(first, each(2027, 2028))
+  record_rules(second, 2027, price: "300")
   first.type(fine, "2")
   expect_refused(first, accept: "Adopt the rules")
   expect second.texts(css(".era h2")) == ["From 2027", "2026"]
@@ -101,21 +90,21 @@ test "a rules form that was left open doesn't put back the old price" {
     == ["Missing a workday adds 1 day.", "A day can be paid for with 300 pesos."]
 
   first.click("Cancel")
-  open_rules_form(first, 2027)
+  fill_in_rules(first, 2027)
   expect first.value(price) == "300"
   first.type(fine, "2")
   first.click("Adopt the rules")
   expect second.is_visible("Missing a workday adds 2 days.")
-  el_sauz.pay(first, 1, "2027-03-01", "4")
+  pay(first, 1, "2027-03-01", "4")
   expect first.texts(css(".settlements span")) == ["Paid 1,200 pesos for 4 days"]
 }
 
 test "a rules form that was left open is accepted after a payment, or a later year's rules" {
   set_time_limit(120s)
   (first, second) = two_tabs_at("/rules")
-  open_rules_form(first, 2027)
-  record_rule(second, 2028, "Days owed each year", "15")
-  el_sauz.pay(second, 1, "2027-03-01", "4")
+  fill_in_rules(first, 2027)
+  record_rules(second, 2028, days: "15")
+  pay(second, 1, "2027-03-01", "4")
   first.type(fine, "2")
   first.click("Adopt the rules")
   expect first.texts(css(".terms li:is(:first-child, :nth-child(3))"))[..4] == [

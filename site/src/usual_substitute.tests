@@ -5,7 +5,8 @@ import ./book/fixtures { day, usually_send }
 import ./book/household { Details }
 import ./book/names
 import ./desk { Saved, storage_key }
-import ./el_sauz { name_usual_substitute, the_roll }
+import ./el_sauz { the_roll }
+import ./secretary { counts, edit_names, rows, standing }
 
 with test_tabs
 
@@ -20,21 +21,18 @@ fn open_with(habits: [(Int, Str)], address: Str) -> BrowserTab {
 
 fn lines(tab: BrowserTab) -> List<Text> { tab.texts(css(".roll small")) }
 
-// The numbers who came, sent a substitute, missed, were excused and are still to mark.
-fn counts(tab: BrowserTab) -> Text { tab.texts(css(".stats dd")).join(" ") }
-
 // What a household's page says of whom it sends, and its standing.
 fn page_of(tab: BrowserTab, id: Int) -> Text {
   tab.visit("/households/{id}")
   habit =
     tab.texts(css("hgroup p"))[0].split_text(" · ").list().filter(fact => fact.contains("Usually"))
-  (habit.map(fact => "{fact}") + tab.texts(css(".today .standing-text"))).join(", ")
+  (habit.map(fact => "{fact}") + [standing(tab)]).join(", ")
 }
 
 test "a usual substitute shows on the household's page and its line, and changes no standing" {
   set_time_limit(120s)
   tab = el_sauz.open("/")
-  name_usual_substitute(tab, 1, "Beto Gil")
+  edit_names(tab, 1, usual_substitute: "Beto Gil")
   for _ in 0..2 {
     expect page_of(tab, 1) == "Usually sends Beto Gil, 8 days behind"
     expect page_of(tab, 4) == "7 days behind"
@@ -60,7 +58,7 @@ test "a new household can be given a usual substitute, from the names that the b
 test "a name that shows nothing is no usual substitute" {
   set_time_limit(120s)
   tab = open_with([(1, "Beto Gil")], "/")
-  name_usual_substitute(tab, 1, each("", "  ", "\u{a0}\u{2060}"))
+  edit_names(tab, 1, usual_substitute: each("", "  ", "\u{a0}\u{2060}"))
   expect page_of(tab, 1) == "8 days behind"
 }
 
@@ -69,7 +67,7 @@ test "a household's own holder is refused, and nothing changes" {
   why = "A household’s own holder can’t be its usual substitute."
   tab = el_sauz.open("/")
   before = tab.stored(:unsent, storage_key)
-  name_usual_substitute(tab, 1, " ana  RUIZ")
+  edit_names(tab, 1, usual_substitute: " ana  RUIZ")
   expect tab.has_text(css("form .alert"), why)
 
   tab.visit("/")
@@ -137,7 +135,7 @@ test "the rest of the crew sent their usual substitutes or came, and one Undo ta
   // These follow links, since a reload would forget what there is to undo.
   tab.click("Households")
   expect tab.texts(css(".stats dd"))[1..3] == ["4", "21"]
-  expect el_sauz.rows(tab)[..2] == [
+  expect rows(tab)[..2] == [
     "Ana Ruiz La Loma | 6 behind | 3 | 2 | 7 days behind",
     "Diego Luna | 4 behind | 3 | 1 | 6 days behind",
   ]
@@ -159,7 +157,7 @@ test "a household that's marked as having missed isn't given its usual substitut
 test "a holder who's usually sent gets no mark, credit or rest for it" {
   set_time_limit(120s)
   tab = el_sauz.open("/")
-  name_usual_substitute(tab, 4, "gloria vega")
+  edit_names(tab, 4, usual_substitute: "gloria vega")
   tab.visit(the_roll)
   tab.click(the_rest)
   expect lines(tab) == ["Called", "Called · Sent Gloria Vega"]
@@ -178,7 +176,7 @@ test "changing or clearing a usual substitute leaves the roll as it was" {
     ("Lupe Ríos", "Usually sends Lupe Ríos, 7 days behind"),
     ("", "7 days behind"),
   ] {
-    name_usual_substitute(tab, 1, name)
+    edit_names(tab, 1, usual_substitute: name)
     expect page_of(tab, 1) == page
     tab.visit(the_roll)
     expect lines(tab) == ["Called · Sent Beto Gil", "Called"]
@@ -196,7 +194,7 @@ test "someone who's away is still away, with a usual substitute" {
   tab.visit(the_roll)
   tab.click(the_rest)
   expect counts(tab) == "2 0 0 0 0"
-  expect page_of(tab, 5) == "Usually sends Lupe Ríos, 5 days behind"
+  expect page_of(tab, 5) == "Usually sends Lupe Ríos, 5 days behind Away"
 }
 
 test "of two households that usually send one person, the second is left unmarked and named" {
@@ -244,14 +242,6 @@ test "a usual substitute is refused, named and sent in Spanish" {
   expect tab.has_text(css(".toast"), "No se marcó a Diego Luna, porque")
 }
 
-fn edit_names(tab: BrowserTab, id: Int, holder: Str, substitute: Str? = none) {
-  tab.visit("/households/{id}")
-  tab.click("Edit")
-  tab.type("Holder’s name", holder)
-  if substitute is some(name) { tab.type(field, name) }
-  tab.click("Save")
-}
-
 fn add_hugo(tab: BrowserTab) {
   tab.visit("/")
   tab.click("Add a household")
@@ -277,7 +267,7 @@ test "a usual substitute who joins the register is one person under a later name
     add_hugo(tab)
   }
 
-  edit_names(tab, 8, "Hugo Gil Mora")
+  edit_names(tab, 8, holder: "Hugo Gil Mora")
   expect page_of(tab, 1) == "Usually sends Hugo Gil Mora, 8 days behind"
   expect tab.count(css(".banner")) == 0
 
@@ -296,7 +286,7 @@ test "Substitute, left open on a usual substitute's old name, doesn't credit the
   (first, second) = (open_with([(1, "Hugo Gil")], the_roll), open_tab("/"))
   first.click("Substitute: Ana Ruiz")
   add_hugo(second)
-  edit_names(second, 8, "Hugo Gil Mora")
+  edit_names(second, 8, holder: "Hugo Gil Mora")
   second.visit(the_roll)
   second.click("Whole village")
   second.click("Came: Hugo Gil Mora")
@@ -308,10 +298,10 @@ test "Substitute, left open on a usual substitute's old name, doesn't credit the
 test "a holder and their usual substitute can swap names in one Save" {
   set_time_limit(120s)
   tab = open_with([(1, "Lupe Ríos")], "/")
-  edit_names(tab, 1, "lupe rios")
+  edit_names(tab, 1, holder: "lupe rios")
   expect tab.has_text(css("form .alert"), "own holder can’t be its usual substitute.")
 
-  edit_names(tab, 1, "Lupe Ríos", substitute: "Ana Ruiz")
+  edit_names(tab, 1, holder: "Lupe Ríos", usual_substitute: "Ana Ruiz")
   expect tab.texts(css("h1")) == ["Lupe Ríos"]
   expect page_of(tab, 1) == "Usually sends Ana Ruiz, 8 days behind"
 }
@@ -327,7 +317,7 @@ test "a Save is refused as naming the own holder just when the two names would b
     var book = el_sauz.book()
     usually_send(edit book, 1, "Lupe Ríos")
     el_sauz.open_in(tab, book, "/nowhere")
-    edit_names(tab, 1, holder, substitute: substitute)
+    edit_names(tab, 1, holder: holder, usual_substitute: substitute)
     is_refused = tab.screen().contains("own holder can’t be its usual substitute")
     expect (holder, substitute, is_refused) == (holder, substitute, one == other)
     if not is_refused {

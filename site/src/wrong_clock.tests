@@ -4,6 +4,7 @@ import ./book/book { Book }
 import ./book/fixtures { day, new_book }
 import ./book/workday { Job, Mark }
 import ./el_sauz
+import ./secretary { fill_in_rules, record_rules, standing, standing_of, withdraw }
 
 with test_tabs
 
@@ -19,34 +20,22 @@ fn book_with(date: Str, mark: Mark?) -> Book {
   kept
 }
 
-fn double_2027(tab: BrowserTab) {
-  tab.visit("/rules")
-  tab.click("Record new rules")
-  tab.type("In force from January of", "2027")
-  tab.type("Days owed each year", "24")
-  tab.click("Adopt the rules")
-}
-
-fn standing_of_ana(tab: BrowserTab) -> List<Text> {
-  tab.visit("/households/1")
-  tab.texts(css(".today"))
-}
-
 fn is_warned(tab: BrowserTab) -> Bool { tab.screen().contains("This device’s date may be wrong.") }
 
 test "a slow clock can't change a year that's over, until the later roll is deleted" {
   tab = el_sauz.open_book(book_with("2028-02-06", :came), "/")
-  double_2027(tab)
+  fill_in_rules(tab, 2027, days: "24")
+  tab.click("Adopt the rules")
   expect tab.texts(css("form .alert")) == [refusal]
-  expect standing_of_ana(tab) == ["3 days behind"]
+  expect standing_of(tab, 1) == "3 days behind"
   expect is_warned(tab)
 
   tab.visit(roll)
   tab.click("Delete")
   tab.click("Delete the workday")
   expect not is_warned(tab)
-  double_2027(tab)
-  expect standing_of_ana(tab) == ["6 days behind"]
+  record_rules(tab, 2027, days: "24")
+  expect standing_of(tab, 1) == "6 days behind"
 }
 
 test "a roll that's dated after today shows its marks" {
@@ -61,7 +50,7 @@ test "a roll from a fast clock stops a withdrawal, until it's moved to a past da
   sauz.schedule(day("2028-02-06"), Job { kind: :road }, [])
   sauz.mark(day("2028-02-06"), 1, :came, day("2028-02-06"))
   tab = el_sauz.open_book(sauz, "/rules")
-  el_sauz.withdraw(tab, 2027)
+  withdraw(tab, 2027)
   expect tab.has_text(css(".toast"), refusal)
 
   tab.click("Open that roll")
@@ -71,7 +60,7 @@ test "a roll from a fast clock stops a withdrawal, until it's moved to a past da
   expect not is_warned(tab)
   expect tab.texts(css(".roll [aria-pressed=true]")) == ["Came"]
   tab.click("Rules")
-  el_sauz.withdraw(tab, 2027)
+  withdraw(tab, 2027)
   expect tab.texts(css(".era h2")) == ["From 2026"]
 }
 
@@ -124,16 +113,15 @@ test "every screen warns of a settlement that's dated after today" {
 // What the page says as rules are recorded for 2027 and 2028, and 2027's are withdrawn.
 fn refusals_of_rules(tab: BrowserTab) -> List<Text> {
   var told = List<Text>()
-  for year in ["2027", "2028"] {
+  for year in [2027, 2028] {
     tab.visit("/rules")
-    tab.click("Record new rules")
-    tab.type("In force from January of", year)
+    fill_in_rules(tab, year)
     tab.click("Adopt the rules")
     told += tab.texts(css("form .alert"))
   }
 
   tab.visit("/rules")
-  el_sauz.withdraw(tab, 2027)
+  withdraw(tab, 2027)
   told + tab.texts(css(".toast"))
 }
 
@@ -147,7 +135,7 @@ test "a payment that's dated after today stops all rules, until it's removed" {
   expect tab.texts(css(".era h2")) == ["From 2027", "2026"]
 
   tab.click("Open that household")
-  expect tab.texts(css(".today")) == ["5 days behind Away"]
+  expect standing(tab) == "5 days behind Away"
   expect tab.texts(css(".settlements li"))
     == ["Paid 400 pesos for 2 days April 10, 2027 · Dated after today, so it doesn’t count yet"]
   tab.click("Remove “April 10, 2027: Paid 400 pesos for 2 days”")

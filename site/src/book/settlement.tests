@@ -1,5 +1,5 @@
 import ./book { Book, Refusal }
-import ./charter { Amendment, Rules }
+import ./charter { Rules }
 import ./fixtures { adopt_rules, book_of, correct, day, holder, period, quota_of, withdraw_rules }
 import ./household { Details }
 

@@ -1,5 +1,6 @@
-import test_tabs { css, open_tab, role }
-import ../el_sauz { rows }
+import test_tabs { css, open_tab }
+import ../el_sauz
+import ../secretary { rows, standing }
 
 with test_tabs
 
@@ -42,7 +43,7 @@ test "a date of birth that's entered late takes back what fell due since the bir
   expect tab.value("Days from an older book") == "2"
   tab.type("Date of birth", "1962-01-20")
   tab.click("Save")
-  expect tab.texts(css(".today")) == ["3 days behind Excused for age"]
+  expect standing(tab) == "3 days behind Excused for age"
 }
 
 test "a household that's on no roll can be removed, and Undo brings it back" {

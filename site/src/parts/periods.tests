@@ -1,5 +1,6 @@
 import test_tabs { css }
 import ../el_sauz
+import ../secretary { standing }
 
 with test_tabs
 
@@ -13,7 +14,7 @@ test "a term of office cancels the days and the fine within it" {
   tab.type("Last day, if known", "2026-07-01")
   tab.click("Save")
   expect tab.texts(css(".periods li")) == ["In office Topil February 1, 2026 to July 1, 2026"]
-  expect tab.texts(css(".today")) == ["4 days behind"]
+  expect standing(tab) == "4 days behind"
 }
 
 test "time away changes no figure" {
@@ -23,7 +24,7 @@ test "time away changes no figure" {
   expect tab.is_visible("The household isn’t proposed, but its days go on falling due.")
   tab.type("First day", "2026-01-01")
   tab.click("Save")
-  expect tab.texts(css(".today")) == ["7 days behind Away"]
+  expect standing(tab) == "7 days behind Away"
 }
 
 test "days fall due again once an office has ended, but not for the term itself" {
@@ -36,7 +37,7 @@ test "days fall due again once an office has ended, but not for the term itself"
   tab.type("Last day, if known", "2027-01-31")
   tab.click("Save")
   expect tab.count(css(".periods li")) == 1
-  expect tab.texts(css(".today")) == ["1 day behind"]
+  expect standing(tab) == "1 day behind"
 }
 
 test "a period can be removed, and a form that's left half filled is forgotten" {
@@ -49,5 +50,5 @@ test "a period can be removed, and a form that's left half filled is forgotten" 
   tab.click("Cancel")
 
   tab.click("Remove “{in_office}”")
-  expect tab.texts(css(".today")) == ["5 days behind"]
+  expect standing(tab) == "5 days behind"
 }

@@ -1,15 +1,14 @@
 import test_tabs { BrowserTab, css, open_tab }
 import ../book/fixtures { correct, day }
 import ../book/household { Details }
-import ../el_sauz { fill_in_payment, forgive, pay, rows, today }
+import ../el_sauz { today }
+import ../secretary { fill_in_payment, forgive, pay, record_rules, rows, standing }
 
 with test_tabs
 
 const in_advance = "Nobody settles in advance. That would put the household ahead, on this date or on that of a later settlement."
 
 fn problem(tab: BrowserTab) -> Text { tab.texts(css("form .alert")).join(" ") }
-
-fn standing(tab: BrowserTab) -> Text { tab.texts(css(".today .standing-text")).join(" ") }
 
 fn listed(tab: BrowserTab) -> List<Text> { tab.texts(css(".settlements li")) }
 
@@ -46,7 +45,7 @@ test "a forgiveness needs a reason and no price" {
   forgive(tab, 2, "2027-02-14", "1", each("", " \u{a0}"))
   expect problem(tab) == "Give the assembly’s reason for forgiving the days."
   forgive(tab, 2, "2027-02-14", "1", "Too old to work it")
-  expect standing(tab) == "Up to date"
+  expect standing(tab) == "Up to date Excused for age"
   expect rows(tab)[3] == "Feb 14 | Forgiven 1 day · Too old to work it |  |  | 1 | Up to date"
   expect totals(tab) == ["1", "2", "22", "4 of 6"]
 }
@@ -85,7 +84,7 @@ test "an earlier settlement is refused if it would put the household ahead at a 
   expect problem(tab) == "{in_advance} No days could be settled on this date."
   tab.type("Date", "2027-03-01")
   tab.click("Record the forgiveness")
-  expect standing(tab) == "Up to date"
+  expect standing(tab) == "Up to date Away"
 }
 
 test "Undo covers recording and removing, and a household that has settled can't be removed" {
@@ -104,10 +103,7 @@ test "an open form follows another tab's price, and can't settle the days that i
   set_time_limit(120s)
   (first, second) = (el_sauz.open_book(el_sauz.with_price(), "/"), open_tab("/rules"))
   fill_in_payment(first, 7, "2027-03-01", "2")
-  second.click("Record new rules")
-  second.type("In force from January of", "2027")
-  second.type("Price of a day, in pesos", "250")
-  second.click("Adopt the rules")
+  record_rules(second, 2027, price: "250")
   expect first.texts(css(".cost b")) == ["To pay: 500 pesos"]
 
   forgive(second, 7, "2027-03-01", "1", "New here")
@@ -136,11 +132,11 @@ test "a payment that a correction makes too large counts in full, and is pointed
   tab.type("Last day, if known", "2027-02-28")
   tab.click("Save")
   told = "The payment of February 15, 2027 is more than was owed, and left the household 2 days ahead that day. That’s for the assembly to decide."
-  expect standing(tab) == "1 day ahead"
+  expect standing(tab) == "1 day ahead Away"
   expect tab.texts(css(".excess")) == [told]
 
   tab.click("Remove “February 15, 2027: Paid 800 pesos for 4 days · Receipt 31”")
-  expect standing(tab) == "3 days behind"
+  expect standing(tab) == "3 days behind Away"
   expect tab.texts(css(".excess")) == []
   tab.click("Undo")
   expect listed(tab) == ["Paid 800 pesos for 4 days · Receipt 31 February 15, 2027"]

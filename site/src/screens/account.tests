@@ -1,8 +1,9 @@
 import test_tabs { BrowserTab, becomes_true, css }
-import ../book/charter { Amendment, Rules }
+import ../book/charter { Rules }
 import ../book/fixtures { adopt_rules, correct, day, period, quota_of }
 import ../book/household { Details }
 import ../el_sauz { last_sunday, today }
+import ../secretary { forgive, pay, record_rules, standing }
 
 with test_tabs
 
@@ -78,24 +79,15 @@ fn read_aloud(tab: BrowserTab, year: Int) -> List<Text> {
   tab.texts(css(".overview, .lines p"))
 }
 
-fn record_price(tab: BrowserTab, pesos: Str) {
-  tab.visit("/rules")
-  tab.click("Record new rules")
-  tab.type("In force from January of", "2027")
-  tab.type("Price of a day, in pesos", pesos)
-  tab.click("Adopt the rules")
-  expect tab.count(css("dialog")) == 0
-}
-
 test "payments keep their pesos as the price changes, and one who has left gets a line by paying" {
   set_time_limit(120s)
   tab = el_sauz.open("/")
   last_year = read_aloud(tab, 2026)
-  record_price(tab, "200")
-  el_sauz.pay(tab, 5, "2027-02-15", "4")
-  record_price(tab, "250")
-  el_sauz.pay(tab, 4, "2027-03-01", "2")
-  el_sauz.pay(tab, 6, "2027-03-01", "1")
+  record_rules(tab, 2027, price: "200")
+  pay(tab, 5, "2027-02-15", "4")
+  record_rules(tab, 2027, price: "250")
+  pay(tab, 4, "2027-03-01", "2")
+  pay(tab, 6, "2027-03-01", "1")
 
   this_year = read_aloud(tab, 2027)
   expect this_year[0].starts_with(
@@ -107,7 +99,7 @@ test "payments keep their pesos as the price changes, and one who has left gets 
     "Félix Mora began 1 day behind, owed no days, gave none, paid 250 pesos for 1, and ended up to date. Left on May 31, 2026.",
   ]
 
-  record_price(tab, "")
+  record_rules(tab, 2027, price: "")
   expect (read_aloud(tab, 2026), read_aloud(tab, 2027)) == (last_year, this_year)
   expect last_year[0].ends_with("Félix Mora left 1 day behind.")
 }
@@ -115,8 +107,8 @@ test "payments keep their pesos as the price changes, and one who has left gets 
 test "a forgiveness in an earlier year corrects that year, whose account has no pesos" {
   set_time_limit(120s)
   tab = el_sauz.open("/")
-  el_sauz.forgive(tab, 4, "2026-12-13", "1", "Fine lifted")
-  expect tab.texts(css(".today")) == ["6 days behind"]
+  forgive(tab, 4, "2026-12-13", "1", "Fine lifted")
+  expect standing(tab) == "6 days behind"
   last_year = read_aloud(tab, 2026)
   expect last_year[0]
     == "The village held 2 workdays, and 5 days were given. 1 day was forgiven. 4 households are behind, by 12 days in all. Apart from that, Félix Mora left 1 day behind."

@@ -2,6 +2,7 @@ import test_tabs { BrowserTab, css }
 import ../book/fixtures { correct, new_book }
 import ../book/household { Details }
 import ../el_sauz
+import ../secretary { pay }
 
 with test_tabs
 
@@ -132,9 +133,9 @@ test "a household that's further behind comes first, though it has a call waitin
 test "settled days count towards a crew, but earn no rest, break no tie and cancel no call" {
   set_time_limit(120s)
   tab = el_sauz.open_book(el_sauz.with_price(), "/")
-  el_sauz.pay(tab, 1, "2027-02-20", "3")
-  el_sauz.pay(tab, 4, "2027-03-01", "2")
-  el_sauz.pay(tab, 7, "2027-03-01", "1")
+  pay(tab, 1, "2027-02-20", "3")
+  pay(tab, 4, "2027-03-01", "2")
+  pay(tab, 7, "2027-03-01", "1")
   tab.visit("/crew")
   expect tab.texts(css(".crew :is(b, .standing-text)")) == ["Gloria Vega", "1 day behind"]
   expect tab.texts(css(".unavailable li")).has("Ana Ruiz Resting, for the workday of Feb 28, 2027")

@@ -1,5 +1,6 @@
 import test_tabs { BrowserTab, css }
-import ../el_sauz { rows, today }
+import ../el_sauz { today }
+import ../secretary { rows, standing }
 
 with test_tabs
 
@@ -18,7 +19,7 @@ fn months_with(tab: BrowserTab, selector: Str) -> List<Int> {
 test "a household's page has the dates behind each year" {
   tab = el_sauz.open("/")
   tab.click("Diego Luna")
-  expect tab.texts(css(".today")) == ["7 days behind"]
+  expect standing(tab) == "7 days behind"
   expect tab.texts(css(".figures"))
     == ["4 days behind Owed 5, gave 1", "7 days behind Owed 3, gave 0"]
   expect rows(tab)[0] == "2027 | Carried in |  |  | 4 days behind"

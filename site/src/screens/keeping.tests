@@ -1,15 +1,10 @@
 import json
 import test_tabs { BrowserTab, becomes_true, css, open_tab }
 import ../desk { Saved, storage_key }
-import ../el_sauz { rows, the_roll }
+import ../el_sauz { the_roll }
+import ../secretary { edit_names, rows, standing, start_book }
 
 with test_tabs
-
-fn start_book(tab: BrowserTab, village: Str, holders: Str) {
-  tab.type("Village", village)
-  tab.type("Holders’ names, one on each line", holders)
-  tab.click("Start the book")
-}
 
 fn choose_file(tab: BrowserTab, contents: [u8]) {
   tab.add_file("copy.json", "application/json", contents)
@@ -90,7 +85,7 @@ test "a copy carries the whole book to another device" {
 test "a copy carries a usual substitute" {
   set_time_limit(120s)
   tab = el_sauz.open("/")
-  el_sauz.name_usual_substitute(tab, 1, "Beto Gil")
+  edit_names(tab, 1, usual_substitute: "Beto Gil")
   tab.click("The book")
   tab.click("Download a copy")
   phone = open_tab("/book", browser: "phone")
@@ -99,7 +94,7 @@ test "a copy carries a usual substitute" {
   expect phone.texts(css(".stats dd")) == ["1", "2", "23", "5 of 6"]
   phone.click("Ana Ruiz")
   expect phone.has_text(css("hgroup"), "Usually sends Beto Gil")
-  expect phone.texts(css(".today")) == ["8 days behind"]
+  expect standing(phone) == "8 days behind"
   phone.visit(the_roll)
   expect phone.texts(css(".roll small")) == ["Called · Usually sends Beto Gil", "Called"]
 }

@@ -1,30 +1,10 @@
-import test_tabs { BrowserTab, css, open_tab }
+import test_tabs { css, open_tab }
 import ../book/fixtures { day }
 import ../book/workday { Job }
-import ../el_sauz { rows, the_roll }
+import ../el_sauz { the_roll }
+import ../secretary { counts, edit_names, send, standing_of }
 
 with test_tabs
-
-fn send(tab: BrowserTab, holder: Str, substitute: Str) {
-  tab.click("Substitute: {holder}")
-  tab.type("Substitute’s name", substitute)
-  tab.press("enter")
-}
-
-fn rename(tab: BrowserTab, id: Int, name: Str) {
-  tab.visit("/households/{id}")
-  tab.click("Edit")
-  tab.type("Holder’s name", name)
-  tab.click("Save")
-}
-
-// The numbers who came, sent a substitute, missed, were excused and are still to mark.
-fn counts(tab: BrowserTab) -> Text { tab.texts(css(".stats dd")).join(" ") }
-
-fn standing_of(tab: BrowserTab, id: Int) -> Text {
-  tab.visit("/households/{id}")
-  tab.texts(css(".today .standing-text"))[0]
-}
 
 test "a roll starts with those who were called, and names those who were excused" {
   tab = el_sauz.open(the_roll)
@@ -95,14 +75,14 @@ test "correcting a holder's name can't credit their day to two households" {
   tab = el_sauz.open(the_roll)
   send(tab, "Ana Ruiz", "Diego Luna Paz")
   tab.click("Came: Diego Luna")
-  rename(tab, 4, "Diego Luna Paz")
+  edit_names(tab, 4, holder: "Diego Luna Paz")
   expect tab.has_text(css("form .alert"), "already counted for Ana Ruiz on February 28, 2027")
   tab.click("Cancel")
   expect tab.texts(css("h1")) == ["Diego Luna"]
 
   tab.visit(the_roll)
   tab.click("Came: Diego Luna")
-  rename(tab, 4, "Diego Luna Paz")
+  edit_names(tab, 4, holder: "Diego Luna Paz")
   expect tab.texts(css("h1")) == ["Diego Luna Paz"]
   tab.visit(the_roll)
   expect tab.texts(css(".roll small"))

@@ -1,24 +1,13 @@
 import test_tabs { BrowserTab, css, open_blank_tab, open_tab, wait }
 import time { Year }
-import ../book/charter { Age, Amendment, Rules }
+import ../book/charter { Age, Rules }
 import ../book/fixtures { adopt_rules, correct, day, new_book }
 import ../book/household { Details }
 import ../desk { storage_key }
-import ../el_sauz { rows, today }
+import ../el_sauz { today }
+import ../secretary { fill_in_rules, record_rules, rows, standing, withdraw }
 
 with test_tabs
-
-fn fill_in(tab: BrowserTab, year: Str, days: Str, age: Str) {
-  tab.click("Record new rules")
-  tab.type("In force from January of", year)
-  tab.type("Days owed each year", days)
-  tab.type("Excused from the age of", age)
-}
-
-fn adopt(tab: BrowserTab, year: Str, days: Str, age: Str) {
-  fill_in(tab, year, days, age)
-  tab.click("Adopt the rules")
-}
 
 fn standings(tab: BrowserTab, year: Int) -> List<Text> {
   tab.visit("/?year={year}")
@@ -42,8 +31,7 @@ test "each set of rules is shown with its years" {
 test "new rules for this year change this year, and leave last year as it was" {
   tab = el_sauz.open("/")
   last_year = standings(tab, 2026)
-  tab.visit("/rules")
-  adopt(tab, "2027", "24", "60")
+  record_rules(tab, 2027, days: "24", age: "60")
   expect tab.texts(css(".era h2")) == ["From 2027", "2026"]
   expect standings(tab, 2026) == last_year
   expect standings(tab, 2027).has("Diego Luna | 4 behind | 6 | 0 | 10 days behind")
@@ -52,8 +40,7 @@ test "new rules for this year change this year, and leave last year as it was" {
 test "new rules can't charge an elder for months in which they were excused" {
   tab = el_sauz.open("/")
   (last_year, this_year) = (standings(tab, 2026), standings(tab, 2027))
-  tab.visit("/rules")
-  fill_in(tab, "2027", "12", each("70", ""))
+  fill_in_rules(tab, 2027, days: "12", age: each("70", ""))
   expect named(tab) == ["Bruno Díaz"]
   tab.click("Adopt the rules")
   expect (standings(tab, 2026), standings(tab, 2027)) == (last_year, this_year)
@@ -65,7 +52,7 @@ test "new rules can't charge an elder for months in which they were excused" {
 
 test "one Undo takes back a higher age and the exemptions that it gave" {
   tab = el_sauz.open("/rules")
-  adopt(tab, "2027", "12", "70")
+  record_rules(tab, 2027, days: "12", age: "70")
   expect tab.has_text(css(".era:first-child"), "from the age of 70")
   tab.click("Undo")
   expect tab.has_text(css(".era:first-child"), "from the age of 65")
@@ -76,7 +63,7 @@ test "one Undo takes back a higher age and the exemptions that it gave" {
 test "those who are named follow the year that's picked, and another tab's changes" {
   set_time_limit(120s)
   (first, second) = (el_sauz.open("/rules"), open_tab("/households/5"))
-  fill_in(first, "2028", "12", "70")
+  fill_in_rules(first, 2028, days: "12", age: "70")
   expect named(first) == []
   first.type("In force from January of", "2027")
   second.click("Edit")
@@ -90,19 +77,19 @@ test "those who are named follow the year that's picked, and another tab's chang
 test "rules for next year change nothing yet, and can be withdrawn" {
   tab = el_sauz.open("/")
   this_year = standings(tab, 2027)
-  tab.visit("/rules")
-  adopt(tab, "2028", "24", "70")
+  record_rules(tab, 2028, days: "24", age: "70")
   expect tab.texts(css(".era h2")) == ["From 2028", "2027", "2026"]
   expect standings(tab, 2027) == this_year
 
   tab.visit("/rules")
-  el_sauz.withdraw(tab, 2028)
+  withdraw(tab, 2028)
   expect tab.texts(css(".era h2")) == ["From 2027", "2026"]
 }
 
 test "no year that's over is offered, and numbers out of range are refused" {
   tab = el_sauz.open("/rules")
-  adopt(tab, "2027", "53", "65")
+  fill_in_rules(tab, 2027, days: "53", age: "65")
+  tab.click("Adopt the rules")
   expect tab.texts(css("dialog option")) == ["2027", "2028", "2029"]
   expect tab.is_visible("The days owed each year have to be from 0 to 52.")
 
@@ -114,7 +101,7 @@ test "no year that's over is offered, and numbers out of range are refused" {
 
 test "a price is whole pesos from 1 to 100,000, and is read out in its own years" {
   tab = el_sauz.open("/rules")
-  fill_in(tab, "2027", "12", "65")
+  fill_in_rules(tab, 2027, days: "12", age: "65")
   for price in ["0", "-5", "100001", "200.50"] {
     tab.type("Price of a day, in pesos", price)
     tab.click("Adopt the rules")
@@ -135,13 +122,13 @@ test "a price is whole pesos from 1 to 100,000, and is read out in its own years
 
 test "a run of years under the same rules is named by its first and last" {
   tab = el_sauz.open("/rules")
-  adopt(tab, "2029", "6", "65")
+  record_rules(tab, 2029, days: "6", age: "65")
   expect tab.texts(css(".era h2")) == ["From 2029", "2027 to 2028", "2026"]
 }
 
 test "once the year turns, its rules can't be withdrawn or undone, and its account is offered" {
   tab = el_sauz.open("/rules")
-  adopt(tab, "2027", "6", "65")
+  record_rules(tab, 2027, days: "6", age: "65")
   expect tab.is_enabled("Undo") and tab.is_visible("Withdraw the rules for 2027")
 
   tab.hide()
@@ -154,11 +141,8 @@ test "once the year turns, its rules can't be withdrawn or undone, and its accou
 
 test "a new fine for this year doesn't bring next year's quota forward" {
   tab = el_sauz.open("/rules")
-  adopt(tab, "2028", "24", "65")
-  tab.click("Record new rules")
-  tab.type("In force from January of", "2027")
-  tab.type("Extra days for missing", "2")
-  tab.click("Adopt the rules")
+  record_rules(tab, 2028, days: "24", age: "65")
+  record_rules(tab, 2027, fine: "2")
   expect standings(tab, 2027).has("Diego Luna | 4 behind | 3 | 0 | 7 days behind")
 }
 
@@ -183,9 +167,8 @@ test "the form has the picked year's rules, apart from what has been typed" {
 
   tab = el_sauz.open_book(book, "/rules")
   typed = each(0..5)
-  for picked_first in ["2027", "2028", "2029"] {
-    tab.click("Record new rules")
-    tab.type("In force from January of", picked_first)
+  for picked_first in [2027, 2028, 2029] {
+    fill_in_rules(tab, picked_first)
     tab.type(rule_fields[typed], "33")
     for (year, agreed) in [
       ("2027", ["12", "65", "1", "14", ""]),
@@ -216,14 +199,14 @@ fn expect_irma_excused_through_today(tab: BrowserTab) {
   expect tab.texts(css(".crew :is(b, .standing-text)")) == ["Irma", "1 day behind"]
   tab.visit("/households/1")
   expect tab.texts(css(".periods li")) == ["Excused for age January 1, 2027 to March 1, 2027"]
-  expect tab.texts(css(".today")) == ["Up to date Excused for age"]
+  expect standing(tab) == "Up to date Excused for age"
   tab.click("Remove “Excused for age: January 1, 2027 to March 1, 2027”")
-  expect tab.texts(css(".today")) == ["3 days behind"]
+  expect standing(tab) == "3 days behind"
 }
 
 test "an age that was mistyped in a new book can be put right" {
   tab = open_with_irma(56)
-  fill_in(tab, "2027", "12", "65")
+  fill_in_rules(tab, 2027, days: "12", age: "65")
   expect named(tab) == ["Irma"]
   tab.click("Adopt the rules")
   expect tab.texts(css("form .alert")) == []
@@ -232,7 +215,7 @@ test "an age that was mistyped in a new book can be put right" {
 
 test "rules with a mistyped age can be withdrawn" {
   tab = open_with_irma(65)
-  adopt(tab, "2027", "12", "56")
+  record_rules(tab, 2027, days: "12", age: "56")
   tab.reload()
   tab.click("Withdraw the rules for 2027")
   expect named(tab) == ["Irma"]
@@ -254,9 +237,7 @@ test "Withdraw asks first, and says that December's days a year would go with th
   set_time_limit(120s)
   priced = "A day can be paid for with 200 pesos."
   tab = el_sauz.open("/rules")
-  fill_in(tab, "2027", "12", "65")
-  tab.type("Price of a day, in pesos", "200")
-  tab.click("Adopt the rules")
+  record_rules(tab, 2027, days: "12", age: "65", price: "200")
   tab.click("Withdraw the rules for 2027")
   expect tab.texts(css("dialog :is(p, li)")) == [
     "2027 would go back to these rules:",

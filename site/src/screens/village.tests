@@ -1,7 +1,8 @@
 import test_tabs { becomes_true, css, open_tab, wait }
 import ../book/fixtures { correct, day }
 import ../book/household { Details }
-import ../el_sauz { rows }
+import ../el_sauz
+import ../secretary { rows }
 
 with test_tabs
 

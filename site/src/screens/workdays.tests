@@ -1,5 +1,6 @@
 import test_tabs { css }
-import ../el_sauz { rows }
+import ../el_sauz
+import ../secretary { rows }
 
 with test_tabs
 
