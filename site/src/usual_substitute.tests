@@ -6,7 +6,7 @@ import ./book/household { Details }
 import ./book/names
 import ./desk { Saved, storage_key }
 import ./el_sauz { the_roll }
-import ./secretary { counts, edit_names, rows, standing }
+import ./secretary { counts, edit_names, rows, standing, standing_of }
 
 with test_tabs
 
@@ -223,6 +223,19 @@ test "a called holder who's usually sent by another stood in, whichever was call
   expect counts(tab) == "0 1 0 0 1"
 }
 
+test "two called holders who usually send each other are each credited once" {
+  set_time_limit(120s)
+  tab = open_with([(1, "Diego Luna"), (4, "Ana Ruiz")], the_roll)
+  tab.click(the_rest)
+  expect lines(tab) == [
+    "Called · Sent Diego Luna · Worked for Diego Luna",
+    "Called · Sent Ana Ruiz · Worked for Ana Ruiz",
+  ]
+  expect counts(tab) == "0 2 0 0 0"
+  expect tab.count(css(".toast")) == 0
+  expect [1, 4].map(id => standing_of(tab, id)) == ["7 days behind", "6 days behind"]
+}
+
 test "a usual substitute is refused, named and sent in Spanish" {
   set_time_limit(120s)
   tab = open_with([(4, "Beto Gil")], "/households/1?lang=es")
@@ -279,6 +292,16 @@ test "a usual substitute who joins the register is one person under a later name
   expect counts(tab) == "2 0 0 0 1"
   expect [1, 4, 8].map(id => page_of(tab, id))
     == ["Usually sends Hugo Gil Mora, 8 days behind", "6 days behind", "2 days behind"]
+}
+
+test "a usual substitute whose household was removed becomes the next holder of that name" {
+  set_time_limit(120s)
+  tab = open_with([(1, "Gloria Vega")], "/households/7")
+  tab.click("Remove")
+  tab.click("Remove the household")
+  edit_names(tab, 5, holder: "gloria vega")
+  edit_names(tab, 5, holder: "Elena Soto")
+  expect page_of(tab, 1) == "Usually sends Elena Soto, 8 days behind"
 }
 
 test "Substitute, left open on a usual substitute's old name, doesn't credit their day again" {

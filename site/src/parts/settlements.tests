@@ -1,8 +1,8 @@
 import test_tabs { BrowserTab, css, open_tab }
 import ../book/fixtures { correct, day }
 import ../book/household { Details }
-import ../el_sauz { today }
-import ../secretary { fill_in_payment, forgive, pay, record_rules, rows, standing }
+import ../el_sauz { the_roll, today }
+import ../secretary { fill_in_payment, forgive, pay, record_rules, rows, standing, standing_of }
 
 with test_tabs
 
@@ -154,6 +154,29 @@ test "so is a forgiveness, in its own year, though the household is behind again
   expect tab.texts(css(".excess")) == [told]
   expect pointed_out(tab, 2026) is [line] and line.starts_with("Diego") and line.ends_with(told)
   expect pointed_out(tab, 2027) == []
+}
+
+test "every settlement of a date is pointed out, until one of them is removed" {
+  set_time_limit(120s)
+  tab = el_sauz.open_book(el_sauz.with_price(), "/")
+  pay(tab, 7, "2027-03-01", "1")
+  forgive(tab, 7, "2027-03-01", "1", "New here")
+  tab.visit(the_roll)
+  tab.click("Whole village")
+  tab.click("Came: Gloria Vega")
+  told = ["payment", "forgiveness"].map(means => {
+    "The {means} of March 1, 2027 is more than was owed, and left the household 1 day ahead that day. That’s for the assembly to decide."
+  })
+
+  expect pointed_out(tab, 2027) is [line]
+    and line.starts_with("Gloria")
+    and line.ends_with(told.join(" "))
+  expect standing_of(tab, 7) == "1 day ahead"
+  expect tab.texts(css(".excess")) == told
+
+  tab.click("Remove “March 1, 2027: Forgiven 1 day · New here”")
+  expect standing(tab) == "Up to date"
+  expect tab.texts(css(".excess")) == []
 }
 
 test "a settlement keeps its year when the household is found to have joined later" {

@@ -2,7 +2,7 @@ import test_tabs { BrowserTab, becomes_true, css }
 import ../book/charter { Rules }
 import ../book/fixtures { adopt_rules, correct, day, period, quota_of }
 import ../book/household { Details }
-import ../el_sauz { last_sunday, today }
+import ../el_sauz { last_sunday, the_roll, today }
 import ../secretary { forgive, pay, record_rules, standing }
 
 with test_tabs
@@ -178,6 +178,21 @@ test "a holder who's away and excused isn't read out as not excused" {
   expect becomes_true(10s, () => {
     tab.has_text(css(".lines"), "Con exención por edad. Ausente desde el 15 de enero de 2027.")
   })
+}
+
+test "being excused from one workday excuses no absence, and an office needs no name" {
+  set_time_limit(120s)
+  tab = el_sauz.open(the_roll)
+  tab.click("Whole village")
+  tab.click("Excused: Elena Soto")
+  tab.visit("/households/4")
+  tab.click("Record one")
+  tab.type("First day", "2027-02-01")
+  tab.click("Save")
+  expect read_aloud(tab, 2027)[4..6] == [
+    "Diego Luna began 4 days behind, owed 1 day, gave none, and ended 5 days behind. Excused for office since February 1, 2027.",
+    "Elena Soto began 2 days behind, owed 3 days, gave none, and ended 5 days behind. Away, but not excused, since January 15, 2027.",
+  ]
 }
 
 test "an age that was lowered after a holder left isn't read out as excusing them" {

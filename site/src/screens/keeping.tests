@@ -150,6 +150,19 @@ test "the village can be renamed, but not left without a name" {
   }
 }
 
+test "Undo goes back 50 changes" {
+  set_time_limit(120s)
+  tab = el_sauz.open("/book")
+  for number in 1..=51 {
+    tab.type("Village’s name", "Village {number}")
+    tab.press("enter")
+  }
+
+  for _ in 0..50 { tab.click("Undo") }
+  expect tab.value("Village’s name") == "Village 1"
+  expect tab.is_disabled("Undo")
+}
+
 test "the page says when it can't save, and the change is still in a copy" {
   tab = el_sauz.open("/book")
   tab.set_storage_full(true)

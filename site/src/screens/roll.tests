@@ -58,6 +58,13 @@ test "a holder who stands in is credited to the sender alone" {
   expect [1, 4].map(id => standing_of(tab, id)) == ["7 days behind", "7 days behind"]
 }
 
+test "a holder who's entered as their own substitute came" {
+  tab = el_sauz.open(the_roll)
+  send(tab, "Ana Ruiz", "ana ruiz")
+  expect counts(tab) == "1 0 0 0 1"
+  expect standing_of(tab, 1) == "7 days behind"
+}
+
 test "one substitute can't be entered for two households, under any spelling" {
   tab = el_sauz.open(the_roll)
   send(tab, "Ana Ruiz", "Tomás Gil")

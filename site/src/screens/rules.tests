@@ -99,6 +99,32 @@ test "no year that's over is offered, and numbers out of range are refused" {
   expect tab.is_visible("That assembly hasn’t been held yet.")
 }
 
+test "every number but the days owed can be left blank" {
+  set_time_limit(120s)
+  tab = el_sauz.open("/rules")
+  fill_in_rules(tab, 2027, days: "", age: "", fine: "", rest: "", price: "")
+  tab.click("Adopt the rules")
+  expect tab.texts(css("form .alert")) == ["The days owed each year have to be from 0 to 52."]
+
+  tab.type("Days owed each year", "12")
+  expect named(tab) == ["Bruno Díaz"]
+  tab.click("Adopt the rules")
+  expect tab.texts(css(".era:first-child .terms li")) == [
+    "Each household owes 12 days a year.",
+    "A holder is excused while in office.",
+    "Missing a workday adds no days.",
+    "A household may be proposed for one workday after another.",
+    "No price is set for a day.",
+  ]
+
+  tab.click("Next crew")
+  tab.type("Date", "2027-03-07")
+  tab.type("Households needed", "4")
+  expect tab.texts(css(".crew b")) == ["Ana Ruiz", "Diego Luna", "Gloria Vega", "Bruno Díaz"]
+  expect tab.texts(css(".crew .standing-text"))
+    == ["8 days behind", "7 days behind", "2 days behind", "1 day behind"]
+}
+
 test "a price is whole pesos from 1 to 100,000, and is read out in its own years" {
   tab = el_sauz.open("/rules")
   fill_in_rules(tab, 2027, days: "12", age: "65")
