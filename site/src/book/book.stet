@@ -10,7 +10,7 @@ import ./household {
 }
 import ./ledger { Entry, Statement }
 import ./names
-import ./people
+import ./people { Register }
 import ./reckoning { behind, is_liable }
 import ./settlement { Means, Settlement }
 import ./workday { AlreadyCounted, Job, Mark, Workday, Workdays, Worker }
@@ -44,8 +44,8 @@ pub type Book {
   // Nor is a settlement.
   claim every _, household in @households { household.settles_from(@charter.first_year) }
   claim people.has_distinct_holders(@households)
-  claim people.knows_usual_substitutes(@households)
-  claim people.links_usual_substitutes(@households)
+  claim knows_usual_substitutes(@households)
+  claim links_usual_substitutes(@households)
   // Nobody's day is credited to two households, whatever is later done to the register.
   claim every _, workday in @workdays { people.counts_each_person_once(workday, @households) }
   claim every method except [amend, withdraw, adopt] { identical(@charter, old @charter) }

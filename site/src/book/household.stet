@@ -72,23 +72,6 @@ pub data Household is Json {
   settlements: List<Settlement> = [],
 }
 
-// If the household usually sent a holder who has been removed, it still sends them, by name.
-// Nothing else has changed since `before`.
-pub spec fn Household.only_unlinks(
-  self,
-  before: Household,
-  removed: HouseholdId,
-  name: Text,
-) -> Bool {
-  if before.details.usual_substitute == some(Worker.holder(removed)) {
-    @details.usual_substitute == some(Worker.named(name))
-      and @details.matches_but_for_substitute(before.details)
-      and self == Household { ..before, details: @details }
-  } else {
-    identical(self, before)
-  }
-}
-
 // No figure of any one year is disputed twice.
 pub fn Household.has_distinct_disputes(self) -> Bool {
   every later in 0..@disputes.size {

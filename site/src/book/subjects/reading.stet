@@ -38,7 +38,7 @@ pub fn Book.of(take draft: Draft) -> Book? {
     identical(book.draft(), Draft { ..draft, households: book.households })
       and book.households.keys() == draft.households.keys()
       and every id, saved in draft.households {
-        people.only_links(book.households[id], saved, book.households)
+        only_links(book.households[id], saved, book.households)
       }
   }
 
@@ -64,14 +64,14 @@ pub fn Book.of(take draft: Draft) -> Book? {
     }
   }
 
-  var linked = households
-  people.link_usual_substitutes(edit linked)
-  Book { village, charter, households: linked, workdays, next_id }
+  var register = households
+  link_usual_substitutes(edit register)
+  Book { village, charter, households: register, workdays, next_id }
 }
 
 spec fn Draft.keeps_the_rules(self) -> Bool {
   people.has_distinct_holders(@households)
-    and people.knows_usual_substitutes(@households)
+    and knows_usual_substitutes(@households)
     and (every id, household in @households { id < @next_id and household.has_distinct_disputes() })
     and (every _, household in @households { household.settles_from(@charter.first_year) })
     and every date, workday in @workdays {

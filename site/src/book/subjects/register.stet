@@ -18,13 +18,13 @@ spec fn Book.is_name_free(self, name: Str, but: HouseholdId?) -> Bool {
 pub fn Book.register(edit self, details: Details) -> HouseholdId {
   claim succeeds
     == ((old self).is_name_free(details.holder, none)
-      and people.allows_usual_substitute(old @next_id, details, old @households))
+      and allows_usual_substitute(old @next_id, details, old @households))
   claim if succeeds {
     not (old @households).has(result) and @households.has(result)
   }
 
   claim if succeeds {
-    people.only_links(@households[result], Household { details }, @households)
+    only_links(@households[result], Household { details }, @households)
       and @only_links_households_of(old self, result)
   }
 
@@ -36,7 +36,7 @@ pub fn Book.register(edit self, details: Details) -> HouseholdId {
   @households[id] = Household { details }
   prove every _, workday in @workdays { people.knows_everyone(workday, @households) }
   prove every _, workday in @workdays { people.counts_each_person_once(workday, @households) }
-  people.link_usual_substitutes(edit @households)
+  link_usual_substitutes(edit @households)
   id
 }
 
@@ -46,11 +46,11 @@ pub fn Book.revise(edit self, id: HouseholdId, seen: Details, details: Details) 
     == (old @households.has(id)
       and old @households[id].details == seen
       and (old self).is_name_free(details.holder, id)
-      and people.allows_usual_substitute(id, details, old @households)
+      and allows_usual_substitute(id, details, old @households)
       and names.key(details.holder) is some(key)
       and every _, workday in @workdays { people.allows_name(workday, id, key, old @households) })
   claim if succeeds {
-    people.only_links(@households[id], Household { ..old @households[id], details }, @households)
+    only_links(@households[id], Household { ..old @households[id], details }, @households)
   }
 
   claim @only_links_households_of(old self, id)
@@ -70,7 +70,7 @@ pub fn Book.revise(edit self, id: HouseholdId, seen: Details, details: Details) 
   @households[id].details = details
   prove every _, workday in @workdays { people.knows_everyone(workday, @households) }
   prove every _, workday in @workdays { people.counts_each_person_once(workday, @households) }
-  people.link_usual_substitutes(edit @households)
+  link_usual_substitutes(edit @households)
   prove @only_links_households_of(old self, id)
   prove every other, was in old @households { @households[other].settlements == was.settlements }
 
@@ -133,7 +133,7 @@ pub fn Book.unregister(edit self, id: HouseholdId) {
 
   claim every other, was in old @households {
     if succeeds and other != id and old @households.get(id) is some(removed) {
-      @households[other].only_unlinks(was, id, removed.details.holder)
+      only_unlinks(@households[other], was, id, removed.details.holder)
     } else {
       other == id or identical(@households[other], was)
     }
@@ -141,24 +141,7 @@ pub fn Book.unregister(edit self, id: HouseholdId) {
 
   if @has_history(id) { fail Refusal.household_has_history }
   removed = @households.swap_remove(id) else return
-  spec remaining = @households
-  ids = @households.keys()
-  for at, other in ids {
-    invariant identical(self, Book { ..old self, households: @households })
-    invariant @households.keys() == ids
-    invariant every kept, was in remaining {
-      if ids[..at].has(kept) {
-        @households[kept].only_unlinks(was, id, removed.details.holder)
-      } else {
-        identical(@households[kept], was)
-      }
-    }
-
-    if @households[other].details.usual_substitute == some(Worker.holder(id)) {
-      @households[other].details.usual_substitute = :named(removed.details.holder)
-    }
-  }
-
+  unlink_usual_substitutes(edit @households, id, removed.details.holder)
   prove every other: HouseholdId {
     other == id
       or people.holder_key(other, @households) == people.holder_key(other, old @households)

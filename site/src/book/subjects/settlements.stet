@@ -1,7 +1,7 @@
 // Recording and removing days that are paid for or forgiven.
 part of book
 
-spec fn settlements_of(id: HouseholdId, register: people.Register) -> [Settlement] {
+spec fn settlements_of(id: HouseholdId, register: Register) -> [Settlement] {
   if register.get(id) is some(household) { household.settlements } else { [] }
 }
 
