@@ -2,12 +2,12 @@
 import test_tabs { BrowserTab, css, open_tab }
 import ./book/book { Book }
 import ./book/charter { Rules }
-import ./book/fixtures { adopt_rules, correct, day, period, quota_of }
+import ./book/fixtures { adopt_rules, correct, day, new_book, period, quota_of, usually_send }
 import ./book/household { Details, Dispute }
 import ./book/workday { Job }
 import ./desk { storage_key }
 import ./el_sauz { last_sunday, the_roll, today }
-import ./secretary { fill_in_rules, pay, record_rules, standing }
+import ./secretary { edit_names, fill_in_rules, pay, record_rules, standing, standing_of }
 
 with test_tabs
 
@@ -166,4 +166,38 @@ test "no form takes away what another tab recorded, and none is refused for anyt
   expect (form, is_refused) == (form, is_overtaken)
   if is_overtaken { expect tab.stored(:unsent, storage_key) == before }
   if not is_overtaken { expect tab.count(css("dialog")) == 0 }
+}
+
+test "a form isn't refused if what it would take away has already gone" {
+  set_time_limit(120s)
+  form = each(Form.substitute, :dispute, :deletion, :removal)
+  var book = el_sauz.with_price()
+  get_ahead_of(form, edit book)
+  tab = el_sauz.open_book(book, form.address)
+  tab.click(form.opener)
+  if form == :substitute { tab.type("Substitute’s name", "Beto Gil") }
+
+  // This has no mark or dispute, and no workday of last Sunday or household of Gloria's.
+  el_sauz.save(tab, if form is :substitute | :dispute { el_sauz.book() } else { new_book(["Ana"]) })
+  tab.click(form.accept)
+  expect (form, tab.count(css("dialog, .toast"))) == (form, 0)
+}
+
+test "Substitute is refused if it's still open on a usual name that has changed, and only then" {
+  set_time_limit(120s)
+  (now, typed, is_refused) = each(
+    ("Beto Gil Paz", "beto gil", true),
+    ("", "Beto Gil", true),
+    ("BETO GIL", "Beto Gil", false),
+    ("Beto Gil Paz", "Lupe Ríos", false),
+  )
+  var book = el_sauz.book()
+  usually_send(edit book, 1, "Beto Gil")
+  (first, second) = (el_sauz.open_book(book, the_roll), open_tab("/"))
+  first.click("Substitute: Ana Ruiz")
+  edit_names(second, 1, usual_substitute: now)
+  first.type("Substitute’s name", typed)
+  first.press("enter")
+  expect first.screen().contains("This has been changed in another tab") == is_refused
+  expect standing_of(second, 1) == if is_refused { "8 days behind" } else { "7 days behind" }
 }
