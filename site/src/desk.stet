@@ -5,11 +5,12 @@ import storage
 import tab
 import time { Date, Year }
 import extra/undo
-import ./book/book { Book, Draft, Refusal }
+import ./book/book { Book, Draft }
 import ./book/charter { Amendment, Rules }
 import ./book/example
 import ./book/household { Details, Dispute, Household, HouseholdId, Period }
 import ./book/mending { Mended, TakenOff }
+import ./book/refusal { Refusal }
 import ./book/settlement { Means, Settlement }
 import ./book/workday { Job, Mark, Workday }
 

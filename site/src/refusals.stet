@@ -2,9 +2,8 @@
 import messages
 import time { Date }
 import widgets/toasts
-import ./book/book { Refusal }
-import ./book/charter { CharterRefusal }
 import ./book/household { HouseholdId }
+import ./book/refusal { Refusal }
 import ./book/workday { AlreadyCounted, Mark }
 import ./desk
 
@@ -50,17 +49,11 @@ pub fn explain(refusal: Refusal) -> Text {
     :after_today => say(:after_today)
     :before_joining(joined) => say(:before_joining(joined))
     :in_advance(most) => say(:in_advance(most))
-    :gone => say(:gone)
-    :changed => say(:changed)
-  }
-}
-
-pub fn explain_charter(refusal: CharterRefusal) -> Text {
-  match refusal {
     :year_is_over => say(:year_is_over)
+    :agreed_in_future => say(:agreed_in_future)
     :later_roll(date) => say(:later_roll(date))
     :later_settlement(date, holder) => say(:later_settlement(date, holder))
-    :agreed_in_future => say(:agreed_in_future)
+    :gone => say(:gone)
     :changed => say(:changed)
   }
 }

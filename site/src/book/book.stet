@@ -3,7 +3,7 @@
 // each of them has to keep the claims below.
 import json { Json }
 import time { Date, Year }
-import ./charter { Amendment, Charter, CharterRefusal, Rules }
+import ./charter { Amendment, Charter, Rules }
 import ./household {
   Details, Dispute, Household, HouseholdId, Period, Reason, a_new_dispute_is_distinct, are_apart,
   is_left_out,
@@ -12,6 +12,7 @@ import ./ledger { Entry, Statement }
 import ./names
 import ./people { Register }
 import ./reckoning { behind, is_liable }
+import ./refusal { Refusal }
 import ./settlement { Means, Settlement }
 import ./workday { AlreadyCounted, Job, Mark, Workday, Workdays, Worker }
 
@@ -83,28 +84,6 @@ pub type Book {
     succeeds
       or identical((@charter, @households, @workdays), old (@charter, @households, @workdays))
   }
-
-pub type Refusal =
-  | name_is_blank
-  | name_is_taken
-  // Someone of the holder's new name is already counted for this household, on this date.
-  | name_is_counted(Date, HouseholdId)
-  | sends_own_holder
-  | household_has_history
-  | date_is_taken
-  | before_the_book
-  | not_held_yet
-  | no_days
-  | reason_is_blank
-  | no_price(Year)
-  | after_today
-  | before_joining(Date)
-  // The settlement would put the household ahead. It could have been for this many days.
-  | in_advance(most: Int)
-  // Another tab has removed the household, the workday or the settlement.
-  | gone
-  // Another tab has changed what's being corrected, since the correction was begun.
-  | changed
 
 pub fn Book.new(village: Str, charter: Charter) -> Book {
   Book { village, charter, households: Map(), workdays: Map(), next_id: 1 }

@@ -1,6 +1,7 @@
 // The rules that the assembly has agreed, and the years that each set of them governs.
 import json { Json }
 import time { Date, Month, Year }
+import ./refusal { Refusal }
 
 // A year has no more Sundays than this, give or take one.
 pub type Quota = Int where 0 <= it <= 52
@@ -50,15 +51,6 @@ pub type Charter {
   claim every year, _ in @amendments { year >= @first_year }
 
 pub Charter is Json
-
-pub type CharterRefusal =
-  | year_is_over
-  | agreed_in_future
-  // Another tab has changed the year's rules, since this change was begun.
-  | changed
-  // These are dated after today, so the clock may be wrong.
-  | later_roll(Date)
-  | later_settlement(Date, holder: Text)
 
 pub fn Charter.new(first_year: Year, first_rules: Rules) -> Charter {
   Charter { first_year, first_rules, amendments: Map() }
@@ -134,8 +126,8 @@ pub fn Charter.amend(edit self, year: Year, amendment: Amendment, today: Date) {
     if earlier < max(year, today.year) { @governing(earlier) == (old self).governing(earlier) }
   }
 
-  if year < max(today.year, @first_year) { fail CharterRefusal.year_is_over }
-  if amendment.agreed_on > today { fail CharterRefusal.agreed_in_future }
+  if year < max(today.year, @first_year) { fail Refusal.year_is_over }
+  if amendment.agreed_on > today { fail Refusal.agreed_in_future }
   @amendments[year] = amendment
 }
 
@@ -149,6 +141,6 @@ pub fn Charter.withdraw(edit self, year: Year, today: Date) {
     if earlier < max(year, today.year) { @governing(earlier) == (old self).governing(earlier) }
   }
 
-  if year < today.year { fail CharterRefusal.year_is_over }
+  if year < today.year { fail Refusal.year_is_over }
   @amendments.swap_remove(year)
 }

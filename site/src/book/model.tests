@@ -1,9 +1,10 @@
 // Compares the book with a tally that's kept the slow way, by walking through the calendar.
 import time { Date }
-import ./book { Book, Refusal }
+import ./book { Book }
 import ./charter { Rules }
 import ./fixtures { adopt_rules, book_of, day, holder, quota_of, withdraw_rules }
 import ./household { Details, Period, Reason }
+import ./refusal { Refusal }
 import ./settlement { Means }
 import ./workday { Job, Mark }
 

@@ -1,7 +1,8 @@
-import ./book { Book, Refusal }
+import ./book { Book }
 import ./charter { Rules }
 import ./fixtures { adopt_rules, book_of, correct, day, holder, period, quota_of, withdraw_rules }
 import ./household { Details }
+import ./refusal { Refusal }
 
 const today = day("2025-03-10")
 const pardon = Means.forgiveness("Ill")

@@ -48,7 +48,7 @@ pub view AmendmentForm(on.close) {
     }
 
     desk.amend(@year, @seen.rules_for(@year), Amendment { rules, agreed_on: date }) catch refusal {
-      @problem = refusals.explain_charter(refusal)
+      @problem = refusals.explain(refusal)
       return
     }
 

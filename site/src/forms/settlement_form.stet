@@ -1,10 +1,10 @@
 // Records days that a household has paid for, or that the assembly has forgiven.
 import messages
 import time { Date }
-import ../book/book { Refusal }
 import ../book/charter { Price }
 import ../book/household { HouseholdId }
 import ../book/names
+import ../book/refusal { Refusal }
 import ../book/settlement { Means, SettledDays, Settlement }
 import ../desk
 import ../refusals

@@ -3,7 +3,6 @@ import icons { Icon }
 import locale
 import messages
 import time { Date }
-import widgets/toasts
 import ../book/charter { Era, Rules, months }
 import ../desk
 import ../forms/amendment_form { AmendmentForm }
@@ -63,9 +62,7 @@ view EraCard(era: Era) {
 
   fn withdraw(seen: Rules) {
     @asked = none
-    desk.withdraw(era.first_year, seen) catch refusal {
-      toasts.show(refusals.explain_charter(refusal), kind: :error)
-    }
+    desk.withdraw(era.first_year, seen) catch refusal { refusals.announce(refusal) }
   }
 
   this_year = desk.today.year

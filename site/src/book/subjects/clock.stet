@@ -36,8 +36,8 @@ fn Book.check_the_clock(self, today: Date) {
 
   sign = @dated_after(today) else return
   match sign {
-    :roll(date) => fail CharterRefusal.later_roll(date)
-    :settlement(date, id) => fail CharterRefusal.later_settlement(date, @holder_of(id))
+    :roll(date) => fail Refusal.later_roll(date)
+    :settlement(date, id) => fail Refusal.later_settlement(date, @holder_of(id))
   }
 }
 
