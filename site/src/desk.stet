@@ -10,7 +10,6 @@ import ./book/charter { Amendment, Rules }
 import ./book/example
 import ./book/household { Details, Dispute, Household, HouseholdId, Period }
 import ./book/mending { Mended, TakenOff }
-import ./book/refusal { Refusal }
 import ./book/settlement { Means, Settlement }
 import ./book/workday { Job, Mark, Workday }
 
@@ -157,12 +156,7 @@ task follow_the_date {
 }
 
 // The changes that the screens can make. A form or a question may be left open while another tab
-// works, so its change carries what was `seen` as it was opened.
-
-// What's about to be replaced or removed, if there's anything, has to be what the secretary saw.
-fn check_seen<T: Equal>(found: read T?, seen: read T?) {
-  if found is not none and found != seen { fail Refusal.changed }
-}
+// works, so its change carries what was `seen`, as book/subjects/other_tabs.stet describes.
 
 pub fn rename(village: Str) { change(book => book.village = village) }
 
@@ -172,22 +166,14 @@ pub fn revise(id: HouseholdId, seen: Details, details: Details) {
   change(book => book.revise(id, seen, details))
 }
 
-pub fn unregister(id: HouseholdId, seen: Household) {
-  change(book => {
-    check_seen(book.households.get(id), seen)
-    book.unregister(id)
-  })
+pub fn unregister(id: HouseholdId, seen: Household) { change(book => book.unregister(id, seen)) }
+
+pub fn replace_period(id: HouseholdId, seen: Period?, after: Period?) {
+  change(book => book.replace_period(id, seen, after))
 }
 
-pub fn replace_period(id: HouseholdId, before: Period?, after: Period?) {
-  change(book => book.replace_period(id, before, after))
-}
-
-pub fn raise_dispute(id: HouseholdId, seen: Household, dispute: Dispute) {
-  change(book => {
-    check_seen(book.households.get(id)?.dispute_like(dispute), seen.dispute_like(dispute))
-    book.raise_dispute(id, dispute)
-  })
+pub fn raise_dispute(id: HouseholdId, seen: Dispute?, dispute: Dispute) {
+  change(book => book.raise_dispute(id, dispute, seen: seen))
 }
 
 pub fn settle_dispute(id: HouseholdId, dispute: Dispute) {
@@ -212,12 +198,7 @@ pub fn reschedule(from: Date, seen: Job, to: Date, job: Job) {
   change(book => book.reschedule(from, seen, to, job, now))
 }
 
-pub fn cancel(date: Date, seen: Workday) {
-  change(book => {
-    check_seen(book.workdays.get(date), seen)
-    book.cancel(date)
-  })
-}
+pub fn cancel(date: Date, seen: Workday) { change(book => book.cancel(date, seen)) }
 
 pub fn set_called(date: Date, id: HouseholdId, is_called: Bool) {
   change(book => book.set_called(date, id, is_called))
@@ -225,9 +206,14 @@ pub fn set_called(date: Date, id: HouseholdId, is_called: Bool) {
 
 pub fn set_mark(date: Date, id: HouseholdId, seen: Mark?, mark: Mark) {
   now = @today
+  change(book => book.mark(date, id, mark, now, seen: seen))
+}
+
+pub fn mark_by_name(date: Date, id: HouseholdId, seen: Mark?, seen_usual: Str, name: Str) {
+  now = @today
   change(book => {
-    check_seen(book.workdays.get(date)?.marks.get(id), seen)
-    book.mark(date, id, mark, now)
+    mark = book.mark_for_name(id, seen_usual, name)
+    book.mark(date, id, mark, now, seen: seen)
   })
 }
 

@@ -2,9 +2,8 @@
 import messages
 import time { Date }
 import widgets/toasts
-import ./book/household { HouseholdId }
 import ./book/refusal { Refusal }
-import ./book/workday { AlreadyCounted, Mark }
+import ./book/workday { AlreadyCounted, Worker }
 import ./desk
 
 table Say                                     | text: Literal? {
@@ -58,20 +57,9 @@ pub fn explain(refusal: Refusal) -> Text {
   }
 }
 
+pub fn explain_counted(counted: AlreadyCounted, worker: Worker) -> Text {
+  say(:already_counted(desk.book.name_of(worker), desk.book.holder_of(counted.household)))
+}
+
 // This is for a change that has no form in which to show the reason.
 pub fn announce(refusal: Refusal) { toasts.show(explain(refusal), kind: :error) }
-
-// Marks a roll, or returns why it couldn't.
-pub fn try_marking(date: Date, id: HouseholdId, seen: Mark?, mark: Mark) -> Text? {
-  desk.set_mark(date, id, seen, mark) catch failure {
-    return match failure {
-      Refusal(refusal) => explain(refusal)
-      AlreadyCounted(counted) => {
-        worker = mark.worker(id).map(worker => desk.book.name_of(worker)) else ""
-        say(:already_counted(worker, desk.book.holder_of(counted.household)))
-      }
-    }
-  }
-
-  none
-}

@@ -18,6 +18,7 @@ import ./workday { AlreadyCounted, Job, Mark, Workday, Workdays, Worker }
 
 part subjects/clock
 part subjects/disputes
+part subjects/other_tabs
 part subjects/periods
 part subjects/reading
 part subjects/register

@@ -1,5 +1,8 @@
 import ./charter { Rules }
-import ./fixtures { adopt_rules, book_of, correct, day, holder, period, quota_of, usually_send }
+import ./fixtures {
+  adopt_rules, book_of, correct, day, holder, mark_afresh, period, quota_of, remove_household,
+  usually_send,
+}
 
 const road = Job { kind: :road }
 const sunday = day("2025-03-02")
@@ -45,15 +48,15 @@ test "a holder can't take the name of a substitute beside whom they worked" {
   // On a day that they missed, the name is counted only once.
   book.mark(sunday, 2, :missed, today)
   correct(edit book, 2, holder("José Luna Paz"))
-  expect book.mark(sunday, 2, :came, today) fails AlreadyCounted { household: 1 }
+  expect mark_afresh(edit book, sunday, 2, :came, today) fails AlreadyCounted { household: 1 }
 }
 
 test "a household can be removed only while no roll names it" {
   var book = village()
   book.mark(sunday, 1, :sent(:holder(2)), today)
-  expect book.unregister(1) fails Refusal.household_has_history
-  expect book.unregister(2) fails Refusal.household_has_history
-  book.unregister(3)
+  expect remove_household(edit book, 1) fails Refusal.household_has_history
+  expect remove_household(edit book, 2) fails Refusal.household_has_history
+  remove_household(edit book, 3)
   expect book.register(holder("Eva Paz")) == 4
 }
 
@@ -89,10 +92,8 @@ test "a dispute replaces or settles only the one over the same figure of the sam
   var book = village()
   (earlier, owed) = (Dispute { year: 2024, figure: :given }, Dispute { year: 2025, figure: :owed })
   given = Dispute { year: 2025, figure: :given }
-  for dispute in [earlier, owed, given, Dispute { ..given, note: "I came" }] {
-    book.raise_dispute(1, dispute)
-  }
-
+  for dispute in [earlier, owed, given] { book.raise_dispute(1, dispute) }
+  book.raise_dispute(1, Dispute { ..given, note: "I came" }, seen: given)
   book.raise_dispute(2, given)
   expect book.households[1].disputes == [earlier, owed, Dispute { ..given, note: "I came" }]
 
@@ -187,7 +188,7 @@ test "a holder who's removed stays on as a usual substitute, by their latest nam
   var book = village()
   for id in [1, 2] { usually_send(edit book, id, "eva paz") }
   correct(edit book, 3, holder("Eva Paz Luna"))
-  book.unregister(3)
+  remove_household(edit book, 3)
   for id in [1, 2] {
     expect book.households[id].details.usual_substitute == some(Worker.named("Eva Paz Luna"))
   }

@@ -3,6 +3,7 @@ import time { Date, Year }
 import ./book { Book }
 import ./charter { Age, Amendment, Charter, Quota, Rules }
 import ./household { Details, HouseholdId, Period, Reason }
+import ./workday { Mark }
 
 pub fn day(text: Str) -> Date { Date.parse(text) else panic("{text} isn't a date") }
 
@@ -38,6 +39,17 @@ pub fn new_book(names: [Str], excused_age: Age = 65) -> Book {
 pub fn correct(edit book: Book, id: HouseholdId, details: Details) {
   seen = copy book.households[id].details
   book.revise(id, seen, details)
+}
+
+pub fn remove_household(edit book: Book, id: HouseholdId) {
+  seen = copy book.households[id]
+  book.unregister(id, seen)
+}
+
+// This takes the place of any mark that's there.
+pub fn mark_afresh(edit book: Book, date: Date, id: HouseholdId, mark: Mark, today: Date) {
+  seen = copy book.workdays[date].marks.get(id)
+  book.mark(date, id, mark, today, seen: seen)
 }
 
 pub fn usually_send(edit book: Book, id: HouseholdId, name: Str) {

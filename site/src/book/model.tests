@@ -2,7 +2,7 @@
 import time { Date }
 import ./book { Book }
 import ./charter { Rules }
-import ./fixtures { adopt_rules, book_of, day, holder, quota_of, withdraw_rules }
+import ./fixtures { adopt_rules, book_of, day, holder, mark_afresh, quota_of, withdraw_rules }
 import ./household { Details, Period, Reason }
 import ./refusal { Refusal }
 import ./settlement { Means }
@@ -136,7 +136,7 @@ test "the standings match a tally that's kept day by day" (steps: List<Step>) {
         })
 
         var was_refused = false
-        book.mark(date, id, mark_for(choice), date) catch _ { was_refused = true }
+        mark_afresh(edit book, date, id, mark_for(choice), date) catch _ { was_refused = true }
         expect was_refused == is_double
         if not is_double { tally.roll[(date, Int(id))] = choice }
       }

@@ -2,7 +2,7 @@
 // gives the book their names in many spellings. It also reads the book back after every step.
 import json
 import ./book { Book }
-import ./fixtures { book_of, correct, day, holder, quota_of, usually_send }
+import ./fixtures { book_of, correct, day, holder, mark_afresh, quota_of, usually_send }
 import ./household { Details }
 import ./names
 import ./workday { Job }
@@ -102,9 +102,9 @@ fn Model.is_fair(self) -> Bool {
 
 fn take_step(edit book: Book, step: Step) {
   match step {
-    :come(id) => book.mark(sunday, id, :came, sunday)
+    :come(id) => mark_afresh(edit book, sunday, id, :came, sunday)
     :send(id, person, spelling) =>
-      book.mark(sunday, id, :sent(book.worker_named(spell(person, spelling))), sunday)
+      mark_afresh(edit book, sunday, id, :sent(book.worker_named(spell(person, spelling))), sunday)
     :unmark(id) => book.unmark(sunday, id)
     :rename(id, person, spelling) if not book.households.has(id) => {
       _ = book.register(holder(spell(person, spelling)))

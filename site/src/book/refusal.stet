@@ -26,5 +26,5 @@ pub type Refusal =
   | later_settlement(Date, holder: Text)
   // Another tab has removed the household, the workday or the settlement.
   | gone
-  // Another tab has changed what's being corrected, since the correction was begun.
+  // Another tab has changed what a form saw. Only subjects/other_tabs.stet fails with this.
   | changed

@@ -1,6 +1,8 @@
 import ./book { Book }
 import ./charter { Rules }
-import ./fixtures { adopt_rules, book_of, correct, day, holder, period, quota_of, withdraw_rules }
+import ./fixtures {
+  adopt_rules, book_of, correct, day, holder, period, quota_of, remove_household, withdraw_rules,
+}
 import ./household { Details }
 import ./refusal { Refusal }
 
@@ -69,7 +71,7 @@ test "a settlement counts in full after a correction, and its household stays in
   correct(edit book, 2, Details { holder: "Eva", joined: today })
   withdraw_rules(edit book, 2025, today)
   expect (book.behind_on(2, today), book.statements(2, today)[1].pesos()) == (-2, 400)
-  expect book.unregister(2) fails Refusal.household_has_history
+  expect remove_household(edit book, 2) fails Refusal.household_has_history
 }
 
 test "two settlements that are alike both count, and are removed one at a time" {
@@ -82,7 +84,7 @@ test "two settlements that are alike both count, and are removed one at a time" 
   }
 
   expect book.remove_settlement(2, made) fails Refusal.gone
-  book.unregister(2)
+  remove_household(edit book, 2)
 }
 
 test "a saved book keeps its settlements, and is refused if one couldn't have been recorded" {

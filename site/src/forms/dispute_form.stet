@@ -25,7 +25,7 @@ pub view DisputeForm(line: Line, on.close) {
 
   fn submit() {
     dispute = Dispute { year: line.statement.year, figure: @figure, note: names.tidy(@note) }
-    desk.raise_dispute(line.id, @seen, dispute) catch refusal {
+    desk.raise_dispute(line.id, @seen.dispute_like(dispute), dispute) catch refusal {
       @problem = refusals.explain(refusal)
       return
     }

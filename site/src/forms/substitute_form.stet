@@ -5,8 +5,8 @@ import text_search
 import time { Date }
 import widgets/combobox
 import ../book/household { HouseholdId }
-import ../book/names
-import ../book/workday { Mark }
+import ../book/refusal { Refusal }
+import ../book/workday { AlreadyCounted, Mark }
 import ../desk
 import ../refusals
 import ./form_dialog { FormDialog }
@@ -50,17 +50,16 @@ pub view SubstituteForm(date: Date, id: HouseholdId, shown: Mark?, on.close) {
       return
     }
 
-    // If another tab has corrected the usual name, the old one would count as a second person.
-    key = names.key(@name)
-    if key == names.key(@seen_usual) and key != names.key(usual_name(id)) {
-      @problem = refusals.explain(:changed)
+    desk.mark_by_name(date, id, @seen, @seen_usual, @name) catch failure {
+      @problem = match failure {
+        Refusal(refusal) => refusals.explain(refusal)
+        AlreadyCounted(counted) => refusals.explain_counted(counted, desk.book.worker_named(@name))
+      }
+
       return
     }
 
-    worker = desk.book.worker_named(@name)
-    mark: Mark = if worker == :holder(id) { :came } else { :sent(worker) }
-    @problem = refusals.try_marking(date, id, @seen, mark)
-    if @problem is none { on.close() }
+    on.close()
   }
 
   holder = desk.book.holder_of(id)

@@ -3,7 +3,8 @@ import messages
 import time { Date }
 import widgets/toasts
 import ../book/household { HouseholdId, Reason }
-import ../book/workday { Mark, Workday }
+import ../book/refusal { Refusal }
+import ../book/workday { AlreadyCounted, Mark, Workday }
 import ../desk
 import ../forms/substitute_form { SubstituteForm }
 import ../refusals
@@ -118,7 +119,13 @@ view Choices(date: Date, id: HouseholdId, shown: Mark?, is_exempt: Bool) {
   live chosen = shown.map(choice_of)
 
   fn mark_as(mark: Mark) {
-    if refusals.try_marking(date, id, shown, mark) is some(problem) {
+    desk.set_mark(date, id, shown, mark) catch failure {
+      problem = match failure {
+        Refusal(refusal) => refusals.explain(refusal)
+        // Of the marks that need no form, only Came counts anyone, and that's the holder.
+        AlreadyCounted(counted) => refusals.explain_counted(counted, :holder(id))
+      }
+
       toasts.show(problem, kind: :error, duration: 8s)
     }
   }

@@ -1,5 +1,5 @@
 import test_tabs { BrowserTab, css, open_tab }
-import ../book/fixtures { correct, day }
+import ../book/fixtures { correct, day, mark_afresh }
 import ../book/household { Details }
 import ../el_sauz { the_roll, today }
 import ../secretary { fill_in_payment, forgive, pay, record_rules, rows, standing, standing_of }
@@ -147,7 +147,7 @@ test "a payment that a correction makes too large counts in full, and is pointed
 test "so is a forgiveness, in its own year, though the household is behind again by now" {
   var book = el_sauz.book()
   book.record_settlement(4, day("2026-09-06"), 3, :forgiveness("Ill"), today)
-  book.mark(day("2026-02-08"), 4, :pardoned, today)
+  mark_afresh(edit book, day("2026-02-08"), 4, :pardoned, today)
   tab = el_sauz.open_book(book, "/households/4")
   told = "The forgiveness of September 6, 2026 is more than was owed, and left the household 1 day ahead that day. That’s for the assembly to decide."
   expect standing(tab) == "3 days behind"

@@ -2,9 +2,12 @@
 part of book
 
 // A figure has one dispute at a time, so a second takes the place of the first.
-pub fn Book.raise_dispute(edit self, id: HouseholdId, dispute: Dispute) {
+pub fn Book.raise_dispute(edit self, id: HouseholdId, dispute: Dispute, seen: Dispute? = none) {
   spec was = old @households[id]
-  claim succeeds == old @households.has(id)
+  claim succeeds
+    == (old @households.has(id)
+      and every other in was.disputes { are_apart(other, dispute) or other == seen })
+
   claim if succeeds {
     @households[id] == Household { ..was, disputes: @households[id].disputes }
   }
@@ -18,6 +21,8 @@ pub fn Book.raise_dispute(edit self, id: HouseholdId, dispute: Dispute) {
 
   claim @keeps_households_of(old self, id)
 
+  found = @households.get(id)?.dispute_like(dispute)
+  if found is not none { check_seen(found, seen) }
   @settle_dispute(id, dispute)
   spec before = @households
   prove every other in before[id].disputes { are_apart(other, dispute) }

@@ -13,10 +13,11 @@ pub fn Book.exempt_on(self, date: Date) -> Map<HouseholdId, Reason> {
   }))
 }
 
-// Adds a period, removes one, or puts one in the place of another.
-pub fn Book.replace_period(edit self, id: HouseholdId, before: Period?, after: Period?) {
+// Adds a period, removes one, or puts one in the place of the one that was `seen`.
+pub fn Book.replace_period(edit self, id: HouseholdId, seen: Period?, after: Period?) {
   spec was = old @households[id]
-  claim succeeds == (old @households.has(id) and if before is some(seen) { was.periods.has(seen) })
+  claim succeeds
+    == (old @households.has(id) and if seen is some(before) { was.periods.has(before) })
   claim if succeeds {
     @households[id] == Household { ..was, periods: @households[id].periods }
   }
@@ -24,13 +25,16 @@ pub fn Book.replace_period(edit self, id: HouseholdId, before: Period?, after: P
   claim if succeeds {
     every period: Period {
       @households[id].periods.has(period)
-        == (period == after or (period != before and was.periods.has(period)))
+        == (period == after or (period != seen and was.periods.has(period)))
     }
   }
 
   claim @keeps_households_of(old self, id)
 
   edit household = @households.get(id) else fail Refusal.gone
-  if before is some(seen) and not household.periods.has(seen) { fail Refusal.changed }
-  household.replace_period(before, after)
+  if seen is not none {
+    check_seen(household.periods.first_where(found => found == seen), seen)
+  }
+
+  household.replace_period(seen, after)
 }

@@ -62,7 +62,7 @@ pub fn Book.revise(edit self, id: HouseholdId, seen: Details, details: Details) 
     }
   }
 
-  if (@households.get(id) else fail Refusal.gone).details != seen { fail Refusal.changed }
+  check_seen((@households.get(id) else fail Refusal.gone).details, seen)
   key = names.key(details.holder) else fail Refusal.name_is_blank
   if (@household_keyed(key) else id) != id { fail Refusal.name_is_taken }
   if usual_substitute_refusal(id, details, @households) is some(refusal) { fail refusal }
@@ -119,12 +119,15 @@ pub fn Book.has_history(self, id: HouseholdId) -> Bool {
 }
 
 // This is for a household that was entered by mistake. One that leaves gets a leaving date instead.
-pub fn Book.unregister(edit self, id: HouseholdId) {
+pub fn Book.unregister(edit self, id: HouseholdId, seen: Household) {
+  spec has_changed = old @households.get(id) is some(found) and found != seen
   claim fails
-    == (not settlements_of(id, old @households).is_empty() or any _, workday in @workdays {
-      workday.called.has(id)
-        or any line, mark in workday.marks { line == id or mark == :sent(:holder(id)) }
-    })
+    == (has_changed
+      or not settlements_of(id, old @households).is_empty()
+      or any _, workday in @workdays {
+        workday.called.has(id)
+          or any line, mark in workday.marks { line == id or mark == :sent(:holder(id)) }
+      })
 
   claim if succeeds { not @households.has(id) }
   claim every other: HouseholdId {
@@ -139,6 +142,7 @@ pub fn Book.unregister(edit self, id: HouseholdId) {
     }
   }
 
+  if @households.get(id) is some(found) { check_seen(found, seen) }
   if @has_history(id) { fail Refusal.household_has_history }
   removed = @households.swap_remove(id) else return
   unlink_usual_substitutes(edit @households, id, removed.details.holder)

@@ -53,7 +53,8 @@ fn Book.mark_unless_counted(edit self, date: Date, id: HouseholdId, today: Date)
     and at_most_marks_as_usual(@workdays[date], old @workdays[date], id, @households)
   claim if succeeds { is_accounted_for(@workdays[date], id, @households) }
 
-  @mark(date, id, @usual_mark(id), today) catch AlreadyCounted(_) { return }
+  seen = copy @workdays[date].marks.get(id)
+  @mark(date, id, @usual_mark(id), today, seen: seen) catch AlreadyCounted(_) { return }
 }
 
 fn Book.usual_mark(self, id: HouseholdId) -> Mark {

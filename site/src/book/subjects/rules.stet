@@ -63,7 +63,7 @@ pub fn Book.amend(edit self, year: Year, seen: Rules, amendment: Amendment, toda
   @check_the_clock(today)
   var amended = copy @charter
   amended.amend(year, amendment, today)
-  if @charter.rules_for(year) != seen { fail Refusal.changed }
+  check_seen(@charter.rules_for(year), seen)
   @adopt(amended, today)
   proof earlier_years_agree(self, old self, max(year, today.year), today)
 }
@@ -83,7 +83,7 @@ pub fn Book.withdraw(edit self, year: Year, seen: Rules, today: Date) {
   @check_the_clock(today)
   var amended = copy @charter
   amended.withdraw(year, today)
-  if @charter.rules_for(year) != seen { fail Refusal.changed }
+  check_seen(@charter.rules_for(year), seen)
   @adopt(amended, today)
   proof earlier_years_agree(self, old self, max(year, today.year), today)
 }

@@ -80,9 +80,9 @@ pub fn Book.record_settlement(
   if date.year < @charter.first_year { fail Refusal.before_the_book }
   if date < joined { fail Refusal.before_joining(joined) }
   if means.lacks_reason() { fail Refusal.reason_is_blank }
-  if means is :payment(shown, _) {
+  if means is :payment(seen, _) {
     price = @charter.rules_for(date.year).price else fail Refusal.no_price(date.year)
-    if price != shown { fail Refusal.changed }
+    check_seen(price, seen)
   }
 
   most = @days_to_settle(id, date)

@@ -53,7 +53,7 @@ pub fn Book.reschedule(edit self, from: Date, seen: Job, to: Date, job: Job, tod
   }
 
   var workday = copy (@workdays.get(from) else fail Refusal.gone)
-  if workday.job != seen { fail Refusal.changed }
+  check_seen(workday.job, seen)
   if to != from { @check_date_is_free(to) }
   if to > today and not workday.marks.is_empty() { fail Refusal.not_held_yet }
   workday.job = job
@@ -61,9 +61,12 @@ pub fn Book.reschedule(edit self, from: Date, seen: Job, to: Date, job: Job, tod
   @workdays[to] = workday
 }
 
-pub fn Book.cancel(edit self, date: Date) {
-  claim not @workdays.has(date) and @keeps_workdays_of(old self, date)
+pub fn Book.cancel(edit self, date: Date, seen: Workday) {
+  claim fails == (old @workdays.get(date) is some(found) and found != seen)
+  claim if succeeds { not @workdays.has(date) }
+  claim @keeps_workdays_of(old self, date)
 
+  if @workdays.get(date) is some(found) { check_seen(found, seen) }
   @workdays.swap_remove(date)
 }
 
