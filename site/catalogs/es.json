@@ -152,8 +152,8 @@
   "site/src/parts/banners.Say.unreadable: The book that’s saved in this browser can’t be read, so the example is shown in its place. Download it before you change anything.": "No se puede leer el libro guardado en este navegador, y en su lugar se muestra el ejemplo. Descárguelo antes de cambiar nada.",
   "site/src/parts/banners.Say.wrong_clock: This device’s date may be wrong. It says {today, date, long}, but the book has a marked roll on {roll, date, long}.": "Puede que la fecha de este aparato esté mal. Dice {today, date, long}, pero el libro tiene una lista marcada del {roll, date, long}.",
   "site/src/parts/disputes.Say.correct: Open the household": "Abrir el hogar",
-  "site/src/parts/disputes.Say.settle: Resolved": "Aclarado",
-  "site/src/parts/disputes.Say.settle_which: Resolved: {figure}": "Aclarado: {figure}",
+  "site/src/parts/disputes.Say.resolve: Resolved": "Aclarado",
+  "site/src/parts/disputes.Say.resolve_which: Resolved: {figure}": "Aclarado: {figure}",
   "site/src/parts/disputes.Say.title: Figures in dispute": "Cifras reclamadas",
   "site/src/parts/entries.Say.came: Came · {job}": "Vino · {job}",
   "site/src/parts/entries.Say.carried: Carried in": "Saldo anterior",

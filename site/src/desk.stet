@@ -176,8 +176,8 @@ pub fn raise_dispute(id: HouseholdId, seen: Dispute?, dispute: Dispute) {
   change(book => book.raise_dispute(id, dispute, seen: seen))
 }
 
-pub fn settle_dispute(id: HouseholdId, dispute: Dispute) {
-  change(book => book.settle_dispute(id, dispute))
+pub fn resolve_dispute(id: HouseholdId, dispute: Dispute) {
+  change(book => book.resolve_dispute(id, dispute))
 }
 
 pub fn record_settlement(id: HouseholdId, date: Date, days: Int, means: Means) {
@@ -219,9 +219,9 @@ pub fn mark_by_name(date: Date, id: HouseholdId, seen: Mark?, seen_usual: Str, n
 
 pub fn unmark(date: Date, id: HouseholdId) { change(book => book.unmark(date, id)) }
 
-pub fn mark_rest_as_came(date: Date) {
+pub fn mark_rest_as_usual(date: Date) {
   now = @today
-  change(book => book.mark_rest_as_came(date, now))
+  change(book => book.mark_rest_as_usual(date, now))
 }
 
 // These read the clock, since `today` may be a minute behind it as a year ends.

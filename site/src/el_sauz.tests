@@ -117,7 +117,7 @@ pub fn large_book() -> Book {
       Job { kind: :road },
       List.filled_by(90, seat => HouseholdId((fortnight * 90 + seat) % 300 + 1)),
     )
-    large.mark_rest_as_came(date, date)
+    large.mark_rest_as_usual(date, date)
   }
 
   large

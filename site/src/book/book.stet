@@ -60,7 +60,7 @@ pub type Book {
     unregister,
     replace_period,
     raise_dispute,
-    settle_dispute,
+    resolve_dispute,
     record_settlement,
     remove_settlement,
   ] { identical(@households, old @households) }
@@ -76,7 +76,7 @@ pub type Book {
     cancel,
     set_called,
     mark,
-    mark_rest_as_came,
+    mark_rest_as_usual,
     mark_unless_counted,
     unmark,
   ] { identical(@workdays, old @workdays) }

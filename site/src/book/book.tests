@@ -88,7 +88,7 @@ test "a period that's entered twice is kept once" {
   expect book.behind_on(1, today) == 3
 }
 
-test "a dispute replaces or settles only the one over the same figure of the same year" {
+test "a dispute replaces or resolves only the one over the same figure of the same year" {
   var book = village()
   (earlier, owed) = (Dispute { year: 2024, figure: :given }, Dispute { year: 2025, figure: :owed })
   given = Dispute { year: 2025, figure: :given }
@@ -97,7 +97,7 @@ test "a dispute replaces or settles only the one over the same figure of the sam
   book.raise_dispute(2, given)
   expect book.households[1].disputes == [earlier, owed, Dispute { ..given, note: "I came" }]
 
-  book.settle_dispute(1, given)
+  book.resolve_dispute(1, given)
   expect book.households[1].disputes == [earlier, owed]
   expect book.households[2].disputes == [given]
 }
@@ -171,7 +171,7 @@ test "a usual substitute who has since become a holder is sent as that holder" {
   var book = village()
   usually_send(edit book, 1, "Beto Gil")
   beto = book.register(holder("Beto Gil"))
-  book.mark_rest_as_came(sunday, today)
+  book.mark_rest_as_usual(sunday, today)
   expect book.workdays[sunday].marks[1] == :sent(:holder(beto))
 }
 

@@ -118,7 +118,7 @@ fn take_step(edit book: Book, step: Step) {
       cleared = Details { ..book.households[id].details, usual_substitute: none }
       correct(edit book, id, cleared)
     }
-    :rest_came => book.mark_rest_as_came(sunday, sunday)
+    :rest_came => book.mark_rest_as_usual(sunday, sunday)
   }
 }
 

@@ -200,7 +200,7 @@ pub proof fn later_rules_change_nothing(
 }
 
 // Nor does it depend on an exemption that begins later, or on a usual substitute.
-pub proof fn later_exemptions_change_nothing(
+pub proof fn only_its_past_decides_a_standing(
   id: HouseholdId,
   was: Household,
   now: Household,
@@ -229,7 +229,7 @@ pub proof fn later_exemptions_change_nothing(
     == behind_before(id, now, after, workdays, year, through)
 
   if year > before.first_year {
-    later_exemptions_change_nothing(id, was, now, before, after, workdays, through, year - 1)
+    only_its_past_decides_a_standing(id, was, now, before, after, workdays, through, year - 1)
     rules = before.governing(year - 1)
     prove days_due(was, rules, year - 1, through) == days_due(now, rules, year - 1, through)
     prove days_fined(id, was, rules, workdays, year - 1, through)

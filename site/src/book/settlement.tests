@@ -7,7 +7,7 @@ import ./household { Details }
 import ./refusal { Refusal }
 
 const today = day("2025-03-10")
-const pardon = Means.forgiveness("Ill")
+const forgiveness = Means.forgiveness("Ill")
 const payment = Means.payment(200, "")
 
 // Ana has owed a day each month since January 2024, and Eva since February 2025. A day has no price
@@ -28,11 +28,11 @@ test "a settlement is dated from the book's first year and the day of joining, u
     (2, "2025-01-14", :before_joining(day("2025-01-15"))),
     (3, "2025-03-10", :gone),
   ] {
-    expect book.record_settlement(id, day(date), 1, pardon, today) fails refusal
+    expect book.record_settlement(id, day(date), 1, forgiveness, today) fails refusal
   }
 
   for (id, date) in [(1, "2025-03-10"), (1, "2024-01-01"), (2, "2025-01-15")] {
-    book.record_settlement(id, day(date), 1, pardon, today)
+    book.record_settlement(id, day(date), 1, forgiveness, today)
   }
 
   expect (book.behind_on(1, today), book.behind_on(2, today)) == (13, 2)
@@ -40,7 +40,7 @@ test "a settlement is dated from the book's first year and the day of joining, u
 
 test "a settlement has a day or more, and its year's price or a reason" {
   var book = village()
-  expect book.record_settlement(1, today, each(0, -1), pardon, today) fails Refusal.no_days
+  expect book.record_settlement(1, today, each(0, -1), forgiveness, today) fails Refusal.no_days
   expect book.record_settlement(1, today, 1, :forgiveness(" "), today) fails Refusal.reason_is_blank
   expect book.record_settlement(1, day("2024-12-31"), 1, payment, today) fails Refusal.no_price(
     2024
@@ -54,14 +54,30 @@ test "a settlement has a day or more, and its year's price or a reason" {
 
 test "a settlement leaves room for every later one, in whatever order they were recorded" {
   var book = village()
-  expect book.record_settlement(1, today, Int.max_value(), pardon, today) fails Refusal.in_advance(
-    15
-  )
-  book.record_settlement(1, today, 2, pardon, today)
-  book.record_settlement(1, day("2024-10-05"), 7, pardon, today)
-  expect book.record_settlement(1, day("2024-06-05"), 4, pardon, today) fails Refusal.in_advance(3)
-  book.record_settlement(1, day("2024-06-05"), 3, pardon, today)
-  expect book.record_settlement(1, day("2024-10-05"), 1, pardon, today) fails Refusal.in_advance(0)
+  expect book.record_settlement(
+    1,
+    today,
+    Int.max_value(),
+    forgiveness,
+    today,
+  ) fails Refusal.in_advance(15)
+  book.record_settlement(1, today, 2, forgiveness, today)
+  book.record_settlement(1, day("2024-10-05"), 7, forgiveness, today)
+  expect book.record_settlement(
+    1,
+    day("2024-06-05"),
+    4,
+    forgiveness,
+    today,
+  ) fails Refusal.in_advance(3)
+  book.record_settlement(1, day("2024-06-05"), 3, forgiveness, today)
+  expect book.record_settlement(
+    1,
+    day("2024-10-05"),
+    1,
+    forgiveness,
+    today,
+  ) fails Refusal.in_advance(0)
 }
 
 test "a settlement counts in full after a correction, and its household stays in the book" {
@@ -89,7 +105,7 @@ test "two settlements that are alike both count, and are removed one at a time" 
 
 test "a saved book keeps its settlements, and is refused if one couldn't have been recorded" {
   var book = village()
-  book.record_settlement(1, day("2024-06-05"), 3, pardon, today)
+  book.record_settlement(1, day("2024-06-05"), 3, forgiveness, today)
   book.record_settlement(1, today, 1, :payment(200, "No. 7"), today)
   saved = json.encode(book)
   expect json.try_decode<Book>(saved) == book

@@ -7,11 +7,11 @@ import ../desk
 import ../refusals
 import ../wording/evidence
 
-table Say                    | text: Literal? {
-  title                      | `Figures in dispute`
-  settle                     | `Resolved`
-  settle_which(figure: Text) | `Resolved: {figure}`
-  correct                    | `Open the household`
+table Say                     | text: Literal? {
+  title                       | `Figures in dispute`
+  resolve                     | `Resolved`
+  resolve_which(figure: Text) | `Resolved: {figure}`
+  correct                     | `Open the household`
 }
 
 Say is translated
@@ -35,8 +35,8 @@ pub view Disputes(lines: List<Line>, through: Date) {
 }
 
 view DisputedFigure(line: Line, dispute: Dispute, through: Date) {
-  fn settle() {
-    desk.settle_dispute(line.id, dispute) catch refusal { refusals.announce(refusal) }
+  fn resolve() {
+    desk.resolve_dispute(line.id, dispute) catch refusal { refusals.announce(refusal) }
   }
 
   heading = "{desk.book.holder_of(line.id)}: {evidence.figure(line.statement, dispute.figure)}"
@@ -50,8 +50,8 @@ view DisputedFigure(line: Line, dispute: Dispute, through: Date) {
       }
     </ul>
     <div class="row screen-only">
-      <button class="small" aria-label={say(:settle_which(heading))} on.click={settle()}>
-        {say(:settle)}
+      <button class="small" aria-label={say(:resolve_which(heading))} on.click={resolve()}>
+        {say(:resolve)}
       </button>
       <a class="button small ghost" href="/households/{line.id}">{say(:correct)}</a>
     </div>

@@ -110,7 +110,7 @@ fn by_name(take ids: List<HouseholdId>) -> List<HouseholdId> {
 
 // The line of a holder who stood in says why it's left unmarked, but these lines wouldn't.
 fn mark_the_rest(date: Date) {
-  desk.mark_rest_as_came(date) catch refusal { return refusals.announce(refusal) }
+  desk.mark_rest_as_usual(date) catch refusal { return refusals.announce(refusal) }
 
   unmarked = desk.book.workdays[date].awaited().filter(id => {
     desk.book.households[id].details.usual_substitute is not none

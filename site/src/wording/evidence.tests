@@ -5,7 +5,7 @@ import ../el_sauz { today }
 
 with test_tabs
 
-// The dated sentences that are read out for one figure, which is then settled.
+// The dated sentences that are read out for one figure, whose dispute is then resolved.
 fn read_out(tab: BrowserTab, year: Int, holder: Str, choice: Int) -> List<Text> {
   tab.visit("/account?year={year}")
   tab.click("Dispute: {holder}")

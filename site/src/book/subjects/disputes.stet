@@ -23,7 +23,7 @@ pub fn Book.raise_dispute(edit self, id: HouseholdId, dispute: Dispute, seen: Di
 
   found = @households.get(id)?.dispute_like(dispute)
   if found is not none { check_seen(found, seen) }
-  @settle_dispute(id, dispute)
+  @resolve_dispute(id, dispute)
   spec before = @households
   prove every other in before[id].disputes { are_apart(other, dispute) }
   @households[id].disputes.push(dispute)
@@ -37,7 +37,7 @@ pub fn Book.raise_dispute(edit self, id: HouseholdId, dispute: Dispute, seen: Di
   }
 }
 
-pub fn Book.settle_dispute(edit self, id: HouseholdId, dispute: Dispute) {
+pub fn Book.resolve_dispute(edit self, id: HouseholdId, dispute: Dispute) {
   spec was = old @households[id]
   claim succeeds == old @households.has(id)
   claim if succeeds {

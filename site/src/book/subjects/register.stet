@@ -81,7 +81,7 @@ pub fn Book.revise(edit self, id: HouseholdId, seen: Details, details: Details) 
       }
     }
   } by {
-    reckoning.later_exemptions_change_nothing(
+    reckoning.only_its_past_decides_a_standing(
       other,
       was,
       @households[other],

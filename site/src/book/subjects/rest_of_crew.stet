@@ -3,7 +3,7 @@ part of book
 
 // Each household that's awaited sent its usual substitute, or came if it has none. It's left
 // unmarked if that person is counted for another.
-pub fn Book.mark_rest_as_came(edit self, date: Date, today: Date) {
+pub fn Book.mark_rest_as_usual(edit self, date: Date, today: Date) {
   spec was = old @workdays[date]
   claim if old @workdays.has(date) and date <= today { succeeds }
   claim @keeps_workdays_of(old self, date)

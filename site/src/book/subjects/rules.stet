@@ -138,7 +138,7 @@ proof fn earlier_years_agree(after: Book, before: Book, until: Year, today: Date
       }
     }
   } by {
-    reckoning.later_exemptions_change_nothing(
+    reckoning.only_its_past_decides_a_standing(
       id,
       household,
       after.households[id],
