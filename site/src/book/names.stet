@@ -5,10 +5,16 @@ import unicode
 pub fn tidy(name: Str) -> Text { unicode.words(name).join(" ") }
 
 // Two spellings with the same key are taken for one person. Case, accents, spacing and characters
-// that can't be seen don't count. A blank name has no key.
+// that can't be seen don't count, except that U+FEFF counts as a space. A name has no key just when
+// it `is_blank`, and the book refuses such a name.
 pub fn key(name: Str) -> Text? {
   if name.is_blank() { none } else { tidy(without_unseen(text_search.fold(name))) }
 }
+
+// This is wider than `is_blank`, which knows only spaces and zero-width characters. A name of other
+// unseen characters, such as a mark of direction, isn't blank, and its key is empty. The book takes
+// such a name, and a saved book that has one couldn't be read if it had no key.
+pub fn shows_nothing(name: Str) -> Bool { name.is_blank() or key(name) == "" }
 
 fn without_unseen(text: Str) -> Text {
   claim terminates
@@ -29,7 +35,9 @@ fn is_unseen(char: Char) -> Bool {
 expect tidy("  José   Luna ") == "José Luna"
 expect key("JOSE  luna") == key("José Luna")
 expect key("José Luna") != key("Josefa Luna")
-expect key(" \t") is none
+expect key(" \t") is none and shows_nothing(" \t")
+expect key("\u{200e}") == "" and shows_nothing("\u{200e}")
+expect not shows_nothing("\u{200e}José")
 
 // A name that's pasted from two columns of a spreadsheet has a tab in it.
 expect key("José\tLuna") == key("José Luna")

@@ -77,7 +77,9 @@ pub view HouseholdForm(id: HouseholdId?, details: Details, on.close) {
   // A name that's left alone means the same person, even if another tab has since corrected it.
   fn usual_substitute() -> Worker? {
     if @substitute == @seen_substitute { return @seen.usual_substitute }
-    if (names.key(@substitute) else "").is_empty() { return none }
+
+    // A field that looks empty means none, even if it isn't blank.
+    if names.shows_nothing(@substitute) { return none }
 
     // The book finds whether that's a holder's name, once the one in this form has been saved.
     :named(names.tidy(@substitute))

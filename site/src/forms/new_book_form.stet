@@ -33,6 +33,8 @@ fn build(village: Str, first_year: Year, draft: RulesDraft, holders: Str) -> Boo
   var started = Book(names.tidy(village), Charter(first_year, draft.rules()))
   for line in holders.lines() {
     holder = names.tidy(line)
+
+    // Only a blank line is skipped, and not every one that `names.shows_nothing`.
     if holder.is_blank() { continue }
     _ = started.register(Details {
       holder,

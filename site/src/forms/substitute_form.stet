@@ -45,6 +45,7 @@ pub view SubstituteForm(date: Date, id: HouseholdId, shown: Mark?, on.close) {
   var problem: Text? = none
 
   fn submit() {
+    // Only a blank name is refused, and not every one that `names.shows_nothing`.
     if @name.is_blank() {
       @problem = say(:needs_name)
       return
