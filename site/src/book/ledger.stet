@@ -297,10 +297,9 @@ pub spec fn is_right(
 
   (year, rules) = (statement.year, charter.governing(statement.year))
   statement.carried == behind_before(id, household, charter, workdays, year, through)
-    and statement.entries.sum(entry => entry.owed)
-      == days_owed(id, household, rules, workdays, year, through)
+    and owed_in(statement) == days_owed(id, household, rules, workdays, year, through)
     and fines_in(statement) == days_fined(id, household, rules, workdays, year, through)
-    and statement.entries.sum(entry => entry.given) == days_given(id, workdays, year, through)
+    and given_in(statement) == days_given(id, workdays, year, through)
     and are_true(statement.entries, id, household, rules, workdays)
     and has_every_roll(statement.entries, id, workdays, year, through)
     and has_every_settlement(statement.entries, household.settlements, year, through)

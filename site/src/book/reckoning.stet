@@ -181,25 +181,8 @@ proof fn no_year_adds_debt(
   }
 }
 
-// The standing on any date depends only on the rules of that year and those before it.
-pub proof fn later_rules_change_nothing(
-  id: HouseholdId,
-  household: Household,
-  before: Charter,
-  after: Charter,
-  workdays: Workdays,
-  through: Date,
-) {
-  require before.first_year == after.first_year
-  require every year: Year {
-    year > through.year or before.governing(year) == after.governing(year)
-  }
-
-  claim behind(id, household, before, workdays, through)
-    == behind(id, household, after, workdays, through)
-}
-
-// Nor does it depend on an exemption that begins later, or on a usual substitute.
+// The standing on a date doesn't depend on a later year's rules, on an exemption that begins later,
+// or on a usual substitute.
 pub proof fn only_its_past_decides_a_standing(
   id: HouseholdId,
   was: Household,

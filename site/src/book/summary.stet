@@ -37,45 +37,22 @@ pub fn of_year(book: Book, year: Year, today: Date) -> Summary {
       == if belongs_in(id, book, result.through) { 1 } else { 0 }
   }
 
-  // A household that has no line has given nothing that year, so the village's total loses no day.
+  // A household that has no line has given and settled nothing, so the totals lose no day or peso.
   claim if year >= book.charter.first_year {
-    result.lines.sum(line => given_in(line.statement))
-      == book.households.keys().sum(id => days_given(id, book.workdays, year, result.through))
-  }
-
-  // Every settlement of the year is in the totals, whether or not its household is a member.
-  claim if year >= book.charter.first_year {
-    result.lines.sum(line => paid_in(line.statement)) == book.households.keys()
-      .sum(id => days_paid(book.households[id].settlements, year, result.through))
-  }
-
-  claim if year >= book.charter.first_year {
-    result.lines.sum(line => forgiven_in(line.statement)) == book.households.keys()
-      .sum(id => days_forgiven(book.households[id].settlements, year, result.through))
-  }
-
-  claim if year >= book.charter.first_year {
-    result.lines.sum(line => pesos_in(line.statement)) == book.households.keys()
-      .sum(id => pesos_paid(book.households[id].settlements, year, result.through))
+    adds_up_credits(result.lines, book.households.keys(), book, result.through)
   }
 
   // The village is owed just what its members owe on the last day counted.
   claim if year >= book.charter.first_year {
-    result.days_behind()
-      == book.households.keys().sum(id => debt_as_member(id, book, result.through))
-  }
-
-  claim if year >= book.charter.first_year {
-    result.households_behind()
-      == book.households.keys().count(id => debt_as_member(id, book, result.through) > 0)
-  }
-
-  claim if year >= book.charter.first_year {
-    result.member_count()
-      == book.households.keys().count(id => is_member(book.households[id], result.through))
+    (everyone, last) = (book.households.keys(), result.through)
+    result.days_behind() == everyone.sum(id => debt_as_member(id, book, last))
+      and result.households_behind() == everyone.count(id => debt_as_member(id, book, last) > 0)
+      and result.member_count() == everyone.count(id => is_member(book.households[id], last))
   }
 
   through = last_day(year, today)
+  if year < book.charter.first_year { return Summary { year, through, lines: [] } }
+
   var lines = List<Line>()
   ids = book.households.keys()
   for at, id in ids {
@@ -84,44 +61,32 @@ pub fn of_year(book: Book, year: Year, today: Date) -> Summary {
         == if ids[..at].has(other) and belongs_in(other, book, through) { 1 } else { 0 }
     }
 
-    invariant if year >= book.charter.first_year {
-      lines.sum(line => given_in(line.statement))
-        == ids[..at].sum(done => days_given(done, book.workdays, year, through))
-    }
-
-    invariant if year >= book.charter.first_year {
-      lines.sum(line => paid_in(line.statement))
-        == ids[..at].sum(done => days_paid(book.households[done].settlements, year, through))
-    }
-
-    invariant if year >= book.charter.first_year {
-      lines.sum(line => forgiven_in(line.statement))
-        == ids[..at].sum(done => days_forgiven(book.households[done].settlements, year, through))
-    }
-
-    invariant if year >= book.charter.first_year {
-      lines.sum(line => pesos_in(line.statement))
-        == ids[..at].sum(done => pesos_paid(book.households[done].settlements, year, through))
-    }
-
-    invariant if year >= book.charter.first_year {
-      lines.sum(line => debt_in(line)) == ids[..at].sum(done => debt_as_member(done, book, through))
-    }
-
-    invariant if year >= book.charter.first_year {
-      lines.count(line => debt_in(line) > 0)
-        == ids[..at].count(done => debt_as_member(done, book, through) > 0)
-    }
-
-    invariant if year >= book.charter.first_year {
-      lines.count(line => line.membership == :member)
-        == ids[..at].count(done => is_member(book.households[done], through))
-    }
+    invariant adds_up_credits(lines, ids[..at], book, through)
+    invariant lines.sum(line => debt_in(line))
+      == ids[..at].sum(done => debt_as_member(done, book, through))
+    invariant lines.count(line => debt_in(line) > 0)
+      == ids[..at].count(done => debt_as_member(done, book, through) > 0)
+    invariant lines.count(line => line.membership == :member)
+      == ids[..at].count(done => is_member(book.households[done], through))
 
     if line_for(id, book, through) is some(line) { lines.push(line) }
   }
 
   Summary { year, through, lines }
+}
+
+// The lines have all that these households gave, paid and were forgiven in the year so far, whether
+// or not they're members.
+spec fn adds_up_credits(lines: [Line], ids: [HouseholdId], book: Book, through: Date) -> Bool {
+  year = through.year
+  lines.sum(line => given_in(line.statement))
+      == ids.sum(id => days_given(id, book.workdays, year, through))
+    and lines.sum(line => paid_in(line.statement))
+      == ids.sum(id => days_paid(book.households[id].settlements, year, through))
+    and lines.sum(line => forgiven_in(line.statement))
+      == ids.sum(id => days_forgiven(book.households[id].settlements, year, through))
+    and lines.sum(line => pesos_in(line.statement))
+      == ids.sum(id => pesos_paid(book.households[id].settlements, year, through))
 }
 
 spec fn debt_as_member(id: HouseholdId, book: Book, date: Date) -> Int {
@@ -131,27 +96,24 @@ spec fn debt_as_member(id: HouseholdId, book: Book, date: Date) -> Int {
 }
 
 fn line_for(id: HouseholdId, book: Book, through: Date) -> Line? {
-  proved require book.households.has(id)
+  proved require book.households.has(id) and through.year >= book.charter.first_year
   claim (result is not none) == belongs_in(id, book, through)
   claim if result is some(line) { line.id == id and is_true_line(line, book, through) }
-  claim if through.year >= book.charter.first_year {
-    days_given(id, book.workdays, through.year, through)
-      == if result is some(line) { given_in(line.statement) } else { 0 }
-  }
+  claim days_given(id, book.workdays, through.year, through)
+    == if result is some(line) { given_in(line.statement) } else { 0 }
 
-  claim if through.year >= book.charter.first_year {
-    (made, year) = (book.households[id].settlements, through.year)
-    (
-      days_paid(made, year, through),
-      days_forgiven(made, year, through),
-      pesos_paid(made, year, through),
-    )
-      == if result is some(line) {
-        (paid_in(line.statement), forgiven_in(line.statement), pesos_in(line.statement))
-      } else {
-        (0, 0, 0)
-      }
-  }
+  spec made = book.households[id].settlements
+  spec year = through.year
+  claim (
+    days_paid(made, year, through),
+    days_forgiven(made, year, through),
+    pesos_paid(made, year, through),
+  )
+    == if result is some(line) {
+      (paid_in(line.statement), forgiven_in(line.statement), pesos_in(line.statement))
+    } else {
+      (0, 0, 0)
+    }
 
   statement = try book.statements(id, through).last()
   household = book.households[id]
