@@ -1,10 +1,10 @@
 // What a household's figures should be, and what follows from that. Nothing here runs. The ledger
 // is proved to give these figures, so what's proved of them is true of the page's.
-import time { Date, Month, Year }
+import time { Date, Year }
 import ./charter { Charter, Rules, months }
 import ./household { Household, HouseholdId, is_exempt, is_member }
 import ./settlement { Settlement }
-import ./workday { Mark, Workday, Workdays }
+import ./workday { Mark, Workdays }
 
 pub spec fn is_liable(household: Household, date: Date, rules: Rules) -> Bool {
   is_member(household, date) and not is_exempt(household, date, rules)

@@ -1,7 +1,7 @@
 import ./book { Book }
 import ./charter { Rules }
 import ./fixtures {
-  adopt_rules, book_of, correct, day, holder, period, quota_of, remove_household, withdraw_rules,
+  adopt_rules, book_of, correct, day, period, quota_of, remove_household, withdraw_rules,
 }
 import ./household { Details }
 import ./refusal { Refusal }

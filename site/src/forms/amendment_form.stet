@@ -1,12 +1,12 @@
 // Records the rules that an assembly has agreed.
 import messages
-import time { Date, Year }
+import time { Date }
 import ../book/charter { Amendment, Rules }
 import ../desk
 import ../parts/kept_days { KeptDays }
 import ../refusals
 import ./form_dialog { FormDialog }
-import ./rules_fields { BadDraft, RulesDraft, RulesFields }
+import ./rules_fields { RulesDraft, RulesFields }
 
 table Say               | text: Literal? {
   title                 | `Record new rules`

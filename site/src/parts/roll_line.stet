@@ -2,7 +2,7 @@
 import messages
 import time { Date }
 import widgets/toasts
-import ../book/household { HouseholdId, Reason }
+import ../book/household { HouseholdId }
 import ../book/refusal { Refusal }
 import ../book/workday { AlreadyCounted, Mark, Workday }
 import ../desk

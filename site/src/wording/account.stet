@@ -4,7 +4,7 @@ import messages
 import time { Date }
 import ../book/book { Book }
 import ../book/evidence { Excess }
-import ../book/household { Household, Period, age_on }
+import ../book/household { Household, Period }
 import ../book/ledger { Statement }
 import ../book/summary { Line, Summary }
 

@@ -1,6 +1,6 @@
 // What's read out for a disputed figure.
 import messages
-import time { Date, Year }
+import time { Date }
 import ../book/book { Book }
 import ../book/evidence
 import ../book/household { Figure, HouseholdId }
