@@ -91,6 +91,11 @@ pub proof fn a_new_dispute_is_distinct(before: Household, after: Household, disp
 
 // The dispute over the same figure of the same year.
 pub fn Household.dispute_like(self, dispute: Dispute) -> Dispute? {
+  claim if result is some(found) { @disputes.has(found) and not are_apart(found, dispute) }
+  claim if @has_distinct_disputes() {
+    every other in @disputes { are_apart(other, dispute) or result == other }
+  }
+
   @disputes.first_where(other => (other.year, other.figure) == (dispute.year, dispute.figure))
 }
 

@@ -118,6 +118,43 @@ pub proof fn holders_decide_who_is_who(before: Register, after: Register) {
   }
 }
 
+spec fn has_same_holders_but(absent: HouseholdId, one: Register, other: Register) -> Bool {
+  every id: HouseholdId {
+    id == absent or (one.has(id) == other.has(id) and holder_key(id, one) == holder_key(id, other))
+  }
+}
+
+pub proof fn removing_a_holder_frees_their_name(
+  before: Register,
+  after: Register,
+  removed: HouseholdId,
+) {
+  require has_distinct_holders(before) and before.has(removed) and not after.has(removed)
+  require has_same_holders_but(removed, after, before)
+
+  claim has_distinct_holders(after)
+  claim not is_holders_name(before[removed].details.holder, after)
+  claim every name: Text {
+    if is_holders_name(name, after) { is_holders_name(name, before) }
+  }
+}
+
+pub proof fn an_absent_holder_changes_no_count(
+  workday: Workday,
+  absent: HouseholdId,
+  before: Register,
+  after: Register,
+) {
+  require counts_each_person_once(workday, before) and has_same_holders_but(absent, after, before)
+  require every line, mark in workday.marks { line != absent and mark != :sent(:holder(absent)) }
+
+  claim counts_each_person_once(workday, after)
+
+  prove every line, mark in workday.marks {
+    counted(line, mark, after) == counted(line, mark, before)
+  }
+}
+
 // The rest of this file checks those rules in one pass, since a large book is checked as
 // it's read.
 

@@ -142,17 +142,14 @@ pub fn Book.unregister(edit self, id: HouseholdId, seen: Household) {
     }
   }
 
-  if @households.get(id) is some(found) { check_seen(found, seen) }
+  if not @households.has(id) { return }
+  check_seen(@households[id], seen)
   if @has_history(id) { fail Refusal.household_has_history }
-  removed = @households.swap_remove(id) else return
-  unlink_usual_substitutes(edit @households, id, removed.details.holder)
-  prove every other: HouseholdId {
-    other == id
-      or people.holder_key(other, @households) == people.holder_key(other, old @households)
-  }
-
-  prove not people.is_holders_name(removed.details.holder, @households)
-  prove every name: Text {
-    if people.is_holders_name(name, @households) { people.is_holders_name(name, old @households) }
+  holder = copy @households[id].details.holder
+  @households.swap_remove(id)
+  unlink_usual_substitutes(edit @households, id, holder)
+  proof people.removing_a_holder_frees_their_name(old @households, @households, id)
+  prove every _, workday in @workdays { people.counts_each_person_once(workday, @households) } by {
+    people.an_absent_holder_changes_no_count(workday, id, old @households, @households)
   }
 }

@@ -66,6 +66,7 @@ pub fn Book.amend(edit self, year: Year, seen: Rules, amendment: Amendment, toda
   check_seen(@charter.rules_for(year), seen)
   @adopt(amended, today)
   proof earlier_years_agree(self, old self, max(year, today.year), today)
+  proof no_excused_day_is_lost(self, old self, today)
 }
 
 pub fn Book.withdraw(edit self, year: Year, seen: Rules, today: Date) {
@@ -86,6 +87,7 @@ pub fn Book.withdraw(edit self, year: Year, seen: Rules, today: Date) {
   check_seen(@charter.rules_for(year), seen)
   @adopt(amended, today)
   proof earlier_years_agree(self, old self, max(year, today.year), today)
+  proof no_excused_day_is_lost(self, old self, today)
 }
 
 // Rules for the year under way reach back to January. If they raised the age of exemption, an elder
@@ -149,4 +151,13 @@ proof fn earlier_years_agree(after: Book, before: Book, until: Year, today: Date
       date.year + 1,
     )
   }
+}
+
+proof fn no_excused_day_is_lost(after: Book, before: Book, today: Date) {
+  require after.only_keeps_days_of(before, after.charter.governing(today.year), today)
+  require every year: Year {
+    year >= today.year or after.charter.governing(year) == before.charter.governing(year)
+  }
+
+  claim after.keeps_exemptions_of(before, today)
 }
