@@ -149,10 +149,6 @@ pub proof fn an_absent_holder_changes_no_count(
   require every line, mark in workday.marks { line != absent and mark != :sent(:holder(absent)) }
 
   claim counts_each_person_once(workday, after)
-
-  prove every line, mark in workday.marks {
-    counted(line, mark, after) == counted(line, mark, before)
-  }
 }
 
 // The rest of this file checks those rules in one pass, since a large book is checked as

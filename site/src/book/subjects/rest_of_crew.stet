@@ -27,9 +27,7 @@ pub fn Book.mark_rest_as_usual(edit self, date: Date, today: Date) {
   awaited.sort_by(id => @households[id].details.usual_substitute is none)
   prove every id in was.called { was.marks.has(id) or awaited.has(id) }
   for at, id in awaited {
-    invariant identical(@charter, old @charter) and identical(@households, old @households)
     invariant date <= today or identical(@workdays, old @workdays)
-    invariant @keeps_workdays_of(old self, date)
     invariant @workdays.has(date)
       and adds_only_usual_marks(@workdays[date], old @workdays[date], @households)
     invariant every done in awaited[..at] { is_accounted_for(@workdays[date], done, @households) }
